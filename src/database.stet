@@ -1,0 +1,39 @@
+// The tables, and the rules that the database itself keeps.
+import server/db
+import server/idempotency_sql
+import server/tables
+
+pub type Migrations {}
+
+// At startup the server runs any of these steps that it hasn't run before. To change a table, add a
+// step at the end, and never edit one that has run.
+pub Migrations is db.Schema {
+  plain = tables.plain(["series"])
+
+  steps = [
+    db.app_id("11ad436a2b9311fa"),
+    idempotency_sql.create_table,
+    db.step(
+      "create_account",
+      """
+        create table account (
+          id bigserial primary key,
+          name text not null,
+          role text not null,
+          token_hash bytea unique);
+        insert into account (name, role) values ('admin', 'admin')
+        """,
+    ),
+    db.step(
+      "create_series",
+      """
+        create table series (
+          code text collate "C" primary key,
+          title text not null,
+          unit text not null,
+          frequency text not null check (frequency in ('annual', 'quarterly', 'monthly')),
+          kind text not null check (kind in ('original', 'joined', 'formula')))
+        """,
+    ),
+  ]
+}

@@ -1,0 +1,42 @@
+// Helpers for the tests that run the real server beside an empty database.
+import json
+import keys { FakeKeys }
+import server/db { Schema }
+import server/scenarios { Reply, TestClient, as_user }
+import server/test_db
+import ./database
+import ./main as server
+
+const admin_token: Str = "the admin's token for tests"
+
+// The test database accepts any client, so its password is empty.
+pub fn test_keys() -> FakeKeys {
+  FakeKeys.with_keys([("DATABASE_URL", "".bytes), ("ADMIN_TOKEN", admin_token.bytes)])
+}
+
+pub fn with_server(scene: fn()) { test_db.run(server.main, database.Migrations.steps, scene) }
+
+// Runs a scene with an economist who is signed in.
+pub fn with_economist(scene: fn(TestClient)) {
+  with_server(() => scene(add_account("ann", "economist")))
+}
+
+fn with_token(name: Str, token: Str) -> TestClient {
+  as_user(name).with_header("authorization", "Bearer {token}")
+}
+
+pub fn admin() -> TestClient { with_token("admin", admin_token) }
+
+pub fn add_account(name: Str, role: Str) -> TestClient {
+  body = json.object().put("name", name).put("role", role).finish()
+  id = admin().post("/accounts", body).int_at("id")
+  with_token(name, admin().post("/accounts/{id}/token", "").text_at("token"))
+}
+
+pub fn post_series(client: TestClient, code: Str, frequency: Str = "annual") -> Reply {
+  body = json.object().put("code", code).put("title", "Prices").put("unit", "unit of {code}")
+  client.post("/series", body.put("frequency", frequency).finish())
+}
+
+// The status and the code of a refusal, as in "409 code_taken".
+pub fn refusal(reply: Reply) -> Text { "{reply.status()} {reply.text_at("code")}" }

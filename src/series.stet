@@ -1,0 +1,52 @@
+// The catalog of series.
+import error
+import json { Json }
+import sql { Row }
+import server/db { Tx }
+import server/http { Created }
+import server/row_ids
+import server/verbs { Verbs }
+import ./access { Economist }
+import ./code { Code }
+import ./period { Frequency }
+
+pub type Title = Text where 1 <= it.char_count() <= 200
+
+// An original series holds observations. The values of the other kinds are worked out from those.
+pub type Kind = original | joined | formula
+pub Kind is Json
+pub Kind is Row
+
+pub data Series { code: Code, title: Title, unit: Title, frequency: Frequency, kind: Kind }
+pub Series is Json
+pub Series is Row
+
+// A series is never deleted, so a repeated request can always be shown the first reply.
+pub Series is row_ids.Searchable {
+  skip code
+  skip title
+  skip unit
+}
+
+pub fn add_routes(edit router: http.Router<Text>) { router.change("POST /series", add_original) }
+
+data NewSeries is Json { code: Code, title: Title, unit: Title, frequency: Frequency }
+
+fn add_original(_: Economist, edit tx: Tx, new: NewSeries) -> Created<Series> {
+  NewSeries { code, title, unit, frequency } = new
+  added = Series { code, title, unit, frequency, kind: :original }
+  insert(edit tx, added)
+  Created(added)
+}
+
+pub fn find(edit tx: Tx, code: Code) -> Series? {
+  tx.one<Series>("select * from series where code = {code}")
+}
+
+pub fn insert(edit tx: Tx, new: Series) {
+  if find(edit tx, new.code) is not none {
+    fail error.conflict("another series has that code", code: "code_taken")
+  }
+
+  _ = tx.insert_all_into("series", [new])
+}
