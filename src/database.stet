@@ -1,5 +1,6 @@
 // The tables, and the rules that the database itself keeps.
 import server/db
+import server/db_rules
 import server/idempotency_sql
 import server/tables
 
@@ -8,7 +9,7 @@ pub type Migrations {}
 // At startup the server runs any of these steps that it hasn't run before. To change a table, add a
 // step at the end, and never edit one that has run.
 pub Migrations is db.Schema {
-  plain = tables.plain(["series"])
+  plain = tables.plain(["series", "observation"])
 
   steps = [
     db.app_id("11ad436a2b9311fa"),
@@ -35,5 +36,17 @@ pub Migrations is db.Schema {
           kind text not null check (kind in ('original', 'joined', 'formula')))
         """,
     ),
+    db.step(
+      "create_observation",
+      """
+        create table observation (
+          series text collate "C" not null references series,
+          period text collate "C" not null,
+          value numeric not null,
+          primary key (series, period))
+        """,
+    ),
+    db_rules.on_update("observation_never_changes", "observation", "false"),
+    db_rules.on_delete("observation_is_kept", "observation", "false"),
   ]
 }

@@ -1,6 +1,7 @@
 // Helpers for the tests that run the real server beside an empty database.
 import json
 import keys { FakeKeys }
+import sql
 import server/db { Schema }
 import server/scenarios { Reply, TestClient, as_user }
 import server/test_db
@@ -40,3 +41,27 @@ pub fn post_series(client: TestClient, code: Str, frequency: Str = "annual") -> 
 
 // The status and the code of a refusal, as in "409 code_taken".
 pub fn refusal(reply: Reply) -> Text { "{reply.status()} {reply.text_at("code")}" }
+
+// `figures` is written as in "2020=100 2021=104.5".
+pub fn observe(client: TestClient, code: Str, figures: Str) -> Reply {
+  items = figures.words().map(figure => {
+    (period, value) = figure.cut('=')
+    "\{\"period\":\"{period}\",\"value\":{value else "null"}}"
+  })
+
+  client.post("/series/{code}/observations", "\{\"observations\":[{items.join(",")}]}")
+}
+
+pub fn add_series(client: TestClient, code: Str, figures: Str, frequency: Str = "annual") {
+  expect post_series(client, code, frequency).status() == 201
+  expect observe(client, code, figures).status() == 200
+}
+
+// Sends a statement that no route would, and returns the rule by which the database refused it.
+pub fn rule_broken_by(statement: sql.Statement) -> Text? {
+  with db.Pool = db.new_pool(), db.Db = test_db.of_scene() {
+    db.transaction(tx => tx.execute(statement)) catch e { return "{e.log_tag()}" }
+  }
+
+  none
+}

@@ -8,6 +8,7 @@ import server/row_ids
 import server/verbs { Verbs }
 import ./access { Economist }
 import ./code { Code }
+import ./errors
 import ./period { Frequency }
 
 pub type Title = Text where 1 <= it.char_count() <= 200
@@ -26,6 +27,15 @@ pub Series is row_ids.Searchable {
   skip code
   skip title
   skip unit
+}
+
+pub fn Series.check_frequency(self, wanted: Frequency) {
+  if @frequency == wanted { return }
+  fail errors.explained(422, "frequencies_differ", `{series} is {its}, and not {wanted}`, [
+    ("series", @code),
+    ("its", @frequency.name),
+    ("wanted", wanted.name),
+  ])
 }
 
 pub fn add_routes(edit router: http.Router<Text>) { router.change("POST /series", add_original) }
