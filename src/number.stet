@@ -55,12 +55,18 @@ pub fn Number.times(self, other: Number) -> Number {
   reduced(@top.mul(other.top), @bottom.mul(other.bottom))
 }
 
+pub spec fn has_same_sign(a: Number, b: Number) -> Bool {
+  (a.top.value() > 0 and b.top.value() > 0) or (a.top.value() < 0 and b.top.value() < 0)
+}
+
 // Returns none if `other` is zero.
 pub fn Number.over(self, other: Number) -> Number? {
   claim (result is none) == (other.top.value() == 0)
   claim if result is some(quotient) {
     quotient.is_ratio(@top.value() * other.bottom.value(), @bottom.value() * other.top.value())
   }
+
+  claim if result is some(quotient) { quotient.is_positive() == has_same_sign(self, other) }
 
   if other.is_zero() { return none }
   reduced(@top.mul(other.bottom), @bottom.mul(other.top))

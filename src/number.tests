@@ -1,4 +1,4 @@
-pub fn number(text: Str) -> Number { Number.read_saved(text) else panic("that's a number") }
+import ./examples { number }
 
 fn fraction(top: i16, bottom: u8) -> Number { number("{top}/{Int(bottom) + 1}") }
 

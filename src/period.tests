@@ -1,6 +1,4 @@
-pub fn period(text: Str) -> Period { Period.read(text) else panic("that's a period") }
-
-pub fn span(from: Str, to: Str) -> Span { Span { from: period(from), to: period(to) } }
+import ./examples { period, span }
 
 expect period("2023-12").plus(1) == period("2024-01")
 expect period("2024-Q1").plus(-1) == period("2023-Q4")

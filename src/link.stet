@@ -1,0 +1,111 @@
+// Decides whether two series can be spliced, and finds the factor that puts the older one on its
+// successor's scale.
+import json { Json }
+import ./number { Number }
+import ./period { Frequency, Period, Span }
+
+pub data Side { frequency: Frequency, values: Map<Period, Number> }
+
+// Where the factor comes from. Only a stated one needs no overlap.
+pub type Method = whole_overlap | chosen_overlap(Span) | stated(Number)
+
+pub data Overlap { periods: List<Period>, old_total: Number, successor_total: Number }
+pub Overlap is Json
+
+pub data Link { factor: Number, overlap: Overlap? }
+
+pub type Refusal = frequencies_differ | no_overlap | gap_in_overlap(Period) | no_positive_factor
+
+pub fn between(older: Side, successor: Side, method: Method) -> Link {
+  claim (older.frequency != successor.frequency) == fails :frequencies_differ
+
+  // An overlap is needed unless the factor is stated.
+  claim if succeeds {
+    match method {
+      :stated(factor) => result.factor == factor
+      :whole_overlap => result.overlap is some(used) and every period: Period {
+        used.periods.has(period) == is_shared(older, successor, period)
+      }
+      :chosen_overlap(span) => result.overlap is some(used) and used.periods == span.periods()
+    }
+  }
+
+  claim if succeeds and result.overlap is some(used) {
+    used.periods.size > 0 and every period in used.periods { is_shared(older, successor, period) }
+  }
+
+  // The factor takes the one total exactly to the other.
+  claim if succeeds and result.overlap is some(used) {
+    used.old_total == older.total(used.periods)
+      and used.successor_total == successor.total(used.periods)
+  }
+
+  claim if succeeds and result.overlap is some(used) {
+    used.successor_total.is_ratio(
+      used.old_total.top.value() * result.factor.top.value(),
+      used.old_total.bottom.value() * result.factor.bottom.value(),
+    )
+  }
+
+  // A splice never wipes out the old figures, or turns a rise into a fall.
+  claim if succeeds { result.factor.top.value() > 0 }
+
+  // Each refusal is true.
+  claim if fails :no_positive_factor {
+    match method {
+      :stated(factor) => factor.top.value() <= 0
+      :whole_overlap => not totals_agree(older, successor, shared_periods(older, successor))
+      :chosen_overlap(span) => not totals_agree(older, successor, span.periods())
+    }
+  }
+
+  claim if fails :no_overlap {
+    every period: Period { not is_shared(older, successor, period) }
+  }
+
+  claim if fails :gap_in_overlap(period) { not is_shared(older, successor, period) }
+
+  if older.frequency != successor.frequency { fail Refusal.frequencies_differ }
+
+  link = match method {
+    :stated(factor) => Link { factor, overlap: none }
+    :whole_overlap => by_totals(older, successor, shared_periods(older, successor))
+    :chosen_overlap(span) => by_totals(older, successor, span.periods())
+  }
+
+  if not link.factor.is_positive() { fail Refusal.no_positive_factor }
+  link
+}
+
+spec fn totals_agree(older: Side, successor: Side, periods: [Period]) -> Bool {
+  number.has_same_sign(older.total(periods), successor.total(periods))
+}
+
+fn is_shared(older: Side, successor: Side, period: Period) -> Bool {
+  claim result
+    == (older.values.get(period) is not none and successor.values.get(period) is not none)
+
+  older.values.has(period) and successor.values.has(period)
+}
+
+fn shared_periods(older: Side, successor: Side) -> List<Period> {
+  older.values.keys().filter(period => successor.values.has(period)).sorted_by(each => each.index)
+}
+
+// The ratio of the totals, unlike a mean of the periods' ratios, copes with a month of no arrivals.
+fn by_totals(older: Side, successor: Side, periods: [Period]) -> Link {
+  if periods.is_empty() { fail Refusal.no_overlap }
+  if periods.first_where(period => not is_shared(older, successor, period)) is some(gap) {
+    fail Refusal.gap_in_overlap(gap)
+  }
+
+  (old_total, successor_total) = (older.total(periods), successor.total(periods))
+  factor = successor_total.over(old_total) else fail Refusal.no_positive_factor
+  Link { factor, overlap: Overlap { periods, old_total, successor_total } }
+}
+
+fn Side.total(self, periods: [Period]) -> Number {
+  var total = Number(0)
+  for period in periods { total = total.plus(@values[period]) }
+  total
+}
