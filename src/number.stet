@@ -55,6 +55,16 @@ pub fn Number.times(self, other: Number) -> Number {
   reduced(@top.mul(other.top), @bottom.mul(other.bottom))
 }
 
+// A product doesn't depend on which fraction its first number is written as.
+pub proof fn product_of_ratio(a: Number, b: Number, product: Number, top: Int, bottom: Int) {
+  require a.is_ratio(top, bottom)
+  require product.is_ratio(a.top.value() * b.top.value(), a.bottom.value() * b.bottom.value())
+  claim product.is_ratio(top * b.top.value(), bottom * b.bottom.value())
+
+  prove a.bottom.value() * (product.top.value() * bottom * b.bottom.value())
+    == a.bottom.value() * (top * b.top.value() * product.bottom.value())
+}
+
 pub spec fn has_same_sign(a: Number, b: Number) -> Bool {
   (a.top.value() > 0 and b.top.value() > 0) or (a.top.value() < 0 and b.top.value() < 0)
 }

@@ -1,0 +1,87 @@
+// A value together with the observation that it came from, and the joining of two series of them.
+import json { Json }
+import ./code { Code }
+import ./number { Number }
+import ./period { Period }
+
+// `splice` is the code of the joined series that it made.
+pub data Conversion { splice: Code, factor: Number }
+pub Conversion is Json
+
+pub type Reading {
+  pub readonly value: Number,
+  pub readonly source: Code,
+  pub readonly observed: Number,
+  pub readonly conversions: List<Conversion>,
+}
+  // The source and the conversions give exactly the value, after any number of splices.
+  claim @value.is_ratio(
+    @observed.top.value() * product_of_tops(@conversions),
+    @observed.bottom.value() * product_of_bottoms(@conversions),
+  )
+
+pub Reading is Equal
+
+spec fn product_of_tops(conversions: [Conversion]) -> Int {
+  last = conversions.last() else return 1
+  product_of_tops(conversions[..conversions.size - 1]) * last.factor.top.value()
+}
+
+spec fn product_of_bottoms(conversions: [Conversion]) -> Int {
+  claim result > 0
+
+  last = conversions.last() else return 1
+  product_of_bottoms(conversions[..conversions.size - 1]) * last.factor.bottom.value()
+}
+
+pub fn Reading.new(source: Code, observed: Number) -> Reading {
+  Reading { value: observed, source, observed, conversions: [] }
+}
+
+fn Reading.converted(self, conversion: Conversion) -> Reading {
+  claim result.source == @source and result.observed == @observed
+  claim result.conversions == @conversions + [conversion]
+
+  (value, conversions) = (@value.times(conversion.factor), @conversions + [conversion])
+  spec (top, bottom) = (conversion.factor.top.value(), conversion.factor.bottom.value())
+  prove conversions[..conversions.size - 1] == @conversions
+  prove product_of_tops(conversions) == product_of_tops(@conversions) * top
+  prove product_of_bottoms(conversions) == product_of_bottoms(@conversions) * bottom
+  proof number.product_of_ratio(
+    @value,
+    conversion.factor,
+    value,
+    @observed.top.value() * product_of_tops(@conversions),
+    @observed.bottom.value() * product_of_bottoms(@conversions),
+  )
+
+  Reading { value, source: @source, observed: @observed, conversions }
+}
+
+pub type Readings = Map<Period, Reading>
+
+pub fn join(older: Readings, successor: Readings, conversion: Conversion) -> Readings {
+  // No period is lost, and none is made up.
+  claim every period: Period {
+    result.has(period) == (older.has(period) or successor.has(period))
+  }
+
+  // The successor wins, and its figures stay as they are.
+  claim every period, reading in successor { result.get(period) == reading }
+
+  // The older series fills in the rest, on the successor's scale.
+  claim every period, reading in older {
+    successor.has(period)
+      or (result.get(period) is some(filled)
+        and filled.source == reading.source
+        and filled.observed == reading.observed
+        and filled.conversions == reading.conversions + [conversion])
+  }
+
+  var joined = copy successor
+  for period, reading in older {
+    if not successor.has(period) { joined[period] = reading.converted(conversion) }
+  }
+
+  joined
+}
