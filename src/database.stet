@@ -9,7 +9,7 @@ pub type Migrations {}
 // At startup the server runs any of these steps that it hasn't run before. To change a table, add a
 // step at the end, and never edit one that has run.
 pub Migrations is db.Schema {
-  plain = tables.plain(["series", "observation"])
+  plain = tables.plain(["series", "observation", "series_input", "splice"])
 
   steps = [
     db.app_id("11ad436a2b9311fa"),
@@ -48,5 +48,27 @@ pub Migrations is db.Schema {
     ),
     db_rules.on_update("observation_never_changes", "observation", "false"),
     db_rules.on_delete("observation_is_kept", "observation", "false"),
+    db.step(
+      "create_splice",
+      """
+        alter table series add joined_into text collate "C" references series;
+        create table series_input (
+          series text collate "C" not null references series,
+          input text collate "C" not null references series,
+          primary key (series, input));
+        create index series_input_by_input on series_input (input);
+        create table splice (
+          joined text collate "C" primary key references series,
+          older text collate "C" not null references series,
+          successor text collate "C" not null references series,
+          factor text not null,
+          overlap text,
+          made_by text not null,
+          made_at timestamptz not null default now())
+        """,
+    ),
+    db_rules.on_update("series_is_spliced_once", "series", "old.joined_into is null"),
+    db_rules.on_update("splice_never_changes", "splice", "false"),
+    db_rules.on_delete("splice_is_kept", "splice", "false"),
   ]
 }

@@ -15,11 +15,15 @@ import ./database
 import ./errors
 import ./observations
 import ./series
+import ./splices
+import ./values
 
 fn add_routes(edit router: http.Router<Text>) {
   accounts.add_routes(edit router)
   series.add_routes(edit router)
   observations.add_routes(edit router)
+  values.add_routes(edit router)
+  splices.add_routes(edit router)
   router.health("/healthz", () => true)
 }
 

@@ -57,6 +57,30 @@ pub fn add_series(client: TestClient, code: Str, figures: Str, frequency: Str = 
   expect observe(client, code, figures).status() == 200
 }
 
+// `more` is any other members of the request, as JSON.
+pub fn splice(client: TestClient, older: Str, successor: Str, code: Str, more: Str = "") -> Reply {
+  client.post("/splices", splice_body(older, successor, code, more))
+}
+
+pub fn splice_body(older: Str, successor: Str, code: Str, more: Str = "") -> Text {
+  body = json.object().put("old", older).put("successor", successor).put("code", code)
+  whole = body.put("title", "Joined").finish()
+  if more.is_empty() { whole } else { "{whole.trim_suffix("}")},{more}}" }
+}
+
+// A series' values, written as `observe` takes them.
+pub fn values_of(client: TestClient, code: Str, query: Str = "") -> Text {
+  figures_at(client.get("/series/{code}/values?{query}"), "values")
+}
+
+pub fn figures_at(reply: Reply, path: Str) -> Text {
+  List
+    .filled_by(reply.int_at("{path}.size"), at => {
+      "{reply.text_at("{path}.{at}.period")}={reply.text_at("{path}.{at}.value")}"
+    })
+    .join(" ")
+}
+
 // Sends a statement that no route would, and returns the rule by which the database refused it.
 pub fn rule_broken_by(statement: sql.Statement) -> Text? {
   with db.Pool = db.new_pool(), db.Db = test_db.of_scene() {

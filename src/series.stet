@@ -14,11 +14,19 @@ import ./period { Frequency }
 pub type Title = Text where 1 <= it.char_count() <= 200
 
 // An original series holds observations. The values of the other kinds are worked out from those.
-pub type Kind = original | joined | formula
+pub type Kind = original | joined
 pub Kind is Json
 pub Kind is Row
 
-pub data Series { code: Code, title: Title, unit: Title, frequency: Frequency, kind: Kind }
+pub data Series {
+  code: Code,
+  title: Title,
+  unit: Title,
+  frequency: Frequency,
+  kind: Kind,
+  joined_into: Code? = none,  // the joined series that has taken its place
+}
+
 pub Series is Json
 pub Series is Row
 
@@ -27,6 +35,7 @@ pub Series is row_ids.Searchable {
   skip code
   skip title
   skip unit
+  skip joined_into
 }
 
 pub fn Series.check_frequency(self, wanted: Frequency) {
@@ -51,6 +60,19 @@ fn add_original(_: Economist, edit tx: Tx, new: NewSeries) -> Created<Series> {
 
 pub fn find(edit tx: Tx, code: Code) -> Series? {
   tx.one<Series>("select * from series where code = {code}")
+}
+
+// Finds a series that something new is to read, which can't be one that has been spliced.
+pub fn current(edit tx: Tx, code: Code) -> Series {
+  found = find(edit tx, code)
+    else fail errors.explained(422, "unknown_series", `there's no series {series}`, [
+      ("series", code),
+    ])
+  joined = found.joined_into else return found
+  fail errors.explained(409, "already_spliced", `{series} has been spliced into {joined}`, [
+    ("series", code),
+    ("joined", joined),
+  ])
 }
 
 pub fn insert(edit tx: Tx, new: Series) {

@@ -1,0 +1,59 @@
+// What each series is made of, and which series it depends on.
+import graph
+import sql { Row }
+import server/db { Tx }
+import ./code { Code }
+import ./number { Number }
+import ./series { Kind }
+
+pub type Definition = original | joined(older: Code, successor: Code, factor: Number)
+
+pub data Defined { code: Code, definition: Definition }
+
+pub fn Definition.inputs(self) -> List<Code> {
+  match self {
+    :original => []
+    :joined(older, successor, _) => [older, successor]
+  }
+}
+
+pub fn save_inputs(edit tx: Tx, code: Code, definition: Definition) {
+  tx.execute("delete from series_input where series = {code}")
+  tx.execute("""
+    insert into series_input (series, input)
+    select {code}, unnest({definition.inputs()}::text[])
+    """)
+}
+
+data Stored is Row { code: Code, kind: Kind, older: Code?, successor: Code?, factor: Number? }
+
+fn Stored.definition(self) -> Definition? {
+  match @kind {
+    :original => Definition.original
+    :joined => Definition.joined(try @older, try @successor, try @factor)
+  }
+}
+
+// These series and all that they depend on. Each comes after those that it reads.
+pub fn with_inputs(edit tx: Tx, codes: [Code]) -> List<Defined> {
+  rows = tx.all<Stored>("""
+    with recursive needed (code) as (
+      select code from series where code = any({codes})
+      union
+      select link.input from series_input link join needed on link.series = needed.code)
+    select series.code, kind, older, successor, factor
+    from needed
+      join series on series.code = needed.code
+      left join splice on splice.joined = series.code
+    order by series.code
+    """)
+
+  found = Map.of(rows, row => (row.code, row.definition() else panic("it was saved whole")))
+  var edges = List<(Code, Code)>()
+  for code, definition in found {
+    for input in definition.inputs() { edges.push((code, input)) }
+  }
+
+  :sorted(order) = graph.dependency_order(found.keys(), edges) else panic("no cycle is ever saved")
+  order.map(code => Defined { code, definition: found[code] })
+}

@@ -1,0 +1,135 @@
+// Joins an old series to its successor, as a new series. The two keep their own observations.
+import error
+import json { Json }
+import sql { Row }
+import server/db { Tx }
+import server/http { Created }
+import server/row_ids
+import server/verbs { Verbs }
+import ./access { Economist, Reader }
+import ./code { Code }
+import ./definitions
+import ./errors
+import ./link { Link, Method, Overlap, Side }
+import ./number { Number }
+import ./period { Span }
+import ./series { Series, Title }
+import ./values
+
+pub fn add_routes(edit router: http.Router<Text>) {
+  router.change("POST /splices", add_splice)
+  router.query("GET /splices/:code", show_splice)
+}
+
+data NewSplice {
+  code: Code,
+  title: Title,
+  older: Code,
+  successor: Code,
+  overlap: Span? = none,
+  factor: Number? = none,
+}
+
+NewSplice is Json { older as "old" }
+
+fn NewSplice.method(self) -> Method {
+  match (@overlap, @factor) {
+    (none, none) => :whole_overlap
+    (some(span), none) => :chosen_overlap(span)
+    (none, some(factor)) => :stated(factor)
+    (some(_), some(_)) => fail error.bad_request("give an overlap or a factor, but not both")
+  }
+}
+
+// `overlap` is none if the factor was stated.
+data Splice {
+  code: Code,
+  older: Code,
+  successor: Code,
+  factor: Number,
+  overlap: Overlap?,
+  made_by: Text,
+  made_at: Moment,
+}
+
+Splice is Json {
+  older as "old"
+  writes_null = true
+}
+
+// Nothing in a splice is ever deleted, so a repeated request can always be shown the first reply.
+data Outcome is Json { splice: Splice }
+Outcome is row_ids.Searchable { skip splice }
+
+fn add_splice(economist: Economist, edit tx: Tx, new: NewSplice) -> Created<Outcome> {
+  method = new.method()
+  if new.older == new.successor { fail error.bad_request("a series can't succeed itself") }
+  (older, successor) = (series.current(edit tx, new.older), series.current(edit tx, new.successor))
+
+  Link { factor, overlap } = link.between(
+    side(edit tx, older, method),
+    side(edit tx, successor, method),
+    method,
+  ) catch link.Refusal(why) {
+    fail refused(why)
+  }
+
+  series.insert(edit tx, Series { ..successor, code: new.code, title: new.title, kind: :joined })
+  definitions.save_inputs(edit tx, new.code, :joined(new.older, new.successor, factor))
+  tx.execute("""
+    insert into splice (joined, older, successor, factor, overlap, made_by)
+    values ({new.code}, {new.older}, {new.successor}, {factor},
+      {overlap.map(used => json.AsText(used))}, {economist.caller.id})
+    """)
+  tx.execute(
+    "update series set joined_into = {new.code} where code in ({new.older}, {new.successor})"
+  )
+
+  Created(Outcome { splice: find(edit tx, new.code) else panic("it was just saved") })
+}
+
+// Loads only the values that the method looks at.
+fn side(edit tx: Tx, input: Series, method: Method) -> Side {
+  frequency = input.frequency
+  span = match method {
+    :whole_overlap => frequency.all_time()
+    :chosen_overlap(chosen) if chosen.frequency() == frequency => chosen
+    :chosen_overlap(_) | :stated(_) => return Side { frequency, values: Map() }
+  }
+
+  Side { frequency, values: values.load(edit tx, [input.code], span).amounts(input.code) }
+}
+
+fn refused(why: link.Refusal) -> error.Error {
+  match why {
+    :frequencies_differ =>
+      error.new(422, "the two series have different frequencies", code: "frequencies_differ")
+    :no_overlap =>
+      error.new(422, "the two series have no period in common", code: "overlap_missing")
+    :gap_in_overlap(period) => errors.explained(
+      422,
+      "overlap_missing",
+      `the two series don't both have a value for {period}`,
+      [("period", "{period}")],
+    )
+    :no_positive_factor =>
+      error.new(422, "the factor would be zero, negative or undefined", code: "no_positive_factor")
+  }
+}
+
+fn show_splice(_: Reader, edit tx: Tx, code: Code) -> Splice { error.found(find(edit tx, code)) }
+
+data Stored is Row {
+  older: Code,
+  successor: Code,
+  factor: Number,
+  overlap: json.AsText<Overlap>?,
+  made_by: Text,
+  made_at: Moment,
+}
+
+fn find(edit tx: Tx, code: Code) -> Splice? {
+  Stored { older, successor, factor, overlap, made_by, made_at } =
+    try tx.one<Stored>("select * from splice where joined = {code}")
+  Splice { code, older, successor, factor, overlap: overlap?.value, made_by, made_at }
+}

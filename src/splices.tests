@@ -1,0 +1,95 @@
+import keys
+import tasks
+import server/scenarios
+import ./scenes { add_series, observe, refusal, splice, test_keys, values_of, with_economist }
+
+with scenarios, Keys, keys.KeyChecks = test_keys()
+
+test "a joined series is on the successor's scale, and shows what's behind each value" {
+  with_economist(ann => {
+    add_series(ann, "old", "2018=100 2019=140 2020=160")
+    add_series(ann, "new", "2019=98 2020=102 2021=110")
+    expect splice(ann, "old", "new", "cpi").text_at("splice.factor") == "2/3"
+    expect values_of(ann, "cpi") == "2018=66.666667 2019=98 2020=102 2021=110"
+    expect values_of(ann, "old") == "2018=100 2019=140 2020=160"
+
+    shown = ann.get("/series/cpi/values?to=2019")
+    expect shown.text_at("series.unit") == "unit of new" and shown.int_at("values.size") == 2
+    expect shown.text_at("values.0.exact") == "200/3"
+    expect shown.json_at("values.0.origin")
+      == `{"type":"observation","series":"old","value":"100","conversions":[{"splice":"cpi","factor":"2/3"}]}`
+    expect shown.json_at("values.1.origin")
+      == `{"type":"observation","series":"new","value":"98","conversions":[]}`
+    expect ann.get("/splices/cpi").json_at("overlap")
+      == `{"periods":["2019","2020"],"old_total":"300","successor_total":"200"}`
+  })
+}
+
+test "later observations show through, and the factor stays as it was" {
+  with_economist(ann => {
+    add_series(ann, "old", "2018=80 2019=90 2020=200")
+    add_series(ann, "new", "2020=100")
+    _ = splice(ann, "old", "new", "cpi")
+    _ = observe(ann, "new", "2019=47 2021=105")
+    expect values_of(ann, "cpi") == "2018=40 2019=47 2020=100 2021=105"
+    expect refusal(observe(ann, "cpi", "2022=1")) == "409 not_original"
+  })
+}
+
+test "a joined series can be extended at either end" {
+  with_economist(ann => {
+    add_series(ann, "a", "2017=1 2018=2")
+    add_series(ann, "b", "2018=10 2019=20")
+    add_series(ann, "c", "2019=2 2020=3")
+    add_series(ann, "d", "2022=9000")
+    _ = splice(ann, "b", "c", "bc")
+    _ = splice(ann, "a", "bc", "abc", `"overlap":{"from":"2018","to":"2018"}`)
+    expect splice(ann, "abc", "d", "abcd", `"factor":1000`).json_at("splice.overlap") == "null"
+    expect values_of(ann, "abcd") == "2017=500 2018=1000 2019=2000 2020=3000 2022=9000"
+    expect ann.get("/series/abcd/values").json_at("values.0.origin.conversions")
+      == `[{"splice":"abc","factor":"0.5"},{"splice":"abcd","factor":"1000"}]`
+  })
+}
+
+test "a refused splice changes nothing" {
+  with_economist(ann => {
+    add_series(ann, "old", "2019=90 2020=125")
+    add_series(ann, "new", "2020=100 2021=103")
+    add_series(ann, "late", "2021=100")
+    add_series(ann, "monthly", "2020-01=100", "monthly")
+
+    expect refusal(splice(ann, "old", "monthly", "cpi")) == "422 frequencies_differ"
+    expect refusal(splice(ann, "old", "monthly", "cpi", `"factor":2`)) == "422 frequencies_differ"
+    expect refusal(splice(ann, "old", "late", "cpi")) == "422 overlap_missing"
+    for overlap in [`{"from":"2020","to":"2021"}`, `{"from":"2020-01","to":"2020-01"}`] {
+      expect refusal(splice(ann, "old", "new", "cpi", "\"overlap\":{overlap}"))
+        == "422 overlap_missing"
+    }
+
+    expect refusal(splice(ann, "old", "new", "cpi", `"factor":0`)) == "422 no_positive_factor"
+    expect refusal(splice(ann, "old", "nothing", "cpi")) == "422 unknown_series"
+    expect refusal(splice(ann, "old", "new", "late")) == "409 code_taken"
+    expect splice(ann, "old", "old", "cpi").status() == 400
+    both = `"factor":2,"overlap":{"from":"2020","to":"2020"}`
+    expect splice(ann, "old", "new", "cpi", both).status() == 400
+
+    expect splice(ann, "old", "new", "cpi").status() == 201
+  })
+}
+
+test "a series is spliced only once, even by two requests at the same time" {
+  with_economist(ann => {
+    for code in ["old", "new0", "new1"] { add_series(ann, code, "2020=100") }
+    statuses = tasks.map_index(2, i => splice(ann, "old", "new{i}", "cpi{i}").status())
+    expect statuses.sorted() == [201, 409]
+  })
+}
+
+test "a range of values has to fit the series" {
+  with_economist(ann => {
+    add_series(ann, "cpi", "2019=1 2020=2 2021=3")
+    expect values_of(ann, "cpi", "from=2020&to=2020") == "2020=2"
+    expect ann.get("/series/cpi/values?from=2021&to=2020").status() == 400
+    expect refusal(ann.get("/series/cpi/values?from=2020-01")) == "422 frequencies_differ"
+  })
+}

@@ -1,0 +1,48 @@
+// Reading a series' values, with the source and the conversion behind each.
+import error
+import json { Json }
+import server/db { Tx }
+import server/http
+import server/verbs { Verbs }
+import ./access { Reader }
+import ./code { Code }
+import ./definitions
+import ./observations
+import ./period { Period, Span }
+import ./series { Series }
+import ./workbook { Value, Workbook }
+
+pub fn add_routes(edit router: http.Router<Text>) {
+  router.query("GET /series/:code/values", show_values)
+}
+
+data Range is http.Query { from: Period? = none, to: Period? = none }
+data Values is Json { series: Series, values: List<Value> }
+
+fn Range.span_in(self, shown: Series) -> Span {
+  all_time = shown.frequency.all_time()
+  (from, to) = (@from else all_time.from, @to else all_time.to)
+  shown.check_frequency(from.frequency)
+  shown.check_frequency(to.frequency)
+  if from.index > to.index { fail error.bad_request("from is later than to") }
+  Span { from, to }
+}
+
+fn show_values(_: Reader, edit tx: Tx, code: Code, range: Range) -> Values {
+  shown = error.found(series.find(edit tx, code))
+  span = range.span_in(shown)
+  Values { series: shown, values: load(edit tx, [code], span).values(code, span) }
+}
+
+// Works out these series over a span that has their frequency.
+pub fn load(edit tx: Tx, codes: [Code], span: Span) -> Workbook {
+  var book = Workbook()
+  for each in definitions.with_inputs(edit tx, codes) {
+    match each.definition {
+      :original => book.add_original(each.code, observations.of_series(edit tx, each.code, span))
+      :joined(older, successor, factor) => book.add_joined(each.code, older, successor, factor)
+    }
+  }
+
+  book
+}
