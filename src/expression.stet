@@ -1,0 +1,183 @@
+// The language of formulas, as in `(cpi / lag(cpi, 12) - 1) * 100 > 3`.
+import scan { Scanner }
+import ./code { Code, code_characters }
+import ./number { Number }
+
+// How many periods back a formula looks.
+pub type Lag = Int where 0 <= it <= 1200
+
+pub data Reference { series: Code, lag: Lag }
+
+pub type Expression =
+  | constant(Number)
+  | reference(Reference)
+  | negated(Expression)
+  | binary(Operator, Expression, Expression)
+
+// A higher rank binds more tightly.
+const comparison_rank = 1
+const sum_rank = 2
+const product_rank = 3
+const operand_rank = 4
+
+pub table Operator | symbol: Str | rank: Int {
+  at_least         | ">="        | comparison_rank
+  at_most          | "<="        | comparison_rank
+  above            | ">"         | comparison_rank
+  below            | "<"         | comparison_rank
+  plus             | "+"         | sum_rank
+  minus            | "-"         | sum_rank
+  times            | "*"         | product_rank
+  over             | "/"         | product_rank
+  lesser           | "min"       | operand_rank
+  greater          | "max"       | operand_rank
+}
+
+// A comparison gives 1 or 0. Returns none for a division by zero.
+pub fn Operator.apply(self, left: Number, right: Number) -> Number? {
+  match self {
+    :at_least => truth(left.compare(right) >= 0)
+    :at_most => truth(left.compare(right) <= 0)
+    :above => truth(left.compare(right) > 0)
+    :below => truth(left.compare(right) < 0)
+    :plus => left.plus(right)
+    :minus => left.minus(right)
+    :times => left.times(right)
+    :over => left.over(right)
+    :lesser => if left.compare(right) <= 0 { left } else { right }
+    :greater => if left.compare(right) >= 0 { left } else { right }
+  }
+}
+
+fn truth(holds: Bool) -> Number {
+  Number(if holds { 1 } else { 0 })
+}
+
+// Each is listed once, in the order that they're written.
+pub fn Expression.references(self) -> List<Reference> {
+  var found = Set<Reference>()
+  @add_references(edit found)
+  found.keys()
+}
+
+fn Expression.add_references(self, edit found: Set<Reference>) {
+  match self {
+    :constant(_) => {}
+    :reference(reference) => _ = found.add(reference)
+    :negated(inner) => inner.add_references(edit found)
+    :binary(_, left, right) => {
+      left.add_references(edit found)
+      right.add_references(edit found)
+    }
+  }
+}
+
+// ## Printing
+
+pub Expression is Shown, FromText {
+  fn text(self) -> Text {
+    match self {
+      :constant(value) => "{value}"
+      :reference(Reference { series, lag }) => if lag == 0 {
+        series
+      } else {
+        "lag({series}, {lag})"
+      }
+      :negated(inner) => "-{inner.text_at(operand_rank)}"
+      :binary(operator, left, right) if operator.rank == operand_rank =>
+        "{operator.symbol}({left}, {right})"
+      :binary(operator, left, right) => {
+        // Comparisons don't chain, and the others group from the left.
+        left_rank = max(operator.rank, sum_rank)
+        "{left.text_at(left_rank)} {operator.symbol} {right.text_at(operator.rank + 1)}"
+      }
+    }
+  }
+
+  fn read(text: Str) -> Expression? {
+    parse(text) catch _ { none }
+  }
+}
+
+fn Expression.text_at(self, least_rank: Int) -> Text {
+  if self is :binary(operator, _, _) and operator.rank < least_rank { "({self})" } else { "{self}" }
+}
+
+// ## Parsing
+
+const number_characters = ascii_set("0123456789.")
+
+pub fn parse(text: Str) -> Expression {
+  var input = scan.new(text)
+  whole = parse_rank(edit input, comparison_rank) catch TooDeep(_) {
+    fail input.error("it's nested too deeply")
+  }
+
+  input.expect_end()
+  whole
+}
+
+// Reads operands that are joined by operators of this rank or higher.
+fn parse_rank(edit input: Scanner, rank: Int) -> Expression {
+  max_depth 200
+
+  if rank == operand_rank {
+    if input.eat_token("-") { return :negated(parse_rank(edit input, operand_rank)) }
+    return parse_operand(edit input)
+  }
+
+  var left = parse_rank(edit input, rank + 1)
+  while eat_operator(edit input, rank) is some(operator) {
+    left = :binary(operator, left, parse_rank(edit input, rank + 1))
+    if rank == comparison_rank { break }
+  }
+
+  left
+}
+
+fn eat_operator(edit input: Scanner, rank: Int) -> Operator? {
+  for operator in Operator.all {
+    if operator.rank == rank and input.eat_token(operator.symbol) { return operator }
+  }
+
+  none
+}
+
+fn parse_operand(edit input: Scanner) -> Expression {
+  if input.eat_token("(") { return parse_up_to(edit input, ")") }
+
+  digits = input.eat_word(number_characters)
+  if not digits.is_empty() {
+    return :constant(Number.read(digits) else fail input.error("expected a decimal number"))
+  }
+
+  name = parse_code(edit input)
+  if not input.eat_token("(") { return :reference(Reference { series: name, lag: 0 }) }
+  if name == "lag" { return :reference(parse_lag(edit input)) }
+
+  function = Operator.all.first_where(operator => operator.symbol == name)
+    else fail input.error("the only functions are lag, min and max")
+  left = parse_up_to(edit input, ",")
+  :binary(function, left, parse_up_to(edit input, ")"))
+}
+
+fn parse_up_to(edit input: Scanner, end: Str) -> Expression {
+  inner = parse_rank(edit input, comparison_rank)
+  input.expect_token(end)
+  inner
+}
+
+fn parse_code(edit input: Scanner) -> Code {
+  Code.of(input.eat_word(code_characters)) else fail input.error("expected a series or a number")
+}
+
+fn parse_lag(edit input: Scanner) -> Reference {
+  series = parse_code(edit input)
+  input.expect_token(",")
+  lag = read_lag(input.eat_word(number_characters))
+    else fail input.error("expected a number of periods from 0 to 1200")
+  input.expect_token(")")
+  Reference { series, lag }
+}
+
+fn read_lag(digits: Str) -> Lag? { Lag.of(try digits.to_int()) }
