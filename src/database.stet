@@ -70,5 +70,12 @@ pub Migrations is db.Schema {
     db_rules.on_update("series_is_spliced_once", "series", "old.joined_into is null"),
     db_rules.on_update("splice_never_changes", "splice", "false"),
     db_rules.on_delete("splice_is_kept", "splice", "false"),
+    db.step(
+      "add_formulas",
+      """
+        alter table series add expression text;
+        alter table series add check ((kind = 'formula') = (expression is not null))
+        """,
+    ),
   ]
 }

@@ -3,34 +3,50 @@ import graph
 import sql { Row }
 import server/db { Tx }
 import ./code { Code }
+import ./expression { Expression, Reference }
 import ./number { Number }
 import ./series { Kind }
 
-pub type Definition = original | joined(older: Code, successor: Code, factor: Number)
+pub type Definition =
+  | original
+  | joined(older: Code, successor: Code, factor: Number)
+  | formula(Expression)
 
 pub data Defined { code: Code, definition: Definition }
 
-pub fn Definition.inputs(self) -> List<Code> {
+pub fn Definition.references(self) -> List<Reference> {
   match self {
     :original => []
-    :joined(older, successor, _) => [older, successor]
+    :joined(older, successor, _) =>
+      [older, successor].map(code => Reference { series: code, lag: 0 })
+    :formula(formula) => formula.references()
   }
 }
+
+fn Definition.inputs(self) -> List<Code> { @references().map(reference => reference.series) }
 
 pub fn save_inputs(edit tx: Tx, code: Code, definition: Definition) {
   tx.execute("delete from series_input where series = {code}")
   tx.execute("""
     insert into series_input (series, input)
-    select {code}, unnest({definition.inputs()}::text[])
+    select distinct {code}, unnest({definition.inputs()}::text[])
     """)
 }
 
-data Stored is Row { code: Code, kind: Kind, older: Code?, successor: Code?, factor: Number? }
+data Stored is Row {
+  code: Code,
+  kind: Kind,
+  older: Code?,
+  successor: Code?,
+  factor: Number?,
+  expression: Expression?,
+}
 
 fn Stored.definition(self) -> Definition? {
   match @kind {
     :original => Definition.original
     :joined => Definition.joined(try @older, try @successor, try @factor)
+    :formula => Definition.formula(try @expression)
   }
 }
 
@@ -41,7 +57,7 @@ pub fn with_inputs(edit tx: Tx, codes: [Code]) -> List<Defined> {
       select code from series where code = any({codes})
       union
       select link.input from series_input link join needed on link.series = needed.code)
-    select series.code, kind, older, successor, factor
+    select series.code, kind, older, successor, factor, expression
     from needed
       join series on series.code = needed.code
       left join splice on splice.joined = series.code

@@ -53,11 +53,26 @@ fn truth(holds: Bool) -> Number {
   Number(if holds { 1 } else { 0 })
 }
 
+// Returns none if an input has no value, or for a division by zero.
+pub fn Expression.evaluate(self, look_up: fn(Reference) -> Number?) -> Number? {
+  match self {
+    :constant(value) => value
+    :reference(reference) => look_up(reference)
+    :negated(inner) => (try inner.evaluate(look_up)).negated()
+    :binary(operator, left, right) =>
+      operator.apply(try left.evaluate(look_up), try right.evaluate(look_up))
+  }
+}
+
 // Each is listed once, in the order that they're written.
 pub fn Expression.references(self) -> List<Reference> {
   var found = Set<Reference>()
   @add_references(edit found)
   found.keys()
+}
+
+pub fn Expression.inputs(self) -> List<Code> {
+  Set.of(@references().map(reference => reference.series)).keys()
 }
 
 fn Expression.add_references(self, edit found: Set<Reference>) {

@@ -13,6 +13,7 @@ import ./access { Role }
 import ./accounts
 import ./database
 import ./errors
+import ./formulas
 import ./observations
 import ./series
 import ./splices
@@ -24,6 +25,7 @@ fn add_routes(edit router: http.Router<Text>) {
   observations.add_routes(edit router)
   values.add_routes(edit router)
   splices.add_routes(edit router)
+  formulas.add_routes(edit router)
   router.health("/healthz", () => true)
 }
 

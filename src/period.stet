@@ -78,6 +78,11 @@ pub fn Span.has(self, period: Period) -> Bool {
   period.frequency == @frequency() and @from.index <= period.index <= @to.index
 }
 
+// Starts this many periods earlier, or at the first period of all.
+pub fn Span.reaching_back(self, periods: Int) -> Span {
+  Span { from: @from.plus(-periods) else @frequency().all_time().from, to: @to }
+}
+
 pub fn Span.periods(self) -> List<Period> {
   List.filled_by(@size(), step => Period { frequency: @frequency(), index: @from.index + step })
 }

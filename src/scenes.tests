@@ -68,6 +68,22 @@ pub fn splice_body(older: Str, successor: Str, code: Str, more: Str = "") -> Tex
   if more.is_empty() { whole } else { "{whole.trim_suffix("}")},{more}}" }
 }
 
+fn formula_body(expression: Str) -> json.Writer {
+  json.object().put("title", "A formula").put("unit", "percent").put("expression", expression)
+}
+
+pub fn post_formula(client: TestClient, code: Str, expression: Str) -> Reply {
+  client.post("/formulas", formula_body(expression).put("code", code).finish())
+}
+
+pub fn define(client: TestClient, code: Str, expression: Str) {
+  expect post_formula(client, code, expression).status() == 201
+}
+
+pub fn revise(client: TestClient, code: Str, expression: Str) -> Reply {
+  client.put("/formulas/{code}", formula_body(expression).finish())
+}
+
 // A series' values, written as `observe` takes them.
 pub fn values_of(client: TestClient, code: Str, query: Str = "") -> Text {
   figures_at(client.get("/series/{code}/values?{query}"), "values")

@@ -9,12 +9,13 @@ import server/verbs { Verbs }
 import ./access { Economist }
 import ./code { Code }
 import ./errors
+import ./expression { Expression }
 import ./period { Frequency }
 
 pub type Title = Text where 1 <= it.char_count() <= 200
 
 // An original series holds observations. The values of the other kinds are worked out from those.
-pub type Kind = original | joined
+pub type Kind = original | joined | formula
 pub Kind is Json
 pub Kind is Row
 
@@ -24,7 +25,8 @@ pub data Series {
   unit: Title,
   frequency: Frequency,
   kind: Kind,
-  joined_into: Code? = none,  // the joined series that has taken its place
+  expression: Expression? = none,  // a formula's
+  joined_into: Code? = none,       // the joined series that has taken its place
 }
 
 pub Series is Json
@@ -35,6 +37,7 @@ pub Series is row_ids.Searchable {
   skip code
   skip title
   skip unit
+  skip expression
   skip joined_into
 }
 

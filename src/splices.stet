@@ -64,7 +64,7 @@ Outcome is row_ids.Searchable { skip splice }
 fn add_splice(economist: Economist, edit tx: Tx, new: NewSplice) -> Created<Outcome> {
   method = new.method()
   if new.older == new.successor { fail error.bad_request("a series can't succeed itself") }
-  (older, successor) = (series.current(edit tx, new.older), series.current(edit tx, new.successor))
+  (older, successor) = (spliceable(edit tx, new.older), spliceable(edit tx, new.successor))
 
   Link { factor, overlap } = link.between(
     side(edit tx, older, method),
@@ -86,6 +86,15 @@ fn add_splice(economist: Economist, edit tx: Tx, new: NewSplice) -> Created<Outc
   )
 
   Created(Outcome { splice: find(edit tx, new.code) else panic("it was just saved") })
+}
+
+fn spliceable(edit tx: Tx, code: Code) -> Series {
+  found = series.current(edit tx, code)
+  if found.kind == :formula {
+    fail error.new(422, "splice a formula's inputs, and not the formula", code: "formula_in_splice")
+  }
+
+  found
 }
 
 // Loads only the values that the method looks at.

@@ -6,7 +6,8 @@ import server/http
 import server/verbs { Verbs }
 import ./access { Reader }
 import ./code { Code }
-import ./definitions
+import ./definitions { Defined }
+import ./expression { Reference }
 import ./observations
 import ./period { Period, Span }
 import ./series { Series }
@@ -17,7 +18,7 @@ pub fn add_routes(edit router: http.Router<Text>) {
 }
 
 data Range is http.Query { from: Period? = none, to: Period? = none }
-data Values is Json { series: Series, values: List<Value> }
+data Values is Json { series: Series, values: List<Value>, workings: List<Value> }
 
 fn Range.span_in(self, shown: Series) -> Span {
   all_time = shown.frequency.all_time()
@@ -31,18 +32,39 @@ fn Range.span_in(self, shown: Series) -> Span {
 fn show_values(_: Reader, edit tx: Tx, code: Code, range: Range) -> Values {
   shown = error.found(series.find(edit tx, code))
   span = range.span_in(shown)
-  Values { series: shown, values: load(edit tx, [code], span).values(code, span) }
+  book = load(edit tx, [code], span)
+  values = book.values(code, span)
+  Values { series: shown, values, workings: book.workings(values) }
 }
 
 // Works out these series over a span that has their frequency.
 pub fn load(edit tx: Tx, codes: [Code], span: Span) -> Workbook {
+  needed = definitions.with_inputs(edit tx, codes)
+  lags = longest_lags(needed)
+
   var book = Workbook()
-  for each in definitions.with_inputs(edit tx, codes) {
+  for each in needed {
     match each.definition {
-      :original => book.add_original(each.code, observations.of_series(edit tx, each.code, span))
+      :original => {
+        reach = span.reaching_back(lags[each.code])
+        book.add_original(each.code, observations.of_series(edit tx, each.code, reach))
+      }
       :joined(older, successor, factor) => book.add_joined(each.code, older, successor, factor)
+      :formula(formula) => book.add_formula(each.code, formula)
     }
   }
 
   book
+}
+
+// How far back each series is read, through any chain of formulas.
+fn longest_lags(needed: [Defined]) -> Map<Code, Int> {
+  var lags = Map.of(needed, each => (each.code, 0))
+  for each in reverse needed {
+    for Reference { series: input, lag } in each.definition.references() {
+      lags[input] = max(lags[input], lags[each.code] + lag)
+    }
+  }
+
+  lags
 }

@@ -1,6 +1,8 @@
 // Works out the values of series from their definitions, and explains each of them.
+import graph
 import json { Json }
 import ./code { Code }
+import ./expression { Expression, Reference }
 import ./number { Number }
 import ./period { Period, Span }
 import ./reading { Conversion, Reading, Readings }
@@ -11,42 +13,109 @@ const shown_places = 6
 pub data Value { series: Code, period: Period, value: Text, exact: Number, origin: Origin }
 pub Value is Json
 
-pub type Origin = observation(Observed)
+pub type Origin = observation(Observed) | formula(Computed)
 pub Origin is Json { tag = :member("type") }
 
 pub data Observed { series: Code, value: Number, conversions: List<Conversion> }
+pub data Computed { expression: Text, inputs: List<Cell> }
+pub data Cell { series: Code, period: Period }
+
+type Column = read(Readings) | computed(Formula)
+type Formula { text: Text, references: List<Reference>, results: Map<Period, Number> }
 
 // A series has to be added after all of those that it reads.
-pub type Workbook { readings: Map<Code, Readings> = Map() }
+pub type Workbook { columns: Map<Code, Column> = Map() }
 
 pub fn Workbook.new() -> Workbook { Workbook {} }
 
 pub fn Workbook.add_original(edit self, code: Code, observations: Map<Period, Number>) {
   var readings: Readings = Map()
   for period, value in observations { readings[period] = Reading(code, value) }
-  @readings[code] = readings
+  @columns[code] = :read(readings)
 }
 
 pub fn Workbook.add_joined(edit self, code: Code, older: Code, successor: Code, factor: Number) {
   conversion = Conversion { splice: code, factor }
-  joined = reading.join(@readings[older], @readings[successor], conversion)
-  @readings[code] = joined
+  (:read(first), :read(second)) =
+    (@columns[older], @columns[successor]) else panic("a formula is never spliced")
+  joined = reading.join(first, second, conversion)
+  @columns[code] = :read(joined)
+}
+
+pub fn Workbook.add_formula(edit self, code: Code, formula: Expression) {
+  references = formula.references()
+  first = references.first() else panic("a formula reads a series")
+
+  // It can only have a value where its first input does.
+  var results = Map<Period, Number>()
+  for earlier in @columns[first.series].periods() {
+    period = earlier.plus(first.lag) else continue
+    results[period] = formula.evaluate(input => @amount(try cell_of(input, period))) else continue
+  }
+
+  @columns[code] = :computed(Formula { text: "{formula}", references, results })
+}
+
+fn Column.periods(self) -> List<Period> {
+  match self {
+    :read(readings) => readings.keys()
+    :computed(formula) => formula.results.keys()
+  }
+}
+
+fn cell_of(reference: Reference, period: Period) -> Cell? {
+  Cell { series: reference.series, period: try period.plus(-reference.lag) }
+}
+
+fn Workbook.amount(self, cell: Cell) -> Number? {
+  match @columns[cell.series] {
+    :read(readings) => (try readings.get(cell.period)).value
+    :computed(formula) => formula.results.get(cell.period)
+  }
 }
 
 pub fn Workbook.amounts(self, code: Code) -> Map<Period, Number> {
-  Map.of_pairs(@readings[code].map((period, each) => (period, each.value)))
+  Map.of(@columns[code].periods(), period => {
+    (period, @amount(Cell { series: code, period }) else panic("the period has a value"))
+  })
 }
 
-pub fn Workbook.value(self, code: Code, period: Period) -> Value? {
-  found = try @readings[code].get(period)
-  observed = Observed {
-    series: found.source,
-    value: found.observed,
-    conversions: found.conversions,
+// The cells that a cell's value was worked out from.
+fn Workbook.inputs(self, cell: Cell) -> List<Cell> {
+  :computed(formula) = @columns[cell.series] else return []
+  formula.references.map(input => cell_of(input, cell.period) else panic("it was read"))
+}
+
+fn Workbook.value(self, cell: Cell) -> Value? {
+  claim if result is some(value) { value.period == cell.period }
+
+  exact = try @amount(cell)
+  origin: Origin = match @columns[cell.series] {
+    :read(readings) => {
+      found = readings[cell.period]
+      :observation(Observed {
+        series: found.source,
+        value: found.observed,
+        conversions: found.conversions,
+      })
+    }
+    :computed(formula) => :formula(Computed { expression: formula.text, inputs: @inputs(cell) })
   }
 
-  value = found.value.rounded(shown_places)
-  Value { series: code, period, value, exact: found.value, origin: :observation(observed) }
+  Value {
+    series: cell.series,
+    period: cell.period,
+    value: exact.rounded(shown_places),
+    exact,
+    origin,
+  }
+}
+
+// Every value that went into these, directly or not. It's a list and not a tree, which could repeat
+// a value any number of times.
+pub fn Workbook.workings(self, values: [Value]) -> List<Value> {
+  starts = values.flat_map(value => @inputs(Cell { series: value.series, period: value.period }))
+  graph.reachable(starts, cell => @inputs(cell)).map(cell => @value(cell) else panic("it was read"))
 }
 
 pub fn Workbook.values(self, code: Code, span: Span) -> List<Value> {
@@ -58,9 +127,8 @@ pub fn Workbook.values(self, code: Code, span: Span) -> List<Value> {
     invariant every value in values { value.period.index < index }
     invariant every at in 1..values.size { values[at - 1].period.index < values[at].period.index }
 
-    if @value(code, Period { frequency: span.frequency(), index }) is some(value) {
-      values.push(value)
-    }
+    period = Period { frequency: span.frequency(), index }
+    values.push(@value(Cell { series: code, period }) else continue)
   }
 
   values

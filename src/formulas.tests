@@ -1,0 +1,70 @@
+import keys
+import tasks
+import server/scenarios
+import ./scenes {
+  define, add_series, post_formula, refusal, revise, splice, test_keys, values_of, with_economist,
+}
+
+with scenarios, Keys, keys.KeyChecks = test_keys()
+
+test "a formula has a value wherever its inputs do, unless it divides by zero" {
+  with_economist(ann => {
+    add_series(ann, "visits", "2018=30 2019=40 2020=0 2021=10 2023=20")
+    define(ann, "growth", "(visits / lag(visits, 1) - 1) * 100")
+    define(ann, "earlier", "lag(growth, 2) > 0")
+    expect values_of(ann, "growth") == "2019=33.333333 2020=-100"
+    expect values_of(ann, "earlier") == "2021=1 2022=0"
+    expect values_of(ann, "earlier", "from=2021&to=2021") == "2021=1"
+  })
+}
+
+test "a formula's workings lead back to observations" {
+  with_economist(ann => {
+    add_series(ann, "old", "2019=100 2020=125")
+    add_series(ann, "new", "2020=100")
+    _ = splice(ann, "old", "new", "cpi")
+    define(ann, "rise", "cpi - lag(cpi, 1)")
+    define(ann, "double", "rise * 2")
+
+    shown = ann.get("/series/double/values")
+    expect shown.json_at("values.0.origin")
+      == `{"type":"formula","expression":"rise * 2","inputs":[{"series":"rise","period":"2020"}]}`
+    expect scenes.figures_at(shown, "workings") == "2020=20 2020=100 2019=80"
+    expect shown.json_at("workings.2.origin")
+      == `{"type":"observation","series":"old","value":"100","conversions":[{"splice":"cpi","factor":"0.8"}]}`
+  })
+}
+
+test "a formula has to read current series of one frequency" {
+  with_economist(ann => {
+    for code in ["old", "new", "wages"] { add_series(ann, code, "2020=1") }
+    add_series(ann, "monthly", "", "monthly")
+    _ = splice(ann, "old", "new", "cpi")
+
+    expect post_formula(ann, "f", "cpi + ").text_at("error")
+      == "expected a series or a number, at character 7"
+    expect refusal(post_formula(ann, "f", "1 + 2")) == "400 bad_formula"
+    expect refusal(post_formula(ann, "f", "f + 1")) == "422 unknown_series"
+    expect refusal(post_formula(ann, "f", "cpi + monthly")) == "422 frequencies_differ"
+    expect post_formula(ann, "f", "old").text_at("error") == "old has been spliced into cpi"
+
+    define(ann, "f", "cpi")
+    expect refusal(revise(ann, "f", "new")) == "409 already_spliced"
+    expect refusal(revise(ann, "f", "monthly")) == "422 frequencies_differ"
+    expect revise(ann, "wages", "cpi").status() == 404
+    expect refusal(splice(ann, "f", "wages", "joined")) == "422 formula_in_splice"
+    expect refusal(splice(ann, "wages", "f", "joined")) == "422 formula_in_splice"
+  })
+}
+
+test "revisions can't make a cycle, even two at once" {
+  with_economist(ann => {
+    add_series(ann, "cpi", "2020=5")
+    for code in ["f0", "f1"] { define(ann, code, "cpi") }
+    expect refusal(revise(ann, "f0", "lag(f0, 1)")) == "422 circular_formula"
+
+    statuses = tasks.map_index(2, i => revise(ann, "f{i}", "f{1 - i} + 1").status())
+    expect statuses.sorted() == [200, 422]
+    expect [values_of(ann, "f0"), values_of(ann, "f1")].sorted() == ["2020=5", "2020=6"]
+  })
+}
