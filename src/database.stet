@@ -9,7 +9,7 @@ pub type Migrations {}
 // At startup the server runs any of these steps that it hasn't run before. To change a table, add a
 // step at the end, and never edit one that has run.
 pub Migrations is db.Schema {
-  plain = tables.plain(["series", "observation", "series_input", "splice"])
+  plain = tables.plain(["series", "observation", "series_input", "splice", "draft", "draft_row"])
 
   steps = [
     db.app_id("11ad436a2b9311fa"),
@@ -75,6 +75,25 @@ pub Migrations is db.Schema {
       """
         alter table series add expression text;
         alter table series add check ((kind = 'formula') = (expression is not null))
+        """,
+    ),
+    db.step(
+      "create_draft",
+      """
+        create table draft (
+          id bigserial primary key,
+          title text not null,
+          first_period text not null,
+          last_period text not null);
+        create table draft_row (
+          draft bigint not null references draft on delete cascade,
+          position bigint not null,
+          label text not null,
+          series text collate "C" not null references series,
+          alert_above numeric,
+          alert_below numeric,
+          primary key (draft, position));
+        create index draft_row_by_series on draft_row (series)
         """,
     ),
   ]

@@ -12,6 +12,7 @@ import server/http
 import ./access { Role }
 import ./accounts
 import ./database
+import ./drafts
 import ./errors
 import ./formulas
 import ./observations
@@ -26,6 +27,7 @@ fn add_routes(edit router: http.Router<Text>) {
   values.add_routes(edit router)
   splices.add_routes(edit router)
   formulas.add_routes(edit router)
+  drafts.add_routes(edit router)
   router.health("/healthz", () => true)
 }
 

@@ -84,6 +84,19 @@ pub fn revise(client: TestClient, code: Str, expression: Str) -> Reply {
   client.put("/formulas/{code}", formula_body(expression).finish())
 }
 
+pub fn row_of(code: Str) -> Text {
+  json.object().put("label", "A row").put("series", code).finish()
+}
+
+// A table of the years 2018 to 2022. Each row is JSON.
+pub fn draft_body(rows: [Text]) -> Text {
+  `{"title":"Bulletin","periods":{"from":"2018","to":"2022"},"rows":[` + rows.join(",") + "]}"
+}
+
+pub fn draft(client: TestClient, rows: [Text]) -> Int {
+  client.post("/drafts", draft_body(rows)).int_at("id")
+}
+
 // A series' values, written as `observe` takes them.
 pub fn values_of(client: TestClient, code: Str, query: Str = "") -> Text {
   figures_at(client.get("/series/{code}/values?{query}"), "values")
