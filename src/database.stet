@@ -9,7 +9,9 @@ pub type Migrations {}
 // At startup the server runs any of these steps that it hasn't run before. To change a table, add a
 // step at the end, and never edit one that has run.
 pub Migrations is db.Schema {
-  plain = tables.plain(["series", "observation", "series_input", "splice", "draft", "draft_row"])
+  plain = tables.plain([
+    "series", "observation", "series_input", "splice", "draft", "draft_row", "publication",
+  ])
 
   steps = [
     db.app_id("11ad436a2b9311fa"),
@@ -96,5 +98,18 @@ pub Migrations is db.Schema {
         create index draft_row_by_series on draft_row (series)
         """,
     ),
+    db.step(
+      "create_publication",
+      """
+        create table publication (
+          id bigserial primary key,
+          title text not null,
+          document text not null,
+          published_by text not null,
+          published_at timestamptz not null default now())
+        """,
+    ),
+    db_rules.on_update("publication_never_changes", "publication", "false"),
+    db_rules.on_delete("publication_is_kept", "publication", "false"),
   ]
 }

@@ -16,6 +16,7 @@ import ./drafts
 import ./errors
 import ./formulas
 import ./observations
+import ./publications
 import ./series
 import ./splices
 import ./values
@@ -28,6 +29,7 @@ fn add_routes(edit router: http.Router<Text>) {
   splices.add_routes(edit router)
   formulas.add_routes(edit router)
   drafts.add_routes(edit router)
+  publications.add_routes(edit router)
   router.health("/healthz", () => true)
 }
 
