@@ -111,5 +111,21 @@ pub Migrations is db.Schema {
     ),
     db_rules.on_update("publication_never_changes", "publication", "false"),
     db_rules.on_delete("publication_is_kept", "publication", "false"),
+    db_rules.always(
+      "input_is_current",
+      "series_input",
+      """
+        not exists (select 1 from series source
+          where source.code = series_input.input and source.joined_into <> series_input.series)
+        """,
+    ),
+    db_rules.always(
+      "draft_reads_current_series",
+      "draft_row",
+      """
+        not exists (select 1 from series source
+          where source.code = draft_row.series and source.joined_into is not null)
+        """,
+    ),
   ]
 }

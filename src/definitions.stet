@@ -52,22 +52,39 @@ fn Stored.definition(self) -> Definition? {
 
 // These series and all that they depend on. Each comes after those that it reads.
 pub fn with_inputs(edit tx: Tx, codes: [Code]) -> List<Defined> {
-  rows = tx.all<Stored>("""
-    with recursive needed (code) as (
+  in_order(edit tx, tx.all<Code>("""
+    with recursive reached (code) as (
       select code from series where code = any({codes})
       union
-      select link.input from series_input link join needed on link.series = needed.code)
-    select series.code, kind, older, successor, factor, expression
-    from needed
-      join series on series.code = needed.code
-      left join splice on splice.joined = series.code
-    order by series.code
+      select link.input from series_input link join reached on link.series = reached.code)
+    select code from reached
+    """))
+}
+
+// These series and all that depend on them, in the same kind of order.
+pub fn with_dependents(edit tx: Tx, codes: [Code]) -> List<Defined> {
+  in_order(edit tx, tx.all<Code>("""
+    with recursive reached (code) as (
+      select code from series where code = any({codes})
+      union
+      select link.series from series_input link join reached on link.input = reached.code)
+    select code from reached
+    """))
+}
+
+fn in_order(edit tx: Tx, codes: [Code]) -> List<Defined> {
+  rows = tx.all<Stored>("""
+    select code, kind, older, successor, factor, expression
+    from series left join splice on splice.joined = series.code
+    where code = any({codes}) order by code
     """)
 
   found = Map.of(rows, row => (row.code, row.definition() else panic("it was saved whole")))
   var edges = List<(Code, Code)>()
   for code, definition in found {
-    for input in definition.inputs() { edges.push((code, input)) }
+    for input in definition.inputs() {
+      if found.has(input) { edges.push((code, input)) }
+    }
   }
 
   :sorted(order) = graph.dependency_order(found.keys(), edges) else panic("no cycle is ever saved")

@@ -87,6 +87,53 @@ fn Expression.add_references(self, edit found: Set<Reference>) {
   }
 }
 
+// ## Redirecting
+
+pub fn Expression.redirected(self, older: Code, successor: Code, joined: Code) -> Expression {
+  // Neither series is left behind.
+  claim if joined != older and joined != successor {
+    not result.reads(older) and not result.reads(successor)
+  }
+
+  // Nothing else changes: no number, lag, operator or other series.
+  claim differs_only_by(self, result, older, successor, joined)
+
+  match self {
+    :reference(reference) if reference.series == older or reference.series == successor =>
+      :reference(Reference { series: joined, lag: reference.lag })
+    :constant(_) | :reference(_) => self
+    :negated(inner) => :negated(inner.redirected(older, successor, joined))
+    :binary(operator, left, right) => :binary(
+      operator,
+      left.redirected(older, successor, joined),
+      right.redirected(older, successor, joined),
+    )
+  }
+}
+
+spec fn Expression.reads(self, code: Code) -> Bool {
+  match self {
+    :constant(_) => false
+    :reference(reference) => reference.series == code
+    :negated(inner) => inner.reads(code)
+    :binary(_, left, right) => left.reads(code) or right.reads(code)
+  }
+}
+
+// Whether the two are the same, apart from `to` standing in for `a` or `b`.
+spec fn differs_only_by(before: Expression, after: Expression, a: Code, b: Code, to: Code) -> Bool {
+  match (before, after) {
+    (:constant(was), :constant(now)) => was == now
+    (:reference(was), :reference(now)) => was.lag == now.lag
+      and (was.series == now.series or ((was.series == a or was.series == b) and now.series == to))
+    (:negated(was), :negated(now)) => differs_only_by(was, now, a, b, to)
+    (:binary(was, was_left, was_right), :binary(now, left, right)) => was == now
+      and differs_only_by(was_left, left, a, b, to)
+      and differs_only_by(was_right, right, a, b, to)
+    else => false
+  }
+}
+
 // ## Printing
 
 pub Expression is Shown, FromText {

@@ -13,6 +13,7 @@ import ./errors
 import ./link { Link, Method, Overlap, Side }
 import ./number { Number }
 import ./period { Span }
+import ./redirects { Redirects }
 import ./series { Series, Title }
 import ./values
 
@@ -58,8 +59,12 @@ Splice is Json {
 }
 
 // Nothing in a splice is ever deleted, so a repeated request can always be shown the first reply.
-data Outcome is Json { splice: Splice }
-Outcome is row_ids.Searchable { skip splice }
+data Outcome is Json { splice: Splice, redirected: Redirects }
+
+Outcome is row_ids.Searchable {
+  skip splice
+  skip redirected
+}
 
 fn add_splice(economist: Economist, edit tx: Tx, new: NewSplice) -> Created<Outcome> {
   method = new.method()
@@ -85,7 +90,8 @@ fn add_splice(economist: Economist, edit tx: Tx, new: NewSplice) -> Created<Outc
     "update series set joined_into = {new.code} where code in ({new.older}, {new.successor})"
   )
 
-  Created(Outcome { splice: find(edit tx, new.code) else panic("it was just saved") })
+  redirected = redirects.apply(edit tx, new.older, new.successor, new.code)
+  Created(Outcome { splice: find(edit tx, new.code) else panic("it was just saved"), redirected })
 }
 
 fn spliceable(edit tx: Tx, code: Code) -> Series {
