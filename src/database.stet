@@ -10,7 +10,7 @@ pub type Migrations {}
 // step at the end, and never edit one that has run.
 pub Migrations is db.Schema {
   plain = tables.plain([
-    "series", "observation", "series_input", "splice", "draft", "draft_row", "publication",
+    "series", "observation", "series_input", "splice", "draft", "draft_row", "publication", "flag",
   ])
 
   steps = [
@@ -125,6 +125,28 @@ pub Migrations is db.Schema {
       """
         not exists (select 1 from series source
           where source.code = draft_row.series and source.joined_into is not null)
+        """,
+    ),
+    db.step(
+      "create_flag",
+      """
+        create table flag (
+          id bigserial primary key,
+          splice text collate "C" not null references splice,
+          formula text collate "C" references series,
+          draft bigint references draft on delete cascade,
+          kind text not null,
+          place text not null,
+          threshold text,
+          multiply_by text,
+          suggested text,
+          reviewed_by text,
+          reviewed_at timestamptz,
+          note text,
+          check ((formula is null) <> (draft is null)));
+        create index flag_by_splice on flag (splice, id);
+        create index flag_by_formula on flag (formula);
+        create index flag_by_draft on flag (draft)
         """,
     ),
   ]

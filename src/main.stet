@@ -14,6 +14,7 @@ import ./accounts
 import ./database
 import ./drafts
 import ./errors
+import ./flags
 import ./formulas
 import ./observations
 import ./publications
@@ -30,6 +31,7 @@ fn add_routes(edit router: http.Router<Text>) {
   formulas.add_routes(edit router)
   drafts.add_routes(edit router)
   publications.add_routes(edit router)
+  flags.add_routes(edit router)
   router.health("/healthz", () => true)
 }
 

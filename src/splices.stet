@@ -10,6 +10,8 @@ import ./access { Economist, Reader }
 import ./code { Code }
 import ./definitions
 import ./errors
+import ./flags { Flag }
+import ./impact { Impact, Rescaling }
 import ./link { Link, Method, Overlap, Side }
 import ./number { Number }
 import ./period { Span }
@@ -58,12 +60,19 @@ Splice is Json {
   writes_null = true
 }
 
-// Nothing in a splice is ever deleted, so a repeated request can always be shown the first reply.
-data Outcome is Json { splice: Splice, redirected: Redirects }
+// A repeated request is shown the first reply, as a record of what the splice did.
+data Outcome is Json {
+  splice: Splice,
+  redirected: Redirects,
+  rescaled_formulas: List<Code>,
+  flags: List<Flag>,
+}
 
 Outcome is row_ids.Searchable {
   skip splice
   skip redirected
+  skip rescaled_formulas
+  skip flags
 }
 
 fn add_splice(economist: Economist, edit tx: Tx, new: NewSplice) -> Created<Outcome> {
@@ -90,8 +99,14 @@ fn add_splice(economist: Economist, edit tx: Tx, new: NewSplice) -> Created<Outc
     "update series set joined_into = {new.code} where code in ({new.older}, {new.successor})"
   )
 
-  redirected = redirects.apply(edit tx, new.older, new.successor, new.code)
-  Created(Outcome { splice: find(edit tx, new.code) else panic("it was just saved"), redirected })
+  Impact { rescaled_formulas, concerns } =
+    impact.assess(edit tx, Rescaling { splice: new.code, older: new.older, factor })
+  Created(Outcome {
+    splice: find(edit tx, new.code) else panic("it was just saved"),
+    redirected: redirects.apply(edit tx, new.older, new.successor, new.code),
+    rescaled_formulas,
+    flags: flags.raise(edit tx, new.code, concerns),
+  })
 }
 
 fn spliceable(edit tx: Tx, code: Code) -> Series {

@@ -1,0 +1,107 @@
+// Places in formulas and drafts that assumed a scale which a splice has changed. A flag stays open
+// until an economist reviews it, even if its formula or draft is edited meanwhile.
+import error
+import format
+import json { Json }
+import sql { Row }
+import server/db { Page, Tx }
+import server/http
+import server/owned
+import server/verbs { Verbs }
+import ./access { Economist }
+import ./code { Code }
+import ./number { Number }
+
+pub fn add_routes(edit router: http.Router<Text>) {
+  router.read("GET /flags", list_flags)
+  router.change("POST /flags/:id/review", review)
+}
+
+const suggested_places = 12
+
+pub type Kind = threshold | mixed_scales
+pub Kind is Json
+pub Kind is Row
+
+// It's about either a formula or a draft. `multiply_by` is what this splice did to the quantity
+// that meets the threshold, if that's a plain multiple.
+pub data Concern {
+  splice: Code,
+  formula: Code? = none,
+  draft: Int? = none,
+  kind: Kind,
+  place: Text,
+  threshold: Number? = none,
+  multiply_by: Number? = none,
+}
+
+pub Concern is Json
+pub Concern is Row
+
+pub data Flag {
+  id: Int,
+  concern: format.Flat<Concern>,
+  suggested: Text?,
+  reviewed_by: Text?,
+  reviewed_at: Moment?,
+  note: Text?,
+}
+
+pub Flag is Json
+pub Flag is Row
+
+data NewFlag is Row { concern: Concern, suggested: Text? }
+
+pub fn raise(edit tx: Tx, splice: Code, concerns: [Concern]) -> List<Flag> {
+  formulas = concerns.filter_map(concern => concern.formula)
+  drafts = concerns.filter_map(concern => concern.draft)
+  unreviewed = Set.of(open_on(edit tx, formulas, drafts).map(flag => flag.concern.value.subject()))
+
+  // Where an earlier flag is still open, a threshold may be two scales out of date, and this
+  // splice's multiplier alone would mislead.
+  new = concerns.map(concern => {
+    suggested = if unreviewed.has(concern.subject()) { none } else { concern.suggestion() }
+    NewFlag { concern, suggested }
+  })
+
+  _ = tx.insert_all_into("flag", new)
+  tx.all<Flag>("select * from flag where splice = {splice} order by id")
+}
+
+fn Concern.subject(self) -> (Code?, Int?) { (@formula, @draft) }
+
+fn Concern.suggestion(self) -> Text? {
+  (try @threshold).times(try @multiply_by).rounded(suggested_places)
+}
+
+pub fn open_on(edit tx: Tx, formulas: [Code], drafts: [Int]) -> List<Flag> {
+  tx.all<Flag>("""
+    select * from flag
+    where reviewed_at is null and (formula = any({formulas}) or draft = any({drafts}))
+    order by id
+    """)
+}
+
+data Filter is http.Query { open: Bool? = none, splice: Code? = none }
+
+fn list_flags(_: Economist, filter: Filter, paging: owned.Wanted<100>) -> Page<Flag> {
+  var rows: sql.Rows<Flag> = "select * from flag"
+  if filter.open is some(open) { rows = rows.where("(reviewed_at is null) = {open}") }
+  if filter.splice is some(splice) { rows = rows.where("splice = {splice}") }
+  db.page<Flag>(rows, "id", paging.page())
+}
+
+type Note = Text where 1 <= it.char_count() <= 2000
+data Review is Json { note: Note }
+
+fn review(economist: Economist, edit tx: Tx, id: Int, given: Review) {
+  flag = error.found(tx.one<Flag>("select * from flag where id = {id}"))
+  if flag.reviewed_at is not none {
+    fail error.conflict("that flag has been reviewed already", code: "already_reviewed")
+  }
+
+  tx.must_change("""
+    update flag set reviewed_by = {economist.caller.id}, reviewed_at = now(), note = {given.note}
+    where id = {id}
+    """)
+}

@@ -1,0 +1,95 @@
+import keys
+import server/scenarios { Reply, TestClient }
+import ./scenes { add_series, define, draft, refusal, splice, test_keys, with_economist }
+
+with scenarios, Keys, keys.KeyChecks = test_keys()
+
+// Their factor is 0.8.
+fn add_prices(client: TestClient) {
+  add_series(client, "old", "2019=110 2020=125")
+  add_series(client, "new", "2020=100 2021=104")
+}
+
+// Each flag's place, and its suggestion if it has one.
+fn flagged(reply: Reply, list: Str = "flags") -> List<Text> {
+  json.parse(reply.body).at(list).items().map(flag => {
+    place = flag.at("place").text()
+    if flag.at("suggested").opt_text() is some(value) { "{place}: {value}" } else { place }
+  })
+}
+
+fn alerting(code: Str, above: Int) -> Text {
+  json.object().put("label", code).put("series", code).put("alert_above", above).finish()
+}
+
+test "a splice flags just the thresholds whose scale it changed, however far away they are" {
+  with_economist(ann => {
+    add_prices(ann)
+    add_series(ann, "wages", "2020=500")
+    define(ann, "high", "old > 120")
+    define(ann, "high_now", "new > 102")
+    define(ann, "inflation", "(old / lag(old, 1) - 1) * 100")
+    define(ann, "real_wages", "wages / old * 100")
+    define(ann, "poor", "real_wages < 400")
+    define(ann, "gap", "old - wages")
+    _ = draft(ann, [
+      alerting("new", 102),
+      alerting("inflation", 3),
+      alerting("old", 0),
+      alerting("gap", 7),
+      `{"label":"Pay","series":"real_wages","alert_above":800,"alert_below":200}`,
+      alerting("old", 120),
+    ])
+
+    done = splice(ann, "old", "new", "cpi")
+    expect done.json_at("rescaled_formulas") == `["gap","real_wages"]`
+    expect flagged(done).sorted() == [
+      "alert_above of row 4, gap",
+      "alert_above of row 5, Pay: 1000",
+      "alert_above of row 6, old: 96",
+      "alert_below of row 5, Pay: 250",
+      "old - wages",
+      "old > 120: 96",
+      "real_wages < 400: 500",
+    ]
+    expect ann.get("/flags?splice=cpi").json_at("items") == done.json_at("flags")
+    expect ann.get("/flags?splice=other").int_at("items.size") == 0
+  })
+}
+
+test "a factor of one flags nothing" {
+  with_economist(ann => {
+    add_prices(ann)
+    define(ann, "high", "old > 120")
+    expect flagged(splice(ann, "old", "new", "cpi", `"factor":1`)).is_empty()
+  })
+}
+
+test "a threshold that may be two scales behind gets no suggestion" {
+  with_economist(ann => {
+    add_prices(ann)
+    add_series(ann, "newer", "2021=52")
+    define(ann, "high", "old > 120")
+    define(ann, "high_now", "new > 102")
+    _ = splice(ann, "old", "new", "cpi")
+    expect flagged(splice(ann, "cpi", "newer", "cpi2")) == ["cpi > 120", "cpi > 102: 51"]
+  })
+}
+
+test "a flag is reviewed once, and goes when its draft does" {
+  with_economist(ann => {
+    add_prices(ann)
+    define(ann, "high", "old > 120")
+    id = draft(ann, [alerting("old", 120)])
+    path = "/flags/{splice(ann, "old", "new", "cpi").int_at("flags.0.id")}/review"
+
+    expect ann.post(path, `{"note":""}`).status() == 400
+    expect ann.post(path, `{"note":"Now 96."}`).status() == 204
+    expect refusal(ann.post(path, `{"note":"Again."}`)) == "409 already_reviewed"
+    expect ann.get("/flags?open=false").text_at("items.0.note") == "Now 96."
+    expect flagged(ann.get("/flags?open=true"), "items") == ["alert_above of row 1, old: 96"]
+
+    expect ann.delete("/drafts/{id}").status() == 204
+    expect ann.get("/flags?open=true").int_at("items.size") == 0
+  })
+}
