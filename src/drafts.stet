@@ -8,7 +8,7 @@ import server/owned
 import server/row
 import server/verbs { Verbs }
 import ./access { Economist }
-import ./code { Code }
+import ./flags { Flag }
 import ./layout { Layout, Row, Table }
 import ./period { Period, Span }
 import ./series { Title }
@@ -19,6 +19,7 @@ pub fn add_routes(edit router: http.Router<Text>) {
   router.read("GET /drafts", list_drafts)
   router.query("GET /drafts/:id", show_draft)
   router.query("GET /drafts/:id/table", show_table)
+  router.query("GET /drafts/:id/flags", show_flags)
   router.change("PUT /drafts/:id", replace_draft)
   router.change("DELETE /drafts/:id", delete_draft)
 }
@@ -73,6 +74,14 @@ fn show_table(_: Economist, edit tx: Tx, id: Int) -> Table {
   fill(edit tx, error.found(find(edit tx, id)))
 }
 
+data OpenFlags is Json { open_flags: List<Flag> }
+
+// These are what keep it from being published.
+fn show_flags(_: Economist, edit tx: Tx, id: Int) -> OpenFlags {
+  draft = error.found(find(edit tx, id))
+  OpenFlags { open_flags: flags.open_behind(edit tx, draft.codes(), [id]) }
+}
+
 data Heading is sql.Row { title: Title, first_period: Period, last_period: Period }
 
 pub fn find(edit tx: Tx, id: Int) -> Layout? {
@@ -85,8 +94,7 @@ pub fn find(edit tx: Tx, id: Int) -> Layout? {
 }
 
 pub fn fill(edit tx: Tx, draft: Layout) -> Table {
-  codes: List<Code> = draft.rows.map(each => each.series)
-  book = values.load(edit tx, codes, draft.periods)
+  book = values.load(edit tx, draft.codes(), draft.periods)
   rows = draft.rows.map(each => {
     shown = series.find(edit tx, each.series) else panic("a series is never deleted")
     each.filled(shown, book.values(each.series, draft.periods))

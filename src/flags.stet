@@ -10,6 +10,7 @@ import server/owned
 import server/verbs { Verbs }
 import ./access { Economist }
 import ./code { Code }
+import ./definitions
 import ./number { Number }
 
 pub fn add_routes(edit router: http.Router<Text>) {
@@ -74,7 +75,12 @@ fn Concern.suggestion(self) -> Text? {
   (try @threshold).times(try @multiply_by).rounded(suggested_places)
 }
 
-pub fn open_on(edit tx: Tx, formulas: [Code], drafts: [Int]) -> List<Flag> {
+// The open flags on these series, on any formula that they depend on, and on these drafts.
+pub fn open_behind(edit tx: Tx, codes: [Code], drafts: [Int] = []) -> List<Flag> {
+  open_on(edit tx, definitions.with_inputs(edit tx, codes).map(each => each.code), drafts)
+}
+
+fn open_on(edit tx: Tx, formulas: [Code], drafts: [Int]) -> List<Flag> {
   tx.all<Flag>("""
     select * from flag
     where reviewed_at is null and (formula = any({formulas}) or draft = any({drafts}))

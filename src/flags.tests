@@ -1,4 +1,5 @@
 import keys
+import tasks
 import server/scenarios { Reply, TestClient }
 import ./scenes { add_series, define, draft, refusal, splice, test_keys, with_economist }
 
@@ -91,5 +92,46 @@ test "a flag is reviewed once, and goes when its draft does" {
 
     expect ann.delete("/drafts/{id}").status() == 204
     expect ann.get("/flags?open=true").int_at("items.size") == 0
+  })
+}
+
+test "a draft isn't published until its flags, and those of its formulas, have been reviewed" {
+  with_economist(ann => {
+    add_prices(ann)
+    define(ann, "high", "old > 120")
+    define(ann, "was_high", "lag(high, 1)")
+    id = draft(ann, [alerting("old", 120), scenes.row_of("was_high")])
+    unaffected = draft(ann, [alerting("new", 102)])
+    _ = splice(ann, "old", "new", "cpi")
+
+    expect ann.post("/drafts/{unaffected}/publish", "").status() == 201
+    expect flagged(ann.get("/series/was_high/values"), "open_flags") == ["old > 120: 96"]
+    expect scenes.revise(ann, "high", "cpi > 96").status() == 200
+
+    open = ann.get("/drafts/{id}/flags")
+    first = each(0, 1)
+    for at in [first, 1 - first] {
+      expect refusal(ann.post("/drafts/{id}/publish", "")) == "409 open_flags"
+      _ = ann.post("/flags/{open.int_at("open_flags.{at}.id")}/review", `{"note":"Checked."}`)
+    }
+
+    expect ann.post("/drafts/{id}/publish", "").status() == 201
+  })
+}
+
+test "a table that's published during a splice is all on the old scale, or is refused" {
+  with_economist(ann => {
+    add_prices(ann)
+    id = draft(ann, [alerting("old", 120)])
+    statuses = simulate(only: [], () => tasks.map_index(2, i => {
+      if i == 0 { return splice(ann, "old", "new", "cpi").status() }
+      ann.post("/drafts/{id}/publish", "").status()
+    }))
+
+    expect statuses is [201, 201] | [201, 409]
+    for listed in json.parse(ann.get("/publications").body).at("items").items() {
+      published = ann.get("/publications/{listed.at("id").int()}")
+      expect scenes.figures_at(published, "rows.0.values") == "2019=110 2020=125"
+    }
   })
 }

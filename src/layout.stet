@@ -23,6 +23,8 @@ pub type Rows = List<Row> where 1 <= it.size <= 500
 pub data Layout { title: Title, periods: Span, rows: Rows }
 pub Layout is Json
 
+pub fn Layout.codes(self) -> List<Code> { @rows.map(row => row.series) }
+
 pub data Table { title: Title, periods: Span, rows: List<FilledRow>, workings: List<Value> }
 pub Table is Json
 

@@ -10,6 +10,7 @@ import server/row
 import server/verbs { Verbs }
 import ./access { Economist }
 import ./drafts
+import ./flags
 import ./series { Title }
 
 pub fn add_routes(edit router: http.Router<Text>) {
@@ -22,6 +23,10 @@ data Added is Json, Row { id: Int }
 
 fn publish(economist: Economist, edit tx: Tx, id: Int) -> Created<Added> {
   draft = error.found(drafts.find(edit tx, id))
+  if not flags.open_behind(edit tx, draft.codes(), [id]).is_empty() {
+    fail error.conflict("review the flags on the draft and its formulas first", code: "open_flags")
+  }
+
   document = json.encode(drafts.fill(edit tx, draft))
   Created(row.required(tx.execute_one<Added>("""
     insert into publication (title, document, published_by)

@@ -8,6 +8,7 @@ import ./access { Reader }
 import ./code { Code }
 import ./definitions { Defined }
 import ./expression { Reference }
+import ./flags { Flag }
 import ./observations
 import ./period { Period, Span }
 import ./series { Series }
@@ -18,7 +19,13 @@ pub fn add_routes(edit router: http.Router<Text>) {
 }
 
 data Range is http.Query { from: Period? = none, to: Period? = none }
-data Values is Json { series: Series, values: List<Value>, workings: List<Value> }
+
+data Values is Json {
+  series: Series,
+  values: List<Value>,
+  workings: List<Value>,
+  open_flags: List<Flag>,
+}
 
 fn Range.span_in(self, shown: Series) -> Span {
   all_time = shown.frequency.all_time()
@@ -34,7 +41,8 @@ fn show_values(_: Reader, edit tx: Tx, code: Code, range: Range) -> Values {
   span = range.span_in(shown)
   book = load(edit tx, [code], span)
   values = book.values(code, span)
-  Values { series: shown, values, workings: book.workings(values) }
+  open_flags = flags.open_behind(edit tx, [code])
+  Values { series: shown, values, workings: book.workings(values), open_flags }
 }
 
 // Works out these series over a span that has their frequency.
