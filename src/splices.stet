@@ -21,6 +21,7 @@ import ./values
 
 pub fn add_routes(edit router: http.Router<Text>) {
   router.change("POST /splices", add_splice)
+  router.change("POST /splices/preview", preview_splice, key: :ignored)
   router.query("GET /splices/:code", show_splice)
 }
 
@@ -76,6 +77,17 @@ Outcome is row_ids.Searchable {
 }
 
 fn add_splice(economist: Economist, edit tx: Tx, new: NewSplice) -> Created<Outcome> {
+  Created(make_splice(economist, edit tx, new))
+}
+
+// It's the real splice, rolled back, so the two can't disagree.
+fn preview_splice(economist: Economist, edit tx: Tx, new: NewSplice) -> Outcome {
+  outcome = make_splice(economist, edit tx, new)
+  tx.rollback()
+  outcome
+}
+
+fn make_splice(economist: Economist, edit tx: Tx, new: NewSplice) -> Outcome {
   method = new.method()
   if new.older == new.successor { fail error.bad_request("a series can't succeed itself") }
   (older, successor) = (spliceable(edit tx, new.older), spliceable(edit tx, new.successor))
@@ -101,12 +113,12 @@ fn add_splice(economist: Economist, edit tx: Tx, new: NewSplice) -> Created<Outc
 
   Impact { rescaled_formulas, concerns } =
     impact.assess(edit tx, Rescaling { splice: new.code, older: new.older, factor })
-  Created(Outcome {
+  Outcome {
     splice: find(edit tx, new.code) else panic("it was just saved"),
     redirected: redirects.apply(edit tx, new.older, new.successor, new.code),
     rescaled_formulas,
     flags: flags.raise(edit tx, new.code, concerns),
-  })
+  }
 }
 
 fn spliceable(edit tx: Tx, code: Code) -> Series {

@@ -1,6 +1,7 @@
 import keys
 import tasks
-import server/scenarios
+import server/scenarios { TestClient }
+import server/test_db
 import ./scenes { add_series, observe, refusal, splice, test_keys, values_of, with_economist }
 
 with scenarios, Keys, keys.KeyChecks = test_keys()
@@ -91,5 +92,51 @@ test "a range of values has to fit the series" {
     expect values_of(ann, "cpi", "from=2020&to=2020") == "2020=2"
     expect ann.get("/series/cpi/values?from=2021&to=2020").status() == 400
     expect refusal(ann.get("/series/cpi/values?from=2020-01")) == "422 frequencies_differ"
+  })
+}
+
+fn add_dependents(client: TestClient) {
+  add_series(client, "old", "2020=125")
+  add_series(client, "new", "2020=100")
+  scenes.define(client, "high", "old > 120")
+  _ = scenes.draft(client, [scenes.row_of("new")])
+}
+
+// Everything that a splice writes, in a line.
+fn traces() -> Text? {
+  test_db.rows("""
+    select concat_ws(', ',
+      (select count(*) from splice) || ' spliced',
+      (select count(*) from series where (kind = 'joined' or joined_into is not null)) || ' linked',
+      (select count(*) from flag) || ' flagged',
+      (select expression from series where code = 'high'),
+      (select series from draft_row))
+    """)[0][0]
+}
+
+const before_splice: Str = "0 spliced, 0 linked, 0 flagged, old > 120, new"
+const after_splice: Str = "1 spliced, 3 linked, 1 flagged, cpi > 120, cpi"
+
+test "a preview shows what a splice would do, and does none of it" {
+  with_economist(ann => {
+    add_dependents(ann)
+    preview = ann.post("/splices/preview", scenes.splice_body("old", "new", "cpi"))
+    expect preview.status() == 200 and traces() == before_splice
+
+    done = splice(ann, "old", "new", "cpi")
+    expect traces() == after_splice
+    for part in ["splice.factor", "splice.overlap", "redirected", "flags.0.suggested"] {
+      expect preview.json_at(part) == done.json_at(part)
+    }
+  })
+}
+
+test "whatever fails, a splice is done whole or not at all" {
+  set_time_limit(5m)
+  with_economist(ann => {
+    add_dependents(ann)
+    reply = simulate(() => splice(ann, "old", "new", "cpi"))
+    now = traces()
+    expect now == after_splice or (now == before_splice and reply.end is not :status(201))
   })
 }
