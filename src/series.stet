@@ -2,11 +2,12 @@
 import error
 import json { Json }
 import sql { Row }
-import server/db { Tx }
+import server/db { Page, Tx }
 import server/http { Created }
+import server/owned
 import server/row_ids
 import server/verbs { Verbs }
-import ./access { Economist }
+import ./access { Economist, Reader }
 import ./code { Code }
 import ./errors
 import ./expression { Expression }
@@ -50,7 +51,18 @@ pub fn Series.check_frequency(self, wanted: Frequency) {
   ])
 }
 
-pub fn add_routes(edit router: http.Router<Text>) { router.change("POST /series", add_original) }
+pub fn add_routes(edit router: http.Router<Text>) {
+  router.change("POST /series", add_original)
+  router.read("GET /series", list_series)
+  router.query("GET /series/:code", show_series)
+}
+
+fn list_series(_: Reader, paging: owned.Wanted<100>) -> Page<Series> {
+  rows: sql.Rows<Series> = "select * from series"
+  db.page<Series>(rows, "code", paging.page())
+}
+
+fn show_series(_: Reader, edit tx: Tx, code: Code) -> Series { error.found(find(edit tx, code)) }
 
 data NewSeries is Json { code: Code, title: Title, unit: Title, frequency: Frequency }
 

@@ -13,3 +13,18 @@ test "a series needs a code of its own and a known frequency" {
     expect post_series(ann, "wages", "hourly").status() == 400
   })
 }
+
+test "the catalog lists every kind of series, and says what replaced one" {
+  with_economist(ann => {
+    for code in ["old", "new"] { scenes.add_series(ann, code, "2020=1") }
+    scenes.define(ann, "double", "old*2")
+    _ = scenes.splice(ann, "old", "new", "cpi")
+
+    first = ann.get("/series?limit=2")
+    expect first.text_at("items.0.kind") == "joined"
+    expect first.text_at("items.1.expression") == "cpi * 2"
+    expect ann.get("/series?after={first.text_at("next")}").text_at("items.0.code") == "new"
+    expect ann.get("/series/old").text_at("joined_into") == "cpi"
+    expect ann.get("/series/nothing").status() == 404
+  })
+}
