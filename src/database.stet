@@ -64,7 +64,9 @@ pub Migrations is db.Schema {
           older text collate "C" not null references series,
           successor text collate "C" not null references series,
           factor text not null,
-          overlap text,
+          overlap text[] not null,
+          old_total text,
+          successor_total text,
           made_by text not null,
           made_at timestamptz not null default now())
         """,

@@ -94,7 +94,7 @@ pub fn find(edit tx: Tx, id: Int) -> Layout? {
 }
 
 pub fn fill(edit tx: Tx, draft: Layout) -> Table {
-  book = values.load(edit tx, draft.codes(), draft.periods)
+  var book = values.load(edit tx, draft.codes(), draft.periods)
   rows = draft.rows.map(each => {
     shown = series.find(edit tx, each.series) else panic("a series is never deleted")
     each.filled(shown, book.values(each.series, draft.periods))

@@ -1,5 +1,6 @@
 // The language of formulas, as in `(cpi / lag(cpi, 12) - 1) * 100 > 3`.
 import scan { Scanner }
+import ./budget { Budget }
 import ./code { Code, code_characters }
 import ./number { Number }
 
@@ -54,14 +55,25 @@ fn truth(holds: Bool) -> Number {
 }
 
 // Returns none if an input has no value, or for a division by zero.
-pub fn Expression.evaluate(self, look_up: fn(Reference) -> Number?) -> Number? {
-  match self {
-    :constant(value) => value
+pub fn Expression.evaluate(
+  self,
+  edit budget: Budget,
+  look_up: fn(Reference) -> Number?,
+) -> Number? {
+  budget.spend_on_step()
+  value = try match self {
+    :constant(constant) => some(constant)
     :reference(reference) => look_up(reference)
-    :negated(inner) => (try inner.evaluate(look_up)).negated()
-    :binary(operator, left, right) =>
-      operator.apply(try left.evaluate(look_up), try right.evaluate(look_up))
+    :negated(inner) => (try inner.evaluate(edit budget, look_up)).negated()
+    :binary(operator, left, right) => {
+      first = try left.evaluate(edit budget, look_up)
+      operator.apply(first, try right.evaluate(edit budget, look_up))
+    }
   }
+
+  // This pays for the operation that the value goes into, before it's done.
+  budget.spend_on_number(value)
+  value
 }
 
 // Each is listed once, in the order that they're written.

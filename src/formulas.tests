@@ -68,3 +68,12 @@ test "revisions can't make a cycle, even two at once" {
     expect [values_of(ann, "f0"), values_of(ann, "f1")].sorted() == ["2020=5", "2020=6"]
   })
 }
+
+test "a formula whose numbers would grow without end is refused when it's read" {
+  with_economist(ann => {
+    add_series(ann, "square0", "2020=1.1")
+    for n in 1..=25 { define(ann, "square{n}", "square{n - 1} * square{n - 1}") }
+    expect values_of(ann, "square3") == "2020=2.143589"
+    expect refusal(ann.get("/series/square25/values")) == "422 too_large"
+  })
+}

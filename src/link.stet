@@ -10,7 +10,7 @@ pub data Side { frequency: Frequency, values: Map<Period, Number> }
 pub type Method = whole_overlap | chosen_overlap(Span) | stated(Number)
 
 pub data Overlap { periods: List<Period>, old_total: Number, successor_total: Number }
-pub Overlap is Json { is_saved = true }
+pub Overlap is Json
 
 pub data Link { factor: Number, overlap: Overlap? }
 

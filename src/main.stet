@@ -45,7 +45,8 @@ pub fn main() {
     fail config.invalid("ADMIN_TOKEN", "it's under 16 bytes, so it could be guessed")
   }
 
-  http_config = http.Config { max_body: 1 << 20, staff_role: Int(Role.admin) }
+  // Working out values can take a few seconds, and budget.stet keeps it to that.
+  http_config = http.Config { max_body: 1 << 20, cpu: 10s, staff_role: Int(Role.admin) }
 
   // Check the settings first, since a migration can't be undone.
   http_config.validate(host)

@@ -109,6 +109,8 @@ pub Number is Shown, FromText {
     if division.remainder.is_zero() { @rounded(places) } else { "{@top}/{@bottom}" }
   }
 
+  // A caller may only send a decimal. So keep a Number in a column of its own, which is read by
+  // `read_saved`, and not inside JSON.
   fn read(text: Str) -> Number? { read_decimal(text, max_digits) }
 
   fn read_saved(text: Str) -> Number? {

@@ -1,3 +1,4 @@
+import ./budget
 import ./examples { Sketch, number }
 import ./expression { Reference }
 
@@ -31,7 +32,8 @@ expect found_in(each("successor > 120", "older > 0", "other / older * 100", "(ot
 expect Scale.power(-2).multiplier(number("0.5")) == number("4")
 
 fn value_of(formula: Expression, older_by: Number) -> Number? {
-  formula.evaluate(Reference { series, lag } => {
+  var unspent = budget.Budget()
+  formula.evaluate(edit unspent, Reference { series, lag } => {
     if series == "older" { Number(3 + 4 * lag).times(older_by) } else { Number(series.size - lag) }
   })
 }

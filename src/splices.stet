@@ -14,7 +14,7 @@ import ./flags { Flag }
 import ./impact { Impact, Rescaling }
 import ./link { Link, Method, Overlap, Side }
 import ./number { Number }
-import ./period { Span }
+import ./period { Period, Span }
 import ./redirects { Redirects }
 import ./series { Series, Title }
 import ./values
@@ -102,10 +102,11 @@ fn make_splice(economist: Economist, edit tx: Tx, new: NewSplice) -> Outcome {
 
   series.insert(edit tx, Series { ..successor, code: new.code, title: new.title, kind: :joined })
   definitions.save_inputs(edit tx, new.code, :joined(new.older, new.successor, factor))
+  periods = overlap?.periods else List<Period>()
   tx.execute("""
-    insert into splice (joined, older, successor, factor, overlap, made_by)
-    values ({new.code}, {new.older}, {new.successor}, {factor},
-      {overlap.map(used => json.AsText(used))}, {economist.caller.id})
+    insert into splice (joined, older, successor, factor, made_by, overlap, old_total, successor_total)
+    values ({new.code}, {new.older}, {new.successor}, {factor}, {economist.caller.id},
+      {periods}::text[], {overlap?.old_total}, {overlap?.successor_total})
     """)
   tx.execute(
     "update series set joined_into = {new.code} where code in ({new.older}, {new.successor})"
@@ -165,13 +166,20 @@ data Stored is Row {
   older: Code,
   successor: Code,
   factor: Number,
-  overlap: json.AsText<Overlap>?,
+  overlap: List<Period>,
+  old_total: Number?,
+  successor_total: Number?,
   made_by: Text,
   made_at: Moment,
 }
 
+// Returns none if the factor was stated.
+fn Stored.used_overlap(self) -> Overlap? {
+  Overlap { periods: @overlap, old_total: try @old_total, successor_total: try @successor_total }
+}
+
 fn find(edit tx: Tx, code: Code) -> Splice? {
-  Stored { older, successor, factor, overlap, made_by, made_at } =
-    try tx.one<Stored>("select * from splice where joined = {code}")
-  Splice { code, older, successor, factor, overlap: overlap?.value, made_by, made_at }
+  stored = try tx.one<Stored>("select * from splice where joined = {code}")
+  Stored { older, successor, factor, made_by, made_at, .. } = stored
+  Splice { code, older, successor, factor, overlap: stored.used_overlap(), made_by, made_at }
 }

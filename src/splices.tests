@@ -52,6 +52,21 @@ test "a joined series can be extended at either end" {
   })
 }
 
+test "an overlap's total can be a fraction, or longer than any observation" {
+  with_economist(ann => {
+    long = "9".repeat(40)
+    add_series(ann, "a", "2018=1 2019=1 2020=3")
+    add_series(ann, "b", "2020=1")
+    add_series(ann, "c", "2018={long} 2019={long}")
+    _ = splice(ann, "a", "b", "ab")
+    expect splice(ann, "ab", "c", "abc").status() == 201
+
+    shown = ann.get("/splices/abc")
+    expect shown.text_at("overlap.old_total") == "2/3"
+    expect shown.text_at("overlap.successor_total") == "1{"9".repeat(39)}8"
+  })
+}
+
 test "a refused splice changes nothing" {
   with_economist(ann => {
     add_series(ann, "old", "2019=90 2020=125")

@@ -39,7 +39,7 @@ fn Range.span_in(self, shown: Series) -> Span {
 fn show_values(_: Reader, edit tx: Tx, code: Code, range: Range) -> Values {
   shown = error.found(series.find(edit tx, code))
   span = range.span_in(shown)
-  book = load(edit tx, [code], span)
+  var book = load(edit tx, [code], span)
   values = book.values(code, span)
   open_flags = flags.open_behind(edit tx, [code])
   Values { series: shown, values, workings: book.workings(values), open_flags }

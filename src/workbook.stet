@@ -1,6 +1,7 @@
 // Works out the values of series from their definitions, and explains each of them.
 import graph
 import json { Json }
+import ./budget { Budget }
 import ./code { Code }
 import ./expression { Expression, Reference }
 import ./number { Number }
@@ -24,11 +25,12 @@ type Column = read(Readings) | computed(Formula)
 type Formula { text: Text, references: List<Reference>, results: Map<Period, Number> }
 
 // A series has to be added after all of those that it reads.
-pub type Workbook { columns: Map<Code, Column> = Map() }
+pub type Workbook { columns: Map<Code, Column> = Map(), budget: Budget = Budget() }
 
 pub fn Workbook.new() -> Workbook { Workbook {} }
 
 pub fn Workbook.add_original(edit self, code: Code, observations: Map<Period, Number>) {
+  @budget.spend_on_items(observations.size)
   var readings: Readings = Map()
   for period, value in observations { readings[period] = Reading(code, value) }
   @columns[code] = :read(readings)
@@ -38,6 +40,13 @@ pub fn Workbook.add_joined(edit self, code: Code, older: Code, successor: Code, 
   conversion = Conversion { splice: code, factor }
   (:read(first), :read(second)) =
     (@columns[older], @columns[successor]) else panic("a formula is never spliced")
+  for _, each in first {
+    @budget.spend_on_reading(each)
+    @budget.spend_on_number(factor)
+  }
+
+  for _, each in second { @budget.spend_on_reading(each) }
+
   joined = reading.join(first, second, conversion)
   @columns[code] = :read(joined)
 }
@@ -47,12 +56,15 @@ pub fn Workbook.add_formula(edit self, code: Code, formula: Expression) {
   first = references.first() else panic("a formula reads a series")
 
   // It can only have a value where its first input does.
-  var results = Map<Period, Number>()
+  var results = Map<Period, Number>(), budget = @budget
   for earlier in @columns[first.series].periods() {
     period = earlier.plus(first.lag) else continue
-    results[period] = formula.evaluate(input => @amount(try cell_of(input, period))) else continue
+    results[period] =
+      formula.evaluate(edit budget, input => @amount(try cell_of(input, period))) else continue
+    budget.spend_on_items(1)
   }
 
+  @budget = budget
   @columns[code] = :computed(Formula { text: "{formula}", references, results })
 }
 
@@ -86,20 +98,27 @@ fn Workbook.inputs(self, cell: Cell) -> List<Cell> {
   formula.references.map(input => cell_of(input, cell.period) else panic("it was read"))
 }
 
-fn Workbook.value(self, cell: Cell) -> Value? {
-  claim if result is some(value) { value.period == cell.period }
+fn Workbook.value(edit self, cell: Cell) -> Value? {
+  claim if succeeds and result is some(value) { value.period == cell.period }
 
   exact = try @amount(cell)
+  @budget.spend_on_showing()
   origin: Origin = match @columns[cell.series] {
     :read(readings) => {
       found = readings[cell.period]
+      @budget.spend_on_reading(found)
       :observation(Observed {
         series: found.source,
         value: found.observed,
         conversions: found.conversions,
       })
     }
-    :computed(formula) => :formula(Computed { expression: formula.text, inputs: @inputs(cell) })
+    :computed(formula) => {
+      @budget.spend_on_items(1 + formula.references.size)
+      @budget.spend_on_number(exact)
+      @budget.spend_on_text(formula.text)
+      :formula(Computed { expression: formula.text, inputs: @inputs(cell) })
+    }
   }
 
   Value {
@@ -113,14 +132,16 @@ fn Workbook.value(self, cell: Cell) -> Value? {
 
 // Every value that went into these, directly or not. It's a list and not a tree, which could repeat
 // a value any number of times.
-pub fn Workbook.workings(self, values: [Value]) -> List<Value> {
+pub fn Workbook.workings(edit self, values: [Value]) -> List<Value> {
   starts = values.flat_map(value => @inputs(Cell { series: value.series, period: value.period }))
   graph.reachable(starts, cell => @inputs(cell)).map(cell => @value(cell) else panic("it was read"))
 }
 
-pub fn Workbook.values(self, code: Code, span: Span) -> List<Value> {
+pub fn Workbook.values(edit self, code: Code, span: Span) -> List<Value> {
   // They're in order, and no period is there twice.
-  claim every at in 1..result.size { result[at - 1].period.index < result[at].period.index }
+  claim if succeeds {
+    every at in 1..result.size { result[at - 1].period.index < result[at].period.index }
+  }
 
   var values = List<Value>()
   for index in span.from.index..span.to.index + 1 {

@@ -1,0 +1,48 @@
+#!/usr/bin/env python3
+"""The largest inputs get an answer or an honest refusal, and never run the server out of room."""
+import os
+import sys
+
+sys.path.insert(0, os.path.join(os.path.dirname(__file__), "support"))
+from server import add_formula, add_series, call, months, ok, running, splice
+
+
+def is_too_large(answer):
+    status, reply = answer
+    return status == 422 and reply["code"] == "too_large"
+
+
+def add_draft(code, last_year):
+    row = {"label": "x" * 200, "series": code, "alert_above": 1, "alert_below": 1}
+    periods = {"from": "1000-01", "to": f"{last_year}-12"}
+    return ok("POST", "/drafts", {"title": "Large", "periods": periods, "rows": [row] * 500})["id"]
+
+
+with running():
+    all_time = months(1000, 9999)
+    old = "o" * 64
+    add_series(old, {month: f"{10**37 + at}.25" for at, month in enumerate(all_time)})
+    add_series("new", {month: f"{100 + at}.5" for at, month in enumerate(all_time)})
+    assert len(ok("GET", "/series/new/values")["values"]) == len(all_time)
+
+    add_formula("long", "+".join(["new"] * 500))
+    assert ok("GET", "/series/long/values?to=1099-12")["values"][0]["value"] == "50250"
+    assert is_too_large(call("GET", "/series/long/values"))
+
+    add_formula("square0", f"{old} / new")
+    for n in range(1, 200):
+        add_formula(f"square{n}", f"square{n - 1} * square{n - 1} + 1")
+    assert is_too_large(call("GET", "/series/square199/values?to=1000-01"))
+
+    # These are just within the budget, and just past it.
+    for code, last_year in [("new", 1023), (old, 1022)]:
+        published = ok("POST", f"/drafts/{add_draft(code, last_year)}/publish")
+        table = ok("GET", f"/publications/{published['id']}")
+        assert len(table["rows"][499]["values"]) == len(months(1000, last_year))
+        assert is_too_large(call("POST", f"/drafts/{add_draft(code, last_year + 2)}/publish"))
+
+    status, outcome = splice(old, "new", "joined")
+    assert status == 201 and len(outcome["splice"]["overlap"]["periods"]) == len(all_time)
+    assert len(outcome["redirected"]["draft_rows"]) == 2000
+    assert len([flag for flag in outcome["flags"] if "draft" in flag]) == 2000
+    assert ok("GET", "/series/joined/values?from=9999-12")["values"][0]["value"] == "108099.5"
