@@ -17,5 +17,27 @@
 3. Original observations never change.
 4. Published tables never change.
 5. After a splice, no formula or draft table is left reading either of the two series.
-6. A fixed threshold never ends up against another scale without a flag.
+6. A splice never leaves a fixed threshold against another scale without a flag.
 7. Every value shows its source and its conversion, and they give exactly that value.
+
+## Other rules
+- A splice makes a new series, in the successor's unit. A series is spliced once, and after that new
+  formulas, drafts and splices have to name the joined one. A formula can't be spliced.
+- The old series fills any period that the successor lacks, even one in the middle or at the end.
+- Both series still take observations after a splice. Those show in the joined series, but the factor
+  stays as it was.
+- An observation may be sent again with the same value. A different value refuses its whole batch.
+- A formula reads at least one series, all of one frequency, and can't depend on itself. A revision
+  keeps its frequency. It has no value where an input has none, or where it divides by zero.
+- A table has one frequency. Its alerts are strict, and compare the exact value.
+- A threshold of zero is never flagged, and a factor of one flags nothing.
+- A flag's `place` is as it was written before the splice. Editing doesn't close a flag, and deleting a
+  draft deletes its flags.
+- A flag has no suggestion if the change isn't a plain multiple, or if its formula or draft still has
+  an open flag from an earlier splice. A suggestion is rounded to 12 places.
+- A splice doesn't rewrite a formula's unit. Its reply lists the `rescaled_formulas`, whose units may
+  need that.
+- Halves are rounded away from zero.
+- The limits are 1 MiB for a request, 40 digits for a number (with no exponent), years 1000 to 9999,
+  2,000 bytes for a formula, 1,200 periods for a lag, and 500 rows for a table. A calculation that's
+  too large, at somewhat over 100,000 values, is refused with `too_large`.
