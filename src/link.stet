@@ -60,10 +60,12 @@ pub fn between(older: Side, successor: Side, method: Method) -> Link {
   }
 
   claim if fails :no_overlap {
-    every period: Period { not is_shared(older, successor, period) }
+    method is :whole_overlap and every period: Period { not is_shared(older, successor, period) }
   }
 
-  claim if fails :gap_in_overlap(period) { not is_shared(older, successor, period) }
+  claim if fails :gap_in_overlap(period) {
+    method is :chosen_overlap(span) and span.has(period) and not is_shared(older, successor, period)
+  }
 
   if older.frequency != successor.frequency { fail Refusal.frequencies_differ }
 

@@ -101,6 +101,16 @@ test "a series is spliced only once, even by two requests at the same time" {
   })
 }
 
+test "the database itself refuses to change or undo a splice" {
+  with_economist(ann => {
+    for code in ["old", "new"] { add_series(ann, code, "2020=100") }
+    _ = splice(ann, "old", "new", "cpi")
+    expect scenes.rule_broken_by("update splice set factor = '2'") == "splice_never_changes"
+    expect scenes.rule_broken_by("delete from splice") == "splice_is_kept"
+    expect scenes.rule_broken_by("update series set joined_into = null") == "series_is_spliced_once"
+  })
+}
+
 test "a range of values has to fit the series" {
   with_economist(ann => {
     add_series(ann, "cpi", "2019=1 2020=2 2021=3")
