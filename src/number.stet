@@ -60,9 +60,6 @@ pub proof fn product_of_ratio(a: Number, b: Number, product: Number, top: Int, b
   require a.is_ratio(top, bottom)
   require product.is_ratio(a.top.value() * b.top.value(), a.bottom.value() * b.bottom.value())
   claim product.is_ratio(top * b.top.value(), bottom * b.bottom.value())
-
-  prove a.bottom.value() * (product.top.value() * bottom * b.bottom.value())
-    == a.bottom.value() * (top * b.top.value() * product.bottom.value())
 }
 
 pub spec fn has_same_sign(a: Number, b: Number) -> Bool {

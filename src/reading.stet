@@ -44,7 +44,6 @@ fn Reading.converted(self, conversion: Conversion) -> Reading {
 
   (value, conversions) = (@value.times(conversion.factor), @conversions + [conversion])
   spec (top, bottom) = (conversion.factor.top.value(), conversion.factor.bottom.value())
-  prove conversions[..conversions.size - 1] == @conversions
   prove product_of_tops(conversions) == product_of_tops(@conversions) * top
   prove product_of_bottoms(conversions) == product_of_bottoms(@conversions) * bottom
   proof number.product_of_ratio(

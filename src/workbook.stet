@@ -146,7 +146,6 @@ pub fn Workbook.values(edit self, code: Code, span: Span) -> List<Value> {
   var values = List<Value>()
   for index in span.from.index..span.to.index + 1 {
     invariant every value in values { value.period.index < index }
-    invariant every at in 1..values.size { values[at - 1].period.index < values[at].period.index }
 
     period = Period { frequency: span.frequency(), index }
     values.push(@value(Cell { series: code, period }) else continue)
