@@ -20,12 +20,12 @@ pub fn add_routes(edit router: http.Router<Text>) {
 
 const suggested_places = 12
 
-pub type Kind = threshold | mixed_scales
+pub type Kind = threshold | mixed_scales | rescaled
 pub Kind is Json
 pub Kind is Row
 
 // It's about either a formula or a draft. `multiply_by` is what this splice did to the quantity
-// that meets the threshold, if that's a plain multiple.
+// that meets the threshold, or to the whole of a `rescaled` formula, if that's a plain multiple.
 pub data Concern {
   splice: Code,
   formula: Code? = none,

@@ -23,7 +23,7 @@ fn alerting(code: Str, above: Int) -> Text {
   json.object().put("label", code).put("series", code).put("alert_above", above).finish()
 }
 
-test "a splice flags just the thresholds whose scale it changed, however far away they are" {
+test "a splice flags just the thresholds and formulas whose scale it changed, however far away" {
   with_economist(ann => {
     add_prices(ann)
     add_series(ann, "wages", "2020=500")
@@ -49,9 +49,11 @@ test "a splice flags just the thresholds whose scale it changed, however far awa
       "alert_above of row 5, Pay: 1000",
       "alert_above of row 6, old: 96",
       "alert_below of row 5, Pay: 250",
-      "old - wages",
+      "old - wages",  // for its mixed scales
+      "old - wages",  // as a rescaled formula
       "old > 120: 96",
       "real_wages < 400: 500",
+      "wages / old * 100",
     ]
     expect ann.get("/flags?splice=cpi").json_at("items") == done.json_at("flags")
     expect ann.get("/flags?splice=other").int_at("items.size") == 0

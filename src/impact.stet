@@ -4,6 +4,7 @@ import sql
 import server/db { Tx }
 import ./code { Code }
 import ./definitions { Defined }
+import ./expression { Expression }
 import ./flags { Concern }
 import ./layout { Row }
 import ./number { Number }
@@ -28,6 +29,7 @@ pub fn assess(edit tx: Tx, change: Rescaling) -> Impact {
     if assessment.scale != scale.unchanged {
       scales[code] = assessment.scale
       impact.rescaled_formulas.push(code)
+      impact.concerns.push(change.of_whole_formula(code, formula, assessment.scale))
     }
   }
 
@@ -60,6 +62,18 @@ fn Rescaling.in_formula(self, formula: Code, finding: Finding) -> Concern {
       kind: :mixed_scales,
       place: "{place}",
     }
+  }
+}
+
+// Its unit, or a number that it multiplies or divides by, may have assumed the old scale. Only an
+// economist can tell.
+fn Rescaling.of_whole_formula(self, code: Code, formula: Expression, moved: Scale) -> Concern {
+  Concern {
+    splice: @splice,
+    formula: code,
+    kind: :rescaled,
+    place: "{formula}",
+    multiply_by: moved.multiplier(@factor),
   }
 }
 

@@ -3,7 +3,9 @@ import keys
 import server/scenarios { Reply, TestClient }
 import ./examples { number }
 import ./expression { Expression, Operator }
-import ./scenes { add_series, define, draft, refusal, row_of, splice, test_keys, with_economist }
+import ./scenes {
+  add_series, define, draft, refusal, review, row_of, splice, test_keys, with_economist,
+}
 
 with scenarios, Keys, keys.KeyChecks = test_keys()
 
@@ -15,6 +17,29 @@ fn add_prices(client: TestClient) {
 
 fn publish(client: TestClient, id: Int) -> Reply { client.post("/drafts/{id}/publish", "") }
 
+// Each flag in a line: its kind, formula and place, and then whichever numbers it has.
+fn described(reply: Reply, list: Str = "flags") -> List<Text> {
+  json.parse(reply.body).at(list).items().map(flag => {
+    var line = "{flag.at("kind").text()} {flag.at("formula").text()}: {flag.at("place").text()}"
+    for name in ["threshold", "multiply_by", "suggested"] {
+      if flag.at(name).opt_text() is some(value) { line += ", {name} {value}" }
+    }
+
+    line
+  })
+}
+
+// The id of a formula's `rescaled` flag, in a splice's reply.
+fn rescaled_flag(done: Reply, formula: Str) -> Int? {
+  for flag in json.parse(done.body).at("flags").items() {
+    if flag.at("kind").text() == "rescaled" and flag.at("formula").text() == formula {
+      return flag.at("id").int()
+    }
+  }
+
+  none
+}
+
 test "a formula that converts units is held back once its series is in other units" {
   with_economist(ann => {
     add_series(ann, "persons", "2019=121000 2020=125000")
@@ -24,18 +49,83 @@ test "a formula that converts units is held back once its series is in other uni
 
     done = splice(ann, "persons", "thousands", "arrivals")
     expect done.text_at("splice.factor") == "0.001"
-    expect publish(ann, id).status() == 409
+    expect described(done) == ["rescaled visitors: persons / 1000, multiply_by 0.001"]
+    expect refusal(publish(ann, id)) == "409 open_flags"
+    expect ann.get("/drafts/{id}/flags").json_at("open_flags") == done.json_at("flags")
+
+    shown = ann.get("/series/visitors/values")
+    expect shown.json_at("open_flags") == done.json_at("flags")
+    expect shown.text_at("series.expression") == "arrivals / 1000"
+    expect shown.text_at("series.unit") == "percent"  // as `define` gave it
+
+    expect scenes.revise(ann, "visitors", "arrivals").status() == 200
+    expect refusal(publish(ann, id)) == "409 open_flags"
+    expect review(ann, done.int_at("flags.0.id")).status() == 204
+    published = ann.get("/publications/{publish(ann, id).int_at("id")}")
+    expect scenes.figures_at(published, "rows.0.values") == "2019=121 2020=125 2021=130"
   })
 }
 
+fn add_rescalable(client: TestClient) {
+  add_prices(client)
+  add_series(client, "wages", "2019=500 2020=550")
+  define(client, "rebased", "cpi_old / 125 * 100")
+  define(client, "twice", "rebased * 2")
+  define(client, "real", "wages / cpi_old * 100")
+}
+
+const rescaled_flags: List<Text> = [
+  "rescaled real: wages / cpi_old * 100, multiply_by 1.25",
+  "rescaled rebased: cpi_old / 125 * 100, multiply_by 0.8",
+  "rescaled twice: rebased * 2, multiply_by 0.8",
+]
+
 test "a formula that rebases an index is held back once the index has another base" {
   with_economist(ann => {
-    add_prices(ann)
-    define(ann, "rebased", "cpi_old / 125 * 100")
-    id = draft(ann, [row_of("rebased")])
+    add_rescalable(ann)
+    (rebased, twice) = (draft(ann, [row_of("rebased")]), draft(ann, [row_of("twice")]))
 
-    _ = splice(ann, "cpi_old", "cpi_new", "cpi")
-    expect publish(ann, id).status() == 409
+    done = splice(ann, "cpi_old", "cpi_new", "cpi")
+    expect described(done).sorted() == rescaled_flags
+    expect ann.get("/flags?open=true").json_at("items") == done.json_at("flags")
+    expect refusal(publish(ann, rebased)) == "409 open_flags"
+
+    expect review(ann, rescaled_flag(done, "twice") else panic("it was listed")).status() == 204
+    expect refusal(publish(ann, twice)) == "409 open_flags"
+    expect described(ann.get("/drafts/{twice}/flags"), "open_flags")
+      == ["rescaled rebased: cpi_old / 125 * 100, multiply_by 0.8"]
+  })
+}
+
+test "a formula that keeps its scale isn't flagged as rescaled" {
+  with_economist(ann => {
+    add_prices(ann)
+    define(ann, "growth", "cpi_old / lag(cpi_old, 1)")
+    define(ann, "double", "cpi_new * 2")
+    define(ann, "dear", "cpi_old > 122")
+    expect described(splice(ann, "cpi_old", "cpi_new", "cpi"))
+      == ["threshold dear: cpi_old > 122, threshold 122, multiply_by 0.8, suggested 97.6"]
+  })
+}
+
+test "a formula that moves by no plain multiple is flagged with none, beside its threshold" {
+  with_economist(ann => {
+    add_prices(ann)
+    define(ann, "excess", "cpi_old - 100")
+    expect described(splice(ann, "cpi_old", "cpi_new", "cpi")) == [
+      "threshold excess: cpi_old - 100, threshold 100, multiply_by 0.8, suggested 80",
+      "rescaled excess: cpi_old - 100",
+    ]
+  })
+}
+
+test "a preview shows the rescaled flags and saves none, and a factor of one raises none" {
+  with_economist(ann => {
+    add_rescalable(ann)
+    preview = ann.post("/splices/preview", scenes.splice_body("cpi_old", "cpi_new", "cpi"))
+    expect described(preview).sorted() == rescaled_flags
+    expect ann.get("/flags").int_at("items.size") == 0
+    expect described(splice(ann, "cpi_old", "cpi_new", "cpi", `"factor":1`)).is_empty()
   })
 }
 

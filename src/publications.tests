@@ -19,7 +19,9 @@ test "a published table stays the same, byte for byte, whatever happens next" {
 
     expect observe(ann, "old", "2021=130").status() == 200
     expect revise(ann, "double", "old * 3").status() == 200
-    expect splice(ann, "old", "new", "cpi").status() == 201
+    done = splice(ann, "old", "new", "cpi")
+    expect done.status() == 201
+    expect scenes.review(ann, done.int_at("flags.0.id")).status() == 204
     expect ann.post("/drafts/{id}/publish", "").status() == 201
     expect ann.delete("/drafts/{id}").status() == 204
     kill()

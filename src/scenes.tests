@@ -97,6 +97,10 @@ pub fn draft(client: TestClient, rows: [Text]) -> Int {
   client.post("/drafts", draft_body(rows)).int_at("id")
 }
 
+pub fn review(client: TestClient, flag: Int) -> Reply {
+  client.post("/flags/{flag}/review", `{"note":"Checked."}`)
+}
+
 // A series' values, written as `observe` takes them.
 pub fn values_of(client: TestClient, code: Str, query: Str = "") -> Text {
   figures_at(client.get("/series/{code}/values?{query}"), "values")
