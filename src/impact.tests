@@ -1,5 +1,6 @@
 import json
 import keys
+import tasks
 import server/scenarios { Reply, TestClient }
 import ./examples { number }
 import ./expression { Expression, Operator }
@@ -129,6 +130,60 @@ test "a preview shows the rescaled flags and saves none, and a factor of one rai
   })
 }
 
+test "each splice that moves a formula needs its own review" {
+  with_economist(ann => {
+    add_prices(ann)
+    add_series(ann, "cpi_newer", "2021=52")
+    define(ann, "rebased", "cpi_old / 125 * 100")
+    id = draft(ann, [row_of("rebased")])
+    first = splice(ann, "cpi_old", "cpi_new", "cpi")
+    second = splice(ann, "cpi", "cpi_newer", "cpi2")
+    expect described(second) == ["rescaled rebased: cpi / 125 * 100, multiply_by 0.5"]
+
+    for done in each([first, second], [second, first]) {
+      expect refusal(publish(ann, id)) == "409 open_flags"
+      expect review(ann, done.int_at("flags.0.id")).status() == 204
+    }
+
+    expect publish(ann, id).status() == 201
+  })
+}
+
+test "an open rescaled flag withholds a later splice's suggestion, as any open flag does" {
+  with_economist(ann => {
+    add_prices(ann)
+    add_series(ann, "cpi_newer", "2021=52")
+    define(ann, "excess", "cpi_old - 100")
+    threshold_flag = splice(ann, "cpi_old", "cpi_new", "cpi").int_at("flags.0.id")
+    expect scenes.revise(ann, "excess", "cpi - 80").status() == 200
+    expect review(ann, threshold_flag).status() == 204
+    expect described(splice(ann, "cpi", "cpi_newer", "cpi2"))
+      == ["threshold excess: cpi - 80, threshold 80, multiply_by 0.5", "rescaled excess: cpi - 80"]
+  })
+}
+
+test "a formula that's published during a splice is on its old scale, or is refused" {
+  with_economist(ann => {
+    add_prices(ann)
+    define(ann, "rebased", "cpi_old / 125 * 100")
+    id = draft(ann, [row_of("rebased")])
+    head_start = each(0ms, 5ms, 1s)
+    replies = simulate(only: [], () => tasks.map_index(2, i => {
+      if i == 0 { return splice(ann, "cpi_old", "cpi_new", "cpi") }
+      _ = Timer.sleep(head_start)
+      publish(ann, id)
+    }))
+
+    expect replies[0].status() == 201
+    if replies[1].status() == 201 {
+      published = ann.get("/publications/{replies[1].int_at("id")}")
+      expect scenes.figures_at(published, "rows.0.values") == "2019=96.8 2020=100"
+    } else {
+      expect refusal(replies[1]) == "409 open_flags"
+    }
+  })
+}
+
 // ## Generated formulas
 
 // `previous` is the formula before this one, so a change of scale can pass down a chain.
@@ -194,6 +249,68 @@ test "no formula's figures are changed by a splice and then published unreviewed
         expect values_in(ann, formula.draft) == formula.values
       } else {
         expect refusal(reply) == "409 open_flags"
+      }
+    }
+  })
+}
+
+fn rescaled_formulas(done: Reply) -> List<Text> {
+  json.parse(done.body).at("rescaled_formulas").decode<List<Text>>()
+}
+
+test "each rescaled formula has one flag, which alone holds it back until it's reviewed" (
+  steps: Steps,
+) {
+  with_economist(ann => {
+    formulas = add_formulas(ann, steps)
+    done = splice(ann, "older", "successor", "joined")
+
+    var flagged = List<Text>()
+    for flag in json.parse(done.body).at("flags").items() {
+      if flag.at("kind").text() == "rescaled" {
+        flagged.push(flag.at("formula").text())
+      } else {
+        expect review(ann, flag.at("id").int()).status() == 204
+      }
+    }
+
+    expect flagged.sorted() == rescaled_formulas(done).sorted()
+
+    // Each formula comes after those that it reads, so no other flag is left behind it.
+    for formula in formulas {
+      if rescaled_flag(done, formula.code) is some(flag) {
+        expect refusal(publish(ann, formula.draft)) == "409 open_flags"
+        expect review(ann, flag).status() == 204
+      }
+
+      expect publish(ann, formula.draft).status() == 201
+    }
+  })
+}
+
+test "a formula moves by its flag's multiple, and its growth rate gets no flag" (steps: Steps) {
+  with_economist(ann => {
+    formulas = add_formulas(ann, steps)
+    for formula in formulas {
+      define(ann, "growth_{formula.code}", "({formula.code} / lag({formula.code}, 1) - 1) * 100")
+    }
+
+    done = splice(ann, "older", "successor", "joined")
+    for formula in formulas {
+      own = rescaled_flag(done, formula.code) else continue
+      open = json.parse(ann.get("/drafts/{formula.draft}/flags").body)
+      var multiple: Number? = none, has_other_kind = false
+      for flag in open.at("open_flags").items() {
+        if flag.at("kind").text() != "rescaled" { has_other_kind = true }
+        if flag.at("id").int() != own { continue }
+        expect flag.at("place").text() == formula.expression
+        multiple = flag.at("multiply_by").opt_text().map(text => number(text))
+      }
+
+      // A stale threshold behind it can change its values in other ways too.
+      if multiple is some(by) and not has_other_kind {
+        expect values_in(ann, formula.draft) == formula.values.map(value => value.times(by))
+        expect rescaled_flag(done, "growth_{formula.code}") is none
       }
     }
   })

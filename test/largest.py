@@ -45,4 +45,17 @@ with running():
     assert status == 201 and len(outcome["splice"]["overlap"]["periods"]) == len(all_time)
     assert len(outcome["redirected"]["draft_rows"]) == 2000
     assert len([flag for flag in outcome["flags"] if "draft" in flag]) == 2000
+    rescaled = [flag["formula"] for flag in outcome["flags"] if flag["kind"] == "rescaled"]
+    assert len(rescaled) == 200 and rescaled == outcome["rescaled_formulas"]
     assert ok("GET", "/series/joined/values?from=9999-12")["values"][0]["value"] == "108099.5"
+
+    # Many formulas of the greatest length, each moved by the highest power that's followed.
+    add_series("before", {"2020-01": 10**39 + 1})
+    add_series("after", {"2020-01": 10**39 + 7})
+    longest = "*".join(["before"] * 16).ljust(1999, "#").replace("##", "*1")
+    for n in range(500):
+        add_formula(f"many{n}", longest)
+    status, outcome = splice("before", "after", "both")
+    assert status == 201 and len(outcome["flags"]) == 500
+    multiple = f"{(10**39 + 7) ** 16}/{(10**39 + 1) ** 16}"
+    assert all(flag["multiply_by"] == multiple for flag in outcome["flags"])
