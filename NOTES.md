@@ -1,14 +1,8 @@
 # Notes
 
 ## Open questions about the spec
-- **When is an overlap "needed"?** Taken to be always, unless the economist states the factor, as for
-  a change from persons to thousands.
-- **How do the overlapping periods set the scale?** Taken to be the ratio of the two series' totals
-  over them, with the old series moved onto the successor's scale.
-- **Who corrects a flagged threshold?** Taken to be an economist, since the spec only says to flag
-  it. Until one has reviewed the flag, no table that depends on it can be published.
-- **Can a mistake be undone?** The spec says that observations never change, so a mistyped one can't
-  be corrected. It doesn't speak of undoing a splice, so there's a preview and no undo.
+- **Should an open `rescaled` flag withhold a later splice's suggestions for its formula?** Taken to be
+  yes, since it's like any flag, and the formula's numbers haven't been checked yet.
 
 ## Rules that must always hold
 1. A joined series has at most one value per period, and the successor wins wherever both have one.
@@ -19,8 +13,13 @@
 5. After a splice, no formula or draft table is left reading either of the two series.
 6. A splice never leaves a fixed threshold against another scale without a flag.
 7. Every value shows its source and its conversion, and they give exactly that value.
+8. No table is published from a formula whose scale a splice has moved, until an economist has reviewed
+   that formula's flag. Splices that were made before there were `rescaled` flags get none, so this
+   doesn't cover them.
+9. A formula that keeps its scale, such as a growth rate, gets no `rescaled` flag.
 
 ## Other rules
+- An observation can't be corrected, and a splice can't be undone.
 - A splice makes a new series, in the successor's unit. A series is spliced once, and after that new
   formulas, drafts and splices have to name the joined one. A formula can't be spliced.
 - The old series fills any period that the successor lacks, even one in the middle or at the end.
@@ -35,9 +34,12 @@
   draft deletes its flags.
 - A flag has no suggestion if the change isn't a plain multiple, or if its formula or draft still has
   an open flag from an earlier splice. A suggestion is rounded to 12 places.
-- A splice doesn't rewrite a formula's unit. Its reply lists the `rescaled_formulas`, whose units may
-  need that.
+- A splice rewrites no number or unit. An economist corrects what's flagged.
+- Whether a formula keeps its scale is judged by how it's written, and not by its values, so `cpi * 0`
+  counts as rescaled. Past the 16th power of the factor a scale isn't followed: it counts as moved, by
+  no plain multiple, even if it cancels later.
 - Halves are rounded away from zero.
 - The limits are 1 MiB for a request, 40 digits for a number (with no exponent), years 1000 to 9999,
   2,000 bytes for a formula, 1,200 periods for a lag, and 500 rows for a table. A calculation that's
-  too large, at somewhat over 100,000 values, is refused with `too_large`.
+  too large, at somewhat over 100,000 values, is refused with `too_large`. A splice that reaches
+  some 1,000 formulas of the greatest length runs out of memory, gets 500 and changes nothing.

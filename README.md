@@ -2,7 +2,8 @@
 
 An HTTP service on Postgres that joins an old statistical series to its replacement. It puts the old
 one on the successor's scale, redirects the formulas and draft tables that read either, and flags the
-fixed thresholds that assumed the old scale. Every value shows its source and conversion.
+fixed thresholds that assumed the old scale, and the formulas whose own scale moved. Every value shows
+its source and conversion.
 
 ## Running it
 
@@ -73,7 +74,16 @@ Lists take `limit` and `after`, which is the last page's `next`. A write can be 
   inputs. `workings` has those inputs, and theirs, back to the observations.
 - **Flags** follow the scale through any chain of formulas. `cpi > 120` and `wages / cpi < 4` are
   flagged, but `cpi / lag(cpi, 12) > 1.03` isn't, since the factor cancels. Adding or comparing two
-  quantities whose scales moved differently is flagged as `mixed_scales`.
+  quantities whose scales moved differently is flagged as `mixed_scales`. A table can't be published
+  while a flag is open on its draft, or on any formula that it depends on.
+- **A `rescaled` flag** is raised once on each of a splice's `rescaled_formulas`, besides any other
+  flags. It asks for a check, and the formula may turn out to be right: the service can't know whether
+  its numbers and its unit still suit. `persons / 1000` is wrong once the series is in thousands, while
+  `wages / cpi * 100` may be just what you want on the new base. Correct the formula if it needs that,
+  and review the flag either way. Its `place` is the whole formula as it was before the splice, and
+  `multiply_by` is what the splice did to its scale, if that's a plain multiple. It has no `threshold`
+  or `suggested`. If you put a formula back on its old scale, the suggestions for thresholds that read
+  it no longer apply.
 
 ## What's proved, and what isn't
 
@@ -95,7 +105,7 @@ Checked by the database on every write:
 - No observation, splice or published table is changed or deleted.
 - No formula's recorded inputs, and no draft's rows, include a series that has been spliced.
 
-Only tested: which thresholds are flagged (by examples, and by rescaling generated formulas to see that
-none changes its meaning unflagged), formulas' values and workings, rounding, roles, requests that race,
-that a splice is done whole or not at all under faults, and the largest inputs. Reducing a fraction is
-checked on every call.
+Only tested: which thresholds and formulas are flagged, and that their tables are held back (by examples,
+and by splicing under generated formulas to see that none changes its figures and is published
+unreviewed), formulas' values and workings, rounding, roles, requests that race, that a splice is done
+whole or not at all under faults, and the largest inputs. Reducing a fraction is checked on every call.
