@@ -2,6 +2,7 @@
 import scan { Scanner }
 import ./budget { Budget }
 import ./code { Code, code_characters }
+import ./fractions { Fraction }
 import ./number { Number }
 
 // How many periods back a formula looks.
@@ -34,8 +35,26 @@ pub table Operator | symbol: Str | rank: Int {
   greater          | "max"       | operand_rank
 }
 
+pub spec fn Operator.meaning(self, left: Fraction, right: Fraction) -> Fraction? {
+  (yes, no) = (fractions.whole(1), fractions.whole(0))
+  match self {
+    :at_least => if left.is_below(right) { no } else { yes }
+    :at_most => if right.is_below(left) { no } else { yes }
+    :above => if right.is_below(left) { yes } else { no }
+    :below => if left.is_below(right) { yes } else { no }
+    :plus => left.plus(right)
+    :minus => left.minus(right)
+    :times => left.times(right)
+    :over => left.over(right)
+    :lesser => if right.is_below(left) { right } else { left }
+    :greater => if left.is_below(right) { right } else { left }
+  }
+}
+
 // A comparison gives 1 or 0. Returns none for a division by zero.
 pub fn Operator.apply(self, left: Number, right: Number) -> Number? {
+  claim fractions.agree(number.fraction_of(result), @meaning(left.fraction(), right.fraction()))
+
   match self {
     :at_least => truth(left.compare(right) >= 0)
     :at_most => truth(left.compare(right) <= 0)

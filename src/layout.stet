@@ -39,6 +39,27 @@ pub data FilledRow {
 pub data Alert { threshold: Number, periods: List<Period> }
 
 pub fn Row.filled(self, shown: Series, take values: List<Value>) -> FilledRow {
+  claim result.values == old values
+  claim result.alert_above?.threshold == @alert_above
+  claim result.alert_below?.threshold == @alert_below
+
+  // An alert lists just the periods whose exact value is strictly past its threshold.
+  claim if result.alert_above is some(above) {
+    every period: Period {
+      above.periods.has(period) == any value in result.values {
+        value.period == period and above.threshold.fraction().is_below(value.exact.fraction())
+      }
+    }
+  }
+
+  claim if result.alert_below is some(below) {
+    every period: Period {
+      below.periods.has(period) == any value in result.values {
+        value.period == period and value.exact.fraction().is_below(below.threshold.fraction())
+      }
+    }
+  }
+
   alert_above = @alert_above.map(threshold => alert(values, threshold, 1))
   alert_below = @alert_below.map(threshold => alert(values, threshold, -1))
   FilledRow { label: @label, series: shown, values, alert_above, alert_below }

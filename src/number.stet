@@ -1,6 +1,7 @@
 // Exact fractions. A link factor is seldom a finite decimal, and rounding it would bend the old
 // series' growth rates and tip comparisons. So nothing is rounded until it's shown.
 import big { Integer }
+import ./fractions { Fraction }
 
 // The most digits that a caller may write in one number.
 const max_digits = 40
@@ -16,7 +17,17 @@ pub spec fn Number.is_ratio(self, top: Int, bottom: Int) -> Bool {
   @top.value() * bottom == top * @bottom.value()
 }
 
+pub spec fn Number.fraction(self) -> Fraction {
+  Fraction { top: @top.value(), bottom: @bottom.value() }
+}
+
+pub spec fn Number.equals(self, other: Fraction) -> Bool { @fraction().equals(other) }
+
+pub spec fn fraction_of(number: Number?) -> Fraction? { (try number).fraction() }
+
 pub fn Number.new(whole: Int) -> Number {
+  claim result.fraction() == fractions.whole(whole)
+
   Number { top: Integer.from_int(whole), bottom: Integer.from_int(1) }
 }
 
@@ -45,9 +56,17 @@ pub fn Number.plus(self, other: Number) -> Number {
   reduced(@top.mul(other.bottom).add(other.top.mul(@bottom)), @bottom.mul(other.bottom))
 }
 
-pub fn Number.negated(self) -> Number { Number { top: @top.neg(), bottom: @bottom } }
+pub fn Number.negated(self) -> Number {
+  claim result.fraction() == @fraction().negated()
 
-pub fn Number.minus(self, other: Number) -> Number { @plus(other.negated()) }
+  Number { top: @top.neg(), bottom: @bottom }
+}
+
+pub fn Number.minus(self, other: Number) -> Number {
+  claim result.equals(@fraction().minus(other.fraction()))
+
+  @plus(other.negated())
+}
 
 pub fn Number.times(self, other: Number) -> Number {
   claim result.is_ratio(@top.value() * other.top.value(), @bottom.value() * other.bottom.value())
@@ -79,7 +98,11 @@ pub fn Number.over(self, other: Number) -> Number? {
   reduced(@top.mul(other.bottom), @bottom.mul(other.top))
 }
 
-pub fn Number.is_zero(self) -> Bool { @top.is_zero() }
+pub fn Number.is_zero(self) -> Bool {
+  claim result == (@top.value() == 0)
+
+  @top.is_zero()
+}
 
 pub fn Number.is_positive(self) -> Bool {
   claim result == (@top.value() > 0)
@@ -89,6 +112,10 @@ pub fn Number.is_positive(self) -> Bool {
 
 // Returns -1, 0 or 1, as this is less than, equal to or greater than `other`.
 pub fn Number.compare(self, other: Number) -> Int {
+  claim (result == -1) == @fraction().is_below(other.fraction())
+  claim (result == 0) == @equals(other.fraction())
+  claim (result == 1) == other.fraction().is_below(@fraction())
+
   @top.mul(other.bottom).compare(other.top.mul(@bottom))
 }
 

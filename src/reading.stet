@@ -35,6 +35,9 @@ spec fn product_of_bottoms(conversions: [Conversion]) -> Int {
 }
 
 pub fn Reading.new(source: Code, observed: Number) -> Reading {
+  claim result.source == source and result.observed == observed
+  claim result.value == observed and result.conversions.is_empty()
+
   Reading { value: observed, source, observed, conversions: [] }
 }
 

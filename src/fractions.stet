@@ -1,0 +1,43 @@
+// The arithmetic of fractions as it's taught, for claims to measure the code against. None of it is
+// built, and it shares nothing with number.stet.
+
+// It needn't be in lowest terms, so compare two with `equals`.
+pub spec data Fraction { top: Int, bottom: Int } where bottom > 0
+
+pub spec fn whole(top: Int) -> Fraction { Fraction { top, bottom: 1 } }
+
+pub spec fn Fraction.equals(self, other: Fraction) -> Bool {
+  @top * other.bottom == other.top * @bottom
+}
+
+pub spec fn Fraction.is_below(self, other: Fraction) -> Bool {
+  @top * other.bottom < other.top * @bottom
+}
+
+pub spec fn Fraction.negated(self) -> Fraction { Fraction { top: -@top, bottom: @bottom } }
+
+pub spec fn Fraction.plus(self, other: Fraction) -> Fraction {
+  Fraction { top: @top * other.bottom + other.top * @bottom, bottom: @bottom * other.bottom }
+}
+
+pub spec fn Fraction.minus(self, other: Fraction) -> Fraction { @plus(other.negated()) }
+
+pub spec fn Fraction.times(self, other: Fraction) -> Fraction {
+  Fraction { top: @top * other.top, bottom: @bottom * other.bottom }
+}
+
+pub spec fn Fraction.inverse(self) -> Fraction? {
+  if @top == 0 { return none }
+  Fraction { top: if @top < 0 { -@bottom } else { @bottom }, bottom: @top.abs() }
+}
+
+pub spec fn Fraction.over(self, other: Fraction) -> Fraction? { @times(try other.inverse()) }
+
+// Whether they're equal, or both missing.
+pub spec fn agree(first: Fraction?, second: Fraction?) -> Bool {
+  match (first, second) {
+    (some(a), some(b)) => a.equals(b)
+    (none, none) => true
+    else => false
+  }
+}
