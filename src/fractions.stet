@@ -41,3 +41,25 @@ pub spec fn agree(first: Fraction?, second: Fraction?) -> Bool {
     else => false
   }
 }
+
+// ## It doesn't matter how a fraction is written
+
+pub proof fn equal_in_turn(a: Fraction, b: Fraction, c: Fraction) {
+  require a.equals(b), b.equals(c)
+  claim a.equals(c)
+}
+
+pub proof fn equal_sums(a: Fraction, b: Fraction, c: Fraction, d: Fraction) {
+  require a.equals(c), b.equals(d)
+  claim a.plus(b).equals(c.plus(d))
+}
+
+pub proof fn equal_products(a: Fraction, b: Fraction, c: Fraction, d: Fraction) {
+  require a.equals(c), b.equals(d)
+  claim a.times(b).equals(c.times(d))
+}
+
+pub proof fn equal_signs(a: Fraction, b: Fraction) {
+  require a.equals(b)
+  claim (a.top > 0) == (b.top > 0) and (a.top < 0) == (b.top < 0)
+}

@@ -1,6 +1,7 @@
 // Decides whether two series can be spliced, and finds the factor that puts the older one on its
 // successor's scale.
 import json { Json }
+import ./fractions { Fraction }
 import ./number { Number }
 import ./period { Frequency, Period, Span }
 
@@ -34,12 +35,16 @@ pub fn between(older: Side, successor: Side, method: Method) -> Link {
     used.periods.size > 0 and every period in used.periods { is_shared(older, successor, period) }
   }
 
-  // The factor takes the one total exactly to the other.
+  // No period is counted twice.
+  claim if succeeds and result.overlap is some(used) { used.periods.all_distinct(each => each) }
+
+  // The totals are the sums of the two series' values in those periods.
   claim if succeeds and result.overlap is some(used) {
-    used.old_total == older.total(used.periods)
-      and used.successor_total == successor.total(used.periods)
+    used.old_total.equals(older.sum(used.periods))
+      and used.successor_total.equals(successor.sum(used.periods))
   }
 
+  // The factor takes the one total exactly to the other.
   claim if succeeds and result.overlap is some(used) {
     used.successor_total.is_ratio(
       used.old_total.top.value() * result.factor.top.value(),
@@ -80,7 +85,15 @@ pub fn between(older: Side, successor: Side, method: Method) -> Link {
 }
 
 spec fn totals_agree(older: Side, successor: Side, periods: [Period]) -> Bool {
-  number.has_same_sign(older.total(periods), successor.total(periods))
+  (first, second) = (older.sum(periods), successor.sum(periods))
+  (first.top > 0 and second.top > 0) or (first.top < 0 and second.top < 0)
+}
+
+// This is what `total` is checked against, so neither may call the other.
+spec fn Side.sum(self, periods: [Period]) -> Fraction {
+  last = periods.last() else return fractions.whole(0)
+  value = number.fraction_of(@values.get(last)) else fractions.whole(0)
+  @sum(periods[..periods.size - 1]).plus(value)
 }
 
 fn is_shared(older: Side, successor: Side, period: Period) -> Bool {
@@ -91,6 +104,9 @@ fn is_shared(older: Side, successor: Side, period: Period) -> Bool {
 }
 
 fn shared_periods(older: Side, successor: Side) -> List<Period> {
+  claim every period: Period { result.has(period) == is_shared(older, successor, period) }
+  claim result.all_distinct(each => each)
+
   older.values.keys().filter(period => successor.values.has(period)).sorted_by(each => each.index)
 }
 
@@ -102,12 +118,29 @@ fn by_totals(older: Side, successor: Side, periods: [Period]) -> Link {
   }
 
   (old_total, successor_total) = (older.total(periods), successor.total(periods))
+  proof fractions.equal_signs(old_total.fraction(), older.sum(periods))
+  proof fractions.equal_signs(successor_total.fraction(), successor.sum(periods))
   factor = successor_total.over(old_total) else fail Refusal.no_positive_factor
   Link { factor, overlap: Overlap { periods, old_total, successor_total } }
 }
 
 fn Side.total(self, periods: [Period]) -> Number {
+  claim result.equals(@sum(periods))
+
   var total = Number(0)
-  for period in periods { total = total.plus(@values[period]) }
+  for at, period in periods {
+    invariant total.equals(@sum(periods[..at]))
+
+    value = @values[period]
+    spec (before, added) = (total.fraction(), value.fraction())
+    total = total.plus(value)
+    proof fractions.equal_sums(before, added, @sum(periods[..at]), added)
+    proof fractions.equal_in_turn(
+      total.fraction(),
+      before.plus(added),
+      @sum(periods[..at]).plus(added),
+    )
+  }
+
   total
 }

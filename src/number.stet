@@ -81,7 +81,7 @@ pub proof fn product_of_ratio(a: Number, b: Number, product: Number, top: Int, b
   claim product.is_ratio(top * b.top.value(), bottom * b.bottom.value())
 }
 
-pub spec fn has_same_sign(a: Number, b: Number) -> Bool {
+spec fn has_same_sign(a: Number, b: Number) -> Bool {
   (a.top.value() > 0 and b.top.value() > 0) or (a.top.value() < 0 and b.top.value() < 0)
 }
 

@@ -85,6 +85,7 @@ pub fn Span.reaching_back(self, periods: Int) -> Span {
 
 pub fn Span.periods(self) -> List<Period> {
   claim every period: Period { result.has(period) == @has(period) }
+  claim result.all_distinct(each => each)
 
   List.filled_by(@size(), step => Period { frequency: @frequency(), index: @from.index + step })
 }
