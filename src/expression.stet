@@ -69,8 +69,36 @@ pub fn Operator.apply(self, left: Number, right: Number) -> Number? {
   }
 }
 
+pub proof fn equal_operands(
+  operator: Operator,
+  a: Fraction,
+  b: Fraction,
+  c: Fraction,
+  d: Fraction,
+) {
+  require a.equals(c), b.equals(d)
+  claim fractions.agree(operator.meaning(a, b), operator.meaning(c, d))
+
+  fractions.equal_order(a, b, c, d)
+  fractions.equal_order(b, a, d, c)
+  fractions.equal_sums(a, b, c, d)
+  fractions.equal_sums(a, b.negated(), c, d.negated())
+  fractions.equal_products(a, b, c, d)
+  fractions.equal_quotients(a, b, c, d)
+}
+
 fn truth(holds: Bool) -> Number {
   Number(if holds { 1 } else { 0 })
+}
+
+pub spec fn Expression.meaning(self, look_up: fn(Reference) -> Number?) -> Fraction? {
+  match self {
+    :constant(constant) => constant.fraction()
+    :reference(reference) => number.fraction_of(look_up(reference))
+    :negated(inner) => (try inner.meaning(look_up)).negated()
+    :binary(operator, left, right) =>
+      operator.meaning(try left.meaning(look_up), try right.meaning(look_up))
+  }
 }
 
 // Returns none if an input has no value, or for a division by zero.
@@ -79,6 +107,10 @@ pub fn Expression.evaluate(
   edit budget: Budget,
   look_up: fn(Reference) -> Number?,
 ) -> Number? {
+  claim if succeeds {
+    fractions.agree(number.fraction_of(result), @meaning(look_up))
+  }
+
   budget.spend_on_step()
   value = try match self {
     :constant(constant) => some(constant)
@@ -86,7 +118,17 @@ pub fn Expression.evaluate(
     :negated(inner) => (try inner.evaluate(edit budget, look_up)).negated()
     :binary(operator, left, right) => {
       first = try left.evaluate(edit budget, look_up)
-      operator.apply(first, try right.evaluate(edit budget, look_up))
+      second = try right.evaluate(edit budget, look_up)
+      proof if (left.meaning(look_up), right.meaning(look_up)) is (some(a), some(b)) {
+        equal_operands(operator, first.fraction(), second.fraction(), a, b)
+        fractions.agree_in_turn(
+          number.fraction_of(operator.apply(first, second)),
+          operator.meaning(first.fraction(), second.fraction()),
+          operator.meaning(a, b),
+        )
+      }
+
+      operator.apply(first, second)
     }
   }
 
@@ -97,16 +139,27 @@ pub fn Expression.evaluate(
 
 // Each is listed once, in the order that they're written.
 pub fn Expression.references(self) -> List<Reference> {
+  claim every reference: Reference { result.has(reference) == @mentions(reference) }
+
   var found = Set<Reference>()
   @add_references(edit found)
   found.keys()
 }
 
 pub fn Expression.inputs(self) -> List<Code> {
+  claim every code: Code {
+    result.has(code)
+      == any reference: Reference { @mentions(reference) and reference.series == code }
+  }
+
   Set.of(@references().map(reference => reference.series)).keys()
 }
 
 fn Expression.add_references(self, edit found: Set<Reference>) {
+  claim every reference: Reference {
+    found.has(reference) == ((old found).has(reference) or @mentions(reference))
+  }
+
   match self {
     :constant(_) => {}
     :reference(reference) => _ = found.add(reference)
@@ -115,6 +168,15 @@ fn Expression.add_references(self, edit found: Set<Reference>) {
       left.add_references(edit found)
       right.add_references(edit found)
     }
+  }
+}
+
+pub spec fn Expression.mentions(self, wanted: Reference) -> Bool {
+  match self {
+    :constant(_) => false
+    :reference(reference) => reference == wanted
+    :negated(inner) => inner.mentions(wanted)
+    :binary(_, left, right) => left.mentions(wanted) or right.mentions(wanted)
   }
 }
 

@@ -63,3 +63,28 @@ pub proof fn equal_signs(a: Fraction, b: Fraction) {
   require a.equals(b)
   claim (a.top > 0) == (b.top > 0) and (a.top < 0) == (b.top < 0)
 }
+
+pub proof fn equal_order(a: Fraction, b: Fraction, c: Fraction, d: Fraction) {
+  require a.equals(c), b.equals(d)
+  claim a.is_below(b) == c.is_below(d)
+
+  equal_sums(a, b.negated(), c, d.negated())
+  equal_signs(a.minus(b), c.minus(d))
+}
+
+pub proof fn equal_quotients(a: Fraction, b: Fraction, c: Fraction, d: Fraction) {
+  require a.equals(c), b.equals(d)
+  claim agree(a.over(b), c.over(d))
+
+  equal_signs(b, d)
+  if (b.inverse(), d.inverse()) is (some(first), some(second)) {
+    equal_products(a, first, c, second)
+  }
+}
+
+pub proof fn agree_in_turn(a: Fraction?, b: Fraction?, c: Fraction?) {
+  require agree(a, b), agree(b, c)
+  claim agree(a, c)
+
+  if (a, b, c) is (some(first), some(second), some(third)) { equal_in_turn(first, second, third) }
+}

@@ -54,6 +54,7 @@ pub fn Workbook.add_joined(edit self, code: Code, older: Code, successor: Code, 
 pub fn Workbook.add_formula(edit self, code: Code, formula: Expression) {
   references = formula.references()
   first = references.first() else panic("a formula reads a series")
+  if not references.all(input => @columns.has(input.series)) { panic("its inputs come first") }
 
   // It can only have a value where its first input does.
   var results = Map<Period, Number>(), budget = @budget
@@ -79,11 +80,16 @@ fn cell_of(reference: Reference, period: Period) -> Cell? {
   Cell { series: reference.series, period: try period.plus(-reference.lag) }
 }
 
-fn Workbook.amount(self, cell: Cell) -> Number? {
-  match @columns[cell.series] {
-    :read(readings) => (try readings.get(cell.period)).value
-    :computed(formula) => formula.results.get(cell.period)
+fn Column.amount(self, period: Period) -> Number? {
+  match self {
+    :read(readings) => (try readings.get(period)).value
+    :computed(formula) => formula.results.get(period)
   }
+}
+
+// It can't panic, so that claims can call it. Its callers check that the series has been added.
+fn Workbook.amount(self, cell: Cell) -> Number? {
+  (try @columns.get(cell.series)).amount(cell.period)
 }
 
 pub fn Workbook.amounts(self, code: Code) -> Map<Period, Number> {
@@ -101,7 +107,7 @@ fn Workbook.inputs(self, cell: Cell) -> List<Cell> {
 fn Workbook.value(edit self, cell: Cell) -> Value? {
   claim if succeeds and result is some(value) { value.period == cell.period }
 
-  exact = try @amount(cell)
+  exact = try @columns[cell.series].amount(cell.period)
   @budget.spend_on_showing()
   origin: Origin = match @columns[cell.series] {
     :read(readings) => {
