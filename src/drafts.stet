@@ -94,6 +94,18 @@ pub fn find(edit tx: Tx, id: Int) -> Layout? {
 }
 
 pub fn fill(edit tx: Tx, draft: Layout) -> Table {
+  claim if succeeds {
+    result.rows.size == draft.rows.size and any values.load(_, _, span) returned book {
+      span == draft.periods
+        and every value in result.workings { book.shows(value) }
+        and every at, filled in result.rows {
+          every value in filled.values {
+            value.series == draft.rows[at].series and book.shows(value)
+          }
+        }
+    }
+  }
+
   var book = values.load(edit tx, draft.codes(), draft.periods)
   rows = draft.rows.map(each => {
     shown = series.find(edit tx, each.series) else panic("a series is never deleted")

@@ -15,12 +15,17 @@ pub type Reading {
   pub readonly conversions: List<Conversion>,
 }
   // The source and the conversions give exactly the value, after any number of splices.
-  claim @value.is_ratio(
-    @observed.top.value() * product_of_tops(@conversions),
-    @observed.bottom.value() * product_of_bottoms(@conversions),
-  )
+  claim is_explained_by(@value, @observed, @conversions)
 
 pub Reading is Equal
+
+// Whether the observation, times each of the factors, is exactly the value.
+pub spec fn is_explained_by(value: Number, observed: Number, conversions: [Conversion]) -> Bool {
+  value.is_ratio(
+    observed.top.value() * product_of_tops(conversions),
+    observed.bottom.value() * product_of_bottoms(conversions),
+  )
+}
 
 spec fn product_of_tops(conversions: [Conversion]) -> Int {
   last = conversions.last() else return 1

@@ -37,6 +37,14 @@ fn Range.span_in(self, shown: Series) -> Span {
 }
 
 fn show_values(_: Reader, edit tx: Tx, code: Code, range: Range) -> Values {
+  claim if succeeds {
+    any load(_, codes, _) returned book {
+      codes == [code]
+        and every value in result.values { value.series == code and book.shows(value) }
+        and every value in result.workings { book.shows(value) }
+    }
+  }
+
   shown = error.found(series.find(edit tx, code))
   span = range.span_in(shown)
   var book = load(edit tx, [code], span)
@@ -47,11 +55,19 @@ fn show_values(_: Reader, edit tx: Tx, code: Code, range: Range) -> Values {
 
 // Works out these series over a span that has their frequency.
 pub fn load(edit tx: Tx, codes: [Code], span: Span) -> Workbook {
+  claim if succeeds {
+    any definitions.with_inputs(_, asked) returned needed {
+      asked == codes and every each in needed { follows(result, each) }
+    }
+  }
+
   needed = definitions.with_inputs(edit tx, codes)
   lags = longest_lags(needed)
 
   var book = Workbook()
-  for each in needed {
+  for at, each in needed {
+    invariant every done in needed[..at] { follows(book, done) }
+
     match each.definition {
       :original => {
         reach = span.reaching_back(lags[each.code])
@@ -63,6 +79,16 @@ pub fn load(edit tx: Tx, codes: [Code], span: Span) -> Workbook {
   }
 
   book
+}
+
+spec fn follows(book: Workbook, each: Defined) -> Bool {
+  match each.definition {
+    :original => any observations.of_series(_, code, _) returned stored {
+      code == each.code and book.has_original(code, stored)
+    }
+    :joined(older, successor, factor) => book.has_joined(each.code, older, successor, factor)
+    :formula(_) => true
+  }
 }
 
 // How far back each series is read, through any chain of formulas.

@@ -26,17 +26,132 @@ type Formula { text: Text, references: List<Reference>, results: Map<Period, Num
 
 // A series has to be added after all of those that it reads.
 pub type Workbook { columns: Map<Code, Column> = Map(), budget: Budget = Budget() }
+  // A reading's source really has that observation, for that period.
+  claim every code: Code {
+    every period: Period {
+      if reading_in(@columns, code, period) is some(found) {
+        observation_in(@columns, found.source, period) == found.observed
+      }
+    }
+  }
+
+spec fn reading_in(columns: Map<Code, Column>, code: Code, period: Period) -> Reading? {
+  :read(readings) = try columns.get(code) else return none
+  readings.get(period)
+}
+
+spec fn observation_in(columns: Map<Code, Column>, code: Code, period: Period) -> Number? {
+  found = try reading_in(columns, code, period)
+  if found.source == code and found.conversions.is_empty() { found.value } else { none }
+}
+
+pub spec fn Workbook.has(self, code: Code) -> Bool { @columns.has(code) }
+
+pub spec fn Workbook.reading(self, code: Code, period: Period) -> Reading? {
+  reading_in(@columns, code, period)
+}
+
+pub spec fn Workbook.observation(self, code: Code, period: Period) -> Number? {
+  observation_in(@columns, code, period)
+}
+
+// Whether it has all of the earlier one's series, unchanged.
+pub spec fn Workbook.extends(self, earlier: Workbook) -> Bool {
+  every code: Code {
+    if earlier.has(code) { identical(@columns.get(code), earlier.columns.get(code)) }
+  }
+}
+
+pub spec fn Workbook.has_original(self, code: Code, observations: Map<Period, Number>) -> Bool {
+  @has(code) and every period: Period {
+    @observation(code, period) == observations.get(period)
+      and @amount(Cell { series: code, period }) == observations.get(period)
+  }
+}
+
+// The successor's reading wins, and the older series' fills in with one more conversion.
+pub spec fn Workbook.has_joined(
+  self,
+  code: Code,
+  older: Code,
+  successor: Code,
+  factor: Number,
+) -> Bool {
+  @has(code) and @has(older) and @has(successor) and every period: Period {
+    match (@reading(older, period), @reading(successor, period)) {
+      (_, some(winner)) => @reading(code, period) == winner
+      (some(filler), none) => @reading(code, period) is some(filled)
+        and filled.source == filler.source
+        and filled.observed == filler.observed
+        and filled.conversions == filler.conversions + [Conversion { splice: code, factor }]
+      (none, none) => @amount(Cell { series: code, period }) is none
+    }
+  }
+}
+
+// Whether this is the series' value for that period, with its true origin.
+pub spec fn Workbook.shows(self, value: Value) -> Bool {
+  @amount(Cell { series: value.series, period: value.period }) == value.exact
+    and match value.origin {
+      :observation(origin) => @reading(value.series, value.period) is some(found)
+        and found.source == origin.series
+        and found.conversions == origin.conversions
+        and @observation(origin.series, value.period) == origin.value
+        and reading.is_explained_by(value.exact, origin.value, origin.conversions)
+      :formula(_) => @reading(value.series, value.period) is none
+    }
+}
+
+// What the claims below come to, for a reader of a joined series.
+pub proof fn successor_is_shown(
+  book: Workbook,
+  older: Code,
+  successor: Code,
+  factor: Number,
+  value: Value,
+) {
+  require book.has_joined(value.series, older, successor, factor), book.shows(value)
+  claim if book.reading(successor, value.period) is some(winner) { value.exact == winner.value }
+  claim if book.reading(successor, value.period) is none {
+    book.reading(older, value.period) is some(filler)
+      and value.origin is :observation(origin)
+      and origin.value == filler.observed
+      and origin.conversions == filler.conversions + [Conversion { splice: value.series, factor }]
+  }
+}
 
 pub fn Workbook.new() -> Workbook { Workbook {} }
 
 pub fn Workbook.add_original(edit self, code: Code, observations: Map<Period, Number>) {
+  require not @columns.has(code)
+  claim if succeeds { @extends(old self) and @has_original(code, observations) }
+
   @budget.spend_on_items(observations.size)
   var readings: Readings = Map()
-  for period, value in observations { readings[period] = Reading(code, value) }
+  for period, value in observations {
+    invariant every done: Period {
+      readings.has(done) == (observations.has(done) and not _rest.has(done))
+    }
+
+    invariant every done, each in readings {
+      observations.get(done) == each.value
+        and each.observed == each.value
+        and each.source == code
+        and each.conversions.is_empty()
+    }
+
+    readings[period] = Reading(code, value)
+  }
+
   @columns[code] = :read(readings)
 }
 
 pub fn Workbook.add_joined(edit self, code: Code, older: Code, successor: Code, factor: Number) {
+  require not @columns.has(code)
+  claim if succeeds {
+    @extends(old self) and @has_joined(code, older, successor, factor)
+  }
+
   conversion = Conversion { splice: code, factor }
   (:read(first), :read(second)) =
     (@columns[older], @columns[successor]) else panic("a formula is never spliced")
@@ -52,6 +167,9 @@ pub fn Workbook.add_joined(edit self, code: Code, older: Code, successor: Code, 
 }
 
 pub fn Workbook.add_formula(edit self, code: Code, formula: Expression) {
+  require not @columns.has(code)
+  claim if succeeds { @extends(old self) }
+
   references = formula.references()
   first = references.first() else panic("a formula reads a series")
   if not references.all(input => @columns.has(input.series)) { panic("its inputs come first") }
@@ -93,6 +211,8 @@ fn Workbook.amount(self, cell: Cell) -> Number? {
 }
 
 pub fn Workbook.amounts(self, code: Code) -> Map<Period, Number> {
+  claim every period: Period { result.get(period) == @amount(Cell { series: code, period }) }
+
   Map.of(@columns[code].periods(), period => {
     (period, @amount(Cell { series: code, period }) else panic("the period has a value"))
   })
@@ -105,7 +225,11 @@ fn Workbook.inputs(self, cell: Cell) -> List<Cell> {
 }
 
 fn Workbook.value(edit self, cell: Cell) -> Value? {
-  claim if succeeds and result is some(value) { value.period == cell.period }
+  claim identical(@columns, old @columns)
+  claim if succeeds { (result is none) == (@amount(cell) is none) }
+  claim if succeeds and result is some(value) {
+    value.series == cell.series and value.period == cell.period and @shows(value)
+  }
 
   exact = try @columns[cell.series].amount(cell.period)
   @budget.spend_on_showing()
@@ -139,11 +263,33 @@ fn Workbook.value(edit self, cell: Cell) -> Value? {
 // Every value that went into these, directly or not. It's a list and not a tree, which could repeat
 // a value any number of times.
 pub fn Workbook.workings(edit self, values: [Value]) -> List<Value> {
+  claim identical(@columns, old @columns)
+  claim if succeeds {
+    every value in result { @shows(value) }
+  }
+
   starts = values.flat_map(value => @inputs(Cell { series: value.series, period: value.period }))
   graph.reachable(starts, cell => @inputs(cell)).map(cell => @value(cell) else panic("it was read"))
 }
 
 pub fn Workbook.values(edit self, code: Code, span: Span) -> List<Value> {
+  claim identical(@columns, old @columns)
+
+  // Each is true, and none is left out.
+  claim if succeeds {
+    every value in result {
+      value.series == code and span.has(value.period) and @shows(value)
+    }
+  }
+
+  claim if succeeds {
+    every period: Period {
+      if span.has(period) and @amount(Cell { series: code, period }) is not none {
+        any value in result { value.period == period }
+      }
+    }
+  }
+
   // They're in order, and no period is there twice.
   claim if succeeds {
     every at in 1..result.size { result[at - 1].period.index < result[at].period.index }
