@@ -91,35 +91,34 @@ fn truth(holds: Bool) -> Number {
   Number(if holds { 1 } else { 0 })
 }
 
-pub spec fn Expression.meaning(self, look_up: fn(Reference) -> Number?) -> Fraction? {
+// Where a formula's inputs come from, in the period that's being worked out.
+pub trait Inputs { look_up(self, reference: Reference) -> Number? }
+
+pub spec fn Expression.meaning<T: Inputs>(self, inputs: T) -> Fraction? {
   match self {
     :constant(constant) => constant.fraction()
-    :reference(reference) => number.fraction_of(look_up(reference))
-    :negated(inner) => (try inner.meaning(look_up)).negated()
+    :reference(reference) => number.fraction_of(inputs.look_up(reference))
+    :negated(inner) => (try inner.meaning(inputs)).negated()
     :binary(operator, left, right) =>
-      operator.meaning(try left.meaning(look_up), try right.meaning(look_up))
+      operator.meaning(try left.meaning(inputs), try right.meaning(inputs))
   }
 }
 
 // Returns none if an input has no value, or for a division by zero.
-pub fn Expression.evaluate(
-  self,
-  edit budget: Budget,
-  look_up: fn(Reference) -> Number?,
-) -> Number? {
+pub fn Expression.evaluate<T: Inputs>(self, edit budget: Budget, inputs: T) -> Number? {
   claim if succeeds {
-    fractions.agree(number.fraction_of(result), @meaning(look_up))
+    fractions.agree(number.fraction_of(result), @meaning(inputs))
   }
 
   budget.spend_on_step()
   value = try match self {
     :constant(constant) => some(constant)
-    :reference(reference) => look_up(reference)
-    :negated(inner) => (try inner.evaluate(edit budget, look_up)).negated()
+    :reference(reference) => inputs.look_up(reference)
+    :negated(inner) => (try inner.evaluate(edit budget, inputs)).negated()
     :binary(operator, left, right) => {
-      first = try left.evaluate(edit budget, look_up)
-      second = try right.evaluate(edit budget, look_up)
-      proof if (left.meaning(look_up), right.meaning(look_up)) is (some(a), some(b)) {
+      first = try left.evaluate(edit budget, inputs)
+      second = try right.evaluate(edit budget, inputs)
+      proof if (left.meaning(inputs), right.meaning(inputs)) is (some(a), some(b)) {
         equal_operands(operator, first.fraction(), second.fraction(), a, b)
         fractions.agree_in_turn(
           number.fraction_of(operator.apply(first, second)),
@@ -178,6 +177,20 @@ pub spec fn Expression.mentions(self, wanted: Reference) -> Bool {
     :negated(inner) => inner.mentions(wanted)
     :binary(_, left, right) => left.mentions(wanted) or right.mentions(wanted)
   }
+}
+
+// A formula depends on nothing but what it mentions.
+pub proof fn same_inputs<T: Inputs>(formula: Expression, first: T, second: T) {
+  require every input: Reference {
+    if formula.mentions(input) { first.look_up(input) == second.look_up(input) }
+  }
+
+  claim formula.meaning(first) == formula.meaning(second)
+}
+
+pub proof fn needs_its_inputs<T: Inputs>(formula: Expression, inputs: T, input: Reference) {
+  require formula.mentions(input), inputs.look_up(input) is none
+  claim formula.meaning(inputs) is none
 }
 
 // ## Redirecting

@@ -1,6 +1,6 @@
 import ./budget
 import ./examples { Sketch, number }
-import ./expression { Reference }
+import ./expression { Inputs, Reference }
 
 fn assess_older(formula: Expression) -> Assessment {
   assess(formula, Map.of_pairs([(Code("older"), Scale.power(1))]))
@@ -31,11 +31,18 @@ expect found_in(each("successor > 120", "older > 0", "other / older * 100", "(ot
 
 expect Scale.power(-2).multiplier(number("0.5")) == number("4")
 
+data Figures { older_by: Number }
+
+Figures is Inputs {
+  fn look_up(self, reference: Reference) -> Number? {
+    Reference { series, lag } = reference
+    if series == "older" { Number(3 + 4 * lag).times(@older_by) } else { Number(series.size - lag) }
+  }
+}
+
 fn value_of(formula: Expression, older_by: Number) -> Number? {
   var unspent = budget.Budget()
-  formula.evaluate(edit unspent, Reference { series, lag } => {
-    if series == "older" { Number(3 + 4 * lag).times(older_by) } else { Number(series.size - lag) }
-  })
+  formula.evaluate(edit unspent, Figures { older_by })
 }
 
 // This is the harm, whatever the rules above say: a formula that has no finding may only change by

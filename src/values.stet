@@ -68,6 +68,7 @@ pub fn load(edit tx: Tx, codes: [Code], span: Span) -> Workbook {
   for at, each in needed {
     invariant every done in needed[..at] { follows(book, done) }
 
+    spec earlier = book
     match each.definition {
       :original => {
         reach = span.reaching_back(lags[each.code])
@@ -75,6 +76,12 @@ pub fn load(edit tx: Tx, codes: [Code], span: Span) -> Workbook {
       }
       :joined(older, successor, factor) => book.add_joined(each.code, older, successor, factor)
       :formula(formula) => book.add_formula(each.code, formula)
+    }
+
+    prove every done in needed[..at] { follows(book, done) } by {
+      if done.definition is :formula(formula) {
+        workbook.formula_is_kept(earlier, book, done.code, formula)
+      }
     }
   }
 
@@ -87,7 +94,7 @@ spec fn follows(book: Workbook, each: Defined) -> Bool {
       code == each.code and book.has_original(code, stored)
     }
     :joined(older, successor, factor) => book.has_joined(each.code, older, successor, factor)
-    :formula(_) => true
+    :formula(formula) => book.has_formula(each.code, formula)
   }
 }
 

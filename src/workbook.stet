@@ -3,7 +3,8 @@ import graph
 import json { Json }
 import ./budget { Budget }
 import ./code { Code }
-import ./expression { Expression, Reference }
+import ./expression { Expression, Inputs, Reference }
+import ./fractions { Fraction }
 import ./number { Number }
 import ./period { Period, Span }
 import ./reading { Conversion, Reading, Readings }
@@ -89,6 +90,21 @@ pub spec fn Workbook.has_joined(
   }
 }
 
+// In every period, it has just the value that its expression has.
+pub spec fn Workbook.has_formula(self, code: Code, formula: Expression) -> Bool {
+  @columns.get(code) is some(:computed(column))
+    and every input: Reference { column.references.has(input) == formula.mentions(input) }
+    and every input: Reference {
+      if formula.mentions(input) { @has(input.series) }
+    }
+    and every period: Period {
+      fractions.agree(
+        number.fraction_of(@amount(Cell { series: code, period })),
+        meaning_in(@columns, formula, period),
+      )
+    }
+}
+
 // Whether this is the series' value for that period, with its true origin.
 pub spec fn Workbook.shows(self, value: Value) -> Bool {
   @amount(Cell { series: value.series, period: value.period }) == value.exact
@@ -98,8 +114,28 @@ pub spec fn Workbook.shows(self, value: Value) -> Bool {
         and found.conversions == origin.conversions
         and @observation(origin.series, value.period) == origin.value
         and reading.is_explained_by(value.exact, origin.value, origin.conversions)
-      :formula(_) => @reading(value.series, value.period) is none
+      :formula(origin) => @columns.get(value.series) is some(:computed(column))
+        and origin.expression == column.text
+        and origin.inputs.size == column.references.size
+        and every at, input in origin.inputs {
+          cell_of(column.references[at], value.period) == input
+        }
     }
+}
+
+pub proof fn formula_is_kept(earlier: Workbook, later: Workbook, code: Code, formula: Expression) {
+  require earlier.has_formula(code, formula), later.extends(earlier)
+  claim later.has_formula(code, formula)
+
+  prove every period: Period {
+    meaning_in(earlier.columns, formula, period) == meaning_in(later.columns, formula, period)
+  } by {
+    expression.same_inputs(
+      formula,
+      InputsAt { columns: earlier.columns, period },
+      InputsAt { columns: later.columns, period },
+    )
+  }
 }
 
 // What the claims below come to, for a reader of a joined series.
@@ -168,23 +204,66 @@ pub fn Workbook.add_joined(edit self, code: Code, older: Code, successor: Code, 
 
 pub fn Workbook.add_formula(edit self, code: Code, formula: Expression) {
   require not @columns.has(code)
-  claim if succeeds { @extends(old self) }
+  claim if succeeds { @extends(old self) and @has_formula(code, formula) }
 
   references = formula.references()
   first = references.first() else panic("a formula reads a series")
   if not references.all(input => @columns.has(input.series)) { panic("its inputs come first") }
 
   // It can only have a value where its first input does.
-  var results = Map<Period, Number>(), budget = @budget
-  for earlier in @columns[first.series].periods() {
+  var results = Map<Period, Number>()
+  candidates = @columns[first.series].periods()
+  for at, earlier in candidates {
+    invariant every period, value in results {
+      fractions.agree(value.fraction(), meaning_in(@columns, formula, period))
+    }
+
+    invariant every done in candidates[..at] {
+      if done.plus(first.lag) is some(period) {
+        results.has(period) or meaning_in(@columns, formula, period) is none
+      }
+    }
+
     period = earlier.plus(first.lag) else continue
     results[period] =
-      formula.evaluate(edit budget, input => @amount(try cell_of(input, period))) else continue
-    budget.spend_on_items(1)
+      formula.evaluate(edit @budget, InputsAt { columns: @columns, period }) else continue
+    @budget.spend_on_items(1)
   }
 
-  @budget = budget
+  spec before = @columns
+  prove every period: Period {
+    results.has(period) or meaning_in(before, formula, period) is none
+  } by {
+    if (InputsAt { columns: before, period }).look_up(first) is none {
+      expression.needs_its_inputs(formula, InputsAt { columns: before, period }, first)
+    }
+
+    if cell_of(first, period) is some(cell) { prove cell.period.plus(first.lag) == period }
+  }
+
   @columns[code] = :computed(Formula { text: "{formula}", references, results })
+  prove every period: Period {
+    meaning_in(before, formula, period) == meaning_in(@columns, formula, period)
+  } by {
+    expression.same_inputs(
+      formula,
+      InputsAt { columns: before, period },
+      InputsAt { columns: @columns, period },
+    )
+  }
+}
+
+type InputsAt { columns: read Map<Code, Column>, period: Period }
+
+InputsAt is Inputs {
+  fn look_up(self, reference: Reference) -> Number? {
+    cell = try cell_of(reference, @period)
+    (try @columns.get(cell.series)).amount(cell.period)
+  }
+}
+
+spec fn meaning_in(columns: Map<Code, Column>, formula: Expression, period: Period) -> Fraction? {
+  formula.meaning(InputsAt { columns, period })
 }
 
 fn Column.periods(self) -> List<Period> {
@@ -195,6 +274,14 @@ fn Column.periods(self) -> List<Period> {
 }
 
 fn cell_of(reference: Reference, period: Period) -> Cell? {
+  claim if result is some(cell) {
+    cell.series == reference.series
+      and cell.period.frequency == period.frequency
+      and cell.period.index == period.index - reference.lag
+  }
+
+  claim (result is none) == (period.index - reference.lag < 1000 * period.frequency.per_year)
+
   Cell { series: reference.series, period: try period.plus(-reference.lag) }
 }
 
