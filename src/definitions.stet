@@ -14,7 +14,18 @@ pub type Definition =
 
 pub data Defined { code: Code, definition: Definition }
 
+pub spec fn Definition.reads(self, input: Reference) -> Bool {
+  match self {
+    :original => false
+    :joined(older, successor, _) =>
+      input.lag == 0 and (input.series == older or input.series == successor)
+    :formula(formula) => formula.mentions(input)
+  }
+}
+
 pub fn Definition.references(self) -> List<Reference> {
+  claim every input: Reference { result.has(input) == @reads(input) }
+
   match self {
     :original => []
     :joined(older, successor, _) =>

@@ -188,6 +188,29 @@ pub proof fn same_inputs<T: Inputs>(formula: Expression, first: T, second: T) {
   claim formula.meaning(first) == formula.meaning(second)
 }
 
+pub proof fn equal_inputs<T: Inputs>(formula: Expression, first: T, second: T) {
+  require every input: Reference {
+    if formula.mentions(input) {
+      fractions.agree(
+        number.fraction_of(first.look_up(input)),
+        number.fraction_of(second.look_up(input)),
+      )
+    }
+  }
+
+  claim fractions.agree(formula.meaning(first), formula.meaning(second))
+
+  if formula is :negated(inner) { equal_inputs(inner, first, second) }
+  if formula is :binary(operator, left, right) {
+    equal_inputs(left, first, second)
+    equal_inputs(right, first, second)
+    if (left.meaning(first), right.meaning(first), left.meaning(second), right.meaning(second))
+        is (some(a), some(b), some(c), some(d)) {
+      equal_operands(operator, a, b, c, d)
+    }
+  }
+}
+
 pub proof fn needs_its_inputs<T: Inputs>(formula: Expression, inputs: T, input: Reference) {
   require formula.mentions(input), inputs.look_up(input) is none
   claim formula.meaning(inputs) is none

@@ -78,8 +78,17 @@ pub fn Span.has(self, period: Period) -> Bool {
   period.frequency == @frequency() and @from.index <= period.index <= @to.index
 }
 
+// Whether the period is in the span, or at most `back` periods before it.
+pub spec fn Span.has_within(self, period: Period, back: Int) -> Bool {
+  period.frequency == @from.frequency and @from.index - back <= period.index <= @to.index
+}
+
 // Starts this many periods earlier, or at the first period of all.
 pub fn Span.reaching_back(self, periods: Int) -> Span {
+  claim every period: Period {
+    if @has_within(period, periods) { result.has(period) }
+  }
+
   Span { from: @from.plus(-periods) else @frequency().all_time().from, to: @to }
 }
 

@@ -1,6 +1,7 @@
 // A value together with the observation that it came from, and the joining of two series of them.
 import json { Json }
 import ./code { Code }
+import ./fractions { Fraction }
 import ./number { Number }
 import ./period { Period }
 
@@ -37,6 +38,21 @@ spec fn product_of_bottoms(conversions: [Conversion]) -> Int {
 
   last = conversions.last() else return 1
   product_of_bottoms(conversions[..conversions.size - 1]) * last.factor.bottom.value()
+}
+
+pub proof fn same_origin(first: Reading, second: Reading) {
+  claim if first.observed == second.observed and first.conversions == second.conversions {
+    first.value.equals(second.value.fraction())
+  }
+
+  product = Fraction {
+    top: first.observed.top.value() * product_of_tops(first.conversions),
+    bottom: first.observed.bottom.value() * product_of_bottoms(first.conversions),
+  }
+
+  if second.value.equals(product) {
+    fractions.equal_in_turn(first.value.fraction(), product, second.value.fraction())
+  }
 }
 
 pub fn Reading.new(source: Code, observed: Number) -> Reading {

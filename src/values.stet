@@ -7,10 +7,10 @@ import server/verbs { Verbs }
 import ./access { Reader }
 import ./code { Code }
 import ./definitions { Defined }
-import ./expression { Reference }
 import ./flags { Flag }
 import ./observations
 import ./period { Period, Span }
+import ./ranges
 import ./series { Series }
 import ./workbook { Value, Workbook }
 
@@ -57,16 +57,18 @@ fn show_values(_: Reader, edit tx: Tx, code: Code, range: Range) -> Values {
 pub fn load(edit tx: Tx, codes: [Code], span: Span) -> Workbook {
   claim if succeeds {
     any definitions.with_inputs(_, asked) returned needed {
-      asked == codes and every each in needed { follows(result, each) }
+      asked == codes and any ranges.longest_lags(given) returned lags {
+        given == needed and every each in needed { is_loaded(result, each, span, lags) }
+      }
     }
   }
 
   needed = definitions.with_inputs(edit tx, codes)
-  lags = longest_lags(needed)
+  lags = ranges.longest_lags(needed)
 
   var book = Workbook()
   for at, each in needed {
-    invariant every done in needed[..at] { follows(book, done) }
+    invariant every done in needed[..at] { is_loaded(book, done, span, lags) }
 
     spec earlier = book
     match each.definition {
@@ -78,7 +80,7 @@ pub fn load(edit tx: Tx, codes: [Code], span: Span) -> Workbook {
       :formula(formula) => book.add_formula(each.code, formula)
     }
 
-    prove every done in needed[..at] { follows(book, done) } by {
+    prove every done in needed[..at] { is_loaded(book, done, span, lags) } by {
       if done.definition is :formula(formula) {
         workbook.formula_is_kept(earlier, book, done.code, formula)
       }
@@ -88,24 +90,14 @@ pub fn load(edit tx: Tx, codes: [Code], span: Span) -> Workbook {
   book
 }
 
-spec fn follows(book: Workbook, each: Defined) -> Bool {
-  match each.definition {
-    :original => any observations.of_series(_, code, _) returned stored {
-      code == each.code and book.has_original(code, stored)
+// `ranges.range_is_enough` shows that these observations are all that the span needs.
+spec fn is_loaded(book: Workbook, each: Defined, span: Span, lags: Map<Code, Int>) -> Bool {
+  book.follows(each)
+    and if each.definition is :original {
+      any observations.of_series(_, code, reach) returned stored {
+        code == each.code and book.has_original(code, stored) and every period: Period {
+          if span.has_within(period, ranges.lag_of(lags, code)) { reach.has(period) }
+        }
+      }
     }
-    :joined(older, successor, factor) => book.has_joined(each.code, older, successor, factor)
-    :formula(formula) => book.has_formula(each.code, formula)
-  }
-}
-
-// How far back each series is read, through any chain of formulas.
-fn longest_lags(needed: [Defined]) -> Map<Code, Int> {
-  var lags = Map.of(needed, each => (each.code, 0))
-  for each in reverse needed {
-    for Reference { series: input, lag } in each.definition.references() {
-      lags[input] = max(lags[input], lags[each.code] + lag)
-    }
-  }
-
-  lags
 }

@@ -3,6 +3,7 @@ import graph
 import json { Json }
 import ./budget { Budget }
 import ./code { Code }
+import ./definitions { Defined }
 import ./expression { Expression, Inputs, Reference }
 import ./fractions { Fraction }
 import ./number { Number }
@@ -103,6 +104,92 @@ pub spec fn Workbook.has_formula(self, code: Code, formula: Expression) -> Bool 
         meaning_in(@columns, formula, period),
       )
     }
+}
+
+pub spec fn Workbook.follows(self, each: Defined) -> Bool {
+  match each.definition {
+    :original => @has(each.code)
+    :joined(older, successor, factor) => @has_joined(each.code, older, successor, factor)
+    :formula(formula) => @has_formula(each.code, formula)
+  }
+}
+
+// Whether the two have the same value from the same source, for a series, in the span and for
+// `back` periods before it.
+pub spec fn Workbook.agrees_with(self, other: Workbook, code: Code, span: Span, back: Int) -> Bool {
+  every period: Period {
+    if span.has_within(period, back) { @agrees_at(other, Cell { series: code, period }) }
+  }
+}
+
+spec fn Workbook.agrees_at(self, other: Workbook, cell: Cell) -> Bool {
+  fractions.agree(number.fraction_of(@amount(cell)), number.fraction_of(other.amount(cell)))
+    and match (@reading(cell.series, cell.period), other.reading(cell.series, cell.period)) {
+      (some(ours), some(theirs)) => ours.source == theirs.source
+        and ours.observed == theirs.observed
+        and ours.conversions == theirs.conversions
+      (none, none) => true
+      else => false
+    }
+}
+
+pub proof fn agreement_carries_on(
+  part: Workbook,
+  whole: Workbook,
+  each: Defined,
+  span: Span,
+  back: Int,
+) {
+  require part.follows(each), whole.follows(each)
+  require every input: Reference {
+    if each.definition.reads(input) {
+      part.agrees_with(whole, input.series, span, back + input.lag)
+    }
+  }
+
+  claim each.definition is :original or part.agrees_with(whole, each.code, span, back)
+
+  if each.definition is :joined(older, successor, _) {
+    prove each.definition.reads(Reference { series: older, lag: 0 })
+    prove each.definition.reads(Reference { series: successor, lag: 0 })
+    prove every period: Period {
+      if span.has_within(period, back) { part.agrees_at(whole, Cell { series: each.code, period }) }
+    } by {
+      prove part.agrees_at(whole, Cell { series: older, period })
+      prove part.agrees_at(whole, Cell { series: successor, period })
+      if (part.reading(each.code, period), whole.reading(each.code, period))
+          is (some(ours), some(theirs)) {
+        reading.same_origin(ours, theirs)
+      }
+    }
+  }
+
+  if each.definition is :formula(formula) {
+    prove every period: Period {
+      if span.has_within(period, back) { part.agrees_at(whole, Cell { series: each.code, period }) }
+    } by {
+      cell = Cell { series: each.code, period }
+      prove every input: Reference {
+        if formula.mentions(input) and cell_of(input, period) is some(read) {
+          part.agrees_at(whole, read)
+        }
+      }
+
+      expression.equal_inputs(
+        formula,
+        InputsAt { columns: part.columns, period },
+        InputsAt { columns: whole.columns, period },
+      )
+      (ours, theirs) =
+        (meaning_in(part.columns, formula, period), meaning_in(whole.columns, formula, period))
+      fractions.agree_in_turn(number.fraction_of(part.amount(cell)), ours, theirs)
+      fractions.agree_in_turn(
+        number.fraction_of(part.amount(cell)),
+        theirs,
+        number.fraction_of(whole.amount(cell)),
+      )
+    }
+  }
 }
 
 // Whether this is the series' value for that period, with its true origin.
