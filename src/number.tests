@@ -31,3 +31,15 @@ test "arithmetic agrees with whole numbers" (a: i16, b: i16, bottom: u8) {
   expect x.over(y) == Number(a).over(Number(b))
   expect x.compare(y) == (Int(a) - b).sign()
 }
+
+test "rounding gives the nearest decimal, and a half goes away from zero" (top: i16, bottom: u8) {
+  (places, divisor) = (each(0, 1, 2, 6), Int(bottom) + 1)
+  units = (2 * Int(top).abs() * 10.pow(places) + divisor) / (2 * divisor)
+  expect number(fraction(top, bottom).rounded(places))
+    == number("{Int(top).sign() * units}/{10.pow(places)}")
+}
+
+test "numbers compare by value, whatever their denominators" (a: i16, b: i16, c: u8, d: u8) {
+  expect fraction(a, c).compare(fraction(b, d)) == (a * (Int(d) + 1) - b * (Int(c) + 1)).sign()
+  expect (fraction(a, c) == fraction(b, d)) == (fraction(a, c).compare(fraction(b, d)) == 0)
+}
