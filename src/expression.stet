@@ -179,6 +179,25 @@ pub spec fn Expression.mentions(self, wanted: Reference) -> Bool {
   }
 }
 
+pub spec fn Expression.contains(self, part: Expression) -> Bool {
+  identical(self, part) or match self {
+    :constant(_) | :reference(_) => false
+    :negated(inner) => inner.contains(part)
+    :binary(_, left, right) => left.contains(part) or right.contains(part)
+  }
+}
+
+// Its value, if it reads no series.
+pub spec fn Expression.fixed_value(self) -> Fraction? {
+  match self {
+    :constant(constant) => constant.fraction()
+    :reference(_) => none
+    :negated(inner) => (try inner.fixed_value()).negated()
+    :binary(operator, left, right) =>
+      operator.meaning(try left.fixed_value(), try right.fixed_value())
+  }
+}
+
 // A formula depends on nothing but what it mentions.
 pub proof fn same_inputs<T: Inputs>(formula: Expression, first: T, second: T) {
   require every input: Reference {

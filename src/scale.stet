@@ -3,6 +3,7 @@
 // old series' units, but 3 in `(cpi / lag(cpi, 1) - 1) * 100 > 3` isn't, as the factor cancels out.
 import ./code { Code }
 import ./expression { Expression, Operator }
+import ./fractions
 import ./number { Number }
 
 // Formulas that square each other would soon reach any power. Past this one it isn't followed, and
@@ -21,8 +22,97 @@ pub type Finding =
 
 pub data Assessment { scale: Scale, findings: List<Finding> }
 
+// ## The rule
+
+spec fn is_zero(part: Expression) -> Bool { part.fixed_value() is some(value) and value.top == 0 }
+
+// Zero is on every scale, and an irregular quantity shares its scale with nothing else.
+spec fn share_a_scale(left: Expression, right: Expression, scales: Map<Code, Scale>) -> Bool {
+  is_zero(left)
+    or is_zero(right)
+    or (scale_of(left, scales) is :power(_) and scale_of(left, scales) == scale_of(right, scales))
+}
+
+pub spec fn scale_of(formula: Expression, scales: Map<Code, Scale>) -> Scale {
+  claim if formula.fixed_value() is not none { result == unchanged }
+
+  match formula {
+    :constant(_) => unchanged
+    :reference(reference) => scales.get(reference.series) else unchanged
+    :negated(inner) => scale_of(inner, scales)
+    :binary(operator, left, right) => match (
+      operator,
+      scale_of(left, scales),
+      scale_of(right, scales),
+    ) {
+      (:at_least | :at_most | :above | :below, _, _) => unchanged
+      (:times, :power(a), :power(b)) if (a + b).abs() <= 16 => :power(a + b)
+      (:over, :power(a), :power(b)) if (a - b).abs() <= 16 => :power(a - b)
+      (:times | :over, _, _) => :irregular
+      (_, first, second) => if is_zero(left) {
+        second
+      } else if is_zero(right) or first == second {
+        first
+      } else {
+        :irregular
+      }
+    }
+  }
+}
+
+// Whether it adds or compares two quantities that are no longer on one scale.
+pub spec fn is_clash(place: Expression, scales: Map<Code, Scale>) -> Bool {
+  place is :binary(operator, left, right)
+    and operator is not :times | :over
+    and not share_a_scale(left, right, scales)
+}
+
+spec fn has_fixed_side(place: Expression) -> Bool {
+  place is :binary(_, left, right)
+    and (left.fixed_value() is not none or right.fixed_value() is not none)
+}
+
+// Whether the finding is about a real clash in the formula, and has its threshold and scale right.
+pub spec fn Finding.is_true_of(self, formula: Expression, scales: Map<Code, Scale>) -> Bool {
+  match self {
+    :threshold(place, value, against) => formula.contains(place)
+      and is_clash(place, scales)
+      and place is :binary(_, left, right)
+      and fractions.agree(value.fraction(), left.fixed_value() else right.fixed_value())
+      and against == scale_of(if left.fixed_value() is none { left } else { right }, scales)
+    :mixed_scales(place) =>
+      formula.contains(place) and is_clash(place, scales) and not has_fixed_side(place)
+  }
+}
+
+// Each threshold needs a finding of its own, and one is enough for all the other clashes.
+pub spec fn Finding.reports(self, clash: Expression) -> Bool {
+  match self {
+    :threshold(place, _, _) => identical(place, clash)
+    :mixed_scales(_) => not has_fixed_side(clash)
+  }
+}
+
+pub spec fn are_complete(
+  findings: [Finding],
+  formula: Expression,
+  scales: Map<Code, Scale>,
+) -> Bool {
+  every place: Expression {
+    if formula.contains(place) and is_clash(place, scales) {
+      any finding in findings { finding.reports(place) }
+    }
+  }
+}
+
+// ## Applying it
+
 // `scales` has each series that changes.
 pub fn assess(formula: Expression, scales: Map<Code, Scale>) -> Assessment {
+  claim result.scale == scale_of(formula, scales)
+  claim are_complete(result.findings, formula, scales)
+  claim every finding in result.findings { finding.is_true_of(formula, scales) }
+
   var findings = List<Finding>()
   whole = walk(formula, scales, edit findings)
   Assessment { scale: whole.scale, findings }
@@ -44,7 +134,17 @@ pub fn Scale.upsets(self, threshold: Number) -> Bool {
 // `fixed` is its value, if it reads no series.
 data Term { scale: Scale, fixed: Number? = none }
 
+spec fn Term.describes(self, part: Expression, scales: Map<Code, Scale>) -> Bool {
+  @scale == scale_of(part, scales)
+    and fractions.agree(number.fraction_of(@fixed), part.fixed_value())
+}
+
 fn walk(part: Expression, scales: Map<Code, Scale>, edit findings: List<Finding>) -> Term {
+  claim result.describes(part, scales)
+  claim (old findings).is_prefix_of(findings)
+  claim are_complete(findings, part, scales)
+  claim every finding in findings[(old findings).size..] { finding.is_true_of(part, scales) }
+
   match part {
     :constant(value) => Term { scale: unchanged, fixed: value }
     :reference(reference) => Term { scale: scales.get(reference.series) else unchanged }
@@ -55,6 +155,24 @@ fn walk(part: Expression, scales: Map<Code, Scale>, edit findings: List<Finding>
     :binary(operator, first, second) => {
       left = walk(first, scales, edit findings)
       right = walk(second, scales, edit findings)
+      proof if (left.fixed, right.fixed, first.fixed_value(), second.fixed_value())
+          is (some(a), some(b), some(c), some(d)) {
+        expression.equal_operands(operator, a.fraction(), b.fraction(), c, d)
+        fractions.agree_in_turn(
+          number.fraction_of(operator.apply(a, b)),
+          operator.meaning(a.fraction(), b.fraction()),
+          operator.meaning(c, d),
+        )
+      }
+
+      proof if (left.fixed, first.fixed_value()) is (some(a), some(c)) {
+        fractions.equal_signs(a.fraction(), c)
+      }
+
+      proof if (right.fixed, second.fixed_value()) is (some(b), some(d)) {
+        fractions.equal_signs(b.fraction(), d)
+      }
+
       combine(part, operator, left, right, edit findings)
     }
   }
