@@ -198,6 +198,10 @@ pub spec fn Expression.fixed_value(self) -> Fraction? {
   }
 }
 
+pub proof fn fixed_meaning<T: Inputs>(formula: Expression, inputs: T) {
+  claim formula.fixed_value() is none or formula.meaning(inputs) == formula.fixed_value()
+}
+
 // A formula depends on nothing but what it mentions.
 pub proof fn same_inputs<T: Inputs>(formula: Expression, first: T, second: T) {
   require every input: Reference {

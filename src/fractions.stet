@@ -33,6 +33,14 @@ pub spec fn Fraction.inverse(self) -> Fraction? {
 
 pub spec fn Fraction.over(self, other: Fraction) -> Fraction? { @times(try other.inverse()) }
 
+pub spec fn Fraction.power(self, exponent: Int) -> Fraction {
+  require @top > 0
+  claim result.top > 0
+
+  (top, bottom) = (@top.power(exponent.abs()), @bottom.power(exponent.abs()))
+  if exponent < 0 { Fraction { top: bottom, bottom: top } } else { Fraction { top, bottom } }
+}
+
 // Whether they're equal, or both missing.
 pub spec fn agree(first: Fraction?, second: Fraction?) -> Bool {
   match (first, second) {
@@ -87,4 +95,28 @@ pub proof fn agree_in_turn(a: Fraction?, b: Fraction?, c: Fraction?) {
   claim agree(a, c)
 
   if (a, b, c) is (some(first), some(second), some(third)) { equal_in_turn(first, second, third) }
+}
+
+// ## Multiplying by a positive factor
+
+pub proof fn order_is_kept(a: Fraction, b: Fraction, factor: Fraction) {
+  require factor.top > 0
+  claim a.times(factor).is_below(b.times(factor)) == a.is_below(b)
+
+  scaling_keeps_order(a.top * b.bottom, b.top * a.bottom, factor.top * factor.bottom)
+}
+
+pub proof fn inverse_of_product(a: Fraction, factor: Fraction) {
+  require factor.top > 0
+  claim a.times(factor).inverse() == a.inverse()?.over(factor)
+}
+
+pub proof fn powers_add(factor: Fraction, p: Int, q: Int) {
+  require factor.top > 0
+  claim factor.power(p).times(factor.power(q)).equals(factor.power(p + q))
+
+  (a, b, sum) = (p.abs(), q.abs(), (p + q).abs())
+  (first, second) = if sum == a + b { (a, b) } else { (min(a, b), sum) }
+  power_of_sum(factor.top, first, second)
+  power_of_sum(factor.bottom, first, second)
 }

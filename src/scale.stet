@@ -1,9 +1,11 @@
 // Works out how a formula responds when one series is multiplied by a positive factor, and so which
 // of its numbers assumed the old scale. It's dimensional analysis: 120 in `cpi > 120` is in the
 // old series' units, but 3 in `(cpi / lag(cpi, 1) - 1) * 100 > 3` isn't, as the factor cancels out.
+part scale_meaning
+
 import ./code { Code }
-import ./expression { Expression, Operator }
-import ./fractions
+import ./expression { Expression, Inputs, Operator, Reference }
+import ./fractions { Fraction }
 import ./number { Number }
 
 // Formulas that square each other would soon reach any power. Past this one it isn't followed, and
@@ -120,9 +122,37 @@ pub fn assess(formula: Expression, scales: Map<Code, Scale>) -> Assessment {
 
 // What a threshold has to be multiplied by to mean what it meant.
 pub fn Scale.multiplier(self, factor: Number) -> Number? {
+  claim if factor.is_positive() {
+    match self {
+      :power(power) => result is some(multiple) and multiple.equals(factor.fraction().power(power))
+      :irregular => result is none
+    }
+  }
+
   :power(power) = self else return none
   var product = Number(1)
-  for _ in 0..power.abs() { product = product.times(factor) }
+  for done in 0..power.abs() {
+    invariant if factor.is_positive() { product.equals(factor.fraction().power(done)) }
+
+    spec (before, k) = (product.fraction(), factor.fraction())
+    product = product.times(factor)
+    proof if factor.is_positive() {
+      fractions.equal_products(before, k, k.power(done), k)
+      prove k.power(done).times(k) == k.power(done + 1)
+      fractions.equal_in_turn(product.fraction(), before.times(k), k.power(done + 1))
+    }
+  }
+
+  proof if factor.is_positive() and power < 0 {
+    (one, k) = (fractions.whole(1), factor.fraction())
+    fractions.equal_quotients(one, product.fraction(), one, k.power(-power))
+    fractions.agree_in_turn(
+      number.fraction_of(Number(1).over(product)),
+      one.over(product.fraction()),
+      k.power(power),
+    )
+  }
+
   if power < 0 { Number(1).over(product) } else { product }
 }
 
