@@ -1,11 +1,14 @@
 // Follows a change of scale from an old series, through the formulas that depend on it, to the
 // drafts. What only depended on the successor keeps its scale.
+part impact_rule
+
 import sql
 import server/db { Tx }
 import ./code { Code }
 import ./definitions { Defined }
-import ./expression { Expression }
+import ./expression { Expression, Reference }
 import ./flags { Concern }
+import ./fractions
 import ./layout { Row }
 import ./number { Number }
 import ./scale { Finding, Scale }
@@ -18,29 +21,112 @@ data DraftRow is sql.Row { draft: Int, position: Int, content: Row }
 
 // This has to come before the redirects, after which the two series can't be told apart.
 pub fn assess(edit tx: Tx, change: Rescaling) -> Impact {
-  var impact = Impact {}
-  if change.factor == Number(1) { return impact }
-
-  var scales = Map.of_pairs([(change.older, Scale.power(1))])
-  for Defined { code, definition } in definitions.with_dependents(edit tx, [change.older]) {
-    :formula(formula) = definition else continue
-    assessment = scale.assess(formula, scales)
-    impact.concerns += assessment.findings.map(finding => change.in_formula(code, finding))
-    if assessment.scale != scale.unchanged {
-      scales[code] = assessment.scale
-      impact.rescaled_formulas.push(code)
-      impact.concerns.push(change.of_whole_formula(code, formula, assessment.scale))
+  claim if succeeds
+      and change.factor.is_positive()
+      and not change.factor.equals(fractions.whole(1)) {
+    any definitions.with_dependents(_, codes) returned dependents {
+      codes == [change.older]
+        and any Rescaling.follow(given, listed) returned followed {
+          given == change and listed == dependents and any rows_showing(_, moved) returned rows {
+            moved == followed.scales.keys()
+              and result.rescaled_formulas == followed.impact.rescaled_formulas
+              and followed.impact.concerns.is_prefix_of(result.concerns)
+              and every row in rows { change.flags_row(result.concerns, row, followed.scales) }
+          }
+        }
     }
   }
 
-  rows = tx.all<DraftRow>(
-    "select * from draft_row where series = any({scales.keys()}) order by draft, position"
-  )
-  for row in rows {
+  if change.factor == Number(1) { return Impact {} }
+
+  Followed { scales, impact: in_formulas } =
+    change.follow(definitions.with_dependents(edit tx, [change.older]))
+  spec before = in_formulas.concerns
+  var impact = in_formulas
+  rows = rows_showing(edit tx, scales.keys())
+  for at, row in rows {
+    invariant before.is_prefix_of(impact.concerns)
+    invariant every done in rows[..at] { change.flags_row(impact.concerns, done, scales) }
+
     impact.concerns += change.in_row(row, scales[row.content.series])
   }
 
   impact
+}
+
+fn rows_showing(edit tx: Tx, codes: [Code]) -> List<DraftRow> {
+  tx.all<DraftRow>("select * from draft_row where series = any({codes}) order by draft, position")
+}
+
+// `scales` has each series that moves, and `impact` is what that does to the formulas.
+data Followed { scales: Map<Code, Scale>, impact: Impact }
+
+fn Rescaling.follow(self, dependents: [Defined]) -> Followed {
+  claim if @can_follow(dependents) {
+    result.scales.get(@older) == Scale.power(1)
+      and @moves_only(dependents, result.scales)
+      and every each in dependents { @has_followed(each, result.scales, result.impact) }
+      and every concern in result.impact.concerns {
+        any each in dependents { is_due(concern, each, result.scales) }
+      }
+  }
+
+  var scales = Map.of_pairs([(@older, Scale.power(1))]), impact = Impact {}
+  for at, each in dependents {
+    invariant @moves_only(dependents[..at], scales)
+
+    invariant if @can_follow(dependents) { scales.get(@older) == Scale.power(1) }
+    invariant if @can_follow(dependents) {
+      every done in dependents[..at] { @has_followed(done, scales, impact) }
+    }
+
+    invariant if @can_follow(dependents) {
+      every concern in impact.concerns {
+        any done in dependents[..at] { is_due(concern, done, scales) }
+      }
+    }
+
+    :formula(formula) = each.definition else continue
+    spec before = scales
+    (moves_by, concerns) = @of_formula(each.code, formula, scales)
+    impact.concerns += concerns
+    if moves_by != scale.unchanged {
+      scales[each.code] = moves_by
+      impact.rescaled_formulas.push(each.code)
+    }
+
+    prove every done in dependents[..=at] {
+      if @can_follow(dependents) and done.definition is :formula(earlier) {
+        scale.is_judged_alike(earlier, before, scales)
+      }
+    } by {
+      if done.definition is :formula(earlier) { scale.same_scales(earlier, before, scales) }
+    }
+  }
+
+  Followed { scales, impact }
+}
+
+// Returns its own scale, and its concerns.
+fn Rescaling.of_formula(
+  self,
+  code: Code,
+  formula: Expression,
+  scales: Map<Code, Scale>,
+) -> (Scale, List<Concern>) {
+  claim result.0 == scale.scale_of(formula, scales)
+  claim if @factor.is_positive() { @flags_formula(result.1, code, formula, scales) }
+  claim every concern in result.1 {
+    is_due(concern, Defined { code, definition: :formula(formula) }, scales)
+  }
+
+  assessment = scale.assess(formula, scales)
+  var concerns = assessment.findings.map(finding => @in_formula(code, finding))
+  if assessment.scale != scale.unchanged {
+    concerns.push(@of_whole_formula(code, formula, assessment.scale))
+  }
+
+  (assessment.scale, concerns)
 }
 
 fn Rescaling.in_formula(self, formula: Code, finding: Finding) -> Concern {
@@ -78,6 +164,14 @@ fn Rescaling.of_whole_formula(self, code: Code, formula: Expression, moved: Scal
 }
 
 fn Rescaling.in_row(self, row: DraftRow, against: Scale) -> List<Concern> {
+  claim @flags_alert(result, row.draft, row.content.alert_above, against)
+  claim @flags_alert(result, row.draft, row.content.alert_below, against)
+  claim every concern in result {
+    against != scale.unchanged
+      and concern.threshold is some(threshold)
+      and threshold.top.value() != 0
+  }
+
   alerts = [("alert_above", row.content.alert_above), ("alert_below", row.content.alert_below)]
   alerts.filter_map(((name, alert)) => {
     threshold = try alert

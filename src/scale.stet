@@ -69,9 +69,20 @@ pub spec fn is_clash(place: Expression, scales: Map<Code, Scale>) -> Bool {
     and not share_a_scale(left, right, scales)
 }
 
-spec fn has_fixed_side(place: Expression) -> Bool {
-  place is :binary(_, left, right)
-    and (left.fixed_value() is not none or right.fixed_value() is not none)
+// The value of the side that reads no series.
+pub spec fn threshold_at(place: Expression) -> Fraction? {
+  :binary(_, left, right) = place else return none
+  left.fixed_value() else right.fixed_value()
+}
+
+// The scale of the other side.
+pub spec fn scale_against(place: Expression, scales: Map<Code, Scale>) -> Scale {
+  :binary(_, left, right) = place else return unchanged
+  scale_of(if left.fixed_value() is none { left } else { right }, scales)
+}
+
+pub spec fn Scale.multiple(self, factor: Fraction) -> Fraction? {
+  if self is :power(power) and factor.top > 0 { factor.power(power) } else { none }
 }
 
 // Whether the finding is about a real clash in the formula, and has its threshold and scale right.
@@ -79,11 +90,10 @@ pub spec fn Finding.is_true_of(self, formula: Expression, scales: Map<Code, Scal
   match self {
     :threshold(place, value, against) => formula.contains(place)
       and is_clash(place, scales)
-      and place is :binary(_, left, right)
-      and fractions.agree(value.fraction(), left.fixed_value() else right.fixed_value())
-      and against == scale_of(if left.fixed_value() is none { left } else { right }, scales)
+      and fractions.agree(value.fraction(), threshold_at(place))
+      and against == scale_against(place, scales)
     :mixed_scales(place) =>
-      formula.contains(place) and is_clash(place, scales) and not has_fixed_side(place)
+      formula.contains(place) and is_clash(place, scales) and threshold_at(place) is none
   }
 }
 
@@ -91,7 +101,7 @@ pub spec fn Finding.is_true_of(self, formula: Expression, scales: Map<Code, Scal
 pub spec fn Finding.reports(self, clash: Expression) -> Bool {
   match self {
     :threshold(place, _, _) => identical(place, clash)
-    :mixed_scales(_) => not has_fixed_side(clash)
+    :mixed_scales(_) => threshold_at(clash) is none
   }
 }
 
@@ -123,10 +133,7 @@ pub fn assess(formula: Expression, scales: Map<Code, Scale>) -> Assessment {
 // What a threshold has to be multiplied by to mean what it meant.
 pub fn Scale.multiplier(self, factor: Number) -> Number? {
   claim if factor.is_positive() {
-    match self {
-      :power(power) => result is some(multiple) and multiple.equals(factor.fraction().power(power))
-      :irregular => result is none
-    }
+    fractions.agree(number.fraction_of(result), @multiple(factor.fraction()))
   }
 
   :power(power) = self else return none

@@ -156,3 +156,31 @@ pub proof fn others_are_unchanged(formula: Expression, scales: Map<Code, Scale>)
     others_are_unchanged(right, scales)
   }
 }
+
+pub spec fn is_judged_alike(
+  formula: Expression,
+  first: Map<Code, Scale>,
+  second: Map<Code, Scale>,
+) -> Bool {
+  scale_of(formula, first) == scale_of(formula, second) and every place: Expression {
+    if formula.contains(place) {
+      is_clash(place, first) == is_clash(place, second)
+        and scale_against(place, first) == scale_against(place, second)
+    }
+  }
+}
+
+// Only the scales of the series that a formula reads matter to it.
+pub proof fn same_scales(formula: Expression, first: Map<Code, Scale>, second: Map<Code, Scale>) {
+  require every input: Reference {
+    if formula.mentions(input) { first.get(input.series) == second.get(input.series) }
+  }
+
+  claim is_judged_alike(formula, first, second)
+
+  if formula is :negated(inner) { same_scales(inner, first, second) }
+  if formula is :binary(_, left, right) {
+    same_scales(left, first, second)
+    same_scales(right, first, second)
+  }
+}
