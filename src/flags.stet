@@ -54,6 +54,13 @@ pub Flag is Row
 data NewFlag is Row { concern: Concern, suggested: Text? }
 
 pub fn raise(edit tx: Tx, splice: Code, concerns: [Concern]) -> List<Flag> {
+  // Each concern is saved as a flag.
+  claim if succeeds {
+    any Tx.insert_all_into<NewFlag>(_, _, saved) returned _ {
+      saved.map(flag => flag.concern) == concerns
+    }
+  }
+
   formulas = concerns.filter_map(concern => concern.formula)
   drafts = concerns.filter_map(concern => concern.draft)
   unreviewed = Set.of(open_on(edit tx, formulas, drafts).map(flag => flag.concern.value.subject()))
@@ -77,6 +84,14 @@ fn Concern.suggestion(self) -> Text? {
 
 // The open flags on these series, on any formula that they depend on, and on these drafts.
 pub fn open_behind(edit tx: Tx, codes: [Code], drafts: [Int] = []) -> List<Flag> {
+  claim if succeeds {
+    any definitions.with_inputs(_, asked) returned behind {
+      asked == codes and any open_on(_, formulas, ids) returned open {
+        open == result and ids == drafts and every each in behind { formulas.has(each.code) }
+      }
+    }
+  }
+
   open_on(edit tx, definitions.with_inputs(edit tx, codes).map(each => each.code), drafts)
 }
 

@@ -22,6 +22,9 @@ import ./series
 import ./splices
 import ./values
 
+// A table is only saved by way of `publish`, which is proved to check its flags first.
+claim never uses publications.save except [publications.publish]
+
 fn add_routes(edit router: http.Router<Text>) {
   accounts.add_routes(edit router)
   series.add_routes(edit router)

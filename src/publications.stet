@@ -11,6 +11,7 @@ import server/verbs { Verbs }
 import ./access { Economist }
 import ./drafts
 import ./flags
+import ./layout { Table }
 import ./series { Title }
 
 pub fn add_routes(edit router: http.Router<Text>) {
@@ -22,16 +23,32 @@ pub fn add_routes(edit router: http.Router<Text>) {
 data Added is Json, Row { id: Int }
 
 fn publish(economist: Economist, edit tx: Tx, id: Int) -> Created<Added> {
+  // It saves the draft's table, and only if no flag is open on the draft or behind its rows.
+  claim before save(_, _, table) {
+    any drafts.find(_, asked) returned some(draft) {
+      asked == id
+        and any flags.open_behind(_, codes, ids) returned open {
+          open.is_empty() and ids.has(id) and every each in draft.rows { codes.has(each.series) }
+        }
+        and any drafts.fill(_, layout) returned filled { layout == draft and filled == table }
+    }
+  }
+
   draft = error.found(drafts.find(edit tx, id))
   if not flags.open_behind(edit tx, draft.codes(), [id]).is_empty() {
     fail error.conflict("review the flags on the draft and its formulas first", code: "open_flags")
   }
 
-  document = json.encode(drafts.fill(edit tx, draft))
-  Created(row.required(tx.execute_one<Added>("""
+  table = drafts.fill(edit tx, draft)
+  Created(save(economist, edit tx, table))
+}
+
+fn save(economist: Economist, edit tx: Tx, table: Table) -> Added {
+  document = json.encode(table)
+  row.required(tx.execute_one<Added>("""
     insert into publication (title, document, published_by)
-    values ({draft.title}, {document}, {economist.caller.id}) returning id
-    """)))
+    values ({table.title}, {document}, {economist.caller.id}) returning id
+    """))
 }
 
 data Listed is Json, Row { id: Int, title: Title, published_at: Moment }

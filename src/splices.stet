@@ -88,6 +88,19 @@ fn preview_splice(economist: Economist, edit tx: Tx, new: NewSplice) -> Outcome 
 }
 
 fn make_splice(economist: Economist, edit tx: Tx, new: NewSplice) -> Outcome {
+  // The impact is assessed by the link's own factor, and each of its concerns is raised.
+  claim if succeeds {
+    any link.between(_, _, _) returned linked {
+      any impact.assess(_, change) returned found {
+        change == Rescaling { splice: new.code, older: new.older, factor: linked.factor }
+          and any flags.raise(_, _, raised) returned _ { raised == found.concerns }
+      }
+    }
+  }
+
+  // A redirect would hide what had read the old series.
+  claim before impact.assess(_, _) { not redirects.apply called }
+
   method = new.method()
   if new.older == new.successor { fail error.bad_request("a series can't succeed itself") }
   (older, successor) = (spliceable(edit tx, new.older), spliceable(edit tx, new.successor))
