@@ -35,3 +35,29 @@ pub fn Sketch.expression(self) -> Expression {
     :binary(operator, left, right) => :binary(operator, left.expression(), right.expression())
   }
 }
+
+// A generated formula of one operator, for a chain of them.
+// `previous` is the formula before this one, so a change of scale can pass down a chain.
+pub type Input = older | lagged_older | successor | wages | previous
+pub type Operand = input(Input) | zero | hundred
+pub data Step { operator: Operator, input: Input, operand: Operand, is_input_first: Bool }
+
+fn Input.written(self, previous: Str) -> Text {
+  match self {
+    :lagged_older => "lag(older, 1)"
+    :previous => previous
+    else => @name
+  }
+}
+
+pub fn Step.expression(self, previous: Str) -> Expression {
+  input = expression.parse(@input.written(previous))
+  operand = expression.parse(match @operand {
+    :input(other) => other.written(previous)
+    :zero => "0"
+    :hundred => "100"
+  })
+
+  (left, right) = if @is_input_first { (input, operand) } else { (operand, input) }
+  :binary(@operator, left, right)
+}

@@ -2,8 +2,7 @@ import json
 import keys
 import tasks
 import server/scenarios { Reply, TestClient }
-import ./examples { number }
-import ./expression { Expression, Operator }
+import ./examples { Step, number }
 import ./scenes {
   add_series, define, draft, refusal, review, row_of, splice, test_keys, with_economist,
 }
@@ -186,31 +185,7 @@ test "a formula that's published during a splice is on its old scale, or is refu
 
 // ## Generated formulas
 
-// `previous` is the formula before this one, so a change of scale can pass down a chain.
-type Input = older | lagged_older | successor | wages | previous
-type Operand = input(Input) | zero | hundred
-data Step { operator: Operator, input: Input, operand: Operand, is_input_first: Bool }
 type Steps = List<Step> where 1 <= it.size <= 6
-
-fn Input.written(self, previous: Str) -> Text {
-  match self {
-    :lagged_older => "lag(older, 1)"
-    :previous => previous
-    else => @name
-  }
-}
-
-fn Step.expression(self, previous: Str) -> Expression {
-  input = expression.parse(@input.written(previous))
-  operand = expression.parse(match @operand {
-    :input(other) => other.written(previous)
-    :zero => "0"
-    :hundred => "100"
-  })
-
-  (left, right) = if @is_input_first { (input, operand) } else { (operand, input) }
-  :binary(@operator, left, right)
-}
 
 // A formula, and a draft that shows just that, as they were before the splice.
 data Shown { code: Text, expression: Text, draft: Int, values: List<Number> }

@@ -1,0 +1,249 @@
+// An economist takes every suggestion after two generated splices, and gets the old answers back.
+import json
+import keys
+import server/scenarios { TestClient }
+import ./examples { Step, number }
+import ./expression { Expression }
+import ./number as numbers { Number }
+import ./scenes { add_series, splice, test_keys, with_economist }
+
+with scenarios, Keys, keys.KeyChecks = test_keys()
+
+// A third makes suggestions that have to be rounded.
+table Factor  | written: Str {
+  four_fifths | "0.8"
+  third       | "1/3"
+  ten         | "10"
+}
+
+// Most of these are equal to a value in some period.
+table Threshold | written: Str {
+  hundred       | "100"
+  one           | "1"
+  zero          | "0"
+  negative      | "-10"
+  squared       | "10000"
+}
+
+// The joined series is replaced, or is extended backward, or another series is replaced.
+type SecondSplice = joined_to_newer | oldest_to_joined | wages_to_new_wages
+
+data Plan { first_factor: Factor, second_factor: Factor, second: SecondSplice }
+data Link { step: Step, above: Threshold, below: Threshold }
+type Chain = List<Link> where 1 <= it.size <= 4
+
+// Wherever two series overlap, one is exactly a multiple of the other, so a splice changes nothing
+// but the scale.
+fn Plan.add_series(self, client: TestClient) {
+  (first, second) = (number(@first_factor.written), number(@second_factor.written))
+  add_series(client, "older", "2019=90 2020=100 2021=150")
+  add_series(client, "successor", "2019={Number(90).times(first)} 2021={Number(150).times(first)}")
+  add_series(client, "wages", "2019=90 2020=115 2021=100")
+  add_series(client, "newer", "2019={Number(90).times(first).times(second)}")
+  add_series(client, "new_wages", "2019={Number(90).times(second)}")
+  add_series(client, "oldest", "2019=7")
+}
+
+fn Plan.make_second_splice(self, client: TestClient) {
+  (older, successor) = match @second {
+    :joined_to_newer => ("joined", "newer")
+    :oldest_to_joined => ("oldest", "joined")
+    :wages_to_new_wages => ("wages", "new_wages")
+  }
+
+  expect splice(client, older, successor, "second").status() == 201
+}
+
+const alerts: List<Text> = ["alert_above", "alert_below"]
+
+fn alerting(code: Str, above: Str, below: Str) -> Text {
+  row = json.object().put("label", "A row").put("series", code)
+  row.put("alert_above", above).put("alert_below", below).finish()
+}
+
+// Returns a draft for the old series, and one for each formula.
+fn add_drafts(client: TestClient, chain: Chain) -> List<Int> {
+  var ids: List<Int> = [scenes.draft(client, [alerting("older", "100", "150")])]
+  for at, link in chain {
+    // The codes run backward, so that sorting by them doesn't put a formula after its inputs.
+    (code, previous) = ("f{9 - at}", if at == 0 { "older" } else { "f{10 - at}" })
+    scenes.define(client, code, "{link.step.expression(previous)}")
+    ids.push(scenes.draft(client, [alerting(code, link.above.written, link.below.written)]))
+  }
+
+  ids
+}
+
+// What a draft's one row says. `raised` has an alert's name and a period.
+data Answers { series: Text, values: Map<Text, Number>, raised: Set<(Text, Text)> }
+
+fn answers(client: TestClient, id: Int) -> Answers {
+  table = json.parse(client.get("/drafts/{id}/table").body)
+  row = table.at("rows").item(0)
+  var values = Map<Text, Number>(), raised = Set<(Text, Text)>()
+  for value in row.at("values").items() {
+    values[value.at("period").text()] = number(value.at("exact").text())
+  }
+
+  for alert in alerts {
+    for period in row.at(alert).at("periods").items() { raised.add((alert, period.text())) }
+  }
+
+  Answers { series: row.at("series").at("code").text(), values, raised }
+}
+
+data OpenFlag is json.Json {
+  id: Int,
+  kind: Text,
+  place: Text,
+  formula: Text? = none,
+  draft: Int? = none,
+  threshold: Text? = none,
+  multiply_by: Text? = none,
+  suggested: Text? = none,
+}
+
+// The threshold on the new scale, before it's rounded.
+fn OpenFlag.exact(self) -> Number? { number(try @threshold).times(number(try @multiply_by)) }
+
+fn open_flags(client: TestClient, path: Str, list: Str) -> List<OpenFlag> {
+  json.parse(client.get(path).body).at(list).decode<List<OpenFlag>>()
+}
+
+// A formula can hold any fraction, so it's given the exact one. An alert takes the suggestion.
+fn OpenFlag.take_suggestion(self, client: TestClient) {
+  suggested = @suggested else return
+  exact = @exact() else panic("a suggestion has a threshold and a multiple")
+  expect suggested == exact.rounded(12)
+
+  if @formula is some(code) {
+    :binary(operator, left, right) = expression.parse(
+      client.get("/series/{code}").text_at("expression")
+    ) else panic("it has one operator")
+    threshold = expression.parse("{exact}")
+    corrected: Expression = if left.references().is_empty() {
+      :binary(operator, threshold, right)
+    } else {
+      :binary(operator, left, threshold)
+    }
+
+    expect scenes.revise(client, code, "{corrected}").status() == 200
+  }
+
+  if @draft is some(id) {
+    draft = client.get("/drafts/{id}")
+    thresholds = alerts.map(alert => {
+      if @place.starts_with(alert) { suggested } else { draft.text_at("rows.0.{alert}") }
+    })
+
+    row = alerting(draft.text_at("rows.0.series"), thresholds[0], thresholds[1])
+    expect client.put("/drafts/{id}", scenes.draft_body([row])).status() == 204
+  }
+}
+
+// `flags` are those that held the draft back. A period that a splice has added had no old answer.
+fn expect_restored(before: Answers, now: Answers, flags: [OpenFlag]) {
+  // The rest need an economist's judgment.
+  if flags.any(
+    flag => flag.kind != "rescaled" and flag.suggested is none and flag.formula is not none
+  ) {
+    return
+  }
+
+  var multiple: Number? = Number(1)
+  for flag in flags.filter(each => each.kind == "rescaled" and each.formula == now.series) {
+    multiple = if flag.multiply_by is some(by) { multiple?.times(number(by)) } else { none }
+  }
+
+  for period, was in before.values {
+    value = now.values[period]
+    if multiple is some(by) and now.series.starts_with("f") { expect value == was.times(by) }
+
+    for alert in alerts {
+      own = flags.filter(flag => flag.draft is not none and flag.place.starts_with(alert))
+      if own.any(flag => flag.suggested is none) { continue }
+
+      // Rounding a suggestion takes it past just these values (see the last test).
+      is_passed = own.any(flag => flag.is_rounded_past(value, alert))
+      expect now.raised.has((alert, period)) == (before.raised.has((alert, period)) != is_passed)
+    }
+  }
+}
+
+fn OpenFlag.is_rounded_past(self, value: Number, alert: Str) -> Bool {
+  (some(exact), some(suggested)) = (@exact(), @suggested) else return false
+  side = if alert == "alert_above" { 1 } else { -1 }
+  (value.compare(exact) == side) != (value.compare(number(suggested)) == side)
+}
+
+// Makes the splices, takes each suggestion, and reviews each flag.
+fn expect_mended(client: TestClient, drafts: [Int], make_splices: fn()) {
+  before = drafts.map(id => answers(client, id))
+  make_splices()
+
+  behind = drafts.map(id => open_flags(client, "/drafts/{id}/flags", "open_flags"))
+  for at, id in drafts {
+    expect client.post("/drafts/{id}/publish", "").status()
+      == if behind[at].is_empty() { 201 } else { 409 }
+    if behind[at].is_empty() { expect_restored(before[at], answers(client, id), []) }
+  }
+
+  for flag in open_flags(client, "/flags?open=true", "items") {
+    flag.take_suggestion(client)
+    expect scenes.review(client, flag.id).status() == 204
+  }
+
+  for at, id in drafts {
+    expect_restored(before[at], answers(client, id), behind[at])
+    expect client.post("/drafts/{id}/publish", "").status() == 201
+  }
+}
+
+fn expect_two_splices_mended(plan: Plan, chain: Chain, reviews_between: Bool) {
+  with_economist(ann => {
+    plan.add_series(ann)
+    drafts = add_drafts(ann, chain)
+    expect_mended(ann, drafts, () => {
+      expect splice(ann, "older", "successor", "joined").status() == 201
+      if not reviews_between { plan.make_second_splice(ann) }
+    })
+
+    if reviews_between {
+      expect_mended(ann, drafts, () => plan.make_second_splice(ann))
+    }
+  })
+}
+
+test "suggestions restore the answers of formulas and alerts, over two splices" (
+  plan: Plan,
+  chain: Chain,
+  reviews_between: Bool,
+) {
+  set_time_limit(120s)
+  expect_two_splices_mended(plan, chain, reviews_between)
+}
+
+test "a threshold on real wages is suggested in turn for new prices and for new wages" {
+  real = Step { operator: :over, input: :wages, operand: :input(:older), is_input_first: true }
+  index = Step { operator: :times, input: :previous, operand: :hundred, is_input_first: true }
+  is_up = Step { operator: :at_least, input: :previous, operand: :hundred, is_input_first: true }
+  chain = [real, index, is_up].map(step => Link { step, above: :one, below: :hundred })
+  plan = Plan { first_factor: :four_fifths, second_factor: :ten, second: each(SecondSplice.all) }
+  expect_two_splices_mended(plan, chain, each(true, false))
+}
+
+// NOTES.md asks the owner about both of these.
+test "a rounded suggestion can tip a value that was equal to its threshold, or come to zero" {
+  with_economist(ann => {
+    add_series(ann, "older", "2019=90 2020=100")
+    add_series(ann, "successor", "2019=30")
+    id = scenes.draft(ann, [alerting("older", "100", "0.000000000001")])
+    expect not answers(ann, id).raised.has(("alert_above", "2020"))
+
+    _ = splice(ann, "older", "successor", "joined")
+    flags = open_flags(ann, "/drafts/{id}/flags", "open_flags")
+    expect flags.filter_map(flag => flag.suggested) == ["33.333333333333", "0"]
+    flags[0].take_suggestion(ann)
+    expect answers(ann, id).raised.has(("alert_above", "2020"))
+  })
+}
