@@ -95,13 +95,12 @@ pub fn find(edit tx: Tx, id: Int) -> Layout? {
 
 pub fn fill(edit tx: Tx, draft: Layout) -> Table {
   claim if succeeds {
-    result.rows.size == draft.rows.size and any values.load(_, _, span) returned book {
+    result.rows.size == draft.rows.size and any values.load(_, codes, span) returned book {
       span == draft.periods
+        and every each in draft.rows { codes.has(each.series) }
         and every value in result.workings { book.shows(value) }
         and every at, filled in result.rows {
-          every value in filled.values {
-            value.series == draft.rows[at].series and book.shows(value)
-          }
+          book.lists(filled.values, draft.rows[at].series, span)
         }
     }
   }

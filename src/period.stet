@@ -66,6 +66,8 @@ pub data Span { from: Period, to: Period }
 pub Span is Json
 
 pub fn Frequency.all_time(self) -> Span {
+  claim every period: Period { result.has(period) == (period.frequency == self) }
+
   from = Period { frequency: self, index: 1000 * @per_year }
   Span { from, to: Period { frequency: self, index: 10_000 * @per_year - 1 } }
 }

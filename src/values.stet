@@ -38,9 +38,11 @@ fn Range.span_in(self, shown: Series) -> Span {
 
 fn show_values(_: Reader, edit tx: Tx, code: Code, range: Range) -> Values {
   claim if succeeds {
-    any load(_, codes, _) returned book {
+    any load(_, codes, span) returned book {
       codes == [code]
-        and every value in result.values { value.series == code and book.shows(value) }
+        and span.from == (range.from else result.series.frequency.all_time().from)
+        and span.to == (range.to else result.series.frequency.all_time().to)
+        and book.lists(result.values, code, span)
         and every value in result.workings { book.shows(value) }
     }
   }

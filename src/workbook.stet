@@ -210,6 +210,18 @@ pub spec fn Workbook.shows(self, value: Value) -> Bool {
     }
 }
 
+// Whether these are the series' values in the span: each is true, and none is left out.
+pub spec fn Workbook.lists(self, values: [Value], code: Code, span: Span) -> Bool {
+  every value in values {
+    value.series == code and span.has(value.period) and @shows(value)
+  }
+    and every period: Period {
+      if span.has(period) and @amount(Cell { series: code, period }) is not none {
+        any value in values { value.period == period }
+      }
+    }
+}
+
 pub proof fn formula_is_kept(earlier: Workbook, later: Workbook, code: Code, formula: Expression) {
   require earlier.has_formula(code, formula), later.extends(earlier)
   claim later.has_formula(code, formula)
@@ -449,20 +461,7 @@ pub fn Workbook.workings(edit self, values: [Value]) -> List<Value> {
 pub fn Workbook.values(edit self, code: Code, span: Span) -> List<Value> {
   claim identical(@columns, old @columns)
 
-  // Each is true, and none is left out.
-  claim if succeeds {
-    every value in result {
-      value.series == code and span.has(value.period) and @shows(value)
-    }
-  }
-
-  claim if succeeds {
-    every period: Period {
-      if span.has(period) and @amount(Cell { series: code, period }) is not none {
-        any value in result { value.period == period }
-      }
-    }
-  }
+  claim if succeeds { @lists(result, code, span) }
 
   // They're in order, and no period is there twice.
   claim if succeeds {
