@@ -79,11 +79,9 @@ pub proof fn equal_operands(
   require a.equals(c), b.equals(d)
   claim fractions.agree(operator.meaning(a, b), operator.meaning(c, d))
 
+  // There's a lemma for each kind of operator.
   fractions.equal_order(a, b, c, d)
-  fractions.equal_order(b, a, d, c)
-  fractions.equal_sums(a, b, c, d)
   fractions.equal_sums(a, b.negated(), c, d.negated())
-  fractions.equal_products(a, b, c, d)
   fractions.equal_quotients(a, b, c, d)
 }
 

@@ -75,26 +75,16 @@ pub proof fn equal_signs(a: Fraction, b: Fraction) {
 pub proof fn equal_order(a: Fraction, b: Fraction, c: Fraction, d: Fraction) {
   require a.equals(c), b.equals(d)
   claim a.is_below(b) == c.is_below(d)
-
-  equal_sums(a, b.negated(), c, d.negated())
-  equal_signs(a.minus(b), c.minus(d))
 }
 
 pub proof fn equal_quotients(a: Fraction, b: Fraction, c: Fraction, d: Fraction) {
   require a.equals(c), b.equals(d)
   claim agree(a.over(b), c.over(d))
-
-  equal_signs(b, d)
-  if (b.inverse(), d.inverse()) is (some(first), some(second)) {
-    equal_products(a, first, c, second)
-  }
 }
 
 pub proof fn agree_in_turn(a: Fraction?, b: Fraction?, c: Fraction?) {
   require agree(a, b), agree(b, c)
   claim agree(a, c)
-
-  if (a, b, c) is (some(first), some(second), some(third)) { equal_in_turn(first, second, third) }
 }
 
 // ## Multiplying by a positive factor
@@ -102,8 +92,6 @@ pub proof fn agree_in_turn(a: Fraction?, b: Fraction?, c: Fraction?) {
 pub proof fn order_is_kept(a: Fraction, b: Fraction, factor: Fraction) {
   require factor.top > 0
   claim a.times(factor).is_below(b.times(factor)) == a.is_below(b)
-
-  scaling_keeps_order(a.top * b.bottom, b.top * a.bottom, factor.top * factor.bottom)
 }
 
 pub proof fn inverse_of_product(a: Fraction, factor: Fraction) {

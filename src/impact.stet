@@ -41,11 +41,9 @@ pub fn assess(edit tx: Tx, change: Rescaling) -> Impact {
 
   Followed { scales, impact: in_formulas } =
     change.follow(definitions.with_dependents(edit tx, [change.older]))
-  spec before = in_formulas.concerns
   var impact = in_formulas
   rows = rows_showing(edit tx, scales.keys())
   for at, row in rows {
-    invariant before.is_prefix_of(impact.concerns)
     invariant every done in rows[..at] { change.flags_row(impact.concerns, done, scales) }
 
     impact.concerns += change.in_row(row, scales[row.content.series])

@@ -93,11 +93,6 @@ pub proof fn range_is_enough(
   if needed.last() is some(each) {
     range_is_enough(needed[..needed.size - 1], lags, span, part, whole)
     back = lag_of(lags, each.code)
-    prove every input: Reference {
-      if each.definition.reads(input) {
-        part.agrees_with(whole, input.series, span, back + input.lag)
-      }
-    }
 
     workbook.agreement_carries_on(part, whole, each, span, back)
   }

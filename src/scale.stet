@@ -144,7 +144,6 @@ pub fn Scale.multiplier(self, factor: Number) -> Number? {
     spec (before, k) = (product.fraction(), factor.fraction())
     product = product.times(factor)
     proof if factor.is_positive() {
-      fractions.equal_products(before, k, k.power(done), k)
       prove k.power(done).times(k) == k.power(done + 1)
       fractions.equal_in_turn(product.fraction(), before.times(k), k.power(done + 1))
     }

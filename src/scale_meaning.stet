@@ -59,9 +59,12 @@ pub proof fn no_silent_change<T: Inputs>(
   if formula is :binary(operator, left, right) {
     no_silent_change(left, scales, change, before, after)
     no_silent_change(right, scales, change, before, after)
-    prove formula.contains(formula)
     prove not is_clash(formula, scales)
+
+    // If the left side is fixed at zero, it's on the right side's scale.
     if is_zero(left) { expression.fixed_meaning(left, before) }
+
+    // And the other way round.
     if is_zero(right) { expression.fixed_meaning(right, before) }
     if (left.meaning(before), right.meaning(before), left.meaning(after), right.meaning(after))
         is (some(a), some(b), some(c), some(d)) {
@@ -76,14 +79,8 @@ pub proof fn no_silent_change<T: Inputs>(
       } else {
         multiple = k.power(if is_zero(left) { q } else { p })
         prove moved_a.equals(a.times(multiple)) and moved_b.equals(b.times(multiple))
-        expression.equal_operands(operator, moved_a, moved_b, a.times(multiple), b.times(multiple))
         moving_together(operator, a, b, multiple)
         prove fractions.agree(operator.meaning(a.times(multiple), b.times(multiple)), expected)
-        fractions.agree_in_turn(
-          operator.meaning(moved_a, moved_b),
-          operator.meaning(a.times(multiple), b.times(multiple)),
-          expected,
-        )
       }
 
       fractions.agree_in_turn(operator.meaning(c, d), operator.meaning(moved_a, moved_b), expected)
@@ -109,7 +106,6 @@ pub proof fn moving_together(
     }
 
   fractions.order_is_kept(left, right, multiple)
-  fractions.order_is_kept(right, left, multiple)
 }
 
 proof fn product_moves(a: Fraction, b: Fraction, k: Fraction, p: Int, q: Int) {
@@ -117,7 +113,6 @@ proof fn product_moves(a: Fraction, b: Fraction, k: Fraction, p: Int, q: Int) {
   claim a.times(k.power(p)).times(b.times(k.power(q))).equals(a.times(b).times(k.power(p + q)))
 
   fractions.powers_add(k, p, q)
-  fractions.equal_products(a.times(b), k.power(p).times(k.power(q)), a.times(b), k.power(p + q))
 }
 
 proof fn quotient_moves(a: Fraction, b: Fraction, k: Fraction, p: Int, q: Int) {
@@ -127,8 +122,6 @@ proof fn quotient_moves(a: Fraction, b: Fraction, k: Fraction, p: Int, q: Int) {
     (none, none) => true
     else => false
   }
-
-  prove k.power(q).inverse() == k.power(-q)
 
   fractions.inverse_of_product(b, k.power(q))
   if b.inverse() is some(flipped) { product_moves(a, flipped, k, p, -q) }

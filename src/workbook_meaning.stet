@@ -189,8 +189,6 @@ pub proof fn agreement_carries_on(
     prove every period: Period {
       if span.has_within(period, back) { part.agrees_at(whole, Cell { series: each.code, period }) }
     } by {
-      prove part.agrees_at(whole, Cell { series: older, period })
-      prove part.agrees_at(whole, Cell { series: successor, period })
       if (part.reading(each.code, period), whole.reading(each.code, period))
           is (some(ours), some(theirs)) {
         reading.same_origin(ours, theirs)
@@ -203,11 +201,6 @@ pub proof fn agreement_carries_on(
       if span.has_within(period, back) { part.agrees_at(whole, Cell { series: each.code, period }) }
     } by {
       cell = Cell { series: each.code, period }
-      prove every input: Reference {
-        if formula.mentions(input) and cell_of(input, period) is some(read) {
-          part.agrees_at(whole, read)
-        }
-      }
 
       expression.equal_inputs(
         formula,
