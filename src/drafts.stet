@@ -101,6 +101,7 @@ pub fn fill(edit tx: Tx, draft: Layout) -> Table {
         and every value in result.workings { book.shows(value) }
         and every at, filled in result.rows {
           book.lists(filled.values, draft.rows[at].series, span)
+            and filled.has_alerts_of(draft.rows[at])
         }
     }
   }

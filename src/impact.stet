@@ -31,6 +31,9 @@ pub fn assess(edit tx: Tx, change: Rescaling) -> Impact {
             moved == followed.scales.keys()
               and result.rescaled_formulas == followed.impact.rescaled_formulas
               and followed.impact.concerns.is_prefix_of(result.concerns)
+              and every concern in result.concerns[followed.impact.concerns.size..] {
+                concern.formula is none
+              }
               and every row in rows { change.flags_row(result.concerns, row, followed.scales) }
           }
         }
@@ -41,9 +44,12 @@ pub fn assess(edit tx: Tx, change: Rescaling) -> Impact {
 
   Followed { scales, impact: in_formulas } =
     change.follow(definitions.with_dependents(edit tx, [change.older]))
+  spec before = in_formulas.concerns
   var impact = in_formulas
   rows = rows_showing(edit tx, scales.keys())
   for at, row in rows {
+    invariant before.is_prefix_of(impact.concerns)
+    invariant every concern in impact.concerns[before.size..] { concern.formula is none }
     invariant every done in rows[..at] { change.flags_row(impact.concerns, done, scales) }
 
     impact.concerns += change.in_row(row, scales[row.content.series])
@@ -165,7 +171,8 @@ fn Rescaling.in_row(self, row: DraftRow, against: Scale) -> List<Concern> {
   claim @flags_alert(result, row.draft, row.content.alert_above, against)
   claim @flags_alert(result, row.draft, row.content.alert_below, against)
   claim every concern in result {
-    against != scale.unchanged
+    concern.formula is none
+      and against != scale.unchanged
       and concern.threshold is some(threshold)
       and threshold.top.value() != 0
   }

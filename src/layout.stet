@@ -38,27 +38,28 @@ pub data FilledRow {
 
 pub data Alert { threshold: Number, periods: List<Period> }
 
+// Whether each alert lists just the periods whose exact value is strictly past its threshold.
+pub spec fn FilledRow.has_alerts_of(self, row: Row) -> Bool {
+  @alert_above?.threshold == row.alert_above
+    and @alert_below?.threshold == row.alert_below
+    and every period: Period {
+      if @alert_above is some(above) {
+        above.periods.has(period) == any value in @values {
+          value.period == period and above.threshold.fraction().is_below(value.exact.fraction())
+        }
+      }
+    }
+    and every period: Period {
+      if @alert_below is some(below) {
+        below.periods.has(period) == any value in @values {
+          value.period == period and value.exact.fraction().is_below(below.threshold.fraction())
+        }
+      }
+    }
+}
+
 pub fn Row.filled(self, shown: Series, take values: List<Value>) -> FilledRow {
-  claim result.values == old values
-  claim result.alert_above?.threshold == @alert_above
-  claim result.alert_below?.threshold == @alert_below
-
-  // An alert lists just the periods whose exact value is strictly past its threshold.
-  claim if result.alert_above is some(above) {
-    every period: Period {
-      above.periods.has(period) == any value in result.values {
-        value.period == period and above.threshold.fraction().is_below(value.exact.fraction())
-      }
-    }
-  }
-
-  claim if result.alert_below is some(below) {
-    every period: Period {
-      below.periods.has(period) == any value in result.values {
-        value.period == period and value.exact.fraction().is_below(below.threshold.fraction())
-      }
-    }
-  }
+  claim result.values == old values and result.has_alerts_of(self)
 
   alert_above = @alert_above.map(threshold => alert(values, threshold, 1))
   alert_below = @alert_below.map(threshold => alert(values, threshold, -1))

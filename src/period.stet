@@ -77,6 +77,8 @@ pub fn Span.frequency(self) -> Frequency { @from.frequency }
 pub fn Span.size(self) -> Int { @to.index - @from.index + 1 }
 
 pub fn Span.has(self, period: Period) -> Bool {
+  claim result == @has_within(period, 0)
+
   period.frequency == @frequency() and @from.index <= period.index <= @to.index
 }
 

@@ -140,6 +140,15 @@ type InputsAt { columns: read Map<Code, Column>, period: Period }
 
 InputsAt is Inputs {
   fn look_up(self, reference: Reference) -> Number? {
+    // The claims about formulas call this too, so it's held to the meaning of a lag.
+    claim every earlier: Period {
+      if earlier.frequency == @period.frequency and earlier.index == @period.index - reference.lag {
+        result == @columns.get(reference.series)?.amount(earlier)
+      }
+    }
+
+    claim if cell_of(reference, @period) is none { result is none }
+
     cell = try cell_of(reference, @period)
     (try @columns.get(cell.series)).amount(cell.period)
   }
@@ -242,11 +251,6 @@ pub fn Workbook.values(edit self, code: Code, span: Span) -> List<Value> {
   claim identical(@columns, old @columns)
 
   claim if succeeds { @lists(result, code, span) }
-
-  // They're in order, and no period is there twice.
-  claim if succeeds {
-    every at in 1..result.size { result[at - 1].period.index < result[at].period.index }
-  }
 
   var values = List<Value>()
   for index in span.from.index..span.to.index + 1 {

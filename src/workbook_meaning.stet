@@ -119,11 +119,13 @@ pub spec fn Workbook.shows(self, value: Value) -> Bool {
     }
 }
 
-// Whether these are the series' values in the span: each is true, and none is left out.
+// Whether these are the series' values in the span: each is true, they're in order,
+// and none is there twice or left out.
 pub spec fn Workbook.lists(self, values: [Value], code: Code, span: Span) -> Bool {
   every value in values {
     value.series == code and span.has(value.period) and @shows(value)
   }
+    and every at in 1..values.size { values[at - 1].period.index < values[at].period.index }
     and every period: Period {
       if span.has(period) and @amount(Cell { series: code, period }) is not none {
         any value in values { value.period == period }
