@@ -1,6 +1,11 @@
 # Notes
 
 ## Open questions about the spec
+- **Should a suggestion be rounded so that it can't change an answer?** Taken to be no, as it is today:
+  it's the nearest decimal of 12 places, which can tip a value that was exactly at its threshold. After
+  a factor of 1/3, an `alert_above` of 100 is suggested as 33.333333333333, and a value that was exactly
+  100 then raises it. A threshold that becomes very small is suggested as 0. `threshold` times
+  `multiply_by` is exact, and a formula can hold that, as in `100 / 3`, but an alert can't.
 - **Should an open `rescaled` flag withhold a later splice's suggestions for its formula?** Taken to be
   yes, since it's like any flag, and the formula's numbers haven't been checked yet.
 

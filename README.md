@@ -87,25 +87,62 @@ Lists take `limit` and `after`, which is the last page's `next`. A write can be 
 
 ## What's proved, and what isn't
 
-Proved, for every input:
-- Joining keeps each period of either series and adds none. The successor's value wins, unchanged, and
-  the old series fills the rest with the conversion added. A series' values are listed in order, with
-  no period twice.
-- The decision on a splice refuses different frequencies, a missing overlap unless the factor is
-  stated, and a factor that isn't positive. It refuses nothing else. A factor from an overlap takes
-  the old total exactly to the successor's. Adding up those totals is only tested.
-- A joined value is exactly its observation times its listed factors, after any number of splices.
-- Redirecting a formula leaves neither series in it, and changes nothing else. Finding the formulas and
-  drafts to redirect is only tested.
+### Proved, for every input
+- **Arithmetic.** Adding, subtracting, multiplying, dividing and comparing are exact. An alert lists
+  just the periods whose exact value is strictly past it.
+- **The decision on a splice** refuses different frequencies, a missing overlap unless the factor is
+  stated, and a factor that isn't positive. It refuses nothing else. An overlap's totals are the sums of
+  its periods, each counted once, and the factor takes the old total exactly to the successor's.
+- **What a reader is shown,** for a series or in a table, from the observations and definitions that
+  were loaded:
+  - A joined series has the successor's value wherever that has one, and otherwise the old series' with
+    the splice's conversion added. It has no other periods.
+  - A value's source really has that observation for that period, and the observation times the listed
+    factors is exactly the value, after any number of splices.
+  - A formula has exactly the value of its expression, and none where an input is missing or it divides
+    by zero. Its listed inputs are the ones that it read.
+  - No period of the range that has a value is left out. They're in order, and none is there twice.
+- **A range** asks for observations far enough back, through any chain of lags and splices, to have the
+  same values and sources as the whole series.
+- **Redirecting a formula** leaves neither series in it, and changes nothing else.
+- **What a splice flags,** among the formulas and draft rows that were found to depend on the old
+  series, unless the factor is one:
+  - Each formula whose scale moves, each threshold or alert other than zero that meets a moved scale,
+    and each formula that mixes scales. `multiply_by` is the right power of the factor.
+  - No formula is flagged for any other reason. A series over its own lag keeps its scale if the series
+    moves by a plain multiple, and so does a formula that reads nothing that moved.
+  - If a formula has no threshold or mixed scales to flag, and its inputs move by powers of the factor,
+    then its value moves by just the power that was worked out for it. So if that's none, its value
+    stays the same.
+  - Multiplying a threshold exactly as its quantity was multiplied gives a comparison's old answer.
+  - All of these are found before the redirects, and sent to the database as flags.
+- **Publishing** saves a draft's table only after asking for the open flags on that draft and on all
+  that was found behind its rows, and getting none.
 
-Those proofs are about the calculations. Loading their inputs, and storing and sending their results,
-is only tested.
+### Where the proofs stop
+- They don't see what a SQL statement reads or writes. So it's only tested that the right observations,
+  formulas, draft rows and flags are found and saved, and that a splice is decided on the right values.
+- The proofs of ranges and flags take it that each series is listed after those that it reads. That
+  order is only tested.
+- They cover exact values, and not text: rounding, reading and printing a formula, a flag's `place`, and
+  JSON.
+- How a value moves is proved for one formula at a time. That a whole chain is published unchanged or
+  held back is only tested.
+- They cover calls that return, so they don't show that a valid request is accepted. The tests do.
 
-Checked by the database on every write:
-- No observation, splice or published table is changed or deleted.
-- No formula's recorded inputs, and no draft's rows, include a series that has been spliced.
+### Checked at run time
+- By the database, on every write: no observation, splice or published table is changed or deleted, and
+  no formula's recorded inputs, and no draft's rows, include a series that has been spliced.
+- On every call: that reducing a fraction keeps its value, and that a series is worked out once, after
+  its inputs.
 
-Only tested: which thresholds and formulas are flagged, and that their tables are held back (by examples,
-and by splicing under generated formulas to see that none changes its figures and is published
-unreviewed), formulas' values and workings, rounding, roles, requests that race, that a splice is done
-whole or not at all under faults, and the largest inputs. Reducing a fraction is checked on every call.
+### Only tested
+Besides the limits above:
+- By generated splices and formulas, against a plain model: factors, values, ranges, and that `workings`
+  has every input (src/values.tests).
+- By generated formulas and alerts, over two splices with or without a review between them: that taking
+  the suggestions restores the old answers, and that nothing changes and is published unreviewed
+  (src/suggestions.tests, src/impact.tests). A rounded suggestion can tip a value that was at its
+  threshold, and NOTES.md asks about that.
+- By examples: that a factor of one flags nothing, reviews, roles, requests that race, that a splice is
+  done whole or not at all under faults, and the largest inputs.
