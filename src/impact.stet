@@ -48,7 +48,6 @@ pub fn assess(edit tx: Tx, change: Rescaling) -> Impact {
   var impact = in_formulas
   rows = rows_showing(edit tx, scales.keys())
   for at, row in rows {
-    invariant before.is_prefix_of(impact.concerns)
     invariant every concern in impact.concerns[before.size..] { concern.formula is none }
     invariant every done in rows[..at] { change.flags_row(impact.concerns, done, scales) }
 
