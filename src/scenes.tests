@@ -8,7 +8,7 @@ import server/test_db
 import ./database
 import ./main as server
 
-const admin_token: Str = "the admin's token for tests"
+pub const admin_token: Str = "the admin's token for tests"
 
 // The test database accepts any client, so its password is empty.
 pub fn test_keys() -> FakeKeys {
@@ -22,7 +22,7 @@ pub fn with_economist(scene: fn(TestClient)) {
   with_server(() => scene(add_account("ann", "economist")))
 }
 
-fn with_token(name: Str, token: Str) -> TestClient {
+pub fn with_token(name: Str, token: Str) -> TestClient {
   as_user(name).with_header("authorization", "Bearer {token}")
 }
 
