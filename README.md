@@ -13,7 +13,7 @@ makes its own tables.
 | Setting | |
 |-|-|
 | `DATABASE_URL` | The Postgres database |
-| `ADMIN_TOKEN` | The first admin's bearer token, of 16 bytes or more |
+| `ADMIN_TOKEN` | The first admin's bearer token, of 16 bytes or more. To replace it, change this and restart |
 | `HOST`, `PORT`, `HOSTS` | Where it listens (127.0.0.1:8080), and the names that it answers to |
 
 With the server running, and `ADMIN_TOKEN` set in your shell:
@@ -57,7 +57,7 @@ The roles are `reader`, `economist` and `admin`, and each may do what those befo
 | economist | `GET /drafts/:id/table`, `/drafts/:id/flags` | The draft filled in, and the flags that hold it back |
 | economist | `POST /drafts/:id/publish` | Copies the table as it stands. The draft stays |
 | economist | `GET /flags?open=&splice=`, `POST /flags/:id/review` | |
-| admin | `POST /accounts`, `/accounts/:id/token` | The first takes a `name` and a `role` |
+| admin | `POST /accounts`, `/accounts/:id/token` | The first takes a `name` and a `role`. The second ends that account's last token, and is refused for the first admin |
 
 Lists take `limit` and `after`, which is the last page's `next`. A write can be retried under an
 `Idempotency-Key` header. A refusal has an `error`, and usually a `code` such as `overlap_missing`.

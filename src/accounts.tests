@@ -1,5 +1,8 @@
 import keys
 import server/scenarios { start }
+import server/test_db
+import ./database
+import ./main as server
 import ./scenes { admin, admin_token, test_keys, with_server, with_token }
 
 with scenarios, Keys, keys.KeyChecks = test_keys()
@@ -9,6 +12,20 @@ test "the first admin's token can't be replaced by a request, which couldn't end
     reply = admin().post("/accounts/1/token", "")
     expect reply.status() == 409 and reply.text_at("code") == "token_is_a_setting"
     expect admin().get("/drafts").status() == 200
+  })
+}
+
+test "an upgrade ends a token that was stored for the first admin, and no other" {
+  steps_to_create_flag = database.Migrations.steps[..19]
+  inserts: [Sql] = [
+    "update account set token_hash = sha256('first')",
+    "insert into account (name, role, token_hash) values ('bo', 'admin', sha256('second'))",
+  ]
+
+  test_db.run(server.main, steps_to_create_flag, inserts: inserts, () => {
+    expect with_token("first", "first").get("/series").status() == 401
+    expect with_token("second", "second").get("/series").status() == 200
+    expect admin().get("/series").status() == 200
   })
 }
 

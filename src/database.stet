@@ -151,5 +151,14 @@ pub Migrations is db.Schema {
         create index flag_by_draft on flag (draft)
         """,
     ),
+    // A stored token would outlive a change of ADMIN_TOKEN.
+    db.step(
+      "first_admin_has_no_stored_token",
+      """
+        update account set token_hash = null where id = 1;
+        alter table account add constraint first_admin_has_no_stored_token
+          check (id <> 1 or token_hash is null)
+        """,
+    ),
   ]
 }
