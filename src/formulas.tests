@@ -77,3 +77,18 @@ test "a formula whose numbers would grow without end is refused when it's read" 
     expect refusal(ann.get("/series/square25/values")) == "422 too_large"
   })
 }
+
+test "a flagged formula can be corrected, though its splice gave it a much longer code to read" {
+  with_economist(ann => {
+    add_series(ann, "cpi", "2020-01=125", "monthly")
+    add_series(ann, "cpi_new", "2020-01=100", "monthly")
+    five_years = List.filled_by(60, back => "lag(cpi, {back + 1})").join(" + ")
+    define(ann, "dear", "({five_years}) / 60 > 120")
+    done = splice(ann, "cpi", "cpi_new", "consumer_prices_all_items")
+    expect done.text_at("flags.0.suggested") == "96"
+
+    corrected = ann.get("/series/dear").text_at("expression").replace("> 120", "> 96")
+    expect revise(ann, "dear", corrected).status() == 200
+    expect ann.get("/series/dear").text_at("expression") == corrected
+  })
+}
