@@ -1,6 +1,7 @@
 import keys
 import tasks
-import server/scenarios
+import server/scenarios { TestClient }
+import ./examples { Sketch }
 import ./scenes {
   define, add_series, post_formula, refusal, revise, splice, test_keys, values_of, with_economist,
 }
@@ -91,4 +92,35 @@ test "a flagged formula can be corrected, though its splice gave it a much longe
     expect revise(ann, "dear", corrected).status() == 200
     expect ann.get("/series/dear").text_at("expression") == corrected
   })
+}
+
+// Writes it without spaces, and then makes it as long as a formula may be.
+fn at_greatest_length(sketch: Sketch) -> Text {
+  var text = "{Expression.binary(:times, parse("older"), sketch.expression())}".replace(" ", "")
+  while Source.of("{text}*1") is not none { text += "*1" }
+  text
+}
+
+type CodeLength = Int where 1 <= it <= 64
+
+test "a formula can be sent back as it's shown, before a splice and after it" (
+  sketch: Sketch,
+  code_length: CodeLength,
+) {
+  longest = at_greatest_length(sketch)
+  expect longest.size >= 1999
+
+  with_economist(ann => {
+    for code in ["older", "successor", "other"] { add_series(ann, code, "2020=1") }
+    define(ann, "f", longest)
+    expect_sent_back(ann, "f")
+    expect splice(ann, "older", "successor", "j".repeat(code_length)).status() == 201
+    expect_sent_back(ann, "f")
+  })
+}
+
+fn expect_sent_back(client: TestClient, code: Str) {
+  shown = client.get("/series/{code}").text_at("expression")
+  reply = revise(client, code, shown)
+  expect reply.status() == 200 and reply.text_at("expression") == shown
 }
