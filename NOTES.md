@@ -45,6 +45,6 @@
   no plain multiple, even if it cancels later.
 - Halves are rounded away from zero.
 - The limits are 1 MiB for a request, 40 digits for a number (with no exponent), years 1000 to 9999,
-  2,000 bytes for a formula, 1,200 periods for a lag, and 500 rows for a table. A calculation that's
+  2,000 characters for a formula (a name counts as one, and a space as none), 1,200 periods for a lag, and 500 rows for a table. A calculation that's
   too large, at somewhat over 100,000 values, is refused with `too_large`. A splice that reaches
   some 1,000 formulas of the greatest length runs out of memory, gets 500 and changes nothing.

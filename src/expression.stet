@@ -319,6 +319,18 @@ fn Expression.text_at(self, least_rank: Int) -> Text {
 
 const number_characters = ascii_set("0123456789.")
 
+// Spaces don't count, and a name counts as one character. So a formula gets no longer by being
+// printed or redirected, and its tree has no more parts than this.
+pub fn length(text: Str) -> Int {
+  var input = scan.new(text), count = 0
+  while input.skip_to_token() is some(byte) {
+    if byte is 'a'..='z' { input.skip_while(code_characters) } else { _ = input.next() }
+    count += 1
+  }
+
+  count
+}
+
 pub fn parse(text: Str) -> Expression {
   var input = scan.new(text)
   whole = parse_rank(edit input, comparison_rank) catch TooDeep(_) {

@@ -23,6 +23,9 @@ expect parse("{each("(", "-").repeat(1000)}a") fails scan.ParseError {
 expect parse("a / lag(a, 1) + b * a").references().map(each => "{each.series}-{each.lag}")
   == ["a-0", "a-1", "b-0"]
 
+expect length(" lag(cpi_2010, 12)\n> 97.5 ") == 12
+expect length("2a2 × A") == 4
+
 fn results(left: Str, right: Str) -> Text {
   Operator.all
     .map(operator => operator.apply(number(left), number(right)))

@@ -18,7 +18,9 @@ pub fn add_routes(edit router: http.Router<Text>) {
   router.change("PUT /formulas/:code", revise_formula)
 }
 
-type Source = Text where it.size <= 2000
+type Source = Text
+  where expression.length(it) <= 2000,
+    "must have at most 2000 characters, counting each name as one and no spaces"
 
 data NewFormula is Json { code: Code, title: Title, unit: Title, expression: Source }
 data Revision is Json { title: Title, unit: Title, expression: Source }

@@ -94,6 +94,17 @@ test "a flagged formula can be corrected, though its splice gave it a much longe
   })
 }
 
+test "a formula that's past the limit is refused, however it's made up" {
+  with_economist(ann => {
+    add_series(ann, "prices", "2020=1")
+    define(ann, "f", "-prices" + " + prices".repeat(999))
+    long = each("-prices" + " + prices".repeat(999) + " + 1", "prices" + "+1".repeat(500_000))
+    expect post_formula(ann, "g", long).status() == 400
+    expect revise(ann, "f", long).text_at("error")
+      == "expression: must have at most 2000 characters, counting each name as one and no spaces"
+  })
+}
+
 // Writes it without spaces, and then makes it as long as a formula may be.
 fn at_greatest_length(sketch: Sketch) -> Text {
   var text = "{Expression.binary(:times, parse("older"), sketch.expression())}".replace(" ", "")
