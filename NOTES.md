@@ -1,13 +1,30 @@
 # Notes
 
 ## Open questions about the spec
+- **Should a formula that reads both sides of a splice be flagged?** Taken to be no, unless a scale moves
+  or clashes. Both sides become the joined series, so `old / lag(old, 1) - new / lag(new, 1)` becomes 0
+  in every period, as `old - new` does with a factor of one, and that can be published unreviewed. The
+  alternative is a new kind of flag for any such formula.
 - **Should a suggestion be rounded so that it can't change an answer?** Taken to be no, as it is today:
   it's the nearest decimal of 12 places, which can tip a value that was exactly at its threshold. After
   a factor of 1/3, an `alert_above` of 100 is suggested as 33.333333333333, and a value that was exactly
-  100 then raises it. A threshold that becomes very small is suggested as 0. `threshold` times
-  `multiply_by` is exact, and a formula can hold that, as in `100 / 3`, but an alert can't.
+  100 then raises it. A threshold that becomes very small is suggested as 0, as 0.4 is after a change
+  from dollars to trillions, and no later splice flags a 0. `threshold` times `multiply_by` is exact, and
+  a formula can hold that, as in `100 / 3`, but an alert can't. The alternative is to keep 12 significant
+  digits, and to round to the side that leaves a tie's answer as it was.
+- **Should an open flag's suggestion be withdrawn by a later splice?** Taken to be no, since a flag
+  records one splice. After factors of 0.8 and 0.5, the first flag on `cpi > 120` still suggests 96 and
+  the second suggests nothing, while the right threshold is 48. Both hold the table back.
 - **Should an open `rescaled` flag withhold a later splice's suggestions for its formula?** Taken to be
   yes, since it's like any flag, and the formula's numbers haven't been checked yet.
+- **Should a draft be held back when a row shows the old series itself, with no alert?** Taken to be no.
+  The table gives the joined series' unit, but the row keeps its label, even if that says "2010=100".
+- **Should an edit that was made from an old copy be refused?** Taken to be no, so the last `PUT` wins.
+  It can put back a threshold that someone else has corrected and reviewed, with no new flag, unless
+  it names a spliced series. The alternative is to require `If-Match`.
+- **Are the limits on work, at the end of this page, high enough?** Taken to be yes. The nearest to real
+  use is a series that's spliced every year. A splice has no limit of its own, and could be given one,
+  so that it's refused with `too_large` where it now fails with 500 or 503.
 
 ## Rules that must always hold
 1. A joined series has at most one value per period, and the successor wins wherever both have one.
@@ -22,6 +39,8 @@
    that formula's flag. Splices that were made before there were `rescaled` flags get none, so this
    doesn't cover them.
 9. A formula that keeps its scale, such as a growth rate, gets no `rescaled` flag.
+10. An account has at most one token that works.
+11. A formula can be sent back as it's shown, after any number of splices.
 
 ## Other rules
 - An observation can't be corrected, and a splice can't be undone.
@@ -44,7 +63,14 @@
   counts as rescaled. Past the 16th power of the factor a scale isn't followed: it counts as moved, by
   no plain multiple, even if it cancels later.
 - Halves are rounded away from zero.
+- A repeat under an `Idempotency-Key` gets 409 `already_done` if the first reply was too large to keep,
+  as a splice's is with thousands of flags.
 - The limits are 1 MiB for a request, 40 digits for a number (with no exponent), years 1000 to 9999,
-  2,000 characters for a formula (a name counts as one, and a space as none), 1,200 periods for a lag, and 500 rows for a table. A calculation that's
-  too large, at somewhat over 100,000 values, is refused with `too_large`. A splice that reaches
-  some 1,000 formulas of the greatest length runs out of memory, gets 500 and changes nothing.
+  1,200 periods for a lag, and 500 rows for a table. A formula has up to 2,000 characters, where a name
+  counts as one and a space as none, and up to 49 brackets inside each other.
+- A calculation that's too large is refused with `too_large`. That's somewhat over 100,000 values, but
+  each splice behind a value adds to its cost. A monthly series that has been spliced every year for 55
+  years has to be read in ranges, and spliced with a chosen overlap.
+- A splice fails with 500 or 503, and changes nothing, if it reaches too much: 400 to 750 formulas of the
+  greatest length, 20 that each have 1,000 thresholds in one sum, or 400,000 alerts. Reading a formula
+  with 1,000 of the greatest length behind it gets 507.
