@@ -76,6 +76,9 @@ Lists take `limit` and `after`, which is the last page's `next`. A write can be 
   flagged, but `cpi / lag(cpi, 12) > 1.03` isn't, since the factor cancels. Adding or comparing two
   quantities whose scales moved differently is flagged as `mixed_scales`. A table can't be published
   while a flag is open on its draft, or on any formula that it depends on.
+- **Flags are only about scale.** Where the two series overlap, the successor's figures replace the old
+  ones, so a growth rate can change with no flag. A formula that reads both then reads the joined series
+  twice, so check the splice's `redirected` formulas for one that compared them.
 - **A `rescaled` flag** is raised once on each of a splice's `rescaled_formulas`, besides any other
   flags. It asks for a check, and the formula may turn out to be right: the service can't know whether
   its numbers and its unit still suit. `persons / 1000` is wrong once the series is in thousands, while
@@ -104,7 +107,8 @@ Lists take `limit` and `after`, which is the last page's `next`. A write can be 
   - No period of the range that has a value is left out. They're in order, and none is there twice.
 - **A range** asks for observations far enough back, through any chain of lags and splices, to have the
   same values and sources as the whole series.
-- **Redirecting a formula** leaves neither series in it, and changes nothing else.
+- **Redirecting a formula** leaves neither series in it, and changes nothing else. That a splice
+  redirects every formula and draft is tested, and checked by the database.
 - **What a splice flags,** among the formulas and draft rows that were found to depend on the old
   series, unless the factor is one:
   - Each formula whose scale moves, each threshold or alert other than zero that meets a moved scale,
@@ -112,8 +116,8 @@ Lists take `limit` and `after`, which is the last page's `next`. A write can be 
   - No formula is flagged for any other reason. A series over its own lag keeps its scale if the series
     moves by a plain multiple, and so does a formula that reads nothing that moved.
   - If a formula has no threshold or mixed scales to flag, and its inputs move by powers of the factor,
-    then its value moves by just the power that was worked out for it. So if that's none, its value
-    stays the same.
+    then its value moves by just the power that was worked out for it. So if that's none, the change of
+    scale leaves its value the same. The successor's own figures can still change it.
   - Multiplying a threshold exactly as its quantity was multiplied gives a comparison's old answer.
   - All of these are found before the redirects, and sent to the database as flags.
 - **Publishing** saves a draft's table only after asking for the open flags on that draft and on all
@@ -125,14 +129,16 @@ Lists take `limit` and `after`, which is the last page's `next`. A write can be 
 - The proofs of ranges and flags take it that each series is listed after those that it reads. That
   order is only tested.
 - They cover exact values, and not text: rounding, reading and printing a formula, a flag's `place`, and
-  JSON.
+  JSON. Nor do they cover a flag's `suggested`, or that equal thresholds in one formula or draft each get
+  a flag of their own.
 - How a value moves is proved for one formula at a time. That a whole chain is published unchanged or
   held back is only tested.
 - They cover calls that return, so they don't show that a valid request is accepted. The tests do.
 
 ### Checked at run time
 - By the database, on every write: no observation, splice or published table is changed or deleted, and
-  no formula's recorded inputs, and no draft's rows, include a series that has been spliced.
+  no formula's recorded inputs, and no draft's rows, include a series that has been spliced. No token is
+  stored for the first admin.
 - On every call: that reducing a fraction keeps its value, and that a series is worked out once, after
   its inputs.
 
@@ -141,8 +147,11 @@ Besides the limits above:
 - By generated splices and formulas, against a plain model: factors, values, ranges, and that `workings`
   has every input (src/values.tests).
 - By generated formulas and alerts, over two splices with or without a review between them: that taking
-  the suggestions restores the old answers, and that nothing changes and is published unreviewed
-  (src/suggestions.tests, src/impact.tests). A rounded suggestion can tip a value that was at its
-  threshold, and NOTES.md asks about that.
+  the suggestions restores the old answers if every threshold's flag has one, and that nothing changes
+  and is published unreviewed (src/suggestions.tests, src/impact.tests). The series in those tests differ
+  only in scale. A rounded suggestion can tip a value that was at its threshold, and NOTES.md asks about
+  that.
+- By generated cases: that only an account's latest token works, and that a formula of the greatest
+  length can be sent back as it's shown, before a splice and after it.
 - By examples: that a factor of one flags nothing, reviews, roles, requests that race, that a splice is
   done whole or not at all under faults, and the largest inputs.
