@@ -91,21 +91,6 @@ test "an open flag keeps its suggestion after a later splice has moved the scale
   })
 }
 
-// NOTES.md asks the owner about this.
-test "a formula that compares the two series' growth becomes zero, and isn't flagged" {
-  with_economist(ann => {
-    add_series(ann, "old", "2019=100 2020=110")
-    add_series(ann, "new", "2019=80 2020=84")
-    define(ann, "gap", "old / lag(old, 1) - new / lag(new, 1)")
-    id = draft(ann, [scenes.row_of("gap")])
-    expect scenes.values_of(ann, "gap") == "2020=0.05"
-
-    expect flagged(splice(ann, "old", "new", "cpi")).is_empty()
-    expect scenes.values_of(ann, "gap") == "2020=0"
-    expect ann.post("/drafts/{id}/publish", "").status() == 201
-  })
-}
-
 test "a flag is reviewed once, and goes when its draft does" {
   with_economist(ann => {
     add_prices(ann)

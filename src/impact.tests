@@ -183,6 +183,48 @@ test "a formula that's published during a splice is on its old scale, or is refu
   })
 }
 
+// ## Formulas that read both sides
+
+test "a formula that compares the two series is held back, whatever the factor" {
+  with_economist(ann => {
+    add_series(ann, "old", "2019=100 2020=110")
+    add_series(ann, "new", "2019=80 2020=84")
+    define(ann, "g_old", "old / lag(old, 1)")
+    define(ann, "g_new", "new / lag(new, 1)")
+    define(ann, "gap", "g_old - g_new")
+    define(ann, "points", "gap * 100")
+    id = draft(ann, [row_of("points")])
+    expect scenes.values_of(ann, "points") == "2020=5"
+
+    body = scenes.splice_body("old", "new", "cpi", each("", `"factor":1`))
+    expected: List<Text> = ["both_sides gap: g_old - g_new", "both_sides points: gap * 100"]
+    expect described(ann.post("/splices/preview", body)) == expected
+    expect ann.get("/flags").int_at("items.size") == 0
+
+    done = ann.post("/splices", body)
+    expect described(done) == expected
+    expect ann.get("/flags?open=true").json_at("items") == done.json_at("flags")
+    expect ann.get("/series/points/values").json_at("open_flags") == done.json_at("flags")
+    for at in each([0, 1], [1, 0]) {
+      expect refusal(publish(ann, id)) == "409 open_flags"
+      expect review(ann, done.int_at("flags.{at}.id")).status() == 204
+    }
+
+    expect publish(ann, id).status() == 201
+  })
+}
+
+test "a formula that reads both sides is flagged for that, besides its scale" {
+  with_economist(ann => {
+    add_prices(ann)
+    define(ann, "ratio", "cpi_old / cpi_new")
+    expect described(splice(ann, "cpi_old", "cpi_new", "cpi")) == [
+      "rescaled ratio: cpi_old / cpi_new, multiply_by 0.8",
+      "both_sides ratio: cpi_old / cpi_new",
+    ]
+  })
+}
+
 // ## Generated formulas
 
 type Steps = List<Step> where 1 <= it.size <= 6
