@@ -332,3 +332,52 @@ test "a formula moves by its flag's multiple, and its growth rate gets no flag" 
     }
   })
 }
+
+// The series that each formula depends on, by its text and not by what the service has recorded.
+fn series_behind(formulas: [Shown]) -> Map<Text, Set<Text>> {
+  var behind = Map<Text, Set<Text>>()
+  for formula in formulas {
+    var found = Set<Text>()
+    for input in expression.parse(formula.expression).inputs() {
+      found.add_all(behind.get(input) else Set.of([Text(input)]))
+    }
+
+    behind[formula.code] = found
+  }
+
+  behind
+}
+
+test "just the formulas that depend on both series have a flag for it, which holds them back" (
+  steps: Steps,
+  is_factor_one: Bool,
+) {
+  with_economist(ann => {
+    formulas = add_formulas(ann, steps)
+    done =
+      splice(ann, "older", "successor", "joined", if is_factor_one { `"factor":1` } else { "" })
+
+    var own_flags = Map<Text, Int>()
+    for flag in json.parse(done.body).at("flags").items() {
+      if flag.at("kind").text() == "both_sides" {
+        own_flags[flag.at("formula").text()] = flag.at("id").int()
+      } else {
+        expect review(ann, flag.at("id").int()).status() == 204
+      }
+    }
+
+    behind = series_behind(formulas)
+    for formula in formulas {
+      if behind[formula.code].has("older") and behind[formula.code].has("successor") {
+        expect refusal(publish(ann, formula.draft)) == "409 open_flags"
+        expect described(ann.get("/drafts/{formula.draft}/flags"), "open_flags")
+          == ["both_sides {formula.code}: {formula.expression}"]
+        expect review(ann, own_flags[formula.code]).status() == 204
+      }
+
+      expect publish(ann, formula.draft).status() == 201
+    }
+
+    expect ann.get("/flags?open=true").int_at("items.size") == 0
+  })
+}
