@@ -1,10 +1,6 @@
 # Notes
 
 ## Open questions about the spec
-- **Should a formula that reads both sides of a splice be flagged?** Taken to be no, unless a scale moves
-  or clashes. Both sides become the joined series, so `old / lag(old, 1) - new / lag(new, 1)` becomes 0
-  in every period, as `old - new` does with a factor of one, and that can be published unreviewed. The
-  alternative is a new kind of flag for any such formula.
 - **Should a suggestion be rounded so that it can't change an answer?** Taken to be no, as it is today:
   it's the nearest decimal of 12 places, which can tip a value that was exactly at its threshold. After
   a factor of 1/3, an `alert_above` of 100 is suggested as 33.333333333333, and a value that was exactly
@@ -41,6 +37,8 @@
 9. A formula that keeps its scale, such as a growth rate, gets no `rescaled` flag.
 10. An account has at most one token that works.
 11. A formula can be sent back as it's shown, after any number of splices.
+12. No table is published from a formula that read both sides of a splice, until an economist has
+    reviewed its flag. Splices that were made before there were `both_sides` flags get none.
 
 ## Other rules
 - An observation can't be corrected, and a splice can't be undone.
@@ -53,7 +51,7 @@
 - A formula reads at least one series, all of one frequency, and can't depend on itself. A revision
   keeps its frequency. It has no value where an input has none, or where it divides by zero.
 - A table has one frequency. Its alerts are strict, and compare the exact value.
-- A threshold of zero is never flagged, and a factor of one flags nothing.
+- A threshold of zero is never flagged, and a factor of one raises no flag but `both_sides`.
 - A flag's `place` is as it was written before the splice. Editing doesn't close a flag, and deleting a
   draft deletes its flags.
 - A flag has no suggestion if the change isn't a plain multiple, or if its formula or draft still has

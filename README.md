@@ -2,8 +2,8 @@
 
 An HTTP service on Postgres that joins an old statistical series to its replacement. It puts the old
 one on the successor's scale, redirects the formulas and draft tables that read either, and flags the
-fixed thresholds that assumed the old scale, and the formulas whose own scale moved. Every value shows
-its source and conversion.
+fixed thresholds that assumed the old scale, and the formulas whose own scale moved or that read both
+series. Every value shows its source and conversion.
 
 ## Running it
 
@@ -76,9 +76,14 @@ Lists take `limit` and `after`, which is the last page's `next`. A write can be 
   flagged, but `cpi / lag(cpi, 12) > 1.03` isn't, since the factor cancels. Adding or comparing two
   quantities whose scales moved differently is flagged as `mixed_scales`. A table can't be published
   while a flag is open on its draft, or on any formula that it depends on.
-- **Flags are only about scale.** Where the two series overlap, the successor's figures replace the old
-  ones, so a growth rate can change with no flag. A formula that reads both then reads the joined series
-  twice, so check the splice's `redirected` formulas for one that compared them.
+- **A `both_sides` flag** is raised once on each formula that depends on both series, directly or
+  through other formulas, besides any other flags and even if the factor is one. It asks for a check:
+  the formula now reads the joined series in place of each, so see whether it compared the two. The old
+  series' growth less the successor's becomes 0, for example. Correct the formula or take it out of its
+  tables if it needs that, and review the flag either way. Its `place` is the whole formula as it was
+  before the splice, and it has no `threshold`, `multiply_by` or `suggested`.
+- **The other flags are only about scale.** Where the two series overlap, the successor's figures replace
+  the old ones, so a growth rate can change with no flag.
 - **A `rescaled` flag** is raised once on each of a splice's `rescaled_formulas`, besides any other
   flags. It asks for a check, and the formula may turn out to be right: the service can't know whether
   its numbers and its unit still suit. `persons / 1000` is wrong once the series is in thousands, while
@@ -153,5 +158,5 @@ Besides the limits above:
   that.
 - By generated cases: that only an account's latest token works, and that a formula of the greatest
   length can be sent back as it's shown, before a splice and after it.
-- By examples: that a factor of one flags nothing, reviews, roles, requests that race, that a splice is
+- By examples: that a factor of one flags no scale, reviews, roles, requests that race, that a splice is
   done whole or not at all under faults, and the largest inputs.

@@ -74,13 +74,18 @@ pub fn with_inputs(edit tx: Tx, codes: [Code]) -> List<Defined> {
 
 // These series and all that depend on them, in the same kind of order.
 pub fn with_dependents(edit tx: Tx, codes: [Code]) -> List<Defined> {
-  in_order(edit tx, tx.all<Code>("""
+  in_order(edit tx, dependent_codes(edit tx, codes))
+}
+
+// The same series, by their codes alone and in no order.
+pub fn dependent_codes(edit tx: Tx, codes: [Code]) -> List<Code> {
+  tx.all<Code>("""
     with recursive reached (code) as (
       select code from series where code = any({codes})
       union
       select link.series from series_input link join reached on link.input = reached.code)
     select code from reached
-    """))
+    """)
 }
 
 fn in_order(edit tx: Tx, codes: [Code]) -> List<Defined> {

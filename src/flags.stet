@@ -1,5 +1,5 @@
-// Places in formulas and drafts that assumed a scale which a splice has changed. A flag stays open
-// until an economist reviews it, even if its formula or draft is edited meanwhile.
+// Places in formulas and drafts whose meaning a splice may have changed. A flag stays open until an
+// economist reviews it, even if its formula or draft is edited meanwhile.
 import error
 import format
 import json { Json }
@@ -20,7 +20,7 @@ pub fn add_routes(edit router: http.Router<Text>) {
 
 const suggested_places = 12
 
-pub type Kind = threshold | mixed_scales | rescaled
+pub type Kind = threshold | mixed_scales | rescaled | both_sides
 pub Kind is Json
 pub Kind is Row
 

@@ -60,7 +60,7 @@ test "a splice flags just the thresholds and formulas whose scale it changed, ho
   })
 }
 
-test "a factor of one flags nothing" {
+test "a factor of one flags no threshold" {
   with_economist(ann => {
     add_prices(ann)
     define(ann, "high", "old > 120")

@@ -1,5 +1,6 @@
 // Follows a change of scale from an old series, through the formulas that depend on it, to the
-// drafts. What only depended on the successor keeps its scale.
+// drafts, and finds the formulas that read both series. What only depended on the successor keeps
+// its scale.
 part impact_rule
 
 import sql
@@ -15,35 +16,66 @@ import ./scale { Finding, Scale }
 
 pub data Impact { rescaled_formulas: List<Code> = [], concerns: List<Concern> = [] }
 
-pub data Rescaling { splice: Code, older: Code, factor: Number }
+pub data Rescaling { splice: Code, older: Code, successor: Code, factor: Number }
 
 data DraftRow is sql.Row { draft: Int, position: Int, content: Row }
 
 // This has to come before the redirects, after which the two series can't be told apart.
 pub fn assess(edit tx: Tx, change: Rescaling) -> Impact {
+  claim if succeeds {
+    any definitions.with_dependents(_, codes) returned dependents {
+      codes == [change.older] and any definitions.dependent_codes(_, asked) returned on_successor {
+        asked == [change.successor] and any of_scale(_, given, listed) returned moved {
+          given == change
+            and listed == dependents
+            and result.rescaled_formulas == moved.rescaled_formulas
+            and moved.concerns.is_prefix_of(result.concerns)
+            and flags_both_sides(result.concerns[moved.concerns.size..], dependents, on_successor)
+        }
+      }
+    }
+  }
+
+  dependents = definitions.with_dependents(edit tx, [change.older])
+  on_successor = definitions.dependent_codes(edit tx, [change.successor])
+  var impact = of_scale(edit tx, change, dependents)
+  impact.concerns += change.of_both_sides(dependents, on_successor)
+  impact
+}
+
+// Such a formula goes on to read the joined series twice, so what it said about how the two differ
+// is lost, even if no scale moves.
+fn Rescaling.of_both_sides(self, on_older: [Defined], on_successor: [Code]) -> List<Concern> {
+  claim flags_both_sides(result, on_older, on_successor)
+
+  reached = Set.of(on_successor)
+  on_older.filter_map(each => {
+    :formula(formula) = each.definition else return none
+    if not reached.has(each.code) { return none }
+    Concern { splice: @splice, formula: each.code, kind: :both_sides, place: "{formula}" }
+  })
+}
+
+fn of_scale(edit tx: Tx, change: Rescaling, dependents: [Defined]) -> Impact {
   claim if succeeds
       and change.factor.is_positive()
       and not change.factor.equals(fractions.whole(1)) {
-    any definitions.with_dependents(_, codes) returned dependents {
-      codes == [change.older]
-        and any Rescaling.follow(given, listed) returned followed {
-          given == change and listed == dependents and any rows_showing(_, moved) returned rows {
-            moved == followed.scales.keys()
-              and result.rescaled_formulas == followed.impact.rescaled_formulas
-              and followed.impact.concerns.is_prefix_of(result.concerns)
-              and every concern in result.concerns[followed.impact.concerns.size..] {
-                concern.formula is none
-              }
-              and every row in rows { change.flags_row(result.concerns, row, followed.scales) }
+    any Rescaling.follow(given, listed) returned followed {
+      given == change and listed == dependents and any rows_showing(_, moved) returned rows {
+        moved == followed.scales.keys()
+          and result.rescaled_formulas == followed.impact.rescaled_formulas
+          and followed.impact.concerns.is_prefix_of(result.concerns)
+          and every concern in result.concerns[followed.impact.concerns.size..] {
+            concern.formula is none
           }
-        }
+          and every row in rows { change.flags_row(result.concerns, row, followed.scales) }
+      }
     }
   }
 
   if change.factor == Number(1) { return Impact {} }
 
-  Followed { scales, impact: in_formulas } =
-    change.follow(definitions.with_dependents(edit tx, [change.older]))
+  Followed { scales, impact: in_formulas } = change.follow(dependents)
   spec before = in_formulas.concerns
   var impact = in_formulas
   rows = rows_showing(edit tx, scales.keys())

@@ -316,16 +316,16 @@ test "a formula moves by its flag's multiple, and its growth rate gets no flag" 
     for formula in formulas {
       own = rescaled_flag(done, formula.code) else continue
       open = json.parse(ann.get("/drafts/{formula.draft}/flags").body)
-      var multiple: Number? = none, has_other_kind = false
+      var multiple: Number? = none, has_clash = false
       for flag in open.at("open_flags").items() {
-        if flag.at("kind").text() != "rescaled" { has_other_kind = true }
+        if flag.at("kind").text() is "threshold" | "mixed_scales" { has_clash = true }
         if flag.at("id").int() != own { continue }
         expect flag.at("place").text() == formula.expression
         multiple = flag.at("multiply_by").opt_text().map(text => number(text))
       }
 
       // A stale threshold behind it can change its values in other ways too.
-      if multiple is some(by) and not has_other_kind {
+      if multiple is some(by) and not has_clash {
         expect values_in(ann, formula.draft) == formula.values.map(value => value.times(by))
         expect rescaled_flag(done, "growth_{formula.code}") is none
       }

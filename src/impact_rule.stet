@@ -82,6 +82,22 @@ spec fn is_due(concern: Concern, each: Defined, scales: Map<Code, Scale>) -> Boo
     }
 }
 
+// These concerns are about just the formulas that are in both lists.
+spec fn flags_both_sides(concerns: [Concern], on_older: [Defined], on_successor: [Code]) -> Bool {
+  every each in on_older {
+    if each.definition is :formula(_) and on_successor.has(each.code) {
+      any concern in concerns { concern.formula == each.code }
+    }
+  }
+    and every concern in concerns {
+      concern.kind == :both_sides and any each in on_older {
+        concern.formula == each.code
+          and each.definition is :formula(_)
+          and on_successor.has(each.code)
+      }
+    }
+}
+
 // Each of its alerts is flagged, unless that's zero or the row's series keeps its scale.
 spec fn Rescaling.flags_row(
   self,

@@ -91,9 +91,13 @@ fn make_splice(economist: Economist, edit tx: Tx, new: NewSplice) -> Outcome {
   // The impact is assessed by the link's own factor, and each of its concerns is raised.
   claim if succeeds {
     any link.between(_, _, _) returned linked {
-      any impact.assess(_, change) returned found {
-        change == Rescaling { splice: new.code, older: new.older, factor: linked.factor }
-          and any flags.raise(_, _, raised) returned _ { raised == found.concerns }
+      any impact.assess(_, assessed) returned found {
+        assessed == Rescaling {
+          splice: new.code,
+          older: new.older,
+          successor: new.successor,
+          factor: linked.factor,
+        } and any flags.raise(_, _, raised) returned _ { raised == found.concerns }
       }
     }
   }
@@ -125,8 +129,8 @@ fn make_splice(economist: Economist, edit tx: Tx, new: NewSplice) -> Outcome {
     "update series set joined_into = {new.code} where code in ({new.older}, {new.successor})"
   )
 
-  Impact { rescaled_formulas, concerns } =
-    impact.assess(edit tx, Rescaling { splice: new.code, older: new.older, factor })
+  change = Rescaling { splice: new.code, older: new.older, successor: new.successor, factor }
+  Impact { rescaled_formulas, concerns } = impact.assess(edit tx, change)
   Outcome {
     splice: find(edit tx, new.code) else panic("it was just saved"),
     redirected: redirects.apply(edit tx, new.older, new.successor, new.code),

@@ -145,7 +145,9 @@ fn OpenFlag.take_suggestion(self, client: TestClient) {
 fn expect_restored(before: Answers, now: Answers, flags: [OpenFlag]) {
   // The rest need an economist's judgment.
   if flags.any(
-    flag => flag.kind != "rescaled" and flag.suggested is none and flag.formula is not none
+    flag => flag.kind is "threshold" | "mixed_scales"
+      and flag.suggested is none
+      and flag.formula is not none
   ) {
     return
   }
