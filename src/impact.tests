@@ -17,10 +17,11 @@ fn add_prices(client: TestClient) {
 
 fn publish(client: TestClient, id: Int) -> Reply { client.post("/drafts/{id}/publish", "") }
 
-// Each flag in a line: its kind, formula and place, and then whichever numbers it has.
+// Each flag in a line: its kind, formula or draft, and place, and then whichever numbers it has.
 fn described(reply: Reply, list: Str = "flags") -> List<Text> {
   json.parse(reply.body).at(list).items().map(flag => {
-    var line = "{flag.at("kind").text()} {flag.at("formula").text()}: {flag.at("place").text()}"
+    subject = flag.at("formula").opt_text() else "draft {flag.at("draft").int()}"
+    var line = "{flag.at("kind").text()} {subject}: {flag.at("place").text()}"
     for name in ["threshold", "multiply_by", "suggested"] {
       if flag.at(name).opt_text() is some(value) { line += ", {name} {value}" }
     }
@@ -222,6 +223,47 @@ test "a formula that reads both sides is flagged for that, besides its scale" {
       "rescaled ratio: cpi_old / cpi_new, multiply_by 0.8",
       "both_sides ratio: cpi_old / cpi_new",
     ]
+  })
+}
+
+// ## Rows that show the old series
+
+fn labeled(label: Str, code: Str) -> Text {
+  json.object().put("label", label).put("series", code).finish()
+}
+
+fn both_bases() -> List<Text> {
+  [labeled("CPI (2010=100)", "cpi_old"), labeled("CPI (2020=100)", "cpi_new")]
+}
+
+test "a row that showed the old series is held back, even once its label has been edited" {
+  with_economist(ann => {
+    add_prices(ann)
+    id = draft(ann, both_bases())
+    expected: List<Text> = ["rescaled draft {id}: row 1, CPI (2010=100), multiply_by 0.8"]
+    preview = ann.post("/splices/preview", scenes.splice_body("cpi_old", "cpi_new", "cpi"))
+    expect described(preview) == expected and ann.get("/flags").int_at("items.size") == 0
+
+    done = splice(ann, "cpi_old", "cpi_new", "cpi")
+    expect described(done) == expected
+    expect ann.get("/drafts/{id}/flags").json_at("open_flags") == done.json_at("flags")
+    expect ann.get("/drafts/{id}").text_at("rows.0.label") == "CPI (2010=100)"
+    expect refusal(publish(ann, id)) == "409 open_flags"
+
+    edited = scenes.draft_body([labeled("CPI (2020=100)", "cpi")])
+    expect ann.put("/drafts/{id}", edited).status() == 204
+    expect refusal(publish(ann, id)) == "409 open_flags"
+    expect review(ann, done.int_at("flags.0.id")).status() == 204
+    expect publish(ann, id).status() == 201
+  })
+}
+
+test "a factor of one flags no row" {
+  with_economist(ann => {
+    add_prices(ann)
+    id = draft(ann, both_bases())
+    expect described(splice(ann, "cpi_old", "cpi_new", "cpi", `"factor":1`)).is_empty()
+    expect publish(ann, id).status() == 201
   })
 }
 
