@@ -423,3 +423,57 @@ test "just the formulas that depend on both series have a flag for it, which hol
     expect ann.get("/flags?open=true").int_at("items.size") == 0
   })
 }
+
+// ## Generated drafts
+
+type Showing = older | successor | wages | last_formula
+data DrawnRow { showing: Showing, has_alert: Bool }
+type DrawnRows = List<DrawnRow> where 1 <= it.size <= 4
+
+fn DrawnRow.body(self, label: Str, last_formula: Str) -> Text {
+  code = if @showing is :last_formula { last_formula } else { @showing.name }
+  row = json.object().put("label", label).put("series", code)
+  if @has_alert { row.put("alert_above", 100).finish() } else { row.finish() }
+}
+
+fn figures_of_rows(client: TestClient, id: Int) -> List<Text> {
+  table = client.get("/drafts/{id}/table")
+  List.filled_by(table.int_at("rows.size"), at => scenes.figures_at(table, "rows.{at}.values"))
+}
+
+// An alert's flag doesn't ask about the label, so reviewing those isn't enough.
+test "no row's figures are changed by a splice and then published unreviewed" (
+  steps: Steps,
+  rows: DrawnRows,
+) {
+  with_economist(ann => {
+    last_formula = add_formulas(ann, steps)[steps.size - 1].code
+    id = draft(ann, List.filled_by(rows.size, at => rows[at].body("Label {at}", last_formula)))
+    before = figures_of_rows(ann, id)
+    done = splice(ann, "older", "successor", "joined")
+
+    var flagged = List<Text>()
+    for flag in json.parse(done.body).at("flags").items() {
+      if flag.at("draft").opt_int() != id { continue }
+      if flag.at("kind").text() == "threshold" {
+        expect review(ann, flag.at("id").int()).status() == 204
+      } else {
+        flagged.push(flag.at("place").text())
+      }
+    }
+
+    reply = publish(ann, id)
+    if reply.status() == 201 {
+      expect figures_of_rows(ann, id) == before
+    } else {
+      expect refusal(reply) == "409 open_flags"
+    }
+
+    var on_older = List<Text>()
+    for at, row in rows {
+      if row.showing is :older { on_older.push("row {at + 1}, Label {at}") }
+    }
+
+    expect flagged == on_older
+  })
+}
