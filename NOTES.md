@@ -13,8 +13,6 @@
   the second suggests nothing, while the right threshold is 48. Both hold the table back.
 - **Should an open `rescaled` flag withhold a later splice's suggestions for its formula?** Taken to be
   yes, since it's like any flag, and the formula's numbers haven't been checked yet.
-- **Should a draft be held back when a row shows the old series itself, with no alert?** Taken to be no.
-  The table gives the joined series' unit, but the row keeps its label, even if that says "2010=100".
 - **Should an edit that was made from an old copy be refused?** Taken to be no, so the last `PUT` wins.
   It can put back a threshold that someone else has corrected and reviewed, with no new flag, unless
   it names a spliced series. The alternative is to require `If-Match`.
@@ -37,8 +35,9 @@
 9. A formula that keeps its scale, such as a growth rate, gets no `rescaled` flag.
 10. An account has at most one token that works.
 11. A formula can be sent back as it's shown, after any number of splices.
-12. No table is published from a formula that read both sides of a splice, until an economist has
-    reviewed its flag. Splices that were made before there were `both_sides` flags get none.
+12. No table is published from a formula that read both sides of a splice, or a row that a splice
+    rescaled, until an economist has reviewed the flag. Splices that were made before there were such
+    flags get none.
 
 ## Other rules
 - An observation can't be corrected, and a splice can't be undone.
@@ -56,7 +55,7 @@
   draft deletes its flags.
 - A flag has no suggestion if the change isn't a plain multiple, or if its formula or draft still has
   an open flag from an earlier splice. A suggestion is rounded to 12 places.
-- A splice rewrites no number or unit. An economist corrects what's flagged.
+- A splice rewrites no number, unit or label. An economist corrects what's flagged.
 - Whether a formula keeps its scale is judged by how it's written, and not by its values, so `cpi * 0`
   counts as rescaled. Past the 16th power of the factor a scale isn't followed: it counts as moved, by
   no plain multiple, even if it cancels later.

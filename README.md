@@ -2,8 +2,8 @@
 
 An HTTP service on Postgres that joins an old statistical series to its replacement. It puts the old
 one on the successor's scale, redirects the formulas and draft tables that read either, and flags the
-fixed thresholds that assumed the old scale, and the formulas whose own scale moved or that read both
-series. Every value shows its source and conversion.
+fixed thresholds that assumed the old scale, the formulas and rows whose own scale moved, and the
+formulas that read both series. Every value shows its source and conversion.
 
 ## Running it
 
@@ -92,6 +92,11 @@ Lists take `limit` and `after`, which is the last page's `next`. A write can be 
   `multiply_by` is what the splice did to its scale, if that's a plain multiple. It has no `threshold`
   or `suggested`. If you put a formula back on its old scale, the suggestions for thresholds that read
   it no longer apply.
+- **A draft gets a `rescaled` flag** for each row that showed the old series itself, besides its alerts'
+  flags, unless the factor is one. It asks for a check, since the service can't read labels: see whether
+  the row's label, such as "CPI (2010=100)", still names the right base and unit. Edit it if it needs
+  that, and review the flag either way. Its `place` is like `row 1, CPI (2010=100)`, and `multiply_by` is
+  the factor. It has no `threshold` or `suggested`.
 
 ## What's proved, and what isn't
 

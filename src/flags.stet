@@ -25,7 +25,8 @@ pub Kind is Json
 pub Kind is Row
 
 // It's about either a formula or a draft. `multiply_by` is what this splice did to the quantity
-// that meets the threshold, or to the whole of a `rescaled` formula, if that's a plain multiple.
+// that meets the threshold, or to the whole of a `rescaled` formula or row, if that's a plain
+// multiple.
 pub data Concern {
   splice: Code,
   formula: Code? = none,

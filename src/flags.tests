@@ -53,6 +53,8 @@ test "a splice flags just the thresholds and formulas whose scale it changed, ho
       "old - wages",  // as a rescaled formula
       "old > 120: 96",
       "real_wages < 400: 500",
+      "row 3, old",
+      "row 6, old",
       "wages / old * 100",
     ]
     expect ann.get("/flags?splice=cpi").json_at("items") == done.json_at("flags")
@@ -102,7 +104,8 @@ test "a flag is reviewed once, and goes when its draft does" {
     expect ann.post(path, `{"note":"Now 96."}`).status() == 204
     expect refusal(ann.post(path, `{"note":"Again."}`)) == "409 already_reviewed"
     expect ann.get("/flags?open=false").text_at("items.0.note") == "Now 96."
-    expect flagged(ann.get("/flags?open=true"), "items") == ["alert_above of row 1, old: 96"]
+    expect flagged(ann.get("/flags?open=true"), "items")
+      == ["alert_above of row 1, old: 96", "row 1, old"]
 
     expect ann.delete("/drafts/{id}").status() == 204
     expect ann.get("/flags?open=true").int_at("items.size") == 0
@@ -123,8 +126,7 @@ test "a draft isn't published until its flags, and those of its formulas, have b
     expect scenes.revise(ann, "high", "cpi > 96").status() == 200
 
     open = ann.get("/drafts/{id}/flags")
-    first = each(0, 1)
-    for at in [first, 1 - first] {
+    for at in each([0, 1, 2], [1, 2, 0], [2, 0, 1]) {
       expect refusal(ann.post("/drafts/{id}/publish", "")) == "409 open_flags"
       _ = ann.post("/flags/{open.int_at("open_flags.{at}.id")}/review", `{"note":"Checked."}`)
     }

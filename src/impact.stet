@@ -20,6 +20,8 @@ pub data Rescaling { splice: Code, older: Code, successor: Code, factor: Number 
 
 data DraftRow is sql.Row { draft: Int, position: Int, content: Row }
 
+fn DraftRow.place(self) -> Text { "row {@position}, {@content.label}" }
+
 // This has to come before the redirects, after which the two series can't be told apart.
 pub fn assess(edit tx: Tx, change: Rescaling) -> Impact {
   claim if succeeds {
@@ -83,7 +85,8 @@ fn of_scale(edit tx: Tx, change: Rescaling, dependents: [Defined]) -> Impact {
     invariant every concern in impact.concerns[before.size..] { concern.formula is none }
     invariant every done in rows[..at] { change.flags_row(impact.concerns, done, scales) }
 
-    impact.concerns += change.in_row(row, scales[row.content.series])
+    impact.concerns += change.in_alerts(row, scales[row.content.series])
+    if row.content.series == change.older { impact.concerns.push(change.of_whole_row(row)) }
   }
 
   impact
@@ -198,7 +201,18 @@ fn Rescaling.of_whole_formula(self, code: Code, formula: Expression, moved: Scal
   }
 }
 
-fn Rescaling.in_row(self, row: DraftRow, against: Scale) -> List<Concern> {
+// Its label may name the old base or unit. A row that shows a formula has that formula's flag.
+fn Rescaling.of_whole_row(self, row: DraftRow) -> Concern {
+  Concern {
+    splice: @splice,
+    draft: row.draft,
+    kind: :rescaled,
+    place: row.place(),
+    multiply_by: @factor,
+  }
+}
+
+fn Rescaling.in_alerts(self, row: DraftRow, against: Scale) -> List<Concern> {
   claim @flags_alert(result, row.draft, row.content.alert_above, against)
   claim @flags_alert(result, row.draft, row.content.alert_below, against)
   claim every concern in result {
@@ -216,7 +230,7 @@ fn Rescaling.in_row(self, row: DraftRow, against: Scale) -> List<Concern> {
       splice: @splice,
       draft: row.draft,
       kind: :threshold,
-      place: "{name} of row {row.position}, {row.content.label}",
+      place: "{name} of {row.place()}",
       threshold,
       multiply_by: against.multiplier(@factor),
     }

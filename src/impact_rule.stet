@@ -98,7 +98,8 @@ spec fn flags_both_sides(concerns: [Concern], on_older: [Defined], on_successor:
     }
 }
 
-// Each of its alerts is flagged, unless that's zero or the row's series keeps its scale.
+// The row is flagged if it shows the old series. So is each of its alerts, unless that's zero or
+// the row's series keeps its scale.
 spec fn Rescaling.flags_row(
   self,
   concerns: [Concern],
@@ -106,7 +107,10 @@ spec fn Rescaling.flags_row(
   scales: Map<Code, Scale>,
 ) -> Bool {
   against = scales.get(row.content.series) else scale.unchanged
-  @flags_alert(concerns, row.draft, row.content.alert_above, against)
+  (row.content.series != @older or any concern in concerns {
+    concern.draft == row.draft and concern.kind == :rescaled and concern.multiply_by == @factor
+  })
+    and @flags_alert(concerns, row.draft, row.content.alert_above, against)
     and @flags_alert(concerns, row.draft, row.content.alert_below, against)
 }
 

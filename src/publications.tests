@@ -21,7 +21,10 @@ test "a published table stays the same, byte for byte, whatever happens next" {
     expect revise(ann, "double", "old * 3").status() == 200
     done = splice(ann, "old", "new", "cpi")
     expect done.status() == 201
-    expect scenes.review(ann, done.int_at("flags.0.id")).status() == 204
+    for at in 0..2 {
+      expect scenes.review(ann, done.int_at("flags.{at}.id")).status() == 204
+    }
+
     expect ann.post("/drafts/{id}/publish", "").status() == 201
     expect ann.delete("/drafts/{id}").status() == 204
     kill()

@@ -2,6 +2,7 @@
 """The largest inputs get an answer or an honest refusal, and never run the server out of room."""
 import os
 import sys
+from collections import Counter
 
 sys.path.insert(0, os.path.join(os.path.dirname(__file__), "support"))
 from server import add_formula, add_series, call, months, ok, running, splice
@@ -10,6 +11,10 @@ from server import add_formula, add_series, call, months, ok, running, splice
 def is_too_large(answer):
     status, reply = answer
     return status == 422 and reply["code"] == "too_large"
+
+
+def formulas_flagged(outcome, kind):
+    return [flag["formula"] for flag in outcome["flags"] if flag["kind"] == kind and "formula" in flag]
 
 
 def add_draft(code, last_year):
@@ -44,9 +49,11 @@ with running():
     status, outcome = splice(old, "new", "joined")
     assert status == 201 and len(outcome["splice"]["overlap"]["periods"]) == len(all_time)
     assert len(outcome["redirected"]["draft_rows"]) == 2000
-    assert len([flag for flag in outcome["flags"] if "draft" in flag]) == 2000
-    rescaled = [flag["formula"] for flag in outcome["flags"] if flag["kind"] == "rescaled"]
+    on_drafts = Counter(flag["kind"] for flag in outcome["flags"] if "draft" in flag)
+    assert on_drafts == {"threshold": 2000, "rescaled": 1000}
+    rescaled = formulas_flagged(outcome, "rescaled")
     assert len(rescaled) == 200 and rescaled == outcome["rescaled_formulas"]
+    assert formulas_flagged(outcome, "both_sides") == rescaled
     assert ok("GET", "/series/joined/values?from=9999-12")["values"][0]["value"] == "108099.5"
 
     # Many formulas of the greatest length, each moved by the highest power that's followed.
