@@ -234,18 +234,70 @@ test "a threshold on real wages is suggested in turn for new prices and for new 
   expect_two_splices_mended(plan, chain, each(true, false))
 }
 
-// NOTES.md asks the owner about both of these.
-test "a rounded suggestion can tip a value that was equal to its threshold, or come to zero" {
-  with_economist(ann => {
-    add_series(ann, "older", "2019=90 2020=100")
-    add_series(ann, "successor", "2019=30")
-    id = scenes.draft(ann, [alerting("older", "100", "0.000000000001")])
-    expect not answers(ann, id).raised.has(("alert_above", "2020"))
+// ## Rounding
 
-    _ = splice(ann, "older", "successor", "joined")
-    flags = open_flags(ann, "/drafts/{id}/flags", "open_flags")
-    expect flags.filter_map(flag => flag.suggested) == ["33.333333333333", "0"]
-    flags[0].take_suggestion(ann)
-    expect answers(ann, id).raised.has(("alert_above", "2020"))
+// Their factor is 1/3.
+fn add_thirds(client: TestClient) {
+  add_series(client, "old", "2018=100 2019=200 2020=300")
+  add_series(client, "new", "2020=100")
+}
+
+// Splices the series under a formula that has one threshold. `more` is as for `splice`.
+fn suggested_for(client: TestClient, formula: Str, more: Str = "") -> Text? {
+  add_thirds(client)
+  scenes.define(client, "f", formula)
+  expect splice(client, "old", "new", "joined", more).text_at("flags.0.kind") == "threshold"
+  open_flags(client, "/flags", "items")[0].suggested
+}
+
+test "a suggestion is rounded to the side that keeps a tie's answer" {
+  (formula, expected) = each(
+    ("old > 100", "33.333333333334"),
+    ("old <= 100", "33.333333333334"),
+    ("old >= 200", "66.666666666666"),
+    ("200 > old", "66.666666666666"),
+    ("old > -200", "-66.666666666666"),
+    ("old > 0.01", "0.00333333333334"),
+    ("max(old, 100)", "33.333333333333"),
+    ("200 - old", "66.666666666667"),
+  )
+  with_economist(ann => { expect suggested_for(ann, formula) == expected })
+}
+
+test "suggested alerts list the same periods as before" {
+  with_economist(ann => {
+    add_thirds(ann)
+    id = scenes.draft(ann, [alerting("old", "100", "200")])
+    raised = answers(ann, id).raised
+    expect raised.keys()
+      == [("alert_above", "2019"), ("alert_above", "2020"), ("alert_below", "2018")]
+
+    _ = splice(ann, "old", "new", "joined")
+    suggested =
+      open_flags(ann, "/drafts/{id}/flags", "open_flags").filter_map(flag => flag.suggested)
+    expect suggested == ["33.333333333334", "66.666666666666"]
+    corrected = scenes.draft_body([alerting("joined", suggested[0], suggested[1])])
+    expect ann.put("/drafts/{id}", corrected).status() == 204
+    expect answers(ann, id).raised == raised
+  })
+}
+
+test "a small suggestion keeps its digits" {
+  with_economist(ann => {
+    expect suggested_for(ann, "old > 0.4", `"factor":0.000000000001`) == "0.0000000000004"
+  })
+}
+
+test "nothing is suggested that has too many digits to be sent back" {
+  tiny = "\"factor\":0.{"0".repeat(38)}1"
+  (threshold, more, expected) = each<(Text, Text, Text?)>(
+    ("0.004", tiny, none),
+    ("0.4", tiny, none),
+    ("4", tiny, some("0.{"0".repeat(38)}4")),
+    ("1{"0".repeat(29)}", "", none),
+    ("1{"0".repeat(28)}", "", some("{"3".repeat(28)}.333333333334")),
+  )
+  with_economist(ann => {
+    expect suggested_for(ann, "old > {threshold}", more) == expected
   })
 }
