@@ -3,7 +3,7 @@ import json
 import keys
 import server/scenarios { TestClient }
 import ./examples { Step, number }
-import ./expression { Expression }
+import ./expression { Expression, Operator }
 import ./number as numbers { Number }
 import ./scenes { add_series, splice, test_keys, with_economist }
 
@@ -110,11 +110,28 @@ fn open_flags(client: TestClient, path: Str, list: Str) -> List<OpenFlag> {
   json.parse(client.get(path).body).at(list).decode<List<OpenFlag>>()
 }
 
+fn size_of(value: Number) -> Number {
+  if value.is_positive() { value } else { value.negated() }
+}
+
+// A suggestion is exact to its twelfth place or its twelfth significant digit, whichever is later.
+// Only that of a comparison or an alert may be more than half a unit off.
+fn expect_close(suggested: Number, exact: Number, is_compared: Bool) {
+  var unit = number("0.000000000001")
+  while size_of(exact).compare(unit.times(Number(100_000_000_000))) < 0 {
+    unit = unit.times(number("0.1"))
+  }
+
+  expect suggested.over(unit)?.bottom.to_int() == 1
+  off_by = size_of(suggested.minus(exact))
+  expect if is_compared { off_by.compare(unit) < 0 } else { off_by.plus(off_by).compare(unit) <= 0 }
+}
+
 // A formula can hold any fraction, so it's given the exact one. An alert takes the suggestion.
 fn OpenFlag.take_suggestion(self, client: TestClient) {
   suggested = @suggested else return
   exact = @exact() else panic("a suggestion has a threshold and a multiple")
-  expect suggested == exact.rounded(12)
+  expect_close(number(suggested), exact, @draft is not none or @place.has('<') or @place.has('>'))
 
   if @formula is some(code) {
     :binary(operator, left, right) = expression.parse(
@@ -164,18 +181,9 @@ fn expect_restored(before: Answers, now: Answers, flags: [OpenFlag]) {
     for alert in alerts {
       own = flags.filter(flag => flag.draft is not none and flag.place.starts_with(alert))
       if own.any(flag => flag.suggested is none) { continue }
-
-      // Rounding a suggestion takes it past just these values (see the last test).
-      is_passed = own.any(flag => flag.is_rounded_past(value, alert))
-      expect now.raised.has((alert, period)) == (before.raised.has((alert, period)) != is_passed)
+      expect now.raised.has((alert, period)) == before.raised.has((alert, period))
     }
   }
-}
-
-fn OpenFlag.is_rounded_past(self, value: Number, alert: Str) -> Bool {
-  (some(exact), some(suggested)) = (@exact(), @suggested) else return false
-  side = if alert == "alert_above" { 1 } else { -1 }
-  (value.compare(exact) == side) != (value.compare(number(suggested)) == side)
 }
 
 // Makes the splices, takes each suggestion, and reviews each flag.
@@ -299,5 +307,63 @@ test "nothing is suggested that has too many digits to be sent back" {
   )
   with_economist(ann => {
     expect suggested_for(ann, "old > {threshold}", more) == expected
+  })
+}
+
+// A number from 0.00000001 to 256,000,000. No product of these is too long to be suggested.
+type Zeros = Int where -8 <= it <= 6
+data Magnitude { digits: u8, zeros: Zeros }
+
+fn Magnitude.value(self) -> Number {
+  number("{(Int(@digits) + 1) * 10.pow(max(@zeros, 0))}/{10.pow(max(-@zeros, 0))}")
+}
+
+// A formula of each kind that has a threshold, on each side.
+fn formulas_with(code: Str, threshold: Number) -> List<Expression> {
+  (series, fixed) = (expression.parse(code), expression.parse("{threshold}"))
+  Operator.all.filter(operator => operator is not :times | :over).flat_map(operator => [
+    Expression.binary(operator, series, fixed),
+    :binary(operator, fixed, series),
+  ])
+}
+
+// This is the harm. The old series is exactly at the threshold in 2019, and the overlap is 2020.
+test "any suggestion can be sent back, isn't zero, and keeps the answer for a tie" (
+  size: Magnitude,
+  is_negative: Bool,
+  old_figure: Magnitude,
+  new_figure: Magnitude,
+) {
+  set_time_limit(120s)
+  threshold = if is_negative { size.value().negated() } else { size.value() }
+  with_economist(ann => {
+    add_series(ann, "old", "2019={threshold} 2020={old_figure.value()}")
+    add_series(ann, "new", "2020={new_figure.value()}")
+    id = scenes.draft(ann, [alerting("old", "{threshold}", "{threshold}")])
+    for at, formula in formulas_with("old", threshold) { scenes.define(ann, "f{at}", "{formula}") }
+
+    _ = splice(ann, "old", "new", "joined")
+    figure = answers(ann, id).values["2019"]
+    flags = open_flags(ann, "/flags", "items").filter(flag => flag.kind == "threshold")
+    expect flags.size == if old_figure.value() == new_figure.value() { 0 } else { 18 }
+    for flag in flags {
+      suggested = Number.read(flag.suggested else "") else panic("it can't be sent back")
+      expect not suggested.is_zero()
+      if flag.draft is not none {
+        expect_close(suggested, figure, true)
+        flag.take_suggestion(ann)
+        continue
+      }
+
+      :binary(operator, left, _) = expression.parse(flag.place) else panic("it has one operator")
+      is_compared = operator is :above | :below | :at_least | :at_most
+      expect_close(suggested, figure, is_compared)
+      (first, second) = if "{left}" == "old" { (figure, suggested) } else { (suggested, figure) }
+      if is_compared {
+        expect operator.apply(first, second) == operator.apply(threshold, threshold)
+      }
+    }
+
+    expect alerts.all(alert => not answers(ann, id).raised.has((alert, "2019")))
   })
 }
