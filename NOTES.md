@@ -1,13 +1,6 @@
 # Notes
 
 ## Open questions about the spec
-- **Should a suggestion be rounded so that it can't change an answer?** Taken to be no, as it is today:
-  it's the nearest decimal of 12 places, which can tip a value that was exactly at its threshold. After
-  a factor of 1/3, an `alert_above` of 100 is suggested as 33.333333333333, and a value that was exactly
-  100 then raises it. A threshold that becomes very small is suggested as 0, as 0.4 is after a change
-  from dollars to trillions, and no later splice flags a 0. `threshold` times `multiply_by` is exact, and
-  a formula can hold that, as in `100 / 3`, but an alert can't. The alternative is to keep 12 significant
-  digits, and to round to the side that leaves a tie's answer as it was.
 - **Should an open flag's suggestion be withdrawn by a later splice?** Taken to be no, since a flag
   records one splice. After factors of 0.8 and 0.5, the first flag on `cpi > 120` still suggests 96 and
   the second suggests nothing, while the right threshold is 48. Both hold the table back.
@@ -38,6 +31,8 @@
 12. No table is published from a formula that read both sides of a splice, or a row that a splice
     rescaled, until an economist has reviewed the flag. Splices that were made before there were such
     flags get none.
+13. A suggestion is never zero. One for a comparison or an alert keeps the answer for a rescaled figure
+    that was exactly at its threshold.
 
 ## Other rules
 - An observation can't be corrected, and a splice can't be undone.
@@ -54,12 +49,12 @@
 - A flag's `place` is as it was written before the splice. Editing doesn't close a flag, and deleting a
   draft deletes its flags.
 - A flag has no suggestion if the change isn't a plain multiple, or if its formula or draft still has
-  an open flag from an earlier splice. A suggestion is rounded to 12 places.
+  an open flag from an earlier splice.
 - A splice rewrites no number, unit or label. An economist corrects what's flagged.
 - Whether a formula keeps its scale is judged by how it's written, and not by its values, so `cpi * 0`
   counts as rescaled. Past the 16th power of the factor a scale isn't followed: it counts as moved, by
   no plain multiple, even if it cancels later.
-- Halves are rounded away from zero.
+- In rounding to the nearest, halves go away from zero.
 - A repeat under an `Idempotency-Key` gets 409 `already_done` if the first reply was too large to keep,
   as a splice's is with thousands of flags.
 - The limits are 1 MiB for a request, 40 digits for a number (with no exponent), years 1000 to 9999,

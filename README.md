@@ -97,6 +97,11 @@ Lists take `limit` and `after`, which is the last page's `next`. A write can be 
   the row's label, such as "CPI (2010=100)", still names the right base and unit. Edit it if it needs
   that, and review the flag either way. Its `place` is like `row 1, CPI (2010=100)`, and `multiply_by` is
   the factor. It has no `threshold` or `suggested`.
+- **`suggested`** is `threshold` times `multiply_by`, to 12 places, or as many more as keep 12
+  significant digits. It's rounded so that a figure that was exactly at the threshold keeps its answer:
+  up for `alert_above`, `x > t` and `x <= t`, and down for `alert_below`, `x < t` and `x >= t`. `t < x`
+  counts as `x > t`, and so on. In a sum, a difference, a `min` or a `max` it's rounded to the nearest.
+  There's none if it would have over 40 digits, and so couldn't be sent back.
 
 ## What's proved, and what isn't
 
@@ -159,8 +164,7 @@ Besides the limits above:
 - By generated formulas and alerts, over two splices with or without a review between them: that taking
   the suggestions restores the old answers if every threshold's flag has one, and that nothing changes
   and is published unreviewed (src/suggestions.tests, src/impact.tests). The series in those tests differ
-  only in scale. A rounded suggestion can tip a value that was at its threshold, and NOTES.md asks about
-  that.
+  only in scale.
 - By generated cases: that only an account's latest token works, and that a formula of the greatest
   length can be sent back as it's shown, before a splice and after it.
 - By examples: that a factor of one flags no scale, reviews, roles, requests that race, that a splice is

@@ -18,8 +18,6 @@ pub fn add_routes(edit router: http.Router<Text>) {
   router.change("POST /flags/:id/review", review)
 }
 
-const suggested_places = 12
-
 pub type Kind = threshold | mixed_scales | rescaled | both_sides
 pub Kind is Json
 pub Kind is Row
@@ -35,6 +33,7 @@ pub data Concern {
   place: Text,
   threshold: Number? = none,
   multiply_by: Number? = none,
+  suggested: Number? = none,
 }
 
 pub Concern is Json
@@ -43,7 +42,6 @@ pub Concern is Row
 pub data Flag {
   id: Int,
   concern: format.Flat<Concern>,
-  suggested: Text?,
   reviewed_by: Text?,
   reviewed_at: Moment?,
   note: Text?,
@@ -52,13 +50,13 @@ pub data Flag {
 pub Flag is Json
 pub Flag is Row
 
-data NewFlag is Row { concern: Concern, suggested: Text? }
-
 pub fn raise(edit tx: Tx, splice: Code, concerns: [Concern]) -> List<Flag> {
-  // Each concern is saved as a flag.
+  // Each concern is saved as a flag, with its own suggestion or none.
   claim if succeeds {
-    any Tx.insert_all_into<NewFlag>(_, _, saved) returned _ {
-      saved.map(flag => flag.concern) == concerns
+    any Tx.insert_all_into<Concern>(_, _, saved) returned _ {
+      saved.size == concerns.size and every at, concern in concerns {
+        saved[at] == concern or saved[at] == Concern { ..concern, suggested: none }
+      }
     }
   }
 
@@ -69,8 +67,7 @@ pub fn raise(edit tx: Tx, splice: Code, concerns: [Concern]) -> List<Flag> {
   // Where an earlier flag is still open, a threshold may be two scales out of date, and this
   // splice's multiplier alone would mislead.
   new = concerns.map(concern => {
-    suggested = if unreviewed.has(concern.subject()) { none } else { concern.suggestion() }
-    NewFlag { concern, suggested }
+    if unreviewed.has(concern.subject()) { Concern { ..concern, suggested: none } } else { concern }
   })
 
   _ = tx.insert_all_into("flag", new)
@@ -78,10 +75,6 @@ pub fn raise(edit tx: Tx, splice: Code, concerns: [Concern]) -> List<Flag> {
 }
 
 fn Concern.subject(self) -> (Code?, Int?) { (@formula, @draft) }
-
-fn Concern.suggestion(self) -> Text? {
-  (try @threshold).times(try @multiply_by).rounded(suggested_places)
-}
 
 // The open flags on these series, on any formula that they depend on, and on these drafts.
 pub fn open_behind(edit tx: Tx, codes: [Code], drafts: [Int] = []) -> List<Flag> {

@@ -7,12 +7,13 @@ import sql
 import server/db { Tx }
 import ./code { Code }
 import ./definitions { Defined }
-import ./expression { Expression, Reference }
+import ./expression { Expression, Operator, Reference }
 import ./flags { Concern }
 import ./fractions
 import ./layout { Row }
 import ./number { Number }
 import ./scale { Finding, Scale }
+import ./suggestions { Use }
 
 pub data Impact { rescaled_formulas: List<Code> = [], concerns: List<Concern> = [] }
 
@@ -169,7 +170,7 @@ fn Rescaling.of_formula(
 
 fn Rescaling.in_formula(self, formula: Code, finding: Finding) -> Concern {
   match finding {
-    :threshold(place, threshold, against) => {
+    :threshold(place, threshold, against, used) => {
       multiply_by = against.multiplier(@factor)
       Concern {
         splice: @splice,
@@ -178,6 +179,7 @@ fn Rescaling.in_formula(self, formula: Code, finding: Finding) -> Concern {
         place: "{place}",
         threshold,
         multiply_by,
+        suggested: used.suggest(threshold, multiply_by),
       }
     }
     :mixed_scales(place) => Concern {
@@ -222,17 +224,19 @@ fn Rescaling.in_alerts(self, row: DraftRow, against: Scale) -> List<Concern> {
       and threshold.top.value() != 0
   }
 
-  alerts = [("alert_above", row.content.alert_above), ("alert_below", row.content.alert_below)]
-  alerts.filter_map(((name, alert)) => {
+  alerts = [(Operator.above, row.content.alert_above), (Operator.below, row.content.alert_below)]
+  alerts.filter_map(((operator, alert)) => {
     threshold = try alert
     if not against.upsets(threshold) { return none }
+    multiply_by = against.multiplier(@factor)
     Concern {
       splice: @splice,
       draft: row.draft,
       kind: :threshold,
-      place: "{name} of {row.place()}",
+      place: "alert_{operator.name} of {row.place()}",
       threshold,
-      multiply_by: against.multiplier(@factor),
+      multiply_by,
+      suggested: Use { operator, side: :right }.suggest(threshold, multiply_by),
     }
   })
 }

@@ -167,3 +167,14 @@ pub fn Number.rounded(self, places: Size) -> Text {
   if places == 0 { return "{sign}{digits}" }
   "{sign}{digits[..point]}.{digits[point..]}".without_trailing_zeros()
 }
+
+// A decimal with this many places, or as many more as keep this many significant digits.
+pub fn Number.to_digits(self, digits: Size, rounding: Round) -> Number {
+  require digits > 0, not @is_zero()
+
+  var shift = power_of_ten(digits)
+  least = @bottom.mul(power_of_ten(digits - 1))
+  while @top.abs().mul(shift).compare(least) < 0 { shift = shift.mul_int(10) }
+
+  reduced(@top.mul(shift).div_rounded(@bottom, rounding) else panic("it's positive"), shift)
+}

@@ -7,6 +7,7 @@ import ./code { Code }
 import ./expression { Expression, Inputs, Operator, Reference }
 import ./fractions { Fraction }
 import ./number { Number }
+import ./suggestions { Side, Use }
 
 // Formulas that square each other would soon reach any power. Past this one it isn't followed, and
 // what's compared with the result is flagged with no suggestion.
@@ -19,7 +20,7 @@ pub const unchanged: Scale = :power(0)
 
 // `place` is the sum, the comparison, the min or the max in which two scales meet.
 pub type Finding =
-  | threshold(place: Expression, value: Number, against: Scale)
+  | threshold(place: Expression, value: Number, against: Scale, used: Use)
   | mixed_scales(place: Expression)
 
 pub data Assessment { scale: Scale, findings: List<Finding> }
@@ -75,6 +76,11 @@ pub spec fn threshold_at(place: Expression) -> Fraction? {
   left.fixed_value() else right.fixed_value()
 }
 
+pub spec fn use_at(place: Expression) -> Use? {
+  :binary(operator, left, _) = place else return none
+  Use { operator, side: if left.fixed_value() is none { :right } else { :left } }
+}
+
 // The scale of the other side.
 pub spec fn scale_against(place: Expression, scales: Map<Code, Scale>) -> Scale {
   :binary(_, left, right) = place else return unchanged
@@ -88,10 +94,11 @@ pub spec fn Scale.multiple(self, factor: Fraction) -> Fraction? {
 // Whether the finding is about a real clash in the formula, and has its threshold and scale right.
 pub spec fn Finding.is_true_of(self, formula: Expression, scales: Map<Code, Scale>) -> Bool {
   match self {
-    :threshold(place, value, against) => formula.contains(place)
+    :threshold(place, value, against, used) => formula.contains(place)
       and is_clash(place, scales)
       and fractions.agree(value.fraction(), threshold_at(place))
       and against == scale_against(place, scales)
+      and used == use_at(place)
     :mixed_scales(place) =>
       formula.contains(place) and is_clash(place, scales) and threshold_at(place) is none
   }
@@ -100,7 +107,7 @@ pub spec fn Finding.is_true_of(self, formula: Expression, scales: Map<Code, Scal
 // Each threshold needs a finding of its own, and one is enough for all the other clashes.
 pub spec fn Finding.reports(self, clash: Expression) -> Bool {
   match self {
-    :threshold(place, _, _) => identical(place, clash)
+    :threshold(place, _, _, _) => identical(place, clash)
     :mixed_scales(_) => threshold_at(clash) is none
   }
 }
@@ -228,9 +235,9 @@ fn combine(
   scale = match operator {
     :times => product(left.scale, right.scale, 1)
     :over => product(left.scale, right.scale, -1)
-    :plus | :minus | :lesser | :greater => meet(place, left, right, edit findings)
+    :plus | :minus | :lesser | :greater => meet(place, operator, left, right, edit findings)
     :at_least | :at_most | :above | :below => {
-      _ = meet(place, left, right, edit findings)
+      _ = meet(place, operator, left, right, edit findings)
       unchanged  // It's still 1 or 0.
     }
   }
@@ -244,11 +251,22 @@ fn product(left: Scale, right: Scale, sign: Int) -> Scale {
 }
 
 // Two terms that are added or compared have to be on one scale.
-fn meet(place: Expression, left: Term, right: Term, edit findings: List<Finding>) -> Scale {
+fn meet(
+  place: Expression,
+  operator: Operator,
+  left: Term,
+  right: Term,
+  edit findings: List<Finding>,
+) -> Scale {
   if (left.fixed else right.fixed) is some(value) {
-    against = if left.fixed is none { left.scale } else { right.scale }
+    (side, against) = if left.fixed is none {
+      (Side.right, left.scale)
+    } else {
+      (Side.left, right.scale)
+    }
+
     if not against.upsets(value) { return against }
-    findings.push(:threshold(place, value, against))
+    findings.push(:threshold(place, value, against, Use { operator, side }))
     return :irregular
   }
 

@@ -9,7 +9,7 @@ fn assess_older(formula: Expression) -> Assessment {
 fn found_in(text: Str) -> Text {
   assess_older(expression.parse(text)).findings
     .map(finding => match finding {
-      :threshold(_, value, against) => "{value} by {against}"
+      :threshold(_, value, against, _) => "{value} by {against}"
       :mixed_scales(place) => "mixed in {place}"
     })
     .join(", ")
