@@ -81,15 +81,80 @@ test "a threshold that may be two scales behind gets no suggestion" {
   })
 }
 
-// NOTES.md asks the owner about this.
-test "an open flag keeps its suggestion after a later splice has moved the scale again" {
+// The old series' factor is 0.8, and then the joined series' is 0.5.
+fn add_three_bases(client: TestClient) {
+  add_prices(client)
+  add_series(client, "newer", "2021=52")
+}
+
+fn open_flags(client: TestClient) -> List<Text> { flagged(client.get("/flags?open=true"), "items") }
+
+test "a later splice withdraws an open flag's suggestion, and leaves the rest of it" {
   with_economist(ann => {
-    add_prices(ann)
-    add_series(ann, "newer", "2021=52")
+    add_three_bases(ann)
     define(ann, "high", "old > 120")
-    _ = splice(ann, "old", "new", "cpi")
+    first = splice(ann, "old", "new", "cpi").json_at("flags.0")
+
+    expect ann.post("/splices/preview", scenes.splice_body("cpi", "newer", "cpi2")).status() == 200
+    expect refusal(splice(ann, "cpi", "newer", "high")) == "409 code_taken"
+    expect open_flags(ann) == ["old > 120: 96"]
+
+    second = splice(ann, "cpi", "newer", "cpi2")
+    expect open_flags(ann) == ["old > 120", "cpi > 120"]
+    open = ann.get("/flags?open=true")
+    expect open.json_at("items.0") == first.replace(`,"suggested":"96"`, "")
+    expect (open.text_at("items.0.multiply_by"), open.text_at("items.1.multiply_by"))
+      == ("0.8", "0.5")
+
+    expect scenes.review(ann, second.int_at("flags.0.id")).status() == 204
+    expect open_flags(ann) == ["old > 120"]
+  })
+}
+
+test "a reviewed flag keeps its suggestion, and withholds none" {
+  with_economist(ann => {
+    add_three_bases(ann)
+    define(ann, "high", "old > 120")
+    first = splice(ann, "old", "new", "cpi").int_at("flags.0.id")
+    expect scenes.revise(ann, "high", "cpi > 96").status() == 200
+    expect scenes.review(ann, first).status() == 204
     _ = splice(ann, "cpi", "newer", "cpi2")
-    expect flagged(ann.get("/series/high/values"), "open_flags") == ["old > 120: 96", "cpi > 120"]
+    expect flagged(ann.get("/flags"), "items") == ["old > 120: 96", "cpi > 96: 48"]
+  })
+}
+
+fn add_food(client: TestClient) {
+  add_series(client, "food", "2020=200")
+  add_series(client, "food_new", "2020=100")
+}
+
+test "rebasing a table's components in turn leaves each its suggestion" {
+  with_economist(ann => {
+    add_three_bases(ann)
+    add_food(ann)
+    _ = draft(ann, [
+      `{"label":"All","series":"old","alert_above":120}`,
+      `{"label":"Food","series":"food","alert_above":120}`,
+    ])
+
+    _ = splice(ann, "old", "new", "cpi")
+    _ = splice(ann, "food", "food_new", "food2")
+    expect open_flags(ann) == [
+      "alert_above of row 1, All: 96",
+      "row 1, All",
+      "alert_above of row 2, Food: 60",
+      "row 2, Food",
+    ]
+
+    _ = splice(ann, "cpi", "newer", "cpi2")
+    expect open_flags(ann) == [
+      "alert_above of row 1, All",
+      "row 1, All",
+      "alert_above of row 2, Food: 60",
+      "row 2, Food",
+      "alert_above of row 1, All",
+      "row 1, All",
+    ]
   })
 }
 
