@@ -367,3 +367,87 @@ test "any suggestion can be sent back, isn't zero, and keeps the answer for a ti
     expect alerts.all(alert => not answers(ann, id).raised.has((alert, "2019")))
   })
 }
+
+// ## Later splices
+
+// Each is a series that a formula and two rows of one draft compare with a threshold. `rebase`
+// halves its scale, and `extend` adds earlier periods, which gives it a new code on the same scale.
+type Component = prices | food
+type Act = rebase | preview | extend | correct
+type Acts = List<(Component, Act)> where it.size <= 6
+
+// `written` is its threshold as the economist left it, and `behind` counts the rebasings since.
+data Tracked { name: Text, code: Text, written: Number, behind: Size = 0 }
+
+fn Tracked.right_threshold(self) -> Number { @written.times(number("1/{2.pow(@behind)}")) }
+
+fn Tracked.rows(self) -> List<Text> {
+  [@code, "{@name}_copy"].map(code => {
+    json.object().put("label", @name).put("series", code).put("alert_above", "{@written}").finish()
+  })
+}
+
+fn Tracked.open_flags(self, client: TestClient) -> List<OpenFlag> {
+  open_flags(client, "/flags?open=true", "items")
+    .filter(flag => (flag.formula else flag.place).contains(@name))
+}
+
+fn track(client: TestClient, component: Component) -> Tracked {
+  name = component.name
+  add_series(client, name, "2020=100")
+  scenes.define(client, "{name}_copy", name)
+  scenes.define(client, "{name}_high", "{name}_copy > 120")
+  Tracked { name, code: name, written: Number(120) }
+}
+
+// `other` and `joined` are codes that haven't been used.
+fn Tracked.act(edit self, client: TestClient, act: Act, other: Str, joined: Str) {
+  add_series(client, other, "2020=100")
+  half = `"factor":0.5`
+  match act {
+    :rebase => {
+      expect splice(client, @code, other, joined, half).status() == 201
+      @code = joined
+      @behind += 1
+    }
+    :preview => {
+      body = scenes.splice_body(@code, other, joined, half)
+      expect client.post("/splices/preview", body).status() == 200
+    }
+    :extend => {
+      expect splice(client, other, @code, joined, half).status() == 201
+      @code = joined
+    }
+    :correct => {
+      @written = @right_threshold()
+      @behind = 0
+      expect scenes.revise(client, "{@name}_high", "{@name}_copy > {@written}").status() == 200
+      for flag in @open_flags(client) { expect scenes.review(client, flag.id).status() == 204 }
+    }
+  }
+}
+
+test "an open flag never offers a wrong threshold, and offers the right one after one splice" (
+  acts: Acts,
+) {
+  set_time_limit(120s)
+  with_economist(ann => {
+    var tracked = Component.all.map(component => track(ann, component))
+    id = scenes.draft(ann, tracked.flat_map(each => each.rows()))
+    first: Acts = [(:prices, :rebase)]
+    for at, (component, act) in first + acts {
+      tracked[Int(component)].act(ann, act, "other{at}", "joined{at}")
+
+      // A flag stays with its series, wherever the rows are moved to.
+      rows = tracked.flat_map(each => each.rows())
+      moved = if at % 2 == 0 { rows.reversed() } else { rows }
+      expect ann.put("/drafts/{id}", scenes.draft_body(moved)).status() == 204
+
+      for each in tracked {
+        offered = each.open_flags(ann).filter_map(flag => flag.suggested)
+        expect offered.all(suggested => number(suggested) == each.right_threshold())
+        expect offered.size == if each.behind == 1 { 3 } else { 0 }
+      }
+    }
+  })
+}
