@@ -1,17 +1,7 @@
 # Notes
 
 ## Open questions about the spec
-- **Should an open flag's suggestion be withdrawn by a later splice?** Taken to be no, since a flag
-  records one splice. After factors of 0.8 and 0.5, the first flag on `cpi > 120` still suggests 96 and
-  the second suggests nothing, while the right threshold is 48. Both hold the table back.
-- **Should an open `rescaled` flag withhold a later splice's suggestions for its formula?** Taken to be
-  yes, since it's like any flag, and the formula's numbers haven't been checked yet.
-- **Should an edit that was made from an old copy be refused?** Taken to be no, so the last `PUT` wins.
-  It can put back a threshold that someone else has corrected and reviewed, with no new flag, unless
-  it names a spliced series. The alternative is to require `If-Match`.
-- **Are the limits on work, at the end of this page, high enough?** Taken to be yes. The nearest to real
-  use is a series that's spliced every year. A splice has no limit of its own, and could be given one,
-  so that it's refused with `too_large` where it now fails with 500 or 503.
+None.
 
 ## Rules that must always hold
 1. A joined series has at most one value per period, and the successor wins wherever both have one.
@@ -33,6 +23,7 @@
     flags get none.
 13. A suggestion is never zero. One for a comparison or an alert keeps the answer for a rescaled figure
     that was exactly at its threshold.
+14. A splice leaves no open flag offering a suggestion that it has made wrong.
 
 ## Other rules
 - An observation can't be corrected, and a splice can't be undone.
@@ -48,8 +39,12 @@
 - A threshold of zero is never flagged, and a factor of one raises no flag but `both_sides`.
 - A flag's `place` is as it was written before the splice. Editing doesn't close a flag, and deleting a
   draft deletes its flags.
-- A flag has no suggestion if the change isn't a plain multiple, or if its formula or draft still has
-  an open flag from an earlier splice.
+- A flag has no suggestion if the change isn't a plain multiple.
+- A draft's flag that was raised before flags recorded their row's series counts as being about every
+  row.
+- When a splice joins two series that a draft both shows, it still tells their flags apart. Later splices
+  count them as one series.
+- The last `PUT` wins, even if it was made from an old copy and undoes a reviewed correction.
 - A splice rewrites no number, unit or label. An economist corrects what's flagged.
 - Whether a formula keeps its scale is judged by how it's written, and not by its values, so `cpi * 0`
   counts as rescaled. Past the 16th power of the factor a scale isn't followed: it counts as moved, by

@@ -160,5 +160,6 @@ pub Migrations is db.Schema {
           check (id <> 1 or token_hash is null)
         """,
     ),
+    db.step("add_flag_series", `alter table flag add series text collate "C" references series`),
   ]
 }

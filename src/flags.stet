@@ -29,6 +29,7 @@ pub data Concern {
   splice: Code,
   formula: Code? = none,
   draft: Int? = none,
+  series: Code? = none,  // what a draft's row showed, by the code that it had then
   kind: Kind,
   place: Text,
   threshold: Number? = none,
@@ -36,7 +37,7 @@ pub data Concern {
   suggested: Number? = none,
 }
 
-pub Concern is Json
+pub Concern is Json { skip series }
 pub Concern is Row
 
 pub data Flag {
@@ -50,7 +51,7 @@ pub data Flag {
 pub Flag is Json
 pub Flag is Row
 
-pub fn raise(edit tx: Tx, splice: Code, concerns: [Concern]) -> List<Flag> {
+pub fn raise(edit tx: Tx, splice: Code, older: Code, concerns: [Concern]) -> List<Flag> {
   // Each concern is saved as a flag, with its own suggestion or none.
   claim if succeeds {
     any Tx.insert_all_into<Concern>(_, _, saved) returned _ {
@@ -62,19 +63,45 @@ pub fn raise(edit tx: Tx, splice: Code, concerns: [Concern]) -> List<Flag> {
 
   formulas = concerns.filter_map(concern => concern.formula)
   drafts = concerns.filter_map(concern => concern.draft)
-  unreviewed = Set.of(open_on(edit tx, formulas, drafts).map(flag => flag.concern.value.subject()))
+  open = open_on(edit tx, formulas, drafts)
 
-  // Where an earlier flag is still open, a threshold may be two scales out of date, and this
+  // A joined series' inputs are the codes that it has gone by.
+  renamed = Map.of(definitions.with_inputs(edit tx, [older]), each => (each.code, older))
+  unreviewed = Set.of(open.map(flag => flag.concern.value.subject(renamed)))
+  flagged = Set.of(concerns.map(concern => concern.subject(renamed)))
+
+  // Where an earlier flag is still open, a threshold may be two scales out of date, and either
   // splice's multiplier alone would mislead.
+  outdated = open.filter_map(flag => {
+    subject = flag.concern.value.subject(renamed)
+    if subject.series is none or flagged.has(subject) { flag.id } else { none }
+  })
+
+  tx.execute(
+    "update flag set suggested = null where id = any({outdated}) and suggested is not null"
+  )
+
   new = concerns.map(concern => {
-    if unreviewed.has(concern.subject()) { Concern { ..concern, suggested: none } } else { concern }
+    subject = concern.subject(renamed)
+    is_behind = unreviewed.has(subject) or unreviewed.has(Subject { ..subject, series: none })
+    if is_behind { Concern { ..concern, suggested: none } } else { concern }
   })
 
   _ = tx.insert_all_into("flag", new)
   tx.all<Flag>("select * from flag where splice = {splice} order by id")
 }
 
-fn Concern.subject(self) -> (Code?, Int?) { (@formula, @draft) }
+// With no `series`, it's a whole formula, or every row of a draft. A draft's flag has none if it
+// was raised before they were recorded.
+data Subject { formula: Code?, draft: Int?, series: Code? }
+
+fn Concern.subject(self, renamed: Map<Code, Code>) -> Subject {
+  Subject {
+    formula: @formula,
+    draft: @draft,
+    series: @series.map(code => renamed.get(code) else code),
+  }
+}
 
 // The open flags on these series, on any formula that they depend on, and on these drafts.
 pub fn open_behind(edit tx: Tx, codes: [Code], drafts: [Int] = []) -> List<Flag> {

@@ -1,6 +1,10 @@
 import keys
 import tasks
+import server/db { Schema }
 import server/scenarios { Reply, TestClient }
+import server/test_db
+import ./database
+import ./main as server
 import ./scenes { add_series, define, draft, refusal, splice, test_keys, with_economist }
 
 with scenarios, Keys, keys.KeyChecks = test_keys()
@@ -155,6 +159,88 @@ test "rebasing a table's components in turn leaves each its suggestion" {
       "alert_above of row 1, All",
       "row 1, All",
     ]
+  })
+}
+
+test "a flag about the successor neither loses its suggestion nor withholds the old series'" {
+  with_economist(ann => {
+    add_prices(ann)
+    add_series(ann, "interim", "2020=200")
+    _ = draft(ann, [alerting("old", 120), alerting("interim", 120)])
+    _ = splice(ann, "interim", "new", "recent")
+    _ = splice(ann, "old", "recent", "cpi")
+    expect open_flags(ann).filter(flag => flag.starts_with("alert"))
+      == ["alert_above of row 2, interim: 60", "alert_above of row 1, old: 96"]
+  })
+}
+
+test "a row's open flag withholds its alerts' suggestions, in its own draft alone" {
+  with_economist(ann => {
+    add_three_bases(ann)
+    id = draft(ann, [scenes.row_of("old")])
+    _ = splice(ann, "old", "new", "cpi")
+    expect ann.put("/drafts/{id}", scenes.draft_body([alerting("cpi", 96)])).status() == 204
+    _ = draft(ann, [alerting("cpi", 96)])
+    expect flagged(splice(ann, "cpi", "newer", "cpi2")).filter(flag => flag.starts_with("alert"))
+      == ["alert_above of row 1, cpi", "alert_above of row 1, cpi: 48"]
+  })
+}
+
+test "a flag for both sides withdraws a suggestion too, even with a factor of one" {
+  with_economist(ann => {
+    add_prices(ann)
+    add_food(ann)
+    define(ann, "high", "old * (food > food_new) > 120")
+    _ = splice(ann, "old", "new", "cpi")
+    _ = splice(ann, "food", "food_new", "food2", `"factor":1`)
+    expect open_flags(ann) == ["old * (food > food_new) > 120", "cpi * (food > food_new) > 120"]
+  })
+}
+
+test "of two splices at the same time, the later withdraws the earlier's suggestion" {
+  with_economist(ann => {
+    add_prices(ann)
+    add_food(ann)
+    define(ann, "high", "old / food > 2")
+    statuses = simulate(only: [], () => tasks.map_index(2, i => {
+      if i == 0 { return splice(ann, "old", "new", "cpi").status() }
+      splice(ann, "food", "food_new", "food2").status()
+    }))
+
+    expect statuses == [201, 201]
+    expect open_flags(ann) is ["old / food > 2", "cpi / food > 2"]
+      | ["old / food > 2", "old / food2 > 2"]
+  })
+}
+
+// What a build from before flags had a series saved: a draft of `cpi` and `food`, and an open flag.
+const earlier_rows: Sql = """
+  insert into series (code, title, unit, frequency, kind)
+  select code, 'Prices', 'index', 'annual', case code when 'cpi' then 'joined' else 'original' end
+  from unnest(array['old', 'new', 'cpi', 'food']) code;
+  insert into series_input values ('cpi', 'old'), ('cpi', 'new');
+  update series set joined_into = 'cpi' where code in ('old', 'new');
+  insert into splice (joined, older, successor, factor, overlap, made_by)
+  values ('cpi', 'old', 'new', '0.8', array[]::text[], '1');
+  insert into draft (title, first_period, last_period) values ('Bulletin', '2018', '2022');
+  insert into draft_row values (1, 1, 'All', 'cpi', 120), (1, 2, 'Food', 'food', 120);
+  insert into flag (splice, draft, kind, place, threshold, multiply_by, suggested)
+  values ('cpi', 1, 'threshold', 'alert_above of row 1, All', '120', '0.8', '96')
+  """
+
+// Starts the server on a database of that time, which it migrates.
+fn after_upgrade(inserts: [Sql], scene: fn(TestClient)) {
+  before_flag_series = database.Migrations.steps[..20]
+  test_db.run(server.main, before_flag_series, inserts: inserts, () => scene(scenes.admin()))
+}
+
+test "a draft's flag from before they had a series is about every row" {
+  after_upgrade([earlier_rows], admin => {
+    expect open_flags(admin) == ["alert_above of row 1, All: 96"]
+    add_series(admin, "food_new", "2020=100")
+    _ = splice(admin, "food", "food_new", "food2", `"factor":0.5`)
+    expect open_flags(admin)
+      == ["alert_above of row 1, All", "alert_above of row 2, Food", "row 2, Food"]
   })
 }
 

@@ -208,6 +208,7 @@ fn Rescaling.of_whole_row(self, row: DraftRow) -> Concern {
   Concern {
     splice: @splice,
     draft: row.draft,
+    series: row.content.series,
     kind: :rescaled,
     place: row.place(),
     multiply_by: @factor,
@@ -232,6 +233,7 @@ fn Rescaling.in_alerts(self, row: DraftRow, against: Scale) -> List<Concern> {
     Concern {
       splice: @splice,
       draft: row.draft,
+      series: row.content.series,
       kind: :threshold,
       place: "alert_{operator.name} of {row.place()}",
       threshold,

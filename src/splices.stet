@@ -97,7 +97,7 @@ fn make_splice(economist: Economist, edit tx: Tx, new: NewSplice) -> Outcome {
           older: new.older,
           successor: new.successor,
           factor: linked.factor,
-        } and any flags.raise(_, _, raised) returned _ { raised == found.concerns }
+        } and any flags.raise(_, _, _, raised) returned _ { raised == found.concerns }
       }
     }
   }
@@ -135,7 +135,7 @@ fn make_splice(economist: Economist, edit tx: Tx, new: NewSplice) -> Outcome {
     splice: find(edit tx, new.code) else panic("it was just saved"),
     redirected: redirects.apply(edit tx, new.older, new.successor, new.code),
     rescaled_formulas,
-    flags: flags.raise(edit tx, new.code, concerns),
+    flags: flags.raise(edit tx, new.code, new.older, concerns),
   }
 }
 
