@@ -197,6 +197,25 @@ test "a flag for both sides withdraws a suggestion too, even with a factor of on
   })
 }
 
+test "a suggestion is withdrawn if its quantity moves while the threshold is edited out" {
+  with_economist(ann => {
+    add_three_bases(ann)
+    add_food(ann)
+    define(ann, "double", "old * 2")
+    define(ann, "high", "old > 120")
+    define(ann, "steady", "food * old / lag(old, 1) > 10")
+    id = draft(ann, [alerting("old", 120), alerting("double", 240), alerting("food", 120)])
+    _ = splice(ann, "food", "food_new", "food2")
+    _ = splice(ann, "old", "new", "cpi")
+
+    expect scenes.revise(ann, "high", "cpi > 0").status() == 200
+    expect ann.put("/drafts/{id}", scenes.draft_body([scenes.row_of("double")])).status() == 204
+    _ = splice(ann, "cpi", "newer", "cpi2")
+    expect open_flags(ann).filter(flag => flag.contains(": "))
+      == ["food * old / lag(old, 1) > 10: 5", "alert_above of row 3, food: 60"]
+  })
+}
+
 test "of two splices at the same time, the later withdraws the earlier's suggestion" {
   with_economist(ann => {
     add_prices(ann)
