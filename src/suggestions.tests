@@ -372,18 +372,34 @@ test "any suggestion can be sent back, isn't zero, and keeps the answer for a ti
 
 // Each is a series that a formula and two rows of one draft compare with a threshold. `rebase`
 // halves its scale, and `extend` adds earlier periods, which gives it a new code on the same scale.
+// `suspend` sets its thresholds to zero, which no splice flags, until they're next corrected.
 type Component = prices | food
-type Act = rebase | preview | extend | correct
+type Act = rebase | preview | extend | suspend | correct
 type Acts = List<(Component, Act)> where it.size <= 6
 
 // `written` is its threshold as the economist left it, and `behind` counts the rebasings since.
-data Tracked { name: Text, code: Text, written: Number, behind: Size = 0 }
+data Tracked {
+  name: Text,
+  code: Text,
+  written: Number,
+  behind: Size = 0,
+  is_suspended: Bool = false,
+  is_offered: Bool = false,
+}
+
+fn Tracked.in_use(self) -> Number {
+  if @is_suspended { Number(0) } else { @written }
+}
+
+fn Tracked.save_formula(self, client: TestClient) {
+  expect scenes.revise(client, "{@name}_high", "{@name}_copy > {@in_use()}").status() == 200
+}
 
 fn Tracked.right_threshold(self) -> Number { @written.times(number("1/{2.pow(@behind)}")) }
 
 fn Tracked.rows(self) -> List<Text> {
   [@code, "{@name}_copy"].map(code => {
-    json.object().put("label", @name).put("series", code).put("alert_above", "{@written}").finish()
+    json.object().put("label", @name).put("series", code).put("alert_above", "{@in_use()}").finish()
   })
 }
 
@@ -408,6 +424,7 @@ fn Tracked.act(edit self, client: TestClient, act: Act, other: Str, joined: Str)
     :rebase => {
       expect splice(client, @code, other, joined, half).status() == 201
       @code = joined
+      @is_offered = @behind == 0 and not @is_suspended
       @behind += 1
     }
     :preview => {
@@ -418,10 +435,13 @@ fn Tracked.act(edit self, client: TestClient, act: Act, other: Str, joined: Str)
       expect splice(client, other, @code, joined, half).status() == 201
       @code = joined
     }
+    :suspend => {
+      @is_suspended = true
+      @save_formula(client)
+    }
     :correct => {
-      @written = @right_threshold()
-      @behind = 0
-      expect scenes.revise(client, "{@name}_high", "{@name}_copy > {@written}").status() == 200
+      self = Tracked { name: @name, code: @code, written: @right_threshold() }
+      @save_formula(client)
       for flag in @open_flags(client) { expect scenes.review(client, flag.id).status() == 204 }
     }
   }
@@ -446,7 +466,7 @@ test "an open flag never offers a wrong threshold, and offers the right one afte
       for each in tracked {
         offered = each.open_flags(ann).filter_map(flag => flag.suggested)
         expect offered.all(suggested => number(suggested) == each.right_threshold())
-        expect offered.size == if each.behind == 1 { 3 } else { 0 }
+        expect offered.size == if each.is_offered { 3 } else { 0 }
       }
     }
   })
