@@ -11,7 +11,9 @@ import server/verbs { Verbs }
 import ./access { Economist }
 import ./code { Code }
 import ./definitions
+import ./expression { Expression }
 import ./number { Number }
+import ./scale { Scale }
 
 pub fn add_routes(edit router: http.Router<Text>) {
   router.read("GET /flags", list_flags)
@@ -51,7 +53,14 @@ pub data Flag {
 pub Flag is Json
 pub Flag is Row
 
-pub fn raise(edit tx: Tx, splice: Code, older: Code, concerns: [Concern]) -> List<Flag> {
+// `scales` has each series that the splice moves.
+pub fn raise(
+  edit tx: Tx,
+  splice: Code,
+  older: Code,
+  concerns: [Concern],
+  scales: Map<Code, Scale>,
+) -> List<Flag> {
   // Each concern is saved as a flag, with its own suggestion or none.
   claim if succeeds {
     any Tx.insert_all_into<Concern>(_, _, saved) returned _ {
@@ -63,24 +72,19 @@ pub fn raise(edit tx: Tx, splice: Code, older: Code, concerns: [Concern]) -> Lis
 
   formulas = concerns.filter_map(concern => concern.formula)
   drafts = concerns.filter_map(concern => concern.draft)
-  open = open_on(edit tx, formulas, drafts)
 
-  // A joined series' inputs are the codes that it has gone by.
+  // A joined series' inputs are the codes that it has gone by, which earlier flags still use.
   renamed = Map.of(definitions.with_inputs(edit tx, [older]), each => (each.code, older))
-  unreviewed = Set.of(open.map(flag => flag.concern.value.subject(renamed)))
-  flagged = Set.of(concerns.map(concern => concern.subject(renamed)))
+  var moved = copy scales
+  if scales.get(older) is some(moves_by) {
+    for code, _ in renamed { moved[code] = moves_by }
+  }
 
   // Where an earlier flag is still open, a threshold may be two scales out of date, and either
   // splice's multiplier alone would mislead.
-  outdated = open.filter_map(flag => {
-    subject = flag.concern.value.subject(renamed)
-    if subject.series is none or flagged.has(subject) { flag.id } else { none }
-  })
-
-  tx.execute(
-    "update flag set suggested = null where id = any({outdated}) and suggested is not null"
-  )
-
+  withdraw_suggestions(edit tx, formulas, drafts, moved)
+  unreviewed =
+    Set.of(open_on(edit tx, formulas, drafts).map(flag => flag.concern.value.subject(renamed)))
   new = concerns.map(concern => {
     subject = concern.subject(renamed)
     is_behind = unreviewed.has(subject) or unreviewed.has(Subject { ..subject, series: none })
@@ -101,6 +105,27 @@ fn Concern.subject(self, renamed: Map<Code, Code>) -> Subject {
     draft: @draft,
     series: @series.map(code => renamed.get(code) else code),
   }
+}
+
+data Placed is Row { id: Int, place: Expression }
+
+// Open flags lose their suggestions if they're about what has been flagged again. So do those whose
+// quantity has moved, since a threshold that was edited out gets no new flag, and may be put back.
+fn withdraw_suggestions(edit tx: Tx, formulas: [Code], drafts: [Int], moved: Map<Code, Scale>) {
+  tx.execute("""
+    update flag set suggested = null
+    where reviewed_at is null and suggested is not null
+      and (formula = any({formulas}) or series = any({moved.keys()})
+        or (draft = any({drafts}) and series is null))
+    """)
+
+  naming_moved = tx.all<Placed>("""
+    select id, place from flag
+    where reviewed_at is null and suggested is not null and formula is not null
+      and regexp_split_to_array(place, '[^a-z0-9_]+') && {moved.keys()}::text[]
+    """)
+  outdated = naming_moved.filter(flag => not scale.assess(flag.place, moved).findings.is_empty())
+  tx.execute("update flag set suggested = null where id = any({outdated.map(flag => flag.id)})")
 }
 
 // The open flags on these series, on any formula that they depend on, and on these drafts.

@@ -15,7 +15,12 @@ import ./number { Number }
 import ./scale { Finding, Scale }
 import ./suggestions { Use }
 
-pub data Impact { rescaled_formulas: List<Code> = [], concerns: List<Concern> = [] }
+// `scales` has each series that moves.
+pub data Impact {
+  scales: Map<Code, Scale> = Map(),
+  rescaled_formulas: List<Code> = [],
+  concerns: List<Concern> = [],
+}
 
 pub data Rescaling { splice: Code, older: Code, successor: Code, factor: Number }
 
@@ -31,6 +36,7 @@ pub fn assess(edit tx: Tx, change: Rescaling) -> Impact {
         asked == [change.successor] and any of_scale(_, given, listed) returned moved {
           given == change
             and listed == dependents
+            and result.scales == moved.scales
             and result.rescaled_formulas == moved.rescaled_formulas
             and moved.concerns.is_prefix_of(result.concerns)
             and flags_both_sides(result.concerns[moved.concerns.size..], dependents, on_successor)
@@ -66,11 +72,10 @@ fn of_scale(edit tx: Tx, change: Rescaling, dependents: [Defined]) -> Impact {
     any Rescaling.follow(given, listed) returned followed {
       given == change and listed == dependents and any rows_showing(_, moved) returned rows {
         moved == followed.scales.keys()
-          and result.rescaled_formulas == followed.impact.rescaled_formulas
-          and followed.impact.concerns.is_prefix_of(result.concerns)
-          and every concern in result.concerns[followed.impact.concerns.size..] {
-            concern.formula is none
-          }
+          and result.scales == followed.scales
+          and result.rescaled_formulas == followed.rescaled_formulas
+          and followed.concerns.is_prefix_of(result.concerns)
+          and every concern in result.concerns[followed.concerns.size..] { concern.formula is none }
           and every row in rows { change.flags_row(result.concerns, row, followed.scales) }
       }
     }
@@ -78,34 +83,31 @@ fn of_scale(edit tx: Tx, change: Rescaling, dependents: [Defined]) -> Impact {
 
   if change.factor == Number(1) { return Impact {} }
 
-  Followed { scales, impact: in_formulas } = change.follow(dependents)
-  spec before = in_formulas.concerns
-  var impact = in_formulas
+  Impact { scales, rescaled_formulas, concerns: in_formulas } = change.follow(dependents)
+  spec before = in_formulas
+  var concerns = in_formulas
   rows = rows_showing(edit tx, scales.keys())
   for at, row in rows {
-    invariant every concern in impact.concerns[before.size..] { concern.formula is none }
-    invariant every done in rows[..at] { change.flags_row(impact.concerns, done, scales) }
+    invariant every concern in concerns[before.size..] { concern.formula is none }
+    invariant every done in rows[..at] { change.flags_row(concerns, done, scales) }
 
-    impact.concerns += change.in_alerts(row, scales[row.content.series])
-    if row.content.series == change.older { impact.concerns.push(change.of_whole_row(row)) }
+    concerns += change.in_alerts(row, scales[row.content.series])
+    if row.content.series == change.older { concerns.push(change.of_whole_row(row)) }
   }
 
-  impact
+  Impact { scales, rescaled_formulas, concerns }
 }
 
 fn rows_showing(edit tx: Tx, codes: [Code]) -> List<DraftRow> {
   tx.all<DraftRow>("select * from draft_row where series = any({codes}) order by draft, position")
 }
 
-// `scales` has each series that moves, and `impact` is what that does to the formulas.
-data Followed { scales: Map<Code, Scale>, impact: Impact }
-
-fn Rescaling.follow(self, dependents: [Defined]) -> Followed {
+fn Rescaling.follow(self, dependents: [Defined]) -> Impact {
   claim if @can_follow(dependents) {
     result.scales.get(@older) == Scale.power(1)
       and @moves_only(dependents, result.scales)
-      and every each in dependents { @has_followed(each, result.scales, result.impact) }
-      and every concern in result.impact.concerns {
+      and every each in dependents { @has_followed(each, result.scales, result) }
+      and every concern in result.concerns {
         any each in dependents { is_due(concern, each, result.scales) }
       }
   }
@@ -143,7 +145,7 @@ fn Rescaling.follow(self, dependents: [Defined]) -> Followed {
     }
   }
 
-  Followed { scales, impact }
+  Impact { ..impact, scales }
 }
 
 // Returns its own scale, and its concerns.

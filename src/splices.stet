@@ -97,7 +97,10 @@ fn make_splice(economist: Economist, edit tx: Tx, new: NewSplice) -> Outcome {
           older: new.older,
           successor: new.successor,
           factor: linked.factor,
-        } and any flags.raise(_, _, _, raised) returned _ { raised == found.concerns }
+        }
+          and any flags.raise(_, _, _, raised, moved) returned _ {
+            raised == found.concerns and moved == found.scales
+          }
       }
     }
   }
@@ -130,12 +133,12 @@ fn make_splice(economist: Economist, edit tx: Tx, new: NewSplice) -> Outcome {
   )
 
   change = Rescaling { splice: new.code, older: new.older, successor: new.successor, factor }
-  Impact { rescaled_formulas, concerns } = impact.assess(edit tx, change)
+  Impact { scales, rescaled_formulas, concerns } = impact.assess(edit tx, change)
   Outcome {
     splice: find(edit tx, new.code) else panic("it was just saved"),
     redirected: redirects.apply(edit tx, new.older, new.successor, new.code),
     rescaled_formulas,
-    flags: flags.raise(edit tx, new.code, new.older, concerns),
+    flags: flags.raise(edit tx, new.code, new.older, concerns, scales),
   }
 }
 
