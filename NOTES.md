@@ -1,7 +1,10 @@
 # Notes
 
 ## Open questions about the spec
-None.
+- **Should open suggestions from before the present rounding be withdrawn?** Taken to be only those that
+  were zero, or whose formula or draft a later splice had flagged, and a migration does that. The rest
+  are still the nearest decimal of 12 places, so rule 13 doesn't cover their ties. To check one, compare
+  it with `threshold` times `multiply_by`. The alternative is to withdraw every one that was rounded.
 
 ## Rules that must always hold
 1. A joined series has at most one value per period, and the successor wins wherever both have one.
@@ -22,7 +25,7 @@ None.
     rescaled, until an economist has reviewed the flag. Splices that were made before there were such
     flags get none.
 13. A suggestion is never zero. One for a comparison or an alert keeps the answer for a rescaled figure
-    that was exactly at its threshold.
+    that was exactly at its threshold. Earlier builds' suggestions may not (see the question above).
 14. A splice leaves no open flag offering a suggestion that it has made wrong.
 
 ## Other rules

@@ -161,5 +161,19 @@ pub Migrations is db.Schema {
         """,
     ),
     db.step("add_flag_series", `alter table flag add series text collate "C" references series`),
+    // Earlier builds suggested zero, and left a suggestion on offer after a later splice.
+    db.step(
+      "withdraw_misleading_suggestions",
+      """
+        update flag set suggested = null
+        from (
+          select id, last_value(splice) over (
+            partition by formula, draft order by id
+            rows between unbounded preceding and unbounded following) as splice
+          from flag) latest
+        where latest.id = flag.id and flag.reviewed_at is null and flag.suggested is not null
+          and (flag.suggested = '0' or flag.splice <> latest.splice)
+        """,
+    ),
   ]
 }

@@ -263,6 +263,40 @@ test "a draft's flag from before they had a series is about every row" {
   })
 }
 
+// A second splice, and the flags that such a build left on two formulas and the draft.
+const earlier_flags: Sql = """
+  insert into series (code, title, unit, frequency, kind, expression) values
+    ('newer', 'Prices', 'index', 'annual', 'original', null),
+    ('cpi2', 'Prices', 'index', 'annual', 'joined', null),
+    ('twice', 'High', '1 or 0', 'annual', 'formula', 'cpi2 > 120'),
+    ('once', 'High', '1 or 0', 'annual', 'formula', 'cpi2 > 102');
+  insert into splice (joined, older, successor, factor, overlap, made_by)
+  values ('cpi2', 'cpi', 'newer', '0.5', array[]::text[], '1');
+  insert into flag (splice, formula, draft, kind, place, suggested, reviewed_at) values
+    ('cpi', 'twice', null, 'threshold', 'overtaken', '96', null),
+    ('cpi', 'twice', null, 'threshold', 'reviewed', '96', now()),
+    ('cpi2', 'twice', null, 'threshold', 'withheld', null, null),
+    ('cpi2', 'once', null, 'threshold', 'right', '51', null),
+    ('cpi2', 'once', null, 'threshold', 'zero', '0', null),
+    ('cpi2', 'once', null, 'threshold', 'reviewed', '0', now()),
+    ('cpi2', null, 1, 'threshold', 'withheld', null, null)
+  """
+
+test "an upgrade withdraws the open suggestions that were zero or had been overtaken" {
+  after_upgrade([earlier_rows, earlier_flags], admin => {
+    expect flagged(admin.get("/flags"), "items") == [
+      "alert_above of row 1, All",
+      "overtaken",
+      "reviewed: 96",
+      "withheld",
+      "right: 51",
+      "zero",
+      "reviewed: 0",
+      "withheld",
+    ]
+  })
+}
+
 test "a flag is reviewed once, and goes when its draft does" {
   with_economist(ann => {
     add_prices(ann)
