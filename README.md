@@ -128,17 +128,22 @@ Lists take `limit` and `after`, which is the last page's `next`. A write can be 
   same values and sources as the whole series.
 - **Redirecting a formula** leaves neither series in it, and changes nothing else. That a splice
   redirects every formula and draft is tested, and checked by the database.
-- **What a splice flags,** among the formulas and draft rows that were found to depend on the old
+- **A splice raises `both_sides`,** whatever the factor, on each formula that was found to depend on both
+  series.
+- **What else a splice flags,** among the formulas and draft rows that were found to depend on the old
   series, unless the factor is one:
-  - Each formula whose scale moves, each threshold or alert other than zero that meets a moved scale,
-    and each formula that mixes scales. `multiply_by` is the right power of the factor.
+  - Each formula whose scale moves, each draft with a row that shows the old series, each threshold or
+    alert other than zero that meets a moved scale, and each formula that mixes scales. `multiply_by` is
+    the right power of the factor.
   - No formula is flagged for any other reason. A series over its own lag keeps its scale if the series
     moves by a plain multiple, and so does a formula that reads nothing that moved.
   - If a formula has no threshold or mixed scales to flag, and its inputs move by powers of the factor,
     then its value moves by just the power that was worked out for it. So if that's none, the change of
     scale leaves its value the same. The successor's own figures can still change it.
   - Multiplying a threshold exactly as its quantity was multiplied gives a comparison's old answer.
-  - All of these are found before the redirects, and sent to the database as flags.
+  - If a threshold's or an alert's flag is given a suggestion, that isn't zero. For a comparison or an
+    alert, it keeps the answer for a rescaled figure that was exactly at the threshold.
+  - All of these, and `both_sides`, are found before the redirects, and sent to the database as flags.
 - **Publishing** saves a draft's table only after asking for the open flags on that draft and on all
   that was found behind its rows, and getting none.
 
@@ -147,9 +152,11 @@ Lists take `limit` and `after`, which is the last page's `next`. A write can be 
   formulas, draft rows and flags are found and saved, and that a splice is decided on the right values.
 - The proofs of ranges and flags take it that each series is listed after those that it reads. That
   order is only tested.
-- They cover exact values, and not text: rounding, reading and printing a formula, a flag's `place`, and
-  JSON. Nor do they cover a flag's `suggested`, or that equal thresholds in one formula or draft each get
-  a flag of their own.
+- They cover exact values, and not text: rounding a value, printing a number, reading and printing a
+  formula, a flag's `place`, and JSON.
+- They don't cover how close a suggestion is, or when one is given, withheld or withdrawn.
+- They don't count flags. So it's only tested that a formula has just one `rescaled` or `both_sides`, and
+  that each of a draft's rows, and each of two equal thresholds, gets a flag and a suggestion of its own.
 - How a value moves is proved for one formula at a time. That a whole chain is published unchanged or
   held back is only tested.
 - They cover calls that return, so they don't show that a valid request is accepted. The tests do.
@@ -169,7 +176,12 @@ Besides the limits above:
   the suggestions restores the old answers if every threshold's flag has one, and that nothing changes
   and is published unreviewed (src/suggestions.tests, src/impact.tests). The series in those tests differ
   only in scale.
+- By generated formulas and drafts: that just the formulas that depend on both series, and the rows that
+  show the old one, are flagged for that and held back (src/impact.tests).
+- By generated thresholds and factors: that a suggestion has its 12 places or digits, and can be sent
+  back. By generated runs of splices, previews, edits and reviews: that no open flag offers a wrong
+  threshold, and that each component of a table keeps its own suggestion (src/suggestions.tests).
 - By generated cases: that only an account's latest token works, and that a formula of the greatest
   length can be sent back as it's shown, before a splice and after it.
-- By examples: that a factor of one flags no scale, reviews, roles, requests that race, that a splice is
-  done whole or not at all under faults, and the largest inputs.
+- By examples: that a factor of one flags no scale, reviews, roles, requests that race, that a splice
+  is done whole or not at all under faults, flags that earlier builds saved, and the largest inputs.

@@ -218,8 +218,8 @@ fn Rescaling.of_whole_row(self, row: DraftRow) -> Concern {
 }
 
 fn Rescaling.in_alerts(self, row: DraftRow, against: Scale) -> List<Concern> {
-  claim @flags_alert(result, row.draft, row.content.alert_above, against)
-  claim @flags_alert(result, row.draft, row.content.alert_below, against)
+  claim @flags_alert(result, row.draft, row.content.alert_above, :above, against)
+  claim @flags_alert(result, row.draft, row.content.alert_below, :below, against)
   claim every concern in result {
     concern.formula is none
       and against != scale.unchanged

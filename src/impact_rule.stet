@@ -65,6 +65,13 @@ spec fn Rescaling.reports(
   concern.kind == :threshold
     and fractions.agree(number.fraction_of(concern.threshold), threshold)
     and @has_multiple(concern, scale.scale_against(clash, scales))
+    and scale.use_at(clash) is some(used)
+    and suggests_safely(concern, used)
+}
+
+spec fn suggests_safely(concern: Concern, used: Use) -> Bool {
+  concern.threshold is some(threshold)
+    and used.is_safe(threshold, concern.multiply_by, concern.suggested)
 }
 
 spec fn Rescaling.has_multiple(self, concern: Concern, moved: Scale) -> Bool {
@@ -110,8 +117,8 @@ spec fn Rescaling.flags_row(
   (row.content.series != @older or any concern in concerns {
     concern.draft == row.draft and concern.kind == :rescaled and concern.multiply_by == @factor
   })
-    and @flags_alert(concerns, row.draft, row.content.alert_above, against)
-    and @flags_alert(concerns, row.draft, row.content.alert_below, against)
+    and @flags_alert(concerns, row.draft, row.content.alert_above, :above, against)
+    and @flags_alert(concerns, row.draft, row.content.alert_below, :below, against)
 }
 
 spec fn Rescaling.flags_alert(
@@ -119,6 +126,7 @@ spec fn Rescaling.flags_alert(
   concerns: [Concern],
   draft: Int,
   alert: Number?,
+  operator: Operator,
   against: Scale,
 ) -> Bool {
   threshold = alert else return true
@@ -130,5 +138,6 @@ spec fn Rescaling.flags_alert(
         and concern.kind == :threshold
         and concern.threshold == threshold
         and @has_multiple(concern, against)
+        and suggests_safely(concern, Use { operator, side: :right })
     }
 }

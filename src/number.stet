@@ -171,6 +171,9 @@ pub fn Number.rounded(self, places: Size) -> Text {
 // A decimal with this many places, or as many more as keep this many significant digits.
 pub fn Number.to_digits(self, digits: Size, rounding: Round) -> Number {
   require digits > 0, not @is_zero()
+  claim result.top.value() != 0
+  claim if rounding is :ceiling { not result.fraction().is_below(@fraction()) }
+  claim if rounding is :floor { not @fraction().is_below(result.fraction()) }
 
   var shift = power_of_ten(digits)
   least = @bottom.mul(power_of_ten(digits - 1))
