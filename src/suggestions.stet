@@ -44,6 +44,5 @@ pub fn Use.suggest(self, threshold: Number, multiply_by: Number?) -> Number? {
   rounded = exact.to_digits(digits, rounding(@operator, @side))
   spec (figure, new) = (threshold.fraction().times(multiple.fraction()), rounded.fraction())
   proof fractions.equal_order(exact.fraction(), new, figure, new)
-  proof fractions.equal_order(new, exact.fraction(), new, figure)
   if Number.read("{rounded}") is none { none } else { rounded }
 }
