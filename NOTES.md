@@ -64,5 +64,5 @@
   each splice behind a value adds to its cost. A monthly series that has been spliced every year for 55
   years has to be read in ranges, and spliced with a chosen overlap.
 - A splice fails with 500 or 503, and changes nothing, if it reaches too much: 400 to 750 formulas of the
-  greatest length, 20 that each have 1,000 thresholds in one sum, or 400,000 alerts. Reading a formula
-  with 1,000 of the greatest length behind it gets 507.
+  greatest length, 20 that each have 1,000 thresholds in one sum, or enough rows and alerts for 375,000
+  flags. Reading a formula with 1,000 of the greatest length behind it gets 507.

@@ -53,18 +53,13 @@ pub data Flag {
 pub Flag is Json
 pub Flag is Row
 
-// `scales` has each series that the splice moves.
-pub fn raise(
-  edit tx: Tx,
-  splice: Code,
-  older: Code,
-  concerns: [Concern],
-  scales: Map<Code, Scale>,
-) -> List<Flag> {
+// `scales` has each series that the splice moves. The concerns are taken, since a large splice has
+// no room for them beside its flags.
+pub fn raise(edit tx: Tx, older: Code, take concerns: List<Concern>, scales: Map<Code, Scale>) {
   // Each concern is saved as a flag, with its own suggestion or none.
   claim if succeeds {
     any Tx.insert_all_into<Concern>(_, _, saved) returned _ {
-      saved.size == concerns.size and every at, concern in concerns {
+      saved.size == (old concerns).size and every at, concern in old concerns {
         saved[at] == concern or saved[at] == Concern { ..concern, suggested: none }
       }
     }
@@ -83,28 +78,38 @@ pub fn raise(
   // Where an earlier flag is still open, a threshold may be two scales out of date, and either
   // splice's multiplier alone would mislead.
   withdraw_suggestions(edit tx, formulas, drafts, moved)
-  unreviewed =
-    Set.of(open_on(edit tx, formulas, drafts).map(flag => flag.concern.value.subject(renamed)))
-  new = concerns.map(concern => {
-    subject = concern.subject(renamed)
-    is_behind = unreviewed.has(subject) or unreviewed.has(Subject { ..subject, series: none })
-    if is_behind { Concern { ..concern, suggested: none } } else { concern }
-  })
+  unreviewed = Set.of(open_subjects(edit tx, formulas, drafts).map(each => each.as_now(renamed)))
+  for at, edit concern in concerns {
+    invariant every done in 0..at {
+      concerns[done] == (old concerns)[done]
+        or concerns[done] == Concern { ..(old concerns)[done], suggested: none }
+    }
 
-  _ = tx.insert_all_into("flag", new)
+    subject = Subject { formula: concern.formula, draft: concern.draft, series: concern.series }
+    is_behind = unreviewed.has(subject) or unreviewed.has(Subject { ..subject, series: none })
+    if is_behind { concern.suggested = none }
+  }
+
+  _ = tx.insert_all_into("flag", concerns)
+}
+
+pub fn of_splice(edit tx: Tx, splice: Code) -> List<Flag> {
   tx.all<Flag>("select * from flag where splice = {splice} order by id")
 }
 
 // With no `series`, it's a whole formula, or every row of a draft. A draft's flag has none if it
 // was raised before they were recorded.
-data Subject { formula: Code?, draft: Int?, series: Code? }
+data Subject is Row { formula: Code?, draft: Int?, series: Code? }
 
-fn Concern.subject(self, renamed: Map<Code, Code>) -> Subject {
-  Subject {
-    formula: @formula,
-    draft: @draft,
-    series: @series.map(code => renamed.get(code) else code),
-  }
+fn Subject.as_now(self, renamed: Map<Code, Code>) -> Subject {
+  Subject { ..self, series: @series.map(code => renamed.get(code) else code) }
+}
+
+fn open_subjects(edit tx: Tx, formulas: [Code], drafts: [Int]) -> List<Subject> {
+  tx.all<Subject>("""
+    select distinct formula, draft, series from flag
+    where reviewed_at is null and (formula = any({formulas}) or draft = any({drafts}))
+    """)
 }
 
 data Placed is Row { id: Int, place: Expression }

@@ -98,7 +98,7 @@ fn make_splice(economist: Economist, edit tx: Tx, new: NewSplice) -> Outcome {
           successor: new.successor,
           factor: linked.factor,
         }
-          and any flags.raise(_, _, _, raised, moved) returned _ {
+          and any flags.raise(_, _, raised, moved) returned _ {
             raised == found.concerns and moved == found.scales
           }
       }
@@ -134,11 +134,12 @@ fn make_splice(economist: Economist, edit tx: Tx, new: NewSplice) -> Outcome {
 
   change = Rescaling { splice: new.code, older: new.older, successor: new.successor, factor }
   Impact { scales, rescaled_formulas, concerns } = impact.assess(edit tx, change)
+  flags.raise(edit tx, new.older, concerns, scales)
   Outcome {
     splice: find(edit tx, new.code) else panic("it was just saved"),
     redirected: redirects.apply(edit tx, new.older, new.successor, new.code),
     rescaled_formulas,
-    flags: flags.raise(edit tx, new.code, new.older, concerns, scales),
+    flags: flags.of_splice(edit tx, new.code),
   }
 }
 

@@ -51,6 +51,9 @@ with running():
     assert len(outcome["redirected"]["draft_rows"]) == 2000
     on_drafts = Counter(flag["kind"] for flag in outcome["flags"] if "draft" in flag)
     assert on_drafts == {"threshold": 2000, "rescaled": 1000}
+    # The factor is just under 5.41e-33. Rounded down, that has too many digits to be suggested.
+    suggested = Counter(flag.get("suggested") for flag in outcome["flags"] if "draft" in flag)
+    assert suggested == {"0." + "0" * 32 + "541": 1000, None: 2000}
     rescaled = formulas_flagged(outcome, "rescaled")
     assert len(rescaled) == 200 and rescaled == outcome["rescaled_formulas"]
     assert formulas_flagged(outcome, "both_sides") == rescaled
@@ -66,3 +69,15 @@ with running():
     assert status == 201 and len(outcome["flags"]) == 500
     multiple = f"{(10**39 + 7) ** 16}/{(10**39 + 1) ** 16}"
     assert all(flag["multiply_by"] == multiple for flag in outcome["flags"])
+
+    # Every alert of the largest drafts gets a suggestion, and loses it to the next splice.
+    for code, value in [("first", 3), ("second", 1), ("third", 7)]:
+        add_series(code, {"2020-01": value})
+    drafts = [add_draft("first", 1000) for _ in range(20)]
+    status, outcome = splice("first", "second", "once")
+    suggested = Counter(flag.get("suggested") for flag in outcome["flags"])
+    assert suggested == {"0.333333333334": 10_000, "0.333333333333": 10_000, None: 10_000}
+    assert splice("once", "third", "twice")[0] == 201
+    for draft in drafts:
+        open_flags = ok("GET", f"/drafts/{draft}/flags")["open_flags"]
+        assert len(open_flags) == 3000 and not any("suggested" in flag for flag in open_flags)
