@@ -42,9 +42,10 @@
 - A threshold of zero is never flagged, and a factor of one raises no flag but `both_sides`.
 - A flag's `place` is as it was written before the splice. Editing doesn't close a flag, and deleting a
   draft deletes its flags.
-- A flag has no suggestion if the change isn't a plain multiple.
-- An open flag also loses its suggestion when a splice moves the quantity that its threshold met, even if
-  the threshold has since been edited out, so that the splice raises no new flag.
+- A flag has no suggestion if the change isn't a plain multiple. An open flag of any kind withholds a
+  later splice's suggestions, and a new flag of any kind withdraws the open ones'.
+- An open flag loses its suggestion whenever a splice moves the quantity that its threshold met. That
+  holds even if the threshold has been edited out, and so gets no new flag.
 - A draft's flag that was raised before flags recorded their row's series counts as being about every
   row.
 - When a splice joins two series that a draft both shows, it still tells their flags apart. Later splices

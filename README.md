@@ -102,10 +102,11 @@ Lists take `limit` and `after`, which is the last page's `next`. A write can be 
   up for `alert_above`, `x > t` and `x <= t`, and down for `alert_below`, `x < t` and `x >= t`. `t < x`
   counts as `x > t`, and so on. In a sum, a difference, a `min` or a `max` it's rounded to the nearest.
   There's none if it would have over 40 digits, and so couldn't be sent back.
-- **Two splices with no review between them** leave no suggestion, since the threshold may be two scales
-  behind. The later splice's flags get none, and the earlier open flags lose theirs for good, but keep
-  everything else. That's between flags of any kind on one formula, or on one draft's rows that show the
-  same series or formula, under whatever code splices have since given it. Reviewed flags don't change.
+- **A formula that's flagged again before it's reviewed** has no suggestions, since its thresholds may be
+  two scales behind. The new flags get none, and the open ones lose theirs for good, but keep everything
+  else. In a draft, that's only between flags about the same series or formula, under whatever code
+  splices have since given it. So rebasing a table's components in turn leaves each its suggestion.
+  Reviewed flags don't change.
 
 ## What's proved, and what isn't
 
