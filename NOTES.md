@@ -1,20 +1,21 @@
 # Notes
 
 ## Open questions about the spec
-- **Should open suggestions from before the present rounding be withdrawn?** Taken to be only those that
-  were zero, or whose formula or draft a later splice had flagged, and a migration does that. The rest
-  are still the nearest decimal of 12 places, so rule 13 doesn't cover their ties. To check one, compare
-  it with `threshold` times `multiply_by`. The alternative is to withdraw every one that was rounded.
+- **Should a splice that went stale before there were `stale_factor` flags get one?** An earlier build let a
+  new observation change a later splice's totals. Taken to be no, since a flag is raised by the request
+  that changes the totals. So rule 16 only covers such a splice once they change again. To check one, relink
+  it with just a reason, which raises `relinked` if the factor moves.
 
 ## Rules that must always hold
-1. A joined series has at most one value per period, and the successor wins wherever both have one.
+1. At every vintage, a joined series has at most one value per period, and the successor wins wherever
+   both have one.
 2. A splice is refused when frequencies differ or a needed overlap is missing, and a refused splice
    changes nothing.
-3. Original observations never change.
+3. Original observations never change. A revision is kept beside the observation.
 4. Published tables never change.
 5. After a splice, no formula or draft table is left reading either of the two series.
 6. A splice never leaves a fixed threshold against another scale without a flag.
-7. Every value shows its source and its conversion, and they give exactly that value.
+7. At every vintage, a value shows its source and its conversion, and they give exactly that value.
 8. No table is published from a formula whose scale a splice has moved, until an economist has reviewed
    that formula's flag. Splices that were made before there were `rescaled` flags get none, so this
    doesn't cover them.
@@ -25,25 +26,38 @@
     rescaled, until an economist has reviewed the flag. Splices that were made before there were such
     flags get none.
 13. A suggestion is never zero. One for a comparison or an alert keeps the answer for a rescaled figure
-    that was exactly at its threshold. Earlier builds' suggestions may not (see the question above).
+    that was exactly at its threshold. Earlier builds' suggestions keep their rounding, and may not.
 14. A splice leaves no open flag offering a suggestion that it has made wrong.
+15. No new figure, revision or relink changes the values and origins at an earlier vintage. A refused one
+    changes nothing.
+16. No table is published on a factor that has gone stale or been changed, until an economist has reviewed
+    the flag.
+17. A factor only moves by a relink.
 
 ## Other rules
-- An observation can't be corrected, and a splice can't be undone.
+- A splice can't be undone. Nor can a revision or a relink, except by another.
 - A splice makes a new series, in the successor's unit. A series is spliced once, and after that new
   formulas, drafts and splices have to name the joined one. A formula can't be spliced.
 - The old series fills any period that the successor lacks, even one in the middle or at the end.
-- Both series still take observations after a splice. Those show in the joined series, but the factor
-  stays as it was.
-- An observation may be sent again with the same value. A different value refuses its whole batch.
-- A formula reads at least one series, all of one frequency, and can't depend on itself. A revision
+- Both series still take observations and revisions after a splice. Those show in the joined series.
+- An observation may be sent again with its latest value. A different value refuses its whole batch.
+- A revision may repeat a period with the same value. A figure that's revised back to its first value
+  still shows as revised, and one that a revision added doesn't.
+- Vintages are numbered across all series. One that hasn't been reached yet leaves nothing out.
+- A splice belongs to no vintage, so until its first relink it has the factor that it was made with.
+- A relink keeps the splice's `made_by` and `made_at`. It gets a vintage even if the factor stays the same.
+- Each request that changes a splice's totals and leaves it stale raises a flag, even if one is open.
+  Totals that are too large to work out count as changed and stale, with no `multiply_by`.
+- A factor of one withdraws no suggestions. So a relink that moves it withdraws those of other splices
+  too, on all that depends on the joined series. That keeps rule 14.
+- A formula reads at least one series, all of one frequency, and can't depend on itself. An edit
   keeps its frequency. It has no value where an input has none, or where it divides by zero.
 - A table has one frequency. Its alerts are strict, and compare the exact value.
-- A threshold of zero is never flagged, and a factor of one raises no flag but `both_sides`.
+- A threshold of zero is never flagged, and a splice with a factor of one raises no flag but `both_sides`.
 - A flag's `place` is as it was written before the splice. Editing doesn't close a flag, and deleting a
   draft deletes its flags.
-- A flag has no suggestion if the change isn't a plain multiple. An open flag of any kind withholds a
-  later splice's suggestions, and a new flag of any kind withdraws the open ones'.
+- A flag has no suggestion if the change isn't a plain multiple. On one formula or draft, an open flag
+  of any kind withholds a later splice's suggestions, and a new flag of any kind withdraws the open ones'.
 - An open flag loses its suggestion whenever a splice moves the quantity that its threshold met. That
   holds even if the threshold has been edited out, and so gets no new flag.
 - A draft's flag that was raised before flags recorded their row's series counts as being about every
