@@ -11,6 +11,7 @@ pub type Migrations {}
 pub Migrations is db.Schema {
   plain = tables.plain([
     "series", "observation", "series_input", "splice", "draft", "draft_row", "publication", "flag",
+    "last_vintage", "vintage",
   ])
 
   steps = [
@@ -173,6 +174,29 @@ pub Migrations is db.Schema {
           from flag) latest
         where latest.id = flag.id and flag.reviewed_at is null and flag.suggested is not null
           and (flag.suggested = '0' or flag.splice <> latest.splice)
+        """,
+    ),
+    db.step(
+      "create_vintage",
+      """
+        create table last_vintage (id bigint not null);
+        insert into last_vintage values (0);
+        create table vintage (
+          id bigint primary key,
+          series text collate "C" not null references series,
+          made_by text not null,
+          made_at timestamptz not null default now());
+        create index vintage_by_series on vintage (series, id)
+        """,
+    ),
+    db_rules.on_update("vintage_never_changes", "vintage", "false"),
+    db_rules.on_delete("vintage_is_kept", "vintage", "false"),
+    // With no default, an earlier build that's still serving can't add to vintage 0.
+    db.step(
+      "add_observation_vintage",
+      """
+        alter table observation add vintage bigint not null default 0;
+        alter table observation alter vintage drop default
         """,
     ),
   ]

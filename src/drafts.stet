@@ -13,6 +13,7 @@ import ./layout { Layout, Row, Table }
 import ./period { Period, Span }
 import ./series { Title }
 import ./values
+import ./vintages
 
 pub fn add_routes(edit router: http.Router<Text>) {
   router.change("POST /drafts", add_draft)
@@ -95,8 +96,9 @@ pub fn find(edit tx: Tx, id: Int) -> Layout? {
 
 pub fn fill(edit tx: Tx, draft: Layout) -> Table {
   claim if succeeds {
-    result.rows.size == draft.rows.size and any values.load(_, codes, span) returned book {
+    result.rows.size == draft.rows.size and any values.load(_, codes, span, as_of) returned book {
       span == draft.periods
+        and as_of == vintages.latest
         and every each in draft.rows { codes.has(each.series) }
         and every value in result.workings { book.shows(value) }
         and every at, filled in result.rows {
@@ -106,7 +108,7 @@ pub fn fill(edit tx: Tx, draft: Layout) -> Table {
     }
   }
 
-  var book = values.load(edit tx, draft.codes(), draft.periods)
+  var book = values.load(edit tx, draft.codes(), draft.periods, vintages.latest)
   rows = draft.rows.map(each => {
     shown = series.find(edit tx, each.series) else panic("a series is never deleted")
     each.filled(shown, book.values(each.series, draft.periods))

@@ -18,6 +18,7 @@ import ./period { Period, Span }
 import ./redirects { Redirects }
 import ./series { Series, Title }
 import ./values
+import ./vintages
 
 pub fn add_routes(edit router: http.Router<Text>) {
   router.change("POST /splices", add_splice)
@@ -161,7 +162,8 @@ fn side(edit tx: Tx, input: Series, method: Method) -> Side {
     :chosen_overlap(_) | :stated(_) => return Side { frequency, values: Map() }
   }
 
-  Side { frequency, values: values.load(edit tx, [input.code], span).amounts(input.code) }
+  book = values.load(edit tx, [input.code], span, vintages.latest)
+  Side { frequency, values: book.amounts(input.code) }
 }
 
 fn refused(why: link.Refusal) -> error.Error {

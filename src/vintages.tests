@@ -1,0 +1,80 @@
+import keys
+import sql
+import tasks
+import server/db { Schema }
+import server/scenarios
+import server/test_db
+import ./database
+import ./main as server
+import ./scenes { add_series, observe, rule_broken_by, test_keys, values_of, with_economist }
+
+with scenarios, Keys, keys.KeyChecks = test_keys()
+
+test "a vintage leaves out later figures, and is read by today's formulas and splices" {
+  with_economist(ann => {
+    add_series(ann, "old", "2019=121 2020=125")
+    add_series(ann, "new", "2020=100")
+    expect observe(ann, "new", "2019=97 2020=100 2021=104").int_at("vintage") == 3
+    _ = scenes.splice(ann, "old", "new", "cpi", `"factor":0.8`)
+    scenes.define(ann, "double", "cpi * 2")
+
+    expect values_of(ann, "double", "vintage=0") == ""
+    expect values_of(ann, "double", "vintage=1") == "2019=193.6 2020=200"
+    expect values_of(ann, "cpi", "vintage=2&to=2019") == "2019=96.8"
+    for query in ["vintage=3", "vintage=4", ""] {
+      expect values_of(ann, "cpi", query) == "2019=97 2020=100 2021=104"
+    }
+
+    for vintage in ["-1", "1.5", "last"] {
+      expect ann.get("/series/cpi/values?vintage={vintage}").status() == 400
+    }
+  })
+}
+
+test "a request that adds nothing gets no vintage" {
+  with_economist(ann => {
+    add_series(ann, "cpi", "2020=100")
+    expect not observe(ann, "cpi", "2020=100").contains("vintage")
+    expect observe(ann, "cpi", "2021=104 2020=99").status() == 409
+    expect observe(ann, "cpi", "2021=104").int_at("vintage") == 2
+  })
+}
+
+test "of loads at the same time, each gets its own vintage, which is complete once it's given" {
+  with_economist(ann => {
+    add_series(ann, "cpi", "")
+    seen = simulate(only: [], () => tasks.map_index(3, i => {
+      vintage = observe(ann, "cpi", "{2020 + i}=100").int_at("vintage")
+      (vintage, values_of(ann, "cpi", "vintage={vintage}"))
+    }))
+
+    expect seen.map(each => each.0).sorted() == [1, 2, 3]
+    for (vintage, values) in seen {
+      expect values.words().count() == vintage
+      expect values_of(ann, "cpi", "vintage={vintage}") == values
+    }
+  })
+}
+
+const earlier_rows: Sql = """
+  insert into series (code, title, unit, frequency, kind)
+  values ('cpi', 'Prices', 'index', 'annual', 'original');
+  insert into observation values ('cpi', '2020', 100)
+  """
+
+test "observations that an earlier build stored are vintage 0" {
+  before_vintages = database.Migrations.steps[..22]
+  test_db.run(server.main, before_vintages, inserts: [earlier_rows], () => {
+    admin = scenes.admin()
+    expect observe(admin, "cpi", "2020=100 2021=104").int_at("vintage") == 1
+    expect values_of(admin, "cpi", "vintage=0") == "2020=100"
+  })
+}
+
+test "the database itself refuses to change or delete a vintage" {
+  with_economist(ann => {
+    add_series(ann, "cpi", "2020=100")
+    expect rule_broken_by("update vintage set made_by = '1'") == "vintage_never_changes"
+    expect rule_broken_by("delete from vintage") == "vintage_is_kept"
+  })
+}
