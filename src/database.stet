@@ -11,7 +11,7 @@ pub type Migrations {}
 pub Migrations is db.Schema {
   plain = tables.plain([
     "series", "observation", "series_input", "splice", "draft", "draft_row", "publication", "flag",
-    "last_vintage", "vintage",
+    "last_vintage", "vintage", "revision",
   ])
 
   steps = [
@@ -199,5 +199,21 @@ pub Migrations is db.Schema {
         alter table observation alter vintage drop default
         """,
     ),
+    db.step(
+      "create_revision",
+      """
+        alter table vintage add reason text;
+        create table revision (
+          series text collate "C" not null,
+          period text collate "C" not null,
+          vintage bigint not null references vintage,
+          previous numeric not null,
+          value numeric not null,
+          primary key (series, period, vintage),
+          foreign key (series, period) references observation)
+        """,
+    ),
+    db_rules.on_update("revision_never_changes", "revision", "false"),
+    db_rules.on_delete("revision_is_kept", "revision", "false"),
   ]
 }

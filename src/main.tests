@@ -48,6 +48,7 @@ test "readers see series and splices, and strangers only what's published" {
 const economists_routes: List<Text> = [
   "POST /series",
   "POST /series/new/observations",
+  "POST /series/new/revisions",
   "POST /splices",
   "POST /splices/preview",
   "POST /formulas",

@@ -1,4 +1,5 @@
-// The figures that were reported for original series. They're added, and never changed.
+// The figures that were reported for original series. An observation is added and never changed,
+// and each revision of it is kept beside it.
 import error
 import json { Json }
 import sql { Row }
@@ -10,46 +11,71 @@ import ./code { Code }
 import ./errors
 import ./number { Number }
 import ./period { Period, Span }
-import ./series
-import ./vintages { Vintage }
+import ./reading { Figure }
+import ./series { Series }
+import ./vintages { Reason, Vintage }
 
 pub fn add_routes(edit router: http.Router<Text>) {
   router.change("POST /series/:code/observations", add_observations)
+  router.change("POST /series/:code/revisions", add_revisions)
 }
 
 data Observation is Json, Row { period: Period, value: Number }
 data Batch is Json { observations: List<Observation> }
-data Added is Json { added: Int, vintage: Vintage? = none }
-data StoredObservation is Row { series: Code, period: Period, value: Number, vintage: Vintage }
+data Release is Json { reason: Reason, observations: List<Observation> }
+
+// `previous` is none if the figure is new.
+data Change { period: Period, previous: Number?, value: Number }
+
+data Added is Json { added: Int, vintage: Vintage? }
+data Revised is Json { added: Int, revised: Int, vintage: Vintage? }
 
 // A figure that's sent again is accepted, so that a whole file can be loaded again once it has
 // grown. One that differs refuses the whole batch.
 fn add_observations(economist: Economist, edit tx: Tx, code: Code, batch: Batch) -> Added {
-  target = error.found(series.find(edit tx, code))
-  if target.kind != :original {
-    fail error.conflict("only an original series has observations", code: "not_original")
-  }
-
+  target = original(edit tx, code)
   var known = of_series(edit tx, code, target.frequency.all_time(), vintages.latest)
-  var new = List<Observation>()
+  var changes = List<Change>()
   for Observation { period, value } in batch.observations {
     target.check_frequency(period.frequency)
     if known.get(period) is some(earlier) {
-      if earlier != value { fail changed(period, earlier) }
+      if earlier.value != value { fail changed(period, earlier.value) }
     } else {
-      known[period] = value
-      new.push(Observation { period, value })
+      known[period] = Figure { value }
+      changes.push(Change { period, previous: none, value })
     }
   }
 
-  if new.is_empty() { return Added { added: 0 } }
+  Revised { added, vintage, .. } = save(economist, edit tx, code, changes, none)
+  Added { added, vintage }
+}
 
-  vintage = vintages.add(economist, edit tx, code)
-  stored = new.map(each => {
-    StoredObservation { series: code, period: each.period, value: each.value, vintage }
+fn add_revisions(economist: Economist, edit tx: Tx, code: Code, release: Release) -> Revised {
+  target = original(edit tx, code)
+  var sent = Map<Period, Number>()
+  for Observation { period, value } in release.observations {
+    target.check_frequency(period.frequency)
+    if sent.get_or_insert(period, value) != value {
+      fail errors.explained(400, "two_values", `{period} has two values`, [("period", "{period}")])
+    }
+  }
+
+  known = of_series(edit tx, code, target.frequency.all_time(), vintages.latest)
+  changes = sent.filter_map((period, value) => {
+    previous = known.get(period)?.value
+    if previous == value { none } else { Change { period, previous, value } }
   })
 
-  Added { added: tx.insert_all_into("observation", stored), vintage }
+  save(economist, edit tx, code, changes, release.reason)
+}
+
+fn original(edit tx: Tx, code: Code) -> Series {
+  found = error.found(series.find(edit tx, code))
+  if found.kind != :original {
+    fail error.conflict("only an original series has observations", code: "not_original")
+  }
+
+  found
 }
 
 fn changed(period: Period, earlier: Number) -> error.Error {
@@ -61,10 +87,58 @@ fn changed(period: Period, earlier: Number) -> error.Error {
   )
 }
 
-pub fn of_series(edit tx: Tx, code: Code, span: Span, as_of: Vintage) -> Map<Period, Number> {
+data StoredObservation is Row { series: Code, period: Period, value: Number, vintage: Vintage }
+data Revision is Row { content: StoredObservation, previous: Number }
+
+fn save(
+  economist: Economist,
+  edit tx: Tx,
+  code: Code,
+  changes: [Change],
+  reason: Reason?,
+) -> Revised {
+  if changes.is_empty() { return Revised { added: 0, revised: 0, vintage: none } }
+
+  vintage = vintages.add(economist, edit tx, code, reason)
+  var new = List<StoredObservation>(), revisions = List<Revision>()
+  for change in changes {
+    content = StoredObservation {
+      series: code,
+      period: change.period,
+      value: change.value,
+      vintage,
+    }
+
+    match change.previous {
+      none => new.push(content)
+      some(previous) => revisions.push(Revision { content, previous })
+    }
+  }
+
+  Revised {
+    added: tx.insert_all_into("observation", new),
+    revised: tx.insert_all_into("revision", revisions),
+    vintage,
+  }
+}
+
+// The figures that were the latest at a vintage.
+pub fn of_series(edit tx: Tx, code: Code, span: Span, as_of: Vintage) -> Map<Period, Figure> {
   rows = tx.all<Observation>("""
     select period, value from observation
     where series = {code} and period between {span.from} and {span.to} and vintage <= {as_of}
     """)
-  Map.of(rows, row => (row.period, row.value))
+  var figures = Map.of(rows, row => (row.period, Figure { value: row.value }))
+
+  revisions = tx.all<StoredObservation>("""
+    select distinct on (period) series, period, value, vintage from revision
+    where series = {code} and period between {span.from} and {span.to} and vintage <= {as_of}
+    order by period desc, vintage desc
+    """)
+  for StoredObservation { period, value, vintage, .. } in revisions {
+    edit figure = figures[period]
+    figure = Figure { value, vintage, first_value: copy figure.value }
+  }
+
+  figures
 }

@@ -1,9 +1,14 @@
-// A value together with the observation that it came from, and the joining of two series of them.
+// A value together with the figure that it came from, and the joining of two series of them.
 import json { Json }
 import ./code { Code }
 import ./fractions { Fraction }
 import ./number { Number }
 import ./period { Period }
+import ./vintages { Vintage }
+
+// What an original series has for a period. Only a figure that has been revised has the last two.
+pub data Figure { value: Number, vintage: Vintage? = none, first_value: Number? = none }
+pub Figure is Json
 
 // `splice` is the code of the joined series that it made.
 pub data Conversion { splice: Code, factor: Number }
@@ -12,11 +17,11 @@ pub Conversion is Json
 pub type Reading {
   pub readonly value: Number,
   pub readonly source: Code,
-  pub readonly observed: Number,
+  pub readonly observed: Figure,
   pub readonly conversions: List<Conversion>,
 }
   // The source and the conversions give exactly the value, after any number of splices.
-  claim is_explained_by(@value, @observed, @conversions)
+  claim is_explained_by(@value, @observed.value, @conversions)
 
 pub Reading is Equal
 
@@ -46,8 +51,8 @@ pub proof fn same_origin(first: Reading, second: Reading) {
   }
 
   product = Fraction {
-    top: first.observed.top.value() * product_of_tops(first.conversions),
-    bottom: first.observed.bottom.value() * product_of_bottoms(first.conversions),
+    top: first.observed.value.top.value() * product_of_tops(first.conversions),
+    bottom: first.observed.value.bottom.value() * product_of_bottoms(first.conversions),
   }
 
   if second.value.equals(product) {
@@ -55,11 +60,11 @@ pub proof fn same_origin(first: Reading, second: Reading) {
   }
 }
 
-pub fn Reading.new(source: Code, observed: Number) -> Reading {
+pub fn Reading.new(source: Code, observed: Figure) -> Reading {
   claim result.source == source and result.observed == observed
-  claim result.value == observed and result.conversions.is_empty()
+  claim result.value == observed.value and result.conversions.is_empty()
 
-  Reading { value: observed, source, observed, conversions: [] }
+  Reading { value: observed.value, source, observed, conversions: [] }
 }
 
 fn Reading.converted(self, conversion: Conversion) -> Reading {
@@ -74,8 +79,8 @@ fn Reading.converted(self, conversion: Conversion) -> Reading {
     @value,
     conversion.factor,
     value,
-    @observed.top.value() * product_of_tops(@conversions),
-    @observed.bottom.value() * product_of_bottoms(@conversions),
+    @observed.value.top.value() * product_of_tops(@conversions),
+    @observed.value.bottom.value() * product_of_bottoms(@conversions),
   )
 
   Reading { value, source: @source, observed: @observed, conversions }

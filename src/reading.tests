@@ -1,7 +1,7 @@
 import ./examples { figures, number, period }
 
 fn readings(source: Code, text: Str) -> Readings {
-  Map.of_pairs(figures(text).map((when, value) => (when, Reading(source, value))))
+  Map.of_pairs(figures(text).map((when, value) => (when, Reading(source, Figure { value }))))
 }
 
 test "the old series fills the successor's gaps, wherever they are" {

@@ -44,12 +44,25 @@ pub fn refusal(reply: Reply) -> Text { "{reply.status()} {reply.text_at("code")}
 
 // `figures` is written as in "2020=100 2021=104.5".
 pub fn observe(client: TestClient, code: Str, figures: Str) -> Reply {
+  client.post("/series/{code}/observations", "\{{observations(figures)}}")
+}
+
+pub fn release(
+  client: TestClient,
+  code: Str,
+  figures: Str,
+  reason: Str = "A new release.",
+) -> Reply {
+  client.post("/series/{code}/revisions", "\{\"reason\":\"{reason}\",{observations(figures)}}")
+}
+
+fn observations(figures: Str) -> Text {
   items = figures.words().map(figure => {
     (period, value) = figure.cut('=')
     "\{\"period\":\"{period}\",\"value\":{value else "null"}}"
   })
 
-  client.post("/series/{code}/observations", "\{\"observations\":[{items.join(",")}]}")
+  "\"observations\":[{items.join(",")}]"
 }
 
 pub fn add_series(client: TestClient, code: Str, figures: Str, frequency: Str = "annual") {

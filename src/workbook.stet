@@ -1,6 +1,7 @@
 // Works out the values of series from their definitions, and explains each of them.
 part workbook_meaning
 
+import format
 import graph
 import json { Json }
 import ./budget { Budget }
@@ -10,7 +11,7 @@ import ./expression { Expression, Inputs, Reference }
 import ./fractions { Fraction }
 import ./number { Number }
 import ./period { Period, Span }
-import ./reading { Conversion, Reading, Readings }
+import ./reading { Conversion, Figure, Reading, Readings }
 
 const shown_places = 6
 
@@ -21,7 +22,7 @@ pub Value is Json
 pub type Origin = observation(Observed) | formula(Computed)
 pub Origin is Json { tag = :member("type") }
 
-pub data Observed { series: Code, value: Number, conversions: List<Conversion> }
+pub data Observed { series: Code, figure: format.Flat<Figure>, conversions: List<Conversion> }
 pub data Computed { expression: Text, inputs: List<Cell> }
 pub data Cell { series: Code, period: Period }
 
@@ -41,25 +42,25 @@ pub type Workbook { columns: Map<Code, Column> = Map(), budget: Budget = Budget(
 
 pub fn Workbook.new() -> Workbook { Workbook {} }
 
-pub fn Workbook.add_original(edit self, code: Code, observations: Map<Period, Number>) {
+pub fn Workbook.add_original(edit self, code: Code, observations: Map<Period, Figure>) {
   require not @columns.has(code)
   claim if succeeds { @extends(old self) and @has_original(code, observations) }
 
   @budget.spend_on_items(observations.size)
   var readings: Readings = Map()
-  for period, value in observations {
+  for period, figure in observations {
     invariant every done: Period {
       readings.has(done) == (observations.has(done) and not _rest.has(done))
     }
 
     invariant every done, each in readings {
-      observations.get(done) == each.value
-        and each.observed == each.value
+      observations.get(done) == each.observed
+        and each.observed.value == each.value
         and each.source == code
         and each.conversions.is_empty()
     }
 
-    readings[period] = Reading(code, value)
+    readings[period] = Reading(code, figure)
   }
 
   @columns[code] = :read(readings)
@@ -214,7 +215,7 @@ fn Workbook.value(edit self, cell: Cell) -> Value? {
       @budget.spend_on_reading(found)
       :observation(Observed {
         series: found.source,
-        value: found.observed,
+        figure: format.Flat(found.observed),
         conversions: found.conversions,
       })
     }

@@ -6,9 +6,10 @@ spec fn reading_in(columns: Map<Code, Column>, code: Code, period: Period) -> Re
   readings.get(period)
 }
 
-spec fn observation_in(columns: Map<Code, Column>, code: Code, period: Period) -> Number? {
+spec fn observation_in(columns: Map<Code, Column>, code: Code, period: Period) -> Figure? {
   found = try reading_in(columns, code, period)
-  if found.source == code and found.conversions.is_empty() { found.value } else { none }
+  is_own = found.source == code and found.conversions.is_empty()
+  if is_own and found.value == found.observed.value { found.observed } else { none }
 }
 
 pub spec fn Workbook.has(self, code: Code) -> Bool { @columns.has(code) }
@@ -17,7 +18,7 @@ pub spec fn Workbook.reading(self, code: Code, period: Period) -> Reading? {
   reading_in(@columns, code, period)
 }
 
-pub spec fn Workbook.observation(self, code: Code, period: Period) -> Number? {
+pub spec fn Workbook.observation(self, code: Code, period: Period) -> Figure? {
   observation_in(@columns, code, period)
 }
 
@@ -28,10 +29,10 @@ pub spec fn Workbook.extends(self, earlier: Workbook) -> Bool {
   }
 }
 
-pub spec fn Workbook.has_original(self, code: Code, observations: Map<Period, Number>) -> Bool {
+pub spec fn Workbook.has_original(self, code: Code, observations: Map<Period, Figure>) -> Bool {
   @has(code) and every period: Period {
     @observation(code, period) == observations.get(period)
-      and @amount(Cell { series: code, period }) == observations.get(period)
+      and @amount(Cell { series: code, period }) == observations.get(period)?.value
   }
 }
 
@@ -108,8 +109,8 @@ pub spec fn Workbook.shows(self, value: Value) -> Bool {
       :observation(origin) => @reading(value.series, value.period) is some(found)
         and found.source == origin.series
         and found.conversions == origin.conversions
-        and @observation(origin.series, value.period) == origin.value
-        and reading.is_explained_by(value.exact, origin.value, origin.conversions)
+        and @observation(origin.series, value.period) == origin.figure.value
+        and reading.is_explained_by(value.exact, origin.figure.value.value, origin.conversions)
       :formula(origin) => @columns.get(value.series) is some(:computed(column))
         and origin.expression == column.text
         and origin.inputs.size == column.references.size
@@ -163,7 +164,7 @@ pub proof fn successor_is_shown(
   claim if book.reading(successor, value.period) is none {
     book.reading(older, value.period) is some(filler)
       and value.origin is :observation(origin)
-      and origin.value == filler.observed
+      and origin.figure.value == filler.observed
       and origin.conversions == filler.conversions + [Conversion { splice: value.series, factor }]
   }
 }
