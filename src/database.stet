@@ -184,6 +184,7 @@ pub Migrations is db.Schema {
         create table vintage (
           id bigint primary key,
           series text collate "C" not null references series,
+          change_count bigint not null,
           made_by text not null,
           made_at timestamptz not null default now());
         create index vintage_by_series on vintage (series, id)

@@ -21,6 +21,7 @@ import ./publications
 import ./series
 import ./splices
 import ./values
+import ./vintages
 
 // A table is only saved by way of `publish`, which is proved to check its flags first.
 claim never uses publications.save except [publications.publish]
@@ -30,6 +31,7 @@ fn add_routes(edit router: http.Router<Text>) {
   series.add_routes(edit router)
   observations.add_routes(edit router)
   values.add_routes(edit router)
+  vintages.add_routes(edit router)
   splices.add_routes(edit router)
   formulas.add_routes(edit router)
   drafts.add_routes(edit router)

@@ -33,7 +33,9 @@ test "readers see series and splices, and strangers only what's published" {
       expect anonymous().get(path).status() == 200
     }
 
-    for path in ["/series", "/series/cpi", "/series/cpi/values", "/splices/cpi"] {
+    for path in [
+      "/series", "/series/cpi", "/series/cpi/values", "/series/cpi/vintages", "/splices/cpi",
+    ] {
       expect anonymous().get(path).status() == 401 and reader.get(path).status() == 200
     }
 

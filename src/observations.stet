@@ -99,7 +99,7 @@ fn save(
 ) -> Revised {
   if changes.is_empty() { return Revised { added: 0, revised: 0, vintage: none } }
 
-  vintage = vintages.add(economist, edit tx, code, reason)
+  vintage = vintages.add(economist, edit tx, code, reason, changes.size)
   var new = List<StoredObservation>(), revisions = List<Revision>()
   for change in changes {
     content = StoredObservation {

@@ -103,7 +103,8 @@ test "a refused revision changes nothing" {
     add_series(ann, "old", "2019=121 2020=125")
     add_series(ann, "new", "2020=100 2021=104")
     _ = scenes.splice(ann, "old", "new", "cpi")
-    before = ann.get("/series/cpi/values").body
+    paths = ["/series/cpi/values", "/series/new/vintages", "/series/cpi/vintages"]
+    before = paths.map(path => ann.get(path).body)
 
     expect release(scenes.add_account("bo", "reader"), "new", "2021=105").status() == 403
     expect refusal(release(ann, "cpi", "2021=105")) == "409 not_original"
@@ -119,7 +120,7 @@ test "a refused revision changes nothing" {
     }
 
     expect refusal(release(ann, "new", "2021=105 2022-Q1=1")) == "422 frequencies_differ"
-    expect ann.get("/series/cpi/values").body == before
+    expect paths.map(path => ann.get(path).body) == before
     expect release(ann, "new", "2021=105", "é".repeat(2000)).int_at("vintage") == 3
   })
 }

@@ -40,6 +40,33 @@ test "a request that adds nothing gets no vintage" {
   })
 }
 
+test "a series lists its own vintages, oldest first and in pages" {
+  with_economist(ann => {
+    add_series(ann, "new", "2021=104 2020=100")
+    add_series(ann, "other", "2020=1")
+    _ = scenes.release(ann, "new", "2022=108 2020=100 2021=105", "The spring release.")
+
+    first = ann.get("/series/new/vintages?limit=1")
+    expect first.int_at("items.size") == 1 and first.int_at("items.0.vintage") == 1
+    expect not first.contains("reason")
+    expect first.json_at("items.0.changes")
+      == `[{"period":"2020","to":"100"},{"period":"2021","to":"104"}]`
+
+    second = ann.get("/series/new/vintages?after={first.text_at("next")}")
+    expect second.int_at("items.size") == 1 and second.int_at("items.0.vintage") == 3
+    expect second.text_at("items.0.reason") == "The spring release."
+    expect second.text_at("items.0.made_by") == "2"
+    expect second.text_at("items.0.made_at").starts_with("2027-03-01T")
+    expect second.json_at("items.0.changes")
+      == `[{"period":"2021","from":"104","to":"105"},{"period":"2022","to":"108"}]`
+
+    expect ann.get("/series/new/vintages").int_at("items.size") == 2
+    scenes.define(ann, "double", "new * 2")
+    expect ann.get("/series/double/vintages").int_at("items.size") == 0
+    expect ann.get("/series/nothing/vintages").status() == 404
+  })
+}
+
 test "of loads at the same time, each gets its own vintage, which is complete once it's given" {
   with_economist(ann => {
     add_series(ann, "cpi", "")
@@ -68,6 +95,10 @@ test "observations that an earlier build stored are vintage 0" {
     admin = scenes.admin()
     expect observe(admin, "cpi", "2020=100 2021=104").int_at("vintage") == 1
     expect values_of(admin, "cpi", "vintage=0") == "2020=100"
+
+    listed = admin.get("/series/cpi/vintages")
+    expect listed.int_at("items.size") == 1
+    expect listed.json_at("items.0.changes") == `[{"period":"2021","to":"104"}]`
   })
 }
 
