@@ -216,5 +216,15 @@ pub Migrations is db.Schema {
     ),
     db_rules.on_update("revision_never_changes", "revision", "false"),
     db_rules.on_delete("revision_is_kept", "revision", "false"),
+    // An earlier build would publish a table that such a flag holds back, so it must not start.
+    db.step(
+      "add_flags_on_factors",
+      """
+        alter table flag drop constraint flag_check;
+        alter table flag add constraint flag_check check (
+          num_nonnulls(formula, draft) = case when kind in ('stale_factor', 'relinked') then 0 else 1 end);
+        create index flag_on_factor on flag (splice) where formula is null and draft is null
+        """,
+    ).block_rollback(),
   ]
 }

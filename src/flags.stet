@@ -1,5 +1,6 @@
-// Places in formulas and drafts whose meaning a splice may have changed. A flag stays open until an
-// economist reviews it, even if its formula or draft is edited meanwhile.
+// Places in formulas and drafts whose meaning a splice may have changed, and factors that need a
+// check. A flag stays open until an economist reviews it, even if what it's about changes
+// meanwhile.
 import error
 import format
 import json { Json }
@@ -7,6 +8,7 @@ import sql { Row }
 import server/db { Page, Tx }
 import server/http
 import server/owned
+import server/row
 import server/verbs { Verbs }
 import ./access { Economist }
 import ./code { Code }
@@ -20,13 +22,13 @@ pub fn add_routes(edit router: http.Router<Text>) {
   router.change("POST /flags/:id/review", review)
 }
 
-pub type Kind = threshold | mixed_scales | rescaled | both_sides
+pub type Kind = threshold | mixed_scales | rescaled | both_sides | stale_factor
 pub Kind is Json
 pub Kind is Row
 
-// It's about either a formula or a draft. `multiply_by` is what this splice did to the quantity
-// that meets the threshold, or to the whole of a `rescaled` formula or row, if that's a plain
-// multiple.
+// It's about a formula, a draft, or else the splice's own factor. `multiply_by` is what this splice
+// did to the quantity that meets the threshold, or to the whole of a `rescaled` formula or row, if
+// that's a plain multiple. For a factor, it's what a relink does to that.
 pub data Concern {
   splice: Code,
   formula: Code? = none,
@@ -93,6 +95,13 @@ pub fn raise(edit tx: Tx, older: Code, take concerns: List<Concern>, scales: Map
   _ = tx.insert_all_into("flag", concerns)
 }
 
+pub fn raise_on_factor(edit tx: Tx, concern: Concern) -> Flag {
+  row.required(tx.execute_one<Flag>("""
+    insert into flag (splice, kind, place, multiply_by)
+    values ({concern.splice}, {concern.kind}, {concern.place}, {concern.multiply_by}) returning *
+    """))
+}
+
 pub fn of_splice(edit tx: Tx, splice: Code) -> List<Flag> {
   tx.all<Flag>("select * from flag where splice = {splice} order by id")
 }
@@ -133,12 +142,13 @@ fn withdraw_suggestions(edit tx: Tx, formulas: [Code], drafts: [Int], moved: Map
   tx.execute("update flag set suggested = null where id = any({outdated.map(flag => flag.id)})")
 }
 
-// The open flags on these series, on any formula that they depend on, and on these drafts.
+// The open flags on these series, on any formula or factor that they depend on, and on these
+// drafts.
 pub fn open_behind(edit tx: Tx, codes: [Code], drafts: [Int] = []) -> List<Flag> {
   claim if succeeds {
     any definitions.with_inputs(_, asked) returned behind {
-      asked == codes and any open_on(_, formulas, ids) returned open {
-        open == result and ids == drafts and every each in behind { formulas.has(each.code) }
+      asked == codes and any open_on(_, reached, ids) returned open {
+        open == result and ids == drafts and every each in behind { reached.has(each.code) }
       }
     }
   }
@@ -146,10 +156,11 @@ pub fn open_behind(edit tx: Tx, codes: [Code], drafts: [Int] = []) -> List<Flag>
   open_on(edit tx, definitions.with_inputs(edit tx, codes).map(each => each.code), drafts)
 }
 
-fn open_on(edit tx: Tx, formulas: [Code], drafts: [Int]) -> List<Flag> {
+fn open_on(edit tx: Tx, codes: [Code], drafts: [Int]) -> List<Flag> {
   tx.all<Flag>("""
     select * from flag
-    where reviewed_at is null and (formula = any({formulas}) or draft = any({drafts}))
+    where reviewed_at is null and (formula = any({codes}) or draft = any({drafts})
+      or (formula is null and draft is null and splice = any({codes})))
     order by id
     """)
 }

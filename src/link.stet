@@ -117,11 +117,21 @@ fn by_totals(older: Side, successor: Side, periods: [Period]) -> Link {
     fail Refusal.gap_in_overlap(gap)
   }
 
-  (old_total, successor_total) = (older.total(periods), successor.total(periods))
-  proof fractions.equal_signs(old_total.fraction(), older.sum(periods))
-  proof fractions.equal_signs(successor_total.fraction(), successor.sum(periods))
-  factor = successor_total.over(old_total) else fail Refusal.no_positive_factor
-  Link { factor, overlap: Overlap { periods, old_total, successor_total } }
+  overlap = totals(older, successor, periods)
+  proof fractions.equal_signs(overlap.old_total.fraction(), older.sum(periods))
+  proof fractions.equal_signs(overlap.successor_total.fraction(), successor.sum(periods))
+  Link { factor: overlap.factor() else fail Refusal.no_positive_factor, overlap }
+}
+
+// Both series have to have all of the periods.
+pub fn totals(older: Side, successor: Side, periods: [Period]) -> Overlap {
+  Overlap { periods, old_total: older.total(periods), successor_total: successor.total(periods) }
+}
+
+// Returns none if the totals give no positive factor.
+pub fn Overlap.factor(self) -> Number? {
+  ratio = try @successor_total.over(@old_total)
+  if ratio.is_positive() { ratio } else { none }
 }
 
 fn Side.total(self, periods: [Period]) -> Number {

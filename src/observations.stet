@@ -5,14 +5,17 @@ import json { Json }
 import sql { Row }
 import server/db { Tx }
 import server/http
+import server/row_ids
 import server/verbs { Verbs }
 import ./access { Economist }
 import ./code { Code }
 import ./errors
+import ./flags { Flag }
 import ./number { Number }
 import ./period { Period, Span }
 import ./reading { Figure }
 import ./series { Series }
+import ./staleness
 import ./vintages { Reason, Vintage }
 
 pub fn add_routes(edit router: http.Router<Text>) {
@@ -27,8 +30,12 @@ data Release is Json { reason: Reason, observations: List<Observation> }
 // `previous` is none if the figure is new.
 data Change { period: Period, previous: Number?, value: Number }
 
-data Added is Json { added: Int, vintage: Vintage? }
-data Revised is Json { added: Int, revised: Int, vintage: Vintage? }
+data Added is Json { added: Int, vintage: Vintage?, flags: List<Flag> }
+data Revised is Json { added: Int, revised: Int, vintage: Vintage?, flags: List<Flag> }
+
+// A flag on a factor is never deleted, so a repeated request can always be shown the first reply.
+Added is row_ids.Searchable { skip flags }
+Revised is row_ids.Searchable { skip flags }
 
 // A figure that's sent again is accepted, so that a whole file can be loaded again once it has
 // grown. One that differs refuses the whole batch.
@@ -46,8 +53,8 @@ fn add_observations(economist: Economist, edit tx: Tx, code: Code, batch: Batch)
     }
   }
 
-  Revised { added, vintage, .. } = save(economist, edit tx, code, changes, none)
-  Added { added, vintage }
+  saved = save(economist, edit tx, code, changes, none)
+  Added { added: saved.added, vintage: saved.vintage, flags: saved.flags }
 }
 
 fn add_revisions(economist: Economist, edit tx: Tx, code: Code, release: Release) -> Revised {
@@ -97,7 +104,9 @@ fn save(
   changes: [Change],
   reason: Reason?,
 ) -> Revised {
-  if changes.is_empty() { return Revised { added: 0, revised: 0, vintage: none } }
+  if changes.is_empty() {
+    return Revised { added: 0, revised: 0, vintage: none, flags: [] }
+  }
 
   vintage = vintages.add(economist, edit tx, code, reason, changes.size)
   var new = List<StoredObservation>(), revisions = List<Revision>()
@@ -115,11 +124,10 @@ fn save(
     }
   }
 
-  Revised {
-    added: tx.insert_all_into("observation", new),
-    revised: tx.insert_all_into("revision", revisions),
-    vintage,
-  }
+  added = tx.insert_all_into("observation", new)
+  revised = tx.insert_all_into("revision", revisions)
+  periods = Set.of(changes.map(change => change.period))
+  Revised { added, revised, vintage, flags: staleness.check(edit tx, code, periods, vintage) }
 }
 
 // The figures that were the latest at a vintage.

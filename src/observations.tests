@@ -61,6 +61,7 @@ test "a revision adds, skips and revises, and everything then uses the latest fi
     revised = release(ann, "new", figures)
     expect (revised.int_at("added"), revised.int_at("revised"), revised.int_at("vintage"))
       == (1, 1, 3)
+    expect revised.json_at("flags") == "[]"
     expect values_of(ann, "new") == figures
     expect values_of(ann, "new", "vintage=2") == "2020=100 2021=104"
 

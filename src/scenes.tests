@@ -114,6 +114,33 @@ pub fn review(client: TestClient, flag: Int) -> Reply {
   client.post("/flags/{flag}/review", `{"note":"Checked."}`)
 }
 
+// The ticket's usual start. The series are vintages 1 and 2, and `cpi` has the factor 0.8 unless
+// `more_old` changes it.
+pub fn add_cpi(client: TestClient, more_old: Str = "") {
+  add_series(client, "old", "2019=121 2020=125 {more_old}")
+  add_series(client, "new", "2020=100 2021=104")
+  expect splice(client, "old", "new", "cpi").status() == 201
+}
+
+// Flags on factors, as in "stale_factor cpi 1.02, relinked cpi2 none".
+pub fn factor_flags(reply: Reply, list: Str = "flags") -> Text {
+  flags = json.parse(reply.body).at(list).items().map(flag => {
+    place = flag.at("place").text()
+    expect flag.at("splice").text() == place
+    expect flag.at("formula").opt_text() is none and flag.at("draft").opt_int() is none
+    "{flag.at("kind").text()} {place} {flag.at("multiply_by").opt_text() else "none"}"
+  })
+
+  flags.join(", ")
+}
+
+// Adds the formula `growth`, and a draft that shows it for 2021 alone. Returns the draft's path.
+pub fn add_growth_draft(client: TestClient) -> Text {
+  define(client, "growth", "cpi / lag(cpi, 1)")
+  body = draft_body([row_of("growth")]).replace("2018", "2021").replace("2022", "2021")
+  "/drafts/{client.post("/drafts", body).int_at("id")}"
+}
+
 // A series' values, written as `observe` takes them.
 pub fn values_of(client: TestClient, code: Str, query: Str = "") -> Text {
   figures_at(client.get("/series/{code}/values?{query}"), "values")

@@ -18,7 +18,7 @@ import ./period { Period, Span }
 import ./redirects { Redirects }
 import ./series { Series, Title }
 import ./values
-import ./vintages
+import ./vintages { Vintage }
 
 pub fn add_routes(edit router: http.Router<Text>) {
   router.change("POST /splices", add_splice)
@@ -47,7 +47,7 @@ fn NewSplice.method(self) -> Method {
 }
 
 // `overlap` is none if the factor was stated.
-data Splice {
+pub data Splice {
   code: Code,
   older: Code,
   successor: Code,
@@ -57,7 +57,7 @@ data Splice {
   made_at: Moment,
 }
 
-Splice is Json {
+pub Splice is Json {
   older as "old"
   writes_null = true
 }
@@ -162,8 +162,14 @@ fn side(edit tx: Tx, input: Series, method: Method) -> Side {
     :chosen_overlap(_) | :stated(_) => return Side { frequency, values: Map() }
   }
 
-  book = values.load(edit tx, [input.code], span, vintages.latest)
-  Side { frequency, values: book.amounts(input.code) }
+  side_in(edit tx, input.code, span, vintages.latest)
+}
+
+pub fn side_in(edit tx: Tx, code: Code, span: Span, as_of: Vintage) -> Side {
+  Side {
+    frequency: span.frequency(),
+    values: values.load(edit tx, [code], span, as_of).amounts(code),
+  }
 }
 
 fn refused(why: link.Refusal) -> error.Error {
@@ -201,7 +207,7 @@ fn Stored.used_overlap(self) -> Overlap? {
   Overlap { periods: @overlap, old_total: try @old_total, successor_total: try @successor_total }
 }
 
-fn find(edit tx: Tx, code: Code) -> Splice? {
+pub fn find(edit tx: Tx, code: Code) -> Splice? {
   stored = try tx.one<Stored>("select * from splice where joined = {code}")
   Stored { older, successor, factor, made_by, made_at, .. } = stored
   Splice { code, older, successor, factor, overlap: stored.used_overlap(), made_by, made_at }

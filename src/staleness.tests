@@ -1,0 +1,124 @@
+import keys
+import tasks
+import server/scenarios
+import ./scenes {
+  add_cpi, add_series, factor_flags, figures_at, observe, refusal, release, splice, test_keys,
+  values_of, with_economist,
+}
+
+with scenarios, Keys, keys.KeyChecks = test_keys()
+
+test "a stale factor stays as it is, and holds back what depends on it until it's reviewed" {
+  with_economist(ann => {
+    add_cpi(ann)
+    draft = scenes.add_growth_draft(ann)
+    expect ann.post("{draft}/publish", "").int_at("id") == 1
+    first = ann.get("/publications/1")
+    expect figures_at(first, "rows.0.values") == "2021=1.04"
+
+    expect factor_flags(release(ann, "old", "2019=122")) == ""
+    expect values_of(ann, "cpi", "to=2019") == "2019=97.6"
+    stale = "stale_factor cpi 1.02"
+    expect factor_flags(release(ann, "new", "2020=102")) == stale
+    expect values_of(ann, "cpi") == "2019=97.6 2020=102 2021=104"
+
+    for path in ["/series/cpi/values?vintage=1", "/series/growth/values", "{draft}/flags"] {
+      expect factor_flags(ann.get(path), "open_flags") == stale
+    }
+
+    expect factor_flags(ann.get("/flags?splice=cpi&open=true"), "items") == stale
+    expect factor_flags(ann.get("/series/new/values"), "open_flags") == ""
+    expect refusal(ann.post("{draft}/publish", "")) == "409 open_flags"
+    expect scenes.review(ann, 1).status() == 204
+    expect ann.post("{draft}/publish", "").int_at("id") == 2
+    expect figures_at(ann.get("/publications/2"), "rows.0.values") == "2021=1.019608"
+    expect ann.get("/splices/cpi").text_at("factor") == "0.8"
+    expect ann.get("/publications/1").body == first.body
+  })
+}
+
+test "a later splice goes stale through an earlier one, by either route" {
+  with_economist(ann => {
+    add_cpi(ann)
+    add_series(ann, "newer", "2019=48.4 2022=55")
+    expect splice(ann, "cpi", "newer", "cpi2").text_at("splice.factor") == "0.5"
+    reply = if each(true, false) {
+      release(ann, "old", "2019=110")
+    } else {
+      observe(ann, "new", "2019=88")
+    }
+
+    expect factor_flags(reply) == "stale_factor cpi2 1.1"
+  })
+}
+
+test "a change goes on through a stated factor, but not where the successor wins" {
+  with_economist(ann => {
+    add_series(ann, "a", "2019=10 2020=20")
+    add_series(ann, "b", "2020=40")
+    add_series(ann, "c", "2019=5 2020=10")
+    _ = splice(ann, "a", "b", "ab", `"factor":2`)
+    expect splice(ann, "c", "ab", "cab").text_at("splice.factor") == "4"
+    expect factor_flags(release(ann, "a", "2020=30")) == ""
+    expect factor_flags(release(ann, "a", "2019=40")) == "stale_factor cab 2"
+    expect factor_flags(release(ann, "b", "2020=100")) == "stale_factor cab 3"
+  })
+}
+
+test "only a change of totals that leaves them giving another factor, or none, is flagged" {
+  with_economist(ann => {
+    add_cpi(ann, "2021=130")
+    expect factor_flags(release(ann, "new", "2020=101 2021=103")) == ""
+    expect factor_flags(release(ann, "new", "2020=0 2021=0")) == "stale_factor cpi none"
+    expect factor_flags(release(ann, "new", "2020=100 2021=104")) == ""
+    expect factor_flags(ann.get("/flags?open=true"), "items") == "stale_factor cpi none"
+
+    expect factor_flags(release(ann, "new", "2020=202 2021=206")) == "stale_factor cpi 2"
+    expect factor_flags(release(ann, "new", "2020=204 2021=204")) == ""
+    expect factor_flags(release(ann, "old", "2020=0 2021=0")) == "stale_factor cpi none"
+    expect factor_flags(release(ann, "new", "2020=0 2021=0")) == "stale_factor cpi none"
+  })
+}
+
+test "a period that both series gain later isn't in the recorded overlap, even in its middle" {
+  with_economist(ann => {
+    add_series(ann, "old", "2018=10 2019=10 2020=10")
+    add_series(ann, "new", "2018=20 2020=20")
+    _ = splice(ann, "old", "new", "cpi")
+    expect factor_flags(observe(ann, "new", "2019=99")) == ""
+    expect factor_flags(release(ann, "new", "2019=7 2020=40")) == "stale_factor cpi 1.5"
+  })
+}
+
+test "a table that's published during a revision is from before it, or is refused" {
+  with_economist(ann => {
+    add_cpi(ann)
+    draft = scenes.add_growth_draft(ann)
+    statuses = simulate(only: [], () => tasks.map_index(2, i => {
+      if i == 0 { return release(ann, "new", "2020=102").status() }
+      ann.post("{draft}/publish", "").status()
+    }))
+
+    expect statuses is [200, 201] | [200, 409]
+    if statuses[1] == 201 {
+      expect figures_at(ann.get("/publications/1"), "rows.0.values") == "2021=1.04"
+    }
+  })
+}
+
+test "a splice that's made during a revision uses it, or is flagged" {
+  with_economist(ann => {
+    add_series(ann, "old", "2020=125")
+    add_series(ann, "new", "2020=100")
+    statuses = simulate(only: [], () => tasks.map_index(2, i => {
+      if i == 0 { return release(ann, "new", "2020=102").status() }
+      splice(ann, "old", "new", "cpi").status()
+    }))
+
+    expect statuses == [200, 201]
+    expect (
+      ann.get("/splices/cpi").text_at("factor"),
+      factor_flags(ann.get("/flags"), "items"),
+    ) is ("0.816", "") | ("0.8", "stale_factor cpi 1.02")
+  })
+}
