@@ -11,7 +11,7 @@ pub type Migrations {}
 pub Migrations is db.Schema {
   plain = tables.plain([
     "series", "observation", "series_input", "splice", "draft", "draft_row", "publication", "flag",
-    "last_vintage", "vintage", "revision",
+    "last_vintage", "vintage", "revision", "relink",
   ])
 
   steps = [
@@ -226,5 +226,21 @@ pub Migrations is db.Schema {
         create index flag_on_factor on flag (splice) where formula is null and draft is null
         """,
     ).block_rollback(),
+    db.step(
+      "create_relink",
+      """
+        create table relink (
+          splice text collate "C" not null references splice,
+          vintage bigint not null references vintage,
+          previous text not null,
+          factor text not null,
+          overlap text[] not null,
+          old_total text,
+          successor_total text,
+          primary key (splice, vintage))
+        """,
+    ),
+    db_rules.on_update("relink_never_changes", "relink", "false"),
+    db_rules.on_delete("relink_is_kept", "relink", "false"),
   ]
 }

@@ -6,10 +6,11 @@ import ./code { Code }
 import ./expression { Expression, Reference }
 import ./number { Number }
 import ./series { Kind }
+import ./vintages { Vintage }
 
 pub type Definition =
   | original
-  | joined(older: Code, successor: Code, factor: Number)
+  | joined(older: Code, successor: Code, factor: Number, relinked: Vintage?)
   | formula(Expression)
 
 pub data Defined { code: Code, definition: Definition }
@@ -17,7 +18,7 @@ pub data Defined { code: Code, definition: Definition }
 pub spec fn Definition.reads(self, input: Reference) -> Bool {
   match self {
     :original => false
-    :joined(older, successor, _) =>
+    :joined(older, successor, _, _) =>
       input.lag == 0 and (input.series == older or input.series == successor)
     :formula(formula) => formula.mentions(input)
   }
@@ -28,7 +29,7 @@ pub fn Definition.references(self) -> List<Reference> {
 
   match self {
     :original => []
-    :joined(older, successor, _) =>
+    :joined(older, successor, _, _) =>
       [older, successor].map(code => Reference { series: code, lag: 0 })
     :formula(formula) => formula.references()
   }
@@ -50,20 +51,22 @@ data Stored is Row {
   older: Code?,
   successor: Code?,
   factor: Number?,
+  relinked: Vintage?,
   expression: Expression?,
 }
 
 fn Stored.definition(self) -> Definition? {
   match @kind {
     :original => Definition.original
-    :joined => Definition.joined(try @older, try @successor, try @factor)
+    :joined => Definition.joined(try @older, try @successor, try @factor, @relinked)
     :formula => Definition.formula(try @expression)
   }
 }
 
-// These series and all that they depend on. Each comes after those that it reads.
-pub fn with_inputs(edit tx: Tx, codes: [Code]) -> List<Defined> {
-  in_order(edit tx, tx.all<Code>("""
+// These series and all that they depend on. Each comes after those that it reads. Only their
+// factors depend on the vintage.
+pub fn with_inputs(edit tx: Tx, codes: [Code], as_of: Vintage = vintages.latest) -> List<Defined> {
+  in_order(edit tx, as_of, tx.all<Code>("""
     with recursive reached (code) as (
       select code from series where code = any({codes})
       union
@@ -74,7 +77,7 @@ pub fn with_inputs(edit tx: Tx, codes: [Code]) -> List<Defined> {
 
 // These series and all that depend on them, in the same kind of order.
 pub fn with_dependents(edit tx: Tx, codes: [Code]) -> List<Defined> {
-  in_order(edit tx, dependent_codes(edit tx, codes))
+  in_order(edit tx, vintages.latest, dependent_codes(edit tx, codes))
 }
 
 // The same series, by their codes alone and in no order.
@@ -88,10 +91,14 @@ pub fn dependent_codes(edit tx: Tx, codes: [Code]) -> List<Code> {
     """)
 }
 
-fn in_order(edit tx: Tx, codes: [Code]) -> List<Defined> {
+fn in_order(edit tx: Tx, as_of: Vintage, codes: [Code]) -> List<Defined> {
   rows = tx.all<Stored>("""
-    select code, kind, older, successor, factor, expression
+    select code, kind, older, successor, expression,
+      coalesce(last.factor, splice.factor) as factor, last.vintage as relinked
     from series left join splice on splice.joined = series.code
+      left join lateral (
+        select factor, vintage from relink where relink.splice = splice.joined and vintage <= {as_of}
+        order by vintage desc limit 1) last on true
     where code = any({codes}) order by code
     """)
 

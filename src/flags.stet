@@ -22,7 +22,7 @@ pub fn add_routes(edit router: http.Router<Text>) {
   router.change("POST /flags/:id/review", review)
 }
 
-pub type Kind = threshold | mixed_scales | rescaled | both_sides | stale_factor
+pub type Kind = threshold | mixed_scales | rescaled | both_sides | stale_factor | relinked
 pub Kind is Json
 pub Kind is Row
 
@@ -142,11 +142,26 @@ fn withdraw_suggestions(edit tx: Tx, formulas: [Code], drafts: [Int], moved: Map
   tx.execute("update flag set suggested = null where id = any({outdated.map(flag => flag.id)})")
 }
 
+// A splice's suggestions came from its last factor. A factor of one moved nothing, so other
+// splices' suggestions outlived it, and they rely on it too.
+pub fn withdraw_for_relink(edit tx: Tx, splice: Code, older: Code, last_factor: Number) {
+  tx.execute("""
+    update flag set suggested = null
+    where reviewed_at is null and suggested is not null and splice = {splice}
+    """)
+  if last_factor != Number(1) { return }
+
+  dependents = definitions.dependent_codes(edit tx, [splice])
+  drafts = tx.all<Int>("select distinct draft from draft_row where series = any({dependents})")
+  moved = definitions.with_inputs(edit tx, [older]).map(each => each.code) + dependents
+  withdraw_suggestions(edit tx, dependents, drafts, Map.of(moved, code => (code, Scale.power(1))))
+}
+
 // The open flags on these series, on any formula or factor that they depend on, and on these
 // drafts.
 pub fn open_behind(edit tx: Tx, codes: [Code], drafts: [Int] = []) -> List<Flag> {
   claim if succeeds {
-    any definitions.with_inputs(_, asked) returned behind {
+    any definitions.with_inputs(_, asked, _) returned behind {
       asked == codes and any open_on(_, reached, ids) returned open {
         open == result and ids == drafts and every each in behind { reached.has(each.code) }
       }
@@ -186,5 +201,12 @@ fn review(economist: Economist, edit tx: Tx, id: Int, given: Review) {
   tx.must_change("""
     update flag set reviewed_by = {economist.caller.id}, reviewed_at = now(), note = {given.note}
     where id = {id}
+    """)
+}
+
+pub fn review_stale(economist: Economist, edit tx: Tx, splice: Code, note: Str) {
+  tx.execute("""
+    update flag set reviewed_by = {economist.caller.id}, reviewed_at = now(), note = {note}
+    where reviewed_at is null and splice = {splice} and kind = 'stale_factor'
     """)
 }

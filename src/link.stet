@@ -8,7 +8,11 @@ import ./period { Frequency, Period, Span }
 pub data Side { frequency: Frequency, values: Map<Period, Number> }
 
 // Where the factor comes from. Only a stated one needs no overlap.
-pub type Method = whole_overlap | chosen_overlap(Span) | stated(Number)
+pub type Method =
+  | whole_overlap
+  | chosen_overlap(Span)
+  | recorded_overlap(Set<Period>)
+  | stated(Number)
 
 pub data Overlap { periods: List<Period>, old_total: Number, successor_total: Number }
 pub Overlap is Json
@@ -28,6 +32,7 @@ pub fn between(older: Side, successor: Side, method: Method) -> Link {
         used.periods.has(period) == is_shared(older, successor, period)
       }
       :chosen_overlap(span) => result.overlap is some(used) and used.periods == span.periods()
+      :recorded_overlap(periods) => result.overlap is some(used) and used.periods == periods.keys()
     }
   }
 
@@ -61,15 +66,24 @@ pub fn between(older: Side, successor: Side, method: Method) -> Link {
       :stated(factor) => factor.top.value() <= 0
       :whole_overlap => not totals_agree(older, successor, shared_periods(older, successor))
       :chosen_overlap(span) => not totals_agree(older, successor, span.periods())
+      :recorded_overlap(periods) => not totals_agree(older, successor, periods.keys())
     }
   }
 
   claim if fails :no_overlap {
-    method is :whole_overlap and every period: Period { not is_shared(older, successor, period) }
+    match method {
+      :whole_overlap => every period: Period { not is_shared(older, successor, period) }
+      :recorded_overlap(periods) => periods.is_empty()
+      :chosen_overlap(_) | :stated(_) => false
+    }
   }
 
   claim if fails :gap_in_overlap(period) {
-    method is :chosen_overlap(span) and span.has(period) and not is_shared(older, successor, period)
+    not is_shared(older, successor, period) and match method {
+      :chosen_overlap(span) => span.has(period)
+      :recorded_overlap(periods) => periods.has(period)
+      :whole_overlap | :stated(_) => false
+    }
   }
 
   if older.frequency != successor.frequency { fail Refusal.frequencies_differ }
@@ -78,6 +92,7 @@ pub fn between(older: Side, successor: Side, method: Method) -> Link {
     :stated(factor) => Link { factor, overlap: none }
     :whole_overlap => by_totals(older, successor, shared_periods(older, successor))
     :chosen_overlap(span) => by_totals(older, successor, span.periods())
+    :recorded_overlap(periods) => by_totals(older, successor, periods.keys())
   }
 
   if not link.factor.is_positive() { fail Refusal.no_positive_factor }

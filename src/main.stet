@@ -18,6 +18,7 @@ import ./flags
 import ./formulas
 import ./observations
 import ./publications
+import ./relinks
 import ./series
 import ./splices
 import ./values
@@ -33,6 +34,7 @@ fn add_routes(edit router: http.Router<Text>) {
   values.add_routes(edit router)
   vintages.add_routes(edit router)
   splices.add_routes(edit router)
+  relinks.add_routes(edit router)
   formulas.add_routes(edit router)
   drafts.add_routes(edit router)
   publications.add_routes(edit router)

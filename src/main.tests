@@ -53,6 +53,7 @@ const economists_routes: List<Text> = [
   "POST /series/new/revisions",
   "POST /splices",
   "POST /splices/preview",
+  "POST /splices/cpi/relink",
   "POST /formulas",
   "PUT /formulas/f",
   "GET /drafts",

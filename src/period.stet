@@ -72,6 +72,11 @@ pub fn Frequency.all_time(self) -> Span {
   Span { from, to: Period { frequency: self, index: 10_000 * @per_year - 1 } }
 }
 
+// The periods have to be in order, and there has to be one.
+pub fn Span.covering(periods: [Period]) -> Span {
+  Span { from: periods[0], to: periods[periods.size - 1] }
+}
+
 pub fn Span.frequency(self) -> Frequency { @from.frequency }
 
 pub fn Span.size(self) -> Int { @to.index - @from.index + 1 }

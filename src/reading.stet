@@ -10,8 +10,8 @@ import ./vintages { Vintage }
 pub data Figure { value: Number, vintage: Vintage? = none, first_value: Number? = none }
 pub Figure is Json
 
-// `splice` is the code of the joined series that it made.
-pub data Conversion { splice: Code, factor: Number }
+// `splice` is the code of the joined series that it made. Only a relink's factor has a vintage.
+pub data Conversion { splice: Code, factor: Number, vintage: Vintage? = none }
 pub Conversion is Json
 
 pub type Reading {

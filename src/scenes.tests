@@ -81,6 +81,11 @@ pub fn splice_body(older: Str, successor: Str, code: Str, more: Str = "") -> Tex
   if more.is_empty() { whole } else { "{whole.trim_suffix("}")},{more}}" }
 }
 
+pub fn relink(client: TestClient, code: Str, more: Str = "") -> Reply {
+  members = if more.is_empty() { "" } else { ",{more}" }
+  client.post("/splices/{code}/relink", "\{\"reason\":\"A better link.\"{members}}")
+}
+
 fn formula_body(expression: Str) -> json.Writer {
   json.object().put("title", "A formula").put("unit", "percent").put("expression", expression)
 }

@@ -37,16 +37,17 @@ data NewSplice {
 
 NewSplice is Json { older as "old" }
 
-fn NewSplice.method(self) -> Method {
-  match (@overlap, @factor) {
-    (none, none) => :whole_overlap
-    (some(span), none) => :chosen_overlap(span)
-    (none, some(factor)) => :stated(factor)
+// Returns none if the request gave neither.
+pub fn chosen_method(overlap: Span?, factor: Number?) -> Method? {
+  match (overlap, factor) {
+    (none, none) => none
+    (some(span), none) => Method.chosen_overlap(span)
+    (none, some(stated)) => Method.stated(stated)
     (some(_), some(_)) => fail error.bad_request("give an overlap or a factor, but not both")
   }
 }
 
-// `overlap` is none if the factor was stated.
+// `factor` and `overlap` are the last relink's, if any. `overlap` is none if the factor was stated.
 pub data Splice {
   code: Code,
   older: Code,
@@ -109,20 +110,14 @@ fn make_splice(economist: Economist, edit tx: Tx, new: NewSplice) -> Outcome {
   // A redirect would hide what had read the old series.
   claim before impact.assess(_, _) { not redirects.apply called }
 
-  method = new.method()
+  method = chosen_method(new.overlap, new.factor) else Method.whole_overlap
   if new.older == new.successor { fail error.bad_request("a series can't succeed itself") }
   (older, successor) = (spliceable(edit tx, new.older), spliceable(edit tx, new.successor))
 
-  Link { factor, overlap } = link.between(
-    side(edit tx, older, method),
-    side(edit tx, successor, method),
-    method,
-  ) catch link.Refusal(why) {
-    fail refused(why)
-  }
+  Link { factor, overlap } = work_out(edit tx, older, successor, method)
 
   series.insert(edit tx, Series { ..successor, code: new.code, title: new.title, kind: :joined })
-  definitions.save_inputs(edit tx, new.code, :joined(new.older, new.successor, factor))
+  definitions.save_inputs(edit tx, new.code, :joined(new.older, new.successor, factor, none))
   periods = overlap?.periods else List<Period>()
   tx.execute("""
     insert into splice (joined, older, successor, factor, made_by, overlap, old_total, successor_total)
@@ -153,12 +148,23 @@ fn spliceable(edit tx: Tx, code: Code) -> Series {
   found
 }
 
+pub fn work_out(edit tx: Tx, older: Series, successor: Series, method: Method) -> Link {
+  link.between(
+    side(edit tx, older, method),
+    side(edit tx, successor, method),
+    method,
+  ) catch link.Refusal(why) {
+    fail refused(why)
+  }
+}
+
 // Loads only the values that the method looks at.
 fn side(edit tx: Tx, input: Series, method: Method) -> Side {
   frequency = input.frequency
   span = match method {
     :whole_overlap => frequency.all_time()
     :chosen_overlap(chosen) if chosen.frequency() == frequency => chosen
+    :recorded_overlap(periods) => Span.covering(periods.keys())
     :chosen_overlap(_) | :stated(_) => return Side { frequency, values: Map() }
   }
 
@@ -191,24 +197,39 @@ fn refused(why: link.Refusal) -> error.Error {
 
 fn show_splice(_: Reader, edit tx: Tx, code: Code) -> Splice { error.found(find(edit tx, code)) }
 
-data Stored is Row {
-  older: Code,
-  successor: Code,
+data StoredLink is Row {
   factor: Number,
   overlap: List<Period>,
   old_total: Number?,
   successor_total: Number?,
+}
+
+data Stored is Row {
+  older: Code,
+  successor: Code,
+  first: StoredLink,
   made_by: Text,
   made_at: Moment,
 }
 
 // Returns none if the factor was stated.
-fn Stored.used_overlap(self) -> Overlap? {
+fn StoredLink.used_overlap(self) -> Overlap? {
   Overlap { periods: @overlap, old_total: try @old_total, successor_total: try @successor_total }
 }
 
 pub fn find(edit tx: Tx, code: Code) -> Splice? {
-  stored = try tx.one<Stored>("select * from splice where joined = {code}")
-  Stored { older, successor, factor, made_by, made_at, .. } = stored
-  Splice { code, older, successor, factor, overlap: stored.used_overlap(), made_by, made_at }
+  Stored { older, successor, first, made_by, made_at } =
+    try tx.one<Stored>("select * from splice where joined = {code}")
+  last = tx.one<StoredLink>(
+    "select * from relink where splice = {code} order by vintage desc limit 1"
+  ) else first
+  Splice {
+    code,
+    older,
+    successor,
+    factor: last.factor,
+    overlap: last.used_overlap(),
+    made_by,
+    made_at,
+  }
 }

@@ -37,7 +37,7 @@ fn check_splice(edit tx: Tx, splice: Splice, periods: [Period], vintage: Vintage
 
 // Returns none if they're too large to work out, which is no reason to refuse a new figure.
 fn totals_at(edit tx: Tx, splice: Splice, periods: [Period], as_of: Vintage) -> Overlap? {
-  span = Span { from: periods[0], to: periods[periods.size - 1] }
+  span = Span.covering(periods)
   {
     older = splices.side_in(edit tx, splice.older, span, as_of)
     successor = splices.side_in(edit tx, splice.successor, span, as_of)

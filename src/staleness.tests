@@ -70,6 +70,7 @@ test "only a change of totals that leaves them giving another factor, or none, i
     add_cpi(ann, "2021=130")
     expect factor_flags(release(ann, "new", "2020=101 2021=103")) == ""
     expect factor_flags(release(ann, "new", "2020=0 2021=0")) == "stale_factor cpi none"
+    expect refusal(scenes.relink(ann, "cpi")) == "422 no_positive_factor"
     expect factor_flags(release(ann, "new", "2020=100 2021=104")) == ""
     expect factor_flags(ann.get("/flags?open=true"), "items") == "stale_factor cpi none"
 
@@ -87,6 +88,8 @@ test "a period that both series gain later isn't in the recorded overlap, even i
     _ = splice(ann, "old", "new", "cpi")
     expect factor_flags(observe(ann, "new", "2019=99")) == ""
     expect factor_flags(release(ann, "new", "2019=7 2020=40")) == "stale_factor cpi 1.5"
+    expect scenes.relink(ann, "cpi").json_at("splice.overlap")
+      == `{"periods":["2018","2020"],"old_total":"20","successor_total":"60"}`
   })
 }
 

@@ -11,6 +11,7 @@ import ./flags { Flag }
 import ./observations
 import ./period { Period, Span }
 import ./ranges
+import ./reading { Conversion }
 import ./series { Series }
 import ./vintages { Vintage }
 import ./workbook { Value, Workbook }
@@ -64,14 +65,14 @@ fn show_values(_: Reader, edit tx: Tx, code: Code, range: Range) -> Values {
 // Works out these series over a span that has their frequency, as they were at a vintage.
 pub fn load(edit tx: Tx, codes: [Code], span: Span, as_of: Vintage) -> Workbook {
   claim if succeeds {
-    any definitions.with_inputs(_, asked) returned needed {
-      asked == codes and any ranges.longest_lags(given) returned lags {
+    any definitions.with_inputs(_, asked, vintage) returned needed {
+      asked == codes and vintage == as_of and any ranges.longest_lags(given) returned lags {
         given == needed and every each in needed { is_loaded(result, each, span, as_of, lags) }
       }
     }
   }
 
-  needed = definitions.with_inputs(edit tx, codes)
+  needed = definitions.with_inputs(edit tx, codes, as_of)
   lags = ranges.longest_lags(needed)
 
   var book = Workbook()
@@ -84,7 +85,12 @@ pub fn load(edit tx: Tx, codes: [Code], span: Span, as_of: Vintage) -> Workbook 
         reach = span.reaching_back(lags[each.code])
         book.add_original(each.code, observations.of_series(edit tx, each.code, reach, as_of))
       }
-      :joined(older, successor, factor) => book.add_joined(each.code, older, successor, factor)
+      :joined(older, successor, factor, vintage) => book.add_joined(
+        each.code,
+        older,
+        successor,
+        Conversion { splice: each.code, factor, vintage },
+      )
       :formula(formula) => book.add_formula(each.code, formula)
     }
 

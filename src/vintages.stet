@@ -43,8 +43,8 @@ pub fn add(
   vintage
 }
 
-// `previous` is none if the figure is new.
-data Change is Row { period: Period, previous: Number?, value: Number }
+// `previous` is none if the figure is new. A relink's change is of the factor, and has no period.
+data Change is Row { period: Period?, previous: Number?, value: Number }
 
 Change is Json {
   previous as "from"
@@ -105,6 +105,8 @@ fn changes_in(edit tx: Tx, code: Code, ids: [Vintage]) -> Map<Vintage, List<Chan
     union all
     select vintage, period, previous::text, value::text from revision
     where series = {code} and vintage = any({ids})
+    union all
+    select vintage, null, previous, factor from relink where splice = {code} and vintage = any({ids})
     order by period
     """)
 

@@ -66,18 +66,23 @@ pub fn Workbook.add_original(edit self, code: Code, observations: Map<Period, Fi
   @columns[code] = :read(readings)
 }
 
-pub fn Workbook.add_joined(edit self, code: Code, older: Code, successor: Code, factor: Number) {
+pub fn Workbook.add_joined(
+  edit self,
+  code: Code,
+  older: Code,
+  successor: Code,
+  conversion: Conversion,
+) {
   require not @columns.has(code)
   claim if succeeds {
-    @extends(old self) and @has_joined(code, older, successor, factor)
+    @extends(old self) and @has_joined(code, older, successor, conversion)
   }
 
-  conversion = Conversion { splice: code, factor }
   (:read(first), :read(second)) =
     (@columns[older], @columns[successor]) else panic("a formula is never spliced")
   for _, each in first {
     @budget.spend_on_reading(each)
-    @budget.spend_on_number(factor)
+    @budget.spend_on_number(conversion.factor)
   }
 
   for _, each in second { @budget.spend_on_reading(each) }

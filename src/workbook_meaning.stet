@@ -42,7 +42,7 @@ pub spec fn Workbook.has_joined(
   code: Code,
   older: Code,
   successor: Code,
-  factor: Number,
+  conversion: Conversion,
 ) -> Bool {
   @has(code) and @has(older) and @has(successor) and every period: Period {
     match (@reading(older, period), @reading(successor, period)) {
@@ -50,7 +50,7 @@ pub spec fn Workbook.has_joined(
       (some(filler), none) => @reading(code, period) is some(filled)
         and filled.source == filler.source
         and filled.observed == filler.observed
-        and filled.conversions == filler.conversions + [Conversion { splice: code, factor }]
+        and filled.conversions == filler.conversions + [conversion]
       (none, none) => @amount(Cell { series: code, period }) is none
     }
   }
@@ -78,7 +78,8 @@ pub spec fn Workbook.has_formula(self, code: Code, formula: Expression) -> Bool 
 pub spec fn Workbook.follows(self, each: Defined) -> Bool {
   match each.definition {
     :original => @has(each.code)
-    :joined(older, successor, factor) => @has_joined(each.code, older, successor, factor)
+    :joined(older, successor, factor, vintage) =>
+      @has_joined(each.code, older, successor, Conversion { splice: each.code, factor, vintage })
     :formula(formula) => @has_formula(each.code, formula)
   }
 }
@@ -156,16 +157,16 @@ pub proof fn successor_is_shown(
   book: Workbook,
   older: Code,
   successor: Code,
-  factor: Number,
+  conversion: Conversion,
   value: Value,
 ) {
-  require book.has_joined(value.series, older, successor, factor), book.shows(value)
+  require book.has_joined(value.series, older, successor, conversion), book.shows(value)
   claim if book.reading(successor, value.period) is some(winner) { value.exact == winner.value }
   claim if book.reading(successor, value.period) is none {
     book.reading(older, value.period) is some(filler)
       and value.origin is :observation(origin)
       and origin.figure.value == filler.observed
-      and origin.conversions == filler.conversions + [Conversion { splice: value.series, factor }]
+      and origin.conversions == filler.conversions + [conversion]
   }
 }
 
@@ -186,7 +187,7 @@ pub proof fn agreement_carries_on(
 
   claim each.definition is :original or part.agrees_with(whole, each.code, span, back)
 
-  if each.definition is :joined(older, successor, _) {
+  if each.definition is :joined(older, successor, _, _) {
     prove each.definition.reads(Reference { series: older, lag: 0 })
     prove each.definition.reads(Reference { series: successor, lag: 0 })
     prove every period: Period {

@@ -1,0 +1,87 @@
+// Gives a splice a new factor. The last one is kept, for the vintages before it.
+import error
+import json { Json }
+import server/db { Tx }
+import server/http
+import server/row_ids
+import server/verbs { Verbs }
+import ./access { Economist }
+import ./code { Code }
+import ./definitions
+import ./flags { Flag }
+import ./link { Link, Method }
+import ./number { Number }
+import ./period { Period, Span }
+import ./series
+import ./splices { Splice }
+import ./staleness
+import ./vintages { Reason, Vintage }
+
+pub fn add_routes(edit router: http.Router<Text>) {
+  router.change("POST /splices/:code/relink", add_relink)
+}
+
+data Relink is Json { reason: Reason, overlap: Span? = none, factor: Number? = none }
+
+fn Relink.method(self, last: Splice) -> Method {
+  if splices.chosen_method(@overlap, @factor) is some(chosen) { return chosen }
+  recorded = last.overlap
+    else fail error.new(422, "the factor was stated, so it has no overlap", code: "overlap_missing")
+  :recorded_overlap(Set.of(recorded.periods))
+}
+
+// A repeated request is shown the first reply, as a record of what the relink did.
+data Outcome is Json { splice: Splice, vintage: Vintage, flags: List<Flag> }
+
+Outcome is row_ids.Searchable {
+  skip splice
+  skip flags
+}
+
+fn add_relink(economist: Economist, edit tx: Tx, code: Code, given: Relink) -> Outcome {
+  last = error.found(splices.find(edit tx, code))
+  method = given.method(last)
+  older = series.find(edit tx, last.older) else panic("a series is never deleted")
+  successor = series.find(edit tx, last.successor) else panic("a series is never deleted")
+  linked = splices.work_out(edit tx, older, successor, method)
+
+  vintage = vintages.add(economist, edit tx, code, given.reason, 1)
+  save(edit tx, last, linked, vintage)
+  flags.review_stale(economist, edit tx, code, given.reason)
+  raised = flag_change(edit tx, last, linked.factor, vintage)
+  Outcome {
+    splice: Splice { ..last, factor: linked.factor, overlap: linked.overlap },
+    vintage,
+    flags: raised,
+  }
+}
+
+fn save(edit tx: Tx, last: Splice, linked: Link, vintage: Vintage) {
+  Link { factor, overlap } = linked
+  periods = overlap?.periods else List<Period>()
+  tx.execute("""
+    insert into relink (splice, vintage, previous, factor, overlap, old_total, successor_total)
+    values ({last.code}, {vintage}, {last.factor}, {factor},
+      {periods}::text[], {overlap?.old_total}, {overlap?.successor_total})
+    """)
+}
+
+fn flag_change(edit tx: Tx, last: Splice, factor: Number, vintage: Vintage) -> List<Flag> {
+  if factor == last.factor { return [] }
+
+  flags.withdraw_for_relink(edit tx, last.code, last.older, last.factor)
+  multiply_by = factor.over(last.factor) else panic("a factor is positive")
+  concern = flags.Concern { splice: last.code, kind: :relinked, place: last.code, multiply_by }
+  own = flags.raise_on_factor(edit tx, concern)
+  [own] + staleness.check(edit tx, last.code, converted_periods(edit tx, last), vintage)
+}
+
+// The periods that the old series fills, which are the only ones that the factor moves.
+fn converted_periods(edit tx: Tx, splice: Splice) -> Set<Period> {
+  older = definitions.with_inputs(edit tx, [splice.older]).map(each => each.code)
+  successor = definitions.with_inputs(edit tx, [splice.successor]).map(each => each.code)
+  Set.of(tx.all<Period>("""
+    select period from observation where series = any({older})
+    except select period from observation where series = any({successor})
+    """))
+}

@@ -1,0 +1,152 @@
+import keys
+import server/scenarios { TestClient }
+import ./scenes {
+  add_cpi, add_series, define, factor_flags, refusal, release, relink, splice, test_keys, values_of,
+  with_economist,
+}
+
+with scenarios, Keys, keys.KeyChecks = test_keys()
+
+test "a relink moves the factor from its vintage on, and holds tables back until it's reviewed" {
+  with_economist(ann => {
+    add_cpi(ann)
+    draft = scenes.add_growth_draft(ann)
+    _ = ann.post("{draft}/publish", "")
+    published = ann.get("/publications/1").body
+    _ = release(ann, "old", "2019=122")
+    expect release(ann, "new", "2020=102").int_at("vintage") == 4
+    before = ann.get("/series/cpi/values").json_at("values")
+
+    done = relink(ann, "cpi")
+    expect done.text_at("splice.factor") == "0.816" and done.int_at("vintage") == 5
+    expect done.json_at("splice") == ann.get("/splices/cpi").body
+    expect factor_flags(done) == "relinked cpi 1.02"
+    expect values_of(ann, "cpi") == "2019=99.552 2020=102 2021=104"
+    expect ann.get("/series/cpi/values").json_at("values.0.origin")
+      == `{"type":"observation","series":"old","value":"122","vintage":3,"first_value":"121",`
+        + `"conversions":[{"splice":"cpi","factor":"0.816","vintage":5}]}`
+
+    reviewed = ann.get("/flags?open=false")
+    expect factor_flags(reviewed, "items") == "stale_factor cpi 1.02"
+    expect reviewed.text_at("items.0.note") == "A better link."
+    expect reviewed.text_at("items.0.reviewed_by") == "2"
+    expect refusal(ann.post("{draft}/publish", "")) == "409 open_flags"
+    expect scenes.review(ann, done.int_at("flags.0.id")).status() == 204
+    expect ann.post("{draft}/publish", "").status() == 201
+    expect ann.get("/publications/1").body == published
+
+    expect ann.get("/series/cpi/values?vintage=4").json_at("values") == before
+    expect values_of(ann, "cpi", "vintage=4&to=2019") == "2019=97.6"
+    expect values_of(ann, "cpi", "vintage=2") == "2019=96.8 2020=100 2021=104"
+    listed = ann.get("/series/cpi/vintages")
+    expect listed.int_at("items.size") == 1 and listed.text_at("items.0.reason") == "A better link."
+    expect listed.json_at("items.0.changes") == `[{"from":"0.8","to":"0.816"}]`
+  })
+}
+
+// The open flags that have a suggestion.
+fn suggestions(client: TestClient) -> List<Text> {
+  json.parse(client.get("/flags?open=true").body).at("items").items().filter_map(flag => {
+    "{flag.at("place").text()}: {try flag.at("suggested").opt_text()}"
+  })
+}
+
+test "only a new factor withdraws the splice's suggestions, and a stated one is never stale" {
+  with_economist(ann => {
+    add_series(ann, "old", "2019=121 2020=125")
+    add_series(ann, "new", "2020=100 2021=104")
+    define(ann, "high", "old > 120")
+    _ = splice(ann, "old", "new", "cpi")
+    expect factor_flags(relink(ann, "cpi")) == ""
+    expect suggestions(ann) == ["old > 120: 96"]
+
+    expect factor_flags(relink(ann, "cpi", `"factor":0.5`)) == "relinked cpi 0.625"
+    expect values_of(ann, "cpi", "to=2019") == "2019=60.5"
+    expect ann.get("/flags?open=true").text_at("items.0.formula") == "high"
+    expect suggestions(ann).is_empty()
+    expect ann.get("/series/high").text_at("expression") == "cpi > 120"
+
+    expect factor_flags(release(ann, "new", "2020=102")) == ""
+    expect refusal(relink(ann, "cpi")) == "422 overlap_missing"
+    expect ann.get("/splices/cpi").json_at("overlap") == "null"
+  })
+}
+
+test "a relink withdraws an earlier splice's suggestion that a factor of one had left right" {
+  with_economist(ann => {
+    for code in ["a", "b", "c", "food", "food_new"] { add_series(ann, code, "2020=1") }
+    define(ann, "double", "a * 2")
+    define(ann, "high", "double * food > 10")
+    define(ann, "high_food", "food > 10")
+    _ = scenes.draft(ann, [`{"label":"A","series":"a","alert_above":10}`])
+    _ = splice(ann, "a", "b", "ab", `"factor":2`)
+    _ = scenes.review(ann, 2)  // on `high`, where it would withhold the next suggestion
+    _ = splice(ann, "food", "food_new", "food2", `"factor":3`)
+    _ = splice(ann, "ab", "c", "abc")
+    expect suggestions(ann)
+      == ["alert_above of row 1, A: 20", "double * food > 10: 30", "food > 10: 30"]
+
+    _ = relink(ann, "abc", `"factor":5`)
+    expect suggestions(ann) == ["food > 10: 30"]
+  })
+}
+
+test "a series that has been spliced again can be relinked, which can leave the later splice stale" {
+  with_economist(ann => {
+    add_cpi(ann)
+    add_series(ann, "newer", "2019=48.4 2022=55")
+    _ = splice(ann, "cpi", "newer", "cpi2")
+    draft = "/drafts/{scenes.draft(ann, [scenes.row_of("cpi2")])}"
+
+    both = "relinked cpi 0.5, stale_factor cpi2 2"
+    expect factor_flags(relink(ann, "cpi", `"factor":0.4`)) == both
+    expect factor_flags(ann.get("{draft}/flags"), "open_flags") == both
+    for flag in each([1, 2], [2, 1]) {
+      expect refusal(ann.post("{draft}/publish", "")) == "409 open_flags"
+      _ = scenes.review(ann, flag)
+    }
+
+    expect ann.post("{draft}/publish", "").status() == 201
+  })
+}
+
+test "a relink's overlap is the recorded one from then on" {
+  with_economist(ann => {
+    add_cpi(ann, "2021=135")
+    expect ann.get("/splices/cpi").text_at("factor") == "51/65"
+    expect refusal(relink(ann, "cpi", `"overlap":{"from":"2019","to":"2020"}`))
+      == "422 overlap_missing"
+
+    done = relink(ann, "cpi", `"overlap":{"from":"2020","to":"2020"}`)
+    expect done.text_at("splice.factor") == "0.8" and factor_flags(done) == "relinked cpi 52/51"
+    expect factor_flags(release(ann, "old", "2021=140")) == ""
+    expect factor_flags(relink(ann, "cpi")) == ""
+  })
+}
+
+test "a refused relink changes nothing" {
+  with_economist(ann => {
+    add_cpi(ann)
+    _ = release(ann, "new", "2020=102")
+    paths = ["/series/cpi/values", "/series/cpi/vintages", "/splices/cpi", "/flags"]
+    before = paths.map(path => ann.get(path).body)
+
+    expect relink(scenes.add_account("bo", "reader"), "cpi").status() == 403
+    expect relink(ann, each("old", "nothing")).status() == 404
+    expect relink(ann, "cpi", `"factor":2,"overlap":{"from":"2020","to":"2020"}`).status() == 400
+    expect ann.post("/splices/cpi/relink", `{"reason":""}`).status() == 400
+    expect refusal(relink(ann, "cpi", `"factor":0`)) == "422 no_positive_factor"
+    expect refusal(relink(ann, "cpi", `"overlap":{"from":"2020-01","to":"2020-01"}`))
+      == "422 overlap_missing"
+    expect paths.map(path => ann.get(path).body) == before
+  })
+}
+
+test "the database itself refuses to change or delete a relink" {
+  with_economist(ann => {
+    add_cpi(ann)
+    _ = relink(ann, "cpi")
+    expect scenes.rule_broken_by("update relink set factor = '2'") == "relink_never_changes"
+    expect scenes.rule_broken_by("delete from relink") == "relink_is_kept"
+  })
+}
