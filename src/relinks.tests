@@ -1,5 +1,7 @@
 import keys
+import tasks
 import server/scenarios { TestClient }
+import server/test_db
 import ./scenes {
   add_cpi, add_series, define, factor_flags, refusal, release, relink, splice, test_keys, values_of,
   with_economist,
@@ -148,5 +150,65 @@ test "the database itself refuses to change or delete a relink" {
     _ = relink(ann, "cpi")
     expect scenes.rule_broken_by("update relink set factor = '2'") == "relink_never_changes"
     expect scenes.rule_broken_by("delete from relink") == "relink_is_kept"
+  })
+}
+
+test "a relink at the same time as a revision uses it, or is flagged as stale" {
+  with_economist(ann => {
+    add_cpi(ann)
+    vintages_given = simulate(only: [], () => tasks.map_index(2, i => {
+      reply = if i == 0 { release(ann, "new", "2020=102") } else { relink(ann, "cpi") }
+      reply.int_at("vintage")
+    }))
+
+    factor = ann.get("/splices/cpi").text_at("factor")
+    open = factor_flags(ann.get("/flags?open=true"), "items")
+    expect (vintages_given[0], vintages_given[1], factor, open) is (
+      3,
+      4,
+      "0.816",
+      "relinked cpi 1.02",
+    ) | (4, 3, "0.8", "stale_factor cpi 1.02")
+  })
+}
+
+// How many vintages, revisions, relinks and flags there are, and how many flags are open.
+fn traces() -> Text? {
+  test_db.rows("""
+    select concat_ws(' ',
+      (select count(*) from vintage), (select count(*) from revision), (select count(*) from relink),
+      (select count(*) from flag), (select count(*) from flag where reviewed_at is null))
+    """)[0][0]
+}
+
+test "whatever fails, a revision is saved with its flag or not at all" {
+  set_time_limit(5m)
+  with_economist(ann => {
+    add_cpi(ann)
+    reply = simulate(() => release(ann, "new", "2020=102"))
+    now = traces()
+    expect now == "3 1 0 1 1" or (now == "2 0 0 0 0" and reply.end is not :status(200))
+  })
+}
+
+test "whatever fails, a relink is done whole or not at all" {
+  set_time_limit(5m)
+  with_economist(ann => {
+    add_cpi(ann)
+    _ = release(ann, "new", "2020=102")
+    reply = simulate(() => relink(ann, "cpi"))
+    now = traces()
+    expect now == "4 1 1 2 1" or (now == "3 1 0 1 1" and reply.end is not :status(200))
+  })
+}
+
+test "a retry under a key gets the first reply, and no second vintage" {
+  with_economist(ann => {
+    add_cpi(ann)
+    (revising, relinking) =
+      (ann.with_header("idempotency-key", "a"), ann.with_header("idempotency-key", "b"))
+    first = (release(revising, "new", "2020=102").body, relink(relinking, "cpi").body)
+    expect (release(revising, "new", "2020=102").body, relink(relinking, "cpi").body) == first
+    expect traces() == "4 1 1 2 1"
   })
 }

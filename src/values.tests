@@ -1,5 +1,6 @@
-// Compares what readers are shown with a plain model, after generated splices and formulas. The
-// model works out one value at a time from the observations, and knows nothing of ranges.
+// Compares what readers are shown with a plain model, after generated splices, formulas, revisions
+// and relinks. The model works out one value at a time from the observations, and knows nothing of
+// ranges.
 import json
 import keys
 import server/scenarios { TestClient }
@@ -15,21 +16,43 @@ type Choice = Int where 0 <= it <= 3
 type ShortLag = Int where 0 <= it <= 2
 type Year = Int where 2016 <= it <= 2023
 
+// It's often zero, or what it was.
+type Amount = Int where 0 <= it <= 3
+
 type Action =
   | splice(older: Choice, successor: Choice)
   | define(Operator, Choice, ShortLag, Choice, ShortLag)
+  | revise(Choice, Year, Amount, Year, Amount)
+  | relink(Choice, Basis)
+
+type Basis = recorded | chosen(Year) | stated(Amount)
 
 type Actions = List<Action> where it.size <= 8
 
 data Input { code: Text, lag: Int }
 
+data Reported { vintage: Int, value: Number }
+
+// A splice's first one has vintage 0. `years` is empty if the factor was stated.
+data Linked { vintage: Int, factor: Number, years: List<Int> }
+
 type Made =
-  | observed(Map<Int, Number>)
-  | spliced(older: Text, successor: Text, factor: Number)
+  | observed(Map<Int, List<Reported>>)
+  | spliced(older: Text, successor: Text, links: List<Linked>)
   | computed(Operator, Input, Input)
 
-// `current` lists the series that haven't been spliced.
-type Model { made: Map<Text, Made> = Map(), current: List<Text> = [] }
+// `current` lists the series that haven't been spliced. All that's after `vintage` is ignored.
+type Model { made: Map<Text, Made> = Map(), current: List<Text> = [], vintage: Int = 0 }
+
+fn Model.reports(self, code: Str, year: Int) -> List<Reported> {
+  :observed(figures) = @made[code] else panic("it's an original")
+  (figures.get(year) else return []).filter(each => each.vintage <= @vintage)
+}
+
+fn Model.link(self, code: Str) -> Linked {
+  :spliced(_, _, links) = @made[code] else panic("it's joined")
+  links.last_where(each => each.vintage <= @vintage) else panic("it has its first")
+}
 
 // The joined series that has taken a series' place, or else the series itself.
 fn Model.now_called(self, code: Str) -> Text {
@@ -44,9 +67,9 @@ fn Model.now_called(self, code: Str) -> Text {
 
 fn Model.value(self, code: Str, year: Int) -> Number? {
   match @made[code] {
-    :observed(figures) => figures.get(year)
-    :spliced(older, successor, factor) =>
-      @value(successor, year) else (try @value(older, year)).times(factor)
+    :observed(_) => @reports(code, year).last()?.value
+    :spliced(older, successor, _) =>
+      @value(successor, year) else (try @value(older, year)).times(@link(code).factor)
     :computed(operator, left, right) => operator.apply(
       try @value(@now_called(left.code), year - left.lag),
       try @value(@now_called(right.code), year - right.lag),
@@ -77,8 +100,99 @@ fn Model.observe(edit self, client: TestClient, gaps: u8) {
   }
 
   scenes.add_series(client, code, figures.map((year, value) => "{year}={value}").join(" "))
-  @made[code] = :observed(figures)
+  @made[code] = :observed(Map())
   @current.push(code)
+  _ = @report(code, figures)
+}
+
+// Returns whether any of them was new or different.
+fn Model.report(edit self, code: Str, figures: Map<Int, Number>) -> Bool {
+  changed = figures.keys().filter(year => @value(code, year) != figures[year])
+  if changed.is_empty() { return false }
+
+  @vintage += 1
+  reported = changed.map(year => (year, Reported { vintage: @vintage, value: figures[year] }))
+  if edit @made[code] is :observed(stored) {
+    for (year, each) in reported { stored.get_or_insert(year, []).push(each) }
+  }
+
+  true
+}
+
+fn Model.joined_codes(self) -> List<Text> {
+  @made.keys().filter(code => @made[code] is :spliced(_, _, _))
+}
+
+fn Model.totals(self, older: Str, successor: Str, years: [Int]) -> (Number, Number)? {
+  var old_total = Number(0), successor_total = Number(0)
+  for year in years {
+    old_total = old_total.plus(try @value(older, year))
+    successor_total = successor_total.plus(try @value(successor, year))
+  }
+
+  (old_total, successor_total)
+}
+
+// Returns none if it would be refused. No figure is negative.
+fn Model.factor(self, older: Str, successor: Str, years: [Int]) -> Number? {
+  (old_total, successor_total) = try @totals(older, successor, years)
+  if successor_total.is_zero() { none } else { successor_total.over(old_total) }
+}
+
+// The flags for the splices that the last vintage left stale. It looks at every splice.
+fn Model.stale_flags(self) -> List<Text> {
+  before = Model { ..copy self, vintage: @vintage - 1 }
+  @joined_codes().filter_map(code => {
+    :spliced(older, successor, _) = @made[code] else return none
+    Linked { factor, years, .. } = @link(code)
+    due = @factor(older, successor, years)
+    if @totals(older, successor, years) == before.totals(older, successor, years) { return none }
+    if due == factor { return none }
+    "stale_factor {code} {due?.over(factor).map(multiple => "{multiple}") else "none"}"
+  })
+}
+
+fn Model.revise(edit self, client: TestClient, choice: Choice, figures: Map<Int, Number>) {
+  code = chosen(@made.keys().filter(each => @made[each] is :observed(_)), choice)
+  reply = scenes.release(client, code, figures.map((year, value) => "{year}={value}").join(" "))
+  if @report(code, figures) {
+    expect reply.int_at("vintage") == @vintage
+    expect scenes.factor_flags(reply) == @stale_flags().join(", ")
+  } else {
+    expect reply.body == `{"added":0,"revised":0,"flags":[]}`
+  }
+}
+
+fn Model.relink(edit self, client: TestClient, code: Str, basis: Basis) {
+  :spliced(older, successor, _) = copy @made[code] else panic("it's joined")
+  last = @link(code)
+  var years = last.years, members = ""
+  var due = @factor(older, successor, years)
+  match basis {
+    :recorded => {}
+    :chosen(year) => {
+      years = [year]
+      members = "\"overlap\":\{\"from\":\"{year}\",\"to\":\"{year}\"}"
+      due = @factor(older, successor, years)
+    }
+    :stated(amount) => {
+      years = []
+      members = "\"factor\":{amount}"
+      due = if amount == 0 { none } else { Number(amount) }
+    }
+  }
+
+  reply = scenes.relink(client, code, members)
+  expect reply.status() == if due is none { 422 } else { 200 }
+  factor = due else return
+  @vintage += 1
+  linked = Linked { vintage: @vintage, factor, years }
+  if edit @made[code] is :spliced(_, _, links) { links.push(linked) }
+
+  multiple = factor.over(last.factor) else panic("a factor is positive")
+  own: List<Text> = if factor == last.factor { [] } else { ["relinked {code} {multiple}"] }
+  expect reply.int_at("vintage") == @vintage and reply.text_at("splice.factor") == "{factor}"
+  expect scenes.factor_flags(reply) == (own + @stale_flags()).join(", ")
 }
 
 fn Model.act(edit self, client: TestClient, action: Action) {
@@ -91,9 +205,17 @@ fn Model.act(edit self, client: TestClient, action: Action) {
       candidates.retain(each => each != older)
       successor = chosen(candidates, second)
 
-      factor = @factor(older, successor)
-      expect scenes.splice(client, older, successor, code).text_at("splice.factor") == "{factor}"
-      @made[code] = :spliced(older, successor, factor)
+      years = List
+        .filled_by(8, at => 2016 + at)
+        .filter(year => @totals(older, successor, [year]) is not none)
+      reply = scenes.splice(client, older, successor, code)
+      factor = @factor(older, successor, years) else {
+        expect scenes.refusal(reply) == "422 no_positive_factor"
+        return
+      }
+
+      expect reply.text_at("splice.factor") == "{factor}"
+      @made[code] = :spliced(older, successor, [Linked { vintage: 0, factor, years }])
       @current.retain(each => each != older and each != successor)
     }
     :define(operator, first, first_lag, second, second_lag) => {
@@ -102,23 +224,22 @@ fn Model.act(edit self, client: TestClient, action: Action) {
       scenes.define(client, code, "{Expression.binary(operator, left.written(), right.written())}")
       @made[code] = :computed(operator, left, right)
     }
+    :revise(choice, year, amount, other_year, other_amount) => {
+      var figures = Map.of_pairs([(Int(year), Number(amount))])
+      figures[other_year] = Number(other_amount)
+      return @revise(client, choice, figures)
+    }
+    :relink(choice, basis) => {
+      joined = @joined_codes()
+      if not joined.is_empty() { @relink(client, chosen(joined, choice), basis) }
+      return
+    }
   }
 
   @current.push(code)
 }
 
 fn Input.written(self) -> Expression { expression.parse("lag({@code}, {@lag})") }
-
-fn Model.factor(self, older: Str, successor: Str) -> Number {
-  var old_total = Number(0), successor_total = Number(0)
-  for year in 2016..=2023 {
-    (some(before), some(after)) = (@value(older, year), @value(successor, year)) else continue
-    old_total = old_total.plus(before)
-    successor_total = successor_total.plus(after)
-  }
-
-  successor_total.over(old_total) else panic("every figure is positive")
-}
 
 fn cell(node: json.Node) -> Text { "{node.at("series").text()} {node.at("period").text()}" }
 
@@ -143,8 +264,17 @@ fn Model.expect_explained(self, shown: json.Node, workings: json.Node) {
   var trail: List<Text> = [origin.at("series").text()]
   var product = number(origin.at("value").text())
   expect @value(trail[0], year) == product
+
+  revision = (origin.at("vintage").opt_int(), origin.at("first_value").opt_text())
+  match @reports(trail[0], year) {
+    [first, .., last] => expect revision == (some(last.vintage), some("{first.value}"))
+    else => expect revision is (none, none)
+  }
+
   for conversion in origin.at("conversions").items() {
-    trail.push(conversion.at("splice").text())
+    joined = conversion.at("splice").text()
+    trail.push(joined)
+    expect (conversion.at("vintage").opt_int() else 0) == @link(joined).vintage
     product = product.times(number(conversion.at("factor").text()))
   }
 
@@ -180,6 +310,27 @@ test "a series, and any range of it, has the model's values and explains them" (
     for code in model.made.keys() {
       model.expect_shown(ann, code, "", 2016, 2023 + 2 * actions.size)
       model.expect_shown(ann, code, "from={from}&to={to}", from, to)
+    }
+  })
+}
+
+test "revisions and relinks raise the model's flags, and leave every earlier vintage as it was" (
+  gaps: [u8; 4],
+  sides: [(Choice, Choice); 3],
+  actions: Actions,
+) {
+  set_time_limit(120s)
+  with_economist(ann => {
+    var model = Model {}
+    for each in gaps { model.observe(ann, each) }
+    for (older, successor) in sides { model.act(ann, :splice(older, successor)) }
+    for action in actions { model.act(ann, action) }
+
+    for vintage in 0..=model.vintage {
+      then = Model { ..copy model, vintage }
+      for code in model.current {
+        then.expect_shown(ann, code, "vintage={vintage}", 2016, 2023 + 2 * actions.size)
+      }
     }
   })
 }
