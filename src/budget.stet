@@ -43,6 +43,6 @@ pub fn Budget.spend_on_number(edit self, number: Number) {
 pub fn Budget.spend_on_reading(edit self, each: Reading) {
   @spend_on_items(1 + each.conversions.size)
   @spend_on_number(each.value)
-  if each.observed.first_value is some(first) { @spend_on_number(first) }
+  if each.observed.revised is some(revised) { @spend_on_number(revised.first_value) }
   for conversion in each.conversions { @spend_on_number(conversion.factor) }
 }

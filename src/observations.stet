@@ -130,23 +130,29 @@ fn save(
   Revised { added, revised, vintage, flags: staleness.check(edit tx, code, periods, vintage) }
 }
 
+data LastRevision is Row { period: Period, value: Number, vintage: Vintage }
+
 // The figures that were the latest at a vintage.
 pub fn of_series(edit tx: Tx, code: Code, span: Span, as_of: Vintage) -> Map<Period, Figure> {
+  var figures = first_reported(edit tx, code, span, as_of)
+  revisions = tx.all<LastRevision>("""
+    select distinct on (period) period, value, vintage from revision
+    where series = {code} and period between {span.from} and {span.to} and vintage <= {as_of}
+    order by period desc, vintage desc
+    """)
+  for LastRevision { period, value, vintage } in take revisions {
+    edit figure = figures[period]
+    first_value = replace(edit figure.value, value)
+    figure.revised = Box.of(reading.Revised { vintage, first_value })
+  }
+
+  figures
+}
+
+fn first_reported(edit tx: Tx, code: Code, span: Span, as_of: Vintage) -> Map<Period, Figure> {
   rows = tx.all<Observation>("""
     select period, value from observation
     where series = {code} and period between {span.from} and {span.to} and vintage <= {as_of}
     """)
-  var figures = Map.of(rows, row => (row.period, Figure { value: row.value }))
-
-  revisions = tx.all<StoredObservation>("""
-    select distinct on (period) series, period, value, vintage from revision
-    where series = {code} and period between {span.from} and {span.to} and vintage <= {as_of}
-    order by period desc, vintage desc
-    """)
-  for StoredObservation { period, value, vintage, .. } in revisions {
-    edit figure = figures[period]
-    figure = Figure { value, vintage, first_value: copy figure.value }
-  }
-
-  figures
+  Map.of(rows, row => (row.period, Figure { value: row.value }))
 }

@@ -6,9 +6,9 @@ import ./number { Number }
 import ./period { Period }
 import ./vintages { Vintage }
 
-// What an original series has for a period. Only a figure that has been revised has the last two.
-pub data Figure { value: Number, vintage: Vintage? = none, first_value: Number? = none }
-pub Figure is Json
+// What an original series has for a period. The box keeps a figure small if it hasn't been revised.
+pub data Figure { value: Number, revised: Box<Revised>? = none }
+pub data Revised { vintage: Vintage, first_value: Number }
 
 // `splice` is the code of the joined series that it made. Only a relink's factor has a vintage.
 pub data Conversion { splice: Code, factor: Number, vintage: Vintage? = none }

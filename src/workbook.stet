@@ -1,7 +1,6 @@
 // Works out the values of series from their definitions, and explains each of them.
 part workbook_meaning
 
-import format
 import graph
 import json { Json }
 import ./budget { Budget }
@@ -12,6 +11,7 @@ import ./fractions { Fraction }
 import ./number { Number }
 import ./period { Period, Span }
 import ./reading { Conversion, Figure, Reading, Readings }
+import ./vintages { Vintage }
 
 const shown_places = 6
 
@@ -22,7 +22,15 @@ pub Value is Json
 pub type Origin = observation(Observed) | formula(Computed)
 pub Origin is Json { tag = :member("type") }
 
-pub data Observed { series: Code, figure: format.Flat<Figure>, conversions: List<Conversion> }
+// Only a figure that has been revised has a `vintage` and a `first_value`.
+pub data Observed {
+  series: Code,
+  value: Number,
+  vintage: Vintage?,
+  first_value: Number?,
+  conversions: List<Conversion>,
+}
+
 pub data Computed { expression: Text, inputs: List<Cell> }
 pub data Cell { series: Code, period: Period }
 
@@ -220,7 +228,9 @@ fn Workbook.value(edit self, cell: Cell) -> Value? {
       @budget.spend_on_reading(found)
       :observation(Observed {
         series: found.source,
-        figure: format.Flat(found.observed),
+        value: found.observed.value,
+        vintage: found.observed.revised?.vintage,
+        first_value: found.observed.revised?.first_value,
         conversions: found.conversions,
       })
     }

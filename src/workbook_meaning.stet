@@ -103,6 +103,13 @@ spec fn Workbook.agrees_at(self, other: Workbook, cell: Cell) -> Bool {
     }
 }
 
+spec fn Observed.tells(self, figure: Figure) -> Bool {
+  @value == figure.value and match figure.revised {
+    some(revised) => @vintage == revised.vintage and @first_value == revised.first_value
+    none => @vintage is none and @first_value is none
+  }
+}
+
 // Whether this is the series' value for that period, with its true origin.
 pub spec fn Workbook.shows(self, value: Value) -> Bool {
   @amount(Cell { series: value.series, period: value.period }) == value.exact
@@ -110,8 +117,9 @@ pub spec fn Workbook.shows(self, value: Value) -> Bool {
       :observation(origin) => @reading(value.series, value.period) is some(found)
         and found.source == origin.series
         and found.conversions == origin.conversions
-        and @observation(origin.series, value.period) == origin.figure.value
-        and reading.is_explained_by(value.exact, origin.figure.value.value, origin.conversions)
+        and @observation(origin.series, value.period) is some(figure)
+        and origin.tells(figure)
+        and reading.is_explained_by(value.exact, origin.value, origin.conversions)
       :formula(origin) => @columns.get(value.series) is some(:computed(column))
         and origin.expression == column.text
         and origin.inputs.size == column.references.size
@@ -165,7 +173,7 @@ pub proof fn successor_is_shown(
   claim if book.reading(successor, value.period) is none {
     book.reading(older, value.period) is some(filler)
       and value.origin is :observation(origin)
-      and origin.figure.value == filler.observed
+      and origin.tells(filler.observed)
       and origin.conversions == filler.conversions + [conversion]
   }
 }
