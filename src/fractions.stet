@@ -67,6 +67,13 @@ pub proof fn equal_products(a: Fraction, b: Fraction, c: Fraction, d: Fraction) 
   claim a.times(b).equals(c.times(d))
 }
 
+pub proof fn cancels(common: Fraction, a: Fraction, b: Fraction) {
+  require common.top != 0, common.times(a).equals(common.times(b))
+  claim a.equals(b)
+
+  prove common.top * common.bottom * (a.top * b.bottom - b.top * a.bottom) == 0
+}
+
 pub proof fn equal_signs(a: Fraction, b: Fraction) {
   require a.equals(b)
   claim (a.top > 0) == (b.top > 0) and (a.top < 0) == (b.top < 0)

@@ -140,11 +140,44 @@ fn by_totals(older: Side, successor: Side, periods: [Period]) -> Link {
 
 // Both series have to have all of the periods.
 pub fn totals(older: Side, successor: Side, periods: [Period]) -> Overlap {
+  claim result.periods == periods
+  claim result.old_total.equals(older.sum(periods))
+  claim result.successor_total.equals(successor.sum(periods))
+
   Overlap { periods, old_total: older.total(periods), successor_total: successor.total(periods) }
+}
+
+pub spec fn Overlap.has_factor(self) -> Bool {
+  (first, second) = (@old_total.top.value(), @successor_total.top.value())
+  (first > 0 and second > 0) or (first < 0 and second < 0)
+}
+
+// Whether this factor, and no other, takes the old total to the successor's.
+pub spec fn Overlap.gives(self, factor: Fraction) -> Bool {
+  @old_total.top.value() != 0 and @successor_total.equals(@old_total.fraction().times(factor))
+}
+
+pub proof fn gives_one_factor(overlap: Overlap, factor: Fraction, other: Fraction) {
+  require overlap.gives(factor)
+  claim overlap.gives(other) == factor.equals(other)
+
+  (old_total, total) = (overlap.old_total.fraction(), overlap.successor_total.fraction())
+  if factor.equals(other) {
+    fractions.equal_products(old_total, factor, old_total, other)
+    fractions.equal_in_turn(total, old_total.times(factor), old_total.times(other))
+  }
+
+  if overlap.gives(other) {
+    fractions.equal_in_turn(old_total.times(factor), total, old_total.times(other))
+    fractions.cancels(old_total, factor, other)
+  }
 }
 
 // Returns none if the totals give no positive factor.
 pub fn Overlap.factor(self) -> Number? {
+  claim (result is not none) == @has_factor()
+  claim if result is some(factor) { factor.top.value() > 0 and @gives(factor.fraction()) }
+
   ratio = try @successor_total.over(@old_total)
   if ratio.is_positive() { ratio } else { none }
 }

@@ -39,6 +39,21 @@ Outcome is row_ids.Searchable {
 }
 
 fn add_relink(economist: Economist, edit tx: Tx, code: Code, given: Relink) -> Outcome {
+  // What's saved is what `link.between` decided, and the flags are for that factor.
+  claim before save(_, _, saved, _) {
+    any link.between(_, _, _) returned decided { saved == decided }
+  }
+
+  claim if succeeds {
+    any splices.find(_, asked) returned some(found) {
+      asked == code and any save(_, relinked, saved, _) returned _ {
+        relinked == found and any flag_change(_, flagged, factor, _) returned _ {
+          flagged == found and factor == saved.factor
+        }
+      }
+    }
+  }
+
   last = error.found(splices.find(edit tx, code))
   method = given.method(last)
   older = series.find(edit tx, last.older) else panic("a series is never deleted")
@@ -67,6 +82,18 @@ fn save(edit tx: Tx, last: Splice, linked: Link, vintage: Vintage) {
 }
 
 fn flag_change(edit tx: Tx, last: Splice, factor: Number, vintage: Vintage) -> List<Flag> {
+  // A factor never moves without a flag, whose multiple takes the last factor to the new one.
+  claim if succeeds and not factor.equals(last.factor.fraction()) {
+    any flags.raise_on_factor(_, raised) returned _ {
+      raised.splice == last.code
+        and raised.kind == :relinked
+        and raised.multiply_by is some(multiple)
+        and factor.equals(last.factor.fraction().times(multiple.fraction()))
+    }
+  }
+
+  claim if factor == last.factor { flags.raise_on_factor never called }
+
   if factor == last.factor { return [] }
 
   flags.withdraw_for_relink(edit tx, last.code, last.older, last.factor)

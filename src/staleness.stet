@@ -30,6 +30,31 @@ pub fn check(edit tx: Tx, code: Code, take changed: Set<Period>, vintage: Vintag
 }
 
 fn check_splice(edit tx: Tx, splice: Splice, periods: [Period], vintage: Vintage) -> Flag? {
+  // It compares the totals from just before the vintage with its own, and raises what it finds.
+  claim if succeeds {
+    any totals_at(_, first, first_periods, earlier) returned was {
+      any totals_at(_, second, second_periods, later) returned now {
+        first == splice
+          and second == splice
+          and first_periods == periods
+          and second_periods == periods
+          and earlier == vintage - 1
+          and later == vintage
+          and any judge(code, factor, from, to) returned found {
+            code == splice.code
+              and factor == splice.factor
+              and from == was
+              and to == now
+              and if found is some(concern) {
+                any flags.raise_on_factor(_, raised) returned _ { raised == concern }
+              } else {
+                flags.raise_on_factor never called
+              }
+          }
+      }
+    }
+  }
+
   before = totals_at(edit tx, splice, periods, vintage - 1)
   after = totals_at(edit tx, splice, periods, vintage)
   flags.raise_on_factor(edit tx, try judge(splice.code, splice.factor, before, after))
@@ -50,7 +75,29 @@ fn totals_at(edit tx: Tx, splice: Splice, periods: [Period], as_of: Vintage) -> 
 
 // Totals that aren't known count as changed, and as giving no factor.
 fn judge(splice: Code, factor: Number, before: Overlap?, after: Overlap?) -> Concern? {
-  due = after?.factor()
-  if due == factor or (after is not none and after == before) { return none }
-  Concern { splice, kind: :stale_factor, place: splice, multiply_by: due?.over(factor) }
+  require factor.is_positive()
+
+  // It's flagged unless the totals are known to be as they were, or to give the factor.
+  claim (result is none) == (after is some(now) and (before == now or now.gives(factor.fraction())))
+  claim if result is some(concern) { concern.splice == splice and concern.kind == :stale_factor }
+
+  // The multiple takes the factor to the one that the totals give, if they give any.
+  claim if result is some(concern) {
+    match concern.multiply_by {
+      some(multiple) =>
+        after is some(now) and now.gives(factor.fraction().times(multiple.fraction()))
+      none => not (after is some(now) and now.has_factor())
+    }
+  }
+
+  stale = Concern { splice, kind: :stale_factor, place: splice }
+  now = after else return stale
+  if before == now { return none }
+  due = now.factor() else return stale
+  proof link.gives_one_factor(now, due.fraction(), factor.fraction())
+  if due.compare(factor) == 0 { return none }
+
+  multiple = due.over(factor) else panic("a factor is positive")
+  proof link.gives_one_factor(now, due.fraction(), factor.fraction().times(multiple.fraction()))
+  Concern { ..stale, multiply_by: multiple }
 }
