@@ -41,8 +41,8 @@
 - The old series fills any period that the successor lacks, even one in the middle or at the end.
 - Both series still take observations and revisions after a splice. Those show in the joined series.
 - An observation may be sent again with its latest value. A different value refuses its whole batch.
-- A revision may repeat a period with the same value. A figure that's revised back to its first value
-  still shows as revised, and one that a revision added doesn't.
+- A revision may repeat a period with the same value. Two values get 400 `two_values`. A figure that's
+  revised back to its first value still shows as revised, and one that a revision added doesn't.
 - Vintages are numbered across all series. One that hasn't been reached yet leaves nothing out.
 - A splice belongs to no vintage, so until its first relink it has the factor that it was made with.
 - A relink keeps the splice's `made_by` and `made_at`. It gets a vintage even if the factor stays the same.
@@ -58,6 +58,7 @@
   draft deletes its flags.
 - A flag has no suggestion if the change isn't a plain multiple. On one formula or draft, an open flag
   of any kind withholds a later splice's suggestions, and a new flag of any kind withdraws the open ones'.
+  An open flag on a factor withholds none, and a `stale_factor` flag withdraws none.
 - An open flag loses its suggestion whenever a splice moves the quantity that its threshold met. That
   holds even if the threshold has been edited out, and so gets no new flag.
 - A draft's flag that was raised before flags recorded their row's series counts as being about every
@@ -76,8 +77,8 @@
   1,200 periods for a lag, and 500 rows for a table. A formula has up to 2,000 characters, where a name
   counts as one and a space as none, and up to 49 brackets inside each other.
 - A calculation that's too large is refused with `too_large`. That's somewhat over 100,000 values, but
-  each splice behind a value adds to its cost. A monthly series that has been spliced every year for 55
-  years has to be read in ranges, and spliced with a chosen overlap.
+  a revision, and each splice behind a value, adds to its cost. A monthly series that has been spliced
+  every year for 55 years has to be read in ranges, and spliced with a chosen overlap.
 - A splice fails with 500 or 503, and changes nothing, if it reaches too much: 400 to 750 formulas of the
   greatest length, 20 that each have 1,000 thresholds in one sum, or enough rows and alerts for 375,000
   flags. Reading a formula with 1,000 of the greatest length behind it gets 507.

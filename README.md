@@ -3,12 +3,14 @@
 An HTTP service on Postgres that joins an old statistical series to its replacement. It puts the old
 one on the successor's scale, redirects the formulas and draft tables that read either, and flags the
 fixed thresholds that assumed the old scale, the formulas and rows whose own scale moved, and the
-formulas that read both series. Every value shows its source and conversion.
+formulas that read both series. Every value shows its source and conversion. Figures can be revised and
+splices relinked, and what came before can still be read.
 
 ## Running it
 
 Build it with `stet release`, which writes the program to out/. It needs Postgres 14 or later, and
-makes its own tables.
+makes its own tables. Stop any build from before there were vintages when you upgrade: it can't add
+observations any more, and doesn't see revisions, relinks or their flags.
 
 | Setting | |
 |-|-|
@@ -38,6 +40,13 @@ api /formulas/dear -X PUT --json '{"title": "High prices", "unit": "1 or 0", "ex
 api /flags/1/review --json '{"note": "Moved to the 2020 base."}'
 api /drafts/1/publish -X POST
 api /publications/1
+
+# This is vintage 3. The factor stays at 0.8, and flag 2 says that it's stale.
+api /series/cpi_2020/revisions --json '{"reason": "Final figures.", "observations": [{"period": "2020", "value": 102}]}'
+# The factor is now 0.816, and flag 3 asks for a check of the 97.6.
+api /splices/cpi/relink --json '{"reason": "Follows the final figures."}'
+# 2019 was still 96.8.
+api '/series/cpi/values?vintage=3'
 ```
 
 ## Routes
@@ -48,10 +57,13 @@ The roles are `reader`, `economist` and `admin`, and each may do what those befo
 |-|-|-|
 | anyone | `GET /publications`, `/publications/:id`, `/healthz` | Published tables, with their workings |
 | reader | `GET /series`, `/series/:code` | Original series, joined series and formulas |
-| reader | `GET /series/:code/values?from=&to=` | `values`, `workings` and `open_flags` |
+| reader | `GET /series/:code/values?from=&to=&vintage=` | `values`, `workings` and `open_flags` |
+| reader | `GET /series/:code/vintages` | That series' own loads and revisions, or its relinks, oldest first |
 | reader | `GET /splices/:code` | The factor of a joined series, and the overlap that gave it |
 | economist | `POST /series`, `/series/:code/observations` | Frequencies are `annual`, `quarterly` and `monthly` |
+| economist | `POST /series/:code/revisions` | Takes a `reason` and `observations`, and counts `added` and `revised` |
 | economist | `POST /splices`, `/splices/preview` | A preview saves nothing, so its flags' ids lead nowhere |
+| economist | `POST /splices/:code/relink` | Takes a `reason`, and optionally an `overlap` or a `factor` |
 | economist | `POST /formulas`, `PUT /formulas/:code` | |
 | economist | `POST`, `GET /drafts`; `GET`, `PUT`, `DELETE /drafts/:id` | A row may have `alert_above` and `alert_below` |
 | economist | `GET /drafts/:id/table`, `/drafts/:id/flags` | The draft filled in, and the flags that hold it back |
@@ -68,6 +80,15 @@ Lists take `limit` and `after`, which is the last page's `next`. A write can be 
 - **The factor** is the successor's total over the old series' total, in the periods that both have.
   To choose the periods, add `"overlap": {"from": "2020", "to": "2021"}`, and both series must have
   all of them. For a known change of units, add `"factor": 0.001`, which needs no overlap.
+- **A revision** is a whole release. New periods are added, equal figures skipped and different ones
+  revised. Everything then uses the latest figure. Its `origin` adds its `vintage` and `first_value`.
+- **A relink** works the factor out again on today's figures, over the recorded overlap unless you give
+  an `overlap` or a `factor`. Its conversions show its `vintage`. It changes no code, formula or draft.
+- **A vintage** numbers each relink, and each request that adds or revises a figure. The reply has it, and
+  the `flags` raised. Observations from before there were vintages are vintage 0. `?vintage=N` leaves out
+  every figure and relink after N, but uses today's formulas, splices and flags. A listed vintage's
+  `changes` have `period`, `to` and, if revised, `from`. A relink's one change is `from` and `to` a factor.
+  A page of vintages ends early once it has 50,000 changes, so follow `next`.
 - **Formulas** have `+ - * /`, `min(a, b)`, `max(a, b)`, `lag(series, periods)`, and `< <= > >=`, which
   give 1 or 0.
 - **A value's `origin`** is an observation and the factors applied to it, or else a formula and its
@@ -75,14 +96,22 @@ Lists take `limit` and `after`, which is the last page's `next`. A write can be 
 - **Flags** follow the scale through any chain of formulas. `cpi > 120` and `wages / cpi < 4` are
   flagged, but `cpi / lag(cpi, 12) > 1.03` isn't, since the factor cancels. Adding or comparing two
   quantities whose scales moved differently is flagged as `mixed_scales`. A table can't be published
-  while a flag is open on its draft, or on any formula that it depends on.
+  while a flag is open on its draft, or on any formula or factor that it depends on, whatever its periods.
+- **A `stale_factor` flag** is raised when a request changes a splice's totals over its recorded overlap,
+  even through earlier splices, and they then don't give its factor. `multiply_by` is what a relink would
+  do to the factor, and there's none if that would be refused. Review the flag to keep the factor. Or
+  relink, which reviews it with your reason as the note. A stated factor is never stale.
+- **A `relinked` flag** is raised when a relink changes the factor. It asks for a check of any threshold
+  or number that was set from the last factor, such as a suggestion that you took. `multiply_by` is the
+  new factor over the last. Correct what needs it, and review the flag either way. The splice's open flags
+  lose `suggested`. Both of these flags have the joined series' code as `splice` and `place`.
 - **A `both_sides` flag** is raised once on each formula that depends on both series, directly or
   through other formulas, besides any other flags and even if the factor is one. It asks for a check:
   the formula now reads the joined series in place of each, so see whether it compared the two. The old
   series' growth less the successor's becomes 0, for example. Correct the formula or take it out of its
   tables if it needs that, and review the flag either way. Its `place` is the whole formula as it was
   before the splice, and it has no `threshold`, `multiply_by` or `suggested`.
-- **The other flags are only about scale.** Where the two series overlap, the successor's figures replace
+- **A splice's other flags are only about scale.** Where the two series overlap, the successor's figures replace
   the old ones, so a growth rate can change with no flag.
 - **A `rescaled` flag** is raised once on each of a splice's `rescaled_formulas`, besides any other
   flags. It asks for a check, and the formula may turn out to be right: the service can't know whether
@@ -113,15 +142,16 @@ Lists take `limit` and `after`, which is the last page's `next`. A write can be 
 ### Proved, for every input
 - **Arithmetic.** Adding, subtracting, multiplying, dividing and comparing are exact. An alert lists
   just the periods whose exact value is strictly past it.
-- **The decision on a splice** refuses different frequencies, a missing overlap unless the factor is
+- **The decision on a splice or a relink** refuses different frequencies, a missing overlap unless the factor is
   stated, and a factor that isn't positive. It refuses nothing else. An overlap's totals are the sums of
   its periods, each counted once, and the factor takes the old total exactly to the successor's.
-- **What a reader is shown,** for a series or in a table, from the observations and definitions that
-  were loaded:
+- **What a reader is shown,** for a series at any vintage or in a table, from the figures and definitions
+  that were loaded:
   - A joined series has the successor's value wherever that has one, and otherwise the old series' with
     the splice's conversion added. It has no other periods.
-  - A value's source really has that observation for that period, and the observation times the listed
-    factors is exactly the value, after any number of splices.
+  - A value's source really has that figure for that period, with any `vintage` and `first_value` that are
+    shown. The figure times the listed factors is exactly the value, after any number of splices.
+  - All of its figures and factors were asked for at the reader's vintage, or for a table at the latest.
   - A formula has exactly the value of its expression, and none where an input is missing or it divides
     by zero. Its listed inputs are the ones that it read.
   - No period of the range that has a value is left out. They're in order, and none is there twice.
@@ -145,12 +175,21 @@ Lists take `limit` and `after`, which is the last page's `next`. A write can be 
   - If a threshold's or an alert's flag is given a suggestion, that isn't zero. For a comparison or an
     alert, it keeps the answer for a rescaled figure that was exactly at the threshold.
   - All of these, and `both_sides`, are found before the redirects, and sent to the database as flags.
+- **A splice that's checked for a stale factor** is sent to the database with a flag, unless its totals
+  are known to be as they were at the vintage before, or to give its factor. Otherwise it gets none.
+  `multiply_by` takes the factor exactly to the one that the totals give, and there's none if they give
+  none or aren't known.
+- **A relink** saves the factor that was decided. If that's another factor, it sends the database a
+  `relinked` flag, whose `multiply_by` takes the last factor exactly to the new one.
 - **Publishing** saves a draft's table only after asking for the open flags on that draft and on all
   that was found behind its rows, and getting none.
 
 ### Where the proofs stop
 - They don't see what a SQL statement reads or writes. So it's only tested that the right observations,
   formulas, draft rows and flags are found and saved, and that a splice is decided on the right values.
+- So it's also only tested that a vintage gives the figures and factors of its time, and what a revision
+  adds, skips and revises. So is which splices are checked for a stale factor, that their totals are of
+  the right values, and that a flag on a factor is found behind a table.
 - The proofs of ranges and flags take it that each series is listed after those that it reads. That
   order is only tested.
 - They cover exact values, and not text: rounding a value, printing a number, reading and printing a
@@ -163,16 +202,17 @@ Lists take `limit` and `after`, which is the last page's `next`. A write can be 
 - They cover calls that return, so they don't show that a valid request is accepted. The tests do.
 
 ### Checked at run time
-- By the database, on every write: no observation, splice or published table is changed or deleted, and
-  no formula's recorded inputs, and no draft's rows, include a series that has been spliced. No token is
-  stored for the first admin.
+- By the database, on every write: no observation, revision, vintage, splice, relink or published table
+  is changed or deleted, and no formula's recorded inputs, and no draft's rows, include a series that has
+  been spliced. No token is stored for the first admin.
 - On every call: that reducing a fraction keeps its value, and that a series is worked out once, after
   its inputs.
 
 ### Only tested
 Besides the limits above:
-- By generated splices and formulas, against a plain model: factors, values, ranges, and that `workings`
-  has every input (src/values.tests).
+- By generated splices, formulas, revisions and relinks, against a plain model: factors, ranges, values
+  and origins at every vintage, the flags on factors, and that `workings` has every input
+  (src/values.tests).
 - By generated formulas and alerts, over two splices with or without a review between them: that taking
   the suggestions restores the old answers if every threshold's flag has one, and that nothing changes
   and is published unreviewed (src/suggestions.tests, src/impact.tests). The series in those tests differ
@@ -184,5 +224,6 @@ Besides the limits above:
   threshold, and that each component of a table keeps its own suggestion (src/suggestions.tests).
 - By generated cases: that only an account's latest token works, and that a formula of the greatest
   length can be sent back as it's shown, before a splice and after it.
-- By examples: that a factor of one flags no scale, reviews, roles, requests that race, that a splice
-  is done whole or not at all under faults, flags that earlier builds saved, and the largest inputs.
+- By examples: that a factor of one flags no scale, reviews, roles, requests that race, that a splice, a
+  revision or a relink is done whole or not at all under faults, lists of vintages, what earlier builds
+  saved, and the largest inputs.
