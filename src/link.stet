@@ -164,13 +164,9 @@ pub proof fn gives_one_factor(overlap: Overlap, factor: Fraction, other: Fractio
   (old_total, total) = (overlap.old_total.fraction(), overlap.successor_total.fraction())
   if factor.equals(other) {
     fractions.equal_products(old_total, factor, old_total, other)
-    fractions.equal_in_turn(total, old_total.times(factor), old_total.times(other))
   }
 
-  if overlap.gives(other) {
-    fractions.equal_in_turn(old_total.times(factor), total, old_total.times(other))
-    fractions.cancels(old_total, factor, other)
-  }
+  if overlap.gives(other) { fractions.cancels(old_total, factor, other) }
 }
 
 // Returns none if the totals give no positive factor.

@@ -98,6 +98,5 @@ fn judge(splice: Code, factor: Number, before: Overlap?, after: Overlap?) -> Con
   if due.compare(factor) == 0 { return none }
 
   multiple = due.over(factor) else panic("a factor is positive")
-  proof link.gives_one_factor(now, due.fraction(), factor.fraction().times(multiple.fraction()))
   Concern { ..stale, multiply_by: multiple }
 }
