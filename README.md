@@ -175,9 +175,9 @@ Lists take `limit` and `after`, which is the last page's `next`. A write can be 
   - If a threshold's or an alert's flag is given a suggestion, that isn't zero. For a comparison or an
     alert, it keeps the answer for a rescaled figure that was exactly at the threshold.
   - All of these, and `both_sides`, are found before the redirects, and sent to the database as flags.
-- **A splice that's checked for a stale factor** is sent to the database with a flag, unless its totals
-  are known to be as they were at the vintage before, or to give its factor. Otherwise it gets none.
-  `multiply_by` takes the factor exactly to the one that the totals give, and there's none if they give
+- **The check for a stale factor** sends the database no flag if the splice's totals are known to be as
+  they were at the vintage before, or to give its factor. Otherwise it sends one, whose
+  `multiply_by` takes the factor exactly to the one that the totals give. That's left out if they give
   none or aren't known.
 - **A relink** saves the factor that was decided. If that's another factor, it sends the database a
   `relinked` flag, whose `multiply_by` takes the last factor exactly to the new one.
