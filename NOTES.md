@@ -1,17 +1,19 @@
 # Notes
 
 ## Open questions about the spec
-- **Should a splice that went stale before there were `stale_factor` flags get one?** An earlier build let a
-  new observation change a later splice's totals. Taken to be no, since a flag is raised by the request
-  that changes the totals. So rule 16 only covers such a splice once they change again. To check one, relink
-  it with just a reason, which raises `relinked` if the factor moves.
+- **What should withdrawing a figure from a splice's recorded overlap do?** The ticket says that no factor
+  changes and that tables simply go out, but also that a withdrawn figure is behind no value, and this one
+  is behind the factor. Rules 16 and 17 were kept. So the factor stays, and gets a `stale_factor` flag that
+  holds its tables back. Reviewing the flag keeps the factor, though the withdrawn figure went into it.
+- **Should a relink be able to use what's left of such an overlap?** Taken to be no, by rule 2. It needs an
+  `overlap` that both series have all of, or a `factor`, so it can't use the periods on both sides of a gap.
 
 ## Rules that must always hold
 1. At every vintage, a joined series has at most one value per period, and the successor wins wherever
    both have one.
 2. A splice is refused when frequencies differ or a needed overlap is missing, and a refused splice
    changes nothing.
-3. Original observations never change. A revision is kept beside the observation.
+3. Original observations never change. A revision or a withdrawal is kept beside the observation.
 4. Published tables never change.
 5. After a splice, no formula or draft table is left reading either of the two series.
 6. A splice never leaves a fixed threshold against another scale without a flag.
@@ -28,11 +30,14 @@
 13. A suggestion is never zero. One for a comparison or an alert keeps the answer for a rescaled figure
     that was exactly at its threshold. Earlier builds' suggestions keep their rounding, and may not.
 14. A splice leaves no open flag offering a suggestion that it has made wrong.
-15. No new figure, revision or relink changes the values and origins at an earlier vintage. A refused one
-    changes nothing.
+15. No new figure, revision, withdrawal or relink changes the values and origins at an earlier vintage. A
+    refused one changes nothing.
 16. No table is published on a factor that has gone stale or been changed, until an economist has reviewed
-    the flag.
+    the flag. Upgrading raises no flag, so a splice that went stale before there were such flags is only
+    covered once its totals change again.
 17. A factor only moves by a relink.
+18. A withdrawn figure is behind no value that's worked out from then on, unless a revision gives it again
+    or an earlier vintage is asked for. A factor that it had already gone into comes under 16 and 17.
 
 ## Other rules
 - A splice can't be undone. Nor can a revision or a relink, except by another.
@@ -41,13 +46,19 @@
 - The old series fills any period that the successor lacks, even one in the middle or at the end.
 - Both series still take observations and revisions after a splice. Those show in the joined series.
 - An observation may be sent again with its latest value. A different value refuses its whole batch.
+  So does a withdrawn period, and then the code is `observation_withdrawn` whatever other figures differ.
 - A revision may repeat a period with the same value. Two values get 400 `two_values`. A figure that's
-  revised back to its first value still shows as revised, and one that a revision added doesn't.
+  revised back to its first value still shows as revised, and one that a revision added doesn't, unless
+  the period had been withdrawn.
+- An empty `observations` or `withdraw` counts as given. A period in both gets `two_values` even if it has
+  no figure.
 - Vintages are numbered across all series. One that hasn't been reached yet leaves nothing out.
 - A splice belongs to no vintage, so until its first relink it has the factor that it was made with.
 - A relink keeps the splice's `made_by` and `made_at`. It gets a vintage even if the factor stays the same.
 - Each request that changes a splice's totals and leaves it stale raises a flag, even if one is open.
   Totals that are too large to work out count as changed and stale, with no `multiply_by`.
+- A splice is stale while either series lacks a period of its recorded overlap, even one that was zero. Its
+  totals are then of the periods that each has, and losing or regaining a period counts as changing them.
 - A factor of one withdraws no suggestions. So a relink that moves it withdraws those of other splices
   too, on all that depends on the joined series. That keeps rule 14.
 - A formula reads at least one series, all of one frequency, and can't depend on itself. An edit
