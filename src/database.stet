@@ -242,5 +242,14 @@ pub Migrations is db.Schema {
     ),
     db_rules.on_update("relink_never_changes", "relink", "false"),
     db_rules.on_delete("relink_is_kept", "relink", "false"),
+    // A withdrawal has no `value`, and the revision that follows it has no `previous`. An earlier
+    // build can't read either.
+    db.step(
+      "add_withdrawals",
+      """
+        alter table revision alter previous drop not null, alter value drop not null,
+          add check (previous is not null or value is not null)
+        """,
+    ).block_rollback(),
   ]
 }

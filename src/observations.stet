@@ -1,5 +1,5 @@
 // The figures that were reported for original series. An observation is added and never changed,
-// and each revision of it is kept beside it.
+// and each revision or withdrawal of it is kept beside it.
 import error
 import json { Json }
 import sql { Row }
@@ -25,55 +25,77 @@ pub fn add_routes(edit router: http.Router<Text>) {
 
 data Observation is Json, Row { period: Period, value: Number }
 data Batch is Json { observations: List<Observation> }
-data Release is Json { reason: Reason, observations: List<Observation> }
 
-// `previous` is none if the figure is new.
-data Change { period: Period, previous: Number?, value: Number }
+data Release { reason: Reason, observations: List<Observation>?, withdraw: List<Period>? }
+  where observations is not none or withdraw is not none, "must have observations or withdraw"
+
+Release is Json
+
+// `previous` is none if the period had no figure, and `value` is none if it's withdrawn.
+data Change is Row { period: Period, previous: Number?, value: Number? }
 
 data Added is Json { added: Int, vintage: Vintage?, flags: List<Flag> }
-data Revised is Json { added: Int, revised: Int, vintage: Vintage?, flags: List<Flag> }
+
+data Revised is Json {
+  added: Int,
+  revised: Int,
+  withdrawn: Int,
+  vintage: Vintage?,
+  flags: List<Flag>,
+}
 
 // A flag on a factor is never deleted, so a repeated request can always be shown the first reply.
 Added is row_ids.Searchable { skip flags }
 Revised is row_ids.Searchable { skip flags }
 
 // A figure that's sent again is accepted, so that a whole file can be loaded again once it has
-// grown. One that differs refuses the whole batch.
+// grown. One that differs, or whose period has been withdrawn, refuses the whole batch.
 fn add_observations(economist: Economist, edit tx: Tx, code: Code, batch: Batch) -> Added {
   target = original(edit tx, code)
-  var known = of_series(edit tx, code, target.frequency.all_time(), vintages.latest)
+  var known = known_at(edit tx, code, target.frequency.all_time(), vintages.latest)
+  if batch.observations.first_where(each => known.withdrawn.has(each.period)) is some(found) {
+    fail was_withdrawn(found.period)
+  }
+
   var changes = List<Change>()
   for Observation { period, value } in batch.observations {
     target.check_frequency(period.frequency)
-    if known.get(period) is some(earlier) {
+    if known.figures.get(period) is some(earlier) {
       if earlier.value != value { fail changed(period, earlier.value) }
     } else {
-      known[period] = Figure { value }
+      known.figures[period] = Figure { value }
       changes.push(Change { period, previous: none, value })
     }
   }
 
-  saved = save(economist, edit tx, code, changes, none)
+  saved = save(economist, edit tx, code, changes, known.withdrawn, none)
   Added { added: saved.added, vintage: saved.vintage, flags: saved.flags }
 }
 
 fn add_revisions(economist: Economist, edit tx: Tx, code: Code, release: Release) -> Revised {
   target = original(edit tx, code)
-  var sent = Map<Period, Number>()
-  for Observation { period, value } in release.observations {
-    target.check_frequency(period.frequency)
-    if sent.get_or_insert(period, value) != value {
-      fail errors.explained(400, "two_values", `{period} has two values`, [("period", "{period}")])
-    }
+  var sent = Map<Period, Number?>()
+  for Observation { period, value } in release.observations else [] {
+    add_wanted(edit sent, target, period, value)
   }
 
-  known = of_series(edit tx, code, target.frequency.all_time(), vintages.latest)
+  for period in release.withdraw else [] { add_wanted(edit sent, target, period, none) }
+
+  known = known_at(edit tx, code, target.frequency.all_time(), vintages.latest)
   changes = sent.filter_map((period, value) => {
-    previous = known.get(period)?.value
+    previous = known.figures.get(period)?.value
     if previous == value { none } else { Change { period, previous, value } }
   })
 
-  save(economist, edit tx, code, changes, release.reason)
+  save(economist, edit tx, code, changes, known.withdrawn, release.reason)
+}
+
+// A period that's to be withdrawn is wanted with no value.
+fn add_wanted(edit sent: Map<Period, Number?>, target: Series, period: Period, value: Number?) {
+  target.check_frequency(period.frequency)
+  if sent.get_or_insert(period, value) != value {
+    fail errors.explained(400, "two_values", `{period} has two values`, [("period", "{period}")])
+  }
 }
 
 fn original(edit tx: Tx, code: Code) -> Series {
@@ -94,59 +116,87 @@ fn changed(period: Period, earlier: Number) -> error.Error {
   )
 }
 
-data StoredObservation is Row { series: Code, period: Period, value: Number, vintage: Vintage }
-data Revision is Row { content: StoredObservation, previous: Number }
+fn was_withdrawn(period: Period) -> error.Error {
+  errors.explained(
+    409,
+    "observation_withdrawn",
+    `{period} has been withdrawn, and only a revision can give it a figure again`,
+    [("period", "{period}")],
+  )
+}
 
+data StoredObservation is Row { series: Code, period: Period, value: Number, vintage: Vintage }
+data Revision is Row { series: Code, change: Change, vintage: Vintage }
+
+// A period that's in `withdrawn` still has its observation, so a figure for it is a revision.
 fn save(
   economist: Economist,
   edit tx: Tx,
   code: Code,
   changes: [Change],
+  withdrawn: Set<Period>,
   reason: Reason?,
 ) -> Revised {
   if changes.is_empty() {
-    return Revised { added: 0, revised: 0, vintage: none, flags: [] }
+    return Revised { added: 0, revised: 0, withdrawn: 0, vintage: none, flags: [] }
   }
 
   vintage = vintages.add(economist, edit tx, code, reason, changes.size)
   var new = List<StoredObservation>(), revisions = List<Revision>()
   for change in changes {
-    content = StoredObservation {
-      series: code,
-      period: change.period,
-      value: change.value,
-      vintage,
-    }
-
-    match change.previous {
-      none => new.push(content)
-      some(previous) => revisions.push(Revision { content, previous })
+    if change.previous is none
+        and not withdrawn.has(change.period)
+        and change.value is some(value) {
+      new.push(StoredObservation { series: code, period: change.period, value, vintage })
+    } else {
+      revisions.push(Revision { series: code, change, vintage })
     }
   }
 
-  added = tx.insert_all_into("observation", new)
-  revised = tx.insert_all_into("revision", revisions)
+  _ = tx.insert_all_into("observation", new)
+  _ = tx.insert_all_into("revision", revisions)
   periods = Set.of(changes.map(change => change.period))
-  Revised { added, revised, vintage, flags: staleness.check(edit tx, code, periods, vintage) }
+  Revised {
+    added: changes.count(change => change.previous is none),
+    revised: changes.count(change => change.previous is not none and change.value is not none),
+    withdrawn: changes.count(change => change.value is none),
+    vintage,
+    flags: staleness.check(edit tx, code, periods, vintage),
+  }
 }
-
-data LastRevision is Row { period: Period, value: Number, vintage: Vintage }
 
 // The figures that were the latest at a vintage.
 pub fn of_series(edit tx: Tx, code: Code, span: Span, as_of: Vintage) -> Map<Period, Figure> {
-  var figures = first_reported(edit tx, code, span, as_of)
+  known_at(edit tx, code, span, as_of).figures
+}
+
+// `withdrawn` has the periods that once had a figure, and have none.
+data Known { figures: Map<Period, Figure>, withdrawn: Set<Period> }
+
+data LastRevision is Row { period: Period, value: Number?, vintage: Vintage }
+
+fn known_at(edit tx: Tx, code: Code, span: Span, as_of: Vintage) -> Known {
+  var figures = first_reported(edit tx, code, span, as_of), withdrawn = Set<Period>()
   revisions = tx.all<LastRevision>("""
     select distinct on (period) period, value, vintage from revision
     where series = {code} and period between {span.from} and {span.to} and vintage <= {as_of}
     order by period desc, vintage desc
     """)
   for LastRevision { period, value, vintage } in take revisions {
-    edit figure = figures[period]
-    first_value = replace(edit figure.value, value)
-    figure.revised = Box.of(reading.Revised { vintage, first_value })
+    match take value {
+      some(latest) => {
+        edit figure = figures[period]
+        first_value = replace(edit figure.value, latest)
+        figure.revised = Box.of(reading.Revised { vintage, first_value })
+      }
+      none => {
+        _ = figures.swap_remove(period)
+        withdrawn.add(period)
+      }
+    }
   }
 
-  figures
+  Known { figures, withdrawn }
 }
 
 fn first_reported(edit tx: Tx, code: Code, span: Span, as_of: Vintage) -> Map<Period, Figure> {

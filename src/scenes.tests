@@ -56,6 +56,16 @@ pub fn release(
   client.post("/series/{code}/revisions", "\{\"reason\":\"{reason}\",{observations(figures)}}")
 }
 
+// `periods` is written as in "2020 2021". With no `figures`, the request has no `observations`.
+pub fn withdraw(client: TestClient, code: Str, periods: Str, figures: Str = "") -> Reply {
+  more = if figures.is_empty() { "" } else { ",{observations(figures)}" }
+  listed = json.encode(periods.words().map(period => "{period}"))
+  client.post(
+    "/series/{code}/revisions",
+    "\{\"reason\":\"A mistake.\",\"withdraw\":{listed}{more}}",
+  )
+}
+
 fn observations(figures: Str) -> Text {
   items = figures.words().map(figure => {
     (period, value) = figure.cut('=')

@@ -159,7 +159,7 @@ fn Model.revise(edit self, client: TestClient, choice: Choice, figures: Map<Int,
     expect reply.int_at("vintage") == @vintage
     expect scenes.factor_flags(reply) == @stale_flags().join(", ")
   } else {
-    expect reply.body == `{"added":0,"revised":0,"flags":[]}`
+    expect reply.body == `{"added":0,"revised":0,"withdrawn":0,"flags":[]}`
   }
 }
 

@@ -43,8 +43,9 @@ pub fn add(
   vintage
 }
 
-// `previous` is none if the figure is new. A relink's change is of the factor, and has no period.
-data Change is Row { period: Period?, previous: Number?, value: Number }
+// `previous` is none if the period had no figure, and `value` is none if it's withdrawn. A relink's
+// change is of the factor, and has no period.
+data Change is Row { period: Period?, previous: Number?, value: Number? }
 
 Change is Json {
   previous as "from"
@@ -67,7 +68,7 @@ data Stored is Row {
   made_at: Moment,
 }
 
-// One vintage can have over 30,000 changes, and a hundred of those wouldn't fit in a request's
+// One vintage can have over 100,000 changes, and a hundred of those wouldn't fit in a request's
 // memory. So a page ends early once it has this many.
 const changes_in_full_page = 50_000
 
