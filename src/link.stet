@@ -138,7 +138,7 @@ fn by_totals(older: Side, successor: Side, periods: [Period]) -> Link {
   Link { factor: overlap.factor() else fail Refusal.no_positive_factor, overlap }
 }
 
-// Both series have to have all of the periods.
+// Each total is of those of the periods that its series has.
 pub fn totals(older: Side, successor: Side, periods: [Period]) -> Overlap {
   claim result.periods == periods
   claim result.old_total.equals(older.sum(periods))
@@ -185,7 +185,7 @@ fn Side.total(self, periods: [Period]) -> Number {
   for at, period in periods {
     invariant total.equals(@sum(periods[..at]))
 
-    value = @values[period]
+    value = @values.get(period) else continue
     spec (before, added) = (total.fraction(), value.fraction())
     total = total.plus(value)
     proof fractions.equal_sums(before, added, @sum(periods[..at]), added)

@@ -2,6 +2,7 @@
 import server/db { Tx }
 import ./code { Code }
 import ./flags { Concern, Flag }
+import ./fractions { Fraction }
 import ./link { Overlap, Side }
 import ./number { Number }
 import ./period { Period, Span }
@@ -60,13 +61,29 @@ fn check_splice(edit tx: Tx, splice: Splice, periods: [Period], vintage: Vintage
   flags.raise_on_factor(edit tx, try judge(splice.code, splice.factor, before, after))
 }
 
+// A withdrawal can leave either series with gaps in the recorded overlap. A relink over that would
+// be refused, so such totals give no factor.
+data Totals { sums: Overlap, old_gaps: List<Period>, successor_gaps: List<Period> }
+
+fn Totals.new(older: Side, successor: Side, periods: [Period]) -> Totals {
+  Totals {
+    sums: link.totals(older, successor, periods),
+    old_gaps: periods.filter(period => not older.values.has(period)),
+    successor_gaps: periods.filter(period => not successor.values.has(period)),
+  }
+}
+
+fn Totals.is_whole(self) -> Bool { @old_gaps.is_empty() and @successor_gaps.is_empty() }
+
+spec fn Totals.gives(self, factor: Fraction) -> Bool { @is_whole() and @sums.gives(factor) }
+
 // Returns none if they're too large to work out, which is no reason to refuse a new figure.
-fn totals_at(edit tx: Tx, splice: Splice, periods: [Period], as_of: Vintage) -> Overlap? {
+fn totals_at(edit tx: Tx, splice: Splice, periods: [Period], as_of: Vintage) -> Totals? {
   span = Span.covering(periods)
   {
     older = splices.side_in(edit tx, splice.older, span, as_of)
     successor = splices.side_in(edit tx, splice.successor, span, as_of)
-    link.totals(older, successor, periods)
+    Totals(older, successor, periods)
   } catch e {
     if e.client_code() != "too_large" { fail e }
     none
@@ -74,7 +91,7 @@ fn totals_at(edit tx: Tx, splice: Splice, periods: [Period], as_of: Vintage) -> 
 }
 
 // Totals that aren't known count as changed, and as giving no factor.
-fn judge(splice: Code, factor: Number, before: Overlap?, after: Overlap?) -> Concern? {
+fn judge(splice: Code, factor: Number, before: Totals?, after: Totals?) -> Concern? {
   require factor.is_positive()
 
   // It's flagged unless the totals are known to be as they were, or to give the factor.
@@ -86,15 +103,16 @@ fn judge(splice: Code, factor: Number, before: Overlap?, after: Overlap?) -> Con
     match concern.multiply_by {
       some(multiple) =>
         after is some(now) and now.gives(factor.fraction().times(multiple.fraction()))
-      none => not (after is some(now) and now.has_factor())
+      none => not (after is some(now) and now.is_whole() and now.sums.has_factor())
     }
   }
 
   stale = Concern { splice, kind: :stale_factor, place: splice }
   now = after else return stale
   if before == now { return none }
-  due = now.factor() else return stale
-  proof link.gives_one_factor(now, due.fraction(), factor.fraction())
+  if not now.is_whole() { return stale }
+  due = now.sums.factor() else return stale
+  proof link.gives_one_factor(now.sums, due.fraction(), factor.fraction())
   if due.compare(factor) == 0 { return none }
 
   multiple = due.over(factor) else panic("a factor is positive")

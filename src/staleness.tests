@@ -3,7 +3,7 @@ import tasks
 import server/scenarios
 import ./scenes {
   add_cpi, add_series, factor_flags, figures_at, observe, refusal, release, splice, test_keys,
-  values_of, with_economist,
+  values_of, with_economist, withdraw,
 }
 
 with scenarios, Keys, keys.KeyChecks = test_keys()
@@ -123,5 +123,60 @@ test "a splice that's made during a revision uses it, or is flagged" {
       ann.get("/splices/cpi").text_at("factor"),
       factor_flags(ann.get("/flags"), "items"),
     ) is ("0.816", "") | ("0.8", "stale_factor cpi 1.02")
+  })
+}
+
+test "a withdrawal from the recorded overlap leaves the factor, and holds its tables back" {
+  with_economist(ann => {
+    add_cpi(ann, "2021=130")
+    draft = scenes.add_growth_draft(ann)
+    before = ann.get("/splices/cpi").body
+
+    // What's left of the overlap would give the same factor, but a relink can't use it unasked.
+    expect factor_flags(withdraw(ann, each("old", "new"), "2021")) == "stale_factor cpi none"
+    expect refusal(ann.post("{draft}/publish", "")) == "409 open_flags"
+    expect refusal(scenes.relink(ann, "cpi")) == "422 overlap_missing"
+    expect ann.get("/splices/cpi").body == before
+
+    if each(true, false) {
+      _ = scenes.review(ann, 1)
+    } else {
+      _ = scenes.relink(ann, "cpi", `"overlap":{"from":"2020","to":"2020"}`)
+    }
+
+    expect ann.post("{draft}/publish", "").status() == 201
+    expect values_of(ann, "cpi") == "2019=96.8 2020=100 2021=104"
+  })
+}
+
+test "an overlap with a gap is stale, and is flagged whenever its gaps or its totals change" {
+  with_economist(ann => {
+    add_series(ann, "old", "2018=7 2019=0 2020=10 2021=10")
+    add_series(ann, "new", "2019=0 2020=20 2021=20")
+    _ = splice(ann, "old", "new", "cpi")
+    stale = "stale_factor cpi none"
+    expect factor_flags(withdraw(ann, "old", "2018")) == ""
+    expect factor_flags(withdraw(ann, "old", "2019")) == stale
+    expect factor_flags(withdraw(ann, "new", "2019")) == stale
+    expect factor_flags(release(ann, "new", "2020=19 2021=21")) == ""
+    expect factor_flags(release(ann, "new", "2020=39")) == stale
+    expect factor_flags(release(ann, "new", "2019=0")) == stale
+    expect factor_flags(release(ann, "old", "2019=0")) == "stale_factor cpi 1.5"
+
+    expect factor_flags(withdraw(ann, "new", "2019 2020 2021")) == stale
+    expect factor_flags(release(ann, "new", "2019=0 2020=20 2021=20")) == ""
+    expect ann.get("/splices/cpi").text_at("factor") == "2"
+  })
+}
+
+test "a withdrawal reaches a later splice's overlap, as another value or as a gap" {
+  with_economist(ann => {
+    add_series(ann, "a", "2020=30")
+    add_series(ann, "b", "2020=40")
+    add_series(ann, "c", "2020=10")
+    _ = splice(ann, "a", "b", "ab", `"factor":2`)
+    _ = splice(ann, "c", "ab", "cab")
+    expect factor_flags(withdraw(ann, "b", "2020")) == "stale_factor cab 1.5"
+    expect factor_flags(withdraw(ann, "a", "2020")) == "stale_factor cab none"
   })
 }
