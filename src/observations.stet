@@ -9,6 +9,7 @@ import server/row_ids
 import server/verbs { Verbs }
 import ./access { Economist }
 import ./code { Code }
+import ./definitions
 import ./errors
 import ./flags { Flag }
 import ./number { Number }
@@ -205,4 +206,18 @@ fn first_reported(edit tx: Tx, code: Code, span: Span, as_of: Vintage) -> Map<Pe
     where series = {code} and period between {span.from} and {span.to} and vintage <= {as_of}
     """)
   Map.of(rows, row => (row.period, Figure { value: row.value }))
+}
+
+// The periods in which an original or a joined series now has a value, without working any out.
+// That's wherever the series behind it were given a figure more often than they had one withdrawn.
+pub fn periods_of(edit tx: Tx, code: Code, span: Span) -> Set<Period> {
+  codes = definitions.with_inputs(edit tx, [code]).map(each => each.code)
+  Set.of(tx.all<Period>("""
+    select period from (
+      select series, period, 1 as figures from observation
+      union all
+      select series, period, num_nonnulls(value) - num_nonnulls(previous) from revision) change
+    where series = any({codes}) and period between {span.from} and {span.to}
+    group by period having sum(figures) > 0
+    """))
 }

@@ -7,10 +7,10 @@ import server/row_ids
 import server/verbs { Verbs }
 import ./access { Economist }
 import ./code { Code }
-import ./definitions
 import ./flags { Flag }
 import ./link { Link, Method }
 import ./number { Number }
+import ./observations
 import ./period { Period, Span }
 import ./series
 import ./splices { Splice }
@@ -105,10 +105,8 @@ fn flag_change(edit tx: Tx, last: Splice, factor: Number, vintage: Vintage) -> L
 
 // The periods that the old series fills, which are the only ones that the factor moves.
 fn converted_periods(edit tx: Tx, splice: Splice) -> Set<Period> {
-  older = definitions.with_inputs(edit tx, [splice.older]).map(each => each.code)
-  successor = definitions.with_inputs(edit tx, [splice.successor]).map(each => each.code)
-  Set.of(tx.all<Period>("""
-    select period from observation where series = any({older})
-    except select period from observation where series = any({successor})
-    """))
+  joined = series.find(edit tx, splice.code) else panic("a series is never deleted")
+  all_time = joined.frequency.all_time()
+  older = observations.periods_of(edit tx, splice.older, all_time)
+  older.difference(observations.periods_of(edit tx, splice.successor, all_time))
 }

@@ -5,6 +5,7 @@ import ./flags { Concern, Flag }
 import ./fractions { Fraction }
 import ./link { Overlap, Side }
 import ./number { Number }
+import ./observations
 import ./period { Period, Span }
 import ./series
 import ./splices { Splice }
@@ -20,8 +21,12 @@ pub fn check(edit tx: Tx, code: Code, take changed: Set<Period>, vintage: Vintag
     if splice.overlap is some(overlap) and overlap.periods.any(period => changed.has(period)) {
       if check_splice(edit tx, splice, overlap.periods, vintage) is some(flag) { raised.push(flag) }
 
-      // The successor wins in the overlap, so the old series' changes there go no further.
-      if input == splice.older { changed = changed.difference(Set.of(overlap.periods)) }
+      // Where the successor still has the overlap it wins, so the old series' changes go no
+      // further.
+      if input == splice.older {
+        span = Span.covering(overlap.periods)
+        changed = changed.difference(observations.periods_of(edit tx, splice.successor, span))
+      }
     }
 
     input = joined

@@ -180,3 +180,21 @@ test "a withdrawal reaches a later splice's overlap, as another value or as a ga
     expect factor_flags(withdraw(ann, "a", "2020")) == "stale_factor cab none"
   })
 }
+
+test "where the successor's figure is withdrawn, the old series and the factor reach later splices" {
+  with_economist(ann => {
+    add_cpi(ann)
+    add_series(ann, "newer", "2020=50")
+    _ = splice(ann, "cpi", "newer", "cpi2")
+
+    // The old series fills 2020 with the same value, so `cpi2` still follows from its figures.
+    expect factor_flags(withdraw(ann, "new", "2020")) == "stale_factor cpi none"
+    expect factor_flags(release(ann, "old", "2020=250"))
+      == "stale_factor cpi none, stale_factor cpi2 0.5"
+    expect factor_flags(scenes.relink(ann, "cpi", `"factor":1.6`))
+      == "relinked cpi 2, stale_factor cpi2 0.25"
+
+    expect factor_flags(release(ann, "new", "2020=100")) == ""
+    expect factor_flags(scenes.relink(ann, "cpi", `"factor":0.8`)) == "relinked cpi 0.5"
+  })
+}
