@@ -262,3 +262,18 @@ test "a withdrawn period is in no new splice's overlap" {
     expect made.json_at("splice.overlap.periods") == `["2020"]`
   })
 }
+
+test "of two withdrawals and an old file at the same time, one withdraws, and the figure stays out" {
+  with_economist(ann => {
+    add_series(ann, "s", mistyped)
+    replies = simulate(only: [], () => tasks.map_index(3, i => {
+      if i < 2 { withdraw(ann, "s", "2052") } else { observe(ann, "s", mistyped) }
+    }))
+
+    expect replies[0].int_at("withdrawn") + replies[1].int_at("withdrawn") == 1
+    expect replies[2].body == `{"added":0,"flags":[]}`
+      or refusal(replies[2]) == "409 observation_withdrawn"
+    expect values_of(ann, "s") == "2019=121 2020=125"
+    expect ann.get("/series/s/vintages").int_at("items.size") == 2
+  })
+}

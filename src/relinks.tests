@@ -191,6 +191,16 @@ test "whatever fails, a revision is saved with its flag or not at all" {
   })
 }
 
+test "whatever fails, a withdrawal is saved with its flag and its other changes, or not at all" {
+  set_time_limit(5m)
+  with_economist(ann => {
+    add_cpi(ann)
+    reply = simulate(() => scenes.withdraw(ann, "new", "2020", "2021=105"))
+    now = traces()
+    expect now == "3 2 0 1 1" or (now == "2 0 0 0 0" and reply.end is not :status(200))
+  })
+}
+
 test "whatever fails, a relink is done whole or not at all" {
   set_time_limit(5m)
   with_economist(ann => {

@@ -198,3 +198,20 @@ test "where the successor's figure is withdrawn, the old series and the factor r
     expect factor_flags(scenes.relink(ann, "cpi", `"factor":0.8`)) == "relinked cpi 0.5"
   })
 }
+
+test "a splice that's made during a withdrawal leaves the figure out, or is flagged" {
+  with_economist(ann => {
+    add_series(ann, "old", "2020=125 2052=75")
+    add_series(ann, "new", "2020=100 2052=100")
+    statuses = simulate(only: [], () => tasks.map_index(2, i => {
+      if i == 0 { return withdraw(ann, "old", "2052").status() }
+      splice(ann, "old", "new", "cpi").status()
+    }))
+
+    expect statuses == [200, 201]
+    expect (
+      ann.get("/splices/cpi").text_at("factor"),
+      factor_flags(ann.get("/flags"), "items"),
+    ) is ("0.8", "") | ("1", "stale_factor cpi none")
+  })
+}

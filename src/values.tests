@@ -1,6 +1,6 @@
-// Compares what readers are shown with a plain model, after generated splices, formulas, revisions
-// and relinks. The model works out one value at a time from the observations, and knows nothing of
-// ranges.
+// Compares what readers are shown with a plain model, after generated splices, formulas, revisions,
+// withdrawals and relinks. The model works out one value at a time from the observations, and knows
+// nothing of ranges.
 import json
 import keys
 import server/scenarios { TestClient }
@@ -23,6 +23,7 @@ type Action =
   | splice(older: Choice, successor: Choice)
   | define(Operator, Choice, ShortLag, Choice, ShortLag)
   | revise(Choice, Year, Amount, Year, Amount)
+  | withdraw(Choice, Year, Year)
   | relink(Choice, Basis)
 
 type Basis = recorded | chosen(Year) | stated(Amount)
@@ -31,7 +32,8 @@ type Actions = List<Action> where it.size <= 8
 
 data Input { code: Text, lag: Int }
 
-data Reported { vintage: Int, value: Number }
+// A withdrawal has no value.
+data Reported { vintage: Int, value: Number? }
 
 // A splice's first one has vintage 0. `years` is empty if the factor was stated.
 data Linked { vintage: Int, factor: Number, years: List<Int> }
@@ -89,24 +91,28 @@ fn Model.trail(self, code: Str, year: Int) -> List<Text> {
 
 fn chosen(codes: [Text], choice: Choice) -> Text { codes[codes.size - 1 - choice % codes.size] }
 
-// Each bit of `gaps` leaves out a year. Every series has 2016, so any two overlap.
+// Each bit of `gaps` leaves out a year. Every series starts with 2016, so any two overlap.
 fn Model.observe(edit self, client: TestClient, gaps: u8) {
   code = "s{@made.size}"
-  var figures = Map<Int, Number>()
+  var figures = Map<Int, Number?>()
   for at in 0..8 {
     if at == 0 or ((gaps >> at) & 1) == 0 {
       figures[2016 + at] = Number(3 + at * at + 7 * @made.size)
     }
   }
 
-  scenes.add_series(client, code, figures.map((year, value) => "{year}={value}").join(" "))
+  scenes.add_series(client, code, written(figures))
   @made[code] = :observed(Map())
   @current.push(code)
   _ = @report(code, figures)
 }
 
-// Returns whether any of them was new or different.
-fn Model.report(edit self, code: Str, figures: Map<Int, Number>) -> Bool {
+fn written(figures: Map<Int, Number?>) -> Text {
+  figures.filter_map((year, value) => "{year}={try value}").join(" ")
+}
+
+// Returns whether any of them was new, different or withdrawn.
+fn Model.report(edit self, code: Str, figures: Map<Int, Number?>) -> Bool {
   changed = figures.keys().filter(year => @value(code, year) != figures[year])
   if changed.is_empty() { return false }
 
@@ -133,6 +139,17 @@ fn Model.totals(self, older: Str, successor: Str, years: [Int]) -> (Number, Numb
   (old_total, successor_total)
 }
 
+// Which of the years a series has, and their total.
+fn Model.share(self, code: Str, years: [Int]) -> (List<Int>, Number) {
+  var present = List<Int>(), total = Number(0)
+  for year in years {
+    total = total.plus(@value(code, year) else continue)
+    present.push(year)
+  }
+
+  (present, total)
+}
+
 // Returns none if it would be refused. No figure is negative.
 fn Model.factor(self, older: Str, successor: Str, years: [Int]) -> Number? {
   (old_total, successor_total) = try @totals(older, successor, years)
@@ -146,15 +163,36 @@ fn Model.stale_flags(self) -> List<Text> {
     :spliced(older, successor, _) = @made[code] else return none
     Linked { factor, years, .. } = @link(code)
     due = @factor(older, successor, years)
-    if @totals(older, successor, years) == before.totals(older, successor, years) { return none }
+    if [older, successor].all(side => @share(side, years) == before.share(side, years)) {
+      return none
+    }
+
     if due == factor { return none }
     "stale_factor {code} {due?.over(factor).map(multiple => "{multiple}") else "none"}"
   })
 }
 
-fn Model.revise(edit self, client: TestClient, choice: Choice, figures: Map<Int, Number>) {
+fn Model.revise(edit self, client: TestClient, choice: Choice, figures: Map<Int, Number?>) {
   code = chosen(@made.keys().filter(each => @made[each] is :observed(_)), choice)
-  reply = scenes.release(client, code, figures.map((year, value) => "{year}={value}").join(" "))
+  unwanted = figures.keys().filter(year => figures[year] is none).map(year => "{year}")
+  reply = if unwanted.is_empty() {
+    scenes.release(client, code, written(figures))
+  } else {
+    scenes.withdraw(client, code, unwanted.join(" "), written(figures))
+  }
+
+  var added = 0, revised = 0, withdrawn = 0
+  for year, value in figures {
+    match (@value(code, year), value) {
+      (none, none) => {}
+      (none, some(_)) => added += 1
+      (some(_), none) => withdrawn += 1
+      (some(from), some(to)) => if from != to { revised += 1 }
+    }
+  }
+
+  expect ["added", "revised", "withdrawn"].map(name => reply.int_at(name))
+    == [added, revised, withdrawn]
   if @report(code, figures) {
     expect reply.int_at("vintage") == @vintage
     expect scenes.factor_flags(reply) == @stale_flags().join(", ")
@@ -210,7 +248,8 @@ fn Model.act(edit self, client: TestClient, action: Action) {
         .filter(year => @totals(older, successor, [year]) is not none)
       reply = scenes.splice(client, older, successor, code)
       factor = @factor(older, successor, years) else {
-        expect scenes.refusal(reply) == "422 no_positive_factor"
+        expect scenes.refusal(reply)
+          == if years.is_empty() { "422 overlap_missing" } else { "422 no_positive_factor" }
         return
       }
 
@@ -225,8 +264,14 @@ fn Model.act(edit self, client: TestClient, action: Action) {
       @made[code] = :computed(operator, left, right)
     }
     :revise(choice, year, amount, other_year, other_amount) => {
-      var figures = Map.of_pairs([(Int(year), Number(amount))])
+      var figures = Map<Int, Number?>()
+      figures[year] = Number(amount)
       figures[other_year] = Number(other_amount)
+      return @revise(client, choice, figures)
+    }
+    :withdraw(choice, year, other_year) => {
+      var figures = Map<Int, Number?>()
+      for each in [year, other_year] { figures[each] = none }
       return @revise(client, choice, figures)
     }
     :relink(choice, basis) => {
@@ -267,7 +312,10 @@ fn Model.expect_explained(self, shown: json.Node, workings: json.Node) {
 
   revision = (origin.at("vintage").opt_int(), origin.at("first_value").opt_text())
   match @reports(trail[0], year) {
-    [first, .., last] => expect revision == (some(last.vintage), some("{first.value}"))
+    [first, .., last] => {
+      first_value = first.value else panic("only a figure is withdrawn")
+      expect revision == (some(last.vintage), some("{first_value}"))
+    }
     else => expect revision is (none, none)
   }
 
@@ -331,6 +379,36 @@ test "revisions and relinks raise the model's flags, and leave every earlier vin
       for code in model.current {
         then.expect_shown(ann, code, "vintage={vintage}", 2016, 2023 + 2 * actions.size)
       }
+    }
+  })
+}
+
+// With two years, most changes meet an overlap or an earlier withdrawal.
+type Edit = give(Choice, Amount?, Amount?) | relink(Choice, Basis)
+type Edits = List<Edit> where it.size <= 12
+
+test "figures that come and go in a chain of splices leave the model's values and flags" (
+  sides: [(Choice, Choice); 3],
+  edits: Edits,
+) {
+  set_time_limit(120s)
+  with_economist(ann => {
+    var model = Model {}
+    for _ in 0..4 { model.observe(ann, 0b1111_1100) }
+    for (older, successor) in sides { model.act(ann, :splice(older, successor)) }
+    model.act(ann, :withdraw(sides[0].0, 2016, 2016))
+    for each in edits {
+      match each {
+        :give(choice, first, second) => model.revise(ann, choice, Map.of_pairs([
+          (2016, first.map(amount => Number(amount))),
+          (2017, second.map(amount => Number(amount))),
+        ]))
+        :relink(choice, basis) => model.act(ann, :relink(choice, basis))
+      }
+    }
+
+    for vintage in 0..=model.vintage {
+      Model { ..copy model, vintage }.expect_shown(ann, "s6", "vintage={vintage}", 2016, 2017)
     }
   })
 }
