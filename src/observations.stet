@@ -52,6 +52,15 @@ Revised is row_ids.Searchable { skip flags }
 // A figure that's sent again is accepted, so that a whole file can be loaded again once it has
 // grown. One that differs, or whose period has been withdrawn, refuses the whole batch.
 fn add_observations(economist: Economist, edit tx: Tx, code: Code, batch: Batch) -> Added {
+  // Nothing is saved from a batch that has a withdrawn period.
+  claim before save(_, _, _, _, _, _) {
+    any known_at(_, asked, span, as_of) returned now {
+      asked == code and as_of == vintages.latest and every each in batch.observations {
+        span.has(each.period) and not now.withdrawn.has(each.period)
+      }
+    }
+  }
+
   target = original(edit tx, code)
   var known = known_at(edit tx, code, target.frequency.all_time(), vintages.latest)
   if batch.observations.first_where(each => known.withdrawn.has(each.period)) is some(found) {
@@ -168,6 +177,12 @@ fn save(
 
 // The figures that were the latest at a vintage.
 pub fn of_series(edit tx: Tx, code: Code, span: Span, as_of: Vintage) -> Map<Period, Figure> {
+  claim if succeeds {
+    any known_at(_, asked, reach, vintage) returned known {
+      asked == code and reach == span and vintage == as_of and result == known.figures
+    }
+  }
+
   known_at(edit tx, code, span, as_of).figures
 }
 
@@ -177,13 +192,29 @@ data Known { figures: Map<Period, Figure>, withdrawn: Set<Period> }
 data LastRevision is Row { period: Period, value: Number?, vintage: Vintage }
 
 fn known_at(edit tx: Tx, code: Code, span: Span, as_of: Vintage) -> Known {
+  // A period has no figure if its last revision withdrew it.
+  claim if succeeds {
+    any Tx.all<LastRevision>(_, _) returned rows {
+      every last in rows {
+        if last.value is none {
+          result.withdrawn.has(last.period) and not result.figures.has(last.period)
+        }
+      }
+    }
+  }
+
   var figures = first_reported(edit tx, code, span, as_of), withdrawn = Set<Period>()
   revisions = tx.all<LastRevision>("""
     select distinct on (period) period, value, vintage from revision
     where series = {code} and period between {span.from} and {span.to} and vintage <= {as_of}
     order by period desc, vintage desc
     """)
-  for LastRevision { period, value, vintage } in take revisions {
+  spec found = revisions
+  for at, LastRevision { period, value, vintage } in take revisions {
+    invariant every done in found[..at] {
+      if done.value is none { withdrawn.has(done.period) and not figures.has(done.period) }
+    }
+
     match take value {
       some(latest) => {
         edit figure = figures[period]

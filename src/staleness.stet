@@ -71,6 +71,9 @@ fn check_splice(edit tx: Tx, splice: Splice, periods: [Period], vintage: Vintage
 data Totals { sums: Overlap, old_gaps: List<Period>, successor_gaps: List<Period> }
 
 fn Totals.new(older: Side, successor: Side, periods: [Period]) -> Totals {
+  claim result.is_whole()
+    == periods.all(period => older.values.has(period) and successor.values.has(period))
+
   Totals {
     sums: link.totals(older, successor, periods),
     old_gaps: periods.filter(period => not older.values.has(period)),
@@ -110,6 +113,11 @@ fn judge(splice: Code, factor: Number, before: Totals?, after: Totals?) -> Conce
         after is some(now) and now.gives(factor.fraction().times(multiple.fraction()))
       none => not (after is some(now) and now.is_whole() and now.sums.has_factor())
     }
+  }
+
+  // A factor never loses one of its figures unnoticed, whatever the rest of them add up to.
+  claim if before is some(was) and was.is_whole() and after is some(now) and not now.is_whole() {
+    result is not none
   }
 
   stale = Concern { splice, kind: :stale_factor, place: splice }
