@@ -183,6 +183,7 @@ fn Side.total(self, periods: [Period]) -> Number {
 
   var total = Number(0)
   for at, period in periods {
+    // The steps below carry this over one more value.
     invariant total.equals(@sum(periods[..at]))
 
     value = @values.get(period) else continue
