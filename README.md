@@ -3,14 +3,15 @@
 An HTTP service on Postgres that joins an old statistical series to its replacement. It puts the old
 one on the successor's scale, redirects the formulas and draft tables that read either, and flags the
 fixed thresholds that assumed the old scale, the formulas and rows whose own scale moved, and the
-formulas that read both series. Every value shows its source and conversion. Figures can be revised and
-splices relinked, and what came before can still be read.
+formulas that read both series. Every value shows its source and conversion. Figures can be revised or
+withdrawn, and splices relinked, and what came before can still be read.
 
 ## Running it
 
 Build it with `stet release`, which writes the program to out/. It needs Postgres 14 or later, and
-makes its own tables. Stop any build from before there were vintages when you upgrade: it can't add
-observations any more, and doesn't see revisions, relinks or their flags.
+makes its own tables. Stop any earlier build when you upgrade. One from before there were withdrawals
+can't read them. One from before there were vintages can't add observations any more, and doesn't see
+revisions, withdrawals, relinks or their flags.
 
 | Setting | |
 |-|-|
@@ -47,6 +48,8 @@ api /series/cpi_2020/revisions --json '{"reason": "Final figures.", "observation
 api /splices/cpi/relink --json '{"reason": "Follows the final figures."}'
 # 2019 was still 96.8.
 api '/series/cpi/values?vintage=3'
+# From now on, cpi has no 2019.
+api /series/cpi_2010/revisions --json '{"reason": "Retracted by the source.", "withdraw": ["2019"]}'
 ```
 
 ## Routes
@@ -61,7 +64,7 @@ The roles are `reader`, `economist` and `admin`, and each may do what those befo
 | reader | `GET /series/:code/vintages` | That series' own loads and revisions, or its relinks, oldest first |
 | reader | `GET /splices/:code` | The factor of a joined series, and the overlap that gave it |
 | economist | `POST /series`, `/series/:code/observations` | Frequencies are `annual`, `quarterly` and `monthly` |
-| economist | `POST /series/:code/revisions` | Takes a `reason` and `observations`, and counts `added` and `revised` |
+| economist | `POST /series/:code/revisions` | Takes a `reason`, with `observations`, `withdraw` or both. Counts `added`, `revised` and `withdrawn` |
 | economist | `POST /splices`, `/splices/preview` | A preview saves nothing, so its flags' ids lead nowhere |
 | economist | `POST /splices/:code/relink` | Takes a `reason`, and optionally an `overlap` or a `factor` |
 | economist | `POST /formulas`, `PUT /formulas/:code` | |
@@ -82,12 +85,17 @@ Lists take `limit` and `after`, which is the last page's `next`. A write can be 
   all of them. For a known change of units, add `"factor": 0.001`, which needs no overlap.
 - **A revision** is a whole release. New periods are added, equal figures skipped and different ones
   revised. Everything then uses the latest figure. Its `origin` adds its `vintage` and `first_value`.
+- **`withdraw`** lists periods to take out, and skips any that has no figure. Each is then missing like any
+  other, so a successor's is filled by the old series. A batch of observations that has one is refused with
+  `observation_withdrawn`. Only a revision gives it a figure again, which counts as `added`, and whose
+  `origin` has that `vintage` and the period's `first_value`.
 - **A relink** works the factor out again on today's figures, over the recorded overlap unless you give
   an `overlap` or a `factor`. Its conversions show its `vintage`. It changes no code, formula or draft.
-- **A vintage** numbers each relink, and each request that adds or revises a figure. The reply has it, and
-  the `flags` raised. Observations from before there were vintages are vintage 0. `?vintage=N` leaves out
-  every figure and relink after N, but uses today's formulas, splices and flags. A listed vintage's
-  `changes` have `period`, `to` and, if revised, `from`. A relink's one change is `from` and `to` a factor.
+- **A vintage** numbers each relink, and each request that adds, revises or withdraws a figure. The reply has
+  it, and the `flags` raised. Observations from before there were vintages are vintage 0. `?vintage=N` leaves
+  out every figure, withdrawal and relink after N, but uses today's formulas, splices and flags. A listed
+  vintage's `changes` have `period`, `from` unless added, and `to` unless withdrawn. A relink's one change is
+  `from` and `to` a factor.
   A page of vintages ends early once it has 50,000 changes, so follow `next`.
 - **Formulas** have `+ - * /`, `min(a, b)`, `max(a, b)`, `lag(series, periods)`, and `< <= > >=`, which
   give 1 or 0.
@@ -101,6 +109,8 @@ Lists take `limit` and `after`, which is the last page's `next`. A write can be 
   even through earlier splices, and they then don't give its factor. `multiply_by` is what a relink would
   do to the factor, and there's none if that would be refused. Review the flag to keep the factor. Or
   relink, which reviews it with your reason as the note. A stated factor is never stale.
+  A withdrawal that leaves either series without a period of that overlap raises the flag too, with no
+  `multiply_by`. To get the withdrawn figure out of the factor, relink with an `overlap` or a `factor`.
 - **A `relinked` flag** is raised when a relink changes the factor. It asks for a check of any threshold
   or number that was set from the last factor, such as a suggestion that you took. `multiply_by` is the
   new factor over the last. Correct what needs it, and review the flag either way. The splice's open flags
@@ -176,9 +186,12 @@ Lists take `limit` and `after`, which is the last page's `next`. A write can be 
     alert, it keeps the answer for a rescaled figure that was exactly at the threshold.
   - All of these, and `both_sides`, are found before the redirects, and sent to the database as flags.
 - **The check for a stale factor** sends the database no flag if the splice's totals are known to be as
-  they were at the vintage before, or to give its factor. Otherwise it sends one, whose
+  they were at the vintage before, gaps and all, or to give its factor. Otherwise it sends one, whose
   `multiply_by` takes the factor exactly to the one that the totals give. That's left out if they give
-  none or aren't known.
+  none or aren't known. Totals give none if either series lacks a period of the overlap, so a checked
+  overlap that was whole and now has a gap is always flagged.
+- **A withdrawn figure** isn't loaded, if the withdrawal is what the database gave as the period's last
+  revision. Nothing is saved from a batch of observations that has such a period.
 - **A relink** saves the factor that was decided. If that's another factor, it sends the database a
   `relinked` flag, whose `multiply_by` takes the last factor exactly to the new one.
 - **Publishing** saves a draft's table only after asking for the open flags on that draft and on all
@@ -188,8 +201,8 @@ Lists take `limit` and `after`, which is the last page's `next`. A write can be 
 - They don't see what a SQL statement reads or writes. So it's only tested that the right observations,
   formulas, draft rows and flags are found and saved, and that a splice is decided on the right values.
 - So it's also only tested that a vintage gives the figures and factors of its time, and what a revision
-  adds, skips and revises. So is which splices are checked for a stale factor, that their totals are of
-  the right values, and that a flag on a factor is found behind a table.
+  adds, skips, revises and withdraws. So is which splices are checked for a stale factor, that their totals
+  are of the right values, and that a flag on a factor is found behind a table.
 - The proofs of ranges and flags take it that each series is listed after those that it reads. That
   order is only tested.
 - They cover exact values, and not text: rounding a value, printing a number, reading and printing a
@@ -202,16 +215,16 @@ Lists take `limit` and `after`, which is the last page's `next`. A write can be 
 - They cover calls that return, so they don't show that a valid request is accepted. The tests do.
 
 ### Checked at run time
-- By the database, on every write: no observation, revision, vintage, splice, relink or published table
-  is changed or deleted, and no formula's recorded inputs, and no draft's rows, include a series that has
-  been spliced. No token is stored for the first admin.
+- By the database, on every write: no observation, revision, withdrawal, vintage, splice, relink or
+  published table is changed or deleted, and no formula's recorded inputs, and no draft's rows, include a
+  series that has been spliced. No token is stored for the first admin.
 - On every call: that reducing a fraction keeps its value, and that a series is worked out once, after
   its inputs.
 
 ### Only tested
 Besides the limits above:
-- By generated splices, formulas, revisions and relinks, against a plain model: factors, ranges, values
-  and origins at every vintage, the flags on factors, and that `workings` has every input
+- By generated splices, formulas, revisions, withdrawals and relinks, against a plain model: factors,
+  ranges, values and origins at every vintage, the flags on factors, and that `workings` has every input
   (src/values.tests).
 - By generated formulas and alerts, over two splices with or without a review between them: that taking
   the suggestions restores the old answers if every threshold's flag has one, and that nothing changes
@@ -225,5 +238,5 @@ Besides the limits above:
 - By generated cases: that only an account's latest token works, and that a formula of the greatest
   length can be sent back as it's shown, before a splice and after it.
 - By examples: that a factor of one flags no scale, reviews, roles, requests that race, that a splice, a
-  revision or a relink is done whole or not at all under faults, lists of vintages, what earlier builds
-  saved, and the largest inputs.
+  revision, a withdrawal or a relink is done whole or not at all under faults, that a refused request
+  withdraws nothing, lists of vintages, what earlier builds saved, and the largest inputs.
