@@ -150,69 +150,74 @@ Lists take `limit` and `after`, which is the last page's `next`. A write can be 
 ## What's proved, and what isn't
 
 ### Proved, for every input
+These start from what was read from the database, and end at what's sent to it. The next section says
+what that leaves out.
+
 - **Arithmetic.** Adding, subtracting, multiplying, dividing and comparing are exact. An alert lists
   just the periods whose exact value is strictly past it.
-- **The decision on a splice or a relink** refuses different frequencies, a missing overlap unless the factor is
-  stated, and a factor that isn't positive. It refuses nothing else. An overlap's totals are the sums of
-  its periods, each counted once, and the factor takes the old total exactly to the successor's.
-- **What a reader is shown,** for a series at any vintage or in a table, from the figures and definitions
-  that were loaded:
+- **The factor** of a splice or a relink. Once the two series' values have been read, it's refused just
+  when the frequencies differ, a needed overlap is missing, or it isn't positive. An overlap's totals are the
+  sums of its periods, each counted once, and the factor takes the old total exactly to the successor's.
+- **What a reader is shown,** for a series at any vintage or in a table:
   - A joined series has the successor's value wherever that has one, and otherwise the old series' with
     the splice's conversion added. It has no other periods.
-  - A value's source really has that figure for that period, with any `vintage` and `first_value` that are
-    shown. The figure times the listed factors is exactly the value, after any number of splices.
+  - A value's origin shows the figure that was read for its source and period. That figure times the
+    listed factors is exactly the value, after any number of splices.
   - All of its figures and factors were asked for at the reader's vintage, or for a table at the latest.
   - A formula has exactly the value of its expression, and none where an input is missing or it divides
     by zero. Its listed inputs are the ones that it read.
   - No period of the range that has a value is left out. They're in order, and none is there twice.
 - **A range** asks for observations far enough back, through any chain of lags and splices, to have the
   same values and sources as the whole series.
+- **A withdrawn figure** is left out of its series, and nothing is saved from a batch of observations that
+  has its period. Saving the withdrawal and finding it again are only tested. The figure does stay behind
+  any factor that it had already gone into, until a relink.
 - **Redirecting a formula** leaves neither series in it, and changes nothing else. That a splice
   redirects every formula and draft is tested, and checked by the database.
 - **A splice raises `both_sides`,** whatever the factor, on each formula that was found to depend on both
   series.
 - **What else a splice flags,** among the formulas and draft rows that were found to depend on the old
   series, unless the factor is one:
-  - Each formula whose scale moves, each draft with a row that shows the old series, each threshold or
-    alert other than zero that meets a moved scale, and each formula that mixes scales. `multiply_by` is
-    the right power of the factor.
-  - No formula is flagged for any other reason. A series over its own lag keeps its scale if the series
-    moves by a plain multiple, and so does a formula that reads nothing that moved.
-  - If a formula has no threshold or mixed scales to flag, and its inputs move by powers of the factor,
-    then its value moves by just the power that was worked out for it. So if that's none, the change of
-    scale leaves its value the same. The successor's own figures can still change it.
-  - Multiplying a threshold exactly as its quantity was multiplied gives a comparison's old answer.
-  - If a threshold's or an alert's flag is given a suggestion, that isn't zero. For a comparison or an
-    alert, it keeps the answer for a rescaled figure that was exactly at the threshold.
+  - It flags each formula whose scale moves or that mixes scales, each draft with a row that shows the old
+    series, and each threshold or alert other than zero that meets a moved scale. `multiply_by` is the
+    right power of the factor.
+  - No formula is flagged for any other reason. A formula keeps its scale if it reads nothing that moved.
+    So does a series over its own lag, if the series moves by a plain multiple.
+  - A formula with no threshold or mixed scales to flag moves by just the power of the factor that was
+    worked out for it, if its inputs move by powers too. If such a formula keeps its scale, the factor
+    doesn't change its value. The successor's own figures still can.
+  - A comparison keeps its answer if its threshold is multiplied exactly as its quantity was.
+  - A suggestion isn't zero. For a comparison or an alert, it keeps the answer for a figure that was exactly
+    at the threshold, and has been rescaled by this splice alone.
   - All of these, and `both_sides`, are found before the redirects, and sent to the database as flags.
-- **The check for a stale factor** sends the database no flag if the splice's totals are known to be as
-  they were at the vintage before, gaps and all, or to give its factor. Otherwise it sends one, whose
-  `multiply_by` takes the factor exactly to the one that the totals give. That's left out if they give
-  none or aren't known. Totals give none if either series lacks a period of the overlap, so a checked
-  overlap that was whole and now has a gap is always flagged.
-- **A withdrawn figure** isn't loaded, if the withdrawal is what the database gave as the period's last
-  revision. Nothing is saved from a batch of observations that has such a period.
-- **A relink** saves the factor that was decided. If that's another factor, it sends the database a
-  `relinked` flag, whose `multiply_by` takes the last factor exactly to the new one.
+- **When a splice is checked for a stale factor,** it's flagged unless its totals are known to be unchanged,
+  or to give its factor. Totals with a gap in the overlap give no factor, so a whole overlap that gets a
+  gap is flagged. `multiply_by` takes the factor exactly to the one that the totals then give, if they give
+  any. Which splices are checked, and the totals that they're checked on, are only tested.
+- **A relink** passes on the factor that was worked out, to be saved. If that differs from the last, it
+  raises a `relinked` flag, whose `multiply_by` takes the last factor exactly to the new one.
 - **Publishing** saves a draft's table only after asking for the open flags on that draft and on all
   that was found behind its rows, and getting none.
 
 ### Where the proofs stop
 - They don't see what a SQL statement reads or writes. So it's only tested that the right observations,
-  formulas, draft rows and flags are found and saved, and that a splice is decided on the right values.
-- So it's also only tested that a vintage gives the figures and factors of its time, and what a revision
-  adds, skips, revises and withdraws. So is which splices are checked for a stale factor, that their totals
-  are of the right values, and that a flag on a factor is found behind a table.
+  factors, formulas, draft rows and flags are found and saved. That includes finding a flag on a factor
+  behind a table, and that a vintage gives the figures and factors of its time.
+- They don't cover what a revision adds, skips, revises and withdraws. It's also only tested that a revised
+  figure is read with its latest value, and with the right `vintage` and `first_value`.
+- It's only tested that a factor is worked out from the right series' values, and by the `overlap` or
+  `factor` that the request gave.
 - The proofs of ranges and flags take it that each series is listed after those that it reads. That
   order is only tested.
 - They cover exact values, and not text: rounding a value, printing a number, reading and printing a
   formula, a flag's `place`, and JSON.
-- They don't cover how close a suggestion is, or when one is given, withheld or withdrawn.
+- They don't cover how close a suggestion is, or when one is given, withheld or withdrawn. A suggestion
+  can be wrong if an earlier splice has been relinked since its threshold was set.
 - They don't count flags. So it's only tested that a formula has just one `rescaled` or `both_sides`, and
   that each of a draft's rows, and each of two equal thresholds, gets a flag and a suggestion of its own.
 - How a value moves is proved for one formula at a time. That a whole chain is published unchanged or
   held back is only tested.
-- They cover calls that return, so they don't show that a valid request is accepted. The tests do.
+- They don't show that a valid request is accepted. The tests do, within the limits in NOTES.md.
 
 ### Checked at run time
 - By the database, on every write: no observation, revision, withdrawal, vintage, splice, relink or
