@@ -1,5 +1,58 @@
 # Reviews
 
+## 2027-01-09, of eb6a104 (upgrades, formulas and tables)
+
+**Two small bugs, both with flags that an earlier build raised.** Each needs a threshold to be edited out
+between two splices. Neither happens if this build made both splices.
+
+These were tried on the built program, over HTTP, and nothing else went wrong:
+- 200 random histories of formulas, edits, drafts, splices, reviews, revisions, relinks and publications, in
+  all three frequencies, against a model written for the review. Values, ranges, workings, alerts, previews
+  and which tables are held back agreed. No formula or row that a splice left unflagged depended on its factor.
+- Upgrading in the middle of 175 of those, from each of six earlier builds and through all of them in turn.
+  Publications, flags, tokens and keyed retries came through. Three earlier builds refused to start afterwards.
+- Ending database connections during 2,400 keyed writes, with about 1,000 retries. Each was done once. A dump
+  and restore. Revisions and relinks under a stream of other writes, and publishing among heavy readers.
+- 5,000 series, 5,000 formulas and 200 drafts (a splice with 35,000 flags took 2 s), a chain of 1,500 formulas,
+  and 600 releases that each revised 600 months. Series named `preview`, `lag` or `null`, and misspelt fields.
+
+### Bugs
+The series are annual. `a` has 2019 = 121 and 2020 = 125, `b` has 2020 = 100, and `c` has 2020 = 50.
+
+1. **A splice leaves a wrong suggestion on a draft's flag from an earlier build.**
+   - Input: on the build of 361440a (or 2a35aa7), add the formula `f` = `a * 2`, and a draft for 2019 to 2020
+     with a row on `f` that has `alert_above` 240. The alert lists both years. Splice `a` to `b` as `j`, and its
+     flag suggests 192. Review nothing, and upgrade. `PUT` the draft without the alert, and splice `j` to `c`.
+   - Right: the flag loses its suggestion, since `f` is now 96.8 and 100, and the threshold would be 96. That's
+     rule 14 of NOTES.md, which also says that it holds "even if the threshold has been edited out", and that
+     such a flag "counts as being about every row".
+   - Seen: the open flag still suggests 192. With the alert put back at that and the flags reviewed, the table
+     was published with no period in its alert.
+2. **Upgrading leaves a wrong suggestion on a formula's flag.**
+   - Input: on the build of 361440a, add `f` = `a > 120`, and splice `a` to `b` as `j`. Its flag suggests 96.
+     Review nothing, `PUT` the formula as `j > 0`, and splice `j` to `c`. Then upgrade.
+   - Right: no suggestion, since 121 is now 48.4, and the threshold would be 48. Rule 14 has no exception for
+     earlier builds, unlike rules 8, 12, 13 and 16, and the upgrade does withdraw others that were overtaken.
+   - Seen: `GET /flags` still suggests 96.
+
+### For the owner to decide
+Each was seen, and follows from what README.md or NOTES.md says. The worst is first.
+
+1. **A stated factor isn't compared with the overlap.** `persons` has 121000 and 125000 for 2019 and 2020, and
+   `thousands` has 125 and 130 from 2020. Splice them with 1000, in mistake for 0.001. A draft that showed
+   `thousands` gets no flag, and was published as 121000000, 125 and 130. Should such a factor be flagged?
+2. **An overlap with both signs can give a wild factor.** A balance of 100 and -99, against the successor's 101
+   and -91, gave a factor of 10, so an earlier 50 became 500.
+3. **A relink can't always be undone by another.** With 3, 3 and 3 for 2019 to 2021, and a successor that has
+   just 1 for 2019 and 1 for 2021, the factor is 1/3. After a relink to a stated 2, that overlap can't be chosen
+   again, since it has a gap, and `"factor": "1/3"` is refused. That leaves a part of the overlap, or a decimal.
+
+Smaller things:
+- A misspelt query, such as `?vintag=1`, is ignored, so it gives today's figures. A misspelt field is refused.
+- No route lists accounts, or gives the name behind the id in `made_by` or `reviewed_by`.
+- The 12-month average of the growth of a sum of 30 monthly series, each spliced once, gets `too_large` for 30
+  years, after 0.1 s. Five years can be read. The owner has settled that the limits on work stay.
+
 ## 2027-01-09, of b3c3dfb (withdrawals)
 
 **No bug found.** These were tried on the built program, over HTTP:
