@@ -215,3 +215,67 @@ test "a splice that's made during a withdrawal leaves the figure out, or is flag
     ) is ("0.8", "") | ("1", "stale_factor cpi none")
   })
 }
+
+// ## Stated factors
+
+test "a stated factor that's far from the shared periods' holds tables back until it's put right" {
+  with_economist(ann => {
+    add_series(ann, "persons", "2019=121000 2020=125000")
+    add_series(ann, "thousands", "2020=125 2021=130")
+    draft = "/drafts/{scenes.draft(ann, [scenes.row_of("thousands")])}"
+
+    doubtful = "doubtful_factor arrivals 0.000001"
+    body = scenes.splice_body("persons", "thousands", "arrivals", `"factor":1000`)
+    for path in ["/splices/preview", "/splices"] {
+      expect factor_flags(ann.get("/flags"), "items") == ""
+      done = ann.post(path, body)
+      expect done.text_at("splice.factor") == "1000" and factor_flags(done) == doubtful
+    }
+
+    for path in ["/series/arrivals/values", "{draft}/flags"] {
+      expect factor_flags(ann.get(path), "open_flags") == doubtful
+    }
+
+    expect refusal(ann.post("{draft}/publish", "")) == "409 open_flags"
+    relinked = scenes.relink(ann, "arrivals", `"factor":0.001`)
+    expect factor_flags(relinked) == "relinked arrivals 0.000001"
+    reviewed = ann.get("/flags?open=false")
+    expect factor_flags(reviewed, "items") == doubtful
+    expect reviewed.text_at("items.0.note") == "A better link."
+
+    expect scenes.review(ann, relinked.int_at("flags.0.id")).status() == 204
+    expect ann.post("{draft}/publish", "").status() == 201
+    expect figures_at(ann.get("/publications/1"), "rows.0.values") == "2019=121 2020=125 2021=130"
+  })
+}
+
+test "a stated factor is doubtful if the shared periods give one that's over a tenth away" {
+  (figures, expected) = each(
+    ("2020=220", ""),
+    ("2020=180", ""),
+    ("2020=221", "doubtful_factor cpi 1.105"),
+    ("2020=179", "doubtful_factor cpi 0.895"),
+    ("2020=-200", ""),
+    ("2020=0", ""),
+    ("2021=500", ""),
+  )
+  with_economist(ann => {
+    add_series(ann, "old", "2020=100")
+    add_series(ann, "new", figures)
+    expect factor_flags(splice(ann, "old", "new", "cpi", `"factor":2`)) == expected
+  })
+}
+
+test "a factor is only doubted when it's stated, even if it's stated again as it was" {
+  with_economist(ann => {
+    add_series(ann, "old", "2020=100")
+    add_series(ann, "new", "2020=220")
+    _ = splice(ann, "old", "new", "cpi", `"factor":2`)
+    expect factor_flags(release(ann, "new", "2020=500")) == ""
+
+    doubtful = "doubtful_factor cpi 1.25"
+    expect factor_flags(scenes.relink(ann, "cpi", `"factor":4`)) == "relinked cpi 2, {doubtful}"
+    expect factor_flags(scenes.relink(ann, "cpi", `"factor":4`)) == doubtful
+    expect factor_flags(ann.get("/flags?open=false"), "items") == doubtful
+  })
+}
