@@ -1,3 +1,4 @@
+import json
 import keys
 import tasks
 import server/scenarios
@@ -277,5 +278,61 @@ test "a factor is only doubted when it's stated, even if it's stated again as it
     expect factor_flags(scenes.relink(ann, "cpi", `"factor":4`)) == "relinked cpi 2, {doubtful}"
     expect factor_flags(scenes.relink(ann, "cpi", `"factor":4`)) == doubtful
     expect factor_flags(ann.get("/flags?open=false"), "items") == doubtful
+  })
+}
+
+// The figures are few and small, so that gaps, zeros and totals of either sign are common.
+type Small = Int where -4 <= it <= 12
+type Tenths = Int where 1 <= it <= 30
+type Stating = by_splice | by_relink | by_relink_of_spliced_again
+
+fn written(figures: [Small?; 3]) -> Text {
+  [0, 1, 2].filter_map(at => "{2018 + at}={try figures[at]}").join(" ")
+}
+
+// Whether the factor takes the old series' total to within a tenth of the successor's, or else the
+// periods that they share say nothing of it.
+fn is_believable(older: [Small?], successor: [Small?], factor: Tenths) -> Bool {
+  var converted = 0, wanted = 0
+  for at, figure in older {
+    (some(first), some(second)) = (figure, successor[at]) else continue
+    converted += first * factor
+    wanted += second * 10
+  }
+
+  converted * wanted <= 0 or 10 * (wanted - converted).abs() <= converted.abs()
+}
+
+// This is the harm, however the factor is stated and however a table reaches it.
+test "a table is published on a stated factor just if it's believable, or has been reviewed" (
+  older: [Small?; 3],
+  successor: [Small?; 3],
+  factor: Tenths,
+  stating: Stating,
+) {
+  with_economist(ann => {
+    add_series(ann, "old", written(older))
+    add_series(ann, "new", written(successor))
+    add_series(ann, "newer", "2022=1")
+    scenes.define(ann, "growth", "new / lag(new, 1)")
+    draft = "/drafts/{scenes.draft(ann, [scenes.row_of("growth")])}"
+
+    stated = "\"factor\":{factor / 10}.{factor % 10}"
+    if stating is :by_splice {
+      expect splice(ann, "old", "new", "cpi", stated).status() == 201
+    } else {
+      _ = splice(ann, "old", "new", "cpi", `"factor":2`)
+      if stating is not :by_relink { _ = splice(ann, "cpi", "newer", "cpi2", `"factor":2`) }
+      for flag in json.parse(scenes.relink(ann, "cpi", stated).body).at("flags").items() {
+        if flag.at("kind").text() == "relinked" { _ = scenes.review(ann, flag.at("id").int()) }
+      }
+    }
+
+    if not is_believable(older, successor, factor) {
+      expect refusal(ann.post("{draft}/publish", "")) == "409 open_flags"
+      _ = scenes.review(ann, ann.get("{draft}/flags").int_at("open_flags.0.id"))
+    }
+
+    expect ann.post("{draft}/publish", "").status() == 201
   })
 }

@@ -156,6 +156,18 @@ fn Model.factor(self, older: Str, successor: Str, years: [Int]) -> Number? {
   if successor_total.is_zero() { none } else { successor_total.over(old_total) }
 }
 
+fn Model.shared_years(self, older: Str, successor: Str) -> List<Int> {
+  List.filled_by(8, at => 2016 + at).filter(year => @totals(older, successor, [year]) is not none)
+}
+
+// The flag for a factor that has just been stated, if it's due one.
+fn Model.doubtful_flag(self, code: Str, stated: Number) -> Text? {
+  :spliced(older, successor, _) = @made[code] else panic("it's joined")
+  multiple = try @factor(older, successor, @shared_years(older, successor))?.over(stated)
+  if multiple.compare(number("0.9")) >= 0 and multiple.compare(number("1.1")) <= 0 { return none }
+  "doubtful_factor {code} {multiple}"
+}
+
 // The flags for the splices that the last vintage left stale. It looks at every splice.
 fn Model.stale_flags(self) -> List<Text> {
   before = Model { ..copy self, vintage: @vintage - 1 }
@@ -228,7 +240,8 @@ fn Model.relink(edit self, client: TestClient, code: Str, basis: Basis) {
   if edit @made[code] is :spliced(_, _, links) { links.push(linked) }
 
   multiple = factor.over(last.factor) else panic("a factor is positive")
-  own: List<Text> = if factor == last.factor { [] } else { ["relinked {code} {multiple}"] }
+  var own: List<Text> = if factor == last.factor { [] } else { ["relinked {code} {multiple}"] }
+  if basis is :stated(_) and @doubtful_flag(code, factor) is some(flag) { own.push(flag) }
   expect reply.int_at("vintage") == @vintage and reply.text_at("splice.factor") == "{factor}"
   expect scenes.factor_flags(reply) == (own + @stale_flags()).join(", ")
 }
@@ -243,9 +256,7 @@ fn Model.act(edit self, client: TestClient, action: Action) {
       candidates.retain(each => each != older)
       successor = chosen(candidates, second)
 
-      years = List
-        .filled_by(8, at => 2016 + at)
-        .filter(year => @totals(older, successor, [year]) is not none)
+      years = @shared_years(older, successor)
       reply = scenes.splice(client, older, successor, code)
       factor = @factor(older, successor, years) else {
         expect scenes.refusal(reply)
