@@ -1,12 +1,7 @@
 # Notes
 
 ## Open questions about the spec
-- **What should withdrawing a figure from a splice's recorded overlap do?** The ticket says that no factor
-  changes and that tables simply go out, but also that a withdrawn figure is behind no value, and this one
-  is behind the factor. Rules 16 and 17 were kept. So the factor stays, and gets a `stale_factor` flag that
-  holds its tables back. Reviewing the flag keeps the factor, though the withdrawn figure went into it.
-- **Should a relink be able to use what's left of such an overlap?** Taken to be no, by rule 2. It needs an
-  `overlap` that both series have all of, or a `factor`, so it can't use the periods on both sides of a gap.
+None.
 
 ## Rules that must always hold
 1. At every vintage, a joined series has at most one value per period, and the successor wins wherever
@@ -38,6 +33,8 @@
 17. A factor only moves by a relink.
 18. A withdrawn figure is behind no value that's worked out from then on, unless a revision gives it again
     or an earlier vintage is asked for. A factor that it had already gone into comes under 16 and 17.
+19. No table is published on a factor that was doubtful when it was stated, until an economist has reviewed
+    the flag. Factors that were stated before there were such flags get none.
 
 ## Other rules
 - A splice can't be undone. Nor can a revision or a relink, except by another.
@@ -59,12 +56,16 @@
   Totals that are too large to work out count as changed and stale, with no `multiply_by`.
 - A splice is stale while either series lacks a period of its recorded overlap, even one that was zero. Its
   totals are then of the periods that each has, and losing or regaining a period counts as changing them.
+- A relink over a gap is refused, so it can't use the periods on both sides of one. Reviewing a
+  `stale_factor` flag keeps the factor, even if a withdrawn figure went into it.
+- A relink that states the same factor again is checked again, and so may raise another `doubtful_factor`.
 - A factor of one withdraws no suggestions. So a relink that moves it withdraws those of other splices
   too, on all that depends on the joined series. That keeps rule 14.
 - A formula reads at least one series, all of one frequency, and can't depend on itself. An edit
   keeps its frequency. It has no value where an input has none, or where it divides by zero.
 - A table has one frequency. Its alerts are strict, and compare the exact value.
-- A threshold of zero is never flagged, and a splice with a factor of one raises no flag but `both_sides`.
+- A threshold of zero is never flagged, and a splice with a factor of one raises no flag but `both_sides`
+  and `doubtful_factor`.
 - A flag's `place` is as it was written before the splice. Editing doesn't close a flag, and deleting a
   draft deletes its flags.
 - A flag has no suggestion if the change isn't a plain multiple. On one formula or draft, an open flag

@@ -10,7 +10,7 @@ withdrawn, and splices relinked, and what came before can still be read.
 
 Build it with `stet release`, which writes the program to out/. It needs Postgres 14 or later, and
 makes its own tables. Stop any earlier build when you upgrade. One from before there were withdrawals
-can't read them. One from before there were vintages can't add observations any more, and doesn't see
+or `doubtful_factor` flags can't read them. One from before there were vintages can't add observations any more, and doesn't see
 revisions, withdrawals, relinks or their flags.
 
 | Setting | |
@@ -111,10 +111,16 @@ Lists take `limit` and `after`, which is the last page's `next`. A write can be 
   relink, which reviews it with your reason as the note. A stated factor is never stale.
   A withdrawal that leaves either series without a period of that overlap raises the flag too, with no
   `multiply_by`. To get the withdrawn figure out of the factor, relink with an `overlap` or a `factor`.
+- **A `doubtful_factor` flag** is raised when a splice or a relink states a factor that the figures don't
+  bear out. The factor that all the shared periods give is divided by the stated one, and that's
+  `multiply_by`. It's flagged if that's under 0.9 or over 1.1, and with no `multiply_by` if the totals are too
+  large to work out. The request is still accepted. Review the flag to keep the factor. Or relink, which
+  reviews it with your reason as the note. There's no flag if no period is shared, or if the totals give no
+  positive factor, or if figures change later, so check such a factor yourself.
 - **A `relinked` flag** is raised when a relink changes the factor. It asks for a check of any threshold
   or number that was set from the last factor, such as a suggestion that you took. `multiply_by` is the
   new factor over the last. Correct what needs it, and review the flag either way. The splice's open flags
-  lose `suggested`. Both of these flags have the joined series' code as `splice` and `place`.
+  lose `suggested`. These three flags have the joined series' code as `splice` and `place`.
 - **A `both_sides` flag** is raised once on each formula that depends on both series, directly or
   through other formulas, besides any other flags and even if the factor is one. It asks for a check:
   the formula now reads the joined series in place of each, so see whether it compared the two. The old

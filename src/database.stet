@@ -251,5 +251,14 @@ pub Migrations is db.Schema {
           add check (previous is not null or value is not null)
         """,
     ).block_rollback(),
+    // An earlier build can't read such a flag.
+    db.step(
+      "add_doubtful_factors",
+      """
+        alter table flag drop constraint flag_check;
+        alter table flag add constraint flag_check check (num_nonnulls(formula, draft)
+          = case when kind in ('stale_factor', 'doubtful_factor', 'relinked') then 0 else 1 end)
+        """,
+    ).block_rollback(),
   ]
 }

@@ -22,7 +22,15 @@ pub fn add_routes(edit router: http.Router<Text>) {
   router.change("POST /flags/:id/review", review)
 }
 
-pub type Kind = threshold | mixed_scales | rescaled | both_sides | stale_factor | relinked
+pub type Kind =
+  | threshold
+  | mixed_scales
+  | rescaled
+  | both_sides
+  | stale_factor
+  | doubtful_factor
+  | relinked
+
 pub Kind is Json
 pub Kind is Row
 
@@ -204,9 +212,10 @@ fn review(economist: Economist, edit tx: Tx, id: Int, given: Review) {
     """)
 }
 
-pub fn review_stale(economist: Economist, edit tx: Tx, splice: Code, note: Str) {
+// Reviews the flags that say that a splice's factor doesn't follow from its figures.
+pub fn review_factor(economist: Economist, edit tx: Tx, splice: Code, note: Str) {
   tx.execute("""
     update flag set reviewed_by = {economist.caller.id}, reviewed_at = now(), note = {note}
-    where reviewed_at is null and splice = {splice} and kind = 'stale_factor'
+    where reviewed_at is null and splice = {splice} and kind in ('stale_factor', 'doubtful_factor')
     """)
 }

@@ -70,7 +70,8 @@ test "a factor of one flags no threshold" {
   with_economist(ann => {
     add_prices(ann)
     define(ann, "high", "old > 120")
-    expect flagged(splice(ann, "old", "new", "cpi", `"factor":1`)).is_empty()
+    expect scenes.factor_flags(splice(ann, "old", "new", "cpi", `"factor":1`))
+      == "doubtful_factor cpi 0.8"
   })
 }
 
@@ -193,7 +194,8 @@ test "a flag for both sides withdraws a suggestion too, even with a factor of on
     define(ann, "high", "old * (food > food_new) > 120")
     _ = splice(ann, "old", "new", "cpi")
     _ = splice(ann, "food", "food_new", "food2", `"factor":1`)
-    expect open_flags(ann) == ["old * (food > food_new) > 120", "cpi * (food > food_new) > 120"]
+    expect open_flags(ann)
+      == ["old * (food > food_new) > 120", "cpi * (food > food_new) > 120", "food2"]
   })
 }
 

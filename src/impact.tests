@@ -15,12 +15,15 @@ fn add_prices(client: TestClient) {
   add_series(client, "cpi_new", "2020=100 2021=104")
 }
 
+const doubt_of_one: Text = "doubtful_factor factor: cpi, multiply_by 0.8"
+
 fn publish(client: TestClient, id: Int) -> Reply { client.post("/drafts/{id}/publish", "") }
 
-// Each flag in a line: its kind, formula or draft, and place, and then whichever numbers it has.
+// Each flag in a line: its kind, subject and place, and then whichever numbers it has.
 fn described(reply: Reply, list: Str = "flags") -> List<Text> {
   json.parse(reply.body).at(list).items().map(flag => {
-    subject = flag.at("formula").opt_text() else "draft {flag.at("draft").int()}"
+    on_draft = flag.at("draft").opt_int().map(id => "draft {id}")
+    subject = flag.at("formula").opt_text() else on_draft else "factor"
     var line = "{flag.at("kind").text()} {subject}: {flag.at("place").text()}"
     for name in ["threshold", "multiply_by", "suggested"] {
       if flag.at(name).opt_text() is some(value) { line += ", {name} {value}" }
@@ -126,7 +129,7 @@ test "a preview shows the rescaled flags and saves none, and a factor of one rai
     preview = ann.post("/splices/preview", scenes.splice_body("cpi_old", "cpi_new", "cpi"))
     expect described(preview).sorted() == rescaled_flags
     expect ann.get("/flags").int_at("items.size") == 0
-    expect described(splice(ann, "cpi_old", "cpi_new", "cpi", `"factor":1`)).is_empty()
+    expect described(splice(ann, "cpi_old", "cpi_new", "cpi", `"factor":1`)) == [doubt_of_one]
   })
 }
 
@@ -197,8 +200,13 @@ test "a formula that compares the two series is held back, whatever the factor" 
     id = draft(ann, [row_of("points")])
     expect scenes.values_of(ann, "points") == "2020=5"
 
-    body = scenes.splice_body("old", "new", "cpi", each("", `"factor":1`))
-    expected: List<Text> = ["both_sides gap: g_old - g_new", "both_sides points: gap * 100"]
+    stated = each("", `"factor":1`)
+    body = scenes.splice_body("old", "new", "cpi", stated)
+    var expected: List<Text> = ["both_sides gap: g_old - g_new", "both_sides points: gap * 100"]
+    if not stated.is_empty() {
+      expected.push("doubtful_factor factor: cpi, multiply_by 82/105")
+    }
+
     expect described(ann.post("/splices/preview", body)) == expected
     expect ann.get("/flags").int_at("items.size") == 0
 
@@ -206,6 +214,10 @@ test "a formula that compares the two series is held back, whatever the factor" 
     expect described(done) == expected
     expect ann.get("/flags?open=true").json_at("items") == done.json_at("flags")
     expect ann.get("/series/points/values").json_at("open_flags") == done.json_at("flags")
+    if not stated.is_empty() {
+      expect review(ann, done.int_at("flags.2.id")).status() == 204
+    }
+
     for at in each([0, 1], [1, 0]) {
       expect refusal(publish(ann, id)) == "409 open_flags"
       expect review(ann, done.int_at("flags.{at}.id")).status() == 204
@@ -262,7 +274,8 @@ test "a factor of one flags no row" {
   with_economist(ann => {
     add_prices(ann)
     id = draft(ann, both_bases())
-    expect described(splice(ann, "cpi_old", "cpi_new", "cpi", `"factor":1`)).is_empty()
+    expect described(splice(ann, "cpi_old", "cpi_new", "cpi", `"factor":1`)) == [doubt_of_one]
+    expect review(ann, 1).status() == 204
     expect publish(ann, id).status() == 201
   })
 }

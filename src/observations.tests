@@ -245,7 +245,7 @@ test "the old series fills a period that's withdrawn from its successor" {
 
     _ = withdraw(ann, "s", "2020")
     expect values_of(ann, "cpi") == "2019=60.5 2021=104"
-    expect ann.get("/flags").json_at("items") == "[]"
+    expect scenes.factor_flags(ann.get("/flags"), "items") == "doubtful_factor cpi 1.6"
   })
 }
 

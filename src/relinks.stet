@@ -47,7 +47,7 @@ fn add_relink(economist: Economist, edit tx: Tx, code: Code, given: Relink) -> O
   claim if succeeds {
     any splices.find(_, asked) returned some(found) {
       asked == code and any save(_, relinked, saved, _) returned _ {
-        relinked == found and any flag_change(_, flagged, factor, _) returned _ {
+        relinked == found and any flag_change(_, flagged, factor) returned _ {
           flagged == found and factor == saved.factor
         }
       }
@@ -62,13 +62,15 @@ fn add_relink(economist: Economist, edit tx: Tx, code: Code, given: Relink) -> O
 
   vintage = vintages.add(economist, edit tx, code, given.reason, 1)
   save(edit tx, last, linked, vintage)
-  flags.review_stale(economist, edit tx, code, given.reason)
-  raised = flag_change(edit tx, last, linked.factor, vintage)
-  Outcome {
-    splice: Splice { ..last, factor: linked.factor, overlap: linked.overlap },
-    vintage,
-    flags: raised,
+  splice = Splice { ..last, factor: linked.factor, overlap: linked.overlap }
+  flags.review_factor(economist, edit tx, code, given.reason)
+  var raised = flag_change(edit tx, last, splice.factor)
+  if staleness.check_stated(edit tx, splice) is some(flag) { raised.push(flag) }
+  if splice.factor != last.factor {
+    raised += staleness.check(edit tx, code, converted_periods(edit tx, last), vintage)
   }
+
+  Outcome { splice, vintage, flags: raised }
 }
 
 fn save(edit tx: Tx, last: Splice, linked: Link, vintage: Vintage) {
@@ -81,7 +83,7 @@ fn save(edit tx: Tx, last: Splice, linked: Link, vintage: Vintage) {
     """)
 }
 
-fn flag_change(edit tx: Tx, last: Splice, factor: Number, vintage: Vintage) -> List<Flag> {
+fn flag_change(edit tx: Tx, last: Splice, factor: Number) -> List<Flag> {
   // A factor never moves without a flag, whose multiple takes the last factor to the new one.
   claim if succeeds and not factor.equals(last.factor.fraction()) {
     any flags.raise_on_factor(_, raised) returned _ {
@@ -99,8 +101,7 @@ fn flag_change(edit tx: Tx, last: Splice, factor: Number, vintage: Vintage) -> L
   flags.withdraw_for_relink(edit tx, last.code, last.older, last.factor)
   multiply_by = factor.over(last.factor) else panic("a factor is positive")
   concern = flags.Concern { splice: last.code, kind: :relinked, place: last.code, multiply_by }
-  own = flags.raise_on_factor(edit tx, concern)
-  [own] + staleness.check(edit tx, last.code, converted_periods(edit tx, last), vintage)
+  [flags.raise_on_factor(edit tx, concern)]
 }
 
 // The periods that the old series fills, which are the only ones that the factor moves.

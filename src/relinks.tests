@@ -62,7 +62,8 @@ test "only a new factor withdraws the splice's suggestions, and a stated one is 
     expect factor_flags(relink(ann, "cpi")) == ""
     expect suggestions(ann) == ["old > 120: 96"]
 
-    expect factor_flags(relink(ann, "cpi", `"factor":0.5`)) == "relinked cpi 0.625"
+    expect factor_flags(relink(ann, "cpi", `"factor":0.5`))
+      == "relinked cpi 0.625, doubtful_factor cpi 1.6"
     expect values_of(ann, "cpi", "to=2019") == "2019=60.5"
     expect ann.get("/flags?open=true").text_at("items.0.formula") == "high"
     expect suggestions(ann).is_empty()
@@ -100,10 +101,10 @@ test "a series that has been spliced again can be relinked, which can leave the 
     _ = splice(ann, "cpi", "newer", "cpi2")
     draft = "/drafts/{scenes.draft(ann, [scenes.row_of("cpi2")])}"
 
-    both = "relinked cpi 0.5, stale_factor cpi2 2"
-    expect factor_flags(relink(ann, "cpi", `"factor":0.4`)) == both
-    expect factor_flags(ann.get("{draft}/flags"), "open_flags") == both
-    for flag in each([1, 2], [2, 1]) {
+    raised = "relinked cpi 0.5, doubtful_factor cpi 2, stale_factor cpi2 2"
+    expect factor_flags(relink(ann, "cpi", `"factor":0.4`)) == raised
+    expect factor_flags(ann.get("{draft}/flags"), "open_flags") == raised
+    for flag in each([1, 2, 3], [2, 3, 1], [3, 1, 2]) {
       expect refusal(ann.post("{draft}/publish", "")) == "409 open_flags"
       _ = scenes.review(ann, flag)
     }

@@ -17,6 +17,7 @@ import ./number { Number }
 import ./period { Period, Span }
 import ./redirects { Redirects }
 import ./series { Series, Title }
+import ./staleness
 import ./values
 import ./vintages { Vintage }
 
@@ -131,8 +132,10 @@ fn make_splice(economist: Economist, edit tx: Tx, new: NewSplice) -> Outcome {
   change = Rescaling { splice: new.code, older: new.older, successor: new.successor, factor }
   Impact { scales, rescaled_formulas, concerns } = impact.assess(edit tx, change)
   flags.raise(edit tx, new.older, concerns, scales)
+  splice = find(edit tx, new.code) else panic("it was just saved")
+  _ = staleness.check_stated(edit tx, splice)
   Outcome {
-    splice: find(edit tx, new.code) else panic("it was just saved"),
+    splice,
     redirected: redirects.apply(edit tx, new.older, new.successor, new.code),
     rescaled_formulas,
     flags: flags.of_splice(edit tx, new.code),

@@ -1,4 +1,5 @@
-// Flags the splices whose factors no longer follow from their figures. It never moves a factor.
+// Flags the splices whose factors don't follow from their figures, because those have changed or
+// the factor was stated. It never moves a factor.
 import server/db { Tx }
 import ./code { Code }
 import ./flags { Concern, Flag }
@@ -130,4 +131,38 @@ fn judge(splice: Code, factor: Number, before: Totals?, after: Totals?) -> Conce
 
   multiple = due.over(factor) else panic("a factor is positive")
   Concern { ..stale, multiply_by: multiple }
+}
+
+// ## Stated factors
+
+// Checks a splice that has just been made or relinked, if its factor was stated. That isn't
+// checked again when figures change.
+pub fn check_stated(edit tx: Tx, splice: Splice) -> Flag? {
+  if splice.overlap is not none { return none }
+
+  shared = shared_periods(edit tx, splice)
+  if shared.is_empty() { return none }
+  sums = totals_at(edit tx, splice, shared, vintages.latest)?.sums
+  flags.raise_on_factor(edit tx, try doubt(splice.code, splice.factor, sums))
+}
+
+// No value is worked out, so this can't be too large.
+fn shared_periods(edit tx: Tx, splice: Splice) -> List<Period> {
+  joined = series.find(edit tx, splice.code) else panic("a series is never deleted")
+  all_time = joined.frequency.all_time()
+  older = observations.periods_of(edit tx, splice.older, all_time)
+  shared = older.intersection(observations.periods_of(edit tx, splice.successor, all_time))
+  shared.keys().sorted_by(period => period.index)
+}
+
+// `sums` is none if they're too large to work out.
+fn doubt(splice: Code, stated: Number, sums: Overlap?) -> Concern? {
+  require stated.is_positive()
+
+  doubtful = Concern { splice, kind: :doubtful_factor, place: splice }
+  known = sums else return doubtful
+  multiple = (try known.factor()).over(stated) else panic("a factor is positive")
+  tenths = multiple.times(Number(10))
+  if tenths.compare(Number(9)) >= 0 and tenths.compare(Number(11)) <= 0 { return none }
+  Concern { ..doubtful, multiply_by: multiple }
 }

@@ -196,7 +196,8 @@ test "where the successor's figure is withdrawn, the old series and the factor r
       == "relinked cpi 2, stale_factor cpi2 0.25"
 
     expect factor_flags(release(ann, "new", "2020=100")) == ""
-    expect factor_flags(scenes.relink(ann, "cpi", `"factor":0.8`)) == "relinked cpi 0.5"
+    expect factor_flags(scenes.relink(ann, "cpi", `"factor":0.8`))
+      == "relinked cpi 0.5, doubtful_factor cpi 0.5"
   })
 }
 

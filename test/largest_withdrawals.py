@@ -56,7 +56,7 @@ with running():
         assert raised(withdraw(code, all_time[:MOST])) == [("stale_factor", "joined", None)]
     assert call("POST", "/splices/joined/relink", {"reason": "r"})[1]["code"] == "overlap_missing"
     relinked = ok("POST", "/splices/joined/relink", {"reason": "r", "factor": 3})
-    assert raised(relinked) == [("relinked", "joined", "1.5")]
+    assert raised(relinked) == [("relinked", "joined", "1.5"), ("doubtful_factor", "joined", "2/3")]
 
     give("old", all_time[:33_700], 5, 33_700)
     add_formula("sum", f"joined + {long}")
