@@ -94,6 +94,123 @@ test "a relink withdraws an earlier splice's suggestion that a factor of one had
   })
 }
 
+fn add_a_and_b(client: TestClient) {
+  add_series(client, "a", "2019=121 2020=125")
+  add_series(client, "b", "2020=100")
+}
+
+// Halves the factor of `j`, and returns the id of its `relinked` flag.
+fn halve_j(client: TestClient) -> Int {
+  _ = release(client, "b", "2020=50")
+  done = relink(client, "j")
+  expect done.text_at("splice.factor") == "0.4"
+  done.int_at("flags.0.id")
+}
+
+// The economist has taken the first suggestion for `f`.
+fn add_corrected_threshold(client: TestClient) {
+  add_a_and_b(client)
+  add_series(client, "c", "2021=26")
+  define(client, "f", "a > 120")
+  _ = splice(client, "a", "b", "j")
+  _ = scenes.revise(client, "f", "j > 96")
+  expect scenes.review(client, 1).status() == 204
+}
+
+test "a later splice's flag has no suggestion after a relink, whichever came first" {
+  with_economist(ann => {
+    add_corrected_threshold(ann)
+    is_relinked_first = each(true, false)
+    if not is_relinked_first { _ = splice(ann, "j", "c", "k", `"factor":0.5`) }
+    relinked = halve_j(ann)
+    if is_relinked_first {
+      expect not splice(ann, "j", "c", "k", `"factor":0.5`).contains("suggested")
+    }
+
+    expect scenes.review(ann, relinked).status() == 204
+    open = ann.get("/flags?open=true")
+    expect open.int_at("items.size") == 1 and suggestions(ann).is_empty()
+    expect (open.text_at("items.0.threshold"), open.text_at("items.0.multiply_by")) == ("96", "0.5")
+  })
+}
+
+test "a relink that has been reviewed withholds no suggestion" {
+  with_economist(ann => {
+    add_corrected_threshold(ann)
+    relinked = halve_j(ann)
+    _ = scenes.revise(ann, "f", "j > 48")
+    _ = scenes.review(ann, relinked)
+    _ = splice(ann, "j", "c", "k", `"factor":0.5`)
+    expect suggestions(ann) == ["j > 48: 24"]
+  })
+}
+
+fn add_w_and_x(client: TestClient) {
+  add_series(client, "w", "2020=10")
+  add_series(client, "x", "2020=20")
+}
+
+test "a relink leaves a draft's other rows their suggestions, and a stale factor takes none away" {
+  with_economist(ann => {
+    add_a_and_b(ann)
+    add_w_and_x(ann)
+    _ = scenes.draft(ann, [
+      `{"label":"A","series":"a","alert_above":120}`,
+      `{"label":"W","series":"w","alert_above":10}`,
+    ])
+
+    _ = splice(ann, "a", "b", "j")
+    _ = release(ann, "b", "2020=50")
+    expect suggestions(ann) == ["alert_above of row 1, A: 96"]
+    _ = relink(ann, "j")
+    expect suggestions(ann).is_empty()
+    _ = splice(ann, "w", "x", "y")
+    expect suggestions(ann) == ["alert_above of row 2, W: 20"]
+    _ = release(ann, "b", "2020=60")
+    expect factor_flags(relink(ann, "j")) == "relinked j 1.2"
+    expect suggestions(ann) == ["alert_above of row 2, W: 20"]
+  })
+}
+
+test "a formula that comes to depend on an unreviewed relink loses its suggestion" {
+  with_economist(ann => {
+    add_a_and_b(ann)
+    add_w_and_x(ann)
+    define(ann, "g", "w * 2")
+    define(ann, "f", "g > 10")
+    _ = splice(ann, "a", "b", "j")
+    _ = splice(ann, "w", "x", "y")
+    _ = halve_j(ann)
+    expect suggestions(ann) == ["g > 10: 20"]
+
+    if each(true, false) {
+      expect scenes.revise(ann, "g", "y * j").status() == 200
+    } else {
+      expect splice(ann, "j", "y", "k").status() == 201
+    }
+
+    expect suggestions(ann).is_empty()
+  })
+}
+
+test "a relink withdraws a suggestion whose threshold has been edited out" {
+  with_economist(ann => {
+    add_a_and_b(ann)
+    add_w_and_x(ann)
+    _ = splice(ann, "a", "b", "j")
+    define(ann, "g", "j * j")
+    define(ann, "f", "w * g / j > 10")
+    _ = splice(ann, "w", "x", "y")
+    add_series(ann, "c", "2021=26")
+    _ = scenes.revise(ann, "f", "y")
+    _ = splice(ann, "j", "c", "k", `"factor":1`)
+    expect suggestions(ann) == ["w * g / j > 10: 20"]
+
+    expect relink(ann, each("j", "k"), `"factor":2`).status() == 200
+    expect suggestions(ann).is_empty()
+  })
+}
+
 test "a series that has been spliced again can be relinked, which can leave the later splice stale" {
   with_economist(ann => {
     add_cpi(ann)
