@@ -368,16 +368,19 @@ test "any suggestion can be sent back, isn't zero, and keeps the answer for a ti
   })
 }
 
-// ## Later splices
+// ## Later splices and relinks
 
 // Each is a series that a formula and two rows of one draft compare with a threshold. `rebase`
 // halves its scale, and `extend` adds earlier periods, which gives it a new code on the same scale.
 // `suspend` sets its thresholds to zero, which no splice flags, until they're next corrected.
+// `relink` halves its scale too, by its first rebasing's factor, and `extend_by_relinked` takes the
+// earlier periods from a splice that has just been relinked. Only `confirm` reviews those relinks.
 type Component = prices | food
-type Act = rebase | preview | extend | suspend | correct
+type Act = rebase | preview | extend | suspend | correct | relink | extend_by_relinked | confirm
 type Acts = List<(Component, Act)> where it.size <= 6
 
-// `written` is its threshold as the economist left it, and `behind` counts the rebasings since.
+// `written` is its threshold as the economist left it, and `behind` counts the halvings since.
+// `first` is the code and the factor of its first rebasing, and `relinks` has their open flags.
 data Tracked {
   name: Text,
   code: Text,
@@ -385,6 +388,8 @@ data Tracked {
   behind: Size = 0,
   is_suspended: Bool = false,
   is_offered: Bool = false,
+  first: (Text, Number)? = none,
+  relinks: List<Int> = [],
 }
 
 fn Tracked.in_use(self) -> Number {
@@ -416,6 +421,11 @@ fn track(client: TestClient, component: Component) -> Tracked {
   Tracked { name, code: name, written: Number(120) }
 }
 
+fn Tracked.relink(edit self, client: TestClient, code: Str, factor: Number) {
+  @relinks.push(scenes.relink(client, code, "\"factor\":{factor}").int_at("flags.0.id"))
+  @is_offered = false
+}
+
 // `other` and `joined` are codes that haven't been used.
 fn Tracked.act(edit self, client: TestClient, act: Act, other: Str, joined: Str) {
   add_series(client, other, "2020=100")
@@ -424,7 +434,8 @@ fn Tracked.act(edit self, client: TestClient, act: Act, other: Str, joined: Str)
     :rebase => {
       expect splice(client, @code, other, joined, half).status() == 201
       @code = joined
-      @is_offered = @behind == 0 and not @is_suspended
+      if @first is none { @first = (Text(joined), number("0.5")) }
+      @is_offered = @behind == 0 and not @is_suspended and @relinks.is_empty()
       @behind += 1
     }
     :preview => {
@@ -439,23 +450,49 @@ fn Tracked.act(edit self, client: TestClient, act: Act, other: Str, joined: Str)
       @is_suspended = true
       @save_formula(client)
     }
-    :correct => {
-      self = Tracked { name: @name, code: @code, written: @right_threshold() }
+    :correct | :confirm => {
+      written = @right_threshold()
+      self = Tracked { ..copy self, written, behind: 0, is_suspended: false, is_offered: false }
       @save_formula(client)
-      for flag in @open_flags(client) { expect scenes.review(client, flag.id).status() == 204 }
+      var done = @open_flags(client).map(flag => flag.id)
+      if act is :confirm { done += replace(edit @relinks, []) }
+      for id in done { expect scenes.review(client, id).status() == 204 }
+    }
+    :relink => {
+      (code, last) = copy @first else return
+      factor = last.times(number("0.5"))
+      @relink(client, code, factor)
+      @first = (code, factor)
+      @behind += 1
+    }
+    :extend_by_relinked => {
+      add_series(client, "{other}_old", "2019=100")
+      expect splice(client, "{other}_old", other, "{other}_joined", half).status() == 201
+      @relink(client, "{other}_joined", Number(2))
+      expect splice(client, "{other}_joined", @code, joined, half).status() == 201
+      @code = joined
     }
   }
 }
 
+// A run starts with the first one, two or three of these, which few runs would draw.
+const opening: List<(Component, Act)> = [
+  (:prices, :rebase),
+  (:prices, :correct),
+  (:prices, :relink),
+]
+
+type OpeningSize = Int where 1 <= it <= 3
+
 test "an open flag never offers a wrong threshold, and offers the right one after one splice" (
+  opening_size: OpeningSize,
   acts: Acts,
 ) {
   set_time_limit(120s)
   with_economist(ann => {
     var tracked = Component.all.map(component => track(ann, component))
     id = scenes.draft(ann, tracked.flat_map(each => each.rows()))
-    first: Acts = [(:prices, :rebase)]
-    for at, (component, act) in first + acts {
+    for at, (component, act) in opening[..opening_size] + acts {
       tracked[Int(component)].act(ann, act, "other{at}", "joined{at}")
 
       // A flag stays with its series, wherever the rows are moved to.
