@@ -24,7 +24,7 @@ None.
     flags get none.
 13. A suggestion is never zero. One for a comparison or an alert keeps the answer for a rescaled figure
     that was exactly at its threshold. Earlier builds' suggestions keep their rounding, and may not.
-14. A splice leaves no open flag offering a suggestion that it has made wrong.
+14. No open flag offers a suggestion that a splice or a relink has made wrong.
 15. No new figure, revision, withdrawal or relink changes the values and origins at an earlier vintage. A
     refused one changes nothing.
 16. No table is published on a factor that has gone stale or been changed, until an economist has reviewed
@@ -59,8 +59,8 @@ None.
 - A relink over a gap is refused, so it can't use the periods on both sides of one. Reviewing a
   `stale_factor` flag keeps the factor, even if a withdrawn figure went into it.
 - A relink that states the same factor again is checked again, and so may raise another `doubtful_factor`.
-- A factor of one withdraws no suggestions. So a relink that moves it withdraws those of other splices
-  too, on all that depends on the joined series. That keeps rule 14.
+- A formula or a row loses its suggestions if an edit or a later splice makes it depend on a splice whose
+  `relinked` flag is open, on either side of that later splice.
 - A formula reads at least one series, all of one frequency, and can't depend on itself. An edit
   keeps its frequency. It has no value where an input has none, or where it divides by zero.
 - A table has one frequency. Its alerts are strict, and compare the exact value.
@@ -70,9 +70,9 @@ None.
   draft deletes its flags.
 - A flag has no suggestion if the change isn't a plain multiple. On one formula or draft, an open flag
   of any kind withholds a later splice's suggestions, and a new flag of any kind withdraws the open ones'.
-  An open flag on a factor withholds none, and a `stale_factor` flag withdraws none.
-- An open flag loses its suggestion whenever a splice moves the quantity that its threshold met. That
-  holds even if the threshold has been edited out, and so gets no new flag.
+  Of the flags on a factor, only `relinked` withholds or withdraws any.
+- An open flag loses its suggestion whenever a splice or a relink moves the quantity that its threshold
+  met. That holds even if the threshold has been edited out, and so gets no new flag.
 - A draft's flag that was raised before flags recorded their row's series counts as being about every
   row.
 - When a splice joins two series that a draft both shows, it still tells their flags apart. Later splices

@@ -119,8 +119,10 @@ Lists take `limit` and `after`, which is the last page's `next`. A write can be 
   positive factor, or if figures change later, so check such a factor yourself.
 - **A `relinked` flag** is raised when a relink changes the factor. It asks for a check of any threshold
   or number that was set from the last factor, such as a suggestion that you took. `multiply_by` is the
-  new factor over the last. Correct what needs it, and review the flag either way. The splice's open flags
-  lose `suggested`. These three flags have the joined series' code as `splice` and `place`.
+  new factor over the last. Correct what needs it, and review the flag either way. While it's open, no
+  formula or draft row that depends on the splice has a `suggested`: new flags get none, and open ones lose
+  theirs for good. A draft's other rows keep theirs. These three flags have the joined series' code as
+  `splice` and `place`.
 - **A `both_sides` flag** is raised once on each formula that depends on both series, directly or
   through other formulas, besides any other flags and even if the factor is one. It asks for a check:
   the formula now reads the joined series in place of each, so see whether it compared the two. The old
@@ -218,7 +220,7 @@ what that leaves out.
 - They cover exact values, and not text: rounding a value, printing a number, reading and printing a
   formula, a flag's `place`, and JSON.
 - They don't cover how close a suggestion is, or when one is given, withheld or withdrawn. A suggestion
-  can be wrong if an earlier splice has been relinked since its threshold was set.
+  takes it that the threshold was right, so correct that before you review an earlier flag or a relink.
 - They don't count flags. So it's only tested that a formula has just one `rescaled` or `both_sides`, and
   that each of a draft's rows, and each of two equal thresholds, gets a flag and a suggestion of its own.
 - How a value moves is proved for one formula at a time. That a whole chain is published unchanged or
@@ -244,7 +246,7 @@ Besides the limits above:
 - By generated formulas and drafts: that just the formulas that depend on both series, and the rows that
   show the old one, are flagged for that and held back (src/impact.tests).
 - By generated thresholds and factors: that a suggestion has its 12 places or digits, and can be sent
-  back. By generated runs of splices, previews, edits and reviews: that no open flag offers a wrong
+  back. By generated runs of splices, relinks, previews, edits and reviews: that no open flag offers a wrong
   threshold, and that each component of a table keeps its own suggestion (src/suggestions.tests).
 - By generated cases: that only an account's latest token works, and that a formula of the greatest
   length can be sent back as it's shown, before a splice and after it.

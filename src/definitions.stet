@@ -91,6 +91,23 @@ pub fn dependent_codes(edit tx: Tx, codes: [Code]) -> List<Code> {
     """)
 }
 
+// The series that have taken the place of these, after any number of splices.
+pub fn current_codes(edit tx: Tx, codes: [Code]) -> List<Code> {
+  tx.all<Code>("""
+    with recursive reached (code, joined_into) as (
+      select code, joined_into from series where code = any({codes})
+      union
+      select next.code, next.joined_into from series next join reached on next.code = reached.joined_into)
+    select code from reached where joined_into is null
+    """)
+}
+
+// All that now depends on these splices, by every code that it has gone by.
+pub fn codes_reached_by(edit tx: Tx, splices: [Code]) -> List<Code> {
+  current = current_codes(edit tx, splices)
+  with_inputs(edit tx, current).map(each => each.code) + dependent_codes(edit tx, current)
+}
+
 fn in_order(edit tx: Tx, as_of: Vintage, codes: [Code]) -> List<Defined> {
   rows = tx.all<Stored>("""
     select code, kind, older, successor, expression,

@@ -150,19 +150,22 @@ fn withdraw_suggestions(edit tx: Tx, formulas: [Code], drafts: [Int], moved: Map
   tx.execute("update flag set suggested = null where id = any({outdated.map(flag => flag.id)})")
 }
 
-// A splice's suggestions came from its last factor. A factor of one moved nothing, so other
-// splices' suggestions outlived it, and they rely on it too.
-pub fn withdraw_for_relink(edit tx: Tx, splice: Code, older: Code, last_factor: Number) {
+// While a `relinked` flag is open, a threshold that depends on its splice may still be on the last
+// factor's scale. So call this after raising flags, or changing what a formula or a draft reads.
+pub fn withdraw_behind_relinks(edit tx: Tx) {
+  relinked = tx.all<Code>("""
+    select distinct splice from flag
+    where reviewed_at is null and formula is null and draft is null and kind = 'relinked'
+    """)
+  if relinked.is_empty() { return }
+
+  reached = definitions.codes_reached_by(edit tx, relinked)
   tx.execute("""
     update flag set suggested = null
-    where reviewed_at is null and suggested is not null and splice = {splice}
+    where reviewed_at is null and suggested is not null and splice = any({reached})
     """)
-  if last_factor != Number(1) { return }
-
-  dependents = definitions.dependent_codes(edit tx, [splice])
-  drafts = tx.all<Int>("select distinct draft from draft_row where series = any({dependents})")
-  moved = definitions.with_inputs(edit tx, [older]).map(each => each.code) + dependents
-  withdraw_suggestions(edit tx, dependents, drafts, Map.of(moved, code => (code, Scale.power(1))))
+  drafts = tx.all<Int>("select distinct draft from draft_row where series = any({reached})")
+  withdraw_suggestions(edit tx, reached, drafts, Map.of(reached, code => (code, Scale.irregular)))
 }
 
 // The open flags on these series, on any formula or factor that they depend on, and on these

@@ -10,6 +10,7 @@ import ./code { Code }
 import ./definitions
 import ./errors
 import ./expression { Expression }
+import ./flags
 import ./period { Frequency }
 import ./series { Series, Title }
 
@@ -49,6 +50,7 @@ fn revise_formula(_: Economist, edit tx: Tx, code: Code, revision: Revision) -> 
 
   tx.execute("update series set title = {title}, unit = {unit} where code = {code}")
   save_expression(edit tx, code, parsed)
+  flags.withdraw_behind_relinks(edit tx)
   Series { ..formula, title, unit, expression: parsed }
 }
 

@@ -98,10 +98,11 @@ fn flag_change(edit tx: Tx, last: Splice, factor: Number) -> List<Flag> {
 
   if factor == last.factor { return [] }
 
-  flags.withdraw_for_relink(edit tx, last.code, last.older, last.factor)
   multiply_by = factor.over(last.factor) else panic("a factor is positive")
   concern = flags.Concern { splice: last.code, kind: :relinked, place: last.code, multiply_by }
-  [flags.raise_on_factor(edit tx, concern)]
+  own = flags.raise_on_factor(edit tx, concern)
+  flags.withdraw_behind_relinks(edit tx)
+  [own]
 }
 
 // The periods that the old series fills, which are the only ones that the factor moves.

@@ -290,6 +290,23 @@ test "a relink at the same time as a revision uses it, or is flagged as stale" {
   })
 }
 
+test "a splice or an edit at the same time as a relink leaves no suggestion behind it" {
+  with_economist(ann => {
+    add_corrected_threshold(ann)
+    add_w_and_x(ann)
+    define(ann, "g", "w > 10")
+    _ = splice(ann, "w", "x", "y")
+    _ = release(ann, "b", "2020=50")
+    statuses = simulate(only: [], () => tasks.map_index(3, i => match i {
+      0 => relink(ann, "j").status()
+      1 => splice(ann, "j", "c", "k", `"factor":0.5`).status()
+      else => scenes.revise(ann, "g", "y * f > 10").status()
+    }))
+
+    expect statuses == [200, 201, 200] and suggestions(ann).is_empty()
+  })
+}
+
 // How many vintages, revisions, relinks and flags there are, and how many flags are open.
 fn traces() -> Text? {
   test_db.rows("""

@@ -134,12 +134,9 @@ fn make_splice(economist: Economist, edit tx: Tx, new: NewSplice) -> Outcome {
   flags.raise(edit tx, new.older, concerns, scales)
   splice = find(edit tx, new.code) else panic("it was just saved")
   _ = staleness.check_stated(edit tx, splice)
-  Outcome {
-    splice,
-    redirected: redirects.apply(edit tx, new.older, new.successor, new.code),
-    rescaled_formulas,
-    flags: flags.of_splice(edit tx, new.code),
-  }
+  redirected = redirects.apply(edit tx, new.older, new.successor, new.code)
+  flags.withdraw_behind_relinks(edit tx)
+  Outcome { splice, redirected, rescaled_formulas, flags: flags.of_splice(edit tx, new.code) }
 }
 
 fn spliceable(edit tx: Tx, code: Code) -> Series {
