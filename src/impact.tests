@@ -280,6 +280,57 @@ test "a factor of one flags no row" {
   })
 }
 
+// ## Relinks from a factor of one
+
+test "a relink away from one flags what a splice would have, even through a later splice" {
+  with_economist(ann => {
+    add_series(ann, "persons", "2019=121000")
+    add_series(ann, "thousands", "2020=125")
+    define(ann, "k", "persons / 1000")
+    define(ann, "busy", "persons > 100000")
+    define(ann, "growth", "persons / lag(persons, 1)")
+    _ = draft(ann, [`{"label":"Arrivals","series":"persons","alert_above":100000}`])
+    of_k = draft(ann, [row_of("k")])
+    expect described(splice(ann, "persons", "thousands", "arrivals", `"factor":1`)).is_empty()
+
+    current = each("arrivals", "visitors")
+    if current == "visitors" {
+      add_series(ann, "later", "2021=130")
+      expect described(splice(ann, "arrivals", "later", "visitors", `"factor":1`)).is_empty()
+    }
+
+    done = scenes.relink(ann, "arrivals", `"factor":0.001`)
+    expect described(done) == [
+      "relinked factor: arrivals, multiply_by 0.001",
+      "threshold busy: {current} > 100000, threshold 100000, multiply_by 0.001",
+      "rescaled k: {current} / 1000, multiply_by 0.001",
+      "threshold draft 1: alert_above of row 1, Arrivals, threshold 100000, multiply_by 0.001",
+      "rescaled draft 1: row 1, Arrivals, multiply_by 0.001",
+    ]
+    expect ann.get("/flags?splice=arrivals").json_at("items") == done.json_at("flags")
+    expect review(ann, done.int_at("flags.0.id")).status() == 204
+    expect refusal(publish(ann, of_k)) == "409 open_flags"
+
+    expect described(scenes.relink(ann, "arrivals", `"factor":0.002`))
+      == ["relinked factor: arrivals, multiply_by 2"]
+  })
+}
+
+test "only a relink away from one flags a formula, and its reply has just its own flags" {
+  with_economist(ann => {
+    add_prices(ann)
+    add_series(ann, "wages", "2020=500")
+    define(ann, "is_ahead", "cpi_old > wages")
+    mixed = "mixed_scales is_ahead: cpi > wages"
+    _ = splice(ann, "cpi_old", "cpi_new", "cpi")
+    expect described(scenes.relink(ann, "cpi", `"factor":1`))
+      == ["relinked factor: cpi, multiply_by 1.25", doubt_of_one]
+    expect described(scenes.relink(ann, "cpi", `"factor":1`)) == [doubt_of_one]
+    expect described(scenes.relink(ann, "cpi", `"overlap":{"from":"2020","to":"2020"}`))
+      == ["relinked factor: cpi, multiply_by 0.8", mixed]
+  })
+}
+
 // ## Generated formulas
 
 type Steps = List<Step> where 1 <= it.size <= 6
