@@ -541,3 +541,54 @@ test "no row's figures are changed by a splice and then published unreviewed" (
     expect flagged == on_older
   })
 }
+
+// ## Generated relinks
+
+// Whether the joined series has been spliced again, and on which side.
+type Since = nothing | replaced | extended_back
+
+// Joins `older` to a series with no figures, with a factor of one. Returns its code afterward.
+fn splice_by_one(client: TestClient, since: Since) -> Str {
+  for code in ["empty", "other", "next"] { add_series(client, code, "") }
+  one = `"factor":1`
+  expect described(splice(client, "older", "empty", "joined", one)).is_empty()
+  again = match since {
+    :nothing => return "joined"
+    :replaced => splice(client, "joined", "other", "again", one)
+    :extended_back => splice(client, "other", "joined", "again", one)
+  }
+
+  expect described(again).is_empty()
+  "again"
+}
+
+test "a relink away from one raises a splice's flags, and no figure that it moves goes out unreviewed" (
+  steps: Steps,
+  rows: DrawnRows,
+  since: Since,
+) {
+  with_economist(ann => {
+    formulas = add_formulas(ann, steps)
+    last_formula = formulas[steps.size - 1].code
+    mixed = draft(ann, List.filled_by(rows.size, at => rows[at].body("Label {at}", last_formula)))
+    drafts = formulas.map(formula => formula.draft) + [mixed]
+    before = drafts.map(id => figures_of_rows(ann, id))
+
+    stated = `"factor":0.8`
+    body = scenes.splice_body(splice_by_one(ann, since), "next", "unused", stated)
+    by_splice = described(ann.post("/splices/preview", body))
+    done = scenes.relink(ann, "joined", stated)
+    expect described(done)[1..] == by_splice.map(line => Text(line.cut_text(", suggested").0))
+
+    // This is the harm. The `relinked` flag names nothing, so reviewing that isn't enough.
+    expect review(ann, done.int_at("flags.0.id")).status() == 204
+    for at, id in drafts {
+      reply = publish(ann, id)
+      if reply.status() == 201 {
+        expect figures_of_rows(ann, id) == before[at]
+      } else {
+        expect refusal(reply) == "409 open_flags"
+      }
+    }
+  })
+}
