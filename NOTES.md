@@ -35,6 +35,8 @@ None.
     or an earlier vintage is asked for. A factor that it had already gone into comes under 16 and 17.
 19. No table is published on a factor that was doubtful when it was stated, until an economist has reviewed
     the flag. Factors that were stated before there were such flags get none.
+20. A relink away from one never leaves a fixed threshold or a rescaled formula without a flag. Relinks by
+    earlier builds get none.
 
 ## Other rules
 - A splice can't be undone. Nor can a revision or a relink, except by another.
@@ -66,8 +68,8 @@ None.
 - A table has one frequency. Its alerts are strict, and compare the exact value.
 - A threshold of zero is never flagged, and a splice with a factor of one raises no flag but `both_sides`
   and `doubtful_factor`.
-- A flag's `place` is as it was written before the splice. Editing doesn't close a flag, and deleting a
-  draft deletes its flags.
+- A flag's `place` is as it was written before the splice or the relink that raised it. Editing doesn't
+  close a flag, and deleting a draft deletes its flags.
 - A flag has no suggestion if the change isn't a plain multiple. On one formula or draft, an open flag
   of any kind withholds a later splice's suggestions, and a new flag of any kind withdraws the open ones'.
   Of the flags on a factor, only `relinked` withholds or withdraws any.
@@ -91,6 +93,6 @@ None.
 - A calculation that's too large is refused with `too_large`. That's somewhat over 100,000 values, but
   a revision, and each splice behind a value, adds to its cost. A monthly series that has been spliced
   every year for 55 years has to be read in ranges, and spliced with a chosen overlap.
-- A splice fails with 500 or 503, and changes nothing, if it reaches too much: 400 to 750 formulas of the
-  greatest length, 20 that each have 1,000 thresholds in one sum, or enough rows and alerts for 375,000
-  flags. Reading a formula with 1,000 of the greatest length behind it gets 507.
+- A splice, or a relink away from one, fails with 500 or 503, and changes nothing, if it reaches too much:
+  400 to 750 formulas of the greatest length, 20 that each have 1,000 thresholds in one sum, or enough rows
+  and alerts for 375,000 flags. Reading a formula with 1,000 of the greatest length behind it gets 507.

@@ -123,6 +123,10 @@ Lists take `limit` and `after`, which is the last page's `next`. A write can be 
   formula or draft row that depends on the splice has a `suggested`: new flags get none, and open ones lose
   theirs for good. A draft's other rows keep theirs. These three flags have the joined series' code as
   `splice` and `place`.
+- **A relink away from one** also raises the `threshold`, `mixed_scales` and `rescaled` flags that a splice by
+  the new factor would. All that now depends on the joined series, even through later splices, counts as
+  having read the old one. These flags belong to the relinked splice, and have no `suggested`, since some
+  numbers may already suit the successor. Other relinks raise none of them.
 - **A `both_sides` flag** is raised once on each formula that depends on both series, directly or
   through other formulas, besides any other flags and even if the factor is one. It asks for a check:
   the formula now reads the joined series in place of each, so see whether it compared the two. The old
@@ -244,7 +248,8 @@ Besides the limits above:
   and is published unreviewed (src/suggestions.tests, src/impact.tests). The series in those tests differ
   only in scale.
 - By generated formulas and drafts: that just the formulas that depend on both series, and the rows that
-  show the old one, are flagged for that and held back (src/impact.tests).
+  show the old one, are flagged for that and held back. That a relink away from one raises the flags that a
+  splice would, and that nothing it moves is published unreviewed (src/impact.tests).
 - By generated thresholds and factors: that a suggestion has its 12 places or digits, and can be sent
   back. By generated runs of splices, relinks, previews, edits and reviews: that no open flag offers a wrong
   threshold, and that each component of a table keeps its own suggestion (src/suggestions.tests).

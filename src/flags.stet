@@ -110,8 +110,8 @@ pub fn raise_on_factor(edit tx: Tx, concern: Concern) -> Flag {
     """))
 }
 
-pub fn of_splice(edit tx: Tx, splice: Code) -> List<Flag> {
-  tx.all<Flag>("select * from flag where splice = {splice} order by id")
+pub fn of_splice(edit tx: Tx, splice: Code, first_id: Int = 0) -> List<Flag> {
+  tx.all<Flag>("select * from flag where splice = {splice} and id >= {first_id} order by id")
 }
 
 // With no `series`, it's a whole formula, or every row of a draft. A draft's flag has none if it

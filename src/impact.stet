@@ -22,18 +22,18 @@ pub data Impact {
   concerns: List<Concern> = [],
 }
 
-pub data Rescaling { splice: Code, older: Code, successor: Code, factor: Number }
+pub data Rescaling { splice: Code, older: Code, factor: Number }
 
 data DraftRow is sql.Row { draft: Int, position: Int, content: Row }
 
 fn DraftRow.place(self) -> Text { "row {@position}, {@content.label}" }
 
 // This has to come before the redirects, after which the two series can't be told apart.
-pub fn assess(edit tx: Tx, change: Rescaling) -> Impact {
+pub fn assess(edit tx: Tx, change: Rescaling, successor: Code) -> Impact {
   claim if succeeds {
     any definitions.with_dependents(_, codes) returned dependents {
       codes == [change.older] and any definitions.dependent_codes(_, asked) returned on_successor {
-        asked == [change.successor] and any of_scale(_, given, listed) returned moved {
+        asked == [successor] and any of_scale(_, given, listed) returned moved {
           given == change
             and listed == dependents
             and result.scales == moved.scales
@@ -46,7 +46,7 @@ pub fn assess(edit tx: Tx, change: Rescaling) -> Impact {
   }
 
   dependents = definitions.with_dependents(edit tx, [change.older])
-  on_successor = definitions.dependent_codes(edit tx, [change.successor])
+  on_successor = definitions.dependent_codes(edit tx, [successor])
   var impact = of_scale(edit tx, change, dependents)
   impact.concerns += change.of_both_sides(dependents, on_successor)
   impact
@@ -65,7 +65,8 @@ fn Rescaling.of_both_sides(self, on_older: [Defined], on_successor: [Code]) -> L
   })
 }
 
-fn of_scale(edit tx: Tx, change: Rescaling, dependents: [Defined]) -> Impact {
+// `dependents` is the old series and all that depends on it.
+pub fn of_scale(edit tx: Tx, change: Rescaling, dependents: [Defined]) -> Impact {
   claim if succeeds
       and change.factor.is_positive()
       and not change.factor.equals(fractions.whole(1)) {

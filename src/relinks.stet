@@ -7,7 +7,9 @@ import server/row_ids
 import server/verbs { Verbs }
 import ./access { Economist }
 import ./code { Code }
+import ./definitions
 import ./flags { Flag }
+import ./impact { Impact, Rescaling }
 import ./link { Link, Method }
 import ./number { Number }
 import ./observations
@@ -101,8 +103,20 @@ fn flag_change(edit tx: Tx, last: Splice, factor: Number) -> List<Flag> {
   multiply_by = factor.over(last.factor) else panic("a factor is positive")
   concern = flags.Concern { splice: last.code, kind: :relinked, place: last.code, multiply_by }
   own = flags.raise_on_factor(edit tx, concern)
+  if last.factor == Number(1) { flag_rescaling(edit tx, last.code, factor) }
   flags.withdraw_behind_relinks(edit tx)
-  [own]
+  flags.of_splice(edit tx, last.code, first_id: own.id)
+}
+
+// A factor of one flagged no scale. Since the redirects, what read the old series can't be told
+// from what read the successor, so all of it counts, and the open `relinked` flag leaves it no
+// suggestion.
+fn flag_rescaling(edit tx: Tx, splice: Code, factor: Number) {
+  [current] = definitions.current_codes(edit tx, [splice]) else panic("a series is spliced once")
+  dependents = definitions.with_dependents(edit tx, [current])
+  Impact { scales, concerns, .. } =
+    impact.of_scale(edit tx, Rescaling { splice, older: current, factor }, dependents)
+  flags.raise(edit tx, current, concerns, scales)
 }
 
 // The periods that the old series fills, which are the only ones that the factor moves.

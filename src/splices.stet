@@ -94,13 +94,9 @@ fn make_splice(economist: Economist, edit tx: Tx, new: NewSplice) -> Outcome {
   // The impact is assessed by the link's own factor, and each of its concerns is raised.
   claim if succeeds {
     any link.between(_, _, _) returned linked {
-      any impact.assess(_, assessed) returned found {
-        assessed == Rescaling {
-          splice: new.code,
-          older: new.older,
-          successor: new.successor,
-          factor: linked.factor,
-        }
+      any impact.assess(_, assessed, other_side) returned found {
+        assessed == Rescaling { splice: new.code, older: new.older, factor: linked.factor }
+          and other_side == new.successor
           and any flags.raise(_, _, raised, moved) returned _ {
             raised == found.concerns and moved == found.scales
           }
@@ -109,7 +105,7 @@ fn make_splice(economist: Economist, edit tx: Tx, new: NewSplice) -> Outcome {
   }
 
   // A redirect would hide what had read the old series.
-  claim before impact.assess(_, _) { not redirects.apply called }
+  claim before impact.assess(_, _, _) { not redirects.apply called }
 
   method = chosen_method(new.overlap, new.factor) else Method.whole_overlap
   if new.older == new.successor { fail error.bad_request("a series can't succeed itself") }
@@ -129,8 +125,8 @@ fn make_splice(economist: Economist, edit tx: Tx, new: NewSplice) -> Outcome {
     "update series set joined_into = {new.code} where code in ({new.older}, {new.successor})"
   )
 
-  change = Rescaling { splice: new.code, older: new.older, successor: new.successor, factor }
-  Impact { scales, rescaled_formulas, concerns } = impact.assess(edit tx, change)
+  change = Rescaling { splice: new.code, older: new.older, factor }
+  Impact { scales, rescaled_formulas, concerns } = impact.assess(edit tx, change, new.successor)
   flags.raise(edit tx, new.older, concerns, scales)
   splice = find(edit tx, new.code) else panic("it was just saved")
   _ = staleness.check_stated(edit tx, splice)
