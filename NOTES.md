@@ -24,7 +24,7 @@ None.
     flags get none.
 13. A suggestion is never zero. One for a comparison or an alert keeps the answer for a rescaled figure
     that was exactly at its threshold. Earlier builds' suggestions keep their rounding, and may not.
-14. No open flag offers a suggestion that a splice or a relink has made wrong.
+14. No open flag offers a suggestion that a splice or a relink has made wrong, whichever build raised it.
 15. No new figure, revision, withdrawal or relink changes the values and origins at an earlier vintage. A
     refused one changes nothing.
 16. No table is published on a factor that has gone stale or been changed, until an economist has reviewed
@@ -75,8 +75,11 @@ None.
   Of the flags on a factor, only `relinked` withholds or withdraws any.
 - An open flag loses its suggestion whenever a splice or a relink moves the quantity that its threshold
   met. That holds even if the threshold has been edited out, and so gets no new flag.
+- A flag also loses it whenever its own splice's joined series moves. Otherwise, a formula that a threshold
+  reads is judged as it's written at the time, so editing that formula can leave a suggestion wrong.
 - A draft's flag that was raised before flags recorded their row's series counts as being about every
-  row.
+  row, and about each formula that its splice flagged as `rescaled`. If that flagged none, it counts as
+  being about every formula.
 - When a splice joins two series that a draft both shows, it still tells their flags apart. Later splices
   count them as one series.
 - The last `PUT` wins, even if it was made from an old copy and undoes a reviewed correction.

@@ -87,7 +87,7 @@ pub fn raise(edit tx: Tx, older: Code, take concerns: List<Concern>, scales: Map
 
   // Where an earlier flag is still open, a threshold may be two scales out of date, and either
   // splice's multiplier alone would mislead.
-  withdraw_suggestions(edit tx, formulas, drafts, moved)
+  withdraw_suggestions(edit tx, formulas, moved)
   unreviewed = Set.of(open_subjects(edit tx, formulas, drafts).map(each => each.as_now(renamed)))
   for at, edit concern in concerns {
     invariant every done in 0..at {
@@ -131,20 +131,32 @@ fn open_subjects(edit tx: Tx, formulas: [Code], drafts: [Int]) -> List<Subject> 
 
 data Placed is Row { id: Int, place: Expression }
 
-// Open flags lose their suggestions if they're about what has been flagged again. So do those whose
-// quantity has moved, since a threshold that was edited out gets no new flag, and may be put back.
-fn withdraw_suggestions(edit tx: Tx, formulas: [Code], drafts: [Int], moved: Map<Code, Scale>) {
+// Open flags lose their suggestions if they're on these formulas. So do those whose quantity has
+// moved, since a threshold that was edited out gets no new flag, and may be put back. However it
+// has been edited, that quantity came from the flag's own splice.
+fn withdraw_suggestions(edit tx: Tx, formulas: [Code], moved: Map<Code, Scale>) {
+  codes = moved.keys()
   tx.execute("""
     update flag set suggested = null
     where reviewed_at is null and suggested is not null
-      and (formula = any({formulas}) or series = any({moved.keys()})
-        or (draft = any({drafts}) and series is null))
+      and (formula = any({formulas}) or series = any({codes}) or splice = any({codes}))
+    """)
+
+  // A draft's flag with no series is about every row, and about any that has been taken out. That
+  // may have shown any formula that the splice rescaled, and the earliest builds didn't say which.
+  tx.execute("""
+    update flag set suggested = null
+    where reviewed_at is null and suggested is not null and draft is not null and series is null
+      and (draft in (select draft from draft_row where series = any({codes}))
+        or splice in (select splice from flag where kind = 'rescaled' and formula = any({codes}))
+        or (splice not in (select splice from flag where kind = 'rescaled')
+          and exists (select 1 from series where kind = 'formula' and code = any({codes}))))
     """)
 
   naming_moved = tx.all<Placed>("""
     select id, place from flag
     where reviewed_at is null and suggested is not null and formula is not null
-      and regexp_split_to_array(place, '[^a-z0-9_]+') && {moved.keys()}::text[]
+      and regexp_split_to_array(place, '[^a-z0-9_]+') && {codes}::text[]
     """)
   outdated = naming_moved.filter(flag => not scale.assess(flag.place, moved).findings.is_empty())
   tx.execute("update flag set suggested = null where id = any({outdated.map(flag => flag.id)})")
@@ -160,12 +172,7 @@ pub fn withdraw_behind_relinks(edit tx: Tx) {
   if relinked.is_empty() { return }
 
   reached = definitions.codes_reached_by(edit tx, relinked)
-  tx.execute("""
-    update flag set suggested = null
-    where reviewed_at is null and suggested is not null and splice = any({reached})
-    """)
-  drafts = tx.all<Int>("select distinct draft from draft_row where series = any({reached})")
-  withdraw_suggestions(edit tx, reached, drafts, Map.of(reached, code => (code, Scale.irregular)))
+  withdraw_suggestions(edit tx, reached, Map.of(reached, code => (code, Scale.irregular)))
 }
 
 // The open flags on these series, on any formula or factor that they depend on, and on these
