@@ -11,10 +11,14 @@ import ./scenes { add_series, splice, test_keys }
 
 with scenarios, Keys, keys.KeyChecks = test_keys()
 
-// Starts the server on a database from before flags had a series, which it migrates.
-fn after_upgrade(inserts: [Sql], scene: fn(TestClient)) {
-  before_flag_series = database.Migrations.steps[..20]
-  test_db.run(server.main, before_flag_series, inserts: inserts, () => scene(scenes.admin()))
+// How many migrations two earlier builds had.
+const before_flag_series = 20
+const before_doubtful_factors = 34
+
+// Starts the server on a database of that time, which it migrates.
+fn after_upgrade(migrations: Size, inserts: [Sql], scene: fn(TestClient)) {
+  steps = database.Migrations.steps[..migrations]
+  test_db.run(server.main, steps, inserts: inserts, () => scene(scenes.admin()))
 }
 
 // Each open flag on a threshold, as in "120 by 0.8: 96".
@@ -30,7 +34,6 @@ const a_to_b: Sql = """
     ('j', 'Prices', 'index', 'annual', 'joined', null),
     ('a', 'Prices', 'index', 'annual', 'original', 'j'),
     ('b', 'Prices', 'index', 'annual', 'original', 'j');
-  insert into observation values ('a', '2019', 121), ('a', '2020', 125), ('b', '2020', 100);
   insert into series_input values ('j', 'a'), ('j', 'b');
   insert into splice values ('j', 'a', 'b', '0.8', array['2020'], '125', '100', '1', now() - interval '1 day')
   """
@@ -48,21 +51,21 @@ const flagged_alert: Sql = """
   """
 
 test "a splice withdraws an earlier build's suggestion for an alert that has been edited out" {
-  after_upgrade([a_to_b, flagged_alert], admin => {
-    for code in ["c", "w", "x"] { add_series(admin, code, "2020=50") }
+  after_upgrade(before_flag_series, [a_to_b, flagged_alert], admin => {
+    for code in ["c", "w", "x"] { add_series(admin, code, "") }
     scenes.define(admin, "unrelated", "w * 2")
     _ = splice(admin, "w", "x", "y", `"factor":3`)
     expect thresholds(admin) == ["240 by 0.8: 192"]
 
     rows = [scenes.row_of(each("f", "y"))]
     expect admin.put("/drafts/1", scenes.draft_body(rows)).status() == 204
-    expect splice(admin, "j", "c", "k").status() == 201
+    expect splice(admin, "j", "c", "k", `"factor":0.5`).status() == 201
     expect thresholds(admin) == ["240 by 0.8"]
   })
 }
 
 test "an earlier build's flag on a draft loses its suggestion once any row is behind a relink" {
-  after_upgrade([a_to_b, flagged_alert], admin => {
+  after_upgrade(before_flag_series, [a_to_b, flagged_alert], admin => {
     for code in ["w", "x"] { add_series(admin, code, "") }
     _ = splice(admin, "w", "x", "y", `"factor":3`)
     _ = scenes.relink(admin, "y", `"factor":4`)
@@ -71,6 +74,67 @@ test "an earlier build's flag on a draft loses its suggestion once any row is be
     rows = [scenes.row_of("f"), scenes.row_of("y")]
     expect admin.put("/drafts/1", scenes.draft_body(rows)).status() == 204
     expect thresholds(admin) == ["240 by 0.8"]
+  })
+}
+
+// ## Upgrading
+
+// `high` was `a > 120`, and the threshold has been edited out.
+const flagged_formula: Sql = """
+  insert into series (code, title, unit, frequency, kind, expression)
+  values ('high', 'High', '1 or 0', 'annual', 'formula', 'j > 0');
+  insert into series_input values ('high', 'j');
+  insert into flag (splice, formula, kind, place, threshold, multiply_by, suggested)
+  values ('j', 'high', 'threshold', 'a > 120', '120', '0.8', '96')
+  """
+
+// It comes half a day after the first splice, and flags no threshold.
+const j_to_c: Sql = """
+  insert into series (code, title, unit, frequency, kind, joined_into) values
+    ('k', 'Prices', 'index', 'annual', 'joined', null),
+    ('c', 'Prices', 'index', 'annual', 'original', 'k');
+  update series_input set input = 'k' where input = 'j';
+  update series set expression = replace(expression, 'j', 'k') where kind = 'formula';
+  insert into series_input values ('k', 'j'), ('k', 'c');
+  update series set joined_into = 'k' where code = 'j';
+  insert into splice values ('k', 'j', 'c', '0.5', array[]::text[], null, null, '1', now() - interval '12 hours');
+  update draft_row set alert_above = null
+  """
+
+test "an upgrade withdraws what an earlier build's second splice made wrong, and raises no flag" {
+  migrations = each(before_flag_series, before_doubtful_factors)
+  after_upgrade(migrations, [a_to_b, flagged_alert, flagged_formula, j_to_c], admin => {
+    expect thresholds(admin) == ["240 by 0.8", "120 by 0.8"]
+    expect admin.get("/flags").int_at("items.size") == 3
+  })
+}
+
+test "an upgrade leaves the suggestions that nothing has changed since" {
+  migrations = each(before_flag_series, before_doubtful_factors)
+  after_upgrade(migrations, [a_to_b, flagged_alert, flagged_formula], admin => {
+    expect thresholds(admin) == ["240 by 0.8: 192", "120 by 0.8: 96"]
+  })
+}
+
+// `j` was relinked to 0.4, and the flag from its splice to `c` suggests half of the 96 that came
+// from 0.8.
+const relinked_j: Sql = """
+  insert into series (code, title, unit, frequency, kind, expression)
+  values ('f', 'High', '1 or 0', 'annual', 'formula', 'k > 96');
+  insert into series_input values ('f', 'k');
+  insert into flag (splice, formula, kind, place, threshold, multiply_by, suggested) values
+    ('j', null, 'relinked', 'j', null, '0.5', null),
+    ('k', 'f', 'threshold', 'j > 96', '96', '0.5', '48')
+  """
+
+test "an upgrade withdraws a suggestion that's behind a relink, unless that was reviewed first" {
+  (review, expected) = each<(Sql, Text)>(
+    ("select 1", "96 by 0.5"),
+    ("update flag set reviewed_at = now() - interval '6 hours' where id = 1", "96 by 0.5"),
+    ("update flag set reviewed_at = now() - interval '18 hours' where id = 1", "96 by 0.5: 48"),
+  )
+  after_upgrade(before_doubtful_factors, [a_to_b, j_to_c, relinked_j, review], admin => {
+    expect thresholds(admin) == [expected]
   })
 }
 
