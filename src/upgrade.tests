@@ -288,3 +288,29 @@ test "a splice or a relink withdraws any suggestion that it makes wrong, whichev
     history.expect_right_offer(ann, offered)
   })
 }
+
+// The earlier build is taken to have withdrawn nothing, and `g` may have been rewritten since.
+test "an upgrade withdraws any suggestion that an earlier build made wrong" (
+  history: History,
+  is_g_rewritten: Bool,
+) {
+  set_time_limit(120s)
+  scenes.with_economist(ann => {
+    history.raise_flag(ann)
+    offered = thresholds(ann)[0]
+    history.edit_threshold(ann)
+    history.make_changes(ann)
+    if is_g_rewritten { expect scenes.revise(ann, "g", "aside").status() == 200 }
+
+    history.build.forget()
+    expect scenes.rule_broken_by("""
+      update flag set suggested = {offered.cut_last(' ').1} where splice = 'prices_0' and kind = 'threshold'
+      """)
+      is none
+    flag_count = ann.get("/flags").int_at("items.size")
+    scenarios.start([])
+
+    history.expect_right_offer(ann, offered)
+    expect ann.get("/flags").int_at("items.size") == flag_count
+  })
+}
