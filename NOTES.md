@@ -80,6 +80,10 @@ None.
 - A draft's flag that was raised before flags recorded their row's series counts as being about every
   row, and about each formula that its splice flagged as `rescaled`. If that flagged none, it counts as
   being about every formula.
+- Upgrading checks open suggestions once, and takes one away if what was saved can't clear it. For a splice
+  from before any formula had a `rescaled` flag, every formula counts as moved. For a relink, a formula does
+  if it depends on the splice now, or did when it was flagged as `rescaled`, or was never flagged so. A relink
+  counts against each suggestion that was raised before its flag was reviewed.
 - When a splice joins two series that a draft both shows, it still tells their flags apart. Later splices
   count them as one series.
 - The last `PUT` wins, even if it was made from an old copy and undoes a reviewed correction.

@@ -11,7 +11,8 @@ withdrawn, and splices relinked, and what came before can still be read.
 Build it with `stet release`, which writes the program to out/. It needs Postgres 14 or later, and
 makes its own tables. Stop any earlier build when you upgrade. One from before there were withdrawals
 or `doubtful_factor` flags can't read them. One from before there were vintages can't add observations any more, and doesn't see
-revisions, withdrawals, relinks or their flags.
+revisions, withdrawals, relinks or their flags. Upgrading takes away each open suggestion that a splice or a
+relink has made wrong, or may have. It raises no flag.
 
 | Setting | |
 |-|-|
@@ -253,6 +254,8 @@ Besides the limits above:
 - By generated thresholds and factors: that a suggestion has its 12 places or digits, and can be sent
   back. By generated runs of splices, relinks, previews, edits and reviews: that no open flag offers a wrong
   threshold, and that each component of a table keeps its own suggestion (src/suggestions.tests).
+- By generated histories, with flags as earlier builds saved them: that a splice, a relink or an upgrade takes
+  away a wrong suggestion, and leaves one that's plainly right (src/upgrade.tests).
 - By generated cases: that only an account's latest token works, and that a formula of the greatest
   length can be sent back as it's shown, before a splice and after it.
 - By examples: that a factor of one flags no scale, reviews, roles, requests that race, that a splice, a

@@ -11,7 +11,7 @@ pub type Migrations {}
 pub Migrations is db.Schema {
   plain = tables.plain([
     "series", "observation", "series_input", "splice", "draft", "draft_row", "publication", "flag",
-    "last_vintage", "vintage", "revision", "relink",
+    "last_vintage", "vintage", "revision", "relink", "suggestion_check",
   ])
 
   steps = [
@@ -260,5 +260,13 @@ pub Migrations is db.Schema {
           = case when kind in ('stale_factor', 'doubtful_factor', 'relinked') then 0 else 1 end)
         """,
     ).block_rollback(),
+    // The row asks for `upgrade.check_suggestions`, which deletes it.
+    db.step(
+      "create_suggestion_check",
+      """
+        create table suggestion_check (is_due boolean not null);
+        insert into suggestion_check values (true)
+        """,
+    ),
   ]
 }

@@ -134,11 +134,16 @@ data Placed is Row { id: Int, place: Expression }
 // Open flags lose their suggestions if they're on these formulas. So do those whose quantity has
 // moved, since a threshold that was edited out gets no new flag, and may be put back. However it
 // has been edited, that quantity came from the flag's own splice.
-fn withdraw_suggestions(edit tx: Tx, formulas: [Code], moved: Map<Code, Scale>) {
+pub fn withdraw_suggestions(
+  edit tx: Tx,
+  formulas: [Code],
+  moved: Map<Code, Scale>,
+  among: sql.Fragment<Flag> = "true",
+) {
   codes = moved.keys()
   tx.execute("""
     update flag set suggested = null
-    where reviewed_at is null and suggested is not null
+    where reviewed_at is null and suggested is not null and {among}
       and (formula = any({formulas}) or series = any({codes}) or splice = any({codes}))
     """)
 
@@ -146,7 +151,7 @@ fn withdraw_suggestions(edit tx: Tx, formulas: [Code], moved: Map<Code, Scale>) 
   // may have shown any formula that the splice rescaled, and the earliest builds didn't say which.
   tx.execute("""
     update flag set suggested = null
-    where reviewed_at is null and suggested is not null and draft is not null and series is null
+    where reviewed_at is null and suggested is not null and {among} and draft is not null and series is null
       and (draft in (select draft from draft_row where series = any({codes}))
         or splice in (select splice from flag where kind = 'rescaled' and formula = any({codes}))
         or (splice not in (select splice from flag where kind = 'rescaled')
@@ -155,7 +160,7 @@ fn withdraw_suggestions(edit tx: Tx, formulas: [Code], moved: Map<Code, Scale>) 
 
   naming_moved = tx.all<Placed>("""
     select id, place from flag
-    where reviewed_at is null and suggested is not null and formula is not null
+    where reviewed_at is null and suggested is not null and {among} and formula is not null
       and regexp_split_to_array(place, '[^a-z0-9_]+') && {codes}::text[]
     """)
   outdated = naming_moved.filter(flag => not scale.assess(flag.place, moved).findings.is_empty())

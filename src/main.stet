@@ -21,6 +21,7 @@ import ./publications
 import ./relinks
 import ./series
 import ./splices
+import ./upgrade
 import ./values
 import ./vintages
 
@@ -62,6 +63,7 @@ pub fn main() {
   // handler has checked is still true when it commits.
   var opened = db.open_from_settings(db.all_serializable(), plain: db.plain_of<database.Migrations>)
   opened.migrate<database.Migrations>()
+  with Db = opened { db.transaction(tx => upgrade.check_suggestions(edit tx)) }
 
   cores.each(config.core_count(port), _ => {
     with Db = opened {

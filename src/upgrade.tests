@@ -138,6 +138,14 @@ test "an upgrade withdraws a suggestion that's behind a relink, unless that was 
   })
 }
 
+test "the check is made once, and not at each start" {
+  after_upgrade(before_doubtful_factors, [a_to_b, flagged_formula, j_to_c], admin => {
+    expect scenes.rule_broken_by("update flag set suggested = '48'") is none
+    scenarios.start([])
+    expect thresholds(admin) == ["120 by 0.8: 48"]
+  })
+}
+
 // ## Generated histories
 
 // The formula `g`. It reads `prices`, and may read `wages`, but never `food`.
@@ -307,6 +315,7 @@ test "an upgrade withdraws any suggestion that an earlier build made wrong" (
       update flag set suggested = {offered.cut_last(' ').1} where splice = 'prices_0' and kind = 'threshold'
       """)
       is none
+    expect scenes.rule_broken_by("insert into suggestion_check values (true)") is none
     flag_count = ann.get("/flags").int_at("items.size")
     scenarios.start([])
 
