@@ -208,7 +208,13 @@ what that leaves out.
   gap is flagged. `multiply_by` takes the factor exactly to the one that the totals then give, if they give
   any. Which splices are checked, and the totals that they're checked on, are only tested.
 - **A relink** passes on the factor that was worked out, to be saved. If that differs from the last, it
-  raises a `relinked` flag, whose `multiply_by` takes the last factor exactly to the new one.
+  raises a `relinked` flag, whose `multiply_by` takes the last factor exactly to the new one. If the last was
+  one, and only then, it also raises what a splice flags for scale, among the formulas and rows that were found
+  to depend on the joined series. Finding those through later splices is only tested.
+- **A stated factor** is checked by each splice and relink. If any shared periods were found, it's flagged just
+  when their totals aren't known, or have one sign and the successor's is more than a tenth away from the
+  factor times the old one. `multiply_by` takes the stated factor exactly to the one that they give. Finding
+  the shared periods and their totals, and saving that a factor was stated, are only tested.
 - **Publishing** saves a draft's table only after asking for the open flags on that draft and on all
   that was found behind its rows, and getting none.
 

@@ -41,6 +41,10 @@ pub spec fn Fraction.power(self, exponent: Int) -> Fraction {
   if exponent < 0 { Fraction { top: bottom, bottom: top } } else { Fraction { top, bottom } }
 }
 
+pub spec fn Fraction.is_within_a_tenth_of(self, other: Fraction) -> Bool {
+  10 * @minus(other).top.abs() <= (other.top * @bottom).abs()
+}
+
 // Whether they're equal, or both missing.
 pub spec fn agree(first: Fraction?, second: Fraction?) -> Bool {
   match (first, second) {
@@ -99,6 +103,16 @@ pub proof fn agree_in_turn(a: Fraction?, b: Fraction?, c: Fraction?) {
 pub proof fn order_is_kept(a: Fraction, b: Fraction, factor: Fraction) {
   require factor.top > 0
   claim a.times(factor).is_below(b.times(factor)) == a.is_below(b)
+}
+
+pub proof fn near_by_multiple(a: Fraction, b: Fraction, multiple: Fraction) {
+  require b.top != 0, a.equals(b.times(multiple))
+  claim a.is_within_a_tenth_of(b)
+    == (9 * multiple.bottom <= 10 * multiple.top <= 11 * multiple.bottom)
+
+  (gap, size) = (a.minus(b).top, b.top * a.bottom)
+  prove gap * multiple.bottom == size * (multiple.top - multiple.bottom)
+  prove gap.abs() * multiple.bottom == size.abs() * (multiple.top - multiple.bottom).abs()
 }
 
 pub proof fn inverse_of_product(a: Fraction, factor: Fraction) {

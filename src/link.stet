@@ -27,7 +27,7 @@ pub fn between(older: Side, successor: Side, method: Method) -> Link {
   // An overlap is needed unless the factor is stated.
   claim if succeeds {
     match method {
-      :stated(factor) => result.factor == factor
+      :stated(factor) => result.factor == factor and result.overlap is none
       :whole_overlap => result.overlap is some(used) and every period: Period {
         used.periods.has(period) == is_shared(older, successor, period)
       }

@@ -49,9 +49,13 @@ fn add_relink(economist: Economist, edit tx: Tx, code: Code, given: Relink) -> O
   claim if succeeds {
     any splices.find(_, asked) returned some(found) {
       asked == code and any save(_, relinked, saved, _) returned _ {
-        relinked == found and any flag_change(_, flagged, factor) returned _ {
-          flagged == found and factor == saved.factor
-        }
+        relinked == found
+          and any flag_change(_, flagged, factor) returned _ {
+            flagged == found and factor == saved.factor
+          }
+          and any staleness.check_stated(_, checked) returned _ {
+            checked == Splice { ..found, factor: saved.factor, overlap: saved.overlap }
+          }
       }
     }
   }
@@ -98,6 +102,15 @@ fn flag_change(edit tx: Tx, last: Splice, factor: Number) -> List<Flag> {
 
   claim if factor == last.factor { flags.raise_on_factor never called }
 
+  // A move away from one, and no other, also raises the flags of scale.
+  claim if succeeds and last.factor == Number(1) and factor != last.factor {
+    any flag_rescaling(_, splice, moved_by) returned _ {
+      splice == last.code and moved_by == factor
+    }
+  }
+
+  claim if last.factor != Number(1) or factor == last.factor { flag_rescaling never called }
+
   if factor == last.factor { return [] }
 
   multiply_by = factor.over(last.factor) else panic("a factor is positive")
@@ -112,6 +125,22 @@ fn flag_change(edit tx: Tx, last: Splice, factor: Number) -> List<Flag> {
 // from what read the successor, so all of it counts, and the open `relinked` flag leaves it no
 // suggestion.
 fn flag_rescaling(edit tx: Tx, splice: Code, factor: Number) {
+  // The factor is followed from the series that now stands for the splice, and each concern is
+  // raised.
+  claim if succeeds {
+    any definitions.current_codes(_, asked) returned codes {
+      asked == [splice] and any definitions.with_dependents(_, given) returned dependents {
+        given == codes and any impact.of_scale(_, change, listed) returned found {
+          change.splice == splice
+            and codes == [change.older]
+            and change.factor == factor
+            and listed == dependents
+            and any flags.raise(_, _, raised, _) returned _ { raised == found.concerns }
+        }
+      }
+    }
+  }
+
   [current] = definitions.current_codes(edit tx, [splice]) else panic("a series is spliced once")
   dependents = definitions.with_dependents(edit tx, [current])
   Impact { scales, concerns, .. } =

@@ -104,6 +104,13 @@ fn make_splice(economist: Economist, edit tx: Tx, new: NewSplice) -> Outcome {
     }
   }
 
+  // The splice is checked as it was saved.
+  claim if succeeds {
+    any find(_, asked) returned some(saved) {
+      asked == new.code and any staleness.check_stated(_, checked) returned _ { checked == saved }
+    }
+  }
+
   // A redirect would hide what had read the old series.
   claim before impact.assess(_, _, _) { not redirects.apply called }
 

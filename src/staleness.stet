@@ -138,6 +138,29 @@ fn judge(splice: Code, factor: Number, before: Totals?, after: Totals?) -> Conce
 // Checks a splice that has just been made or relinked, if its factor was stated. That isn't
 // checked again when figures change.
 pub fn check_stated(edit tx: Tx, splice: Splice) -> Flag? {
+  // It judges the latest totals of all the periods that were found to be shared, and raises what it
+  // finds.
+  claim if succeeds and splice.overlap is none {
+    any shared_periods(_, asked) returned shared {
+      asked == splice
+        and (shared.is_empty() or any totals_at(_, of, periods, as_of) returned now {
+          of == splice
+            and periods == shared
+            and as_of == vintages.latest
+            and any doubt(code, factor, sums) returned found {
+              code == splice.code
+                and factor == splice.factor
+                and sums == now?.sums
+                and if found is some(concern) {
+                  any flags.raise_on_factor(_, raised) returned _ { raised == concern }
+                } else {
+                  flags.raise_on_factor never called
+                }
+            }
+        })
+    }
+  }
+
   if splice.overlap is not none { return none }
 
   shared = shared_periods(edit tx, splice)
@@ -155,14 +178,56 @@ fn shared_periods(edit tx: Tx, splice: Splice) -> List<Period> {
   shared.keys().sorted_by(period => period.index)
 }
 
+// Whether the successor's total is within a tenth of what the factor makes of the old one.
+spec fn is_borne_out(factor: Fraction, sums: Overlap) -> Bool {
+  sums.successor_total.fraction().is_within_a_tenth_of(sums.old_total.fraction().times(factor))
+}
+
 // `sums` is none if they're too large to work out.
 fn doubt(splice: Code, stated: Number, sums: Overlap?) -> Concern? {
   require stated.is_positive()
 
+  // It's flagged unless the totals are known to give no factor, or to bear this one out.
+  claim (result is none)
+    == (sums is some(known) and (not known.has_factor() or is_borne_out(stated.fraction(), known)))
+  claim if result is some(concern) {
+    concern.splice == splice and concern.kind == :doubtful_factor
+  }
+
+  // The multiple takes the stated factor to the one that the totals give, if they're known.
+  claim if result is some(concern) {
+    match concern.multiply_by {
+      some(multiple) =>
+        sums is some(known) and known.gives(stated.fraction().times(multiple.fraction()))
+      none => sums is none
+    }
+  }
+
   doubtful = Concern { splice, kind: :doubtful_factor, place: splice }
   known = sums else return doubtful
-  multiple = (try known.factor()).over(stated) else panic("a factor is positive")
+  due = try known.factor()
+  multiple = due.over(stated) else panic("a factor is positive")
+  proof link.gives_one_factor(known, due.fraction(), stated.fraction().times(multiple.fraction()))
+  proof fractions.near_by_multiple(
+    known.successor_total.fraction(),
+    known.old_total.fraction().times(stated.fraction()),
+    multiple.fraction(),
+  )
   tenths = multiple.times(Number(10))
+  spec (top, bottom) = (multiple.top.value(), multiple.bottom.value())
+  proof fractions.equal_order(
+    tenths.fraction(),
+    fractions.whole(9),
+    Fraction { top: 10 * top, bottom },
+    fractions.whole(9),
+  )
+  proof fractions.equal_order(
+    fractions.whole(11),
+    tenths.fraction(),
+    fractions.whole(11),
+    Fraction { top: 10 * top, bottom },
+  )
+  prove is_borne_out(stated.fraction(), known) == (9 * bottom <= 10 * top <= 11 * bottom)
   if tenths.compare(Number(9)) >= 0 and tenths.compare(Number(11)) <= 0 { return none }
   Concern { ..doubtful, multiply_by: multiple }
 }
