@@ -105,13 +105,21 @@ pub proof fn order_is_kept(a: Fraction, b: Fraction, factor: Fraction) {
   claim a.times(factor).is_below(b.times(factor)) == a.is_below(b)
 }
 
-pub proof fn near_by_multiple(a: Fraction, b: Fraction, multiple: Fraction) {
+pub proof fn near_in_tenths(a: Fraction, b: Fraction, multiple: Fraction, tenths: Fraction) {
+  require b.top != 0, a.equals(b.times(multiple)), tenths.equals(multiple.times(whole(10)))
+  claim a.is_within_a_tenth_of(b) == not (tenths.is_below(whole(9)) or whole(11).is_below(tenths))
+
+  near_by_multiple(a, b, multiple)
+  equal_order(tenths, whole(9), multiple.times(whole(10)), whole(9))
+  equal_order(whole(11), tenths, whole(11), multiple.times(whole(10)))
+}
+
+proof fn near_by_multiple(a: Fraction, b: Fraction, multiple: Fraction) {
   require b.top != 0, a.equals(b.times(multiple))
   claim a.is_within_a_tenth_of(b)
     == (9 * multiple.bottom <= 10 * multiple.top <= 11 * multiple.bottom)
 
   (gap, size) = (a.minus(b).top, b.top * a.bottom)
-  prove gap * multiple.bottom == size * (multiple.top - multiple.bottom)
   prove gap.abs() * multiple.bottom == size.abs() * (multiple.top - multiple.bottom).abs()
 }
 

@@ -207,27 +207,18 @@ fn doubt(splice: Code, stated: Number, sums: Overlap?) -> Concern? {
   known = sums else return doubtful
   due = try known.factor()
   multiple = due.over(stated) else panic("a factor is positive")
-  proof link.gives_one_factor(known, due.fraction(), stated.fraction().times(multiple.fraction()))
-  proof fractions.near_by_multiple(
-    known.successor_total.fraction(),
-    known.old_total.fraction().times(stated.fraction()),
-    multiple.fraction(),
-  )
   tenths = multiple.times(Number(10))
-  spec (top, bottom) = (multiple.top.value(), multiple.bottom.value())
-  proof fractions.equal_order(
-    tenths.fraction(),
-    fractions.whole(9),
-    Fraction { top: 10 * top, bottom },
-    fractions.whole(9),
-  )
-  proof fractions.equal_order(
-    fractions.whole(11),
-    tenths.fraction(),
-    fractions.whole(11),
-    Fraction { top: 10 * top, bottom },
-  )
-  prove is_borne_out(stated.fraction(), known) == (9 * bottom <= 10 * top <= 11 * bottom)
+  proof {
+    converted = known.old_total.fraction().times(stated.fraction())
+    link.gives_one_factor(known, due.fraction(), stated.fraction().times(multiple.fraction()))
+    fractions.near_in_tenths(
+      known.successor_total.fraction(),
+      converted,
+      multiple.fraction(),
+      tenths.fraction(),
+    )
+  }
+
   if tenths.compare(Number(9)) >= 0 and tenths.compare(Number(11)) <= 0 { return none }
   Concern { ..doubtful, multiply_by: multiple }
 }
