@@ -1,7 +1,10 @@
 # Notes
 
 ## Open questions about the spec
-None.
+- **Should editing a formula withdraw the suggestions for thresholds that read it?** Taken to be no, as no
+  ticket asks for it. So rule 14 judges that formula as it's written when a splice or a relink is made. If
+  `wages / cpi` is flagged for `cpi`, edited to leave out `wages` while that's rebased, and then put back, an
+  open flag on a threshold that reads it keeps a wrong suggestion.
 
 ## Rules that must always hold
 1. At every vintage, a joined series has at most one value per period, and the successor wins wherever
@@ -61,8 +64,9 @@ None.
 - A relink over a gap is refused, so it can't use the periods on both sides of one. Reviewing a
   `stale_factor` flag keeps the factor, even if a withdrawn figure went into it.
 - A relink that states the same factor again is checked again, and so may raise another `doubtful_factor`.
-- A formula or a row loses its suggestions if an edit or a later splice makes it depend on a splice whose
-  `relinked` flag is open, on either side of that later splice.
+- A formula or a row loses its suggestions if a formula's edit or a later splice makes it depend on a splice
+  whose `relinked` flag is open. A draft's flag stays about the series that its row showed, whatever that row
+  is edited to show.
 - A formula reads at least one series, all of one frequency, and can't depend on itself. An edit
   keeps its frequency. It has no value where an input has none, or where it divides by zero.
 - A table has one frequency. Its alerts are strict, and compare the exact value.
@@ -75,8 +79,7 @@ None.
   Of the flags on a factor, only `relinked` withholds or withdraws any.
 - An open flag loses its suggestion whenever a splice or a relink moves the quantity that its threshold
   met. That holds even if the threshold has been edited out, and so gets no new flag.
-- A flag also loses it whenever its own splice's joined series moves. Otherwise, a formula that a threshold
-  reads is judged as it's written at the time, so editing that formula can leave a suggestion wrong.
+- A flag also loses it whenever its own splice's joined series moves, whatever has been edited since.
 - A draft's flag that was raised before flags recorded their row's series counts as being about every
   row, and about each formula that its splice flagged as `rescaled`. If that flagged none, it counts as
   being about every formula.

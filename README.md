@@ -10,9 +10,11 @@ withdrawn, and splices relinked, and what came before can still be read.
 
 Build it with `stet release`, which writes the program to out/. It needs Postgres 14 or later, and
 makes its own tables. Stop any earlier build when you upgrade. One from before there were withdrawals
-or `doubtful_factor` flags can't read them. One from before there were vintages can't add observations any more, and doesn't see
-revisions, withdrawals, relinks or their flags. Upgrading takes away each open suggestion that a splice or a
-relink has made wrong, or may have. It raises no flag.
+or `doubtful_factor` flags can't read them. One from before there were vintages can't add observations any
+more, and doesn't see revisions, withdrawals, relinks or their flags.
+
+Upgrading takes away each open suggestion that a splice or a relink has made wrong, or may have, and raises
+no flag. That's done once, before the server starts serving. With 300 splices and 39,000 flags it took 14 s.
 
 | Setting | |
 |-|-|
@@ -209,8 +211,8 @@ what that leaves out.
   any. Which splices are checked, and the totals that they're checked on, are only tested.
 - **A relink** passes on the factor that was worked out, to be saved. If that differs from the last, it
   raises a `relinked` flag, whose `multiply_by` takes the last factor exactly to the new one. If the last was
-  one, and only then, it also raises what a splice flags for scale, among the formulas and rows that were found
-  to depend on the joined series. Finding those through later splices is only tested.
+  one, it also sends the database what a splice flags for scale, among the formulas and rows that were found
+  to depend on the joined series. Finding those, and leaving them no suggestion, are only tested.
 - **A stated factor** is checked by each splice and relink. If any shared periods were found, it's flagged just
   when their totals aren't known, or have one sign and the successor's is more than a tenth away from the
   factor times the old one. `multiply_by` takes the stated factor exactly to the one that they give. Finding
@@ -232,6 +234,7 @@ what that leaves out.
   formula, a flag's `place`, and JSON.
 - They don't cover how close a suggestion is, or when one is given, withheld or withdrawn. A suggestion
   takes it that the threshold was right, so correct that before you review an earlier flag or a relink.
+  Editing a formula that the threshold reads can leave it wrong too (NOTES.md).
 - They don't count flags. So it's only tested that a formula has just one `rescaled` or `both_sides`, and
   that each of a draft's rows, and each of two equal thresholds, gets a flag and a suggestion of its own.
 - How a value moves is proved for one formula at a time. That a whole chain is published unchanged or
