@@ -243,7 +243,22 @@ fn Model.relink(edit self, client: TestClient, code: Str, basis: Basis) {
   var own: List<Text> = if factor == last.factor { [] } else { ["relinked {code} {multiple}"] }
   if basis is :stated(_) and @doubtful_flag(code, factor) is some(flag) { own.push(flag) }
   expect reply.int_at("vintage") == @vintage and reply.text_at("splice.factor") == "{factor}"
-  expect scenes.factor_flags(reply) == (own + @stale_flags()).join(", ")
+
+  // Which formulas a relink away from one flags is left to impact.tests.
+  is_from_one = last.factor == Number(1) and factor != last.factor
+  on_factors = json.parse(reply.body).at("flags").items().filter_map(flag => {
+    formula = flag.at("formula").opt_text() else return scenes.factor_flag(flag)
+    expect is_from_one and @depends_on(formula, @now_called(code))
+    expect flag.at("splice").text() == code and flag.at("suggested").opt_text() is none
+    none
+  })
+
+  expect on_factors == own + @stale_flags()
+}
+
+fn Model.depends_on(self, code: Str, current: Str) -> Bool {
+  :computed(_, left, right) = @made[code] else return @now_called(code) == current
+  @depends_on(left.code, current) or @depends_on(right.code, current)
 }
 
 fn Model.act(edit self, client: TestClient, action: Action) {
