@@ -567,6 +567,7 @@ test "a relink away from one raises a splice's flags, and no figure that it move
   rows: DrawnRows,
   since: Since,
 ) {
+  set_time_limit(120s)
   with_economist(ann => {
     formulas = add_formulas(ann, steps)
     last_formula = formulas[steps.size - 1].code

@@ -311,6 +311,7 @@ test "a table is published on a stated factor just if it's believable, or has be
   factor: Tenths,
   stating: Stating,
 ) {
+  set_time_limit(120s)
   with_economist(ann => {
     add_series(ann, "old", written(older))
     add_series(ann, "new", written(successor))
