@@ -1,11 +1,5 @@
 # Notes
 
-## Open questions about the spec
-- **Should editing a formula withdraw the suggestions for thresholds that read it?** Taken to be no, as no
-  ticket asks for it. So rule 14 judges that formula as it's written when a splice or a relink is made. If
-  `wages / cpi` is flagged for `cpi`, edited to leave out `wages` while that's rebased, and then put back, an
-  open flag on a threshold that reads it keeps a wrong suggestion.
-
 ## Rules that must always hold
 1. At every vintage, a joined series has at most one value per period, and the successor wins wherever
    both have one.
@@ -14,32 +8,28 @@
 3. Original observations never change. A revision or a withdrawal is kept beside the observation.
 4. Published tables never change.
 5. After a splice, no formula or draft table is left reading either of the two series.
-6. A splice never leaves a fixed threshold against another scale without a flag.
-7. At every vintage, a value shows its source and its conversion, and they give exactly that value.
-8. No table is published from a formula whose scale a splice has moved, until an economist has reviewed
-   that formula's flag. Splices that were made before there were `rescaled` flags get none, so this
-   doesn't cover them.
+6. At every vintage, a value shows its source and its conversion, and they give exactly that value.
+7. No new figure, revision, withdrawal or relink changes the values and origins at an earlier vintage. A
+   refused one changes nothing.
+8. A splice, or a relink away from one, flags each fixed threshold that it leaves against another scale,
+   and each formula or row that it rescales. A splice also flags each formula that read both its sides. No
+   table is published from any of those until an economist has reviewed the flag.
 9. A formula that keeps its scale, such as a growth rate, gets no `rescaled` flag.
-10. An account has at most one token that works.
-11. A formula can be sent back as it's shown, after any number of splices.
-12. No table is published from a formula that read both sides of a splice, or a row that a splice
-    rescaled, until an economist has reviewed the flag. Splices that were made before there were such
-    flags get none.
+10. A factor only moves by a relink.
+11. No table is published on a factor that has gone stale, has been changed, or was doubtful when it was
+    stated, until an economist has reviewed the flag.
+12. A withdrawn figure is behind no value that's worked out from then on, unless a revision gives it again
+    or an earlier vintage is asked for. A factor that it had already gone into comes under 10 and 11.
 13. A suggestion is never zero. One for a comparison or an alert keeps the answer for a rescaled figure
-    that was exactly at its threshold. Earlier builds' suggestions keep their rounding, and may not.
+    that was exactly at its threshold.
 14. No open flag offers a suggestion that a splice or a relink has made wrong, whichever build raised it.
-15. No new figure, revision, withdrawal or relink changes the values and origins at an earlier vintage. A
-    refused one changes nothing.
-16. No table is published on a factor that has gone stale or been changed, until an economist has reviewed
-    the flag. Upgrading raises no flag, so a splice that went stale before there were such flags is only
-    covered once its totals change again.
-17. A factor only moves by a relink.
-18. A withdrawn figure is behind no value that's worked out from then on, unless a revision gives it again
-    or an earlier vintage is asked for. A factor that it had already gone into comes under 16 and 17.
-19. No table is published on a factor that was doubtful when it was stated, until an economist has reviewed
-    the flag. Factors that were stated before there were such flags get none.
-20. A relink away from one never leaves a fixed threshold or a rescaled formula without a flag. Relinks by
-    earlier builds get none.
+    A formula that its threshold reads is judged as it's written when the splice or the relink is made.
+15. A formula can be sent back as it's shown, after any number of splices.
+16. An account has at most one token that works.
+
+Upgrading raises no flag and rounds nothing again. So 8 and 11 don't cover what a build did before it had
+such flags, though a splice that went stale then is covered once its totals change again. An earlier
+build's suggestion may not keep the answer as 13 says.
 
 ## Other rules
 - A splice can't be undone. Nor can a revision or a relink, except by another.

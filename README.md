@@ -234,7 +234,8 @@ what that leaves out.
   formula, a flag's `place`, and JSON.
 - They don't cover how close a suggestion is, or when one is given, withheld or withdrawn. A suggestion
   takes it that the threshold was right, so correct that before you review an earlier flag or a relink.
-  Editing a formula that the threshold reads can leave it wrong too (NOTES.md).
+  Editing a formula doesn't, by itself, withdraw the suggestions for thresholds that read it, so that can
+  leave one wrong too.
 - They don't count flags. So it's only tested that a formula has just one `rescaled` or `both_sides`, and
   that each of a draft's rows, and each of two equal thresholds, gets a flag and a suggestion of its own.
 - How a value moves is proved for one formula at a time. That a whole chain is published unchanged or
