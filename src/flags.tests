@@ -121,7 +121,7 @@ test "a reviewed flag keeps its suggestion, and withholds none" {
     add_three_bases(ann)
     define(ann, "high", "old > 120")
     first = splice(ann, "old", "new", "cpi").int_at("flags.0.id")
-    expect scenes.revise(ann, "high", "cpi > 96").status() == 200
+    expect scenes.edit_formula(ann, "high", "cpi > 96").status() == 200
     expect scenes.review(ann, first).status() == 204
     _ = splice(ann, "cpi", "newer", "cpi2")
     expect flagged(ann.get("/flags"), "items") == ["old > 120: 96", "cpi > 96: 48"]
@@ -210,7 +210,7 @@ test "a suggestion is withdrawn if its quantity moves while the threshold is edi
     _ = splice(ann, "food", "food_new", "food2")
     _ = splice(ann, "old", "new", "cpi")
 
-    expect scenes.revise(ann, "high", "cpi > 0").status() == 200
+    expect scenes.edit_formula(ann, "high", "cpi > 0").status() == 200
     expect ann.put("/drafts/{id}", scenes.draft_body([scenes.row_of("double")])).status() == 204
     _ = splice(ann, "cpi", "newer", "cpi2")
     expect open_flags(ann).filter(flag => flag.contains(": "))
@@ -329,7 +329,7 @@ test "a draft isn't published until its flags, and those of its formulas, have b
 
     expect ann.post("/drafts/{unaffected}/publish", "").status() == 201
     expect flagged(ann.get("/series/was_high/values"), "open_flags") == ["old > 120: 96"]
-    expect scenes.revise(ann, "high", "cpi > 96").status() == 200
+    expect scenes.edit_formula(ann, "high", "cpi > 96").status() == 200
 
     open = ann.get("/drafts/{id}/flags")
     for at in each([0, 1, 2], [1, 2, 0], [2, 0, 1]) {

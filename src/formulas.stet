@@ -1,4 +1,4 @@
-// Series that are worked out from others, by an expression that an economist can revise.
+// Series that are worked out from others, by an expression that an economist can edit.
 import error
 import json { Json }
 import scan
@@ -16,7 +16,7 @@ import ./series { Series, Title }
 
 pub fn add_routes(edit router: http.Router<Text>) {
   router.change("POST /formulas", add_formula)
-  router.change("PUT /formulas/:code", revise_formula)
+  router.change("PUT /formulas/:code", replace_formula)
 }
 
 type Source = Text
@@ -24,7 +24,7 @@ type Source = Text
     "must have at most 2000 characters, counting each name as one and no spaces"
 
 data NewFormula is Json { code: Code, title: Title, unit: Title, expression: Source }
-data Revision is Json { title: Title, unit: Title, expression: Source }
+data EditedFormula is Json { title: Title, unit: Title, expression: Source }
 
 fn add_formula(_: Economist, edit tx: Tx, new: NewFormula) -> Created<Series> {
   NewFormula { code, title, unit, .. } = new
@@ -37,12 +37,12 @@ fn add_formula(_: Economist, edit tx: Tx, new: NewFormula) -> Created<Series> {
 }
 
 // Its frequency stays, since other formulas and drafts may rely on that.
-fn revise_formula(_: Economist, edit tx: Tx, code: Code, revision: Revision) -> Series {
+fn replace_formula(_: Economist, edit tx: Tx, code: Code, edited: EditedFormula) -> Series {
   formula = error.found(series.find(edit tx, code))
   if formula.kind != :formula { fail error.not_found() }
 
-  Revision { title, unit, .. } = revision
-  parsed = parse(revision.expression)
+  EditedFormula { title, unit, .. } = edited
+  parsed = parse(edited.expression)
   formula.check_frequency(frequency_of(edit tx, parsed))
   if definitions.with_inputs(edit tx, parsed.inputs()).any(input => input.code == code) {
     fail error.new(422, "the formula would depend on itself", code: "circular_formula")

@@ -3,7 +3,8 @@ import tasks
 import server/scenarios { TestClient }
 import ./examples { Sketch }
 import ./scenes {
-  define, add_series, post_formula, refusal, revise, splice, test_keys, values_of, with_economist,
+  define, add_series, post_formula, refusal, edit_formula, splice, test_keys, values_of,
+  with_economist,
 }
 
 with scenarios, Keys, keys.KeyChecks = test_keys()
@@ -50,21 +51,21 @@ test "a formula has to read current series of one frequency" {
     expect post_formula(ann, "f", "old").text_at("error") == "old has been spliced into cpi"
 
     define(ann, "f", "cpi")
-    expect refusal(revise(ann, "f", "new")) == "409 already_spliced"
-    expect refusal(revise(ann, "f", "monthly")) == "422 frequencies_differ"
-    expect revise(ann, "wages", "cpi").status() == 404
+    expect refusal(edit_formula(ann, "f", "new")) == "409 already_spliced"
+    expect refusal(edit_formula(ann, "f", "monthly")) == "422 frequencies_differ"
+    expect edit_formula(ann, "wages", "cpi").status() == 404
     expect refusal(splice(ann, "f", "wages", "joined")) == "422 formula_in_splice"
     expect refusal(splice(ann, "wages", "f", "joined")) == "422 formula_in_splice"
   })
 }
 
-test "revisions can't make a cycle, even two at once" {
+test "edits can't make a cycle, even two at once" {
   with_economist(ann => {
     add_series(ann, "cpi", "2020=5")
     for code in ["f0", "f1"] { define(ann, code, "cpi") }
-    expect refusal(revise(ann, "f0", "lag(f0, 1)")) == "422 circular_formula"
+    expect refusal(edit_formula(ann, "f0", "lag(f0, 1)")) == "422 circular_formula"
 
-    statuses = tasks.map_index(2, i => revise(ann, "f{i}", "f{1 - i} + 1").status())
+    statuses = tasks.map_index(2, i => edit_formula(ann, "f{i}", "f{1 - i} + 1").status())
     expect statuses.sorted() == [200, 422]
     expect [values_of(ann, "f0"), values_of(ann, "f1")].sorted() == ["2020=5", "2020=6"]
   })
@@ -89,7 +90,7 @@ test "a flagged formula can be corrected, though its splice gave it a much longe
     expect done.text_at("flags.0.suggested") == "96"
 
     corrected = ann.get("/series/dear").text_at("expression").replace("> 120", "> 96")
-    expect revise(ann, "dear", corrected).status() == 200
+    expect edit_formula(ann, "dear", corrected).status() == 200
     expect ann.get("/series/dear").text_at("expression") == corrected
   })
 }
@@ -100,7 +101,7 @@ test "a formula that's past the limit is refused, however it's made up" {
     define(ann, "f", "-prices" + " + prices".repeat(999))
     long = each("-prices" + " + prices".repeat(999) + " + 1", "prices" + "+1".repeat(500_000))
     expect post_formula(ann, "g", long).status() == 400
-    expect revise(ann, "f", long).text_at("error")
+    expect edit_formula(ann, "f", long).text_at("error")
       == "expression: must have at most 2000 characters, counting each name as one and no spaces"
   })
 }
@@ -132,6 +133,6 @@ test "a formula can be sent back as it's shown, before a splice and after it" (
 
 fn expect_sent_back(client: TestClient, code: Str) {
   shown = client.get("/series/{code}").text_at("expression")
-  reply = revise(client, code, shown)
+  reply = edit_formula(client, code, shown)
   expect reply.status() == 200 and reply.text_at("expression") == shown
 }

@@ -62,7 +62,7 @@ test "a formula that converts units is held back once its series is in other uni
     expect shown.text_at("series.expression") == "arrivals / 1000"
     expect shown.text_at("series.unit") == "percent"  // as `define` gave it
 
-    expect scenes.revise(ann, "visitors", "arrivals").status() == 200
+    expect scenes.edit_formula(ann, "visitors", "arrivals").status() == 200
     expect refusal(publish(ann, id)) == "409 open_flags"
     expect review(ann, done.int_at("flags.0.id")).status() == 204
     published = ann.get("/publications/{publish(ann, id).int_at("id")}")
@@ -158,7 +158,7 @@ test "an open rescaled flag withholds a later splice's suggestion, as any open f
     add_series(ann, "cpi_newer", "2021=52")
     define(ann, "excess", "cpi_old - 100")
     threshold_flag = splice(ann, "cpi_old", "cpi_new", "cpi").int_at("flags.0.id")
-    expect scenes.revise(ann, "excess", "cpi - 80").status() == 200
+    expect scenes.edit_formula(ann, "excess", "cpi - 80").status() == 200
     expect review(ann, threshold_flag).status() == 204
     expect described(splice(ann, "cpi", "cpi_newer", "cpi2"))
       == ["threshold excess: cpi - 80, threshold 80, multiply_by 0.5", "rescaled excess: cpi - 80"]

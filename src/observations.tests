@@ -3,7 +3,7 @@ import tasks
 import server/scenarios { Reply }
 import server/test_db
 import ./scenes {
-  add_series, observe, refusal, release, values_of, rule_broken_by, test_keys, with_economist,
+  add_series, observe, refusal, revise, values_of, rule_broken_by, test_keys, with_economist,
   withdraw, figures_at,
 }
 
@@ -59,7 +59,7 @@ test "a revision adds, skips and revises, and everything then uses the latest fi
     add_series(ann, "old", "2019=121 2020=125 2021=125")
     add_series(ann, "new", "2020=100 2021=104")
     figures = "2020=100 2021=105 2022=108"
-    revised = release(ann, "new", figures)
+    revised = revise(ann, "new", figures)
     expect (revised.int_at("added"), revised.int_at("revised"), revised.int_at("vintage"))
       == (1, 1, 3)
     expect revised.json_at("flags") == "[]"
@@ -72,7 +72,7 @@ test "a revision adds, skips and revises, and everything then uses the latest fi
     expect shown.json_at("values.2.origin")
       == `{"type":"observation","series":"new","value":"108","conversions":[]}`
 
-    again = release(ann, "new", figures)
+    again = revise(ann, "new", figures)
     expect (again.int_at("added"), again.int_at("revised")) == (0, 0)
     expect not again.contains("vintage")
     expect observe(ann, "new", "2021=105").status() == 200
@@ -85,7 +85,7 @@ test "a figure can be revised again, even back to its first value, and its obser
   with_economist(ann => {
     add_series(ann, "cpi", "2020=100")
     for figures in ["2020=101", "2020=102 2020=102.0", "2020=100"] {
-      expect release(ann, "cpi", figures).int_at("revised") == 1
+      expect revise(ann, "cpi", figures).int_at("revised") == 1
     }
 
     expect List.filled_by(5, vintage => values_of(ann, "cpi", "vintage={vintage}"))
@@ -108,22 +108,22 @@ test "a refused revision changes nothing" {
     paths = ["/series/cpi/values", "/series/new/vintages", "/series/cpi/vintages"]
     before = paths.map(path => ann.get(path).body)
 
-    expect release(scenes.add_account("bo", "reader"), "new", "2021=105").status() == 403
-    expect refusal(release(ann, "cpi", "2021=105")) == "409 not_original"
-    expect release(ann, "wages", "2021=105").status() == 404
+    expect revise(scenes.add_account("bo", "reader"), "new", "2021=105").status() == 403
+    expect refusal(revise(ann, "cpi", "2021=105")) == "409 not_original"
+    expect revise(ann, "wages", "2021=105").status() == 404
     for reason in ["", "é".repeat(2001)] {
-      expect release(ann, "new", "2021=105", reason).status() == 400
+      expect revise(ann, "new", "2021=105", reason).status() == 400
     }
 
     for figures in [
       "2021=105 2021=106", "2021=104 2021=105", "2021=105 2021=104", "2022=1 2022=2",
     ] {
-      expect release(ann, "new", figures).status() == 400
+      expect revise(ann, "new", figures).status() == 400
     }
 
-    expect refusal(release(ann, "new", "2021=105 2022-Q1=1")) == "422 frequencies_differ"
+    expect refusal(revise(ann, "new", "2021=105 2022-Q1=1")) == "422 frequencies_differ"
     expect paths.map(path => ann.get(path).body) == before
-    expect release(ann, "new", "2021=105", "é".repeat(2000)).int_at("vintage") == 3
+    expect revise(ann, "new", "2021=105", "é".repeat(2000)).int_at("vintage") == 3
   })
 }
 
@@ -167,9 +167,9 @@ test "loading an old file doesn't bring a withdrawn figure back" {
 test "a revision can give a withdrawn period a figure again" {
   with_economist(ann => {
     add_series(ann, "s", mistyped)
-    expect counts(release(ann, "s", "2020=126")) == (0, 1, 0)
+    expect counts(revise(ann, "s", "2020=126")) == (0, 1, 0)
     expect counts(withdraw(ann, "s", "2020")) == (0, 0, 1)
-    expect counts(release(ann, "s", "2020=127")) == (1, 0, 0)
+    expect counts(revise(ann, "s", "2020=127")) == (1, 0, 0)
 
     listed = ann.get("/series/s/vintages")
     expect listed.json_at("items.2.changes") == `[{"period":"2020","from":"126"}]`
@@ -198,8 +198,7 @@ test "a refused request withdraws nothing" {
     expect withdraw(ann, "s", "2052 52").status() == 400
     expect withdraw(ann, "wages", "2052").status() == 404
     expect ann.post(path, `{"reason":"No list."}`).status() == 400
-    expect counts(withdraw(ann, "s", "")) == (0, 0, 0)
-      and counts(release(ann, "s", "")) == (0, 0, 0)
+    expect counts(withdraw(ann, "s", "")) == (0, 0, 0) and counts(revise(ann, "s", "")) == (0, 0, 0)
 
     expect values_of(ann, "s") == mistyped
     expect ann.get("/series/s/vintages").int_at("items.size") == 1

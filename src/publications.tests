@@ -1,7 +1,7 @@
 import keys
 import server/scenarios { anonymous, kill, start }
 import ./scenes {
-  add_series, define, draft, observe, revise, row_of, rule_broken_by, splice, test_keys,
+  add_series, define, draft, observe, edit_formula, row_of, rule_broken_by, splice, test_keys,
   with_economist,
 }
 
@@ -18,7 +18,7 @@ test "a published table stays the same, byte for byte, whatever happens next" {
     expect published == ann.get("/drafts/{id}/table").body
 
     expect observe(ann, "old", "2021=130").status() == 200
-    expect revise(ann, "double", "old * 3").status() == 200
+    expect edit_formula(ann, "double", "old * 3").status() == 200
     done = splice(ann, "old", "new", "cpi")
     expect done.status() == 201
     for at in 0..2 {

@@ -3,7 +3,7 @@ import tasks
 import server/scenarios { TestClient }
 import server/test_db
 import ./scenes {
-  add_cpi, add_series, define, factor_flags, refusal, release, relink, splice, test_keys, values_of,
+  add_cpi, add_series, define, factor_flags, refusal, revise, relink, splice, test_keys, values_of,
   with_economist,
 }
 
@@ -15,8 +15,8 @@ test "a relink moves the factor from its vintage on, and holds tables back until
     draft = scenes.add_growth_draft(ann)
     _ = ann.post("{draft}/publish", "")
     published = ann.get("/publications/1").body
-    _ = release(ann, "old", "2019=122")
-    expect release(ann, "new", "2020=102").int_at("vintage") == 4
+    _ = revise(ann, "old", "2019=122")
+    expect revise(ann, "new", "2020=102").int_at("vintage") == 4
     before = ann.get("/series/cpi/values").json_at("values")
 
     done = relink(ann, "cpi")
@@ -69,7 +69,7 @@ test "only a new factor withdraws the splice's suggestions, and a stated one is 
     expect suggestions(ann).is_empty()
     expect ann.get("/series/high").text_at("expression") == "cpi > 120"
 
-    expect factor_flags(release(ann, "new", "2020=102")) == ""
+    expect factor_flags(revise(ann, "new", "2020=102")) == ""
     expect refusal(relink(ann, "cpi")) == "422 overlap_missing"
     expect ann.get("/splices/cpi").json_at("overlap") == "null"
   })
@@ -101,7 +101,7 @@ fn add_a_and_b(client: TestClient) {
 
 // Halves the factor of `j`, and returns the id of its `relinked` flag.
 fn halve_j(client: TestClient) -> Int {
-  _ = release(client, "b", "2020=50")
+  _ = revise(client, "b", "2020=50")
   done = relink(client, "j")
   expect done.text_at("splice.factor") == "0.4"
   done.int_at("flags.0.id")
@@ -113,7 +113,7 @@ fn add_corrected_threshold(client: TestClient) {
   add_series(client, "c", "2021=26")
   define(client, "f", "a > 120")
   _ = splice(client, "a", "b", "j")
-  _ = scenes.revise(client, "f", "j > 96")
+  _ = scenes.edit_formula(client, "f", "j > 96")
   expect scenes.review(client, 1).status() == 204
 }
 
@@ -138,7 +138,7 @@ test "a relink that has been reviewed withholds no suggestion" {
   with_economist(ann => {
     add_corrected_threshold(ann)
     relinked = halve_j(ann)
-    _ = scenes.revise(ann, "f", "j > 48")
+    _ = scenes.edit_formula(ann, "f", "j > 48")
     _ = scenes.review(ann, relinked)
     _ = splice(ann, "j", "c", "k", `"factor":0.5`)
     expect suggestions(ann) == ["j > 48: 24"]
@@ -160,13 +160,13 @@ test "a relink leaves a draft's other rows their suggestions, and a stale factor
     ])
 
     _ = splice(ann, "a", "b", "j")
-    _ = release(ann, "b", "2020=50")
+    _ = revise(ann, "b", "2020=50")
     expect suggestions(ann) == ["alert_above of row 1, A: 96"]
     _ = relink(ann, "j")
     expect suggestions(ann).is_empty()
     _ = splice(ann, "w", "x", "y")
     expect suggestions(ann) == ["alert_above of row 2, W: 20"]
-    _ = release(ann, "b", "2020=60")
+    _ = revise(ann, "b", "2020=60")
     expect factor_flags(relink(ann, "j")) == "relinked j 1.2"
     expect suggestions(ann) == ["alert_above of row 2, W: 20"]
   })
@@ -184,7 +184,7 @@ test "a formula that comes to depend on an unreviewed relink loses its suggestio
     expect suggestions(ann) == ["g > 10: 20"]
 
     if each(true, false) {
-      expect scenes.revise(ann, "g", "y * j").status() == 200
+      expect scenes.edit_formula(ann, "g", "y * j").status() == 200
     } else {
       expect splice(ann, "j", "y", "k").status() == 201
     }
@@ -202,7 +202,7 @@ test "a relink withdraws a suggestion whose threshold has been edited out" {
     define(ann, "f", "w * g / j > 10")
     _ = splice(ann, "w", "x", "y")
     add_series(ann, "c", "2021=26")
-    _ = scenes.revise(ann, "f", "y")
+    _ = scenes.edit_formula(ann, "f", "y")
     _ = splice(ann, "j", "c", "k", `"factor":1`)
     expect suggestions(ann) == ["w * g / j > 10: 20"]
 
@@ -239,7 +239,7 @@ test "a relink's overlap is the recorded one from then on" {
 
     done = relink(ann, "cpi", `"overlap":{"from":"2020","to":"2020"}`)
     expect done.text_at("splice.factor") == "0.8" and factor_flags(done) == "relinked cpi 52/51"
-    expect factor_flags(release(ann, "old", "2021=140")) == ""
+    expect factor_flags(revise(ann, "old", "2021=140")) == ""
     expect factor_flags(relink(ann, "cpi")) == ""
   })
 }
@@ -247,7 +247,7 @@ test "a relink's overlap is the recorded one from then on" {
 test "a refused relink changes nothing" {
   with_economist(ann => {
     add_cpi(ann)
-    _ = release(ann, "new", "2020=102")
+    _ = revise(ann, "new", "2020=102")
     paths = ["/series/cpi/values", "/series/cpi/vintages", "/splices/cpi", "/flags"]
     before = paths.map(path => ann.get(path).body)
 
@@ -275,7 +275,7 @@ test "a relink at the same time as a revision uses it, or is flagged as stale" {
   with_economist(ann => {
     add_cpi(ann)
     vintages_given = simulate(only: [], () => tasks.map_index(2, i => {
-      reply = if i == 0 { release(ann, "new", "2020=102") } else { relink(ann, "cpi") }
+      reply = if i == 0 { revise(ann, "new", "2020=102") } else { relink(ann, "cpi") }
       reply.int_at("vintage")
     }))
 
@@ -296,11 +296,11 @@ test "a splice or an edit at the same time as a relink leaves no suggestion behi
     add_w_and_x(ann)
     define(ann, "g", "w > 10")
     _ = splice(ann, "w", "x", "y")
-    _ = release(ann, "b", "2020=50")
+    _ = revise(ann, "b", "2020=50")
     statuses = simulate(only: [], () => tasks.map_index(3, i => match i {
       0 => relink(ann, "j").status()
       1 => splice(ann, "j", "c", "k", `"factor":0.5`).status()
-      else => scenes.revise(ann, "g", "y * f > 10").status()
+      else => scenes.edit_formula(ann, "g", "y * f > 10").status()
     }))
 
     expect statuses == [200, 201, 200] and suggestions(ann).is_empty()
@@ -320,7 +320,7 @@ test "whatever fails, a revision is saved with its flag or not at all" {
   set_time_limit(5m)
   with_economist(ann => {
     add_cpi(ann)
-    reply = simulate(() => release(ann, "new", "2020=102"))
+    reply = simulate(() => revise(ann, "new", "2020=102"))
     now = traces()
     expect now == "3 1 0 1 1" or (now == "2 0 0 0 0" and reply.end is not :status(200))
   })
@@ -340,7 +340,7 @@ test "whatever fails, a relink is done whole or not at all" {
   set_time_limit(5m)
   with_economist(ann => {
     add_cpi(ann)
-    _ = release(ann, "new", "2020=102")
+    _ = revise(ann, "new", "2020=102")
     reply = simulate(() => relink(ann, "cpi"))
     now = traces()
     expect now == "4 1 1 2 1" or (now == "3 1 0 1 1" and reply.end is not :status(200))
@@ -352,8 +352,8 @@ test "a retry under a key gets the first reply, and no second vintage" {
     add_cpi(ann)
     (revising, relinking) =
       (ann.with_header("idempotency-key", "a"), ann.with_header("idempotency-key", "b"))
-    first = (release(revising, "new", "2020=102").body, relink(relinking, "cpi").body)
-    expect (release(revising, "new", "2020=102").body, relink(relinking, "cpi").body) == first
+    first = (revise(revising, "new", "2020=102").body, relink(relinking, "cpi").body)
+    expect (revise(revising, "new", "2020=102").body, relink(relinking, "cpi").body) == first
     expect traces() == "4 1 1 2 1"
   })
 }

@@ -47,7 +47,7 @@ pub fn observe(client: TestClient, code: Str, figures: Str) -> Reply {
   client.post("/series/{code}/observations", "\{{observations(figures)}}")
 }
 
-pub fn release(
+pub fn revise(
   client: TestClient,
   code: Str,
   figures: Str,
@@ -108,7 +108,7 @@ pub fn define(client: TestClient, code: Str, expression: Str) {
   expect post_formula(client, code, expression).status() == 201
 }
 
-pub fn revise(client: TestClient, code: Str, expression: Str) -> Reply {
+pub fn edit_formula(client: TestClient, code: Str, expression: Str) -> Reply {
   client.put("/formulas/{code}", formula_body(expression).finish())
 }
 

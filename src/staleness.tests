@@ -3,7 +3,7 @@ import keys
 import tasks
 import server/scenarios
 import ./scenes {
-  add_cpi, add_series, factor_flags, figures_at, observe, refusal, release, splice, test_keys,
+  add_cpi, add_series, factor_flags, figures_at, observe, refusal, revise, splice, test_keys,
   values_of, with_economist, withdraw,
 }
 
@@ -17,10 +17,10 @@ test "a stale factor stays as it is, and holds back what depends on it until it'
     first = ann.get("/publications/1")
     expect figures_at(first, "rows.0.values") == "2021=1.04"
 
-    expect factor_flags(release(ann, "old", "2019=122")) == ""
+    expect factor_flags(revise(ann, "old", "2019=122")) == ""
     expect values_of(ann, "cpi", "to=2019") == "2019=97.6"
     stale = "stale_factor cpi 1.02"
-    expect factor_flags(release(ann, "new", "2020=102")) == stale
+    expect factor_flags(revise(ann, "new", "2020=102")) == stale
     expect values_of(ann, "cpi") == "2019=97.6 2020=102 2021=104"
 
     for path in ["/series/cpi/values?vintage=1", "/series/growth/values", "{draft}/flags"] {
@@ -44,7 +44,7 @@ test "a later splice goes stale through an earlier one, by either route" {
     add_series(ann, "newer", "2019=48.4 2022=55")
     expect splice(ann, "cpi", "newer", "cpi2").text_at("splice.factor") == "0.5"
     reply = if each(true, false) {
-      release(ann, "old", "2019=110")
+      revise(ann, "old", "2019=110")
     } else {
       observe(ann, "new", "2019=88")
     }
@@ -60,25 +60,25 @@ test "a change goes on through a stated factor, but not where the successor wins
     add_series(ann, "c", "2019=5 2020=10")
     _ = splice(ann, "a", "b", "ab", `"factor":2`)
     expect splice(ann, "c", "ab", "cab").text_at("splice.factor") == "4"
-    expect factor_flags(release(ann, "a", "2020=30")) == ""
-    expect factor_flags(release(ann, "a", "2019=40")) == "stale_factor cab 2"
-    expect factor_flags(release(ann, "b", "2020=100")) == "stale_factor cab 3"
+    expect factor_flags(revise(ann, "a", "2020=30")) == ""
+    expect factor_flags(revise(ann, "a", "2019=40")) == "stale_factor cab 2"
+    expect factor_flags(revise(ann, "b", "2020=100")) == "stale_factor cab 3"
   })
 }
 
 test "only a change of totals that leaves them giving another factor, or none, is flagged" {
   with_economist(ann => {
     add_cpi(ann, "2021=130")
-    expect factor_flags(release(ann, "new", "2020=101 2021=103")) == ""
-    expect factor_flags(release(ann, "new", "2020=0 2021=0")) == "stale_factor cpi none"
+    expect factor_flags(revise(ann, "new", "2020=101 2021=103")) == ""
+    expect factor_flags(revise(ann, "new", "2020=0 2021=0")) == "stale_factor cpi none"
     expect refusal(scenes.relink(ann, "cpi")) == "422 no_positive_factor"
-    expect factor_flags(release(ann, "new", "2020=100 2021=104")) == ""
+    expect factor_flags(revise(ann, "new", "2020=100 2021=104")) == ""
     expect factor_flags(ann.get("/flags?open=true"), "items") == "stale_factor cpi none"
 
-    expect factor_flags(release(ann, "new", "2020=202 2021=206")) == "stale_factor cpi 2"
-    expect factor_flags(release(ann, "new", "2020=204 2021=204")) == ""
-    expect factor_flags(release(ann, "old", "2020=0 2021=0")) == "stale_factor cpi none"
-    expect factor_flags(release(ann, "new", "2020=0 2021=0")) == "stale_factor cpi none"
+    expect factor_flags(revise(ann, "new", "2020=202 2021=206")) == "stale_factor cpi 2"
+    expect factor_flags(revise(ann, "new", "2020=204 2021=204")) == ""
+    expect factor_flags(revise(ann, "old", "2020=0 2021=0")) == "stale_factor cpi none"
+    expect factor_flags(revise(ann, "new", "2020=0 2021=0")) == "stale_factor cpi none"
   })
 }
 
@@ -88,7 +88,7 @@ test "a period that both series gain later isn't in the recorded overlap, even i
     add_series(ann, "new", "2018=20 2020=20")
     _ = splice(ann, "old", "new", "cpi")
     expect factor_flags(observe(ann, "new", "2019=99")) == ""
-    expect factor_flags(release(ann, "new", "2019=7 2020=40")) == "stale_factor cpi 1.5"
+    expect factor_flags(revise(ann, "new", "2019=7 2020=40")) == "stale_factor cpi 1.5"
     expect scenes.relink(ann, "cpi").json_at("splice.overlap")
       == `{"periods":["2018","2020"],"old_total":"20","successor_total":"60"}`
   })
@@ -99,7 +99,7 @@ test "a table that's published during a revision is from before it, or is refuse
     add_cpi(ann)
     draft = scenes.add_growth_draft(ann)
     statuses = simulate(only: [], () => tasks.map_index(2, i => {
-      if i == 0 { return release(ann, "new", "2020=102").status() }
+      if i == 0 { return revise(ann, "new", "2020=102").status() }
       ann.post("{draft}/publish", "").status()
     }))
 
@@ -115,7 +115,7 @@ test "a splice that's made during a revision uses it, or is flagged" {
     add_series(ann, "old", "2020=125")
     add_series(ann, "new", "2020=100")
     statuses = simulate(only: [], () => tasks.map_index(2, i => {
-      if i == 0 { return release(ann, "new", "2020=102").status() }
+      if i == 0 { return revise(ann, "new", "2020=102").status() }
       splice(ann, "old", "new", "cpi").status()
     }))
 
@@ -159,13 +159,13 @@ test "an overlap with a gap is stale, and is flagged whenever its gaps or its to
     expect factor_flags(withdraw(ann, "old", "2018")) == ""
     expect factor_flags(withdraw(ann, "old", "2019")) == stale
     expect factor_flags(withdraw(ann, "new", "2019")) == stale
-    expect factor_flags(release(ann, "new", "2020=19 2021=21")) == ""
-    expect factor_flags(release(ann, "new", "2020=39")) == stale
-    expect factor_flags(release(ann, "new", "2019=0")) == stale
-    expect factor_flags(release(ann, "old", "2019=0")) == "stale_factor cpi 1.5"
+    expect factor_flags(revise(ann, "new", "2020=19 2021=21")) == ""
+    expect factor_flags(revise(ann, "new", "2020=39")) == stale
+    expect factor_flags(revise(ann, "new", "2019=0")) == stale
+    expect factor_flags(revise(ann, "old", "2019=0")) == "stale_factor cpi 1.5"
 
     expect factor_flags(withdraw(ann, "new", "2019 2020 2021")) == stale
-    expect factor_flags(release(ann, "new", "2019=0 2020=20 2021=20")) == ""
+    expect factor_flags(revise(ann, "new", "2019=0 2020=20 2021=20")) == ""
     expect ann.get("/splices/cpi").text_at("factor") == "2"
   })
 }
@@ -190,12 +190,12 @@ test "where the successor's figure is withdrawn, the old series and the factor r
 
     // The old series fills 2020 with the same value, so `cpi2` still follows from its figures.
     expect factor_flags(withdraw(ann, "new", "2020")) == "stale_factor cpi none"
-    expect factor_flags(release(ann, "old", "2020=250"))
+    expect factor_flags(revise(ann, "old", "2020=250"))
       == "stale_factor cpi none, stale_factor cpi2 0.5"
     expect factor_flags(scenes.relink(ann, "cpi", `"factor":1.6`))
       == "relinked cpi 2, stale_factor cpi2 0.25"
 
-    expect factor_flags(release(ann, "new", "2020=100")) == ""
+    expect factor_flags(revise(ann, "new", "2020=100")) == ""
     expect factor_flags(scenes.relink(ann, "cpi", `"factor":0.8`))
       == "relinked cpi 0.5, doubtful_factor cpi 0.5"
   })
@@ -273,7 +273,7 @@ test "a factor is only doubted when it's stated, even if it's stated again as it
     add_series(ann, "old", "2020=100")
     add_series(ann, "new", "2020=220")
     _ = splice(ann, "old", "new", "cpi", `"factor":2`)
-    expect factor_flags(release(ann, "new", "2020=500")) == ""
+    expect factor_flags(revise(ann, "new", "2020=500")) == ""
 
     doubtful = "doubtful_factor cpi 1.25"
     expect factor_flags(scenes.relink(ann, "cpi", `"factor":4`)) == "relinked cpi 2, {doubtful}"

@@ -144,7 +144,7 @@ fn OpenFlag.take_suggestion(self, client: TestClient) {
       :binary(operator, left, threshold)
     }
 
-    expect scenes.revise(client, code, "{corrected}").status() == 200
+    expect scenes.edit_formula(client, code, "{corrected}").status() == 200
   }
 
   if @draft is some(id) {
@@ -397,7 +397,7 @@ fn Tracked.in_use(self) -> Number {
 }
 
 fn Tracked.save_formula(self, client: TestClient) {
-  expect scenes.revise(client, "{@name}_high", "{@name}_copy > {@in_use()}").status() == 200
+  expect scenes.edit_formula(client, "{@name}_high", "{@name}_copy > {@in_use()}").status() == 200
 }
 
 fn Tracked.right_threshold(self) -> Number { @written.times(number("1/{2.pow(@behind)}")) }

@@ -232,12 +232,12 @@ fn History.edit_threshold(self, client: TestClient) {
   if @is_on_row() {
     expect client.put("/drafts/1", scenes.draft_body([scenes.row_of(shown)])).status() == 204
   } else {
-    expect scenes.revise(client, "f", "{shown} > 0").status() == 200
+    expect scenes.edit_formula(client, "f", "{shown} > 0").status() == 200
   }
 
   // A formula is judged as it's written when a change is made, so `g` goes on reading `wages`.
   if @set_aside is :all_of_g {
-    expect scenes.revise(
+    expect scenes.edit_formula(
       client,
       "g",
       @shape.written.replace("wages", "wages_0").replace("prices", "aside"),
@@ -308,7 +308,9 @@ test "an upgrade withdraws any suggestion that an earlier build made wrong" (
     offered = thresholds(ann)[0]
     history.edit_threshold(ann)
     history.make_changes(ann)
-    if is_g_rewritten { expect scenes.revise(ann, "g", "aside").status() == 200 }
+    if is_g_rewritten {
+      expect scenes.edit_formula(ann, "g", "aside").status() == 200
+    }
 
     history.build.forget()
     expect scenes.rule_broken_by("""

@@ -188,7 +188,7 @@ fn Model.revise(edit self, client: TestClient, choice: Choice, figures: Map<Int,
   code = chosen(@made.keys().filter(each => @made[each] is :observed(_)), choice)
   unwanted = figures.keys().filter(year => figures[year] is none).map(year => "{year}")
   reply = if unwanted.is_empty() {
-    scenes.release(client, code, written(figures))
+    scenes.revise(client, code, written(figures))
   } else {
     scenes.withdraw(client, code, unwanted.join(" "), written(figures))
   }

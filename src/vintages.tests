@@ -44,7 +44,7 @@ test "a series lists its own vintages, oldest first and in pages" {
   with_economist(ann => {
     add_series(ann, "new", "2021=104 2020=100")
     add_series(ann, "other", "2020=1")
-    _ = scenes.release(ann, "new", "2022=108 2020=100 2021=105", "The spring release.")
+    _ = scenes.revise(ann, "new", "2022=108 2020=100 2021=105", "The spring release.")
 
     first = ann.get("/series/new/vintages?limit=1")
     expect first.int_at("items.size") == 1 and first.int_at("items.0.vintage") == 1
