@@ -5,15 +5,12 @@ import server/scenarios { Reply, TestClient }
 import server/test_db
 import ./database
 import ./main as server
-import ./scenes { add_series, define, draft, refusal, splice, test_keys, with_economist }
+import ./scenes {
+  add_prices, add_series, add_three_bases, alerting, define, draft, refusal, splice, test_keys,
+  with_economist,
+}
 
 with scenarios, Keys, keys.KeyChecks = test_keys()
-
-// Their factor is 0.8.
-fn add_prices(client: TestClient) {
-  add_series(client, "old", "2019=110 2020=125")
-  add_series(client, "new", "2020=100 2021=104")
-}
 
 // Each flag's place, and its suggestion if it has one.
 fn flagged(reply: Reply, list: Str = "flags") -> List<Text> {
@@ -21,10 +18,6 @@ fn flagged(reply: Reply, list: Str = "flags") -> List<Text> {
     place = flag.at("place").text()
     if flag.at("suggested").opt_text() is some(value) { "{place}: {value}" } else { place }
   })
-}
-
-fn alerting(code: Str, above: Int) -> Text {
-  json.object().put("label", code).put("series", code).put("alert_above", above).finish()
 }
 
 test "a splice flags just the thresholds and formulas whose scale it changed, however far away" {
@@ -38,12 +31,12 @@ test "a splice flags just the thresholds and formulas whose scale it changed, ho
     define(ann, "poor", "real_wages < 400")
     define(ann, "gap", "old - wages")
     _ = draft(ann, [
-      alerting("new", 102),
-      alerting("inflation", 3),
-      alerting("old", 0),
-      alerting("gap", 7),
+      alerting("new", "102"),
+      alerting("inflation", "3"),
+      alerting("old", "0"),
+      alerting("gap", "7"),
       `{"label":"Pay","series":"real_wages","alert_above":800,"alert_below":200}`,
-      alerting("old", 120),
+      alerting("old", "120"),
     ])
 
     done = splice(ann, "old", "new", "cpi")
@@ -77,19 +70,12 @@ test "a factor of one flags no threshold" {
 
 test "a threshold that may be two scales behind gets no suggestion" {
   with_economist(ann => {
-    add_prices(ann)
-    add_series(ann, "newer", "2021=52")
+    add_three_bases(ann)
     define(ann, "high", "old > 120")
     define(ann, "high_now", "new > 102")
     _ = splice(ann, "old", "new", "cpi")
     expect flagged(splice(ann, "cpi", "newer", "cpi2")) == ["cpi > 120", "cpi > 102: 51"]
   })
-}
-
-// The old series' factor is 0.8, and then the joined series' is 0.5.
-fn add_three_bases(client: TestClient) {
-  add_prices(client)
-  add_series(client, "newer", "2021=52")
 }
 
 fn open_flags(client: TestClient) -> List<Text> { flagged(client.get("/flags?open=true"), "items") }
@@ -167,7 +153,7 @@ test "a flag about the successor neither loses its suggestion nor withholds the 
   with_economist(ann => {
     add_prices(ann)
     add_series(ann, "interim", "2020=200")
-    _ = draft(ann, [alerting("old", 120), alerting("interim", 120)])
+    _ = draft(ann, [alerting("old", "120"), alerting("interim", "120")])
     _ = splice(ann, "interim", "new", "recent")
     _ = splice(ann, "old", "recent", "cpi")
     expect open_flags(ann).filter(flag => flag.starts_with("alert"))
@@ -180,8 +166,8 @@ test "a row's open flag withholds its alerts' suggestions, in its own draft alon
     add_three_bases(ann)
     id = draft(ann, [scenes.row_of("old")])
     _ = splice(ann, "old", "new", "cpi")
-    expect ann.put("/drafts/{id}", scenes.draft_body([alerting("cpi", 96)])).status() == 204
-    _ = draft(ann, [alerting("cpi", 96)])
+    expect ann.put("/drafts/{id}", scenes.draft_body([alerting("cpi", "96")])).status() == 204
+    _ = draft(ann, [alerting("cpi", "96")])
     expect flagged(splice(ann, "cpi", "newer", "cpi2")).filter(flag => flag.starts_with("alert"))
       == ["alert_above of row 1, cpi", "alert_above of row 1, cpi: 48"]
   })
@@ -206,7 +192,7 @@ test "a suggestion is withdrawn if its quantity moves while the threshold is edi
     define(ann, "double", "old * 2")
     define(ann, "high", "old > 120")
     define(ann, "steady", "food * old / lag(old, 1) > 10")
-    id = draft(ann, [alerting("old", 120), alerting("double", 240), alerting("food", 120)])
+    id = draft(ann, [alerting("old", "120"), alerting("double", "240"), alerting("food", "120")])
     _ = splice(ann, "food", "food_new", "food2")
     _ = splice(ann, "old", "new", "cpi")
 
@@ -303,7 +289,7 @@ test "a flag is reviewed once, and goes when its draft does" {
   with_economist(ann => {
     add_prices(ann)
     define(ann, "high", "old > 120")
-    id = draft(ann, [alerting("old", 120)])
+    id = draft(ann, [alerting("old", "120")])
     path = "/flags/{splice(ann, "old", "new", "cpi").int_at("flags.0.id")}/review"
 
     expect ann.post(path, `{"note":""}`).status() == 400
@@ -323,8 +309,8 @@ test "a draft isn't published until its flags, and those of its formulas, have b
     add_prices(ann)
     define(ann, "high", "old > 120")
     define(ann, "was_high", "lag(high, 1)")
-    id = draft(ann, [alerting("old", 120), scenes.row_of("was_high")])
-    unaffected = draft(ann, [alerting("new", 102)])
+    id = draft(ann, [alerting("old", "120"), scenes.row_of("was_high")])
+    unaffected = draft(ann, [alerting("new", "102")])
     _ = splice(ann, "old", "new", "cpi")
 
     expect ann.post("/drafts/{unaffected}/publish", "").status() == 201
@@ -344,7 +330,7 @@ test "a draft isn't published until its flags, and those of its formulas, have b
 test "a table that's published during a splice is all on the old scale, or is refused" {
   with_economist(ann => {
     add_prices(ann)
-    id = draft(ann, [alerting("old", 120)])
+    id = draft(ann, [alerting("old", "120")])
     statuses = simulate(only: [], () => tasks.map_index(2, i => {
       if i == 0 { return splice(ann, "old", "new", "cpi").status() }
       ann.post("/drafts/{id}/publish", "").status()
@@ -353,7 +339,7 @@ test "a table that's published during a splice is all on the old scale, or is re
     expect statuses is [201, 201] | [201, 409]
     for listed in json.parse(ann.get("/publications").body).at("items").items() {
       published = ann.get("/publications/{listed.at("id").int()}")
-      expect scenes.figures_at(published, "rows.0.values") == "2019=110 2020=125"
+      expect scenes.figures_at(published, "rows.0.values") == "2019=121 2020=125"
     }
   })
 }

@@ -4,16 +4,11 @@ import tasks
 import server/scenarios { Reply, TestClient }
 import ./examples { Step, number }
 import ./scenes {
-  add_series, define, draft, refusal, review, row_of, splice, test_keys, with_economist,
+  add_prices, add_series, add_three_bases, define, draft, refusal, review, row_of, splice,
+  test_keys, with_economist,
 }
 
 with scenarios, Keys, keys.KeyChecks = test_keys()
-
-// Their factor is 0.8.
-fn add_prices(client: TestClient) {
-  add_series(client, "cpi_old", "2019=121 2020=125")
-  add_series(client, "cpi_new", "2020=100 2021=104")
-}
 
 const doubt_of_one: Text = "doubtful_factor factor: cpi, multiply_by 0.8"
 
@@ -73,14 +68,14 @@ test "a formula that converts units is held back once its series is in other uni
 fn add_rescalable(client: TestClient) {
   add_prices(client)
   add_series(client, "wages", "2019=500 2020=550")
-  define(client, "rebased", "cpi_old / 125 * 100")
+  define(client, "rebased", "old / 125 * 100")
   define(client, "twice", "rebased * 2")
-  define(client, "real", "wages / cpi_old * 100")
+  define(client, "real", "wages / old * 100")
 }
 
 const rescaled_flags: List<Text> = [
-  "rescaled real: wages / cpi_old * 100, multiply_by 1.25",
-  "rescaled rebased: cpi_old / 125 * 100, multiply_by 0.8",
+  "rescaled real: wages / old * 100, multiply_by 1.25",
+  "rescaled rebased: old / 125 * 100, multiply_by 0.8",
   "rescaled twice: rebased * 2, multiply_by 0.8",
 ]
 
@@ -89,7 +84,7 @@ test "a formula that rebases an index is held back once the index has another ba
     add_rescalable(ann)
     (rebased, twice) = (draft(ann, [row_of("rebased")]), draft(ann, [row_of("twice")]))
 
-    done = splice(ann, "cpi_old", "cpi_new", "cpi")
+    done = splice(ann, "old", "new", "cpi")
     expect described(done).sorted() == rescaled_flags
     expect ann.get("/flags?open=true").json_at("items") == done.json_at("flags")
     expect refusal(publish(ann, rebased)) == "409 open_flags"
@@ -97,28 +92,28 @@ test "a formula that rebases an index is held back once the index has another ba
     expect review(ann, rescaled_flag(done, "twice") else panic("it was listed")).status() == 204
     expect refusal(publish(ann, twice)) == "409 open_flags"
     expect described(ann.get("/drafts/{twice}/flags"), "open_flags")
-      == ["rescaled rebased: cpi_old / 125 * 100, multiply_by 0.8"]
+      == ["rescaled rebased: old / 125 * 100, multiply_by 0.8"]
   })
 }
 
 test "a formula that keeps its scale isn't flagged as rescaled" {
   with_economist(ann => {
     add_prices(ann)
-    define(ann, "growth", "cpi_old / lag(cpi_old, 1)")
-    define(ann, "double", "cpi_new * 2")
-    define(ann, "dear", "cpi_old > 122")
-    expect described(splice(ann, "cpi_old", "cpi_new", "cpi"))
-      == ["threshold dear: cpi_old > 122, threshold 122, multiply_by 0.8, suggested 97.6"]
+    define(ann, "growth", "old / lag(old, 1)")
+    define(ann, "double", "new * 2")
+    define(ann, "dear", "old > 122")
+    expect described(splice(ann, "old", "new", "cpi"))
+      == ["threshold dear: old > 122, threshold 122, multiply_by 0.8, suggested 97.6"]
   })
 }
 
 test "a formula that moves by no plain multiple is flagged with none, beside its threshold" {
   with_economist(ann => {
     add_prices(ann)
-    define(ann, "excess", "cpi_old - 100")
-    expect described(splice(ann, "cpi_old", "cpi_new", "cpi")) == [
-      "threshold excess: cpi_old - 100, threshold 100, multiply_by 0.8, suggested 80",
-      "rescaled excess: cpi_old - 100",
+    define(ann, "excess", "old - 100")
+    expect described(splice(ann, "old", "new", "cpi")) == [
+      "threshold excess: old - 100, threshold 100, multiply_by 0.8, suggested 80",
+      "rescaled excess: old - 100",
     ]
   })
 }
@@ -126,21 +121,20 @@ test "a formula that moves by no plain multiple is flagged with none, beside its
 test "a preview shows the rescaled flags and saves none, and a factor of one raises none" {
   with_economist(ann => {
     add_rescalable(ann)
-    preview = ann.post("/splices/preview", scenes.splice_body("cpi_old", "cpi_new", "cpi"))
+    preview = ann.post("/splices/preview", scenes.splice_body("old", "new", "cpi"))
     expect described(preview).sorted() == rescaled_flags
     expect ann.get("/flags").int_at("items.size") == 0
-    expect described(splice(ann, "cpi_old", "cpi_new", "cpi", `"factor":1`)) == [doubt_of_one]
+    expect described(splice(ann, "old", "new", "cpi", `"factor":1`)) == [doubt_of_one]
   })
 }
 
 test "each splice that moves a formula needs its own review" {
   with_economist(ann => {
-    add_prices(ann)
-    add_series(ann, "cpi_newer", "2021=52")
-    define(ann, "rebased", "cpi_old / 125 * 100")
+    add_three_bases(ann)
+    define(ann, "rebased", "old / 125 * 100")
     id = draft(ann, [row_of("rebased")])
-    first = splice(ann, "cpi_old", "cpi_new", "cpi")
-    second = splice(ann, "cpi", "cpi_newer", "cpi2")
+    first = splice(ann, "old", "new", "cpi")
+    second = splice(ann, "cpi", "newer", "cpi2")
     expect described(second) == ["rescaled rebased: cpi / 125 * 100, multiply_by 0.5"]
 
     for done in each([first, second], [second, first]) {
@@ -154,13 +148,12 @@ test "each splice that moves a formula needs its own review" {
 
 test "an open rescaled flag withholds a later splice's suggestion, as any open flag does" {
   with_economist(ann => {
-    add_prices(ann)
-    add_series(ann, "cpi_newer", "2021=52")
-    define(ann, "excess", "cpi_old - 100")
-    threshold_flag = splice(ann, "cpi_old", "cpi_new", "cpi").int_at("flags.0.id")
+    add_three_bases(ann)
+    define(ann, "excess", "old - 100")
+    threshold_flag = splice(ann, "old", "new", "cpi").int_at("flags.0.id")
     expect scenes.edit_formula(ann, "excess", "cpi - 80").status() == 200
     expect review(ann, threshold_flag).status() == 204
-    expect described(splice(ann, "cpi", "cpi_newer", "cpi2"))
+    expect described(splice(ann, "cpi", "newer", "cpi2"))
       == ["threshold excess: cpi - 80, threshold 80, multiply_by 0.5", "rescaled excess: cpi - 80"]
   })
 }
@@ -168,11 +161,11 @@ test "an open rescaled flag withholds a later splice's suggestion, as any open f
 test "a formula that's published during a splice is on its old scale, or is refused" {
   with_economist(ann => {
     add_prices(ann)
-    define(ann, "rebased", "cpi_old / 125 * 100")
+    define(ann, "rebased", "old / 125 * 100")
     id = draft(ann, [row_of("rebased")])
     head_start = each(0ms, 5ms, 1s)
     replies = simulate(only: [], () => tasks.map_index(2, i => {
-      if i == 0 { return splice(ann, "cpi_old", "cpi_new", "cpi") }
+      if i == 0 { return splice(ann, "old", "new", "cpi") }
       _ = Timer.sleep(head_start)
       publish(ann, id)
     }))
@@ -230,11 +223,9 @@ test "a formula that compares the two series is held back, whatever the factor" 
 test "a formula that reads both sides is flagged for that, besides its scale" {
   with_economist(ann => {
     add_prices(ann)
-    define(ann, "ratio", "cpi_old / cpi_new")
-    expect described(splice(ann, "cpi_old", "cpi_new", "cpi")) == [
-      "rescaled ratio: cpi_old / cpi_new, multiply_by 0.8",
-      "both_sides ratio: cpi_old / cpi_new",
-    ]
+    define(ann, "ratio", "old / new")
+    expect described(splice(ann, "old", "new", "cpi"))
+      == ["rescaled ratio: old / new, multiply_by 0.8", "both_sides ratio: old / new"]
   })
 }
 
@@ -245,7 +236,7 @@ fn labeled(label: Str, code: Str) -> Text {
 }
 
 fn both_bases() -> List<Text> {
-  [labeled("CPI (2010=100)", "cpi_old"), labeled("CPI (2020=100)", "cpi_new")]
+  [labeled("CPI (2010=100)", "old"), labeled("CPI (2020=100)", "new")]
 }
 
 test "a row that showed the old series is held back, even once its label has been edited" {
@@ -253,10 +244,10 @@ test "a row that showed the old series is held back, even once its label has bee
     add_prices(ann)
     id = draft(ann, both_bases())
     expected: List<Text> = ["rescaled draft {id}: row 1, CPI (2010=100), multiply_by 0.8"]
-    preview = ann.post("/splices/preview", scenes.splice_body("cpi_old", "cpi_new", "cpi"))
+    preview = ann.post("/splices/preview", scenes.splice_body("old", "new", "cpi"))
     expect described(preview) == expected and ann.get("/flags").int_at("items.size") == 0
 
-    done = splice(ann, "cpi_old", "cpi_new", "cpi")
+    done = splice(ann, "old", "new", "cpi")
     expect described(done) == expected
     expect ann.get("/drafts/{id}/flags").json_at("open_flags") == done.json_at("flags")
     expect ann.get("/drafts/{id}").text_at("rows.0.label") == "CPI (2010=100)"
@@ -274,7 +265,7 @@ test "a factor of one flags no row" {
   with_economist(ann => {
     add_prices(ann)
     id = draft(ann, both_bases())
-    expect described(splice(ann, "cpi_old", "cpi_new", "cpi", `"factor":1`)) == [doubt_of_one]
+    expect described(splice(ann, "old", "new", "cpi", `"factor":1`)) == [doubt_of_one]
     expect review(ann, 1).status() == 204
     expect publish(ann, id).status() == 201
   })
@@ -320,9 +311,9 @@ test "only a relink away from one flags a formula, and its reply has just its ow
   with_economist(ann => {
     add_prices(ann)
     add_series(ann, "wages", "2020=500")
-    define(ann, "is_ahead", "cpi_old > wages")
+    define(ann, "is_ahead", "old > wages")
     mixed = "mixed_scales is_ahead: cpi > wages"
-    _ = splice(ann, "cpi_old", "cpi_new", "cpi")
+    _ = splice(ann, "old", "new", "cpi")
     expect described(scenes.relink(ann, "cpi", `"factor":1`))
       == ["relinked factor: cpi, multiply_by 1.25", doubt_of_one]
     expect described(scenes.relink(ann, "cpi", `"factor":1`)) == [doubt_of_one]

@@ -3,16 +3,11 @@ import tasks
 import server/scenarios { TestClient }
 import server/test_db
 import ./scenes {
-  add_series, define, draft, draft_body, figures_at, post_formula, row_of, rule_broken_by, splice,
-  test_keys, values_of, with_economist,
+  add_prices, add_series, define, draft, draft_body, figures_at, post_formula, row_of,
+  rule_broken_by, splice, test_keys, values_of, with_economist,
 }
 
 with scenarios, Keys, keys.KeyChecks = test_keys()
-
-fn add_prices(client: TestClient) {
-  add_series(client, "old", "2018=100 2019=110 2020=125")
-  add_series(client, "new", "2020=100 2021=104")
-}
 
 fn expressions() -> List<List<Text?>> {
   test_db.rows("select expression from series where kind = 'formula' order by code")
@@ -20,7 +15,7 @@ fn expressions() -> List<List<Text?>> {
 
 test "a splice redirects the formulas and drafts that read either series, and no others" {
   with_economist(ann => {
-    add_prices(ann)
+    add_prices(ann, "2018=100")
     add_series(ann, "old_wages", "2020=5")
     define(ann, "a", "old / lag(old, 1)")
     define(ann, "b", "new * old_wages")
@@ -35,9 +30,9 @@ test "a splice redirects the formulas and drafts that read either series, and no
     expect ann.get("/drafts/{id}").body
       == draft_body([row_of("cpi"), row_of("old_wages"), row_of("cpi")])
 
-    expect values_of(ann, "c") == "2019=110 2020=113.636364 2021=104"
+    expect values_of(ann, "c") == "2019=121 2020=103.305785 2021=104"
     expect figures_at(ann.get("/drafts/{id}/table"), "rows.0.values")
-      == "2018=80 2019=88 2020=100 2021=104"
+      == "2018=80 2019=96.8 2020=100 2021=104"
 
     add_series(ann, "newer", "2021=52")
     expect splice(ann, "cpi", "newer", "cpi2").status() == 201

@@ -3,8 +3,8 @@ import tasks
 import server/scenarios { TestClient }
 import server/test_db
 import ./scenes {
-  add_cpi, add_series, define, factor_flags, refusal, revise, relink, splice, test_keys, values_of,
-  with_economist,
+  add_cpi, add_prices, add_series, add_three_bases, define, factor_flags, refusal, relink, revise,
+  splice, test_keys, values_of, with_economist,
 }
 
 with scenarios, Keys, keys.KeyChecks = test_keys()
@@ -55,8 +55,7 @@ fn suggestions(client: TestClient) -> List<Text> {
 
 test "only a new factor withdraws the splice's suggestions, and a stated one is never stale" {
   with_economist(ann => {
-    add_series(ann, "old", "2019=121 2020=125")
-    add_series(ann, "new", "2020=100 2021=104")
+    add_prices(ann)
     define(ann, "high", "old > 120")
     _ = splice(ann, "old", "new", "cpi")
     expect factor_flags(relink(ann, "cpi")) == ""
@@ -94,26 +93,20 @@ test "a relink withdraws an earlier splice's suggestion that a factor of one had
   })
 }
 
-fn add_a_and_b(client: TestClient) {
-  add_series(client, "a", "2019=121 2020=125")
-  add_series(client, "b", "2020=100")
-}
-
-// Halves the factor of `j`, and returns the id of its `relinked` flag.
-fn halve_j(client: TestClient) -> Int {
-  _ = revise(client, "b", "2020=50")
-  done = relink(client, "j")
+// Halves the factor of `cpi`, and returns the id of its `relinked` flag.
+fn halve_factor(client: TestClient) -> Int {
+  _ = revise(client, "new", "2020=50")
+  done = relink(client, "cpi")
   expect done.text_at("splice.factor") == "0.4"
   done.int_at("flags.0.id")
 }
 
 // The economist has taken the first suggestion for `f`.
 fn add_corrected_threshold(client: TestClient) {
-  add_a_and_b(client)
-  add_series(client, "c", "2021=26")
-  define(client, "f", "a > 120")
-  _ = splice(client, "a", "b", "j")
-  _ = scenes.edit_formula(client, "f", "j > 96")
+  add_three_bases(client)
+  define(client, "f", "old > 120")
+  _ = splice(client, "old", "new", "cpi")
+  _ = scenes.edit_formula(client, "f", "cpi > 96")
   expect scenes.review(client, 1).status() == 204
 }
 
@@ -121,10 +114,10 @@ test "a later splice's flag has no suggestion after a relink, whichever came fir
   with_economist(ann => {
     add_corrected_threshold(ann)
     is_relinked_first = each(true, false)
-    if not is_relinked_first { _ = splice(ann, "j", "c", "k", `"factor":0.5`) }
-    relinked = halve_j(ann)
+    if not is_relinked_first { _ = splice(ann, "cpi", "newer", "cpi2", `"factor":0.5`) }
+    relinked = halve_factor(ann)
     if is_relinked_first {
-      expect not splice(ann, "j", "c", "k", `"factor":0.5`).contains("suggested")
+      expect not splice(ann, "cpi", "newer", "cpi2", `"factor":0.5`).contains("suggested")
     }
 
     expect scenes.review(ann, relinked).status() == 204
@@ -137,11 +130,11 @@ test "a later splice's flag has no suggestion after a relink, whichever came fir
 test "a relink that has been reviewed withholds no suggestion" {
   with_economist(ann => {
     add_corrected_threshold(ann)
-    relinked = halve_j(ann)
-    _ = scenes.edit_formula(ann, "f", "j > 48")
+    relinked = halve_factor(ann)
+    _ = scenes.edit_formula(ann, "f", "cpi > 48")
     _ = scenes.review(ann, relinked)
-    _ = splice(ann, "j", "c", "k", `"factor":0.5`)
-    expect suggestions(ann) == ["j > 48: 24"]
+    _ = splice(ann, "cpi", "newer", "cpi2", `"factor":0.5`)
+    expect suggestions(ann) == ["cpi > 48: 24"]
   })
 }
 
@@ -152,41 +145,41 @@ fn add_w_and_x(client: TestClient) {
 
 test "a relink leaves a draft's other rows their suggestions, and a stale factor takes none away" {
   with_economist(ann => {
-    add_a_and_b(ann)
+    add_prices(ann)
     add_w_and_x(ann)
     _ = scenes.draft(ann, [
-      `{"label":"A","series":"a","alert_above":120}`,
+      `{"label":"A","series":"old","alert_above":120}`,
       `{"label":"W","series":"w","alert_above":10}`,
     ])
 
-    _ = splice(ann, "a", "b", "j")
-    _ = revise(ann, "b", "2020=50")
+    _ = splice(ann, "old", "new", "cpi")
+    _ = revise(ann, "new", "2020=50")
     expect suggestions(ann) == ["alert_above of row 1, A: 96"]
-    _ = relink(ann, "j")
+    _ = relink(ann, "cpi")
     expect suggestions(ann).is_empty()
     _ = splice(ann, "w", "x", "y")
     expect suggestions(ann) == ["alert_above of row 2, W: 20"]
-    _ = revise(ann, "b", "2020=60")
-    expect factor_flags(relink(ann, "j")) == "relinked j 1.2"
+    _ = revise(ann, "new", "2020=60")
+    expect factor_flags(relink(ann, "cpi")) == "relinked cpi 1.2"
     expect suggestions(ann) == ["alert_above of row 2, W: 20"]
   })
 }
 
 test "a formula that comes to depend on an unreviewed relink loses its suggestion" {
   with_economist(ann => {
-    add_a_and_b(ann)
+    add_prices(ann)
     add_w_and_x(ann)
     define(ann, "g", "w * 2")
     define(ann, "f", "g > 10")
-    _ = splice(ann, "a", "b", "j")
+    _ = splice(ann, "old", "new", "cpi")
     _ = splice(ann, "w", "x", "y")
-    _ = halve_j(ann)
+    _ = halve_factor(ann)
     expect suggestions(ann) == ["g > 10: 20"]
 
     if each(true, false) {
-      expect scenes.edit_formula(ann, "g", "y * j").status() == 200
+      expect scenes.edit_formula(ann, "g", "y * cpi").status() == 200
     } else {
-      expect splice(ann, "j", "y", "k").status() == 201
+      expect splice(ann, "cpi", "y", "cpi2").status() == 201
     }
 
     expect suggestions(ann).is_empty()
@@ -195,18 +188,18 @@ test "a formula that comes to depend on an unreviewed relink loses its suggestio
 
 test "a relink withdraws a suggestion whose threshold has been edited out" {
   with_economist(ann => {
-    add_a_and_b(ann)
+    add_prices(ann)
     add_w_and_x(ann)
-    _ = splice(ann, "a", "b", "j")
-    define(ann, "g", "j * j")
-    define(ann, "f", "w * g / j > 10")
+    _ = splice(ann, "old", "new", "cpi")
+    define(ann, "g", "cpi * cpi")
+    define(ann, "f", "w * g / cpi > 10")
     _ = splice(ann, "w", "x", "y")
-    add_series(ann, "c", "2021=26")
+    add_series(ann, "newer", "2022=26")
     _ = scenes.edit_formula(ann, "f", "y")
-    _ = splice(ann, "j", "c", "k", `"factor":1`)
-    expect suggestions(ann) == ["w * g / j > 10: 20"]
+    _ = splice(ann, "cpi", "newer", "cpi2", `"factor":1`)
+    expect suggestions(ann) == ["w * g / cpi > 10: 20"]
 
-    expect relink(ann, each("j", "k"), `"factor":2`).status() == 200
+    expect relink(ann, each("cpi", "cpi2"), `"factor":2`).status() == 200
     expect suggestions(ann).is_empty()
   })
 }
@@ -296,10 +289,10 @@ test "a splice or an edit at the same time as a relink leaves no suggestion behi
     add_w_and_x(ann)
     define(ann, "g", "w > 10")
     _ = splice(ann, "w", "x", "y")
-    _ = revise(ann, "b", "2020=50")
+    _ = revise(ann, "new", "2020=50")
     statuses = simulate(only: [], () => tasks.map_index(3, i => match i {
-      0 => relink(ann, "j").status()
-      1 => splice(ann, "j", "c", "k", `"factor":0.5`).status()
+      0 => relink(ann, "cpi").status()
+      1 => splice(ann, "cpi", "newer", "cpi2", `"factor":0.5`).status()
       else => scenes.edit_formula(ann, "g", "y * f > 10").status()
     }))
 

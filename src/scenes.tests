@@ -116,6 +116,12 @@ pub fn row_of(code: Str) -> Text {
   json.object().put("label", "A row").put("series", code).finish()
 }
 
+// A row that's labeled with its code.
+pub fn alerting(code: Str, above: Str, below: Str? = none) -> Text {
+  row = json.object().put("label", code).put("series", code).put("alert_above", above)
+  if below is some(threshold) { row.put("alert_below", threshold).finish() } else { row.finish() }
+}
+
 // A table of the years 2018 to 2022. Each row is JSON.
 pub fn draft_body(rows: [Text]) -> Text {
   `{"title":"Bulletin","periods":{"from":"2018","to":"2022"},"rows":[` + rows.join(",") + "]}"
@@ -129,12 +135,23 @@ pub fn review(client: TestClient, flag: Int) -> Reply {
   client.post("/flags/{flag}/review", `{"note":"Checked."}`)
 }
 
-// The ticket's usual start. The series are vintages 1 and 2, and `cpi` has the factor 0.8 unless
-// `more_old` changes it.
-pub fn add_cpi(client: TestClient, more_old: Str = "") {
+// The usual start: `old` and `new`, as vintages 1 and 2. Their factor is 0.8, unless the figures in
+// `more_old` add to their overlap.
+pub fn add_prices(client: TestClient, more_old: Str = "") {
   add_series(client, "old", "2019=121 2020=125 {more_old}")
   add_series(client, "new", "2020=100 2021=104")
+}
+
+// The same, spliced as `cpi`.
+pub fn add_cpi(client: TestClient, more_old: Str = "") {
+  add_prices(client, more_old)
   expect splice(client, "old", "new", "cpi").status() == 201
+}
+
+// Adds `newer` too. Once the first two are spliced, the factor from their series to it is 0.5.
+pub fn add_three_bases(client: TestClient) {
+  add_prices(client)
+  add_series(client, "newer", "2021=52")
 }
 
 // Flags on factors, as in "stale_factor cpi 1.02, relinked cpi2 none".

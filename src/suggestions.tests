@@ -5,7 +5,7 @@ import server/scenarios { TestClient }
 import ./examples { Step, number }
 import ./expression { Expression, Operator }
 import ./number as numbers { Number }
-import ./scenes { add_series, splice, test_keys, with_economist }
+import ./scenes { add_series, alerting, relink, splice, test_keys, with_economist }
 
 with scenarios, Keys, keys.KeyChecks = test_keys()
 
@@ -55,11 +55,6 @@ fn Plan.make_second_splice(self, client: TestClient) {
 }
 
 const alerts: List<Text> = ["alert_above", "alert_below"]
-
-fn alerting(code: Str, above: Str, below: Str) -> Text {
-  row = json.object().put("label", "A row").put("series", code)
-  row.put("alert_above", above).put("alert_below", below).finish()
-}
 
 // Returns a draft for the old series, and one for each formula.
 fn add_drafts(client: TestClient, chain: Chain) -> List<Int> {
