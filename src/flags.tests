@@ -9,6 +9,7 @@ import ./scenes {
   add_prices, add_series, add_three_bases, alerting, define, draft, refusal, splice, test_keys,
   with_economist,
 }
+import ./shown_flags { described }
 
 with scenarios, Keys, keys.KeyChecks = test_keys()
 
@@ -63,8 +64,8 @@ test "a factor of one flags no threshold" {
   with_economist(ann => {
     add_prices(ann)
     define(ann, "high", "old > 120")
-    expect scenes.factor_flags(splice(ann, "old", "new", "cpi", `"factor":1`))
-      == "doubtful_factor cpi 0.8"
+    expect described(splice(ann, "old", "new", "cpi", `"factor":1`))
+      == ["doubtful_factor on cpi (by 0.8)"]
   })
 }
 

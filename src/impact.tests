@@ -7,36 +7,17 @@ import ./scenes {
   add_prices, add_series, add_three_bases, define, draft, refusal, review, row_of, splice,
   test_keys, with_economist,
 }
+import ./shown_flags { ShownFlag, described, flags_in }
 
 with scenarios, Keys, keys.KeyChecks = test_keys()
 
-const doubt_of_one: Text = "doubtful_factor factor: cpi, multiply_by 0.8"
+const doubt_of_one: Text = "doubtful_factor on cpi (by 0.8)"
 
 fn publish(client: TestClient, id: Int) -> Reply { client.post("/drafts/{id}/publish", "") }
 
-// Each flag in a line: its kind, subject and place, and then whichever numbers it has.
-fn described(reply: Reply, list: Str = "flags") -> List<Text> {
-  json.parse(reply.body).at(list).items().map(flag => {
-    on_draft = flag.at("draft").opt_int().map(id => "draft {id}")
-    subject = flag.at("formula").opt_text() else on_draft else "factor"
-    var line = "{flag.at("kind").text()} {subject}: {flag.at("place").text()}"
-    for name in ["threshold", "multiply_by", "suggested"] {
-      if flag.at(name).opt_text() is some(value) { line += ", {name} {value}" }
-    }
-
-    line
-  })
-}
-
 // The id of a formula's `rescaled` flag, in a splice's reply.
 fn rescaled_flag(done: Reply, formula: Str) -> Int? {
-  for flag in json.parse(done.body).at("flags").items() {
-    if flag.at("kind").text() == "rescaled" and flag.at("formula").text() == formula {
-      return flag.at("id").int()
-    }
-  }
-
-  none
+  flags_in(done).first_where(flag => flag.kind == "rescaled" and flag.formula == formula)?.id
 }
 
 test "a formula that converts units is held back once its series is in other units" {
@@ -48,7 +29,7 @@ test "a formula that converts units is held back once its series is in other uni
 
     done = splice(ann, "persons", "thousands", "arrivals")
     expect done.text_at("splice.factor") == "0.001"
-    expect described(done) == ["rescaled visitors: persons / 1000, multiply_by 0.001"]
+    expect described(done) == ["rescaled on visitors: persons / 1000 (by 0.001)"]
     expect refusal(publish(ann, id)) == "409 open_flags"
     expect ann.get("/drafts/{id}/flags").json_at("open_flags") == done.json_at("flags")
 
@@ -74,9 +55,9 @@ fn add_rescalable(client: TestClient) {
 }
 
 const rescaled_flags: List<Text> = [
-  "rescaled real: wages / old * 100, multiply_by 1.25",
-  "rescaled rebased: old / 125 * 100, multiply_by 0.8",
-  "rescaled twice: rebased * 2, multiply_by 0.8",
+  "rescaled on real: wages / old * 100 (by 1.25)",
+  "rescaled on rebased: old / 125 * 100 (by 0.8)",
+  "rescaled on twice: rebased * 2 (by 0.8)",
 ]
 
 test "a formula that rebases an index is held back once the index has another base" {
@@ -92,7 +73,7 @@ test "a formula that rebases an index is held back once the index has another ba
     expect review(ann, rescaled_flag(done, "twice") else panic("it was listed")).status() == 204
     expect refusal(publish(ann, twice)) == "409 open_flags"
     expect described(ann.get("/drafts/{twice}/flags"), "open_flags")
-      == ["rescaled rebased: old / 125 * 100, multiply_by 0.8"]
+      == ["rescaled on rebased: old / 125 * 100 (by 0.8)"]
   })
 }
 
@@ -103,7 +84,7 @@ test "a formula that keeps its scale isn't flagged as rescaled" {
     define(ann, "double", "new * 2")
     define(ann, "dear", "old > 122")
     expect described(splice(ann, "old", "new", "cpi"))
-      == ["threshold dear: old > 122, threshold 122, multiply_by 0.8, suggested 97.6"]
+      == ["threshold on dear: old > 122 (122 by 0.8 to 97.6)"]
   })
 }
 
@@ -111,10 +92,8 @@ test "a formula that moves by no plain multiple is flagged with none, beside its
   with_economist(ann => {
     add_prices(ann)
     define(ann, "excess", "old - 100")
-    expect described(splice(ann, "old", "new", "cpi")) == [
-      "threshold excess: old - 100, threshold 100, multiply_by 0.8, suggested 80",
-      "rescaled excess: old - 100",
-    ]
+    expect described(splice(ann, "old", "new", "cpi"))
+      == ["threshold on excess: old - 100 (100 by 0.8 to 80)", "rescaled on excess: old - 100"]
   })
 }
 
@@ -135,7 +114,7 @@ test "each splice that moves a formula needs its own review" {
     id = draft(ann, [row_of("rebased")])
     first = splice(ann, "old", "new", "cpi")
     second = splice(ann, "cpi", "newer", "cpi2")
-    expect described(second) == ["rescaled rebased: cpi / 125 * 100, multiply_by 0.5"]
+    expect described(second) == ["rescaled on rebased: cpi / 125 * 100 (by 0.5)"]
 
     for done in each([first, second], [second, first]) {
       expect refusal(publish(ann, id)) == "409 open_flags"
@@ -154,7 +133,7 @@ test "an open rescaled flag withholds a later splice's suggestion, as any open f
     expect scenes.edit_formula(ann, "excess", "cpi - 80").status() == 200
     expect review(ann, threshold_flag).status() == 204
     expect described(splice(ann, "cpi", "newer", "cpi2"))
-      == ["threshold excess: cpi - 80, threshold 80, multiply_by 0.5", "rescaled excess: cpi - 80"]
+      == ["threshold on excess: cpi - 80 (80 by 0.5)", "rescaled on excess: cpi - 80"]
   })
 }
 
@@ -195,10 +174,11 @@ test "a formula that compares the two series is held back, whatever the factor" 
 
     stated = each("", `"factor":1`)
     body = scenes.splice_body("old", "new", "cpi", stated)
-    var expected: List<Text> = ["both_sides gap: g_old - g_new", "both_sides points: gap * 100"]
-    if not stated.is_empty() {
-      expected.push("doubtful_factor factor: cpi, multiply_by 82/105")
-    }
+    var expected: List<Text> = [
+      "both_sides on gap: g_old - g_new",
+      "both_sides on points: gap * 100",
+    ]
+    if not stated.is_empty() { expected.push("doubtful_factor on cpi (by 82/105)") }
 
     expect described(ann.post("/splices/preview", body)) == expected
     expect ann.get("/flags").int_at("items.size") == 0
@@ -225,7 +205,7 @@ test "a formula that reads both sides is flagged for that, besides its scale" {
     add_prices(ann)
     define(ann, "ratio", "old / new")
     expect described(splice(ann, "old", "new", "cpi"))
-      == ["rescaled ratio: old / new, multiply_by 0.8", "both_sides ratio: old / new"]
+      == ["rescaled on ratio: old / new (by 0.8)", "both_sides on ratio: old / new"]
   })
 }
 
@@ -243,7 +223,7 @@ test "a row that showed the old series is held back, even once its label has bee
   with_economist(ann => {
     add_prices(ann)
     id = draft(ann, both_bases())
-    expected: List<Text> = ["rescaled draft {id}: row 1, CPI (2010=100), multiply_by 0.8"]
+    expected: List<Text> = ["rescaled on draft {id}: row 1, CPI (2010=100) (by 0.8)"]
     preview = ann.post("/splices/preview", scenes.splice_body("old", "new", "cpi"))
     expect described(preview) == expected and ann.get("/flags").int_at("items.size") == 0
 
@@ -292,18 +272,18 @@ test "a relink away from one flags what a splice would have, even through a late
 
     done = scenes.relink(ann, "arrivals", `"factor":0.001`)
     expect described(done) == [
-      "relinked factor: arrivals, multiply_by 0.001",
-      "threshold busy: {current} > 100000, threshold 100000, multiply_by 0.001",
-      "rescaled k: {current} / 1000, multiply_by 0.001",
-      "threshold draft 1: alert_above of row 1, Arrivals, threshold 100000, multiply_by 0.001",
-      "rescaled draft 1: row 1, Arrivals, multiply_by 0.001",
+      "relinked on arrivals (by 0.001)",
+      "threshold on busy: {current} > 100000 (100000 by 0.001)",
+      "rescaled on k: {current} / 1000 (by 0.001)",
+      "threshold on draft 1: alert_above of row 1, Arrivals (100000 by 0.001)",
+      "rescaled on draft 1: row 1, Arrivals (by 0.001)",
     ]
     expect ann.get("/flags?splice=arrivals").json_at("items") == done.json_at("flags")
     expect review(ann, done.int_at("flags.0.id")).status() == 204
     expect refusal(publish(ann, of_k)) == "409 open_flags"
 
     expect described(scenes.relink(ann, "arrivals", `"factor":0.002`))
-      == ["relinked factor: arrivals, multiply_by 2"]
+      == ["relinked on arrivals (by 2)"]
   })
 }
 
@@ -312,13 +292,13 @@ test "only a relink away from one flags a formula, and its reply has just its ow
     add_prices(ann)
     add_series(ann, "wages", "2020=500")
     define(ann, "is_ahead", "old > wages")
-    mixed = "mixed_scales is_ahead: cpi > wages"
+    mixed = "mixed_scales on is_ahead: cpi > wages"
     _ = splice(ann, "old", "new", "cpi")
     expect described(scenes.relink(ann, "cpi", `"factor":1`))
-      == ["relinked factor: cpi, multiply_by 1.25", doubt_of_one]
+      == ["relinked on cpi (by 1.25)", doubt_of_one]
     expect described(scenes.relink(ann, "cpi", `"factor":1`)) == [doubt_of_one]
     expect described(scenes.relink(ann, "cpi", `"overlap":{"from":"2020","to":"2020"}`))
-      == ["relinked factor: cpi, multiply_by 0.8", mixed]
+      == ["relinked on cpi (by 0.8)", mixed]
   })
 }
 
@@ -380,11 +360,11 @@ test "each rescaled formula has one flag, which alone holds it back until it's r
     done = splice(ann, "older", "successor", "joined")
 
     var flagged = List<Text>()
-    for flag in json.parse(done.body).at("flags").items() {
-      if flag.at("kind").text() == "rescaled" {
-        flagged.push(flag.at("formula").text())
+    for flag in flags_in(done) {
+      if flag.kind == "rescaled" {
+        flagged.push(flag.formula else panic("it has no draft"))
       } else {
-        expect review(ann, flag.at("id").int()).status() == 204
+        expect review(ann, flag.id).status() == 204
       }
     }
 
@@ -412,13 +392,12 @@ test "a formula moves by its flag's multiple, and its growth rate gets no flag" 
     done = splice(ann, "older", "successor", "joined")
     for formula in formulas {
       own = rescaled_flag(done, formula.code) else continue
-      open = json.parse(ann.get("/drafts/{formula.draft}/flags").body)
       var multiple: Number? = none, has_clash = false
-      for flag in open.at("open_flags").items() {
-        if flag.at("kind").text() is "threshold" | "mixed_scales" { has_clash = true }
-        if flag.at("id").int() != own { continue }
-        expect flag.at("place").text() == formula.expression
-        multiple = flag.at("multiply_by").opt_text().map(text => number(text))
+      for flag in flags_in(ann.get("/drafts/{formula.draft}/flags"), "open_flags") {
+        if flag.kind is "threshold" | "mixed_scales" { has_clash = true }
+        if flag.id != own { continue }
+        expect flag.place == formula.expression
+        multiple = flag.multiply_by.map(text => number(text))
       }
 
       // A stale threshold behind it can change its values in other ways too.
@@ -455,11 +434,11 @@ test "just the formulas that depend on both series have a flag for it, which hol
       splice(ann, "older", "successor", "joined", if is_factor_one { `"factor":1` } else { "" })
 
     var own_flags = Map<Text, Int>()
-    for flag in json.parse(done.body).at("flags").items() {
-      if flag.at("kind").text() == "both_sides" {
-        own_flags[flag.at("formula").text()] = flag.at("id").int()
+    for flag in flags_in(done) {
+      if flag.kind == "both_sides" {
+        own_flags[flag.formula else panic("it has no draft")] = flag.id
       } else {
-        expect review(ann, flag.at("id").int()).status() == 204
+        expect review(ann, flag.id).status() == 204
       }
     }
 
@@ -468,7 +447,7 @@ test "just the formulas that depend on both series have a flag for it, which hol
       if behind[formula.code].has("older") and behind[formula.code].has("successor") {
         expect refusal(publish(ann, formula.draft)) == "409 open_flags"
         expect described(ann.get("/drafts/{formula.draft}/flags"), "open_flags")
-          == ["both_sides {formula.code}: {formula.expression}"]
+          == ["both_sides on {formula.code}: {formula.expression}"]
         expect review(ann, own_flags[formula.code]).status() == 204
       }
 
@@ -508,12 +487,12 @@ test "no row's figures are changed by a splice and then published unreviewed" (
     done = splice(ann, "older", "successor", "joined")
 
     var flagged = List<Text>()
-    for flag in json.parse(done.body).at("flags").items() {
-      if flag.at("draft").opt_int() != id { continue }
-      if flag.at("kind").text() == "threshold" {
-        expect review(ann, flag.at("id").int()).status() == 204
+    for flag in flags_in(done) {
+      if flag.draft != id { continue }
+      if flag.kind == "threshold" {
+        expect review(ann, flag.id).status() == 204
       } else {
-        flagged.push(flag.at("place").text())
+        flagged.push(flag.place)
       }
     }
 
@@ -568,9 +547,10 @@ test "a relink away from one raises a splice's flags, and no figure that it move
 
     stated = `"factor":0.8`
     body = scenes.splice_body(splice_by_one(ann, since), "next", "unused", stated)
-    by_splice = described(ann.post("/splices/preview", body))
+    by_splice = flags_in(ann.post("/splices/preview", body))
     done = scenes.relink(ann, "joined", stated)
-    expect described(done)[1..] == by_splice.map(line => Text(line.cut_text(", suggested").0))
+    expect described(done)[1..]
+      == by_splice.map(flag => ShownFlag { ..flag, suggested: none }.line())
 
     // This is the harm. The `relinked` flag names nothing, so reviewing that isn't enough.
     expect review(ann, done.int_at("flags.0.id")).status() == 204

@@ -3,9 +3,10 @@ import tasks
 import server/scenarios { Reply }
 import server/test_db
 import ./scenes {
-  add_series, observe, refusal, revise, values_of, rule_broken_by, test_keys, with_economist,
-  withdraw, figures_at,
+  add_series, figures_at, observe, refusal, revise, rule_broken_by, test_keys, values_of,
+  with_economist, withdraw,
 }
+import ./shown_flags { described }
 
 with scenarios, Keys, keys.KeyChecks = test_keys()
 
@@ -244,7 +245,7 @@ test "the old series fills a period that's withdrawn from its successor" {
 
     _ = withdraw(ann, "s", "2020")
     expect values_of(ann, "cpi") == "2019=60.5 2021=104"
-    expect scenes.factor_flags(ann.get("/flags"), "items") == "doubtful_factor cpi 1.6"
+    expect described(ann.get("/flags"), "items") == ["doubtful_factor on cpi (by 1.6)"]
   })
 }
 

@@ -3,9 +3,10 @@ import tasks
 import server/scenarios { TestClient }
 import server/test_db
 import ./scenes {
-  add_cpi, add_prices, add_series, add_three_bases, define, factor_flags, refusal, relink, revise,
-  splice, test_keys, values_of, with_economist,
+  add_cpi, add_prices, add_series, add_three_bases, define, refusal, relink, revise, splice,
+  test_keys, values_of, with_economist,
 }
+import ./shown_flags { described }
 
 with scenarios, Keys, keys.KeyChecks = test_keys()
 
@@ -22,14 +23,14 @@ test "a relink moves the factor from its vintage on, and holds tables back until
     done = relink(ann, "cpi")
     expect done.text_at("splice.factor") == "0.816" and done.int_at("vintage") == 5
     expect done.json_at("splice") == ann.get("/splices/cpi").body
-    expect factor_flags(done) == "relinked cpi 1.02"
+    expect described(done) == ["relinked on cpi (by 1.02)"]
     expect values_of(ann, "cpi") == "2019=99.552 2020=102 2021=104"
     expect ann.get("/series/cpi/values").json_at("values.0.origin")
       == `{"type":"observation","series":"old","value":"122","vintage":3,"first_value":"121",`
         + `"conversions":[{"splice":"cpi","factor":"0.816","vintage":5}]}`
 
     reviewed = ann.get("/flags?open=false")
-    expect factor_flags(reviewed, "items") == "stale_factor cpi 1.02"
+    expect described(reviewed, "items") == ["stale_factor on cpi (by 1.02)"]
     expect reviewed.text_at("items.0.note") == "A better link."
     expect reviewed.text_at("items.0.reviewed_by") == "2"
     expect refusal(ann.post("{draft}/publish", "")) == "409 open_flags"
@@ -58,17 +59,17 @@ test "only a new factor withdraws the splice's suggestions, and a stated one is 
     add_prices(ann)
     define(ann, "high", "old > 120")
     _ = splice(ann, "old", "new", "cpi")
-    expect factor_flags(relink(ann, "cpi")) == ""
+    expect described(relink(ann, "cpi")).is_empty()
     expect suggestions(ann) == ["old > 120: 96"]
 
-    expect factor_flags(relink(ann, "cpi", `"factor":0.5`))
-      == "relinked cpi 0.625, doubtful_factor cpi 1.6"
+    expect described(relink(ann, "cpi", `"factor":0.5`))
+      == ["relinked on cpi (by 0.625)", "doubtful_factor on cpi (by 1.6)"]
     expect values_of(ann, "cpi", "to=2019") == "2019=60.5"
     expect ann.get("/flags?open=true").text_at("items.0.formula") == "high"
     expect suggestions(ann).is_empty()
     expect ann.get("/series/high").text_at("expression") == "cpi > 120"
 
-    expect factor_flags(revise(ann, "new", "2020=102")) == ""
+    expect described(revise(ann, "new", "2020=102")).is_empty()
     expect refusal(relink(ann, "cpi")) == "422 overlap_missing"
     expect ann.get("/splices/cpi").json_at("overlap") == "null"
   })
@@ -160,7 +161,7 @@ test "a relink leaves a draft's other rows their suggestions, and a stale factor
     _ = splice(ann, "w", "x", "y")
     expect suggestions(ann) == ["alert_above of row 2, W: 20"]
     _ = revise(ann, "new", "2020=60")
-    expect factor_flags(relink(ann, "cpi")) == "relinked cpi 1.2"
+    expect described(relink(ann, "cpi")) == ["relinked on cpi (by 1.2)"]
     expect suggestions(ann) == ["alert_above of row 2, W: 20"]
   })
 }
@@ -211,9 +212,13 @@ test "a series that has been spliced again can be relinked, which can leave the 
     _ = splice(ann, "cpi", "newer", "cpi2")
     draft = "/drafts/{scenes.draft(ann, [scenes.row_of("cpi2")])}"
 
-    raised = "relinked cpi 0.5, doubtful_factor cpi 2, stale_factor cpi2 2"
-    expect factor_flags(relink(ann, "cpi", `"factor":0.4`)) == raised
-    expect factor_flags(ann.get("{draft}/flags"), "open_flags") == raised
+    raised: List<Text> = [
+      "relinked on cpi (by 0.5)",
+      "doubtful_factor on cpi (by 2)",
+      "stale_factor on cpi2 (by 2)",
+    ]
+    expect described(relink(ann, "cpi", `"factor":0.4`)) == raised
+    expect described(ann.get("{draft}/flags"), "open_flags") == raised
     for flag in each([1, 2, 3], [2, 3, 1], [3, 1, 2]) {
       expect refusal(ann.post("{draft}/publish", "")) == "409 open_flags"
       _ = scenes.review(ann, flag)
@@ -231,9 +236,10 @@ test "a relink's overlap is the recorded one from then on" {
       == "422 overlap_missing"
 
     done = relink(ann, "cpi", `"overlap":{"from":"2020","to":"2020"}`)
-    expect done.text_at("splice.factor") == "0.8" and factor_flags(done) == "relinked cpi 52/51"
-    expect factor_flags(revise(ann, "old", "2021=140")) == ""
-    expect factor_flags(relink(ann, "cpi")) == ""
+    expect done.text_at("splice.factor") == "0.8"
+      and described(done) == ["relinked on cpi (by 52/51)"]
+    expect described(revise(ann, "old", "2021=140")).is_empty()
+    expect described(relink(ann, "cpi")).is_empty()
   })
 }
 
@@ -273,13 +279,9 @@ test "a relink at the same time as a revision uses it, or is flagged as stale" {
     }))
 
     factor = ann.get("/splices/cpi").text_at("factor")
-    open = factor_flags(ann.get("/flags?open=true"), "items")
-    expect (vintages_given[0], vintages_given[1], factor, open) is (
-      3,
-      4,
-      "0.816",
-      "relinked cpi 1.02",
-    ) | (4, 3, "0.8", "stale_factor cpi 1.02")
+    open = described(ann.get("/flags?open=true"), "items")
+    expect (vintages_given, factor, open) is ([3, 4], "0.816", ["relinked on cpi (by 1.02)"])
+      | ([4, 3], "0.8", ["stale_factor on cpi (by 1.02)"])
   })
 }
 

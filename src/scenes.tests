@@ -154,18 +154,6 @@ pub fn add_three_bases(client: TestClient) {
   add_series(client, "newer", "2021=52")
 }
 
-// Flags on factors, as in "stale_factor cpi 1.02, relinked cpi2 none".
-pub fn factor_flags(reply: Reply, list: Str = "flags") -> Text {
-  json.parse(reply.body).at(list).items().map(flag => factor_flag(flag)).join(", ")
-}
-
-pub fn factor_flag(flag: json.Node) -> Text {
-  place = flag.at("place").text()
-  expect flag.at("splice").text() == place
-  expect flag.at("formula").opt_text() is none and flag.at("draft").opt_int() is none
-  "{flag.at("kind").text()} {place} {flag.at("multiply_by").opt_text() else "none"}"
-}
-
 // Adds the formula `growth`, and a draft that shows it for 2021 alone. Returns the draft's path.
 pub fn add_growth_draft(client: TestClient) -> Text {
   define(client, "growth", "cpi / lag(cpi, 1)")

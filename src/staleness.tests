@@ -1,11 +1,11 @@
-import json
 import keys
 import tasks
 import server/scenarios
 import ./scenes {
-  add_cpi, add_series, factor_flags, figures_at, observe, refusal, revise, splice, test_keys,
-  values_of, with_economist, withdraw,
+  add_cpi, add_series, figures_at, observe, refusal, revise, splice, test_keys, values_of,
+  with_economist, withdraw,
 }
+import ./shown_flags { described, flags_in }
 
 with scenarios, Keys, keys.KeyChecks = test_keys()
 
@@ -17,18 +17,18 @@ test "a stale factor stays as it is, and holds back what depends on it until it'
     first = ann.get("/publications/1")
     expect figures_at(first, "rows.0.values") == "2021=1.04"
 
-    expect factor_flags(revise(ann, "old", "2019=122")) == ""
+    expect described(revise(ann, "old", "2019=122")).is_empty()
     expect values_of(ann, "cpi", "to=2019") == "2019=97.6"
-    stale = "stale_factor cpi 1.02"
-    expect factor_flags(revise(ann, "new", "2020=102")) == stale
+    stale: List<Text> = ["stale_factor on cpi (by 1.02)"]
+    expect described(revise(ann, "new", "2020=102")) == stale
     expect values_of(ann, "cpi") == "2019=97.6 2020=102 2021=104"
 
     for path in ["/series/cpi/values?vintage=1", "/series/growth/values", "{draft}/flags"] {
-      expect factor_flags(ann.get(path), "open_flags") == stale
+      expect described(ann.get(path), "open_flags") == stale
     }
 
-    expect factor_flags(ann.get("/flags?splice=cpi&open=true"), "items") == stale
-    expect factor_flags(ann.get("/series/new/values"), "open_flags") == ""
+    expect described(ann.get("/flags?splice=cpi&open=true"), "items") == stale
+    expect described(ann.get("/series/new/values"), "open_flags").is_empty()
     expect refusal(ann.post("{draft}/publish", "")) == "409 open_flags"
     expect scenes.review(ann, 1).status() == 204
     expect ann.post("{draft}/publish", "").int_at("id") == 2
@@ -49,7 +49,7 @@ test "a later splice goes stale through an earlier one, by either route" {
       observe(ann, "new", "2019=88")
     }
 
-    expect factor_flags(reply) == "stale_factor cpi2 1.1"
+    expect described(reply) == ["stale_factor on cpi2 (by 1.1)"]
   })
 }
 
@@ -60,25 +60,25 @@ test "a change goes on through a stated factor, but not where the successor wins
     add_series(ann, "c", "2019=5 2020=10")
     _ = splice(ann, "a", "b", "ab", `"factor":2`)
     expect splice(ann, "c", "ab", "cab").text_at("splice.factor") == "4"
-    expect factor_flags(revise(ann, "a", "2020=30")) == ""
-    expect factor_flags(revise(ann, "a", "2019=40")) == "stale_factor cab 2"
-    expect factor_flags(revise(ann, "b", "2020=100")) == "stale_factor cab 3"
+    expect described(revise(ann, "a", "2020=30")).is_empty()
+    expect described(revise(ann, "a", "2019=40")) == ["stale_factor on cab (by 2)"]
+    expect described(revise(ann, "b", "2020=100")) == ["stale_factor on cab (by 3)"]
   })
 }
 
 test "only a change of totals that leaves them giving another factor, or none, is flagged" {
   with_economist(ann => {
     add_cpi(ann, "2021=130")
-    expect factor_flags(revise(ann, "new", "2020=101 2021=103")) == ""
-    expect factor_flags(revise(ann, "new", "2020=0 2021=0")) == "stale_factor cpi none"
+    expect described(revise(ann, "new", "2020=101 2021=103")).is_empty()
+    expect described(revise(ann, "new", "2020=0 2021=0")) == ["stale_factor on cpi"]
     expect refusal(scenes.relink(ann, "cpi")) == "422 no_positive_factor"
-    expect factor_flags(revise(ann, "new", "2020=100 2021=104")) == ""
-    expect factor_flags(ann.get("/flags?open=true"), "items") == "stale_factor cpi none"
+    expect described(revise(ann, "new", "2020=100 2021=104")).is_empty()
+    expect described(ann.get("/flags?open=true"), "items") == ["stale_factor on cpi"]
 
-    expect factor_flags(revise(ann, "new", "2020=202 2021=206")) == "stale_factor cpi 2"
-    expect factor_flags(revise(ann, "new", "2020=204 2021=204")) == ""
-    expect factor_flags(revise(ann, "old", "2020=0 2021=0")) == "stale_factor cpi none"
-    expect factor_flags(revise(ann, "new", "2020=0 2021=0")) == "stale_factor cpi none"
+    expect described(revise(ann, "new", "2020=202 2021=206")) == ["stale_factor on cpi (by 2)"]
+    expect described(revise(ann, "new", "2020=204 2021=204")).is_empty()
+    expect described(revise(ann, "old", "2020=0 2021=0")) == ["stale_factor on cpi"]
+    expect described(revise(ann, "new", "2020=0 2021=0")) == ["stale_factor on cpi"]
   })
 }
 
@@ -87,8 +87,8 @@ test "a period that both series gain later isn't in the recorded overlap, even i
     add_series(ann, "old", "2018=10 2019=10 2020=10")
     add_series(ann, "new", "2018=20 2020=20")
     _ = splice(ann, "old", "new", "cpi")
-    expect factor_flags(observe(ann, "new", "2019=99")) == ""
-    expect factor_flags(revise(ann, "new", "2019=7 2020=40")) == "stale_factor cpi 1.5"
+    expect described(observe(ann, "new", "2019=99")).is_empty()
+    expect described(revise(ann, "new", "2019=7 2020=40")) == ["stale_factor on cpi (by 1.5)"]
     expect scenes.relink(ann, "cpi").json_at("splice.overlap")
       == `{"periods":["2018","2020"],"old_total":"20","successor_total":"60"}`
   })
@@ -120,10 +120,10 @@ test "a splice that's made during a revision uses it, or is flagged" {
     }))
 
     expect statuses == [200, 201]
-    expect (
-      ann.get("/splices/cpi").text_at("factor"),
-      factor_flags(ann.get("/flags"), "items"),
-    ) is ("0.816", "") | ("0.8", "stale_factor cpi 1.02")
+    expect (ann.get("/splices/cpi").text_at("factor"), described(ann.get("/flags"), "items")) is (
+      "0.816",
+      [],
+    ) | ("0.8", ["stale_factor on cpi (by 1.02)"])
   })
 }
 
@@ -134,7 +134,7 @@ test "a withdrawal from the recorded overlap leaves the factor, and holds its ta
     before = ann.get("/splices/cpi").body
 
     // What's left of the overlap would give the same factor, but a relink can't use it unasked.
-    expect factor_flags(withdraw(ann, each("old", "new"), "2021")) == "stale_factor cpi none"
+    expect described(withdraw(ann, each("old", "new"), "2021")) == ["stale_factor on cpi"]
     expect refusal(ann.post("{draft}/publish", "")) == "409 open_flags"
     expect refusal(scenes.relink(ann, "cpi")) == "422 overlap_missing"
     expect ann.get("/splices/cpi").body == before
@@ -155,17 +155,17 @@ test "an overlap with a gap is stale, and is flagged whenever its gaps or its to
     add_series(ann, "old", "2018=7 2019=0 2020=10 2021=10")
     add_series(ann, "new", "2019=0 2020=20 2021=20")
     _ = splice(ann, "old", "new", "cpi")
-    stale = "stale_factor cpi none"
-    expect factor_flags(withdraw(ann, "old", "2018")) == ""
-    expect factor_flags(withdraw(ann, "old", "2019")) == stale
-    expect factor_flags(withdraw(ann, "new", "2019")) == stale
-    expect factor_flags(revise(ann, "new", "2020=19 2021=21")) == ""
-    expect factor_flags(revise(ann, "new", "2020=39")) == stale
-    expect factor_flags(revise(ann, "new", "2019=0")) == stale
-    expect factor_flags(revise(ann, "old", "2019=0")) == "stale_factor cpi 1.5"
+    stale: List<Text> = ["stale_factor on cpi"]
+    expect described(withdraw(ann, "old", "2018")).is_empty()
+    expect described(withdraw(ann, "old", "2019")) == stale
+    expect described(withdraw(ann, "new", "2019")) == stale
+    expect described(revise(ann, "new", "2020=19 2021=21")).is_empty()
+    expect described(revise(ann, "new", "2020=39")) == stale
+    expect described(revise(ann, "new", "2019=0")) == stale
+    expect described(revise(ann, "old", "2019=0")) == ["stale_factor on cpi (by 1.5)"]
 
-    expect factor_flags(withdraw(ann, "new", "2019 2020 2021")) == stale
-    expect factor_flags(revise(ann, "new", "2019=0 2020=20 2021=20")) == ""
+    expect described(withdraw(ann, "new", "2019 2020 2021")) == stale
+    expect described(revise(ann, "new", "2019=0 2020=20 2021=20")).is_empty()
     expect ann.get("/splices/cpi").text_at("factor") == "2"
   })
 }
@@ -177,8 +177,8 @@ test "a withdrawal reaches a later splice's overlap, as another value or as a ga
     add_series(ann, "c", "2020=10")
     _ = splice(ann, "a", "b", "ab", `"factor":2`)
     _ = splice(ann, "c", "ab", "cab")
-    expect factor_flags(withdraw(ann, "b", "2020")) == "stale_factor cab 1.5"
-    expect factor_flags(withdraw(ann, "a", "2020")) == "stale_factor cab none"
+    expect described(withdraw(ann, "b", "2020")) == ["stale_factor on cab (by 1.5)"]
+    expect described(withdraw(ann, "a", "2020")) == ["stale_factor on cab"]
   })
 }
 
@@ -189,15 +189,15 @@ test "where the successor's figure is withdrawn, the old series and the factor r
     _ = splice(ann, "cpi", "newer", "cpi2")
 
     // The old series fills 2020 with the same value, so `cpi2` still follows from its figures.
-    expect factor_flags(withdraw(ann, "new", "2020")) == "stale_factor cpi none"
-    expect factor_flags(revise(ann, "old", "2020=250"))
-      == "stale_factor cpi none, stale_factor cpi2 0.5"
-    expect factor_flags(scenes.relink(ann, "cpi", `"factor":1.6`))
-      == "relinked cpi 2, stale_factor cpi2 0.25"
+    expect described(withdraw(ann, "new", "2020")) == ["stale_factor on cpi"]
+    expect described(revise(ann, "old", "2020=250"))
+      == ["stale_factor on cpi", "stale_factor on cpi2 (by 0.5)"]
+    expect described(scenes.relink(ann, "cpi", `"factor":1.6`))
+      == ["relinked on cpi (by 2)", "stale_factor on cpi2 (by 0.25)"]
 
-    expect factor_flags(revise(ann, "new", "2020=100")) == ""
-    expect factor_flags(scenes.relink(ann, "cpi", `"factor":0.8`))
-      == "relinked cpi 0.5, doubtful_factor cpi 0.5"
+    expect described(revise(ann, "new", "2020=100")).is_empty()
+    expect described(scenes.relink(ann, "cpi", `"factor":0.8`))
+      == ["relinked on cpi (by 0.5)", "doubtful_factor on cpi (by 0.5)"]
   })
 }
 
@@ -211,10 +211,10 @@ test "a splice that's made during a withdrawal leaves the figure out, or is flag
     }))
 
     expect statuses == [200, 201]
-    expect (
-      ann.get("/splices/cpi").text_at("factor"),
-      factor_flags(ann.get("/flags"), "items"),
-    ) is ("0.8", "") | ("1", "stale_factor cpi none")
+    expect (ann.get("/splices/cpi").text_at("factor"), described(ann.get("/flags"), "items")) is (
+      "0.8",
+      [],
+    ) | ("1", ["stale_factor on cpi"])
   })
 }
 
@@ -226,23 +226,23 @@ test "a stated factor that's far from the shared periods' holds tables back unti
     add_series(ann, "thousands", "2020=125 2021=130")
     draft = "/drafts/{scenes.draft(ann, [scenes.row_of("thousands")])}"
 
-    doubtful = "doubtful_factor arrivals 0.000001"
+    doubtful: List<Text> = ["doubtful_factor on arrivals (by 0.000001)"]
     body = scenes.splice_body("persons", "thousands", "arrivals", `"factor":1000`)
     for path in ["/splices/preview", "/splices"] {
-      expect factor_flags(ann.get("/flags"), "items") == ""
+      expect described(ann.get("/flags"), "items").is_empty()
       done = ann.post(path, body)
-      expect done.text_at("splice.factor") == "1000" and factor_flags(done) == doubtful
+      expect done.text_at("splice.factor") == "1000" and described(done) == doubtful
     }
 
     for path in ["/series/arrivals/values", "{draft}/flags"] {
-      expect factor_flags(ann.get(path), "open_flags") == doubtful
+      expect described(ann.get(path), "open_flags") == doubtful
     }
 
     expect refusal(ann.post("{draft}/publish", "")) == "409 open_flags"
     relinked = scenes.relink(ann, "arrivals", `"factor":0.001`)
-    expect factor_flags(relinked) == "relinked arrivals 0.000001"
+    expect described(relinked) == ["relinked on arrivals (by 0.000001)"]
     reviewed = ann.get("/flags?open=false")
-    expect factor_flags(reviewed, "items") == doubtful
+    expect described(reviewed, "items") == doubtful
     expect reviewed.text_at("items.0.note") == "A better link."
 
     expect scenes.review(ann, relinked.int_at("flags.0.id")).status() == 204
@@ -252,19 +252,19 @@ test "a stated factor that's far from the shared periods' holds tables back unti
 }
 
 test "a stated factor is doubtful if the shared periods give one that's over a tenth away" {
-  (figures, expected) = each(
-    ("2020=220", ""),
-    ("2020=180", ""),
-    ("2020=221", "doubtful_factor cpi 1.105"),
-    ("2020=179", "doubtful_factor cpi 0.895"),
-    ("2020=-200", ""),
-    ("2020=0", ""),
-    ("2021=500", ""),
+  (figures, expected) = each<(Text, List<Text>)>(
+    ("2020=220", []),
+    ("2020=180", []),
+    ("2020=221", ["doubtful_factor on cpi (by 1.105)"]),
+    ("2020=179", ["doubtful_factor on cpi (by 0.895)"]),
+    ("2020=-200", []),
+    ("2020=0", []),
+    ("2021=500", []),
   )
   with_economist(ann => {
     add_series(ann, "old", "2020=100")
     add_series(ann, "new", figures)
-    expect factor_flags(splice(ann, "old", "new", "cpi", `"factor":2`)) == expected
+    expect described(splice(ann, "old", "new", "cpi", `"factor":2`)) == expected
   })
 }
 
@@ -273,12 +273,13 @@ test "a factor is only doubted when it's stated, even if it's stated again as it
     add_series(ann, "old", "2020=100")
     add_series(ann, "new", "2020=220")
     _ = splice(ann, "old", "new", "cpi", `"factor":2`)
-    expect factor_flags(revise(ann, "new", "2020=500")) == ""
+    expect described(revise(ann, "new", "2020=500")).is_empty()
 
-    doubtful = "doubtful_factor cpi 1.25"
-    expect factor_flags(scenes.relink(ann, "cpi", `"factor":4`)) == "relinked cpi 2, {doubtful}"
-    expect factor_flags(scenes.relink(ann, "cpi", `"factor":4`)) == doubtful
-    expect factor_flags(ann.get("/flags?open=false"), "items") == doubtful
+    doubtful: List<Text> = ["doubtful_factor on cpi (by 1.25)"]
+    expect described(scenes.relink(ann, "cpi", `"factor":4`))
+      == ["relinked on cpi (by 2)"] + doubtful
+    expect described(scenes.relink(ann, "cpi", `"factor":4`)) == doubtful
+    expect described(ann.get("/flags?open=false"), "items") == doubtful
   })
 }
 
@@ -325,8 +326,8 @@ test "a table is published on a stated factor just if it's believable, or has be
     } else {
       _ = splice(ann, "old", "new", "cpi", `"factor":2`)
       if stating is not :by_relink { _ = splice(ann, "cpi", "newer", "cpi2", `"factor":2`) }
-      for flag in json.parse(scenes.relink(ann, "cpi", stated).body).at("flags").items() {
-        if flag.at("kind").text() == "relinked" { _ = scenes.review(ann, flag.at("id").int()) }
+      for flag in flags_in(scenes.relink(ann, "cpi", stated)) {
+        if flag.kind == "relinked" { _ = scenes.review(ann, flag.id) }
       }
     }
 

@@ -6,6 +6,7 @@ import ./examples { Step, number }
 import ./expression { Expression, Operator }
 import ./number as numbers { Number }
 import ./scenes { add_series, alerting, relink, splice, test_keys, with_economist }
+import ./shown_flags { ShownFlag, flags_in, open_flags }
 
 with scenarios, Keys, keys.KeyChecks = test_keys()
 
@@ -87,23 +88,8 @@ fn answers(client: TestClient, id: Int) -> Answers {
   Answers { series: row.at("series").at("code").text(), values, raised }
 }
 
-data OpenFlag is json.Json {
-  id: Int,
-  kind: Text,
-  place: Text,
-  formula: Text? = none,
-  draft: Int? = none,
-  threshold: Text? = none,
-  multiply_by: Text? = none,
-  suggested: Text? = none,
-}
-
 // The threshold on the new scale, before it's rounded.
-fn OpenFlag.exact(self) -> Number? { number(try @threshold).times(number(try @multiply_by)) }
-
-fn open_flags(client: TestClient, path: Str, list: Str) -> List<OpenFlag> {
-  json.parse(client.get(path).body).at(list).decode<List<OpenFlag>>()
-}
+fn ShownFlag.exact(self) -> Number? { number(try @threshold).times(number(try @multiply_by)) }
 
 fn size_of(value: Number) -> Number {
   if value.is_positive() { value } else { value.negated() }
@@ -123,7 +109,7 @@ fn expect_close(suggested: Number, exact: Number, is_compared: Bool) {
 }
 
 // A formula can hold any fraction, so it's given the exact one. An alert takes the suggestion.
-fn OpenFlag.take_suggestion(self, client: TestClient) {
+fn ShownFlag.take_suggestion(self, client: TestClient) {
   suggested = @suggested else return
   exact = @exact() else panic("a suggestion has a threshold and a multiple")
   expect_close(number(suggested), exact, @draft is not none or @place.has('<') or @place.has('>'))
@@ -154,7 +140,7 @@ fn OpenFlag.take_suggestion(self, client: TestClient) {
 }
 
 // `flags` are those that held the draft back. A period that a splice has added had no old answer.
-fn expect_restored(before: Answers, now: Answers, flags: [OpenFlag]) {
+fn expect_restored(before: Answers, now: Answers, flags: [ShownFlag]) {
   // The rest need an economist's judgment.
   if flags.any(
     flag => flag.kind is "threshold" | "mixed_scales"
@@ -186,14 +172,14 @@ fn expect_mended(client: TestClient, drafts: [Int], make_splices: fn()) {
   before = drafts.map(id => answers(client, id))
   make_splices()
 
-  behind = drafts.map(id => open_flags(client, "/drafts/{id}/flags", "open_flags"))
+  behind = drafts.map(id => flags_in(client.get("/drafts/{id}/flags"), "open_flags"))
   for at, id in drafts {
     expect client.post("/drafts/{id}/publish", "").status()
       == if behind[at].is_empty() { 201 } else { 409 }
     if behind[at].is_empty() { expect_restored(before[at], answers(client, id), []) }
   }
 
-  for flag in open_flags(client, "/flags?open=true", "items") {
+  for flag in open_flags(client) {
     flag.take_suggestion(client)
     expect scenes.review(client, flag.id).status() == 204
   }
@@ -250,7 +236,7 @@ fn suggested_for(client: TestClient, formula: Str, more: Str = "") -> Text? {
   add_thirds(client)
   scenes.define(client, "f", formula)
   expect splice(client, "old", "new", "joined", more).text_at("flags.0.kind") == "threshold"
-  open_flags(client, "/flags", "items")[0].suggested
+  flags_in(client.get("/flags"), "items")[0].suggested
 }
 
 test "a suggestion is rounded to the side that keeps a tie's answer" {
@@ -277,7 +263,7 @@ test "suggested alerts list the same periods as before" {
 
     _ = splice(ann, "old", "new", "joined")
     suggested =
-      open_flags(ann, "/drafts/{id}/flags", "open_flags").filter_map(flag => flag.suggested)
+      flags_in(ann.get("/drafts/{id}/flags"), "open_flags").filter_map(flag => flag.suggested)
     expect suggested == ["33.333333333334", "66.666666666666"]
     corrected = scenes.draft_body([alerting("joined", suggested[0], suggested[1])])
     expect ann.put("/drafts/{id}", corrected).status() == 204
@@ -339,7 +325,7 @@ test "any suggestion can be sent back, isn't zero, and keeps the answer for a ti
 
     _ = splice(ann, "old", "new", "joined")
     figure = answers(ann, id).values["2019"]
-    flags = open_flags(ann, "/flags", "items").filter(flag => flag.kind == "threshold")
+    flags = flags_in(ann.get("/flags"), "items").filter(flag => flag.kind == "threshold")
     expect flags.size == if old_figure.value() == new_figure.value() { 0 } else { 18 }
     for flag in flags {
       suggested = Number.read(flag.suggested else "") else panic("it can't be sent back")
@@ -403,9 +389,8 @@ fn Tracked.rows(self) -> List<Text> {
   })
 }
 
-fn Tracked.open_flags(self, client: TestClient) -> List<OpenFlag> {
-  open_flags(client, "/flags?open=true", "items")
-    .filter(flag => (flag.formula else flag.place).contains(@name))
+fn Tracked.open_flags(self, client: TestClient) -> List<ShownFlag> {
+  open_flags(client).filter(flag => (flag.formula else flag.place).contains(@name))
 }
 
 fn track(client: TestClient, component: Component) -> Tracked {

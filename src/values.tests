@@ -7,7 +7,8 @@ import server/scenarios { TestClient }
 import ./examples { number }
 import ./expression { Expression, Operator }
 import ./number as numbers { Number }
-import ./scenes { test_keys, with_economist }
+import ./scenes { define, relink, revise, splice, test_keys, with_economist, withdraw }
+import ./shown_flags { described, flags_in }
 
 with scenarios, Keys, keys.KeyChecks = test_keys()
 
@@ -165,7 +166,7 @@ fn Model.doubtful_flag(self, code: Str, stated: Number) -> Text? {
   :spliced(older, successor, _) = @made[code] else panic("it's joined")
   multiple = try @factor(older, successor, @shared_years(older, successor))?.over(stated)
   if multiple.compare(number("0.9")) >= 0 and multiple.compare(number("1.1")) <= 0 { return none }
-  "doubtful_factor {code} {multiple}"
+  "doubtful_factor on {code} (by {multiple})"
 }
 
 // The flags for the splices that the last vintage left stale. It looks at every splice.
@@ -180,7 +181,8 @@ fn Model.stale_flags(self) -> List<Text> {
     }
 
     if due == factor { return none }
-    "stale_factor {code} {due?.over(factor).map(multiple => "{multiple}") else "none"}"
+    multiple = due?.over(factor) else return "stale_factor on {code}"
+    "stale_factor on {code} (by {multiple})"
   })
 }
 
@@ -207,7 +209,7 @@ fn Model.revise(edit self, client: TestClient, choice: Choice, figures: Map<Int,
     == [added, revised, withdrawn]
   if @report(code, figures) {
     expect reply.int_at("vintage") == @vintage
-    expect scenes.factor_flags(reply) == @stale_flags().join(", ")
+    expect described(reply) == @stale_flags()
   } else {
     expect reply.body == `{"added":0,"revised":0,"withdrawn":0,"flags":[]}`
   }
@@ -240,16 +242,17 @@ fn Model.relink(edit self, client: TestClient, code: Str, basis: Basis) {
   if edit @made[code] is :spliced(_, _, links) { links.push(linked) }
 
   multiple = factor.over(last.factor) else panic("a factor is positive")
-  var own: List<Text> = if factor == last.factor { [] } else { ["relinked {code} {multiple}"] }
+  var own = List<Text>()
+  if factor != last.factor { own.push("relinked on {code} (by {multiple})") }
   if basis is :stated(_) and @doubtful_flag(code, factor) is some(flag) { own.push(flag) }
   expect reply.int_at("vintage") == @vintage and reply.text_at("splice.factor") == "{factor}"
 
   // Which formulas a relink away from one flags is left to impact.tests.
   is_from_one = last.factor == Number(1) and factor != last.factor
-  on_factors = json.parse(reply.body).at("flags").items().filter_map(flag => {
-    formula = flag.at("formula").opt_text() else return scenes.factor_flag(flag)
+  on_factors = flags_in(reply).filter_map(flag => {
+    formula = flag.formula else return flag.line()
     expect is_from_one and @depends_on(formula, @now_called(code))
-    expect flag.at("splice").text() == code and flag.at("suggested").opt_text() is none
+    expect flag.splice == code and flag.suggested is none
     none
   })
 
