@@ -9,17 +9,9 @@ import ./scenes {
   add_prices, add_series, add_three_bases, alerting, define, draft, refusal, splice, test_keys,
   with_economist,
 }
-import ./shown_flags { described }
+import ./shown_flags { described, described_open, on_offer }
 
 with scenarios, Keys, keys.KeyChecks = test_keys()
-
-// Each flag's place, and its suggestion if it has one.
-fn flagged(reply: Reply, list: Str = "flags") -> List<Text> {
-  json.parse(reply.body).at(list).items().map(flag => {
-    place = flag.at("place").text()
-    if flag.at("suggested").opt_text() is some(value) { "{place}: {value}" } else { place }
-  })
-}
 
 test "a splice flags just the thresholds and formulas whose scale it changed, however far away" {
   with_economist(ann => {
@@ -42,18 +34,18 @@ test "a splice flags just the thresholds and formulas whose scale it changed, ho
 
     done = splice(ann, "old", "new", "cpi")
     expect done.json_at("rescaled_formulas") == `["gap","real_wages"]`
-    expect flagged(done).sorted() == [
-      "alert_above of row 4, gap",
-      "alert_above of row 5, Pay: 1000",
-      "alert_above of row 6, old: 96",
-      "alert_below of row 5, Pay: 250",
-      "old - wages",  // for its mixed scales
-      "old - wages",  // as a rescaled formula
-      "old > 120: 96",
-      "real_wages < 400: 500",
-      "row 3, old",
-      "row 6, old",
-      "wages / old * 100",
+    expect described(done).sorted() == [
+      "mixed_scales on gap: old - wages",
+      "rescaled on draft 1: row 3, old (by 0.8)",
+      "rescaled on draft 1: row 6, old (by 0.8)",
+      "rescaled on gap: old - wages",
+      "rescaled on real_wages: wages / old * 100 (by 1.25)",
+      "threshold on draft 1: alert_above of row 4, gap (7)",
+      "threshold on draft 1: alert_above of row 5, Pay (800 by 1.25 to 1000)",
+      "threshold on draft 1: alert_above of row 6, old (120 by 0.8 to 96)",
+      "threshold on draft 1: alert_below of row 5, Pay (200 by 1.25 to 250)",
+      "threshold on high: old > 120 (120 by 0.8 to 96)",
+      "threshold on poor: real_wages < 400 (400 by 1.25 to 500)",
     ]
     expect ann.get("/flags?splice=cpi").json_at("items") == done.json_at("flags")
     expect ann.get("/flags?splice=other").int_at("items.size") == 0
@@ -75,11 +67,12 @@ test "a threshold that may be two scales behind gets no suggestion" {
     define(ann, "high", "old > 120")
     define(ann, "high_now", "new > 102")
     _ = splice(ann, "old", "new", "cpi")
-    expect flagged(splice(ann, "cpi", "newer", "cpi2")) == ["cpi > 120", "cpi > 102: 51"]
+    expect described(splice(ann, "cpi", "newer", "cpi2")) == [
+      "threshold on high: cpi > 120 (120 by 0.5)",
+      "threshold on high_now: cpi > 102 (102 by 0.5 to 51)",
+    ]
   })
 }
-
-fn open_flags(client: TestClient) -> List<Text> { flagged(client.get("/flags?open=true"), "items") }
 
 test "a later splice withdraws an open flag's suggestion, and leaves the rest of it" {
   with_economist(ann => {
@@ -89,17 +82,15 @@ test "a later splice withdraws an open flag's suggestion, and leaves the rest of
 
     expect ann.post("/splices/preview", scenes.splice_body("cpi", "newer", "cpi2")).status() == 200
     expect refusal(splice(ann, "cpi", "newer", "high")) == "409 code_taken"
-    expect open_flags(ann) == ["old > 120: 96"]
+    expect described_open(ann) == ["threshold on high: old > 120 (120 by 0.8 to 96)"]
 
     second = splice(ann, "cpi", "newer", "cpi2")
-    expect open_flags(ann) == ["old > 120", "cpi > 120"]
-    open = ann.get("/flags?open=true")
-    expect open.json_at("items.0") == first.replace(`,"suggested":"96"`, "")
-    expect (open.text_at("items.0.multiply_by"), open.text_at("items.1.multiply_by"))
-      == ("0.8", "0.5")
+    expect described_open(ann)
+      == ["threshold on high: old > 120 (120 by 0.8)", "threshold on high: cpi > 120 (120 by 0.5)"]
+    expect ann.get("/flags?open=true").json_at("items.0") == first.replace(`,"suggested":"96"`, "")
 
     expect scenes.review(ann, second.int_at("flags.0.id")).status() == 204
-    expect open_flags(ann) == ["old > 120"]
+    expect described_open(ann) == ["threshold on high: old > 120 (120 by 0.8)"]
   })
 }
 
@@ -111,7 +102,10 @@ test "a reviewed flag keeps its suggestion, and withholds none" {
     expect scenes.edit_formula(ann, "high", "cpi > 96").status() == 200
     expect scenes.review(ann, first).status() == 204
     _ = splice(ann, "cpi", "newer", "cpi2")
-    expect flagged(ann.get("/flags"), "items") == ["old > 120: 96", "cpi > 96: 48"]
+    expect described(ann.get("/flags"), "items") == [
+      "threshold on high: old > 120 (120 by 0.8 to 96)",
+      "threshold on high: cpi > 96 (96 by 0.5 to 48)",
+    ]
   })
 }
 
@@ -131,21 +125,21 @@ test "rebasing a table's components in turn leaves each its suggestion" {
 
     _ = splice(ann, "old", "new", "cpi")
     _ = splice(ann, "food", "food_new", "food2")
-    expect open_flags(ann) == [
-      "alert_above of row 1, All: 96",
-      "row 1, All",
-      "alert_above of row 2, Food: 60",
-      "row 2, Food",
+    expect described_open(ann) == [
+      "threshold on draft 1: alert_above of row 1, All (120 by 0.8 to 96)",
+      "rescaled on draft 1: row 1, All (by 0.8)",
+      "threshold on draft 1: alert_above of row 2, Food (120 by 0.5 to 60)",
+      "rescaled on draft 1: row 2, Food (by 0.5)",
     ]
 
     _ = splice(ann, "cpi", "newer", "cpi2")
-    expect open_flags(ann) == [
-      "alert_above of row 1, All",
-      "row 1, All",
-      "alert_above of row 2, Food: 60",
-      "row 2, Food",
-      "alert_above of row 1, All",
-      "row 1, All",
+    expect described_open(ann) == [
+      "threshold on draft 1: alert_above of row 1, All (120 by 0.8)",
+      "rescaled on draft 1: row 1, All (by 0.8)",
+      "threshold on draft 1: alert_above of row 2, Food (120 by 0.5 to 60)",
+      "rescaled on draft 1: row 2, Food (by 0.5)",
+      "threshold on draft 1: alert_above of row 1, All (120 by 0.5)",
+      "rescaled on draft 1: row 1, All (by 0.5)",
     ]
   })
 }
@@ -157,8 +151,10 @@ test "a flag about the successor neither loses its suggestion nor withholds the 
     _ = draft(ann, [alerting("old", "120"), alerting("interim", "120")])
     _ = splice(ann, "interim", "new", "recent")
     _ = splice(ann, "old", "recent", "cpi")
-    expect open_flags(ann).filter(flag => flag.starts_with("alert"))
-      == ["alert_above of row 2, interim: 60", "alert_above of row 1, old: 96"]
+    expect described_open(ann, "threshold") == [
+      "threshold on draft 1: alert_above of row 2, interim (120 by 0.5 to 60)",
+      "threshold on draft 1: alert_above of row 1, old (120 by 0.8 to 96)",
+    ]
   })
 }
 
@@ -169,8 +165,11 @@ test "a row's open flag withholds its alerts' suggestions, in its own draft alon
     _ = splice(ann, "old", "new", "cpi")
     expect ann.put("/drafts/{id}", scenes.draft_body([alerting("cpi", "96")])).status() == 204
     _ = draft(ann, [alerting("cpi", "96")])
-    expect flagged(splice(ann, "cpi", "newer", "cpi2")).filter(flag => flag.starts_with("alert"))
-      == ["alert_above of row 1, cpi", "alert_above of row 1, cpi: 48"]
+    raised = described(splice(ann, "cpi", "newer", "cpi2"))
+    expect raised.filter(line => line.starts_with("threshold")) == [
+      "threshold on draft 1: alert_above of row 1, cpi (96 by 0.5)",
+      "threshold on draft 2: alert_above of row 1, cpi (96 by 0.5 to 48)",
+    ]
   })
 }
 
@@ -181,8 +180,11 @@ test "a flag for both sides withdraws a suggestion too, even with a factor of on
     define(ann, "high", "old * (food > food_new) > 120")
     _ = splice(ann, "old", "new", "cpi")
     _ = splice(ann, "food", "food_new", "food2", `"factor":1`)
-    expect open_flags(ann)
-      == ["old * (food > food_new) > 120", "cpi * (food > food_new) > 120", "food2"]
+    expect described_open(ann) == [
+      "threshold on high: old * (food > food_new) > 120 (120 by 0.8)",
+      "both_sides on high: cpi * (food > food_new) > 120",
+      "doubtful_factor on food2 (by 0.5)",
+    ]
   })
 }
 
@@ -200,8 +202,10 @@ test "a suggestion is withdrawn if its quantity moves while the threshold is edi
     expect scenes.edit_formula(ann, "high", "cpi > 0").status() == 200
     expect ann.put("/drafts/{id}", scenes.draft_body([scenes.row_of("double")])).status() == 204
     _ = splice(ann, "cpi", "newer", "cpi2")
-    expect open_flags(ann).filter(flag => flag.contains(": "))
-      == ["food * old / lag(old, 1) > 10: 5", "alert_above of row 3, food: 60"]
+    expect on_offer(ann) == [
+      "threshold on steady: food * old / lag(old, 1) > 10 (10 by 0.5 to 5)",
+      "threshold on draft 1: alert_above of row 3, food (120 by 0.5 to 60)",
+    ]
   })
 }
 
@@ -216,8 +220,14 @@ test "of two splices at the same time, the later withdraws the earlier's suggest
     }))
 
     expect statuses == [201, 201]
-    expect open_flags(ann) is ["old / food > 2", "cpi / food > 2"]
-      | ["old / food > 2", "old / food2 > 2"]
+    expect described_open(ann) is [
+      "threshold on high: old / food > 2 (2 by 0.8)",
+      "threshold on high: cpi / food > 2 (2 by 2)",
+    ]
+      | [
+        "threshold on high: old / food > 2 (2 by 2)",
+        "threshold on high: old / food2 > 2 (2 by 0.8)",
+      ]
   })
 }
 
@@ -244,11 +254,15 @@ fn after_upgrade(inserts: [Sql], scene: fn(TestClient)) {
 
 test "a draft's flag from before they had a series is about every row" {
   after_upgrade([earlier_rows], admin => {
-    expect open_flags(admin) == ["alert_above of row 1, All: 96"]
+    expect described_open(admin)
+      == ["threshold on draft 1: alert_above of row 1, All (120 by 0.8 to 96)"]
     add_series(admin, "food_new", "2020=100")
     _ = splice(admin, "food", "food_new", "food2", `"factor":0.5`)
-    expect open_flags(admin)
-      == ["alert_above of row 1, All", "alert_above of row 2, Food", "row 2, Food"]
+    expect described_open(admin) == [
+      "threshold on draft 1: alert_above of row 1, All (120 by 0.8)",
+      "threshold on draft 1: alert_above of row 2, Food (120 by 0.5)",
+      "rescaled on draft 1: row 2, Food (by 0.5)",
+    ]
   })
 }
 
@@ -273,15 +287,15 @@ const earlier_flags: Sql = """
 
 test "an upgrade withdraws the open suggestions that were zero or had been overtaken" {
   after_upgrade([earlier_rows, earlier_flags], admin => {
-    expect flagged(admin.get("/flags"), "items") == [
-      "alert_above of row 1, All",
-      "overtaken",
-      "reviewed: 96",
-      "withheld",
-      "right: 51",
-      "zero",
-      "reviewed: 0",
-      "withheld",
+    expect described(admin.get("/flags"), "items") == [
+      "threshold on draft 1: alert_above of row 1, All (120 by 0.8)",
+      "threshold on twice: overtaken",
+      "threshold on twice: reviewed (to 96)",
+      "threshold on twice: withheld",
+      "threshold on once: right (to 51)",
+      "threshold on once: zero",
+      "threshold on once: reviewed (to 0)",
+      "threshold on draft 1: withheld",
     ]
   })
 }
@@ -297,8 +311,10 @@ test "a flag is reviewed once, and goes when its draft does" {
     expect ann.post(path, `{"note":"Now 96."}`).status() == 204
     expect refusal(ann.post(path, `{"note":"Again."}`)) == "409 already_reviewed"
     expect ann.get("/flags?open=false").text_at("items.0.note") == "Now 96."
-    expect flagged(ann.get("/flags?open=true"), "items")
-      == ["alert_above of row 1, old: 96", "row 1, old"]
+    expect described_open(ann) == [
+      "threshold on draft 1: alert_above of row 1, old (120 by 0.8 to 96)",
+      "rescaled on draft 1: row 1, old (by 0.8)",
+    ]
 
     expect ann.delete("/drafts/{id}").status() == 204
     expect ann.get("/flags?open=true").int_at("items.size") == 0
@@ -315,7 +331,8 @@ test "a draft isn't published until its flags, and those of its formulas, have b
     _ = splice(ann, "old", "new", "cpi")
 
     expect ann.post("/drafts/{unaffected}/publish", "").status() == 201
-    expect flagged(ann.get("/series/was_high/values"), "open_flags") == ["old > 120: 96"]
+    expect described(ann.get("/series/was_high/values"), "open_flags")
+      == ["threshold on high: old > 120 (120 by 0.8 to 96)"]
     expect scenes.edit_formula(ann, "high", "cpi > 96").status() == 200
 
     open = ann.get("/drafts/{id}/flags")

@@ -6,7 +6,7 @@ import ./scenes {
   add_cpi, add_prices, add_series, add_three_bases, define, refusal, relink, revise, splice,
   test_keys, values_of, with_economist,
 }
-import ./shown_flags { described }
+import ./shown_flags { described, described_open, on_offer }
 
 with scenarios, Keys, keys.KeyChecks = test_keys()
 
@@ -47,26 +47,19 @@ test "a relink moves the factor from its vintage on, and holds tables back until
   })
 }
 
-// The open flags that have a suggestion.
-fn suggestions(client: TestClient) -> List<Text> {
-  json.parse(client.get("/flags?open=true").body).at("items").items().filter_map(flag => {
-    "{flag.at("place").text()}: {try flag.at("suggested").opt_text()}"
-  })
-}
-
 test "only a new factor withdraws the splice's suggestions, and a stated one is never stale" {
   with_economist(ann => {
     add_prices(ann)
     define(ann, "high", "old > 120")
     _ = splice(ann, "old", "new", "cpi")
     expect described(relink(ann, "cpi")).is_empty()
-    expect suggestions(ann) == ["old > 120: 96"]
+    expect on_offer(ann) == ["threshold on high: old > 120 (120 by 0.8 to 96)"]
 
     expect described(relink(ann, "cpi", `"factor":0.5`))
       == ["relinked on cpi (by 0.625)", "doubtful_factor on cpi (by 1.6)"]
     expect values_of(ann, "cpi", "to=2019") == "2019=60.5"
     expect ann.get("/flags?open=true").text_at("items.0.formula") == "high"
-    expect suggestions(ann).is_empty()
+    expect on_offer(ann).is_empty()
     expect ann.get("/series/high").text_at("expression") == "cpi > 120"
 
     expect described(revise(ann, "new", "2020=102")).is_empty()
@@ -86,11 +79,14 @@ test "a relink withdraws an earlier splice's suggestion that a factor of one had
     _ = scenes.review(ann, 2)  // on `high`, where it would withhold the next suggestion
     _ = splice(ann, "food", "food_new", "food2", `"factor":3`)
     _ = splice(ann, "ab", "c", "abc")
-    expect suggestions(ann)
-      == ["alert_above of row 1, A: 20", "double * food > 10: 30", "food > 10: 30"]
+    expect on_offer(ann) == [
+      "threshold on draft 1: alert_above of row 1, A (10 by 2 to 20)",
+      "threshold on high: double * food > 10 (10 by 3 to 30)",
+      "threshold on high_food: food > 10 (10 by 3 to 30)",
+    ]
 
     _ = relink(ann, "abc", `"factor":5`)
-    expect suggestions(ann) == ["food > 10: 30"]
+    expect on_offer(ann) == ["threshold on high_food: food > 10 (10 by 3 to 30)"]
   })
 }
 
@@ -122,9 +118,7 @@ test "a later splice's flag has no suggestion after a relink, whichever came fir
     }
 
     expect scenes.review(ann, relinked).status() == 204
-    open = ann.get("/flags?open=true")
-    expect open.int_at("items.size") == 1 and suggestions(ann).is_empty()
-    expect (open.text_at("items.0.threshold"), open.text_at("items.0.multiply_by")) == ("96", "0.5")
+    expect described_open(ann) == ["threshold on f: cpi > 96 (96 by 0.5)"]
   })
 }
 
@@ -135,7 +129,7 @@ test "a relink that has been reviewed withholds no suggestion" {
     _ = scenes.edit_formula(ann, "f", "cpi > 48")
     _ = scenes.review(ann, relinked)
     _ = splice(ann, "cpi", "newer", "cpi2", `"factor":0.5`)
-    expect suggestions(ann) == ["cpi > 48: 24"]
+    expect on_offer(ann) == ["threshold on f: cpi > 48 (48 by 0.5 to 24)"]
   })
 }
 
@@ -155,14 +149,14 @@ test "a relink leaves a draft's other rows their suggestions, and a stale factor
 
     _ = splice(ann, "old", "new", "cpi")
     _ = revise(ann, "new", "2020=50")
-    expect suggestions(ann) == ["alert_above of row 1, A: 96"]
+    expect on_offer(ann) == ["threshold on draft 1: alert_above of row 1, A (120 by 0.8 to 96)"]
     _ = relink(ann, "cpi")
-    expect suggestions(ann).is_empty()
+    expect on_offer(ann).is_empty()
     _ = splice(ann, "w", "x", "y")
-    expect suggestions(ann) == ["alert_above of row 2, W: 20"]
+    expect on_offer(ann) == ["threshold on draft 1: alert_above of row 2, W (10 by 2 to 20)"]
     _ = revise(ann, "new", "2020=60")
     expect described(relink(ann, "cpi")) == ["relinked on cpi (by 1.2)"]
-    expect suggestions(ann) == ["alert_above of row 2, W: 20"]
+    expect on_offer(ann) == ["threshold on draft 1: alert_above of row 2, W (10 by 2 to 20)"]
   })
 }
 
@@ -175,7 +169,7 @@ test "a formula that comes to depend on an unreviewed relink loses its suggestio
     _ = splice(ann, "old", "new", "cpi")
     _ = splice(ann, "w", "x", "y")
     _ = halve_factor(ann)
-    expect suggestions(ann) == ["g > 10: 20"]
+    expect on_offer(ann) == ["threshold on f: g > 10 (10 by 2 to 20)"]
 
     if each(true, false) {
       expect scenes.edit_formula(ann, "g", "y * cpi").status() == 200
@@ -183,7 +177,7 @@ test "a formula that comes to depend on an unreviewed relink loses its suggestio
       expect splice(ann, "cpi", "y", "cpi2").status() == 201
     }
 
-    expect suggestions(ann).is_empty()
+    expect on_offer(ann).is_empty()
   })
 }
 
@@ -198,10 +192,10 @@ test "a relink withdraws a suggestion whose threshold has been edited out" {
     add_series(ann, "newer", "2022=26")
     _ = scenes.edit_formula(ann, "f", "y")
     _ = splice(ann, "cpi", "newer", "cpi2", `"factor":1`)
-    expect suggestions(ann) == ["w * g / cpi > 10: 20"]
+    expect on_offer(ann) == ["threshold on f: w * g / cpi > 10 (10 by 2 to 20)"]
 
     expect relink(ann, each("cpi", "cpi2"), `"factor":2`).status() == 200
-    expect suggestions(ann).is_empty()
+    expect on_offer(ann).is_empty()
   })
 }
 
@@ -279,7 +273,7 @@ test "a relink at the same time as a revision uses it, or is flagged as stale" {
     }))
 
     factor = ann.get("/splices/cpi").text_at("factor")
-    open = described(ann.get("/flags?open=true"), "items")
+    open = described_open(ann)
     expect (vintages_given, factor, open) is ([3, 4], "0.816", ["relinked on cpi (by 1.02)"])
       | ([4, 3], "0.8", ["stale_factor on cpi (by 1.02)"])
   })
@@ -298,7 +292,7 @@ test "a splice or an edit at the same time as a relink leaves no suggestion behi
       else => scenes.edit_formula(ann, "g", "y * f > 10").status()
     }))
 
-    expect statuses == [200, 201, 200] and suggestions(ann).is_empty()
+    expect statuses == [200, 201, 200] and on_offer(ann).is_empty()
   })
 }
 

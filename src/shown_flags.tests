@@ -43,3 +43,13 @@ pub fn ShownFlag.line(self) -> Text {
 pub fn described(reply: Reply, list: Str = "flags") -> List<Text> {
   flags_in(reply, list).map(flag => flag.line())
 }
+
+// A line for each open flag, or for just those of one kind.
+pub fn described_open(client: TestClient, kind: Str? = none) -> List<Text> {
+  open_flags(client).filter(flag => kind is none or kind == flag.kind).map(flag => flag.line())
+}
+
+// A line for each open flag that has a suggestion.
+pub fn on_offer(client: TestClient) -> List<Text> {
+  open_flags(client).filter(flag => flag.suggested is not none).map(flag => flag.line())
+}

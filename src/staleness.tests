@@ -5,7 +5,7 @@ import ./scenes {
   add_cpi, add_series, figures_at, observe, refusal, revise, splice, test_keys, values_of,
   with_economist, withdraw,
 }
-import ./shown_flags { described, flags_in }
+import ./shown_flags { described, described_open, flags_in }
 
 with scenarios, Keys, keys.KeyChecks = test_keys()
 
@@ -73,7 +73,7 @@ test "only a change of totals that leaves them giving another factor, or none, i
     expect described(revise(ann, "new", "2020=0 2021=0")) == ["stale_factor on cpi"]
     expect refusal(scenes.relink(ann, "cpi")) == "422 no_positive_factor"
     expect described(revise(ann, "new", "2020=100 2021=104")).is_empty()
-    expect described(ann.get("/flags?open=true"), "items") == ["stale_factor on cpi"]
+    expect described_open(ann) == ["stale_factor on cpi"]
 
     expect described(revise(ann, "new", "2020=202 2021=206")) == ["stale_factor on cpi (by 2)"]
     expect described(revise(ann, "new", "2020=204 2021=204")).is_empty()

@@ -1,5 +1,4 @@
 // Suggestions on the flags that earlier builds raised.
-import json
 import keys
 import sql
 import server/db { Schema }
@@ -8,6 +7,7 @@ import server/test_db
 import ./database
 import ./main as server
 import ./scenes { add_series, splice, test_keys }
+import ./shown_flags { ShownFlag, described_open, open_flags }
 
 with scenarios, Keys, keys.KeyChecks = test_keys()
 
@@ -19,14 +19,6 @@ const before_doubtful_factors = 34
 fn after_upgrade(migrations: Size, inserts: [Sql], scene: fn(TestClient)) {
   steps = database.Migrations.steps[..migrations]
   test_db.run(server.main, steps, inserts: inserts, () => scene(scenes.admin()))
-}
-
-// Each open flag on a threshold, as in "120 by 0.8: 96".
-fn thresholds(client: TestClient) -> List<Text> {
-  json.parse(client.get("/flags?open=true").body).at("items").items().filter_map(flag => {
-    line = "{try flag.at("threshold").opt_text()} by {flag.at("multiply_by").text()}"
-    if flag.at("suggested").opt_text() is some(value) { "{line}: {value}" } else { line }
-  })
 }
 
 const a_to_b: Sql = """
@@ -55,12 +47,14 @@ test "a splice withdraws an earlier build's suggestion for an alert that has bee
     for code in ["c", "w", "x"] { add_series(admin, code, "") }
     scenes.define(admin, "unrelated", "w * 2")
     _ = splice(admin, "w", "x", "y", `"factor":3`)
-    expect thresholds(admin) == ["240 by 0.8: 192"]
+    expect described_open(admin, "threshold")
+      == ["threshold on draft 1: alert_above of row 1, Double (240 by 0.8 to 192)"]
 
     rows = [scenes.row_of(each("f", "y"))]
     expect admin.put("/drafts/1", scenes.draft_body(rows)).status() == 204
     expect splice(admin, "j", "c", "k", `"factor":0.5`).status() == 201
-    expect thresholds(admin) == ["240 by 0.8"]
+    expect described_open(admin, "threshold")
+      == ["threshold on draft 1: alert_above of row 1, Double (240 by 0.8)"]
   })
 }
 
@@ -69,11 +63,13 @@ test "an earlier build's flag on a draft loses its suggestion once any row is be
     for code in ["w", "x"] { add_series(admin, code, "") }
     _ = splice(admin, "w", "x", "y", `"factor":3`)
     _ = scenes.relink(admin, "y", `"factor":4`)
-    expect thresholds(admin) == ["240 by 0.8: 192"]
+    expect described_open(admin, "threshold")
+      == ["threshold on draft 1: alert_above of row 1, Double (240 by 0.8 to 192)"]
 
     rows = [scenes.row_of("f"), scenes.row_of("y")]
     expect admin.put("/drafts/1", scenes.draft_body(rows)).status() == 204
-    expect thresholds(admin) == ["240 by 0.8"]
+    expect described_open(admin, "threshold")
+      == ["threshold on draft 1: alert_above of row 1, Double (240 by 0.8)"]
   })
 }
 
@@ -104,7 +100,10 @@ const j_to_c: Sql = """
 test "an upgrade withdraws what an earlier build's second splice made wrong, and raises no flag" {
   migrations = each(before_flag_series, before_doubtful_factors)
   after_upgrade(migrations, [a_to_b, flagged_alert, flagged_formula, j_to_c], admin => {
-    expect thresholds(admin) == ["240 by 0.8", "120 by 0.8"]
+    expect described_open(admin, "threshold") == [
+      "threshold on draft 1: alert_above of row 1, Double (240 by 0.8)",
+      "threshold on high: a > 120 (120 by 0.8)",
+    ]
     expect admin.get("/flags").int_at("items.size") == 3
   })
 }
@@ -112,7 +111,10 @@ test "an upgrade withdraws what an earlier build's second splice made wrong, and
 test "an upgrade leaves the suggestions that nothing has changed since" {
   migrations = each(before_flag_series, before_doubtful_factors)
   after_upgrade(migrations, [a_to_b, flagged_alert, flagged_formula], admin => {
-    expect thresholds(admin) == ["240 by 0.8: 192", "120 by 0.8: 96"]
+    expect described_open(admin, "threshold") == [
+      "threshold on draft 1: alert_above of row 1, Double (240 by 0.8 to 192)",
+      "threshold on high: a > 120 (120 by 0.8 to 96)",
+    ]
   })
 }
 
@@ -131,10 +133,10 @@ test "an upgrade withdraws a suggestion that's behind a relink, unless that was 
   (review, expected) = each<(Sql, Text)>(
     ("select 1", "96 by 0.5"),
     ("update flag set reviewed_at = now() - interval '6 hours' where id = 1", "96 by 0.5"),
-    ("update flag set reviewed_at = now() - interval '18 hours' where id = 1", "96 by 0.5: 48"),
+    ("update flag set reviewed_at = now() - interval '18 hours' where id = 1", "96 by 0.5 to 48"),
   )
   after_upgrade(before_doubtful_factors, [a_to_b, j_to_c, relinked_j, review], admin => {
-    expect thresholds(admin) == [expected]
+    expect described_open(admin, "threshold") == ["threshold on f: j > 96 ({expected})"]
   })
 }
 
@@ -142,7 +144,7 @@ test "the check is made once, and not at each start" {
   after_upgrade(before_doubtful_factors, [a_to_b, flagged_formula, j_to_c], admin => {
     expect scenes.rule_broken_by("update flag set suggested = '48'") is none
     scenarios.start([])
-    expect thresholds(admin) == ["120 by 0.8: 48"]
+    expect described_open(admin, "threshold") == ["threshold on high: a > 120 (120 by 0.8 to 48)"]
   })
 }
 
@@ -274,12 +276,16 @@ fn Build.forget(self) {
   }
 }
 
-// This is the harm, and then that a suggestion isn't lost for nothing. `offered` is the flag as it
-// was raised.
-fn History.expect_right_offer(self, client: TestClient, offered: Str) {
-  now = thresholds(client)[0]
-  if @makes_it_wrong() { expect now == offered.cut(':').0 }
-  if @plainly_leaves_it_right() { expect now == offered }
+// This is the harm, and then that a suggestion isn't lost for nothing. `raised` is the flag as it
+// was at first.
+fn History.expect_right_offer(self, client: TestClient, raised: ShownFlag) {
+  now = first_threshold(client)
+  if @makes_it_wrong() { expect now == ShownFlag { ..raised, suggested: none } }
+  if @plainly_leaves_it_right() { expect now == raised }
+}
+
+fn first_threshold(client: TestClient) -> ShownFlag {
+  open_flags(client).first_where(flag => flag.kind == "threshold") else panic("it's never reviewed")
 }
 
 test "a splice or a relink withdraws any suggestion that it makes wrong, whichever build raised it" (
@@ -288,12 +294,12 @@ test "a splice or a relink withdraws any suggestion that it makes wrong, whichev
   set_time_limit(120s)
   scenes.with_economist(ann => {
     history.raise_flag(ann)
-    offered = thresholds(ann)[0]
-    expect offered.has(':')
+    raised = first_threshold(ann)
+    expect raised.suggested is not none
     history.build.forget()
     history.edit_threshold(ann)
     history.make_changes(ann)
-    history.expect_right_offer(ann, offered)
+    history.expect_right_offer(ann, raised)
   })
 }
 
@@ -305,7 +311,7 @@ test "an upgrade withdraws any suggestion that an earlier build made wrong" (
   set_time_limit(120s)
   scenes.with_economist(ann => {
     history.raise_flag(ann)
-    offered = thresholds(ann)[0]
+    raised = first_threshold(ann)
     history.edit_threshold(ann)
     history.make_changes(ann)
     if is_g_rewritten {
@@ -314,14 +320,14 @@ test "an upgrade withdraws any suggestion that an earlier build made wrong" (
 
     history.build.forget()
     expect scenes.rule_broken_by("""
-      update flag set suggested = {offered.cut_last(' ').1} where splice = 'prices_0' and kind = 'threshold'
+      update flag set suggested = {raised.suggested} where splice = 'prices_0' and kind = 'threshold'
       """)
       is none
     expect scenes.rule_broken_by("insert into suggestion_check values (true)") is none
     flag_count = ann.get("/flags").int_at("items.size")
     scenarios.start([])
 
-    history.expect_right_offer(ann, offered)
+    history.expect_right_offer(ann, raised)
     expect ann.get("/flags").int_at("items.size") == flag_count
   })
 }
