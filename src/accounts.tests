@@ -1,8 +1,6 @@
 import keys
 import server/scenarios { start }
-import server/test_db
-import ./database
-import ./main as server
+import ./earlier_builds { after_upgrade }
 import ./scenes { admin, admin_token, test_keys, with_server, with_token }
 
 with scenarios, Keys, keys.KeyChecks = test_keys()
@@ -16,16 +14,15 @@ test "the first admin's token can't be replaced by a request, which couldn't end
 }
 
 test "an upgrade ends a token that was stored for the first admin, and no other" {
-  steps_to_create_flag = database.Migrations.steps[..19]
   inserts: [Sql] = [
     "update account set token_hash = sha256('first')",
     "insert into account (name, role, token_hash) values ('bo', 'admin', sha256('second'))",
   ]
 
-  test_db.run(server.main, steps_to_create_flag, inserts: inserts, () => {
+  after_upgrade(:before_admin_token_check, inserts, first_admin => {
     expect with_token("first", "first").get("/series").status() == 401
     expect with_token("second", "second").get("/series").status() == 200
-    expect admin().get("/series").status() == 200
+    expect first_admin.get("/series").status() == 200
   })
 }
 

@@ -1,10 +1,7 @@
 import keys
 import tasks
-import server/db { Schema }
 import server/scenarios { Reply, TestClient }
-import server/test_db
-import ./database
-import ./main as server
+import ./earlier_builds { after_upgrade }
 import ./scenes {
   add_prices, add_series, add_three_bases, alerting, define, draft, refusal, splice, test_keys,
   with_economist,
@@ -246,14 +243,8 @@ const earlier_rows: Sql = """
   values ('cpi', 1, 'threshold', 'alert_above of row 1, All', '120', '0.8', '96')
   """
 
-// Starts the server on a database of that time, which it migrates.
-fn after_upgrade(inserts: [Sql], scene: fn(TestClient)) {
-  before_flag_series = database.Migrations.steps[..20]
-  test_db.run(server.main, before_flag_series, inserts: inserts, () => scene(scenes.admin()))
-}
-
 test "a draft's flag from before they had a series is about every row" {
-  after_upgrade([earlier_rows], admin => {
+  after_upgrade(:before_flag_series, [earlier_rows], admin => {
     expect described_open(admin)
       == ["threshold on draft 1: alert_above of row 1, All (120 by 0.8 to 96)"]
     add_series(admin, "food_new", "2020=100")
@@ -286,7 +277,7 @@ const earlier_flags: Sql = """
   """
 
 test "an upgrade withdraws the open suggestions that were zero or had been overtaken" {
-  after_upgrade([earlier_rows, earlier_flags], admin => {
+  after_upgrade(:before_flag_series, [earlier_rows, earlier_flags], admin => {
     expect described(admin.get("/flags"), "items") == [
       "threshold on draft 1: alert_above of row 1, All (120 by 0.8)",
       "threshold on twice: overtaken",

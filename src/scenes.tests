@@ -174,11 +174,15 @@ pub fn figures_at(reply: Reply, path: Str) -> Text {
     .join(" ")
 }
 
-// Sends a statement that no route would, and returns the rule by which the database refused it.
-pub fn rule_broken_by(statement: sql.Statement) -> Text? {
+// Sends a statement that no route would, which has to succeed.
+pub fn run_sql(statement: sql.Statement) {
   with db.Pool = db.new_pool(), db.Db = test_db.of_scene() {
-    db.transaction(tx => tx.execute(statement)) catch e { return "{e.log_tag()}" }
+    db.transaction(tx => tx.execute(statement))
   }
+}
 
+// Returns the rule by which the database refused the statement, if it did.
+pub fn rule_broken_by(statement: sql.Statement) -> Text? {
+  run_sql(statement) catch e { return "{e.log_tag()}" }
   none
 }

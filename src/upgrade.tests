@@ -1,25 +1,12 @@
 // Suggestions on the flags that earlier builds raised.
 import keys
 import sql
-import server/db { Schema }
 import server/scenarios { TestClient }
-import server/test_db
-import ./database
-import ./main as server
-import ./scenes { add_series, splice, test_keys }
+import ./earlier_builds { EarlierBuild, after_upgrade }
+import ./scenes { add_series, run_sql, splice, test_keys }
 import ./shown_flags { ShownFlag, described_open, open_flags }
 
 with scenarios, Keys, keys.KeyChecks = test_keys()
-
-// How many migrations two earlier builds had.
-const before_flag_series = 20
-const before_doubtful_factors = 34
-
-// Starts the server on a database of that time, which it migrates.
-fn after_upgrade(migrations: Size, inserts: [Sql], scene: fn(TestClient)) {
-  steps = database.Migrations.steps[..migrations]
-  test_db.run(server.main, steps, inserts: inserts, () => scene(scenes.admin()))
-}
 
 const a_to_b: Sql = """
   insert into series (code, title, unit, frequency, kind, joined_into) values
@@ -43,7 +30,7 @@ const flagged_alert: Sql = """
   """
 
 test "a splice withdraws an earlier build's suggestion for an alert that has been edited out" {
-  after_upgrade(before_flag_series, [a_to_b, flagged_alert], admin => {
+  after_upgrade(:before_flag_series, [a_to_b, flagged_alert], admin => {
     for code in ["c", "w", "x"] { add_series(admin, code, "") }
     scenes.define(admin, "unrelated", "w * 2")
     _ = splice(admin, "w", "x", "y", `"factor":3`)
@@ -59,7 +46,7 @@ test "a splice withdraws an earlier build's suggestion for an alert that has bee
 }
 
 test "an earlier build's flag on a draft loses its suggestion once any row is behind a relink" {
-  after_upgrade(before_flag_series, [a_to_b, flagged_alert], admin => {
+  after_upgrade(:before_flag_series, [a_to_b, flagged_alert], admin => {
     for code in ["w", "x"] { add_series(admin, code, "") }
     _ = splice(admin, "w", "x", "y", `"factor":3`)
     _ = scenes.relink(admin, "y", `"factor":4`)
@@ -98,8 +85,8 @@ const j_to_c: Sql = """
   """
 
 test "an upgrade withdraws what an earlier build's second splice made wrong, and raises no flag" {
-  migrations = each(before_flag_series, before_doubtful_factors)
-  after_upgrade(migrations, [a_to_b, flagged_alert, flagged_formula, j_to_c], admin => {
+  build = each<EarlierBuild>(:before_flag_series, :before_doubtful_factors)
+  after_upgrade(build, [a_to_b, flagged_alert, flagged_formula, j_to_c], admin => {
     expect described_open(admin, "threshold") == [
       "threshold on draft 1: alert_above of row 1, Double (240 by 0.8)",
       "threshold on high: a > 120 (120 by 0.8)",
@@ -109,8 +96,8 @@ test "an upgrade withdraws what an earlier build's second splice made wrong, and
 }
 
 test "an upgrade leaves the suggestions that nothing has changed since" {
-  migrations = each(before_flag_series, before_doubtful_factors)
-  after_upgrade(migrations, [a_to_b, flagged_alert, flagged_formula], admin => {
+  build = each<EarlierBuild>(:before_flag_series, :before_doubtful_factors)
+  after_upgrade(build, [a_to_b, flagged_alert, flagged_formula], admin => {
     expect described_open(admin, "threshold") == [
       "threshold on draft 1: alert_above of row 1, Double (240 by 0.8 to 192)",
       "threshold on high: a > 120 (120 by 0.8 to 96)",
@@ -135,14 +122,14 @@ test "an upgrade withdraws a suggestion that's behind a relink, unless that was 
     ("update flag set reviewed_at = now() - interval '6 hours' where id = 1", "96 by 0.5"),
     ("update flag set reviewed_at = now() - interval '18 hours' where id = 1", "96 by 0.5 to 48"),
   )
-  after_upgrade(before_doubtful_factors, [a_to_b, j_to_c, relinked_j, review], admin => {
+  after_upgrade(:before_doubtful_factors, [a_to_b, j_to_c, relinked_j, review], admin => {
     expect described_open(admin, "threshold") == ["threshold on f: j > 96 ({expected})"]
   })
 }
 
 test "the check is made once, and not at each start" {
-  after_upgrade(before_doubtful_factors, [a_to_b, flagged_formula, j_to_c], admin => {
-    expect scenes.rule_broken_by("update flag set suggested = '48'") is none
+  after_upgrade(:before_doubtful_factors, [a_to_b, flagged_formula, j_to_c], admin => {
+    run_sql("update flag set suggested = '48'")
     scenarios.start([])
     expect described_open(admin, "threshold") == ["threshold on high: a > 120 (120 by 0.8 to 48)"]
   })
@@ -268,12 +255,9 @@ fn History.make_changes(self, client: TestClient) {
 // Takes out what the build wouldn't have saved.
 fn Build.forget(self) {
   if self is :later { return }
-  expect scenes.rule_broken_by("update flag set series = null") is none
-  expect scenes.rule_broken_by("delete from flag where kind = 'rescaled' and draft is not null")
-    is none
-  if self is :first {
-    expect scenes.rule_broken_by("delete from flag where kind = 'rescaled'") is none
-  }
+  run_sql("update flag set series = null")
+  run_sql("delete from flag where kind = 'rescaled' and draft is not null")
+  if self is :first { run_sql("delete from flag where kind = 'rescaled'") }
 }
 
 // This is the harm, and then that a suggestion isn't lost for nothing. `raised` is the flag as it
@@ -319,11 +303,10 @@ test "an upgrade withdraws any suggestion that an earlier build made wrong" (
     }
 
     history.build.forget()
-    expect scenes.rule_broken_by("""
+    run_sql("""
       update flag set suggested = {raised.suggested} where splice = 'prices_0' and kind = 'threshold'
       """)
-      is none
-    expect scenes.rule_broken_by("insert into suggestion_check values (true)") is none
+    run_sql("insert into suggestion_check values (true)")
     flag_count = ann.get("/flags").int_at("items.size")
     scenarios.start([])
 

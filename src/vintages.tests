@@ -1,11 +1,8 @@
 import keys
 import sql
 import tasks
-import server/db { Schema }
 import server/scenarios
-import server/test_db
-import ./database
-import ./main as server
+import ./earlier_builds { after_upgrade }
 import ./scenes { add_series, observe, rule_broken_by, test_keys, values_of, with_economist }
 
 with scenarios, Keys, keys.KeyChecks = test_keys()
@@ -90,9 +87,7 @@ const earlier_rows: Sql = """
   """
 
 test "observations that an earlier build stored are vintage 0" {
-  before_vintages = database.Migrations.steps[..22]
-  test_db.run(server.main, before_vintages, inserts: [earlier_rows], () => {
-    admin = scenes.admin()
+  after_upgrade(:before_vintages, [earlier_rows], admin => {
     expect observe(admin, "cpi", "2020=100 2021=104").int_at("vintage") == 1
     expect values_of(admin, "cpi", "vintage=0") == "2020=100"
 
