@@ -46,8 +46,8 @@ with running():
         assert len(table["rows"][499]["values"]) == len(months(1000, last_year))
         assert is_too_large(call("POST", f"/drafts/{add_draft(code, last_year + 2)}/publish"))
 
-    status, outcome = splice(old, "new", "joined")
-    assert status == 201 and len(outcome["splice"]["overlap"]["periods"]) == len(all_time)
+    outcome = splice(old, "new", "joined")
+    assert len(outcome["splice"]["overlap"]["periods"]) == len(all_time)
     assert len(outcome["redirected"]["draft_rows"]) == 2000
     on_drafts = Counter(flag["kind"] for flag in outcome["flags"] if "draft" in flag)
     assert on_drafts == {"threshold": 2000, "rescaled": 1000}
@@ -65,8 +65,8 @@ with running():
     longest = "*".join(["before"] * 16).ljust(1999, "#").replace("##", "*1")
     for n in range(500):
         add_formula(f"many{n}", longest)
-    status, outcome = splice("before", "after", "both")
-    assert status == 201 and len(outcome["flags"]) == 500
+    outcome = splice("before", "after", "both")
+    assert len(outcome["flags"]) == 500
     multiple = f"{(10**39 + 7) ** 16}/{(10**39 + 1) ** 16}"
     assert all(flag["multiply_by"] == multiple for flag in outcome["flags"])
 
@@ -74,10 +74,10 @@ with running():
     for code, value in [("first", 3), ("second", 1), ("third", 7)]:
         add_series(code, {"2020-01": value})
     drafts = [add_draft("first", 1000) for _ in range(20)]
-    status, outcome = splice("first", "second", "once")
+    outcome = splice("first", "second", "once")
     suggested = Counter(flag.get("suggested") for flag in outcome["flags"])
     assert suggested == {"0.333333333334": 10_000, "0.333333333333": 10_000, None: 10_000}
-    assert splice("once", "third", "twice")[0] == 201
+    splice("once", "third", "twice")
     for draft in drafts:
         open_flags = ok("GET", f"/drafts/{draft}/flags")["open_flags"]
         assert len(open_flags) == 3000 and not any("suggested" in flag for flag in open_flags)

@@ -5,20 +5,7 @@ import sys
 from collections import Counter
 
 sys.path.insert(0, os.path.join(os.path.dirname(__file__), "support"))
-from server import add_formula, add_series, months, ok, running
-
-
-def state(old, successor, code, factor):
-    body = {"old": old, "successor": successor, "code": code, "title": code, "factor": factor}
-    return ok("POST", "/splices", body)
-
-
-def relink(code, factor):
-    return ok("POST", f"/splices/{code}/relink", {"reason": "r" * 2000, "factor": factor})
-
-
-def raised(reply):
-    return [(flag["kind"], flag.get("multiply_by")) for flag in reply["flags"]]
+from server import add_formula, add_series, months, ok, raised, relink, running, splice
 
 
 with running():
@@ -26,17 +13,17 @@ with running():
     all_time = months(1000, 9999)
     add_series("old", dict.fromkeys(all_time, 10**39))
     add_series("new", dict.fromkeys(all_time, 2 * 10**39))
-    assert raised(state("old", "new", "joined", 4)) == [("doubtful_factor", "0.5")]
-    assert raised(relink("joined", 2)) == [("relinked", "0.5")]
+    assert raised(splice("old", "new", "joined", factor=4)) == [("doubtful_factor", "joined", "0.5")]
+    assert raised(relink("joined", factor=2)) == [("relinked", "joined", "0.5")]
 
     # The joined series is too large to work out whole. That only matters if its ends are shared.
     add_series("ends", {"1000-01": 1, "9999-12": 1})
-    assert raised(state("joined", "ends", "wide", 3)) == [("doubtful_factor", None)]
-    assert raised(relink("wide", 3)) == [("doubtful_factor", None)]
+    assert raised(splice("joined", "ends", "wide", factor=3)) == [("doubtful_factor", "wide", None)]
+    assert raised(relink("wide", factor=3)) == [("doubtful_factor", "wide", None)]
     add_series("empty", {})
-    assert raised(state("wide", "empty", "wider", 3)) == []
+    assert raised(splice("wide", "empty", "wider", factor=3)) == []
     add_series("last", {"9999-12": 6})
-    assert raised(state("wider", "last", "widest", 1)) == [("doubtful_factor", "2")]
+    assert raised(splice("wider", "last", "widest", factor=1)) == [("doubtful_factor", "widest", "2")]
 
     # Many formulas of the greatest length, and the largest drafts, are behind a factor of one.
     for code in ["before", "after"]:
@@ -47,13 +34,13 @@ with running():
     rows = [{"label": "x" * 200, "series": "before", "alert_above": 1, "alert_below": 1}] * 500
     for _ in range(20):
         ok("POST", "/drafts", {"title": "Large", "periods": {"from": "1000-01", "to": "1000-12"}, "rows": rows})
-    assert raised(state("before", "after", "both", 1)) == []
+    assert raised(splice("before", "after", "both", factor=1)) == []
 
-    reply = relink("both", 2)
+    reply = relink("both", factor=2)
     assert Counter(raised(reply)) == {
-        ("relinked", "2"): 1,
-        ("rescaled", "65536"): 500,
-        ("rescaled", "2"): 10_000,
-        ("threshold", "2"): 20_000,
+        ("relinked", "both", "2"): 1,
+        ("rescaled", "both", "65536"): 500,
+        ("rescaled", "both", "2"): 10_000,
+        ("threshold", "both", "2"): 20_000,
     }
     assert not any("suggested" in flag for flag in reply["flags"])

@@ -5,24 +5,10 @@ import sys
 from concurrent.futures import ThreadPoolExecutor
 
 sys.path.insert(0, os.path.join(os.path.dirname(__file__), "support"))
-from server import add_formula, add_series, call, months, ok, running, splice
-
-
-def revise(code, periods, value):
-    observations = [{"period": period, "value": value} for period in periods]
-    return ok("POST", f"/series/{code}/revisions", {"reason": "r" * 2000, "observations": observations})
-
-
-def revise_all(code, periods, value, batch):
-    return [revise(code, periods[at : at + batch], value) for at in range(0, len(periods), batch)]
-
-
-def relink(code, **more):
-    return call("POST", f"/splices/{code}/relink", {"reason": "r" * 2000, **more})
-
-
-def raised(reply):
-    return [(flag["kind"], flag["splice"], flag.get("multiply_by")) for flag in reply["flags"]]
+from server import (
+    add_formula, add_series, call, months, ok, raised, relink, revise, revise_in_batches, running, splice,
+    try_relink,
+)
 
 
 def largest_table(code):
@@ -42,7 +28,7 @@ with running():
     all_time = months(1000, 9999)
     add_series("old", dict.fromkeys(all_time, 1))
     add_series("new", dict.fromkeys(all_time, 1))
-    assert sum(reply["revised"] for reply in revise_all("new", all_time, 2, 33_700)) == len(all_time)
+    assert sum(reply["revised"] for reply in revise_in_batches("new", all_time, 2, 33_700)) == len(all_time)
     values = ok("GET", "/series/new/values")["values"]
     assert len(values) == len(all_time) and values[-1]["origin"]["first_value"] == "1"
     assert largest_table("new")["origin"]["first_value"] == "1"
@@ -54,10 +40,9 @@ with running():
     assert len(pages) > 1 and sum(len(each["changes"]) for each in listed) == 2 * len(all_time)
 
     # The overlap is all of time.
-    assert splice("old", "new", "joined")[0] == 201
+    splice("old", "new", "joined")
     assert raised(revise("new", all_time[:27_000], 6)) == [("stale_factor", "joined", "1.5")]
-    status, reply = relink("joined")
-    assert status == 200 and raised(reply) == [("relinked", "joined", "1.5")]
+    assert raised(relink("joined")) == [("relinked", "joined", "1.5")]
 
     # The longest code and figures.
     long = "o" * 64
@@ -69,7 +54,7 @@ with running():
     names = [letter * 64 for letter in "abcde"]
     for code in names:
         add_series(code, dict.fromkeys(all_time, 1))
-        revise_all(code, all_time, 2, 33_700)
+        revise_in_batches(code, all_time, 2, 33_700)
     add_formula("sum", "+".join(names))
     assert call("GET", "/series/sum/values")[1]["code"] == "too_large"
 
@@ -77,20 +62,19 @@ with running():
     add_series("wide", dict.fromkeys(all_time, 1))
     add_series("narrow", {"1000-01": 1})
     add_series("last", {"1000-01": 1, "9999-12": 1})
-    assert splice("wide", "narrow", "inner")[0] == 201
-    assert splice("inner", "last", "outer")[0] == 201
-    revise_all("narrow", all_time[1:-1], 1, 33_700)
+    splice("wide", "narrow", "inner")
+    splice("inner", "last", "outer")
+    revise_in_batches("narrow", all_time[1:-1], 1, 33_700)
     assert raised(revise("narrow", ["9999-12"], 3)) == [("stale_factor", "outer", None)]
-    assert relink("outer")[1]["code"] == "too_large"
+    assert try_relink("outer")[1]["code"] == "too_large"
 
     # A series is extended back 55 times, and the first splice's factor reaches every overlap.
     add_series("chain0", {"2030-01": 1})
     for n in range(1, 56):
         add_series(f"base{n}", dict.fromkeys(months(2025 - n, 2024) + ["2030-01"], 1))
-        assert splice(f"base{n}", f"chain{n - 1}", f"chain{n}")[0] == 201
+        splice(f"base{n}", f"chain{n - 1}", f"chain{n}")
     assert len(revise("chain0", ["2030-01"], 2)["flags"]) == 55
-    status, reply = relink("chain1")
-    assert status == 200 and len(reply["flags"]) == 55
+    assert len(relink("chain1")["flags"]) == 55
 
     # Loads of different series at the same time all get through the one counter.
     def load(n):

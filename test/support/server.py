@@ -8,6 +8,7 @@ import urllib.error
 import urllib.request
 
 TOKEN = "a token for the test scripts"
+LONGEST_REASON = "r" * 2000
 
 
 def call(method, path, body=None):
@@ -57,8 +58,34 @@ def add_formula(code, expression):
     ok("POST", "/formulas", {"code": code, "title": code, "unit": "-", "expression": expression})
 
 
-def splice(old, successor, code):
-    return call("POST", "/splices", {"old": old, "successor": successor, "code": code, "title": code})
+def revise(code, periods, value):
+    observations = [{"period": period, "value": value} for period in periods]
+    return ok("POST", f"/series/{code}/revisions", {"reason": LONGEST_REASON, "observations": observations})
+
+
+def revise_in_batches(code, periods, value, batch):
+    return [revise(code, periods[at : at + batch], value) for at in range(0, len(periods), batch)]
+
+
+def splice(old, successor, code, **more):
+    body = {"old": old, "successor": successor, "code": code, "title": code, **more}
+    status, reply = call("POST", "/splices", body)
+    assert status == 201, (code, status, reply)
+    return reply
+
+
+def relink(code, **more):
+    status, reply = try_relink(code, **more)
+    assert status == 200, (code, status, reply)
+    return reply
+
+
+def try_relink(code, **more):
+    return call("POST", f"/splices/{code}/relink", {"reason": LONGEST_REASON, **more})
+
+
+def raised(reply):
+    return [(flag["kind"], flag["splice"], flag.get("multiply_by")) for flag in reply["flags"]]
 
 
 def months(first_year, last_year):
