@@ -256,7 +256,7 @@ Besides the limits above:
   (src/values.tests).
 - By generated formulas and alerts, over two splices with or without a review between them: that taking
   the suggestions restores the old answers if every threshold's flag has one, and that nothing changes
-  and is published unreviewed (src/suggestions.tests, src/impact.tests). The series in those tests differ
+  and is published unreviewed (src/thresholds.tests, src/impact.tests). The series in those tests differ
   only in scale.
 - By generated formulas and drafts: that just the formulas that depend on both series, and the rows that
   show the old one, are flagged for that and held back. That a relink away from one raises the flags that a

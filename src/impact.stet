@@ -13,7 +13,7 @@ import ./fractions
 import ./layout { Row }
 import ./number { Number }
 import ./scale { Finding, Scale }
-import ./suggestions { Use }
+import ./thresholds { Use }
 
 // `scales` has each series that moves.
 pub data Impact {
@@ -241,7 +241,7 @@ fn Rescaling.in_alerts(self, row: DraftRow, against: Scale) -> List<Concern> {
       place: "alert_{operator.name} of {row.place()}",
       threshold,
       multiply_by,
-      suggested: Use { operator, side: :right }.suggest(threshold, multiply_by),
+      suggested: Use { operator, position: :right }.suggest(threshold, multiply_by),
     }
   })
 }

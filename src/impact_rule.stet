@@ -138,6 +138,6 @@ spec fn Rescaling.flags_alert(
         and concern.kind == :threshold
         and concern.threshold == threshold
         and @has_multiple(concern, against)
-        and suggests_safely(concern, Use { operator, side: :right })
+        and suggests_safely(concern, Use { operator, position: :right })
     }
 }

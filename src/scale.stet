@@ -7,7 +7,7 @@ import ./code { Code }
 import ./expression { Expression, Inputs, Operator, Reference }
 import ./fractions { Fraction }
 import ./number { Number }
-import ./suggestions { Side, Use }
+import ./thresholds { Position, Use }
 
 // Formulas that square each other would soon reach any power. Past this one it isn't followed, and
 // what's compared with the result is flagged with no suggestion.
@@ -78,7 +78,7 @@ pub spec fn threshold_at(place: Expression) -> Fraction? {
 
 pub spec fn use_at(place: Expression) -> Use? {
   :binary(operator, left, _) = place else return none
-  Use { operator, side: if left.fixed_value() is none { :right } else { :left } }
+  Use { operator, position: if left.fixed_value() is none { :right } else { :left } }
 }
 
 // The scale of the other side.
@@ -259,14 +259,14 @@ fn meet(
   edit findings: List<Finding>,
 ) -> Scale {
   if (left.fixed else right.fixed) is some(value) {
-    (side, against) = if left.fixed is none {
-      (Side.right, left.scale)
+    (position, against) = if left.fixed is none {
+      (Position.right, left.scale)
     } else {
-      (Side.left, right.scale)
+      (Position.left, right.scale)
     }
 
     if not against.upsets(value) { return against }
-    findings.push(:threshold(place, value, against, Use { operator, side }))
+    findings.push(:threshold(place, value, against, Use { operator, position }))
     return :irregular
   }
 

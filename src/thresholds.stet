@@ -6,14 +6,14 @@ import ./number { Number }
 
 const digits = 12
 
-pub type Side = left | right
+pub type Position = left | right
 
 // How a threshold is used: `x > 100` and an `alert_above` both have it on the right of `:above`.
-pub data Use { operator: Operator, side: Side }
+pub data Use { operator: Operator, position: Position }
 
 // A figure that's exactly at a threshold isn't above it. So that still holds if the threshold goes
 // up a little, but not if it goes down.
-table rounding(operator: Operator, side: Side) -> Round {
+table rounding(operator: Operator, position: Position) -> Round {
   :above or :at_most  | :right => :ceiling
   :above or :at_most  | :left  => :floor
   :below or :at_least | :right => :floor
@@ -28,7 +28,7 @@ pub spec fn Use.is_safe(self, threshold: Number, multiply_by: Number?, suggested
   multiple = number.fraction_of(multiply_by) else return false
   was = threshold.fraction()
   figure = was.times(multiple)
-  (left, right) = if @side is :left { (new, figure) } else { (figure, new) }
+  (left, right) = if @position is :left { (new, figure) } else { (figure, new) }
   new.top != 0
     and if @operator is :above | :below | :at_least | :at_most {
       @operator.meaning(left, right) == @operator.meaning(was, was)
@@ -41,7 +41,7 @@ pub fn Use.suggest(self, threshold: Number, multiply_by: Number?) -> Number? {
 
   multiple = try multiply_by
   exact = threshold.times(multiple)
-  rounded = exact.to_digits(digits, rounding(@operator, @side))
+  rounded = exact.to_digits(digits, rounding(@operator, @position))
   spec (figure, new) = (threshold.fraction().times(multiple.fraction()), rounded.fraction())
   proof fractions.equal_order(exact.fraction(), new, figure, new)
   if Number.read("{rounded}") is none { none } else { rounded }
