@@ -3,10 +3,9 @@ import tasks
 import server/scenarios { Reply, TestClient }
 import ./earlier_builds { after_upgrade }
 import ./scenes {
-  add_prices, add_series, add_three_bases, alerting, define, draft, refusal, splice, test_keys,
-  with_economist,
+  add_prices, add_series, alerting, define, draft, refusal, splice, test_keys, with_economist,
 }
-import ./shown_flags { described, described_open, on_offer }
+import ./shown_flags { described, described_open }
 
 with scenarios, Keys, keys.KeyChecks = test_keys()
 
@@ -55,176 +54,6 @@ test "a factor of one flags no threshold" {
     define(ann, "high", "old > 120")
     expect described(splice(ann, "old", "new", "cpi", `"factor":1`))
       == ["doubtful_factor on cpi (by 0.8)"]
-  })
-}
-
-test "a threshold that may be two scales behind gets no suggestion" {
-  with_economist(ann => {
-    add_three_bases(ann)
-    define(ann, "high", "old > 120")
-    define(ann, "high_now", "new > 102")
-    _ = splice(ann, "old", "new", "cpi")
-    expect described(splice(ann, "cpi", "newer", "cpi2")) == [
-      "threshold on high: cpi > 120 (120 by 0.5)",
-      "threshold on high_now: cpi > 102 (102 by 0.5 to 51)",
-    ]
-  })
-}
-
-test "a later splice withdraws an open flag's suggestion, and leaves the rest of it" {
-  with_economist(ann => {
-    add_three_bases(ann)
-    define(ann, "high", "old > 120")
-    first = splice(ann, "old", "new", "cpi").json_at("flags.0")
-
-    expect ann.post("/splices/preview", scenes.splice_body("cpi", "newer", "cpi2")).status() == 200
-    expect refusal(splice(ann, "cpi", "newer", "high")) == "409 code_taken"
-    expect described_open(ann) == ["threshold on high: old > 120 (120 by 0.8 to 96)"]
-
-    second = splice(ann, "cpi", "newer", "cpi2")
-    expect described_open(ann)
-      == ["threshold on high: old > 120 (120 by 0.8)", "threshold on high: cpi > 120 (120 by 0.5)"]
-    expect ann.get("/flags?open=true").json_at("items.0") == first.replace(`,"suggested":"96"`, "")
-
-    expect scenes.review(ann, second.int_at("flags.0.id")).status() == 204
-    expect described_open(ann) == ["threshold on high: old > 120 (120 by 0.8)"]
-  })
-}
-
-test "a reviewed flag keeps its suggestion, and withholds none" {
-  with_economist(ann => {
-    add_three_bases(ann)
-    define(ann, "high", "old > 120")
-    first = splice(ann, "old", "new", "cpi").int_at("flags.0.id")
-    expect scenes.edit_formula(ann, "high", "cpi > 96").status() == 200
-    expect scenes.review(ann, first).status() == 204
-    _ = splice(ann, "cpi", "newer", "cpi2")
-    expect described(ann.get("/flags"), "items") == [
-      "threshold on high: old > 120 (120 by 0.8 to 96)",
-      "threshold on high: cpi > 96 (96 by 0.5 to 48)",
-    ]
-  })
-}
-
-fn add_food(client: TestClient) {
-  add_series(client, "food", "2020=200")
-  add_series(client, "food_new", "2020=100")
-}
-
-test "rebasing a table's components in turn leaves each its suggestion" {
-  with_economist(ann => {
-    add_three_bases(ann)
-    add_food(ann)
-    _ = draft(ann, [
-      `{"label":"All","series":"old","alert_above":120}`,
-      `{"label":"Food","series":"food","alert_above":120}`,
-    ])
-
-    _ = splice(ann, "old", "new", "cpi")
-    _ = splice(ann, "food", "food_new", "food2")
-    expect described_open(ann) == [
-      "threshold on draft 1: alert_above of row 1, All (120 by 0.8 to 96)",
-      "rescaled on draft 1: row 1, All (by 0.8)",
-      "threshold on draft 1: alert_above of row 2, Food (120 by 0.5 to 60)",
-      "rescaled on draft 1: row 2, Food (by 0.5)",
-    ]
-
-    _ = splice(ann, "cpi", "newer", "cpi2")
-    expect described_open(ann) == [
-      "threshold on draft 1: alert_above of row 1, All (120 by 0.8)",
-      "rescaled on draft 1: row 1, All (by 0.8)",
-      "threshold on draft 1: alert_above of row 2, Food (120 by 0.5 to 60)",
-      "rescaled on draft 1: row 2, Food (by 0.5)",
-      "threshold on draft 1: alert_above of row 1, All (120 by 0.5)",
-      "rescaled on draft 1: row 1, All (by 0.5)",
-    ]
-  })
-}
-
-test "a flag about the successor neither loses its suggestion nor withholds the old series'" {
-  with_economist(ann => {
-    add_prices(ann)
-    add_series(ann, "interim", "2020=200")
-    _ = draft(ann, [alerting("old", "120"), alerting("interim", "120")])
-    _ = splice(ann, "interim", "new", "recent")
-    _ = splice(ann, "old", "recent", "cpi")
-    expect described_open(ann, "threshold") == [
-      "threshold on draft 1: alert_above of row 2, interim (120 by 0.5 to 60)",
-      "threshold on draft 1: alert_above of row 1, old (120 by 0.8 to 96)",
-    ]
-  })
-}
-
-test "a row's open flag withholds its alerts' suggestions, in its own draft alone" {
-  with_economist(ann => {
-    add_three_bases(ann)
-    id = draft(ann, [scenes.row_of("old")])
-    _ = splice(ann, "old", "new", "cpi")
-    expect ann.put("/drafts/{id}", scenes.draft_body([alerting("cpi", "96")])).status() == 204
-    _ = draft(ann, [alerting("cpi", "96")])
-    raised = described(splice(ann, "cpi", "newer", "cpi2"))
-    expect raised.filter(line => line.starts_with("threshold")) == [
-      "threshold on draft 1: alert_above of row 1, cpi (96 by 0.5)",
-      "threshold on draft 2: alert_above of row 1, cpi (96 by 0.5 to 48)",
-    ]
-  })
-}
-
-test "a flag for both sides withdraws a suggestion too, even with a factor of one" {
-  with_economist(ann => {
-    add_prices(ann)
-    add_food(ann)
-    define(ann, "high", "old * (food > food_new) > 120")
-    _ = splice(ann, "old", "new", "cpi")
-    _ = splice(ann, "food", "food_new", "food2", `"factor":1`)
-    expect described_open(ann) == [
-      "threshold on high: old * (food > food_new) > 120 (120 by 0.8)",
-      "both_sides on high: cpi * (food > food_new) > 120",
-      "doubtful_factor on food2 (by 0.5)",
-    ]
-  })
-}
-
-test "a suggestion is withdrawn if its quantity moves while the threshold is edited out" {
-  with_economist(ann => {
-    add_three_bases(ann)
-    add_food(ann)
-    define(ann, "double", "old * 2")
-    define(ann, "high", "old > 120")
-    define(ann, "steady", "food * old / lag(old, 1) > 10")
-    id = draft(ann, [alerting("old", "120"), alerting("double", "240"), alerting("food", "120")])
-    _ = splice(ann, "food", "food_new", "food2")
-    _ = splice(ann, "old", "new", "cpi")
-
-    expect scenes.edit_formula(ann, "high", "cpi > 0").status() == 200
-    expect ann.put("/drafts/{id}", scenes.draft_body([scenes.row_of("double")])).status() == 204
-    _ = splice(ann, "cpi", "newer", "cpi2")
-    expect on_offer(ann) == [
-      "threshold on steady: food * old / lag(old, 1) > 10 (10 by 0.5 to 5)",
-      "threshold on draft 1: alert_above of row 3, food (120 by 0.5 to 60)",
-    ]
-  })
-}
-
-test "of two splices at the same time, the later withdraws the earlier's suggestion" {
-  with_economist(ann => {
-    add_prices(ann)
-    add_food(ann)
-    define(ann, "high", "old / food > 2")
-    statuses = simulate(only: [], () => tasks.map_index(2, i => {
-      if i == 0 { return splice(ann, "old", "new", "cpi").status() }
-      splice(ann, "food", "food_new", "food2").status()
-    }))
-
-    expect statuses == [201, 201]
-    expect described_open(ann) is [
-      "threshold on high: old / food > 2 (2 by 0.8)",
-      "threshold on high: cpi / food > 2 (2 by 2)",
-    ]
-      | [
-        "threshold on high: old / food > 2 (2 by 2)",
-        "threshold on high: old / food2 > 2 (2 by 0.8)",
-      ]
   })
 }
 

@@ -125,18 +125,6 @@ test "each splice that moves a formula needs its own review" {
   })
 }
 
-test "an open rescaled flag withholds a later splice's suggestion, as any open flag does" {
-  with_economist(ann => {
-    add_three_bases(ann)
-    define(ann, "excess", "old - 100")
-    threshold_flag = splice(ann, "old", "new", "cpi").int_at("flags.0.id")
-    expect scenes.edit_formula(ann, "excess", "cpi - 80").status() == 200
-    expect review(ann, threshold_flag).status() == 204
-    expect described(splice(ann, "cpi", "newer", "cpi2"))
-      == ["threshold on excess: cpi - 80 (80 by 0.5)", "rescaled on excess: cpi - 80"]
-  })
-}
-
 test "a formula that's published during a splice is on its old scale, or is refused" {
   with_economist(ann => {
     add_prices(ann)

@@ -1,14 +1,17 @@
-// An economist takes every suggestion after two generated splices, and gets the old answers back.
+// What is suggested: that taking it restores the old answers, and how it's rounded. When a
+// suggestion is lost is tested in suggestions.tests.
 import json
 import keys
 import server/scenarios { TestClient }
 import ./examples { Step, number }
 import ./expression { Expression, Operator }
 import ./number as numbers { Number }
-import ./scenes { add_series, alerting, relink, splice, test_keys, with_economist }
+import ./scenes { add_series, alerting, splice, test_keys, with_economist }
 import ./shown_flags { ShownFlag, flags_in, open_flags }
 
 with scenarios, Keys, keys.KeyChecks = test_keys()
+
+// ## Taking every suggestion after two generated splices
 
 // A third makes suggestions that have to be rounded.
 table Factor  | written: Str {
@@ -346,145 +349,5 @@ test "any suggestion can be sent back, isn't zero, and keeps the answer for a ti
     }
 
     expect alerts.all(alert => not answers(ann, id).raised.has((alert, "2019")))
-  })
-}
-
-// ## Later splices and relinks
-
-// Each is a series that a formula and two rows of one draft compare with a threshold. `rebase`
-// halves its scale, and `extend` adds earlier periods, which gives it a new code on the same scale.
-// `suspend` sets its thresholds to zero, which no splice flags, until they're next corrected.
-// `relink` halves its scale too, by its first rebasing's factor, and `extend_by_relinked` takes the
-// earlier periods from a splice that has just been relinked. Only `confirm` reviews those relinks.
-type Component = prices | food
-type Act = rebase | preview | extend | suspend | correct | relink | extend_by_relinked | confirm
-type Acts = List<(Component, Act)> where it.size <= 6
-
-// `written` is its threshold as the economist left it, and `behind` counts the halvings since.
-// `first` is the code and the factor of its first rebasing, and `relinks` has their open flags.
-data Tracked {
-  name: Text,
-  code: Text,
-  written: Number,
-  behind: Size = 0,
-  is_suspended: Bool = false,
-  is_offered: Bool = false,
-  first: (Text, Number)? = none,
-  relinks: List<Int> = [],
-}
-
-fn Tracked.in_use(self) -> Number {
-  if @is_suspended { Number(0) } else { @written }
-}
-
-fn Tracked.save_formula(self, client: TestClient) {
-  expect scenes.edit_formula(client, "{@name}_high", "{@name}_copy > {@in_use()}").status() == 200
-}
-
-fn Tracked.right_threshold(self) -> Number { @written.times(number("1/{2.pow(@behind)}")) }
-
-fn Tracked.rows(self) -> List<Text> {
-  [@code, "{@name}_copy"].map(code => {
-    json.object().put("label", @name).put("series", code).put("alert_above", "{@in_use()}").finish()
-  })
-}
-
-fn Tracked.open_flags(self, client: TestClient) -> List<ShownFlag> {
-  open_flags(client).filter(flag => (flag.formula else flag.place).contains(@name))
-}
-
-fn track(client: TestClient, component: Component) -> Tracked {
-  name = component.name
-  add_series(client, name, "2020=100")
-  scenes.define(client, "{name}_copy", name)
-  scenes.define(client, "{name}_high", "{name}_copy > 120")
-  Tracked { name, code: name, written: Number(120) }
-}
-
-fn Tracked.relink(edit self, client: TestClient, code: Str, factor: Number) {
-  @relinks.push(scenes.relink(client, code, "\"factor\":{factor}").int_at("flags.0.id"))
-  @is_offered = false
-}
-
-// `other` and `joined` are codes that haven't been used.
-fn Tracked.act(edit self, client: TestClient, act: Act, other: Str, joined: Str) {
-  add_series(client, other, "2020=100")
-  half = `"factor":0.5`
-  match act {
-    :rebase => {
-      expect splice(client, @code, other, joined, half).status() == 201
-      @code = joined
-      if @first is none { @first = (Text(joined), number("0.5")) }
-      @is_offered = @behind == 0 and not @is_suspended and @relinks.is_empty()
-      @behind += 1
-    }
-    :preview => {
-      body = scenes.splice_body(@code, other, joined, half)
-      expect client.post("/splices/preview", body).status() == 200
-    }
-    :extend => {
-      expect splice(client, other, @code, joined, half).status() == 201
-      @code = joined
-    }
-    :suspend => {
-      @is_suspended = true
-      @save_formula(client)
-    }
-    :correct | :confirm => {
-      written = @right_threshold()
-      self = Tracked { ..copy self, written, behind: 0, is_suspended: false, is_offered: false }
-      @save_formula(client)
-      var done = @open_flags(client).map(flag => flag.id)
-      if act is :confirm { done += replace(edit @relinks, []) }
-      for id in done { expect scenes.review(client, id).status() == 204 }
-    }
-    :relink => {
-      (code, last) = copy @first else return
-      factor = last.times(number("0.5"))
-      @relink(client, code, factor)
-      @first = (code, factor)
-      @behind += 1
-    }
-    :extend_by_relinked => {
-      add_series(client, "{other}_old", "2019=100")
-      expect splice(client, "{other}_old", other, "{other}_joined", half).status() == 201
-      @relink(client, "{other}_joined", Number(2))
-      expect splice(client, "{other}_joined", @code, joined, half).status() == 201
-      @code = joined
-    }
-  }
-}
-
-// A run starts with the first one, two or three of these, which few runs would draw.
-const opening: List<(Component, Act)> = [
-  (:prices, :rebase),
-  (:prices, :correct),
-  (:prices, :relink),
-]
-
-type OpeningSize = Int where 1 <= it <= 3
-
-test "an open flag never offers a wrong threshold, and offers the right one after one splice" (
-  opening_size: OpeningSize,
-  acts: Acts,
-) {
-  set_time_limit(120s)
-  with_economist(ann => {
-    var tracked = Component.all.map(component => track(ann, component))
-    id = scenes.draft(ann, tracked.flat_map(each => each.rows()))
-    for at, (component, act) in opening[..opening_size] + acts {
-      tracked[Int(component)].act(ann, act, "other{at}", "joined{at}")
-
-      // A flag stays with its series, wherever the rows are moved to.
-      rows = tracked.flat_map(each => each.rows())
-      moved = if at % 2 == 0 { rows.reversed() } else { rows }
-      expect ann.put("/drafts/{id}", scenes.draft_body(moved)).status() == 204
-
-      for each in tracked {
-        offered = each.open_flags(ann).filter_map(flag => flag.suggested)
-        expect offered.all(suggested => number(suggested) == each.right_threshold())
-        expect offered.size == if each.is_offered { 3 } else { 0 }
-      }
-    }
   })
 }
