@@ -1,12 +1,11 @@
 import keys
 import tasks
-import server/scenarios { TestClient }
+import server/scenarios
 import server/test_db
 import ./scenes {
-  add_cpi, add_prices, add_series, add_three_bases, define, refusal, relink, revise, splice,
-  test_keys, values_of, with_economist,
+  add_cpi, add_series, refusal, relink, revise, splice, test_keys, values_of, with_economist,
 }
-import ./shown_flags { described, described_open, on_offer }
+import ./shown_flags { described, described_open }
 
 with scenarios, Keys, keys.KeyChecks = test_keys()
 
@@ -44,158 +43,6 @@ test "a relink moves the factor from its vintage on, and holds tables back until
     listed = ann.get("/series/cpi/vintages")
     expect listed.int_at("items.size") == 1 and listed.text_at("items.0.reason") == "A better link."
     expect listed.json_at("items.0.changes") == `[{"from":"0.8","to":"0.816"}]`
-  })
-}
-
-test "only a new factor withdraws the splice's suggestions, and a stated one is never stale" {
-  with_economist(ann => {
-    add_prices(ann)
-    define(ann, "high", "old > 120")
-    _ = splice(ann, "old", "new", "cpi")
-    expect described(relink(ann, "cpi")).is_empty()
-    expect on_offer(ann) == ["threshold on high: old > 120 (120 by 0.8 to 96)"]
-
-    expect described(relink(ann, "cpi", `"factor":0.5`))
-      == ["relinked on cpi (by 0.625)", "doubtful_factor on cpi (by 1.6)"]
-    expect values_of(ann, "cpi", "to=2019") == "2019=60.5"
-    expect ann.get("/flags?open=true").text_at("items.0.formula") == "high"
-    expect on_offer(ann).is_empty()
-    expect ann.get("/series/high").text_at("expression") == "cpi > 120"
-
-    expect described(revise(ann, "new", "2020=102")).is_empty()
-    expect refusal(relink(ann, "cpi")) == "422 overlap_missing"
-    expect ann.get("/splices/cpi").json_at("overlap") == "null"
-  })
-}
-
-test "a relink withdraws an earlier splice's suggestion that a factor of one had left right" {
-  with_economist(ann => {
-    for code in ["a", "b", "c", "food", "food_new"] { add_series(ann, code, "2020=1") }
-    define(ann, "double", "a * 2")
-    define(ann, "high", "double * food > 10")
-    define(ann, "high_food", "food > 10")
-    _ = scenes.draft(ann, [`{"label":"A","series":"a","alert_above":10}`])
-    _ = splice(ann, "a", "b", "ab", `"factor":2`)
-    _ = scenes.review(ann, 2)  // on `high`, where it would withhold the next suggestion
-    _ = splice(ann, "food", "food_new", "food2", `"factor":3`)
-    _ = splice(ann, "ab", "c", "abc")
-    expect on_offer(ann) == [
-      "threshold on draft 1: alert_above of row 1, A (10 by 2 to 20)",
-      "threshold on high: double * food > 10 (10 by 3 to 30)",
-      "threshold on high_food: food > 10 (10 by 3 to 30)",
-    ]
-
-    _ = relink(ann, "abc", `"factor":5`)
-    expect on_offer(ann) == ["threshold on high_food: food > 10 (10 by 3 to 30)"]
-  })
-}
-
-// Halves the factor of `cpi`, and returns the id of its `relinked` flag.
-fn halve_factor(client: TestClient) -> Int {
-  _ = revise(client, "new", "2020=50")
-  done = relink(client, "cpi")
-  expect done.text_at("splice.factor") == "0.4"
-  done.int_at("flags.0.id")
-}
-
-// The economist has taken the first suggestion for `f`.
-fn add_corrected_threshold(client: TestClient) {
-  add_three_bases(client)
-  define(client, "f", "old > 120")
-  _ = splice(client, "old", "new", "cpi")
-  _ = scenes.edit_formula(client, "f", "cpi > 96")
-  expect scenes.review(client, 1).status() == 204
-}
-
-test "a later splice's flag has no suggestion after a relink, whichever came first" {
-  with_economist(ann => {
-    add_corrected_threshold(ann)
-    is_relinked_first = each(true, false)
-    if not is_relinked_first { _ = splice(ann, "cpi", "newer", "cpi2", `"factor":0.5`) }
-    relinked = halve_factor(ann)
-    if is_relinked_first {
-      expect not splice(ann, "cpi", "newer", "cpi2", `"factor":0.5`).contains("suggested")
-    }
-
-    expect scenes.review(ann, relinked).status() == 204
-    expect described_open(ann) == ["threshold on f: cpi > 96 (96 by 0.5)"]
-  })
-}
-
-test "a relink that has been reviewed withholds no suggestion" {
-  with_economist(ann => {
-    add_corrected_threshold(ann)
-    relinked = halve_factor(ann)
-    _ = scenes.edit_formula(ann, "f", "cpi > 48")
-    _ = scenes.review(ann, relinked)
-    _ = splice(ann, "cpi", "newer", "cpi2", `"factor":0.5`)
-    expect on_offer(ann) == ["threshold on f: cpi > 48 (48 by 0.5 to 24)"]
-  })
-}
-
-fn add_w_and_x(client: TestClient) {
-  add_series(client, "w", "2020=10")
-  add_series(client, "x", "2020=20")
-}
-
-test "a relink leaves a draft's other rows their suggestions, and a stale factor takes none away" {
-  with_economist(ann => {
-    add_prices(ann)
-    add_w_and_x(ann)
-    _ = scenes.draft(ann, [
-      `{"label":"A","series":"old","alert_above":120}`,
-      `{"label":"W","series":"w","alert_above":10}`,
-    ])
-
-    _ = splice(ann, "old", "new", "cpi")
-    _ = revise(ann, "new", "2020=50")
-    expect on_offer(ann) == ["threshold on draft 1: alert_above of row 1, A (120 by 0.8 to 96)"]
-    _ = relink(ann, "cpi")
-    expect on_offer(ann).is_empty()
-    _ = splice(ann, "w", "x", "y")
-    expect on_offer(ann) == ["threshold on draft 1: alert_above of row 2, W (10 by 2 to 20)"]
-    _ = revise(ann, "new", "2020=60")
-    expect described(relink(ann, "cpi")) == ["relinked on cpi (by 1.2)"]
-    expect on_offer(ann) == ["threshold on draft 1: alert_above of row 2, W (10 by 2 to 20)"]
-  })
-}
-
-test "a formula that comes to depend on an unreviewed relink loses its suggestion" {
-  with_economist(ann => {
-    add_prices(ann)
-    add_w_and_x(ann)
-    define(ann, "g", "w * 2")
-    define(ann, "f", "g > 10")
-    _ = splice(ann, "old", "new", "cpi")
-    _ = splice(ann, "w", "x", "y")
-    _ = halve_factor(ann)
-    expect on_offer(ann) == ["threshold on f: g > 10 (10 by 2 to 20)"]
-
-    if each(true, false) {
-      expect scenes.edit_formula(ann, "g", "y * cpi").status() == 200
-    } else {
-      expect splice(ann, "cpi", "y", "cpi2").status() == 201
-    }
-
-    expect on_offer(ann).is_empty()
-  })
-}
-
-test "a relink withdraws a suggestion whose threshold has been edited out" {
-  with_economist(ann => {
-    add_prices(ann)
-    add_w_and_x(ann)
-    _ = splice(ann, "old", "new", "cpi")
-    define(ann, "g", "cpi * cpi")
-    define(ann, "f", "w * g / cpi > 10")
-    _ = splice(ann, "w", "x", "y")
-    add_series(ann, "newer", "2022=26")
-    _ = scenes.edit_formula(ann, "f", "y")
-    _ = splice(ann, "cpi", "newer", "cpi2", `"factor":1`)
-    expect on_offer(ann) == ["threshold on f: w * g / cpi > 10 (10 by 2 to 20)"]
-
-    expect relink(ann, each("cpi", "cpi2"), `"factor":2`).status() == 200
-    expect on_offer(ann).is_empty()
   })
 }
 
@@ -276,23 +123,6 @@ test "a relink at the same time as a revision uses it, or is flagged as stale" {
     open = described_open(ann)
     expect (vintages_given, factor, open) is ([3, 4], "0.816", ["relinked on cpi (by 1.02)"])
       | ([4, 3], "0.8", ["stale_factor on cpi (by 1.02)"])
-  })
-}
-
-test "a splice or an edit at the same time as a relink leaves no suggestion behind it" {
-  with_economist(ann => {
-    add_corrected_threshold(ann)
-    add_w_and_x(ann)
-    define(ann, "g", "w > 10")
-    _ = splice(ann, "w", "x", "y")
-    _ = revise(ann, "new", "2020=50")
-    statuses = simulate(only: [], () => tasks.map_index(3, i => match i {
-      0 => relink(ann, "cpi").status()
-      1 => splice(ann, "cpi", "newer", "cpi2", `"factor":0.5`).status()
-      else => scenes.edit_formula(ann, "g", "y * f > 10").status()
-    }))
-
-    expect statuses == [200, 201, 200] and on_offer(ann).is_empty()
   })
 }
 

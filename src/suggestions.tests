@@ -7,8 +7,8 @@ import server/scenarios { TestClient }
 import ./examples { number }
 import ./number as numbers { Number }
 import ./scenes {
-  add_prices, add_series, add_three_bases, alerting, define, draft, refusal, relink, review, splice,
-  test_keys, with_economist,
+  add_prices, add_series, add_three_bases, alerting, define, draft, refusal, relink, review, revise,
+  splice, test_keys, values_of, with_economist,
 }
 import ./shown_flags { ShownFlag, described, described_open, on_offer, open_flags }
 
@@ -196,6 +196,172 @@ test "of two splices at the same time, the later withdraws the earlier's suggest
         "threshold on high: old / food > 2 (2 by 2)",
         "threshold on high: old / food2 > 2 (2 by 0.8)",
       ]
+  })
+}
+
+// ## Relinks
+
+test "only a new factor withdraws the splice's suggestions, and a stated one is never stale" {
+  with_economist(ann => {
+    add_prices(ann)
+    define(ann, "high", "old > 120")
+    _ = splice(ann, "old", "new", "cpi")
+    expect described(relink(ann, "cpi")).is_empty()
+    expect on_offer(ann) == ["threshold on high: old > 120 (120 by 0.8 to 96)"]
+
+    expect described(relink(ann, "cpi", `"factor":0.5`))
+      == ["relinked on cpi (by 0.625)", "doubtful_factor on cpi (by 1.6)"]
+    expect values_of(ann, "cpi", "to=2019") == "2019=60.5"
+    expect ann.get("/flags?open=true").text_at("items.0.formula") == "high"
+    expect on_offer(ann).is_empty()
+    expect ann.get("/series/high").text_at("expression") == "cpi > 120"
+
+    expect described(revise(ann, "new", "2020=102")).is_empty()
+    expect refusal(relink(ann, "cpi")) == "422 overlap_missing"
+    expect ann.get("/splices/cpi").json_at("overlap") == "null"
+  })
+}
+
+test "a relink withdraws an earlier splice's suggestion that a factor of one had left right" {
+  with_economist(ann => {
+    for code in ["a", "b", "c", "food", "food_new"] { add_series(ann, code, "2020=1") }
+    define(ann, "double", "a * 2")
+    define(ann, "high", "double * food > 10")
+    define(ann, "high_food", "food > 10")
+    _ = scenes.draft(ann, [`{"label":"A","series":"a","alert_above":10}`])
+    _ = splice(ann, "a", "b", "ab", `"factor":2`)
+    _ = scenes.review(ann, 2)  // on `high`, where it would withhold the next suggestion
+    _ = splice(ann, "food", "food_new", "food2", `"factor":3`)
+    _ = splice(ann, "ab", "c", "abc")
+    expect on_offer(ann) == [
+      "threshold on draft 1: alert_above of row 1, A (10 by 2 to 20)",
+      "threshold on high: double * food > 10 (10 by 3 to 30)",
+      "threshold on high_food: food > 10 (10 by 3 to 30)",
+    ]
+
+    _ = relink(ann, "abc", `"factor":5`)
+    expect on_offer(ann) == ["threshold on high_food: food > 10 (10 by 3 to 30)"]
+  })
+}
+
+// Halves the factor of `cpi`, and returns the id of its `relinked` flag.
+fn halve_factor(client: TestClient) -> Int {
+  _ = revise(client, "new", "2020=50")
+  done = relink(client, "cpi")
+  expect done.text_at("splice.factor") == "0.4"
+  done.int_at("flags.0.id")
+}
+
+// The economist has taken the first suggestion for `f`.
+fn add_corrected_threshold(client: TestClient) {
+  add_three_bases(client)
+  define(client, "f", "old > 120")
+  _ = splice(client, "old", "new", "cpi")
+  _ = scenes.edit_formula(client, "f", "cpi > 96")
+  expect scenes.review(client, 1).status() == 204
+}
+
+test "a later splice's flag has no suggestion after a relink, whichever came first" {
+  with_economist(ann => {
+    add_corrected_threshold(ann)
+    is_relinked_first = each(true, false)
+    if not is_relinked_first { _ = splice(ann, "cpi", "newer", "cpi2", `"factor":0.5`) }
+    relinked = halve_factor(ann)
+    if is_relinked_first {
+      expect not splice(ann, "cpi", "newer", "cpi2", `"factor":0.5`).contains("suggested")
+    }
+
+    expect scenes.review(ann, relinked).status() == 204
+    expect described_open(ann) == ["threshold on f: cpi > 96 (96 by 0.5)"]
+  })
+}
+
+test "a relink that has been reviewed withholds no suggestion" {
+  with_economist(ann => {
+    add_corrected_threshold(ann)
+    relinked = halve_factor(ann)
+    _ = scenes.edit_formula(ann, "f", "cpi > 48")
+    _ = scenes.review(ann, relinked)
+    _ = splice(ann, "cpi", "newer", "cpi2", `"factor":0.5`)
+    expect on_offer(ann) == ["threshold on f: cpi > 48 (48 by 0.5 to 24)"]
+  })
+}
+
+test "a relink leaves a draft's other rows their suggestions, and a stale factor takes none away" {
+  with_economist(ann => {
+    add_prices(ann)
+    add_food(ann)
+    _ = scenes.draft(ann, [
+      `{"label":"A","series":"old","alert_above":120}`,
+      `{"label":"Food","series":"food","alert_above":10}`,
+    ])
+
+    _ = splice(ann, "old", "new", "cpi")
+    _ = revise(ann, "new", "2020=50")
+    expect on_offer(ann) == ["threshold on draft 1: alert_above of row 1, A (120 by 0.8 to 96)"]
+    _ = relink(ann, "cpi")
+    expect on_offer(ann).is_empty()
+    _ = splice(ann, "food", "food_new", "food2")
+    expect on_offer(ann) == ["threshold on draft 1: alert_above of row 2, Food (10 by 0.5 to 5)"]
+    _ = revise(ann, "new", "2020=60")
+    expect described(relink(ann, "cpi")) == ["relinked on cpi (by 1.2)"]
+    expect on_offer(ann) == ["threshold on draft 1: alert_above of row 2, Food (10 by 0.5 to 5)"]
+  })
+}
+
+test "a formula that comes to depend on an unreviewed relink loses its suggestion" {
+  with_economist(ann => {
+    add_prices(ann)
+    add_food(ann)
+    define(ann, "g", "food * 2")
+    define(ann, "f", "g > 10")
+    _ = splice(ann, "old", "new", "cpi")
+    _ = splice(ann, "food", "food_new", "food2")
+    _ = halve_factor(ann)
+    expect on_offer(ann) == ["threshold on f: g > 10 (10 by 0.5 to 5)"]
+
+    if each(true, false) {
+      expect scenes.edit_formula(ann, "g", "food2 * cpi").status() == 200
+    } else {
+      expect splice(ann, "cpi", "food2", "cpi2").status() == 201
+    }
+
+    expect on_offer(ann).is_empty()
+  })
+}
+
+test "a relink withdraws a suggestion whose threshold has been edited out" {
+  with_economist(ann => {
+    add_prices(ann)
+    add_food(ann)
+    _ = splice(ann, "old", "new", "cpi")
+    define(ann, "g", "cpi * cpi")
+    define(ann, "f", "food * g / cpi > 10")
+    _ = splice(ann, "food", "food_new", "food2")
+    add_series(ann, "newer", "2022=26")
+    _ = scenes.edit_formula(ann, "f", "food2")
+    _ = splice(ann, "cpi", "newer", "cpi2", `"factor":1`)
+    expect on_offer(ann) == ["threshold on f: food * g / cpi > 10 (10 by 0.5 to 5)"]
+
+    expect relink(ann, each("cpi", "cpi2"), `"factor":2`).status() == 200
+    expect on_offer(ann).is_empty()
+  })
+}
+
+test "a splice or an edit at the same time as a relink leaves no suggestion behind it" {
+  with_economist(ann => {
+    add_corrected_threshold(ann)
+    add_food(ann)
+    define(ann, "g", "food > 10")
+    _ = splice(ann, "food", "food_new", "food2")
+    _ = revise(ann, "new", "2020=50")
+    statuses = simulate(only: [], () => tasks.map_index(3, i => match i {
+      0 => relink(ann, "cpi").status()
+      1 => splice(ann, "cpi", "newer", "cpi2", `"factor":0.5`).status()
+      else => scenes.edit_formula(ann, "g", "food2 * f > 10").status()
+    }))
+
+    expect statuses == [200, 201, 200] and on_offer(ann).is_empty()
   })
 }
 
