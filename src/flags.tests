@@ -1,7 +1,6 @@
 import keys
 import tasks
 import server/scenarios { Reply, TestClient }
-import ./earlier_builds { after_upgrade }
 import ./scenes {
   add_prices, add_series, alerting, define, draft, refusal, splice, test_keys, with_economist,
 }
@@ -54,69 +53,6 @@ test "a factor of one flags no threshold" {
     define(ann, "high", "old > 120")
     expect described(splice(ann, "old", "new", "cpi", `"factor":1`))
       == ["doubtful_factor on cpi (by 0.8)"]
-  })
-}
-
-// What a build from before flags had a series saved: a draft of `cpi` and `food`, and an open flag.
-const earlier_rows: Sql = """
-  insert into series (code, title, unit, frequency, kind)
-  select code, 'Prices', 'index', 'annual', case code when 'cpi' then 'joined' else 'original' end
-  from unnest(array['old', 'new', 'cpi', 'food']) code;
-  insert into series_input values ('cpi', 'old'), ('cpi', 'new');
-  update series set joined_into = 'cpi' where code in ('old', 'new');
-  insert into splice (joined, older, successor, factor, overlap, made_by)
-  values ('cpi', 'old', 'new', '0.8', array[]::text[], '1');
-  insert into draft (title, first_period, last_period) values ('Bulletin', '2018', '2022');
-  insert into draft_row values (1, 1, 'All', 'cpi', 120), (1, 2, 'Food', 'food', 120);
-  insert into flag (splice, draft, kind, place, threshold, multiply_by, suggested)
-  values ('cpi', 1, 'threshold', 'alert_above of row 1, All', '120', '0.8', '96')
-  """
-
-test "a draft's flag from before they had a series is about every row" {
-  after_upgrade(:before_flag_series, [earlier_rows], admin => {
-    expect described_open(admin)
-      == ["threshold on draft 1: alert_above of row 1, All (120 by 0.8 to 96)"]
-    add_series(admin, "food_new", "2020=100")
-    _ = splice(admin, "food", "food_new", "food2", `"factor":0.5`)
-    expect described_open(admin) == [
-      "threshold on draft 1: alert_above of row 1, All (120 by 0.8)",
-      "threshold on draft 1: alert_above of row 2, Food (120 by 0.5)",
-      "rescaled on draft 1: row 2, Food (by 0.5)",
-    ]
-  })
-}
-
-// A second splice, and the flags that such a build left on two formulas and the draft.
-const earlier_flags: Sql = """
-  insert into series (code, title, unit, frequency, kind, expression) values
-    ('newer', 'Prices', 'index', 'annual', 'original', null),
-    ('cpi2', 'Prices', 'index', 'annual', 'joined', null),
-    ('twice', 'High', '1 or 0', 'annual', 'formula', 'cpi2 > 120'),
-    ('once', 'High', '1 or 0', 'annual', 'formula', 'cpi2 > 102');
-  insert into splice (joined, older, successor, factor, overlap, made_by)
-  values ('cpi2', 'cpi', 'newer', '0.5', array[]::text[], '1');
-  insert into flag (splice, formula, draft, kind, place, suggested, reviewed_at) values
-    ('cpi', 'twice', null, 'threshold', 'overtaken', '96', null),
-    ('cpi', 'twice', null, 'threshold', 'reviewed', '96', now()),
-    ('cpi2', 'twice', null, 'threshold', 'withheld', null, null),
-    ('cpi2', 'once', null, 'threshold', 'right', '51', null),
-    ('cpi2', 'once', null, 'threshold', 'zero', '0', null),
-    ('cpi2', 'once', null, 'threshold', 'reviewed', '0', now()),
-    ('cpi2', null, 1, 'threshold', 'withheld', null, null)
-  """
-
-test "an upgrade withdraws the open suggestions that were zero or had been overtaken" {
-  after_upgrade(:before_flag_series, [earlier_rows, earlier_flags], admin => {
-    expect described(admin.get("/flags"), "items") == [
-      "threshold on draft 1: alert_above of row 1, All (120 by 0.8)",
-      "threshold on twice: overtaken",
-      "threshold on twice: reviewed (to 96)",
-      "threshold on twice: withheld",
-      "threshold on once: right (to 51)",
-      "threshold on once: zero",
-      "threshold on once: reviewed (to 0)",
-      "threshold on draft 1: withheld",
-    ]
   })
 }
 

@@ -4,7 +4,9 @@ import json
 import keys
 import tasks
 import server/scenarios { TestClient }
+import ./earlier_builds { a_to_b, after_upgrade, flagged_alert, flagged_draft }
 import ./examples { number }
+import ./histories { History, first_threshold }
 import ./number as numbers { Number }
 import ./scenes {
   add_prices, add_series, add_three_bases, alerting, define, draft, refusal, relink, review, revise,
@@ -502,5 +504,67 @@ test "an open flag never offers a wrong threshold, and offers the right one afte
         expect offered.size == if each.is_offered { 3 } else { 0 }
       }
     }
+  })
+}
+
+// ## Flags that earlier builds raised
+
+test "a draft's flag from before they had a series is about every row" {
+  after_upgrade(:before_flag_series, [flagged_draft], admin => {
+    expect described_open(admin)
+      == ["threshold on draft 1: alert_above of row 1, All (120 by 0.8 to 96)"]
+    add_series(admin, "food_new", "2020=100")
+    _ = splice(admin, "food", "food_new", "food2", `"factor":0.5`)
+    expect described_open(admin) == [
+      "threshold on draft 1: alert_above of row 1, All (120 by 0.8)",
+      "threshold on draft 1: alert_above of row 2, Food (120 by 0.5)",
+      "rescaled on draft 1: row 2, Food (by 0.5)",
+    ]
+  })
+}
+
+test "a splice withdraws an earlier build's suggestion for an alert that has been edited out" {
+  after_upgrade(:before_flag_series, [a_to_b, flagged_alert], admin => {
+    for code in ["c", "w", "x"] { add_series(admin, code, "") }
+    scenes.define(admin, "unrelated", "w * 2")
+    _ = splice(admin, "w", "x", "y", `"factor":3`)
+    expect described_open(admin, "threshold")
+      == ["threshold on draft 1: alert_above of row 1, Double (240 by 0.8 to 192)"]
+
+    rows = [scenes.row_of(each("f", "y"))]
+    expect admin.put("/drafts/1", scenes.draft_body(rows)).status() == 204
+    expect splice(admin, "j", "c", "k", `"factor":0.5`).status() == 201
+    expect described_open(admin, "threshold")
+      == ["threshold on draft 1: alert_above of row 1, Double (240 by 0.8)"]
+  })
+}
+
+test "an earlier build's flag on a draft loses its suggestion once any row is behind a relink" {
+  after_upgrade(:before_flag_series, [a_to_b, flagged_alert], admin => {
+    for code in ["w", "x"] { add_series(admin, code, "") }
+    _ = splice(admin, "w", "x", "y", `"factor":3`)
+    _ = scenes.relink(admin, "y", `"factor":4`)
+    expect described_open(admin, "threshold")
+      == ["threshold on draft 1: alert_above of row 1, Double (240 by 0.8 to 192)"]
+
+    rows = [scenes.row_of("f"), scenes.row_of("y")]
+    expect admin.put("/drafts/1", scenes.draft_body(rows)).status() == 204
+    expect described_open(admin, "threshold")
+      == ["threshold on draft 1: alert_above of row 1, Double (240 by 0.8)"]
+  })
+}
+
+test "a splice or a relink withdraws any suggestion that it makes wrong, whichever build raised it" (
+  history: History,
+) {
+  set_time_limit(120s)
+  with_economist(ann => {
+    history.raise_flag(ann)
+    raised = first_threshold(ann)
+    expect raised.suggested is not none
+    history.build.forget()
+    history.edit_threshold(ann)
+    history.make_changes(ann)
+    history.expect_right_offer(ann, raised)
   })
 }
