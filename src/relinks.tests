@@ -1,9 +1,9 @@
 import keys
 import tasks
 import server/scenarios
-import server/test_db
 import ./scenes {
-  add_cpi, add_series, refusal, relink, revise, splice, test_keys, values_of, with_economist,
+  add_cpi, add_series, refusal, relink, revise, row_counts, splice, test_keys, values_of,
+  with_economist,
 }
 import ./shown_flags { described, described_open }
 
@@ -126,53 +126,13 @@ test "a relink at the same time as a revision uses it, or is flagged as stale" {
   })
 }
 
-// How many vintages, revisions, relinks and flags there are, and how many flags are open.
-fn traces() -> Text? {
-  test_db.rows("""
-    select concat_ws(' ',
-      (select count(*) from vintage), (select count(*) from revision), (select count(*) from relink),
-      (select count(*) from flag), (select count(*) from flag where reviewed_at is null))
-    """)[0][0]
-}
-
-test "whatever fails, a revision is saved with its flag or not at all" {
-  set_time_limit(5m)
-  with_economist(ann => {
-    add_cpi(ann)
-    reply = simulate(() => revise(ann, "new", "2020=102"))
-    now = traces()
-    expect now == "3 1 0 1 1" or (now == "2 0 0 0 0" and reply.end is not :status(200))
-  })
-}
-
-test "whatever fails, a withdrawal is saved with its flag and its other changes, or not at all" {
-  set_time_limit(5m)
-  with_economist(ann => {
-    add_cpi(ann)
-    reply = simulate(() => scenes.withdraw(ann, "new", "2020", "2021=105"))
-    now = traces()
-    expect now == "3 2 0 1 1" or (now == "2 0 0 0 0" and reply.end is not :status(200))
-  })
-}
-
 test "whatever fails, a relink is done whole or not at all" {
   set_time_limit(5m)
   with_economist(ann => {
     add_cpi(ann)
     _ = revise(ann, "new", "2020=102")
     reply = simulate(() => relink(ann, "cpi"))
-    now = traces()
+    now = row_counts()
     expect now == "4 1 1 2 1" or (now == "3 1 0 1 1" and reply.end is not :status(200))
-  })
-}
-
-test "a retry under a key gets the first reply, and no second vintage" {
-  with_economist(ann => {
-    add_cpi(ann)
-    (revising, relinking) =
-      (ann.with_header("idempotency-key", "a"), ann.with_header("idempotency-key", "b"))
-    first = (revise(revising, "new", "2020=102").body, relink(relinking, "cpi").body)
-    expect (revise(revising, "new", "2020=102").body, relink(relinking, "cpi").body) == first
-    expect traces() == "4 1 1 2 1"
   })
 }

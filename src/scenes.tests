@@ -174,6 +174,19 @@ pub fn figures_at(reply: Reply, path: Str) -> Text {
     .join(" ")
 }
 
+pub fn stored_observations() -> List<List<Text?>> {
+  test_db.rows("select period, value from observation order by period")
+}
+
+// How many vintages, revisions, relinks and flags there are, and how many flags are open.
+pub fn row_counts() -> Text? {
+  test_db.rows("""
+    select concat_ws(' ',
+      (select count(*) from vintage), (select count(*) from revision), (select count(*) from relink),
+      (select count(*) from flag), (select count(*) from flag where reviewed_at is null))
+    """)[0][0]
+}
+
 // Sends a statement that no route would, which has to succeed.
 pub fn run_sql(statement: sql.Statement) {
   with db.Pool = db.new_pool(), db.Db = test_db.of_scene() {

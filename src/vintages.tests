@@ -3,7 +3,10 @@ import sql
 import tasks
 import server/scenarios
 import ./earlier_builds { after_upgrade }
-import ./scenes { add_series, observe, rule_broken_by, test_keys, values_of, with_economist }
+import ./scenes {
+  add_cpi, add_series, observe, relink, revise, row_counts, rule_broken_by, test_keys, values_of,
+  with_economist,
+}
 
 with scenarios, Keys, keys.KeyChecks = test_keys()
 
@@ -77,6 +80,17 @@ test "of loads at the same time, each gets its own vintage, which is complete on
       expect values.words().count() == vintage
       expect values_of(ann, "cpi", "vintage={vintage}") == values
     }
+  })
+}
+
+test "a retry under a key gets the first reply, and no second vintage" {
+  with_economist(ann => {
+    add_cpi(ann)
+    (revising, relinking) =
+      (ann.with_header("idempotency-key", "a"), ann.with_header("idempotency-key", "b"))
+    first = (revise(revising, "new", "2020=102").body, relink(relinking, "cpi").body)
+    expect (revise(revising, "new", "2020=102").body, relink(relinking, "cpi").body) == first
+    expect row_counts() == "4 1 1 2 1"
   })
 }
 
