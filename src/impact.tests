@@ -4,7 +4,7 @@ import tasks
 import server/scenarios { Reply, TestClient }
 import ./examples { Step, number }
 import ./scenes {
-  add_prices, add_series, add_three_bases, define, draft, refusal, review, row_of, splice,
+  add_prices, add_series, add_three_bases, alerting, define, draft, refusal, review, row_of, splice,
   test_keys, with_economist,
 }
 import ./shown_flags { ShownFlag, described, flags_in }
@@ -19,6 +19,56 @@ fn publish(client: TestClient, id: Int) -> Reply { client.post("/drafts/{id}/pub
 fn rescaled_flag(done: Reply, formula: Str) -> Int? {
   flags_in(done).first_where(flag => flag.kind == "rescaled" and flag.formula == formula)?.id
 }
+
+test "a splice flags just the thresholds and formulas whose scale it changed, however far away" {
+  with_economist(ann => {
+    add_prices(ann)
+    add_series(ann, "wages", "2020=500")
+    define(ann, "high", "old > 120")
+    define(ann, "high_now", "new > 102")
+    define(ann, "inflation", "(old / lag(old, 1) - 1) * 100")
+    define(ann, "real_wages", "wages / old * 100")
+    define(ann, "poor", "real_wages < 400")
+    define(ann, "gap", "old - wages")
+    _ = draft(ann, [
+      alerting("new", "102"),
+      alerting("inflation", "3"),
+      alerting("old", "0"),
+      alerting("gap", "7"),
+      `{"label":"Pay","series":"real_wages","alert_above":800,"alert_below":200}`,
+      alerting("old", "120"),
+    ])
+
+    done = splice(ann, "old", "new", "cpi")
+    expect done.json_at("rescaled_formulas") == `["gap","real_wages"]`
+    expect described(done).sorted() == [
+      "mixed_scales on gap: old - wages",
+      "rescaled on draft 1: row 3, old (by 0.8)",
+      "rescaled on draft 1: row 6, old (by 0.8)",
+      "rescaled on gap: old - wages",
+      "rescaled on real_wages: wages / old * 100 (by 1.25)",
+      "threshold on draft 1: alert_above of row 4, gap (7)",
+      "threshold on draft 1: alert_above of row 5, Pay (800 by 1.25 to 1000)",
+      "threshold on draft 1: alert_above of row 6, old (120 by 0.8 to 96)",
+      "threshold on draft 1: alert_below of row 5, Pay (200 by 1.25 to 250)",
+      "threshold on high: old > 120 (120 by 0.8 to 96)",
+      "threshold on poor: real_wages < 400 (400 by 1.25 to 500)",
+    ]
+    expect ann.get("/flags?splice=cpi").json_at("items") == done.json_at("flags")
+    expect ann.get("/flags?splice=other").int_at("items.size") == 0
+  })
+}
+
+test "a factor of one flags no threshold" {
+  with_economist(ann => {
+    add_prices(ann)
+    define(ann, "high", "old > 120")
+    expect described(splice(ann, "old", "new", "cpi", `"factor":1`))
+      == ["doubtful_factor on cpi (by 0.8)"]
+  })
+}
+
+// ## Rescaled formulas
 
 test "a formula that converts units is held back once its series is in other units" {
   with_economist(ann => {

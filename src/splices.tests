@@ -111,15 +111,6 @@ test "the database itself refuses to change or undo a splice" {
   })
 }
 
-test "a range of values has to fit the series" {
-  with_economist(ann => {
-    add_series(ann, "cpi", "2019=1 2020=2 2021=3")
-    expect values_of(ann, "cpi", "from=2020&to=2020") == "2020=2"
-    expect ann.get("/series/cpi/values?from=2021&to=2020").status() == 400
-    expect refusal(ann.get("/series/cpi/values?from=2020-01")) == "422 frequencies_differ"
-  })
-}
-
 fn add_dependents(client: TestClient) {
   add_series(client, "old", "2020=125")
   add_series(client, "new", "2020=100")

@@ -468,3 +468,12 @@ test "a lag finds nothing before the first year, and gives nothing after the las
     expect scenes.values_of(ann, "far", "from=2201&to=2201") == "2201=1"
   })
 }
+
+test "a range of values has to fit the series" {
+  with_economist(ann => {
+    scenes.add_series(ann, "cpi", "2019=1 2020=2 2021=3")
+    expect scenes.values_of(ann, "cpi", "from=2020&to=2020") == "2020=2"
+    expect ann.get("/series/cpi/values?from=2021&to=2020").status() == 400
+    expect scenes.refusal(ann.get("/series/cpi/values?from=2020-01")) == "422 frequencies_differ"
+  })
+}
