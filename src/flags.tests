@@ -4,7 +4,7 @@ import keys
 import tasks
 import server/scenarios
 import ./scenes { add_prices, alerting, define, draft, refusal, splice, test_keys, with_economist }
-import ./shown_flags { described, described_open }
+import ./shown_flags { described, described_open, flags_in }
 
 with scenarios, Keys, keys.KeyChecks = test_keys()
 
@@ -26,6 +26,23 @@ test "a flag is reviewed once, and goes when its draft does" {
 
     expect ann.delete("/drafts/{id}").status() == 204
     expect ann.get("/flags?open=true").int_at("items.size") == 0
+  })
+}
+
+test "a splice's open flags are listed in pages, and an unknown flag can't be reviewed" {
+  with_economist(ann => {
+    add_prices(ann)
+    for threshold in [110, 120, 130, 140] { define(ann, "f{threshold}", "old > {threshold}") }
+    ids = flags_in(splice(ann, "old", "new", "cpi")).map(flag => flag.id).sorted()
+    expect ids.size == 4 and scenes.review(ann, ids[1]).status() == 204
+
+    path = "/flags?open=true&splice=cpi&limit=2"
+    first = ann.get(path)
+    expect flags_in(first, "items").map(flag => flag.id) == [ids[0], ids[2]]
+    second = ann.get("{path}&after={first.text_at("next")}")
+    expect flags_in(second, "items").map(flag => flag.id) == [ids[3]]
+    expect json.parse(second.body).at("next").opt_text() is none
+    expect scenes.review(ann, ids[3] + 1).status() == 404
   })
 }
 

@@ -3,7 +3,7 @@ import tasks
 import server/scenarios { TestClient }
 import ./examples { Sketch }
 import ./scenes {
-  define, add_series, post_formula, refusal, edit_formula, splice, test_keys, values_of,
+  add_prices, add_series, define, edit_formula, post_formula, refusal, splice, test_keys, values_of,
   with_economist,
 }
 
@@ -56,6 +56,31 @@ test "a formula has to read current series of one frequency" {
     expect edit_formula(ann, "wages", "cpi").status() == 404
     expect refusal(splice(ann, "f", "wages", "joined")) == "422 formula_in_splice"
     expect refusal(splice(ann, "wages", "f", "joined")) == "422 formula_in_splice"
+  })
+}
+
+test "an edit changes a formula in its drafts, but not where it has been published" {
+  with_economist(ann => {
+    add_prices(ann)
+    double = `{"code":"f","title":"Double","unit":"index","expression":"old * 2"}`
+    expect ann.post("/formulas", double).status() == 201
+    draft = "/drafts/{scenes.draft(ann, [scenes.row_of("f")], from: "2019", to: "2020")}"
+    publication = "/publications/{ann.post("{draft}/publish", "").int_at("id")}"
+
+    triple = `{"title":"Triple","unit":"points","expression":"old * 3"}`
+    expect ann.put("/formulas/f", triple).status() == 200
+    for (path, title, unit, figures) in [
+      ("{draft}/table", "Triple", "points", "2019=363 2020=375"),
+      (publication, "Double", "index", "2019=242 2020=250"),
+    ] {
+      shown = ann.get(path)
+      expect shown.text_at("rows.0.series.title") == title
+      expect shown.text_at("rows.0.series.unit") == unit
+      expect scenes.figures_at(shown, "rows.0.values") == figures
+    }
+
+    expect ann.get("/flags").int_at("items.size") == 0
+    expect ann.get("/series/f/vintages").int_at("items.size") == 0
   })
 }
 

@@ -325,6 +325,25 @@ test "a relink away from one flags what a splice would have, even through a late
   })
 }
 
+test "a relink away from one also flags what had only read the successor" {
+  with_economist(ann => {
+    add_series(ann, "persons", "2019=121000")
+    add_series(ann, "thousands", "2020=125")
+    define(ann, "busy", "thousands > 100")
+    define(ann, "gap", "persons - thousands")
+    _ = draft(ann, [row_of("thousands")])
+    expect described(splice(ann, "persons", "thousands", "arrivals", `"factor":1`))
+      == ["both_sides on gap: persons - thousands"]
+
+    expect described(scenes.relink(ann, "arrivals", `"factor":0.001`)) == [
+      "relinked on arrivals (by 0.001)",
+      "threshold on busy: arrivals > 100 (100 by 0.001)",
+      "rescaled on gap: arrivals - arrivals (by 0.001)",
+      "rescaled on draft 1: row 1, A row (by 0.001)",
+    ]
+  })
+}
+
 test "only a relink away from one flags a formula, and its reply has just its own flags" {
   with_economist(ann => {
     add_prices(ann)

@@ -6,6 +6,7 @@ import ./scenes {
   add_prices, add_series, define, draft, draft_body, figures_at, post_formula, row_of,
   rule_broken_by, splice, test_keys, values_of, with_economist,
 }
+import ./shown_flags { described }
 
 with scenarios, Keys, keys.KeyChecks = test_keys()
 
@@ -37,6 +38,21 @@ test "a splice redirects the formulas and drafts that read either series, and no
     add_series(ann, "newer", "2021=52")
     expect splice(ann, "cpi", "newer", "cpi2").status() == 201
     expect expressions() == [["cpi2 / lag(cpi2, 1)"], ["cpi2 * old_wages"], ["a * 100"]]
+  })
+}
+
+test "a quarterly table reaches back across a splice that needs no review" {
+  with_economist(ann => {
+    add_series(ann, "a", "2019-Q4=120 2020-Q1=125", "quarterly")
+    add_series(ann, "b", "2020-Q1=100 2020-Q2=102", "quarterly")
+    define(ann, "g", "a / lag(a, 1)")
+    id = draft(ann, [row_of("b"), row_of("g")], from: "2019-Q4", to: "2020-Q2")
+
+    done = splice(ann, "a", "b", "j")
+    expect done.text_at("splice.factor") == "0.8" and described(done).is_empty()
+    published = ann.get("/publications/{ann.post("/drafts/{id}/publish", "").int_at("id")}")
+    expect figures_at(published, "rows.0.values") == "2019-Q4=96 2020-Q1=100 2020-Q2=102"
+    expect figures_at(published, "rows.1.values") == "2020-Q1=1.041667 2020-Q2=1.02"
   })
 }
 

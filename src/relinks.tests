@@ -46,6 +46,36 @@ test "a relink moves the factor from its vintage on, and holds tables back until
   })
 }
 
+test "a relink reviews every stale flag as its own economist, and the splice stays its maker's" {
+  with_economist(ann => {
+    add_cpi(ann)
+    made_at = ann.get("/splices/cpi").text_at("made_at")
+    for figures in ["2020=102", "2020=110"] { _ = revise(ann, "new", figures) }
+    stale: List<Text> = ["stale_factor on cpi (by 1.02)", "stale_factor on cpi (by 1.1)"]
+    expect described_open(ann) == stale
+
+    bo = scenes.add_account("bo", "economist")
+    (id_of_ann, id_of_bo) = ("2", "3")
+    scenarios.wait(1h)
+    done = relink(bo, "cpi")
+    expect done.text_at("splice.factor") == "0.88"
+    expect described(done) == ["relinked on cpi (by 1.1)"]
+    expect described_open(ann) == described(done)
+
+    reviewed = ann.get("/flags?open=false")
+    expect described(reviewed, "items") == stale
+    for at in 0..2 {
+      expect reviewed.text_at("items.{at}.reviewed_by") == id_of_bo
+      expect reviewed.text_at("items.{at}.note") == "A better link."
+    }
+
+    expect ann.get("/series/cpi/vintages").text_at("items.0.made_by") == id_of_bo
+    shown = ann.get("/splices/cpi")
+    expect shown.text_at("made_by") == id_of_ann and shown.text_at("made_at") == made_at
+    expect done.json_at("splice") == shown.body
+  })
+}
+
 test "a series that has been spliced again can be relinked, which can leave the later splice stale" {
   with_economist(ann => {
     add_cpi(ann)

@@ -178,8 +178,7 @@ test "a table goes out without a withdrawn figure, and one that was published ke
     add_series(ann, "s", mistyped)
     scenes.define(ann, "growth", "s / lag(s, 1)")
     rows: List<Text> = [`{"label":"S","series":"s","alert_above":122}`, scenes.row_of("growth")]
-    body = scenes.draft_body(rows).replace("2018", "2019").replace("2022", "2020")
-    draft = "/drafts/{ann.post("/drafts", body).int_at("id")}"
+    draft = "/drafts/{scenes.draft(ann, rows, from: "2019", to: "2020")}"
     _ = ann.post("{draft}/publish", "")
     first = ann.get("/publications/1")
     expect figures_at(first, "rows.0.values") == "2019=121 2020=125"

@@ -122,13 +122,14 @@ pub fn alerting(code: Str, above: Str, below: Str? = none) -> Text {
   if below is some(threshold) { row.put("alert_below", threshold).finish() } else { row.finish() }
 }
 
-// A table of the years 2018 to 2022. Each row is JSON.
-pub fn draft_body(rows: [Text]) -> Text {
-  `{"title":"Bulletin","periods":{"from":"2018","to":"2022"},"rows":[` + rows.join(",") + "]}"
+// Each row is JSON.
+pub fn draft_body(rows: [Text], from: Str = "2018", to: Str = "2022") -> Text {
+  periods = json.object().put("from", from).put("to", to).finish()
+  "\{\"title\":\"Bulletin\",\"periods\":{periods},\"rows\":[{rows.join(",")}]}"
 }
 
-pub fn draft(client: TestClient, rows: [Text]) -> Int {
-  client.post("/drafts", draft_body(rows)).int_at("id")
+pub fn draft(client: TestClient, rows: [Text], from: Str = "2018", to: Str = "2022") -> Int {
+  client.post("/drafts", draft_body(rows, from, to)).int_at("id")
 }
 
 pub fn review(client: TestClient, flag: Int) -> Reply {
@@ -157,8 +158,7 @@ pub fn add_three_bases(client: TestClient) {
 // Adds the formula `growth`, and a draft that shows it for 2021 alone. Returns the draft's path.
 pub fn add_growth_draft(client: TestClient) -> Text {
   define(client, "growth", "cpi / lag(cpi, 1)")
-  body = draft_body([row_of("growth")]).replace("2018", "2021").replace("2022", "2021")
-  "/drafts/{client.post("/drafts", body).int_at("id")}"
+  "/drafts/{draft(client, [row_of("growth")], from: "2021", to: "2021")}"
 }
 
 // A series' values, written as `observe` takes them.

@@ -2,7 +2,10 @@ import keys
 import tasks
 import server/scenarios { TestClient }
 import server/test_db
-import ./scenes { add_series, observe, refusal, splice, test_keys, values_of, with_economist }
+import ./scenes {
+  add_prices, add_series, observe, refusal, splice, test_keys, values_of, with_economist,
+}
+import ./shown_flags { described }
 
 with scenarios, Keys, keys.KeyChecks = test_keys()
 
@@ -98,6 +101,18 @@ test "a series is spliced only once, even by two requests at the same time" {
     for code in ["old", "new0", "new1"] { add_series(ann, code, "2020=100") }
     statuses = tasks.map_index(2, i => splice(ann, "old", "new{i}", "cpi{i}").status())
     expect statuses.sorted() == [201, 409]
+  })
+}
+
+test "a splice that's sent again under its key gets the first reply, and is refused without one" {
+  with_economist(ann => {
+    add_prices(ann)
+    scenes.define(ann, "f", "old > 120")
+    retrying = ann.with_header("idempotency-key", "k")
+    (first, second) = (splice(retrying, "old", "new", "cpi"), splice(retrying, "old", "new", "cpi"))
+    expect (first.status(), second.status()) == (201, 201) and second.body == first.body
+    expect described(ann.get("/flags"), "items") == ["threshold on f: old > 120 (120 by 0.8 to 96)"]
+    expect refusal(splice(ann, "old", "new", "cpi")) == "409 already_spliced"
   })
 }
 
