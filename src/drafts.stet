@@ -12,6 +12,7 @@ import ./flags { Flag }
 import ./layout { Layout, Row, Table }
 import ./period { Period, Span }
 import ./series { Title }
+import ./suggestions
 import ./values
 import ./vintages
 
@@ -44,7 +45,7 @@ fn replace_draft(_: Economist, edit tx: Tx, id: Int, new: Layout) {
     """)
   tx.execute("delete from draft_row where draft = {id}")
   save_rows(edit tx, id, new)
-  flags.withdraw_behind_relinks(edit tx)
+  suggestions.withdraw_behind_relinks(edit tx)
 }
 
 data StoredRow is sql.Row { draft: Int, position: Int, content: Row }

@@ -1,6 +1,6 @@
 // Places in formulas and drafts whose meaning a splice may have changed, and factors that need a
 // check. A flag stays open until an economist reviews it, even if what it's about changes
-// meanwhile.
+// meanwhile. suggestions.stet says when it loses its suggestion.
 import error
 import format
 import json { Json }
@@ -13,9 +13,7 @@ import server/verbs { Verbs }
 import ./access { Economist }
 import ./code { Code }
 import ./definitions
-import ./expression { Expression }
 import ./number { Number }
-import ./scale { Scale }
 
 pub fn add_routes(edit router: http.Router<Text>) {
   router.read("GET /flags", list_flags)
@@ -63,41 +61,9 @@ pub data Flag {
 pub Flag is Json
 pub Flag is Row
 
-// `scales` has each series that the splice moves. The concerns are taken, since a large splice has
-// no room for them beside its flags.
-pub fn raise(edit tx: Tx, older: Code, take concerns: List<Concern>, scales: Map<Code, Scale>) {
-  // Each concern is saved as a flag, with its own suggestion or none.
+pub fn raise(edit tx: Tx, concerns: [Concern]) {
   claim if succeeds {
-    any Tx.insert_all_into<Concern>(_, _, saved) returned _ {
-      saved.size == (old concerns).size and every at, concern in old concerns {
-        saved[at] == concern or saved[at] == Concern { ..concern, suggested: none }
-      }
-    }
-  }
-
-  formulas = concerns.filter_map(concern => concern.formula)
-  drafts = concerns.filter_map(concern => concern.draft)
-
-  // A joined series' inputs are the codes that it has gone by, which earlier flags still use.
-  renamed = Map.of(definitions.with_inputs(edit tx, [older]), each => (each.code, older))
-  var moved = copy scales
-  if scales.get(older) is some(moves_by) {
-    for code, _ in renamed { moved[code] = moves_by }
-  }
-
-  // Where an earlier flag is still open, a threshold may be two scales out of date, and either
-  // splice's multiplier alone would mislead.
-  withdraw_suggestions(edit tx, formulas, moved)
-  unreviewed = Set.of(open_subjects(edit tx, formulas, drafts).map(each => each.as_now(renamed)))
-  for at, edit concern in concerns {
-    invariant every done in 0..at {
-      concerns[done] == (old concerns)[done]
-        or concerns[done] == Concern { ..(old concerns)[done], suggested: none }
-    }
-
-    subject = Subject { formula: concern.formula, draft: concern.draft, series: concern.series }
-    is_behind = unreviewed.has(subject) or unreviewed.has(Subject { ..subject, series: none })
-    if is_behind { concern.suggested = none }
+    any Tx.insert_all_into<Concern>(_, _, saved) returned _ { saved == concerns }
   }
 
   _ = tx.insert_all_into("flag", concerns)
@@ -112,72 +78,6 @@ pub fn raise_on_factor(edit tx: Tx, concern: Concern) -> Flag {
 
 pub fn of_splice(edit tx: Tx, splice: Code, first_id: Int = 0) -> List<Flag> {
   tx.all<Flag>("select * from flag where splice = {splice} and id >= {first_id} order by id")
-}
-
-// With no `series`, it's a whole formula, or every row of a draft. A draft's flag has none if it
-// was raised before they were recorded.
-data Subject is Row { formula: Code?, draft: Int?, series: Code? }
-
-fn Subject.as_now(self, renamed: Map<Code, Code>) -> Subject {
-  Subject { ..self, series: @series.map(code => renamed.get(code) else code) }
-}
-
-fn open_subjects(edit tx: Tx, formulas: [Code], drafts: [Int]) -> List<Subject> {
-  tx.all<Subject>("""
-    select distinct formula, draft, series from flag
-    where reviewed_at is null and (formula = any({formulas}) or draft = any({drafts}))
-    """)
-}
-
-data Placed is Row { id: Int, place: Expression }
-
-// Open flags lose their suggestions if they're on these formulas. So do those whose quantity has
-// moved, since a threshold that was edited out gets no new flag, and may be put back. However it
-// has been edited, that quantity came from the flag's own splice.
-pub fn withdraw_suggestions(
-  edit tx: Tx,
-  formulas: [Code],
-  moved: Map<Code, Scale>,
-  among: sql.Fragment<Flag> = "true",
-) {
-  codes = moved.keys()
-  tx.execute("""
-    update flag set suggested = null
-    where reviewed_at is null and suggested is not null and {among}
-      and (formula = any({formulas}) or series = any({codes}) or splice = any({codes}))
-    """)
-
-  // A draft's flag with no series is about every row, and about any that has been taken out. That
-  // may have shown any formula that the splice rescaled, and the earliest builds didn't say which.
-  tx.execute("""
-    update flag set suggested = null
-    where reviewed_at is null and suggested is not null and {among} and draft is not null and series is null
-      and (draft in (select draft from draft_row where series = any({codes}))
-        or splice in (select splice from flag where kind = 'rescaled' and formula = any({codes}))
-        or (splice not in (select splice from flag where kind = 'rescaled')
-          and exists (select 1 from series where kind = 'formula' and code = any({codes}))))
-    """)
-
-  naming_moved = tx.all<Placed>("""
-    select id, place from flag
-    where reviewed_at is null and suggested is not null and {among} and formula is not null
-      and regexp_split_to_array(place, '[^a-z0-9_]+') && {codes}::text[]
-    """)
-  outdated = naming_moved.filter(flag => not scale.assess(flag.place, moved).findings.is_empty())
-  tx.execute("update flag set suggested = null where id = any({outdated.map(flag => flag.id)})")
-}
-
-// While a `relinked` flag is open, a threshold that depends on its splice may still be on the last
-// factor's scale. So call this after raising flags, or changing what a formula or a draft reads.
-pub fn withdraw_behind_relinks(edit tx: Tx) {
-  relinked = tx.all<Code>("""
-    select distinct splice from flag
-    where reviewed_at is null and formula is null and draft is null and kind = 'relinked'
-    """)
-  if relinked.is_empty() { return }
-
-  reached = definitions.codes_reached_by(edit tx, relinked)
-  withdraw_suggestions(edit tx, reached, Map.of(reached, code => (code, Scale.irregular)))
 }
 
 // The open flags on these series, on any formula or factor that they depend on, and on these

@@ -10,9 +10,9 @@ import ./code { Code }
 import ./definitions
 import ./errors
 import ./expression { Expression }
-import ./flags
 import ./period { Frequency }
 import ./series { Series, Title }
+import ./suggestions
 
 pub fn add_routes(edit router: http.Router<Text>) {
   router.change("POST /formulas", add_formula)
@@ -50,7 +50,7 @@ fn replace_formula(_: Economist, edit tx: Tx, code: Code, edited: EditedFormula)
 
   tx.execute("update series set title = {title}, unit = {unit} where code = {code}")
   save_expression(edit tx, code, parsed)
-  flags.withdraw_behind_relinks(edit tx)
+  suggestions.withdraw_behind_relinks(edit tx)
   Series { ..formula, title, unit, expression: parsed }
 }
 

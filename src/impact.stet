@@ -13,6 +13,7 @@ import ./fractions
 import ./layout { Row }
 import ./number { Number }
 import ./scale { Finding, Scale }
+import ./suggestions
 import ./thresholds { Use }
 
 // `scales` has each series that moves.
@@ -97,6 +98,24 @@ pub fn of_scale(edit tx: Tx, change: Rescaling, dependents: [Defined]) -> Impact
   }
 
   Impact { scales, rescaled_formulas, concerns }
+}
+
+// The concerns are taken, since a large splice has no room for them beside its flags.
+pub fn raise(
+  edit tx: Tx,
+  change: Rescaling,
+  take concerns: List<Concern>,
+  scales: Map<Code, Scale>,
+) {
+  // Each concern is saved as a flag, with its own suggestion or none.
+  claim if succeeds {
+    any Tx.insert_all_into<Concern>(_, _, saved) returned _ {
+      suggestions.differ_only_by_withholding(old concerns, saved)
+    }
+  }
+
+  suggestions.before_raising(edit tx, change.older, edit concerns, scales)
+  flags.raise(edit tx, concerns)
 }
 
 fn rows_showing(edit tx: Tx, codes: [Code]) -> List<DraftRow> {

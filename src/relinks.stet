@@ -17,6 +17,7 @@ import ./period { Period, Span }
 import ./series
 import ./splices { Splice }
 import ./staleness
+import ./suggestions
 import ./vintages { Reason, Vintage }
 
 pub fn add_routes(edit router: http.Router<Text>) {
@@ -117,7 +118,7 @@ fn flag_change(edit tx: Tx, last: Splice, factor: Number) -> List<Flag> {
   concern = flags.Concern { splice: last.code, kind: :relinked, place: last.code, multiply_by }
   own = flags.raise_on_factor(edit tx, concern)
   if last.factor == Number(1) { flag_rescaling(edit tx, last.code, factor) }
-  flags.withdraw_behind_relinks(edit tx)
+  suggestions.withdraw_behind_relinks(edit tx)
   flags.of_splice(edit tx, last.code, first_id: own.id)
 }
 
@@ -135,7 +136,7 @@ fn flag_rescaling(edit tx: Tx, splice: Code, factor: Number) {
             and codes == [change.older]
             and change.factor == factor
             and listed == dependents
-            and any flags.raise(_, _, raised, _) returned _ { raised == found.concerns }
+            and any impact.raise(_, _, raised, _) returned _ { raised == found.concerns }
         }
       }
     }
@@ -143,9 +144,9 @@ fn flag_rescaling(edit tx: Tx, splice: Code, factor: Number) {
 
   [current] = definitions.current_codes(edit tx, [splice]) else panic("a series is spliced once")
   dependents = definitions.with_dependents(edit tx, [current])
-  Impact { scales, concerns, .. } =
-    impact.of_scale(edit tx, Rescaling { splice, older: current, factor }, dependents)
-  flags.raise(edit tx, current, concerns, scales)
+  change = Rescaling { splice, older: current, factor }
+  Impact { scales, concerns, .. } = impact.of_scale(edit tx, change, dependents)
+  impact.raise(edit tx, change, concerns, scales)
 }
 
 // The periods that the old series fills, which are the only ones that the factor moves.

@@ -18,6 +18,7 @@ import ./period { Period, Span }
 import ./redirects { Redirects }
 import ./series { Series, Title }
 import ./staleness
+import ./suggestions
 import ./values
 import ./vintages { Vintage }
 
@@ -97,7 +98,7 @@ fn make_splice(economist: Economist, edit tx: Tx, new: NewSplice) -> Outcome {
       any impact.assess(_, assessed, other_side) returned found {
         assessed == Rescaling { splice: new.code, older: new.older, factor: linked.factor }
           and other_side == new.successor
-          and any flags.raise(_, _, raised, moved) returned _ {
+          and any impact.raise(_, _, raised, moved) returned _ {
             raised == found.concerns and moved == found.scales
           }
       }
@@ -134,11 +135,11 @@ fn make_splice(economist: Economist, edit tx: Tx, new: NewSplice) -> Outcome {
 
   change = Rescaling { splice: new.code, older: new.older, factor }
   Impact { scales, rescaled_formulas, concerns } = impact.assess(edit tx, change, new.successor)
-  flags.raise(edit tx, new.older, concerns, scales)
+  impact.raise(edit tx, change, concerns, scales)
   splice = find(edit tx, new.code) else panic("it was just saved")
   _ = staleness.check_stated(edit tx, splice)
   redirected = redirects.apply(edit tx, new.older, new.successor, new.code)
-  flags.withdraw_behind_relinks(edit tx)
+  suggestions.withdraw_behind_relinks(edit tx)
   Outcome { splice, redirected, rescaled_formulas, flags: flags.of_splice(edit tx, new.code) }
 }
 

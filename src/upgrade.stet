@@ -1,6 +1,6 @@
 // Takes away the suggestions that earlier builds left on offer after a splice or a relink had made
-// them wrong, by applying today's rule to each of those in turn. A migration can't do that, since
-// it takes a formula's scale to tell.
+// them wrong, by applying the rule in suggestions.stet to each of those in turn. A migration can't
+// do that, since it takes a formula's scale to tell.
 import sql { Row }
 import server/db { Tx }
 import ./code { Code }
@@ -9,6 +9,7 @@ import ./expression { Expression }
 import ./flags { Flag }
 import ./number { Number }
 import ./scale { Scale }
+import ./suggestions
 
 // A formula has no history but these flags, whose `place` is how it was written then. A splice's
 // come after those of the formulas that they read.
@@ -24,7 +25,7 @@ pub fn check_suggestions(edit tx: Tx) {
     """)
   apply_splices(edit tx, formulas, rescaled)
   apply_relinks(edit tx, formulas, rescaled)
-  flags.withdraw_behind_relinks(edit tx)
+  suggestions.withdraw_behind_relinks(edit tx)
 }
 
 fn raised_by(moment: Moment) -> sql.Fragment<Flag> {
@@ -46,7 +47,7 @@ fn apply_splices(edit tx: Tx, formulas: [Code], rescaled: [Rescaled]) {
     for each in definitions.with_inputs(edit tx, [splice.older]) { moved[each.code] = :power(1) }
     for each in own { moved[each.formula] = scale.assess(each.place, moved).scale }
     earlier: sql.Fragment<Flag> = "{raised_by(splice.made_at)} and splice <> {splice.joined}"
-    flags.withdraw_suggestions(edit tx, [], moved, among: earlier)
+    suggestions.withdraw_moved(edit tx, moved, among: earlier)
   }
 }
 
@@ -66,7 +67,6 @@ fn apply_relinks(edit tx: Tx, formulas: [Code], rescaled: [Rescaled]) {
       if reached.has_any(Set.of(each.place.inputs())) { reached.add(each.formula) }
     }
 
-    moved = Map.of(reached.keys(), code => (code, Scale.irregular))
-    flags.withdraw_suggestions(edit tx, [], moved, among: raised_by(relinked.until))
+    suggestions.withdraw_moved_by_relink(edit tx, reached.keys(), among: raised_by(relinked.until))
   }
 }
