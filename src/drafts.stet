@@ -112,7 +112,7 @@ pub fn fill(edit tx: Tx, draft: Layout) -> Table {
 
   var book = values.load(edit tx, draft.codes(), draft.periods, vintages.latest)
   rows = draft.rows.map(each => {
-    shown = series.find(edit tx, each.series) else panic("a series is never deleted")
+    shown = series.get(edit tx, each.series)
     each.filled(shown, book.values(each.series, draft.periods))
   })
 

@@ -50,6 +50,10 @@ pub data Concern {
 pub Concern is Json { skip series }
 pub Concern is Row
 
+pub fn on_factor(splice: Code, kind: Kind, multiply_by: Number? = none) -> Concern {
+  Concern { splice, kind, place: splice, multiply_by }
+}
+
 pub data Flag {
   id: Int,
   concern: format.Flat<Concern>,

@@ -23,7 +23,9 @@ pub data Impact {
   concerns: List<Concern> = [],
 }
 
-pub data Rescaling { splice: Code, older: Code, factor: Number }
+// `origin` is the series whose scale moves by the factor. In a splice that's the old series, and in
+// a relink it's the joined one, by the code that it has now.
+pub data Rescaling { splice: Code, origin: Code, factor: Number }
 
 data DraftRow is sql.Row { draft: Int, position: Int, content: Row }
 
@@ -33,7 +35,7 @@ fn DraftRow.place(self) -> Text { "row {@position}, {@content.label}" }
 pub fn assess(edit tx: Tx, change: Rescaling, successor: Code) -> Impact {
   claim if succeeds {
     any definitions.with_dependents(_, codes) returned dependents {
-      codes == [change.older] and any definitions.dependent_codes(_, asked) returned on_successor {
+      codes == [change.origin] and any definitions.dependent_codes(_, asked) returned on_successor {
         asked == [successor] and any of_scale(_, given, listed) returned moved {
           given == change
             and listed == dependents
@@ -46,7 +48,7 @@ pub fn assess(edit tx: Tx, change: Rescaling, successor: Code) -> Impact {
     }
   }
 
-  dependents = definitions.with_dependents(edit tx, [change.older])
+  dependents = definitions.with_dependents(edit tx, [change.origin])
   on_successor = definitions.dependent_codes(edit tx, [successor])
   var impact = of_scale(edit tx, change, dependents)
   impact.concerns += change.of_both_sides(dependents, on_successor)
@@ -66,7 +68,7 @@ fn Rescaling.of_both_sides(self, on_older: [Defined], on_successor: [Code]) -> L
   })
 }
 
-// `dependents` is the old series and all that depends on it.
+// `dependents` is the origin and all that depends on it.
 pub fn of_scale(edit tx: Tx, change: Rescaling, dependents: [Defined]) -> Impact {
   claim if succeeds
       and change.factor.is_positive()
@@ -94,7 +96,7 @@ pub fn of_scale(edit tx: Tx, change: Rescaling, dependents: [Defined]) -> Impact
     invariant every done in rows[..at] { change.flags_row(concerns, done, scales) }
 
     concerns += change.in_alerts(row, scales[row.content.series])
-    if row.content.series == change.older { concerns.push(change.of_whole_row(row)) }
+    if row.content.series == change.origin { concerns.push(change.of_whole_row(row)) }
   }
 
   Impact { scales, rescaled_formulas, concerns }
@@ -114,7 +116,7 @@ pub fn raise(
     }
   }
 
-  suggestions.before_raising(edit tx, change.older, edit concerns, scales)
+  suggestions.before_raising(edit tx, change.origin, edit concerns, scales)
   flags.raise(edit tx, concerns)
 }
 
@@ -124,7 +126,7 @@ fn rows_showing(edit tx: Tx, codes: [Code]) -> List<DraftRow> {
 
 fn Rescaling.follow(self, dependents: [Defined]) -> Impact {
   claim if @can_follow(dependents) {
-    result.scales.get(@older) == Scale.power(1)
+    result.scales.get(@origin) == Scale.power(1)
       and @moves_only(dependents, result.scales)
       and every each in dependents { @has_followed(each, result.scales, result) }
       and every concern in result.concerns {
@@ -132,11 +134,11 @@ fn Rescaling.follow(self, dependents: [Defined]) -> Impact {
       }
   }
 
-  var scales = Map.of_pairs([(@older, Scale.power(1))]), impact = Impact {}
+  var scales = Map.of_pairs([(@origin, Scale.power(1))]), impact = Impact {}
   for at, each in dependents {
     invariant @moves_only(dependents[..at], scales)
 
-    invariant if @can_follow(dependents) { scales.get(@older) == Scale.power(1) }
+    invariant if @can_follow(dependents) { scales.get(@origin) == Scale.power(1) }
     invariant if @can_follow(dependents) {
       every done in dependents[..at] { @has_followed(done, scales, impact) }
     }

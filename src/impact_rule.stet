@@ -7,7 +7,7 @@ spec fn Rescaling.can_follow(self, dependents: [Defined]) -> Bool {
     and dependents.all_distinct(each => each.code)
     and every at, each in dependents {
       if each.definition is :formula(formula) {
-        each.code != @older and every later in dependents[at..] {
+        each.code != @origin and every later in dependents[at..] {
           every input: Reference {
             if formula.mentions(input) { input.series != later.code }
           }
@@ -22,16 +22,16 @@ spec fn Rescaling.has_followed(
   scales: Map<Code, Scale>,
   impact: Impact,
 ) -> Bool {
-  :formula(formula) = each.definition else return each.code == @older or not scales.has(each.code)
+  :formula(formula) = each.definition else return each.code == @origin or not scales.has(each.code)
   (scales.get(each.code) else scale.unchanged) == scale.scale_of(formula, scales)
     and @flags_formula(impact.concerns, each.code, formula, scales)
 }
 
-// Nothing moves but the old series and what depends on it.
+// Nothing moves but the origin and what depends on it.
 spec fn Rescaling.moves_only(self, dependents: [Defined], scales: Map<Code, Scale>) -> Bool {
   every code: Code {
     if scales.has(code) {
-      code == @older or any each in dependents { each.code == code }
+      code == @origin or any each in dependents { each.code == code }
     }
   }
 }
@@ -105,7 +105,7 @@ spec fn flags_both_sides(concerns: [Concern], on_older: [Defined], on_successor:
     }
 }
 
-// The row is flagged if it shows the old series. So is each of its alerts, unless that's zero or
+// The row is flagged if it shows the origin. So is each of its alerts, unless that's zero or
 // the row's series keeps its scale.
 spec fn Rescaling.flags_row(
   self,
@@ -114,7 +114,7 @@ spec fn Rescaling.flags_row(
   scales: Map<Code, Scale>,
 ) -> Bool {
   against = scales.get(row.content.series) else scale.unchanged
-  (row.content.series != @older or any concern in concerns {
+  (row.content.series != @origin or any concern in concerns {
     concern.draft == row.draft and concern.kind == :rescaled and concern.multiply_by == @factor
   })
     and @flags_alert(concerns, row.draft, row.content.alert_above, :above, against)

@@ -63,8 +63,8 @@ fn add_relink(economist: Economist, edit tx: Tx, code: Code, given: Relink) -> O
 
   last = error.found(splices.find(edit tx, code))
   method = given.method(last)
-  older = series.find(edit tx, last.older) else panic("a series is never deleted")
-  successor = series.find(edit tx, last.successor) else panic("a series is never deleted")
+  older = series.get(edit tx, last.older)
+  successor = series.get(edit tx, last.successor)
   linked = splices.work_out(edit tx, older, successor, method)
 
   vintage = vintages.add(economist, edit tx, code, given.reason, 1)
@@ -115,8 +115,7 @@ fn flag_change(edit tx: Tx, last: Splice, factor: Number) -> List<Flag> {
   if factor == last.factor { return [] }
 
   multiply_by = factor.over(last.factor) else panic("a factor is positive")
-  concern = flags.Concern { splice: last.code, kind: :relinked, place: last.code, multiply_by }
-  own = flags.raise_on_factor(edit tx, concern)
+  own = flags.raise_on_factor(edit tx, flags.on_factor(last.code, :relinked, multiply_by))
   if last.factor == Number(1) { flag_rescaling(edit tx, last.code, factor) }
   suggestions.withdraw_behind_relinks(edit tx)
   flags.of_splice(edit tx, last.code, first_id: own.id)
@@ -133,7 +132,7 @@ fn flag_rescaling(edit tx: Tx, splice: Code, factor: Number) {
       asked == [splice] and any definitions.with_dependents(_, given) returned dependents {
         given == codes and any impact.of_scale(_, change, listed) returned found {
           change.splice == splice
-            and codes == [change.older]
+            and codes == [change.origin]
             and change.factor == factor
             and listed == dependents
             and any impact.raise(_, _, raised, _) returned _ { raised == found.concerns }
@@ -144,14 +143,14 @@ fn flag_rescaling(edit tx: Tx, splice: Code, factor: Number) {
 
   [current] = definitions.current_codes(edit tx, [splice]) else panic("a series is spliced once")
   dependents = definitions.with_dependents(edit tx, [current])
-  change = Rescaling { splice, older: current, factor }
+  change = Rescaling { splice, origin: current, factor }
   Impact { scales, concerns, .. } = impact.of_scale(edit tx, change, dependents)
   impact.raise(edit tx, change, concerns, scales)
 }
 
 // The periods that the old series fills, which are the only ones that the factor moves.
 fn converted_periods(edit tx: Tx, splice: Splice) -> Set<Period> {
-  joined = series.find(edit tx, splice.code) else panic("a series is never deleted")
+  joined = series.get(edit tx, splice.code)
   all_time = joined.frequency.all_time()
   older = observations.periods_of(edit tx, splice.older, all_time)
   older.difference(observations.periods_of(edit tx, splice.successor, all_time))

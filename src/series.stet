@@ -77,6 +77,11 @@ pub fn find(edit tx: Tx, code: Code) -> Series? {
   tx.one<Series>("select * from series where code = {code}")
 }
 
+// For a code that was read from the database.
+pub fn get(edit tx: Tx, code: Code) -> Series {
+  find(edit tx, code) else panic("a series is never deleted")
+}
+
 // Finds a series that something new is to read, which can't be one that has been spliced.
 pub fn current(edit tx: Tx, code: Code) -> Series {
   found = find(edit tx, code)

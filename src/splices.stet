@@ -96,7 +96,7 @@ fn make_splice(economist: Economist, edit tx: Tx, new: NewSplice) -> Outcome {
   claim if succeeds {
     any link.between(_, _, _) returned linked {
       any impact.assess(_, assessed, other_side) returned found {
-        assessed == Rescaling { splice: new.code, older: new.older, factor: linked.factor }
+        assessed == Rescaling { splice: new.code, origin: new.older, factor: linked.factor }
           and other_side == new.successor
           and any impact.raise(_, _, raised, moved) returned _ {
             raised == found.concerns and moved == found.scales
@@ -133,7 +133,7 @@ fn make_splice(economist: Economist, edit tx: Tx, new: NewSplice) -> Outcome {
     "update series set joined_into = {new.code} where code in ({new.older}, {new.successor})"
   )
 
-  change = Rescaling { splice: new.code, older: new.older, factor }
+  change = Rescaling { splice: new.code, origin: new.older, factor }
   Impact { scales, rescaled_formulas, concerns } = impact.assess(edit tx, change, new.successor)
   impact.raise(edit tx, change, concerns, scales)
   splice = find(edit tx, new.code) else panic("it was just saved")

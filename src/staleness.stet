@@ -121,7 +121,7 @@ fn judge(splice: Code, factor: Number, before: Totals?, after: Totals?) -> Conce
     result is not none
   }
 
-  stale = Concern { splice, kind: :stale_factor, place: splice }
+  stale = flags.on_factor(splice, :stale_factor)
   now = after else return stale
   if before == now { return none }
   if not now.is_whole() { return stale }
@@ -130,7 +130,7 @@ fn judge(splice: Code, factor: Number, before: Totals?, after: Totals?) -> Conce
   if due.compare(factor) == 0 { return none }
 
   multiple = due.over(factor) else panic("a factor is positive")
-  Concern { ..stale, multiply_by: multiple }
+  flags.on_factor(splice, :stale_factor, multiple)
 }
 
 // ## Stated factors
@@ -171,7 +171,7 @@ pub fn check_stated(edit tx: Tx, splice: Splice) -> Flag? {
 
 // No value is worked out, so this can't be too large.
 fn shared_periods(edit tx: Tx, splice: Splice) -> List<Period> {
-  joined = series.find(edit tx, splice.code) else panic("a series is never deleted")
+  joined = series.get(edit tx, splice.code)
   all_time = joined.frequency.all_time()
   older = observations.periods_of(edit tx, splice.older, all_time)
   shared = older.intersection(observations.periods_of(edit tx, splice.successor, all_time))
@@ -203,8 +203,7 @@ fn doubt(splice: Code, stated: Number, sums: Overlap?) -> Concern? {
     }
   }
 
-  doubtful = Concern { splice, kind: :doubtful_factor, place: splice }
-  known = sums else return doubtful
+  known = sums else return flags.on_factor(splice, :doubtful_factor)
   due = try known.factor()
   multiple = due.over(stated) else panic("a factor is positive")
   tenths = multiple.times(Number(10))
@@ -220,5 +219,5 @@ fn doubt(splice: Code, stated: Number, sums: Overlap?) -> Concern? {
   }
 
   if tenths.compare(Number(9)) >= 0 and tenths.compare(Number(11)) <= 0 { return none }
-  Concern { ..doubtful, multiply_by: multiple }
+  flags.on_factor(splice, :doubtful_factor, multiple)
 }
