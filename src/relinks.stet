@@ -10,12 +10,13 @@ import ./code { Code }
 import ./definitions
 import ./flags { Flag }
 import ./impact { Impact, Rescaling }
-import ./link { Link, Method }
+import ./link { Method }
 import ./number { Number }
 import ./observations
 import ./period { Period, Span }
 import ./series
-import ./splices { Splice }
+import ./splice_records { Splice }
+import ./splices
 import ./staleness
 import ./suggestions
 import ./vintages { Reason, Vintage }
@@ -43,13 +44,13 @@ Outcome is row_ids.Searchable {
 
 fn add_relink(economist: Economist, edit tx: Tx, code: Code, given: Relink) -> Outcome {
   // What's saved is what `link.between` decided, and the flags are for that factor.
-  claim before save(_, _, saved, _) {
+  claim before splice_records.save_relink(_, _, saved, _) {
     any link.between(_, _, _) returned decided { saved == decided }
   }
 
   claim if succeeds {
-    any splices.find(_, asked) returned some(found) {
-      asked == code and any save(_, relinked, saved, _) returned _ {
+    any splice_records.find(_, asked) returned some(found) {
+      asked == code and any splice_records.save_relink(_, relinked, saved, _) returned _ {
         relinked == found
           and any flag_change(_, flagged, factor) returned _ {
             flagged == found and factor == saved.factor
@@ -61,14 +62,14 @@ fn add_relink(economist: Economist, edit tx: Tx, code: Code, given: Relink) -> O
     }
   }
 
-  last = error.found(splices.find(edit tx, code))
+  last = error.found(splice_records.find(edit tx, code))
   method = given.method(last)
   older = series.get(edit tx, last.older)
   successor = series.get(edit tx, last.successor)
   linked = splices.work_out(edit tx, older, successor, method)
 
   vintage = vintages.add(economist, edit tx, code, given.reason, 1)
-  save(edit tx, last, linked, vintage)
+  splice_records.save_relink(edit tx, last, linked, vintage)
   splice = Splice { ..last, factor: linked.factor, overlap: linked.overlap }
   flags.review_factor(economist, edit tx, code, given.reason)
   var raised = flag_change(edit tx, last, splice.factor)
@@ -78,16 +79,6 @@ fn add_relink(economist: Economist, edit tx: Tx, code: Code, given: Relink) -> O
   }
 
   Outcome { splice, vintage, flags: raised }
-}
-
-fn save(edit tx: Tx, last: Splice, linked: Link, vintage: Vintage) {
-  Link { factor, overlap } = linked
-  periods = overlap?.periods else List<Period>()
-  tx.execute("""
-    insert into relink (splice, vintage, previous, factor, overlap, old_total, successor_total)
-    values ({last.code}, {vintage}, {last.factor}, {factor},
-      {periods}::text[], {overlap?.old_total}, {overlap?.successor_total})
-    """)
 }
 
 fn flag_change(edit tx: Tx, last: Splice, factor: Number) -> List<Flag> {

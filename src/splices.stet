@@ -1,7 +1,6 @@
 // Joins an old series to its successor, as a new series. The two keep their own observations.
 import error
 import json { Json }
-import sql { Row }
 import server/db { Tx }
 import server/http { Created }
 import server/row_ids
@@ -12,11 +11,12 @@ import ./definitions
 import ./errors
 import ./flags { Flag }
 import ./impact { Impact, Rescaling }
-import ./link { Link, Method, Overlap, Side }
+import ./link { Link, Method, Side }
 import ./number { Number }
-import ./period { Period, Span }
+import ./period { Span }
 import ./redirects { Redirects }
 import ./series { Series, Title }
+import ./splice_records { Splice }
 import ./staleness
 import ./suggestions
 import ./values
@@ -47,22 +47,6 @@ pub fn chosen_method(overlap: Span?, factor: Number?) -> Method? {
     (none, some(stated)) => Method.stated(stated)
     (some(_), some(_)) => fail error.bad_request("give an overlap or a factor, but not both")
   }
-}
-
-// `factor` and `overlap` are the last relink's, if any. `overlap` is none if the factor was stated.
-pub data Splice {
-  code: Code,
-  older: Code,
-  successor: Code,
-  factor: Number,
-  overlap: Overlap?,
-  made_by: Text,
-  made_at: Moment,
-}
-
-pub Splice is Json {
-  older as "old"
-  writes_null = true
 }
 
 // A repeated request is shown the first reply, as a record of what the splice did.
@@ -107,7 +91,7 @@ fn make_splice(economist: Economist, edit tx: Tx, new: NewSplice) -> Outcome {
 
   // The splice is checked as it was saved.
   claim if succeeds {
-    any find(_, asked) returned some(saved) {
+    any splice_records.find(_, asked) returned some(saved) {
       asked == new.code and any staleness.check_stated(_, checked) returned _ { checked == saved }
     }
   }
@@ -119,16 +103,12 @@ fn make_splice(economist: Economist, edit tx: Tx, new: NewSplice) -> Outcome {
   if new.older == new.successor { fail error.bad_request("a series can't succeed itself") }
   (older, successor) = (spliceable(edit tx, new.older), spliceable(edit tx, new.successor))
 
-  Link { factor, overlap } = work_out(edit tx, older, successor, method)
+  linked = work_out(edit tx, older, successor, method)
+  factor = linked.factor
 
   series.insert(edit tx, Series { ..successor, code: new.code, title: new.title, kind: :joined })
   definitions.save_inputs(edit tx, new.code, :joined(new.older, new.successor, factor, none))
-  periods = overlap?.periods else List<Period>()
-  tx.execute("""
-    insert into splice (joined, older, successor, factor, made_by, overlap, old_total, successor_total)
-    values ({new.code}, {new.older}, {new.successor}, {factor}, {economist.caller.id},
-      {periods}::text[], {overlap?.old_total}, {overlap?.successor_total})
-    """)
+  splice_records.save_splice(economist, edit tx, new.code, new.older, new.successor, linked)
   tx.execute(
     "update series set joined_into = {new.code} where code in ({new.older}, {new.successor})"
   )
@@ -136,7 +116,7 @@ fn make_splice(economist: Economist, edit tx: Tx, new: NewSplice) -> Outcome {
   change = Rescaling { splice: new.code, origin: new.older, factor }
   Impact { scales, rescaled_formulas, concerns } = impact.assess(edit tx, change, new.successor)
   impact.raise(edit tx, change, concerns, scales)
-  splice = find(edit tx, new.code) else panic("it was just saved")
+  splice = splice_records.find(edit tx, new.code) else panic("it was just saved")
   _ = staleness.check_stated(edit tx, splice)
   redirected = redirects.apply(edit tx, new.older, new.successor, new.code)
   suggestions.withdraw_behind_relinks(edit tx)
@@ -199,41 +179,6 @@ fn refused(why: link.Refusal) -> error.Error {
   }
 }
 
-fn show_splice(_: Reader, edit tx: Tx, code: Code) -> Splice { error.found(find(edit tx, code)) }
-
-data StoredLink is Row {
-  factor: Number,
-  overlap: List<Period>,
-  old_total: Number?,
-  successor_total: Number?,
-}
-
-data Stored is Row {
-  older: Code,
-  successor: Code,
-  first: StoredLink,
-  made_by: Text,
-  made_at: Moment,
-}
-
-// Returns none if the factor was stated.
-fn StoredLink.used_overlap(self) -> Overlap? {
-  Overlap { periods: @overlap, old_total: try @old_total, successor_total: try @successor_total }
-}
-
-pub fn find(edit tx: Tx, code: Code) -> Splice? {
-  Stored { older, successor, first, made_by, made_at } =
-    try tx.one<Stored>("select * from splice where joined = {code}")
-  last = tx.one<StoredLink>(
-    "select * from relink where splice = {code} order by vintage desc limit 1"
-  ) else first
-  Splice {
-    code,
-    older,
-    successor,
-    factor: last.factor,
-    overlap: last.used_overlap(),
-    made_by,
-    made_at,
-  }
+fn show_splice(_: Reader, edit tx: Tx, code: Code) -> Splice {
+  error.found(splice_records.find(edit tx, code))
 }

@@ -9,7 +9,8 @@ import ./number { Number }
 import ./observations
 import ./period { Period, Span }
 import ./series
-import ./splices { Splice }
+import ./splice_records { Splice }
+import ./splices
 import ./values
 import ./vintages { Vintage }
 
@@ -18,7 +19,7 @@ import ./vintages { Vintage }
 pub fn check(edit tx: Tx, code: Code, take changed: Set<Period>, vintage: Vintage) -> List<Flag> {
   var raised = List<Flag>(), input = copy code
   while series.find(edit tx, input)?.joined_into is some(joined) {
-    splice = splices.find(edit tx, joined) else panic("a joined series has a splice")
+    splice = splice_records.find(edit tx, joined) else panic("a joined series has a splice")
     if splice.overlap is some(overlap) and overlap.periods.any(period => changed.has(period)) {
       if check_splice(edit tx, splice, overlap.periods, vintage) is some(flag) { raised.push(flag) }
 
