@@ -8,12 +8,13 @@ import server/verbs { Verbs }
 import ./access { Economist }
 import ./code { Code }
 import ./definitions
+import ./doubts
 import ./flags { Flag }
 import ./impact { Impact, Rescaling }
 import ./link { Method }
 import ./number { Number }
-import ./observations
-import ./period { Period, Span }
+import ./overlaps
+import ./period { Span }
 import ./series
 import ./splice_records { Splice }
 import ./splices
@@ -55,7 +56,7 @@ fn add_relink(economist: Economist, edit tx: Tx, code: Code, given: Relink) -> O
           and any flag_change(_, flagged, factor) returned _ {
             flagged == found and factor == saved.factor
           }
-          and any staleness.check_stated(_, checked) returned _ {
+          and any doubts.check(_, checked) returned _ {
             checked == Splice { ..found, factor: saved.factor, overlap: saved.overlap }
           }
       }
@@ -73,9 +74,9 @@ fn add_relink(economist: Economist, edit tx: Tx, code: Code, given: Relink) -> O
   splice = Splice { ..last, factor: linked.factor, overlap: linked.overlap }
   flags.review_factor(economist, edit tx, code, given.reason)
   var raised = flag_change(edit tx, last, splice.factor)
-  if staleness.check_stated(edit tx, splice) is some(flag) { raised.push(flag) }
+  if doubts.check(edit tx, splice) is some(flag) { raised.push(flag) }
   if splice.factor != last.factor {
-    raised += staleness.check(edit tx, code, converted_periods(edit tx, last), vintage)
+    raised += staleness.check(edit tx, code, overlaps.converted_periods(edit tx, last), vintage)
   }
 
   Outcome { splice, vintage, flags: raised }
@@ -137,12 +138,4 @@ fn flag_rescaling(edit tx: Tx, splice: Code, factor: Number) {
   change = Rescaling { splice, origin: current, factor }
   Impact { scales, concerns, .. } = impact.of_scale(edit tx, change, dependents)
   impact.raise(edit tx, change, concerns, scales)
-}
-
-// The periods that the old series fills, which are the only ones that the factor moves.
-fn converted_periods(edit tx: Tx, splice: Splice) -> Set<Period> {
-  joined = series.get(edit tx, splice.code)
-  all_time = joined.frequency.all_time()
-  older = observations.periods_of(edit tx, splice.older, all_time)
-  older.difference(observations.periods_of(edit tx, splice.successor, all_time))
 }

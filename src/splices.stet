@@ -8,19 +8,19 @@ import server/verbs { Verbs }
 import ./access { Economist, Reader }
 import ./code { Code }
 import ./definitions
+import ./doubts
 import ./errors
 import ./flags { Flag }
 import ./impact { Impact, Rescaling }
 import ./link { Link, Method, Side }
 import ./number { Number }
+import ./overlaps
 import ./period { Span }
 import ./redirects { Redirects }
 import ./series { Series, Title }
 import ./splice_records { Splice }
-import ./staleness
 import ./suggestions
-import ./values
-import ./vintages { Vintage }
+import ./vintages
 
 pub fn add_routes(edit router: http.Router<Text>) {
   router.change("POST /splices", add_splice)
@@ -92,7 +92,7 @@ fn make_splice(economist: Economist, edit tx: Tx, new: NewSplice) -> Outcome {
   // The splice is checked as it was saved.
   claim if succeeds {
     any splice_records.find(_, asked) returned some(saved) {
-      asked == new.code and any staleness.check_stated(_, checked) returned _ { checked == saved }
+      asked == new.code and any doubts.check(_, checked) returned _ { checked == saved }
     }
   }
 
@@ -117,7 +117,7 @@ fn make_splice(economist: Economist, edit tx: Tx, new: NewSplice) -> Outcome {
   Impact { scales, rescaled_formulas, concerns } = impact.assess(edit tx, change, new.successor)
   impact.raise(edit tx, change, concerns, scales)
   splice = splice_records.find(edit tx, new.code) else panic("it was just saved")
-  _ = staleness.check_stated(edit tx, splice)
+  _ = doubts.check(edit tx, splice)
   redirected = redirects.apply(edit tx, new.older, new.successor, new.code)
   suggestions.withdraw_behind_relinks(edit tx)
   Outcome { splice, redirected, rescaled_formulas, flags: flags.of_splice(edit tx, new.code) }
@@ -152,14 +152,7 @@ fn side(edit tx: Tx, input: Series, method: Method) -> Side {
     :chosen_overlap(_) | :stated(_) => return Side { frequency, values: Map() }
   }
 
-  side_in(edit tx, input.code, span, vintages.latest)
-}
-
-pub fn side_in(edit tx: Tx, code: Code, span: Span, as_of: Vintage) -> Side {
-  Side {
-    frequency: span.frequency(),
-    values: values.load(edit tx, [code], span, as_of).amounts(code),
-  }
+  overlaps.side_in(edit tx, input.code, span, vintages.latest)
 }
 
 fn refused(why: link.Refusal) -> error.Error {
