@@ -1,7 +1,7 @@
 // Flags a stated factor that the two series' figures don't bear out. It never moves a factor.
 import server/db { Tx }
 import ./code { Code }
-import ./flags { Concern, Flag }
+import ./flags { Concern }
 import ./fractions { Fraction }
 import ./link { Overlap }
 import ./number { Number }
@@ -11,7 +11,7 @@ import ./vintages
 
 // Checks a splice that has just been made or relinked, if its factor was stated. That isn't
 // checked again when figures change.
-pub fn check(edit tx: Tx, splice: Splice) -> Flag? {
+pub fn check(edit tx: Tx, splice: Splice) {
   // It judges the latest totals of all the periods that were found to be shared, and raises what it
   // finds.
   claim if succeeds and splice.overlap is none {
@@ -35,12 +35,13 @@ pub fn check(edit tx: Tx, splice: Splice) -> Flag? {
     }
   }
 
-  if splice.overlap is not none { return none }
+  if splice.overlap is not none { return }
 
   shared = overlaps.shared_periods(edit tx, splice)
-  if shared.is_empty() { return none }
+  if shared.is_empty() { return }
   sums = overlaps.totals_at(edit tx, splice, shared, vintages.latest)?.sums
-  flags.raise_on_factor(edit tx, try doubt(splice.code, splice.factor, sums))
+  concern = doubt(splice.code, splice.factor, sums) else return
+  _ = flags.raise_on_factor(edit tx, concern)
 }
 
 // Whether the successor's total is within a tenth of what the factor makes of the old one.

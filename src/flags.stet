@@ -80,8 +80,17 @@ pub fn raise_on_factor(edit tx: Tx, concern: Concern) -> Flag {
     """))
 }
 
-pub fn of_splice(edit tx: Tx, splice: Code, first_id: Int = 0) -> List<Flag> {
-  tx.all<Flag>("select * from flag where splice = {splice} and id >= {first_id} order by id")
+// A splice or a relink raises flags in several steps, and a later one can take a suggestion away.
+// So each makes a mark first, and reads its flags back at the end.
+pub type Mark { last_id: Int }
+
+pub fn mark(edit tx: Tx) -> Mark {
+  Mark { last_id: row.required(tx.one<Int>("select coalesce(max(id), 0) from flag")) }
+}
+
+// These are all the transaction's own, since it can't see what others have saved since it began.
+pub fn raised_since(edit tx: Tx, start: Mark) -> List<Flag> {
+  tx.all<Flag>("select * from flag where id > {start.last_id} order by id")
 }
 
 // The open flags on these series, on any formula or factor that they depend on, and on these

@@ -73,16 +73,18 @@ fn add_relink(economist: Economist, edit tx: Tx, code: Code, given: Relink) -> O
   splice_records.save_relink(edit tx, last, linked, vintage)
   splice = Splice { ..last, factor: linked.factor, overlap: linked.overlap }
   flags.review_factor(economist, edit tx, code, given.reason)
-  var raised = flag_change(edit tx, last, splice.factor)
-  if doubts.check(edit tx, splice) is some(flag) { raised.push(flag) }
+
+  start = flags.mark(edit tx)
+  flag_change(edit tx, last, splice.factor)
+  doubts.check(edit tx, splice)
   if splice.factor != last.factor {
-    raised += staleness.check(edit tx, code, overlaps.converted_periods(edit tx, last), vintage)
+    _ = staleness.check(edit tx, code, overlaps.converted_periods(edit tx, last), vintage)
   }
 
-  Outcome { splice, vintage, flags: raised }
+  Outcome { splice, vintage, flags: flags.raised_since(edit tx, start) }
 }
 
-fn flag_change(edit tx: Tx, last: Splice, factor: Number) -> List<Flag> {
+fn flag_change(edit tx: Tx, last: Splice, factor: Number) {
   // A factor never moves without a flag, whose multiple takes the last factor to the new one.
   claim if succeeds and not factor.equals(last.factor.fraction()) {
     any flags.raise_on_factor(_, raised) returned _ {
@@ -104,13 +106,12 @@ fn flag_change(edit tx: Tx, last: Splice, factor: Number) -> List<Flag> {
 
   claim if last.factor != Number(1) or factor == last.factor { flag_rescaling never called }
 
-  if factor == last.factor { return [] }
+  if factor == last.factor { return }
 
   multiply_by = factor.over(last.factor) else panic("a factor is positive")
-  own = flags.raise_on_factor(edit tx, flags.on_factor(last.code, :relinked, multiply_by))
+  _ = flags.raise_on_factor(edit tx, flags.on_factor(last.code, :relinked, multiply_by))
   if last.factor == Number(1) { flag_rescaling(edit tx, last.code, factor) }
   suggestions.withdraw_behind_relinks(edit tx)
-  flags.of_splice(edit tx, last.code, first_id: own.id)
 }
 
 // A factor of one flagged no scale. Since the redirects, what read the old series can't be told

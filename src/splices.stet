@@ -113,14 +113,15 @@ fn make_splice(economist: Economist, edit tx: Tx, new: NewSplice) -> Outcome {
     "update series set joined_into = {new.code} where code in ({new.older}, {new.successor})"
   )
 
+  start = flags.mark(edit tx)
   change = Rescaling { splice: new.code, origin: new.older, factor }
   Impact { scales, rescaled_formulas, concerns } = impact.assess(edit tx, change, new.successor)
   impact.raise(edit tx, change, concerns, scales)
   splice = splice_records.find(edit tx, new.code) else panic("it was just saved")
-  _ = doubts.check(edit tx, splice)
+  doubts.check(edit tx, splice)
   redirected = redirects.apply(edit tx, new.older, new.successor, new.code)
   suggestions.withdraw_behind_relinks(edit tx)
-  Outcome { splice, redirected, rescaled_formulas, flags: flags.of_splice(edit tx, new.code) }
+  Outcome { splice, redirected, rescaled_formulas, flags: flags.raised_since(edit tx, start) }
 }
 
 fn spliceable(edit tx: Tx, code: Code) -> Series {

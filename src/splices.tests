@@ -104,6 +104,28 @@ test "a series is spliced only once, even by two requests at the same time" {
   })
 }
 
+test "of splices and a relink at the same time, each reply has just its own flags" {
+  with_economist(ann => {
+    scenes.add_cpi(ann)
+    for i in 0..2 {
+      add_series(ann, "old{i}", "2020=125")
+      add_series(ann, "new{i}", "2020=100")
+      scenes.define(ann, "f{i}", "old{i} > 120")
+    }
+
+    replies = simulate(only: [], () => tasks.map_index(3, i => {
+      if i == 2 { return scenes.relink(ann, "cpi", `"factor":0.4`) }
+      splice(ann, "old{i}", "new{i}", "joined{i}")
+    }))
+
+    expect replies.map(reply => described(reply)) == [
+      ["threshold on f0: old0 > 120 (120 by 0.8 to 96)"],
+      ["threshold on f1: old1 > 120 (120 by 0.8 to 96)"],
+      ["relinked on cpi (by 0.5)", "doubtful_factor on cpi (by 2)"],
+    ]
+  })
+}
+
 test "a splice that's sent again under its key gets the first reply, and is refused without one" {
   with_economist(ann => {
     add_prices(ann)
