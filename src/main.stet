@@ -16,6 +16,7 @@ import ./drafts
 import ./errors
 import ./flags
 import ./formulas
+import ./impact
 import ./observations
 import ./publications
 import ./relinks
@@ -27,6 +28,13 @@ import ./vintages
 
 // A table is only saved by way of `publish`, which is proved to check its flags first.
 claim never uses publications.save except [publications.publish]
+
+// A write that raises suggestions, or changes what a formula or a draft reads, has to end with
+// `suggestions.withdraw_behind_relinks`. These are the only ones, so a new one can't overlook that.
+// A new draft is let off, since it has no flags.
+claim never uses impact.raise except [splices.make_splice, relinks.flag_change]
+claim never uses formulas.save_expression except [splices.make_splice, formulas.replace_formula]
+claim never uses drafts.save_rows except [drafts.replace_draft, drafts.add_draft]
 
 fn add_routes(edit router: http.Router<Text>) {
   accounts.add_routes(edit router)

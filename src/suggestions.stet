@@ -128,7 +128,8 @@ pub fn withdraw_moved_by_relink(edit tx: Tx, reached: [Code], among: sql.Fragmen
 // ## Behind a relink
 
 // While a `relinked` flag is open, a threshold that depends on its splice may still be on the last
-// factor's scale. So call this after raising flags, or changing what a formula or a draft reads.
+// factor's scale. A splice, a relink, and an edit of a formula or a draft can each put one there,
+// so each ends with this. Claims in main.stet stop any other write from making such a change.
 pub fn withdraw_behind_relinks(edit tx: Tx) {
   relinked = tx.all<Code>("""
     select distinct splice from flag
