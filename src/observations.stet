@@ -9,11 +9,11 @@ import server/row_ids
 import server/verbs { Verbs }
 import ./access { Economist }
 import ./code { Code }
-import ./definitions
 import ./errors
+import ./figures { Observation }
 import ./flags { Flag }
 import ./number { Number }
-import ./period { Period, Span }
+import ./period { Period }
 import ./reading { Figure }
 import ./series { Series }
 import ./staleness
@@ -24,7 +24,6 @@ pub fn add_routes(edit router: http.Router<Text>) {
   router.change("POST /series/:code/revisions", add_revisions)
 }
 
-data Observation is Json, Row { period: Period, value: Number }
 data Batch is Json { observations: List<Observation> }
 
 data Release { reason: Reason, observations: List<Observation>?, withdraw: List<Period>? }
@@ -54,7 +53,7 @@ Revised is row_ids.Searchable { skip flags }
 fn add_observations(economist: Economist, edit tx: Tx, code: Code, batch: Batch) -> Added {
   // Nothing is saved from a batch that has a withdrawn period.
   claim before save(_, _, _, _, _, _) {
-    any known_at(_, asked, span, as_of) returned now {
+    any figures.known_at(_, asked, span, as_of) returned now {
       asked == code and as_of == vintages.latest and every each in batch.observations {
         span.has(each.period) and not now.withdrawn.has(each.period)
       }
@@ -62,7 +61,7 @@ fn add_observations(economist: Economist, edit tx: Tx, code: Code, batch: Batch)
   }
 
   target = original(edit tx, code)
-  var known = known_at(edit tx, code, target.frequency.all_time(), vintages.latest)
+  var known = figures.known_at(edit tx, code, target.frequency.all_time(), vintages.latest)
   if batch.observations.first_where(each => known.withdrawn.has(each.period)) is some(found) {
     fail was_withdrawn(found.period)
   }
@@ -91,7 +90,7 @@ fn add_revisions(economist: Economist, edit tx: Tx, code: Code, release: Release
 
   for period in release.withdraw else [] { add_wanted(edit sent, target, period, none) }
 
-  known = known_at(edit tx, code, target.frequency.all_time(), vintages.latest)
+  known = figures.known_at(edit tx, code, target.frequency.all_time(), vintages.latest)
   changes = sent.filter_map((period, value) => {
     previous = known.figures.get(period)?.value
     if previous == value { none } else { Change { period, previous, value } }
@@ -173,82 +172,4 @@ fn save(
     vintage,
     flags: staleness.check(edit tx, code, periods, vintage),
   }
-}
-
-// The figures that were the latest at a vintage.
-pub fn of_series(edit tx: Tx, code: Code, span: Span, as_of: Vintage) -> Map<Period, Figure> {
-  claim if succeeds {
-    any known_at(_, asked, reach, vintage) returned known {
-      asked == code and reach == span and vintage == as_of and result == known.figures
-    }
-  }
-
-  known_at(edit tx, code, span, as_of).figures
-}
-
-// `withdrawn` has the periods that once had a figure, and have none.
-data Known { figures: Map<Period, Figure>, withdrawn: Set<Period> }
-
-data LastRevision is Row { period: Period, value: Number?, vintage: Vintage }
-
-fn known_at(edit tx: Tx, code: Code, span: Span, as_of: Vintage) -> Known {
-  // A period has no figure if its last revision withdrew it.
-  claim if succeeds {
-    any Tx.all<LastRevision>(_, _) returned rows {
-      every last in rows {
-        if last.value is none {
-          result.withdrawn.has(last.period) and not result.figures.has(last.period)
-        }
-      }
-    }
-  }
-
-  var figures = first_reported(edit tx, code, span, as_of), withdrawn = Set<Period>()
-  revisions = tx.all<LastRevision>("""
-    select distinct on (period) period, value, vintage from revision
-    where series = {code} and period between {span.from} and {span.to} and vintage <= {as_of}
-    order by period desc, vintage desc
-    """)
-  spec found = revisions
-  for at, LastRevision { period, value, vintage } in take revisions {
-    invariant every done in found[..at] {
-      if done.value is none { withdrawn.has(done.period) and not figures.has(done.period) }
-    }
-
-    match take value {
-      some(latest) => {
-        edit figure = figures[period]
-        first_value = replace(edit figure.value, latest)
-        figure.revised = Box.of(reading.Revised { vintage, first_value })
-      }
-      none => {
-        _ = figures.swap_remove(period)
-        withdrawn.add(period)
-      }
-    }
-  }
-
-  Known { figures, withdrawn }
-}
-
-fn first_reported(edit tx: Tx, code: Code, span: Span, as_of: Vintage) -> Map<Period, Figure> {
-  rows = tx.all<Observation>("""
-    select period, value from observation
-    where series = {code} and period between {span.from} and {span.to} and vintage <= {as_of}
-    """)
-  Map.of(rows, row => (row.period, Figure { value: row.value }))
-}
-
-// The periods in which an original or a joined series now has a value, without working any out.
-// That's wherever the series behind it were given a figure more often than they had one withdrawn.
-pub fn periods_of(edit tx: Tx, code: Code, span: Span) -> Set<Period> {
-  codes = definitions.with_inputs(edit tx, [code]).map(each => each.code)
-  Set.of(tx.all<Period>("""
-    select period from (
-      select series, period, 1 as figures from observation
-      union all
-      select series, period, num_nonnulls(value) - num_nonnulls(previous) from revision) change
-    where series = any({codes}) and period between {span.from} and {span.to}
-    group by period having sum(figures) > 0
-    """))
 }

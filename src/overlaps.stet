@@ -1,9 +1,9 @@
 // Reads the two sides of a splice: the periods that each has, their values and their totals.
 import server/db { Tx }
 import ./code { Code }
+import ./figures
 import ./fractions { Fraction }
 import ./link { Overlap, Side }
-import ./observations
 import ./period { Period, Span }
 import ./series
 import ./splice_records { Splice }
@@ -24,8 +24,8 @@ pub fn converted_periods(edit tx: Tx, splice: Splice) -> Set<Period> {
 // No value is worked out, so this can't be too large.
 fn periods_of_sides(edit tx: Tx, splice: Splice) -> (Set<Period>, Set<Period>) {
   all_time = series.get(edit tx, splice.code).frequency.all_time()
-  older = observations.periods_of(edit tx, splice.older, all_time)
-  (older, observations.periods_of(edit tx, splice.successor, all_time))
+  older = figures.periods_of(edit tx, splice.older, all_time)
+  (older, figures.periods_of(edit tx, splice.successor, all_time))
 }
 
 pub fn side_in(edit tx: Tx, code: Code, span: Span, as_of: Vintage) -> Side {

@@ -2,10 +2,10 @@
 // changed. It never moves a factor.
 import server/db { Tx }
 import ./code { Code }
+import ./figures
 import ./flags { Concern, Flag }
 import ./link
 import ./number { Number }
-import ./observations
 import ./overlaps { Totals }
 import ./period { Period, Span }
 import ./series
@@ -25,7 +25,7 @@ pub fn check(edit tx: Tx, code: Code, take changed: Set<Period>, vintage: Vintag
       // further.
       if input == splice.older {
         span = Span.covering(overlap.periods)
-        changed = changed.difference(observations.periods_of(edit tx, splice.successor, span))
+        changed = changed.difference(figures.periods_of(edit tx, splice.successor, span))
       }
     }
 

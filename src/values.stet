@@ -7,8 +7,8 @@ import server/verbs { Verbs }
 import ./access { Reader }
 import ./code { Code }
 import ./definitions { Defined }
+import ./figures
 import ./flags { Flag }
-import ./observations
 import ./period { Period, Span }
 import ./ranges
 import ./reading { Conversion }
@@ -83,7 +83,7 @@ pub fn load(edit tx: Tx, codes: [Code], span: Span, as_of: Vintage) -> Workbook 
     match each.definition {
       :original => {
         reach = span.reaching_back(lags[each.code])
-        book.add_original(each.code, observations.of_series(edit tx, each.code, reach, as_of))
+        book.add_original(each.code, figures.of_series(edit tx, each.code, reach, as_of))
       }
       :joined(older, successor, factor, vintage) => book.add_joined(
         each.code,
@@ -114,7 +114,7 @@ spec fn is_loaded(
 ) -> Bool {
   book.follows(each)
     and if each.definition is :original {
-      any observations.of_series(_, code, reach, vintage) returned stored {
+      any figures.of_series(_, code, reach, vintage) returned stored {
         code == each.code
           and vintage == as_of
           and book.has_original(code, stored)
