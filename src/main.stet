@@ -20,6 +20,7 @@ import ./impact
 import ./observations
 import ./publications
 import ./relinks
+import ./revisions
 import ./series
 import ./splices
 import ./upgrade
@@ -40,6 +41,7 @@ fn add_routes(edit router: http.Router<Text>) {
   accounts.add_routes(edit router)
   series.add_routes(edit router)
   observations.add_routes(edit router)
+  revisions.add_routes(edit router)
   values.add_routes(edit router)
   vintages.add_routes(edit router)
   splices.add_routes(edit router)

@@ -95,6 +95,16 @@ pub fn current(edit tx: Tx, code: Code) -> Series {
   ])
 }
 
+// Finds the series in a request's path, whose figures are to change.
+pub fn original(edit tx: Tx, code: Code) -> Series {
+  found = error.found(find(edit tx, code))
+  if found.kind != :original {
+    fail error.conflict("only an original series has observations", code: "not_original")
+  }
+
+  found
+}
+
 pub fn insert(edit tx: Tx, new: Series) {
   if find(edit tx, new.code) is not none {
     fail error.conflict("another series has that code", code: "code_taken")
