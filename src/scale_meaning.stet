@@ -2,22 +2,22 @@
 part of scale
 
 // A change of scale: each series is multiplied by its power of the factor.
-pub spec data Change { factor: Fraction, powers: SpecMap<Code, Int> } where factor.top > 0
+pub spec data ScaleChange { factor: Fraction, powers: SpecMap<Code, Int> } where factor.top > 0
 
-pub spec fn Change.power(self, code: Code) -> Int { @powers.get(code) else 0 }
+pub spec fn ScaleChange.power(self, code: Code) -> Int { @powers.get(code) else 0 }
 
-pub spec fn Change.moved(self, value: Fraction?, power: Int) -> Fraction? {
+pub spec fn ScaleChange.moved(self, value: Fraction?, power: Int) -> Fraction? {
   (try value).times(@factor.power(power))
 }
 
 // `scales` may leave a power unknown, but can't have it wrong.
-pub spec fn Change.fits(self, scales: Map<Code, Scale>) -> Bool {
+pub spec fn ScaleChange.fits(self, scales: Map<Code, Scale>) -> Bool {
   every code: Code {
     if (scales.get(code) else unchanged) is :power(power) { @power(code) == power }
   }
 }
 
-pub spec fn Change.power_of(self, formula: Expression) -> Int {
+pub spec fn ScaleChange.power_of(self, formula: Expression) -> Int {
   match formula {
     :constant(_) => 0
     :reference(reference) => @power(reference.series)
@@ -36,7 +36,7 @@ pub spec fn Change.power_of(self, formula: Expression) -> Int {
 pub proof fn no_silent_change<T: Inputs>(
   formula: Expression,
   scales: Map<Code, Scale>,
-  change: Change,
+  change: ScaleChange,
   before: T,
   after: T,
 ) {

@@ -45,9 +45,9 @@ pub fn add(
 
 // `previous` is none if the period had no figure, and `value` is none if it's withdrawn. A relink's
 // change is of the factor, and has no period.
-data Change is Row { period: Period?, previous: Number?, value: Number? }
+data ListedChange is Row { period: Period?, previous: Number?, value: Number? }
 
-Change is Json {
+ListedChange is Json {
   previous as "from"
   value as "to"
 }
@@ -57,7 +57,7 @@ data Listed is Json {
   reason: Reason?,
   made_by: Text,
   made_at: Moment,
-  changes: List<Change>,
+  changes: List<ListedChange>,
 }
 
 data Stored is Row {
@@ -97,9 +97,9 @@ fn list_vintages(_: Reader, edit tx: Tx, code: Code, paging: owned.Wanted<100>) 
   Page { items, next: page.next }
 }
 
-data StoredChange is Row { vintage: Vintage, change: Change }
+data StoredChange is Row { vintage: Vintage, change: ListedChange }
 
-fn changes_in(edit tx: Tx, code: Code, ids: [Vintage]) -> Map<Vintage, List<Change>> {
+fn changes_in(edit tx: Tx, code: Code, ids: [Vintage]) -> Map<Vintage, List<ListedChange>> {
   rows = tx.all<StoredChange>("""
     select vintage, period, null as previous, value::text from observation
     where series = {code} and vintage = any({ids})
@@ -111,7 +111,7 @@ fn changes_in(edit tx: Tx, code: Code, ids: [Vintage]) -> Map<Vintage, List<Chan
     order by period
     """)
 
-  var changes = Map<Vintage, List<Change>>()
+  var changes = Map<Vintage, List<ListedChange>>()
   for StoredChange { vintage, change } in take rows {
     changes.get_or_insert(vintage, []).push(change)
   }
