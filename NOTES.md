@@ -32,59 +32,71 @@ such flags, though a splice that went stale then is covered once its totals chan
 build's suggestion may not keep the answer as 13 says.
 
 ## Other rules
-- A splice can't be undone. Nor can a revision or a relink, except by another.
-- A splice makes a new series, in the successor's unit. A series is spliced once, and after that new
-  formulas, drafts and splices have to name the joined one. A formula can't be spliced.
-- The old series fills any period that the successor lacks, even one in the middle or at the end.
-- Both series still take observations and revisions after a splice. Those show in the joined series.
+
+### Figures and vintages
 - An observation may be sent again with its latest value. A different value refuses its whole batch.
   So does a withdrawn period, and then the code is `observation_withdrawn` whatever other figures differ.
-- A revision may repeat a period with the same value. Two values get 400 `two_values`. A figure that's
-  revised back to its first value still shows as revised, and one that a revision added doesn't, unless
-  the period had been withdrawn.
-- An empty `observations` or `withdraw` counts as given. A period in both gets `two_values` even if it has
-  no figure.
-- Vintages are numbered across all series. One that hasn't been reached yet leaves nothing out.
+- A revision may repeat a period with the same value. Two values get 400 `two_values`, and so does a period
+  that's both given and withdrawn, even if it has no figure.
+- An empty `observations` or `withdraw` counts as given. Withdrawing a period that has no figure is skipped.
+- A revision's reply counts `added`, `revised` and `withdrawn`. A figure for a withdrawn period is `added`.
+- A revised figure's `origin` has its `vintage` and the period's `first_value`, even if it's back at that
+  value. One that a revision added has neither, unless the period had been withdrawn.
+- A revision or a relink can only be undone by another.
+- Vintages are numbered across all series. One that hasn't been reached yet leaves nothing out. The reply
+  to a request that gets one has it, and the `flags` raised.
+- A listed vintage's `changes` have `period`, `from` unless added, and `to` unless withdrawn. A relink's one
+  change is `from` and `to` a factor. A page of vintages ends early once it has 50,000 changes.
+
+### Splices and relinks
+- A series is spliced once, and after that new formulas, drafts and splices have to name the joined one.
+  A formula can't be spliced.
+- Both series still take observations and revisions after a splice. Those show in the joined series.
 - A splice belongs to no vintage, so until its first relink it has the factor that it was made with.
-- A relink keeps the splice's `made_by` and `made_at`. It gets a vintage even if the factor stays the same.
-- Each request that changes a splice's totals and leaves it stale raises a flag, even if one is open.
-  Totals that are too large to work out count as changed and stale, with no `multiply_by`.
-- A splice is stale while either series lacks a period of its recorded overlap, even one that was zero. Its
-  totals are then of the periods that each has, and losing or regaining a period counts as changing them.
-- A relink over a gap is refused, so it can't use the periods on both sides of one. Reviewing a
-  `stale_factor` flag keeps the factor, even if a withdrawn figure went into it.
-- A relink that states the same factor again is checked again, and so may raise another `doubtful_factor`.
-- A formula or a row loses its suggestions if a formula's edit or a later splice makes it depend on a splice
-  whose `relinked` flag is open. A draft's flag stays about the series that its row showed, whatever that row
-  is edited to show.
-- A formula reads at least one series, all of one frequency, and can't depend on itself. An edit
-  keeps its frequency. It has no value where an input has none, or where it divides by zero.
-- A table has one frequency. Its alerts are strict, and compare the exact value.
-- A threshold of zero is never flagged, and a splice with a factor of one raises no flag but `both_sides`
-  and `doubtful_factor`.
-- A flag's `place` is as it was written before the splice or the relink that raised it. Editing doesn't
-  close a flag, and deleting a draft deletes its flags.
-- A flag has no suggestion if the change isn't a plain multiple. On one formula or draft, an open flag
-  of any kind withholds a later splice's suggestions, and a new flag of any kind withdraws the open ones'.
-  Of the flags on a factor, only `relinked` withholds or withdraws any.
-- An open flag loses its suggestion whenever a splice or a relink moves the quantity that its threshold
-  met. That holds even if the threshold has been edited out, and so gets no new flag.
-- A flag also loses it whenever its own splice's joined series moves, whatever has been edited since.
-- A draft's flag that was raised before flags recorded their row's series counts as being about every
-  row, and about each formula that its splice flagged as `rescaled`. If that flagged none, it counts as
-  being about every formula.
-- Upgrading checks open suggestions once, and takes one away if what was saved can't clear it. For a splice
-  from before any formula had a `rescaled` flag, every formula counts as moved. For a relink, a formula does
-  if it depends on the splice now, or did when it was flagged as `rescaled`, or was never flagged so. A relink
-  counts against each suggestion that was raised before its flag was reviewed.
-- When a splice joins two series that a draft both shows, it still tells their flags apart. Later splices
-  count them as one series.
+- A relink keeps the splice's code, `made_by` and `made_at`. It gets a vintage even if the factor stays the
+  same, and conversions show that `vintage`.
+- A relink over a gap is refused, so it can't use the periods on both sides of one.
+
+### Formulas and tables
+- A formula reads at least one series, all of one frequency, and can't depend on itself. An edit keeps its
+  frequency. A table has one frequency too.
 - The last `PUT` wins, even if it was made from an old copy and undoes a reviewed correction.
-- A splice rewrites no number, unit or label. An economist corrects what's flagged.
+- In rounding to the nearest, halves go away from zero.
+
+### Flags
+- An open flag holds a table back whatever the table's periods. Deleting a draft deletes its flags.
+- A splice gives a formula at most one `rescaled` and one `both_sides` flag, besides any others, and lists
+  the rescaled ones in `rescaled_formulas`. A row's `rescaled` flag is besides those of its alerts.
+- A flag's `place` is as it was written before the splice or the relink that raised it. For `rescaled` and
+  `both_sides` it's the whole formula, or else like `row 1, CPI (2010=100)`. A flag on a factor has the joined
+  series' code as its `splice` and its `place`.
+- Only a `threshold` flag has a `threshold` or a `suggested`. `mixed_scales` and `both_sides` have no
+  `multiply_by`.
 - Whether a formula keeps its scale is judged by how it's written, and not by its values, so `cpi * 0`
   counts as rescaled. Past the 16th power of the factor a scale isn't followed: it counts as moved, by
   no plain multiple, even if it cancels later.
-- In rounding to the nearest, halves go away from zero.
+- The flags from a relink away from one belong to the relinked splice, even through later splices. No other
+  relink raises flags of scale.
+- Each request that changes a splice's totals and leaves it stale raises a flag, even through earlier
+  splices, and even if one is open.
+- A splice is stale while either series lacks a period of its recorded overlap, even one that was zero. Its
+  totals are then of the periods that each has, and losing or regaining a period counts as changing them.
+- Totals that are too large to work out count as changed and stale, or make a stated factor doubtful. The
+  flag then has no `multiply_by`.
+- A relink that states the same factor again is checked again, and so may raise another `doubtful_factor`.
+- A draft's flag stays about the series that its row showed, whatever that row is edited to show. A splice
+  that joins two series in one draft still tells their flags apart, and later splices count them as one.
+
+### What earlier builds saved
+- A draft's flag that was raised before flags recorded their row's series counts as being about every
+  row, and about each formula that its splice flagged as `rescaled`. If that flagged none, it counts as
+  being about every formula.
+- Upgrading takes a suggestion away if what was saved can't clear it. For a splice from before any formula
+  had a `rescaled` flag, every formula counts as moved. For a relink, a formula does if it depends on the
+  splice now, or did when it was flagged as `rescaled`, or was never flagged so. A relink counts against
+  each suggestion that was raised before its flag was reviewed.
+
+### Limits
 - A repeat under an `Idempotency-Key` gets 409 `already_done` if the first reply was too large to keep,
   as a splice's is with thousands of flags.
 - The limits are 1 MiB for a request, 40 digits for a number (with no exponent), years 1000 to 9999,
@@ -95,4 +107,5 @@ build's suggestion may not keep the answer as 13 says.
   every year for 55 years has to be read in ranges, and spliced with a chosen overlap.
 - A splice, or a relink away from one, fails with 500 or 503, and changes nothing, if it reaches too much:
   400 to 750 formulas of the greatest length, 20 that each have 1,000 thresholds in one sum, or enough rows
-  and alerts for 375,000 flags. Reading a formula with 1,000 of the greatest length behind it gets 507.
+  and alerts for 375,000 flags, or fewer with long labels. Reading a formula with 1,000 of the greatest
+  length behind it gets 507.
